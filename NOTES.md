@@ -1,0 +1,39 @@
+# Notes
+
+## Open questions
+The brief is silent on these. Each says what the app does today.
+
+1. **Who goes first when two seeds are equally old?** Whoever asked first. Changing a request's
+   dates counts as asking again.
+2. **What if the steward learns too late that two gardens are close, or that a variety is of another
+   species?** If turns that aren't over would then cross, the correction is refused and names them,
+   until a grower gives one back. Turns that are over don't stop it, so past years can show overlaps
+   that nobody knew of at the time.
+3. **May the steward take a confirmed turn away?** No. If its growers have left, the steward can
+   give the garden new ones, who can give the turn back.
+4. **What is a season?** A calendar year. A turn belongs to the year in which it starts, and may run
+   into the next, where it still keeps other varieties away.
+
+## Rules that must always hold
+
+### Turns
+- Different varieties of one species never hold turns on the same day, in one garden or in two
+  neighboring ones. The same variety may. A turn includes its first day and its last.
+- The oldest seed goes first. A request is passed over only for a confirmed turn, or for a proposed
+  one whose seed is at least as old. Whoever is passed over is told every turn that they clash with.
+- A confirmed turn is never displaced, moved or deleted, however old a later request's seed is. It
+  ends only if a grower of that garden gives it back.
+- The steward confirms only what the app proposes, and exactly the turns that were on their screen.
+- No turn is asked for or confirmed after its first day.
+
+### Who may see and do what
+| | Sees | Does |
+|-|-|-|
+| A visitor | The sign-in form | Joins |
+| A newcomer | Their own name | Waits for a steward to let them in |
+| A grower | Every garden, variety, request and turn, and the address of their own gardens | Asks for turns in their own gardens, moves or withdraws those requests, and gives those turns back |
+| A steward | All that, and every garden's address and everyone's email | Records species, varieties, gardens, their growers and their neighbors. Lets people in, declines requests and confirms seasons. Is also a grower in any garden that lists them |
+
+## Other rules
+- Days are those of mainland Portugal.
+- Being neighbors goes both ways, and isn't passed on: a neighbor's neighbor is far enough.
