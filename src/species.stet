@@ -1,0 +1,67 @@
+// The species that the circle grows. Only varieties of one species can cross.
+import calls { Edit, Seen }
+import unicode
+import server/backend { Staff, Tx, User }
+import ./access
+import ./state { Name, Species, State }
+
+pub data SpeciesDetails { botanical_name: Name, common_name: Name }
+pub data ListedSpecies { key id: Text, details: SpeciesDetails }
+
+export query list(user: User, db: State) -> List<ListedSpecies> {
+  access.all_species(db, user).map((id, saved) => ListedSpecies { id, details: details_of(saved) })
+}
+
+export mutation add(_: Staff, edit db: State, edit tx: Tx, details: SpeciesDetails) -> Text {
+  id = tx.new_id()
+  save(edit db, id, details)
+  id
+}
+
+export mutation update(
+  _: Staff,
+  edit db: State,
+  id: Text,
+  change: Edit<SpeciesDetails>,
+) -> SpeciesDetails {
+  saved = db.species.get(id) else fail calls.not_found("That species has been removed.")
+  details = change.over(details_of(saved))
+  save(edit db, id, details)
+  details
+}
+
+export mutation remove(_: Staff, edit db: State, seen: Seen<ListedSpecies>) {
+  id = seen.value.id
+  saved = db.species.get(id) else return
+  seen.check_unchanged(ListedSpecies { id, details: details_of(saved) })
+  db.species.remove(id)
+}
+
+fn details_of(saved: Species) -> SpeciesDetails {
+  SpeciesDetails { botanical_name: saved.botanical_name, common_name: saved.common_name }
+}
+
+// If a species were listed twice, the varieties under each entry would be let flower together.
+fn save(edit db: State, id: Str, details: SpeciesDetails) {
+  SpeciesDetails { botanical_name, common_name } = details
+  for other_id, other in db.species.all().to_map() {
+    if other_id != id and species_key(other.botanical_name) == species_key(botanical_name) {
+      fail calls.invalid(`{name} is already listed, and all its forms can cross.`, "botanical_name")
+        .with_value("name", other.botanical_name)
+    }
+  }
+
+  db.species.put(id, Species { botanical_name, common_name })
+}
+
+// The genus and the epithet name a species. What follows them, such as "var. acephala" or "L.",
+// makes no difference to what it crosses with. Nor does a hybrid's sign.
+fn species_key(botanical_name: Str) -> List<Text> {
+  name = unicode.name_key(botanical_name).replace("×", " ").replace("\u{a0}", " ")
+  var words = List<Text>()
+  for word in name.split(' ') {
+    if words.size < 2 and word is not "" | "x" { words.push(word) }
+  }
+
+  words
+}

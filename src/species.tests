@@ -1,0 +1,59 @@
+import test_tabs { css }
+import server/scenarios { TestClient }
+import ./account { joined, signed_in }
+import ./main { play }
+
+pub fn add_species(steward: TestClient, botanical_name: Name, common_name: Name) -> Text {
+  steward.send(Server.species.add(SpeciesDetails { botanical_name, common_name }))
+}
+
+test "a species can't be listed twice, however it's written" with scenarios {
+  play(() => {
+    steward = signed_in("admin")
+    _ = add_species(steward, "Brassica oleracea", "Cabbages")
+    spellings: List<Name> = [
+      " brassica  OLERACEA",
+      "Brassica oleracea var. acephala",
+      "Brassica × oleracea L.",
+    ]
+    for spelling in spellings {
+      expect add_species(steward, spelling, "Kales") fails e
+        and e.message == "Brassica oleracea is already listed, and all its forms can cross."
+    }
+
+    _ = add_species(steward, "Brassica rapa", "Turnips")
+    expect steward.send(Server.species.list()).size == 2
+  })
+}
+
+test "a steward adds, renames and removes a species" with scenarios, test_tabs {
+  play(() => {
+    tab = signed_in("admin").open_tab("/species")
+    tab.click("Add a species")
+    tab.type("Botanical name", "Zea")
+    tab.click(css("[role=option]", showing: "Zea mays"))
+    expect tab.value("Common name") == "Maize"
+    tab.click("Save")
+    expect tab.texts(css(".list strong")) == ["Maize"]
+
+    tab.click("Edit Maize")
+    tab.type("Common name", "Milho")
+    tab.click("Save")
+    expect tab.texts(css(".list strong")) == ["Milho"]
+
+    tab.click("Edit Milho")
+    tab.click("Remove")
+    tab.click(css(".confirm button", text: "Remove"))
+    expect tab.count(css(".list li")) == 0
+  })
+}
+
+test "a grower sees the species, and can't change them" with scenarios, test_tabs {
+  play(() => {
+    _ = add_species(signed_in("admin"), "Zea mays", "Maize")
+    rui = joined("rui")
+    tab = rui.open_tab("/species")
+    expect tab.is_visible("Zea mays") and tab.count(css("main button")) == 0
+    expect add_species(rui, "Vicia faba", "Broad beans") fails e and e.kind is :forbidden
+  })
+}
