@@ -1,6 +1,21 @@
 // Who may see and do what. Queries and mutations get their rows from these functions, and don't
 // test the user themselves. Those that only a steward may call take a `Staff`.
+import calls
 import server/backend { User }
+import ./roles { Role }
 import ./state { Species, State }
 
-pub fn all_species(db: State, _user: User) -> Map<Text, Species> { db.species.all().to_map() }
+// A caller who has been let in. Only `member` makes one, so whatever takes one can't skip the test.
+pub check Member { pub readonly id: Text, pub readonly is_steward: Bool }
+
+pub fn member(user: User) -> Member {
+  claim succeeds == (user.role >= Role.grower.rank())
+
+  if user.role < Role.grower.rank() {
+    fail calls.forbidden("A steward hasn't let you into the circle yet.")
+  }
+
+  Member { id: user.id, is_steward: user.role >= Role.steward.rank() }
+}
+
+pub fn all_species(db: State, _: Member) -> Map<Text, Species> { db.species.all().to_map() }

@@ -9,7 +9,8 @@ pub data SpeciesDetails { botanical_name: Name, common_name: Name }
 pub data ListedSpecies { key id: Text, details: SpeciesDetails }
 
 export query list(user: User, db: State) -> List<ListedSpecies> {
-  access.all_species(db, user).map((id, saved) => ListedSpecies { id, details: details_of(saved) })
+  access.all_species(db, access.member(user))
+    .map((id, saved) => ListedSpecies { id, details: details_of(saved) })
 }
 
 export mutation add(_: Staff, edit db: State, edit tx: Tx, details: SpeciesDetails) -> Text {

@@ -1,7 +1,7 @@
 import test_tabs { css }
 import server/scenarios { TestClient }
-import ./account { joined, signed_in }
 import ./main { play }
+import ./people { first_steward, invited }
 
 pub fn add_species(steward: TestClient, botanical_name: Name, common_name: Name) -> Text {
   steward.send(Server.species.add(SpeciesDetails { botanical_name, common_name }))
@@ -9,7 +9,7 @@ pub fn add_species(steward: TestClient, botanical_name: Name, common_name: Name)
 
 test "a species can't be listed twice, however it's written" with scenarios {
   play(() => {
-    steward = signed_in("admin")
+    steward = first_steward()
     _ = add_species(steward, "Brassica oleracea", "Cabbages")
     spellings: List<Name> = [
       " brassica  OLERACEA",
@@ -28,7 +28,7 @@ test "a species can't be listed twice, however it's written" with scenarios {
 
 test "a steward adds, renames and removes a species" with scenarios, test_tabs {
   play(() => {
-    tab = signed_in("admin").open_tab("/species")
+    tab = first_steward().open_tab("/species")
     tab.click("Add a species")
     tab.type("Botanical name", "Zea")
     tab.click(css("[role=option]", showing: "Zea mays"))
@@ -50,8 +50,8 @@ test "a steward adds, renames and removes a species" with scenarios, test_tabs {
 
 test "a grower sees the species, and can't change them" with scenarios, test_tabs {
   play(() => {
-    _ = add_species(signed_in("admin"), "Zea mays", "Maize")
-    rui = joined("rui")
+    _ = add_species(first_steward(), "Zea mays", "Maize")
+    (rui, _) = invited("rui")
     tab = rui.open_tab("/species")
     expect tab.is_visible("Zea mays") and tab.count(css("main button")) == 0
     expect add_species(rui, "Vicia faba", "Broad beans") fails e and e.kind is :forbidden

@@ -10,13 +10,13 @@ fn is_allowed(user_id: Str, role: Role, make_edit: fn(edit State)) -> Bool {
 }
 
 test "only a steward can set someone else's name" {
-  expect is_allowed("rui", :member, db => db.names.put("rui", "Rui"))
-  expect not is_allowed("ana", :member, db => db.names.put("rui", "Rui"))
-  expect is_allowed("ana", :staff, db => db.names.put("rui", "Rui"))
+  expect is_allowed("rui", :grower, db => db.names.put("rui", "Rui"))
+  expect not is_allowed("ana", :grower, db => db.names.put("rui", "Rui"))
+  expect is_allowed("ana", :steward, db => db.names.put("rui", "Rui"))
 }
 
 test "only a steward changes the circle's records" {
   maize = Species { botanical_name: "Zea mays", common_name: "Maize" }
-  expect is_allowed("ana", :staff, db => db.species.put("maize", maize))
-  expect not is_allowed("rui", :member, db => db.species.put("maize", maize))
+  expect is_allowed("ana", :steward, db => db.species.put("maize", maize))
+  expect not is_allowed("rui", :grower, db => db.species.put("maize", maize))
 }

@@ -1,44 +1,86 @@
 // A user's own account.
+import editing { Draft }
+import messages
+import widgets/toasts
 import ../../src/account
 import ./forms { Field }
 import ./layout { Shell }
 
 view AccountScreen() at "/account" in Shell {
-  live is_staff = await Server.account.is_staff()
-  var is_changed = false
+  live me = await Server.account.me()
 
-  <title>"Your account"</title>
-  <nav class="row">
-    <button on.click={Server.sign_out("/")}>"Sign out"</button>
-    if @is_staff { <a href="/people">"People"</a> }
-  </nav>
-  <h1>"Your account"</h1>
+  <title>{say(:title)}</title>
+  <header>
+    <h1>{say(:title)}</h1>
+    <button on.click={Server.sign_out("/")}>{say(:sign_out)}</button>
+  </header>
+  <div class="columns">
+    <NameForm name={@me.name}/>
+    <PasswordForm/>
+  </div>
+}
+
+view NameForm(name: account.UserName) {
+  var draft = Draft.of(name)
+
   <form
     class="card"
+    edits={edit @draft}
+    key="name"
     on.submit={
-      @is_changed = false
-      await Server.account.change_password(form)
-      form.reset()
-      @is_changed = true
+      await Server.account.rename(form)
+      toasts.show(say(:name_changed), kind: :success)
     }
   >
     <Field
-      label="Current password"
+      label={say(:name)}
+      hint={say(:name_hint)}
+      value={edit @draft}
+      required
+      autocomplete="name"
+    />
+    <footer><button>{say(:change_name)}</button></footer>
+  </form>
+}
+
+view PasswordForm() {
+  <form
+    class="card"
+    on.submit={
+      await Server.account.change_password(form)
+      form.reset()
+      toasts.show(say(:password_changed), kind: :success)
+    }
+  >
+    <Field
+      label={say(:old_password)}
       name="old_password"
       type="password"
       required
       autocomplete="current-password"
     />
     <Field
-      label="New password"
+      label={say(:new_password)}
       name="new_password"
       type="password"
       required
       autocomplete="new-password"
     />
-    <button class="primary">"Change password"</button>
-    <p role="status">
-      if @is_changed { "Your password has been changed." }
-    </p>
+    <footer><button>{say(:change_password)}</button></footer>
   </form>
 }
+
+table Say          | text: Literal? {
+  title            | `Your account`
+  sign_out         | `Sign out`
+  name             | `Name`
+  name_hint        | `The rest of the circle sees this. Only stewards see your email address.`
+  change_name      | `Change name`
+  name_changed     | `Your name has been changed.`
+  old_password     | `Current password`
+  new_password     | `New password`
+  change_password  | `Change password`
+  password_changed | `Your password has been changed.`
+}
+
+Say is translated

@@ -1,15 +1,15 @@
-// The page. Each screen is a view with an address. To add one, write it in a file of its own and
-// import that file here.
+// The page. Each screen is a view with an address, in one of the files that's imported here.
 import calls { CallError }
+import icons { Icon }
+import messages
 import site
 import ./layout { Layout }
 import ./account_screen
 import ./people_screen
 import ./reset_screens
-import ./species_screen
 import ./sign_in { SignInForm }
+import ./species_screen
 
-// The page's settings, which an ordinary app leaves as they are.
 const config = site.Config {}
 
 // This takes a screen's place if there's no such address, or if a query that the screen awaits is
@@ -17,9 +17,22 @@ const config = site.Config {}
 view ErrorPage(error: CallError) at else in Layout {
   // If a session has just ended, the layout is already offering a sign-in.
   if error.kind is :signed_out and not Server.session_ended {
-    <SignInForm/>
+    <main class="flow narrow"><SignInForm/></main>
   } else {
-    <h1>{error.message}</h1>
-    <a href="/">"Go to the calendar"</a>
+    <main class="flow narrow notice">
+      <Icon name={icons.sprout}/>
+      <h1>{error.message}</h1>
+      <div class="row">
+        <a class="button primary" href="/" rel="external">{say(:to_calendar)}</a>
+        <a class="button" href="/account">{say(:account)}</a>
+      </div>
+    </main>
   }
 }
+
+table Say     | text: Literal? {
+  to_calendar | `Go to the calendar`
+  account     | `Your account`
+}
+
+Say is translated

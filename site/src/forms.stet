@@ -20,11 +20,11 @@ pub view FormDialog(title: Str, on.close, children: view()) {
 }
 
 // A form's buttons. `children` are any others, which go first.
-pub view FormButtons(on.cancel, children: view()) {
+pub view FormButtons(submit: Str? = none, on.cancel, children: view()) {
   <footer>
     children()
     <button type="button" on.click={on.cancel()}>{say(:cancel)}</button>
-    <button class="primary">{say(:save)}</button>
+    <button class="primary">{submit else say(:save)}</button>
   </footer>
 }
 

@@ -24,27 +24,34 @@ pub view Layout(children: view()) {
 
 // Goes around the screens that need an account.
 pub view Shell(children: view()) in Layout {
-  live name = await Server.account.my_name()
+  live me = await Server.account.me()
 
   task live { await Server.follow_changes() }
 
   <div class="shell">
     <header>
       <a class="brand" href="/"><Icon name={icons.sprout}/>{say(:app_name)}</a>
-      <nav>
-        <NavLink href="/species" sections={["species"]}>
-          <Icon name={icons.bean}/>{say(:seeds)}
-        </NavLink>
-      </nav>
+      if @me.role is not :newcomer { <Sections is_steward={@me.role is :steward}/> }
       <div class="row">
         <a class="account-link" href="/account" aria-label={say(:account)}>
-          <Avatar name={@name}/>
-          <span class="wide-only">{@name}</span>
+          <Avatar name={@me.name}/>
+          <span class="wide-only">{@me.name}</span>
         </a>
       </div>
     </header>
     <main class="flow">children()</main>
   </div>
+}
+
+view Sections(is_steward: Bool) {
+  <nav>
+    <NavLink href="/species" sections={["species"]}><Icon name={icons.bean}/>{say(:seeds)}</NavLink>
+    if is_steward {
+      <NavLink href="/people" sections={["people"]}>
+        <Icon name={icons.users}/>{say(:people)}
+      </NavLink>
+    }
+  </nav>
 }
 
 // The link is marked while the address begins with one of `sections`.
@@ -60,6 +67,7 @@ table Say       | text: Literal? {
   app_name      | `A Season to Save Seed`
   sign_in_again | `Sign in again`
   seeds         | `Seeds`
+  people        | `People`
   account       | `Your account`
 }
 

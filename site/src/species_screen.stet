@@ -11,14 +11,14 @@ import ./species_form { SpeciesForm }
 view Home() at "/" in Shell {}
 
 view SpeciesScreen() at "/species" in Shell {
-  live is_steward = await Server.account.is_staff()
+  live me = await Server.account.me()
   live all_species = await Server.species.list()
   var is_adding = false
 
   <title>{say(:title)}</title>
   <header>
     <hgroup><h1>{say(:title)}</h1><p>{say(:lead)}</p></hgroup>
-    if @is_steward {
+    if @me.role is :steward {
       <button class="primary" on.click={@is_adding = true}>
         <Icon name={icons.plus}/>{say(:add)}
       </button>
@@ -27,7 +27,7 @@ view SpeciesScreen() at "/species" in Shell {
   if @all_species.is_empty() { <p class="empty">{say(:no_species)}</p> }
   <ul class="list">
     for listed in by_common_name(@all_species) {
-      <SpeciesRow listed={listed} may_edit={@is_steward}/>
+      <SpeciesRow listed={listed} may_edit={@me.role is :steward}/>
     }
   </ul>
   if @is_adding {
