@@ -1,0 +1,15 @@
+import time { Date }
+
+// The days on which a crop may flower, including the first and the last.
+pub data Period { first: Date, last: Date } where first <= last
+
+pub fn Period.overlaps(self, other: Period) -> Bool {
+  claim result == (any day: Date { @first <= day <= @last and other.first <= day <= other.last })
+
+  @first <= other.last and other.first <= @last
+}
+
+pub fn Period.days(self) -> Int { @last.day_number() - @first.day_number() + 1 }
+
+// A turn belongs to the season in which it starts.
+pub fn Period.season(self) -> Int { @first.year }
