@@ -3,7 +3,7 @@
 import calls
 import server/backend { User }
 import ./roles { Role }
-import ./state { Species, State }
+import ./state { Species, State, Variety }
 
 // A caller who has been let in. Only `member` makes one, so whatever takes one can't skip the test.
 pub check Member { pub readonly id: Text, pub readonly is_steward: Bool }
@@ -19,3 +19,4 @@ pub fn member(user: User) -> Member {
 }
 
 pub fn all_species(db: State, _: Member) -> Map<Text, Species> { db.species.all().to_map() }
+pub fn all_varieties(db: State, _: Member) -> Map<Text, Variety> { db.varieties.all().to_map() }

@@ -13,6 +13,7 @@ test "each route keeps users apart" with scenarios {
     :shared("/_calls/account/join"),
     :shared("/_calls/reset/*"),
     :shared("/_calls/species/list"),
+    :shared("/_calls/varieties/list"),
   ])
 }
 
@@ -39,6 +40,7 @@ const only_for_members =
 const only_for_stewards: List<Text> = [
   "/_calls/people/*",
   "/_calls/species/* except /_calls/species/list",
+  "/_calls/varieties/* except /_calls/varieties/list",
 ]
 
 // This is called for each of two growers, on one server.
@@ -48,6 +50,7 @@ fn set_up_users(name: Str) -> Customer {
   expect signed_out.post("/_calls/sign_out", "").status() == 204
   (leaver, leaver_id) = invited("left-{name}", :steward)
   steward.send(Server.people.set_disabled(leaver_id, true))
+  steward.send(Server.people.invite("invited-{name}", "invited-{name}@example.com"))
   Customer {
     people: [grower],
     staff: [copy steward],

@@ -29,7 +29,7 @@ test "a newcomer sees nothing of the circle until a steward lets them in"
     with scenarios, test_tabs {
   play(() => {
     rui = joined("rui")
-    tab = rui.open_tab("/species")
+    tab = rui.open_tab("/seeds")
     expect tab.is_visible("A steward hasn't let you into the circle yet.")
     expect rui.send(Server.species.list()) fails e and e.kind is :forbidden
 

@@ -28,7 +28,7 @@ test "a species can't be listed twice, however it's written" with scenarios {
 
 test "a steward adds, renames and removes a species" with scenarios, test_tabs {
   play(() => {
-    tab = first_steward().open_tab("/species")
+    tab = first_steward().open_tab("/seeds")
     tab.click("Add a species")
     tab.type("Botanical name", "Zea")
     tab.click(css("[role=option]", showing: "Zea mays"))
@@ -52,7 +52,7 @@ test "a grower sees the species, and can't change them" with scenarios, test_tab
   play(() => {
     _ = add_species(first_steward(), "Zea mays", "Maize")
     (rui, _) = invited("rui")
-    tab = rui.open_tab("/species")
+    tab = rui.open_tab("/seeds")
     expect tab.is_visible("Zea mays") and tab.count(css("main button")) == 0
     expect add_species(rui, "Vicia faba", "Broad beans") fails e and e.kind is :forbidden
   })

@@ -14,13 +14,24 @@ pub type Name = Text
   where not unicode.trim(it).is_empty() and it.char_count() <= 60,
     "Enter a name of up to 60 characters."
 
+pub type Note = Text where it.char_count() <= 300, "Keep this to 300 characters."
+pub type HarvestYear = Int where 1900 <= it <= 9999, "Enter a year in full, such as 2021."
+
 // Varieties refer to a species by its id, so that a slip in spelling can't hide a clash.
 pub data Species { botanical_name: Name, common_name: Name }
+
+pub data Variety { name: Name, species_id: Text, harvest_year: HarvestYear, note: Note }
+pub data VarietyIndexes { species: store.Index<Text> }
+
+pub VarietyIndexes is store.Indexes<Text, Variety> {
+  fn add_keys(edit self, _id: Text, variety: Variety) { @species.add(variety.species_id) }
+}
 
 pub type State {
   // By user id. Show these to others, and not email addresses.
   pub names: store.Table<Text, UserName> = store.Table(),
   pub species: store.Table<Text, Species> = store.Table(),
+  pub varieties: store.Table<Text, Variety, store.InMemory, VarietyIndexes> = store.Table(),
 }
 
 pub State is store.Tables
@@ -44,13 +55,33 @@ pub State is saved_state.Stored {
 
   // This runs after every change. If a rule is broken, nothing is saved.
   fn rules(before: State, after: State, edit tx: saved_state.Tx) {
-    State { names, species } = after
+    State { names, species, varieties } = after
     is_steward = tx.role >= Role.steward.rank()
 
     only_own_name = names.all_changes(before.names, (member_id, _, _) => member_id == tx.user_id)
     tx.guard_rule("only a steward can set someone else's name", only_own_name or is_steward)
 
     same_records = species.all_changes(before.species, (_, _, _) => false)
+      and varieties.all_changes(before.varieties, (_, _, _) => false)
     tx.guard_rule("only a steward changes the circle's records", same_records or is_steward)
   }
+
+  fn invariants(before: State, after: State, edit checks: saved_state.Checks) {
+    State { species, varieties, .. } = after
+
+    has_species = varieties.all_new_values(
+      before.varieties,
+      it => it.species_id,
+      id => species.has(id),
+    )
+      and species.all_changes(
+        before.species,
+        (id, _, _) => species.has(id) or not after.has_varieties(id),
+      )
+    checks.guard_rule("a variety's species exists", has_species)
+  }
+}
+
+pub fn State.has_varieties(self, species_id: Text) -> Bool {
+  @varieties.count_by(it => it.species, species_id) > 0
 }

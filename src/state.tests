@@ -1,8 +1,11 @@
 // These tests break each rule in `State.rules` on purpose. The mutations never do, so nothing else
 // would notice if a rule were weakened or removed.
 
+const pigarro = Variety { name: "Pigarro", species_id: "zea", harvest_year: 2020, note: "" }
+
 fn is_allowed(user_id: Str, role: Role, make_edit: fn(edit State)) -> Bool {
-  before = State {}
+  var before = State {}
+  before.species.put("zea", Species { botanical_name: "Zea mays", common_name: "Maize" })
   var after = copy before, tx = saved_state.fake_tx(user_id, Moment.epoch(), role.rank())
   make_edit(edit after)
   saved_state.run_rules(before, after, edit tx)
@@ -19,4 +22,5 @@ test "only a steward changes the circle's records" {
   maize = Species { botanical_name: "Zea mays", common_name: "Maize" }
   expect is_allowed("ana", :steward, db => db.species.put("maize", maize))
   expect not is_allowed("rui", :grower, db => db.species.put("maize", maize))
+  expect not is_allowed("rui", :grower, db => db.varieties.put("pigarro", pigarro))
 }

@@ -7,8 +7,8 @@ import ./layout { Layout }
 import ./account_screen
 import ./people_screen
 import ./reset_screens
+import ./seeds_screen
 import ./sign_in { SignInForm }
-import ./species_screen
 
 const config = site.Config {}
 

@@ -45,7 +45,7 @@ pub view Shell(children: view()) in Layout {
 
 view Sections(is_steward: Bool) {
   <nav>
-    <NavLink href="/species" sections={["species"]}><Icon name={icons.bean}/>{say(:seeds)}</NavLink>
+    <NavLink href="/seeds" sections={["seeds"]}><Icon name={icons.bean}/>{say(:seeds)}</NavLink>
     if is_steward {
       <NavLink href="/people" sections={["people"]}>
         <Icon name={icons.users}/>{say(:people)}

@@ -2,37 +2,30 @@
 import icons { Icon }
 import locale
 import messages
-import ../../src/account
 import ../../src/species { ListedSpecies }
 import ./forms { EditButton }
-import ./layout { Shell }
 import ./species_form { SpeciesForm }
 
-view Home() at "/" in Shell {}
-
-view SpeciesScreen() at "/species" in Shell {
-  live me = await Server.account.me()
-  live all_species = await Server.species.list()
+pub view SpeciesList(all_species: List<ListedSpecies>, may_edit: Bool) {
   var is_adding = false
 
-  <title>{say(:title)}</title>
-  <header>
-    <hgroup><h1>{say(:title)}</h1><p>{say(:lead)}</p></hgroup>
-    if @me.role is :steward {
-      <button class="primary" on.click={@is_adding = true}>
-        <Icon name={icons.plus}/>{say(:add)}
-      </button>
+  <section>
+    <header>
+      <hgroup><h2>{say(:title)}</h2><p>{say(:lead)}</p></hgroup>
+      if may_edit {
+        <button on.click={@is_adding = true}><Icon name={icons.plus}/>{say(:add)}</button>
+      }
+    </header>
+    if all_species.is_empty() { <p class="empty">{say(:no_species)}</p> }
+    <ul class="list species">
+      for listed in by_common_name(all_species) {
+        <SpeciesRow listed={listed} may_edit={may_edit}/>
+      }
+    </ul>
+    if @is_adding {
+      <SpeciesForm listed={none} on.close={@is_adding = false}/>
     }
-  </header>
-  if @all_species.is_empty() { <p class="empty">{say(:no_species)}</p> }
-  <ul class="list">
-    for listed in by_common_name(@all_species) {
-      <SpeciesRow listed={listed} may_edit={@me.role is :steward}/>
-    }
-  </ul>
-  if @is_adding {
-    <SpeciesForm listed={none} on.close={@is_adding = false}/>
-  }
+  </section>
 }
 
 view SpeciesRow(listed: ListedSpecies, may_edit: Bool) {

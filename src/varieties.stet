@@ -1,0 +1,77 @@
+// The varieties that the circle keeps, and how old each one's seed is.
+import calls { Edit, Seen }
+import unicode
+import server/backend { Now, Staff, Tx, User }
+import ./access
+import ./state { HarvestYear, Name, Note, State, Variety }
+import ./today { today }
+
+pub data VarietyDetails { name: Name, species_id: Text, harvest_year: HarvestYear, note: Note = "" }
+
+pub data ListedVariety { key id: Text, details: VarietyDetails, species: Text, seed_age: Int }
+
+// The oldest seed comes first.
+export query list(user: User, db: State, now: Now) -> List<ListedVariety> {
+  member = access.member(user)
+  (all_species, this_year) = (access.all_species(db, member), today(now).year)
+  listed = access.all_varieties(db, member).map((id, saved) => ListedVariety {
+    id,
+    details: details_of(saved),
+    species: all_species.get(saved.species_id)?.common_name else panic("a variety has a species"),
+    seed_age: this_year - saved.harvest_year,
+  })
+
+  listed.sorted_by(it => it.details.harvest_year)
+}
+
+export mutation add(_: Staff, edit db: State, edit tx: Tx, details: VarietyDetails) -> Text {
+  id = tx.new_id()
+  save(edit db, id, details, tx.now)
+  id
+}
+
+export mutation update(
+  _: Staff,
+  edit db: State,
+  edit tx: Tx,
+  id: Text,
+  change: Edit<VarietyDetails>,
+) -> VarietyDetails {
+  saved = db.varieties.get(id) else fail calls.not_found("That variety has been removed.")
+  details = change.over(details_of(saved))
+  save(edit db, id, details, tx.now)
+  details
+}
+
+export mutation remove(_: Staff, edit db: State, id: Text, seen: Seen<VarietyDetails>) {
+  saved = db.varieties.get(id) else return
+  seen.check_unchanged(details_of(saved))
+  db.varieties.remove(id)
+}
+
+fn details_of(saved: Variety) -> VarietyDetails {
+  Variety { name, species_id, harvest_year, note } = saved
+  VarietyDetails { name, species_id, harvest_year, note }
+}
+
+fn save(edit db: State, id: Str, details: VarietyDetails, now: Moment) {
+  VarietyDetails { name, species_id, harvest_year, note } = details
+  if not db.species.has(species_id) {
+    fail calls.invalid("Choose one of the circle's species.", "species_id")
+  }
+
+  if harvest_year > today(now).year {
+    fail calls.invalid("That year hasn't come yet.", "harvest_year")
+  }
+
+  // A variety that was listed twice would be kept apart from itself.
+  siblings = db.varieties.all_with_key(it => it.species, species_id).to_map()
+  name_key = unicode.name_key(name)
+  if siblings.any(
+    (other_id, other) => other_id != id and unicode.name_key(other.name) == name_key
+  ) {
+    fail calls.invalid("That species already has a variety of this name.", "name")
+  }
+
+  db.varieties.put(id, Variety { name, species_id, harvest_year, note })
+}
