@@ -2,6 +2,7 @@ import server/access_test { Customer }
 import server/scenarios { anonymous }
 import server/two_worlds
 import ./account { joined }
+import ./gardens { GardenDetails, add_garden }
 import ./main { play }
 import ./people { first_steward, invited }
 
@@ -12,6 +13,7 @@ test "each route keeps users apart" with scenarios {
   access_test.run(play, set_up_users, [
     :shared("/_calls/account/join"),
     :shared("/_calls/reset/*"),
+    :shared("/_calls/gardens/list"),
     :shared("/_calls/species/list"),
     :shared("/_calls/varieties/list"),
   ])
@@ -32,12 +34,31 @@ test "only a steward can tell what a member's email address is" with scenarios {
   })
 }
 
+test "a neighbor can't tell what a garden's address is" with scenarios {
+  set_time_limit(5m)
+  two_worlds.run(play, worlds => {
+    (steward, (rui, rui_id)) = (first_steward(), invited("rui"))
+    _ = add_garden(steward, "Eira", [rui_id])
+    garden = GardenDetails { name: "Lameiro", village: "Soajo", address: "Rua da Fonte 3" }
+    _ = worlds.secretly_either(
+      owner: steward,
+      outsiders: [rui, anonymous()],
+      () => steward.post_call(Server.gardens.add(garden)),
+      () => steward.post_call(Server.gardens.add(GardenDetails {
+        ..garden,
+        address: "Largo do Eiró 12",
+      })),
+    )
+  })
+}
+
 // What a lower role may use comes after `except`, so that a route that's added later is refused
 // too.
 const only_for_members =
   "/_calls/* except /_calls/account/* /_calls/reset/* /_calls/session /_calls/sign_out"
 
 const only_for_stewards: List<Text> = [
+  "/_calls/gardens/* except /_calls/gardens/list",
   "/_calls/people/*",
   "/_calls/species/* except /_calls/species/list",
   "/_calls/varieties/* except /_calls/varieties/list",

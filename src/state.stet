@@ -2,8 +2,10 @@
 // synced to a log on disk before the reply is sent.
 import unicode
 import server/members
+import server/private_rows { Private }
 import server/saved_state
 import server/store
+import ./crossing { Neighbors }
 import ./roles { Role }
 
 // A form shows the message that follows each `where`.
@@ -27,11 +29,20 @@ pub VarietyIndexes is store.Indexes<Text, Variety> {
   fn add_keys(edit self, _id: Text, variety: Variety) { @species.add(variety.species_id) }
 }
 
+pub data Garden { name: Name, village: Name, grower_ids: List<Text> }
+
 pub type State {
   // By user id. Show these to others, and not email addresses.
   pub names: store.Table<Text, UserName> = store.Table(),
   pub species: store.Table<Text, Species> = store.Table(),
   pub varieties: store.Table<Text, Variety, store.InMemory, VarietyIndexes> = store.Table(),
+  pub gardens: store.Table<Text, Garden> = store.Table(),
+
+  // A garden is often someone's home. Each address is kept under its garden's id, which owns it.
+  pub addresses: store.Table<Text, Private<Note>> = store.Table(),
+
+  // Each pair of gardens that are close, with the lower id first. Only the keys matter.
+  pub neighbors: store.Table<(Text, Text), Bool> = store.Table(),
 }
 
 pub State is store.Tables
@@ -55,7 +66,7 @@ pub State is saved_state.Stored {
 
   // This runs after every change. If a rule is broken, nothing is saved.
   fn rules(before: State, after: State, edit tx: saved_state.Tx) {
-    State { names, species, varieties } = after
+    State { names, species, varieties, gardens, addresses, neighbors } = after
     is_steward = tx.role >= Role.steward.rank()
 
     only_own_name = names.all_changes(before.names, (member_id, _, _) => member_id == tx.user_id)
@@ -63,6 +74,9 @@ pub State is saved_state.Stored {
 
     same_records = species.all_changes(before.species, (_, _, _) => false)
       and varieties.all_changes(before.varieties, (_, _, _) => false)
+      and gardens.all_changes(before.gardens, (_, _, _) => false)
+      and addresses.all_changes(before.addresses, (_, _, _) => false)
+      and neighbors.all_changes(before.neighbors, (_, _, _) => false)
     tx.guard_rule("only a steward changes the circle's records", same_records or is_steward)
   }
 
@@ -85,3 +99,11 @@ pub State is saved_state.Stored {
 pub fn State.has_varieties(self, species_id: Text) -> Bool {
   @varieties.count_by(it => it.species, species_id) > 0
 }
+
+pub fn State.grows_in(self, user_id: Str, garden_id: Text) -> Bool {
+  claim result == (@gardens.row(garden_id) is some(garden) and garden.grower_ids.has(user_id))
+
+  @gardens.get(garden_id)?.grower_ids.has(user_id) else false
+}
+
+pub fn State.neighbor_pairs(self) -> Neighbors { Set.of(@neighbors.all().keys()) }

@@ -3,6 +3,10 @@
 
 const pigarro = Variety { name: "Pigarro", species_id: "zea", harvest_year: 2020, note: "" }
 
+fn garden_of(grower_id: Text) -> Garden {
+  Garden { name: "Eira", village: "Soajo", grower_ids: [grower_id] }
+}
+
 fn is_allowed(user_id: Str, role: Role, make_edit: fn(edit State)) -> Bool {
   var before = State {}
   before.species.put("zea", Species { botanical_name: "Zea mays", common_name: "Maize" })
@@ -23,4 +27,7 @@ test "only a steward changes the circle's records" {
   expect is_allowed("ana", :steward, db => db.species.put("maize", maize))
   expect not is_allowed("rui", :grower, db => db.species.put("maize", maize))
   expect not is_allowed("rui", :grower, db => db.varieties.put("pigarro", pigarro))
+  expect not is_allowed("rui", :grower, db => db.gardens.put("eira", garden_of("rui")))
+  expect not is_allowed("rui", :grower, db => db.addresses.put("eira", Private("eira", "Here")))
+  expect not is_allowed("rui", :grower, db => db.neighbors.put(("eira", "horta"), true))
 }

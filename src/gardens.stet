@@ -1,0 +1,109 @@
+// The circle's gardens, who grows in each, and which are close together.
+import calls { Edit, Seen }
+import unicode
+import server/backend { Staff, Tx, User }
+import server/private_rows { Private }
+import ./access
+import ./access { Member }
+import ./account
+import ./crossing { are_close }
+import ./roles { Role }
+import ./state { Garden, Name, Note, State }
+
+pub data GardenDetails {
+  name: Name,
+  village: Name,
+  grower_ids: List<Text> = [],
+  address: Note = "",
+}
+
+// The address in `details` is blank for someone who may not see it.
+pub data ListedGarden {
+  key id: Text,
+  details: GardenDetails,
+  grower_names: List<Text>,
+  neighbor_ids: List<Text>,
+  is_mine: Bool,
+}
+
+export query list(user: User, db: State) -> List<ListedGarden> {
+  member = access.member(user)
+  (gardens, neighbors) = (access.all_gardens(db, member), access.neighbors(db, member))
+  gardens.map((id, saved) => ListedGarden {
+    id,
+    details: details_of(db, member, id, saved),
+    grower_names: saved.grower_ids.map(grower_id => account.name_of(db, grower_id)),
+    neighbor_ids: gardens.keys().filter(other => other != id and are_close(neighbors, id, other)),
+    is_mine: db.grows_in(member.id, id),
+  })
+}
+
+export mutation add(_: Staff, edit db: State, edit tx: Tx, details: GardenDetails) -> Text {
+  id = tx.new_id()
+  save(edit db, tx, id, details)
+  id
+}
+
+export mutation update(
+  staff: Staff,
+  edit db: State,
+  edit tx: Tx,
+  id: Text,
+  change: Edit<GardenDetails>,
+) -> GardenDetails {
+  saved = find(db, id)
+  details = change.over(details_of(db, access.member(User.of_staff(staff)), id, saved))
+  save(edit db, tx, id, details)
+  details
+}
+
+export mutation remove(staff: Staff, edit db: State, id: Text, seen: Seen<GardenDetails>) {
+  saved = db.gardens.get(id) else return
+  seen.check_unchanged(details_of(db, access.member(User.of_staff(staff)), id, saved))
+  db.gardens.remove(id)
+  db.addresses.remove(id)
+  for pair in db.neighbors.all().keys() {
+    if pair.0 == id or pair.1 == id { db.neighbors.remove(pair) }
+  }
+}
+
+export mutation set_close(_: Staff, edit db: State, id: Text, other_id: Text, is_close: Bool) {
+  _ = (find(db, id), find(db, other_id))
+  if id == other_id { fail calls.invalid("Choose two different gardens.") }
+
+  pair = if id < other_id { (id, other_id) } else { (other_id, id) }
+  if is_close { db.neighbors.put(pair, true) } else { db.neighbors.remove(pair) }
+}
+
+// Takes someone whose account is going off the list of each garden that they're in.
+pub fn forget_grower(edit db: State, grower_id: Str) {
+  for id in db.gardens.all().keys() {
+    _ = db.gardens.update(id, garden => garden.grower_ids.retain(it => it != grower_id))
+  }
+}
+
+fn find(db: State, id: Text) -> Garden {
+  db.gardens.get(id) else fail calls.not_found("That garden has been removed.")
+}
+
+fn details_of(db: State, member: Member, id: Text, saved: Garden) -> GardenDetails {
+  Garden { name, village, grower_ids } = saved
+  GardenDetails { name, village, grower_ids, address: access.address(db, member, id) else "" }
+}
+
+fn save(edit db: State, tx: Tx, id: Str, details: GardenDetails) {
+  GardenDetails { name, village, grower_ids, address } = details
+  name_key = unicode.name_key(name)
+  gardens = db.gardens.all().to_map()
+  if gardens.any((other_id, other) => other_id != id and unicode.name_key(other.name) == name_key) {
+    fail calls.invalid("Another garden has this name.", "name")
+  }
+
+  are_members = grower_ids.all(it => (tx.members.get(it)?.role else 0) >= Role.grower.rank())
+  if not are_members or Set.of(grower_ids).size < grower_ids.size {
+    fail calls.invalid("Choose each grower once, from the people who have been let in.")
+  }
+
+  db.gardens.put(id, Garden { name, village, grower_ids })
+  db.addresses.put(id, Private(id, address))
+}

@@ -1,0 +1,73 @@
+import server/scenarios { TestClient }
+import ./account { joined }
+import ./main { play }
+import ./people { first_steward, id_of, invited }
+
+pub fn add_garden(
+  steward: TestClient,
+  name: Name,
+  grower_ids: List<Text> = [],
+  address: Note = "",
+) -> Text {
+  steward.send(Server.gardens.add(GardenDetails { name, village: "Soajo", grower_ids, address }))
+}
+
+fn neighbor_ids(member: TestClient) -> List<List<Text>> {
+  member.send(Server.gardens.list()).map(it => it.neighbor_ids)
+}
+
+test "being close goes both ways, isn't passed on, and can be undone from either side"
+    with scenarios {
+  play(() => {
+    steward = first_steward()
+    (a, b, c) = (add_garden(steward, "A"), add_garden(steward, "B"), add_garden(steward, "C"))
+    steward.send(Server.gardens.set_close(a, b, true))
+    steward.send(Server.gardens.set_close(c, b, true))
+    expect neighbor_ids(steward) == [[b], [a, c], [b]]
+    steward.send(Server.gardens.set_close(b, a, false))
+    expect neighbor_ids(steward) == [[], [c], [b]]
+    expect steward.send(Server.gardens.set_close(a, a, true)) fails e and e.kind is :invalid
+    expect steward.send(Server.gardens.set_close(a, "gone", true)) fails e and e.kind is :not_found
+  })
+}
+
+test "a garden that's removed is nobody's neighbor" with scenarios {
+  play(() => {
+    steward = first_steward()
+    (a, b) = (add_garden(steward, "A"), add_garden(steward, "B"))
+    steward.send(Server.gardens.set_close(a, b, true))
+    steward.send(Server.gardens.remove(b, Seen.of(steward.send(Server.gardens.list())[1].details)))
+    expect neighbor_ids(steward) == [[]]
+  })
+}
+
+test "only its growers and the stewards see a garden's address" with scenarios {
+  play(() => {
+    (steward, (rui, rui_id), (ana, _)) = (first_steward(), invited("rui"), invited("ana"))
+    _ = add_garden(steward, "Eira", [rui_id], address: "Rua da Fonte 3")
+    addresses = [steward, rui, ana].map(it => it.send(Server.gardens.list())[0].details.address)
+    expect addresses == ["Rua da Fonte 3", "Rua da Fonte 3", ""]
+  })
+}
+
+test "a garden has a name of its own, and growers who have been let in" with scenarios {
+  play(() => {
+    (steward, _, (_, rui_id)) = (first_steward(), joined("new"), invited("rui"))
+    _ = add_garden(steward, "Eira")
+    expect add_garden(steward, "EIRA ") fails e and e.message == "Another garden has this name."
+    wrong: List<List<Text>> = [[id_of(steward, "new")], ["nobody"], [rui_id, rui_id]]
+    for grower_ids in wrong {
+      expect add_garden(steward, "Lameiro", grower_ids) fails e and e.kind is :invalid
+    }
+  })
+}
+
+test "withdrawing an invitation takes the person out of their gardens" with scenarios {
+  play(() => {
+    steward = first_steward()
+    steward.send(Server.people.invite("Rui", "rui@example.com"))
+    _ = add_garden(steward, "Eira", [id_of(steward, "rui")])
+    steward.send(Server.people.withdraw(id_of(steward, "rui")))
+    expect steward.send(Server.gardens.list())[0].details.grower_ids.is_empty()
+  })
+}
