@@ -67,7 +67,8 @@ export mutation remove(staff: Staff, edit db: State, id: Text, seen: Seen<Garden
   }
 }
 
-export mutation set_close(_: Staff, edit db: State, id: Text, other_id: Text, is_close: Bool) {
+export mutation set_close(_: Staff, edit db: State, ids: (Text, Text), is_close: Bool) {
+  (id, other_id) = ids
   _ = (find(db, id), find(db, other_id))
   if id == other_id { fail calls.invalid("Choose two different gardens.") }
 

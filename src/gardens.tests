@@ -1,3 +1,4 @@
+import test_tabs { css }
 import server/scenarios { TestClient }
 import ./account { joined }
 import ./main { play }
@@ -21,13 +22,14 @@ test "being close goes both ways, isn't passed on, and can be undone from either
   play(() => {
     steward = first_steward()
     (a, b, c) = (add_garden(steward, "A"), add_garden(steward, "B"), add_garden(steward, "C"))
-    steward.send(Server.gardens.set_close(a, b, true))
-    steward.send(Server.gardens.set_close(c, b, true))
+    steward.send(Server.gardens.set_close((a, b), true))
+    steward.send(Server.gardens.set_close((c, b), true))
     expect neighbor_ids(steward) == [[b], [a, c], [b]]
-    steward.send(Server.gardens.set_close(b, a, false))
+    steward.send(Server.gardens.set_close((b, a), false))
     expect neighbor_ids(steward) == [[], [c], [b]]
-    expect steward.send(Server.gardens.set_close(a, a, true)) fails e and e.kind is :invalid
-    expect steward.send(Server.gardens.set_close(a, "gone", true)) fails e and e.kind is :not_found
+    expect steward.send(Server.gardens.set_close((a, a), true)) fails e and e.kind is :invalid
+    expect steward.send(Server.gardens.set_close((a, "gone"), true)) fails e
+      and e.kind is :not_found
   })
 }
 
@@ -35,7 +37,7 @@ test "a garden that's removed is nobody's neighbor" with scenarios {
   play(() => {
     steward = first_steward()
     (a, b) = (add_garden(steward, "A"), add_garden(steward, "B"))
-    steward.send(Server.gardens.set_close(a, b, true))
+    steward.send(Server.gardens.set_close((a, b), true))
     steward.send(Server.gardens.remove(b, Seen.of(steward.send(Server.gardens.list())[1].details)))
     expect neighbor_ids(steward) == [[]]
   })
@@ -69,5 +71,48 @@ test "withdrawing an invitation takes the person out of their gardens" with scen
     _ = add_garden(steward, "Eira", [id_of(steward, "rui")])
     steward.send(Server.people.withdraw(id_of(steward, "rui")))
     expect steward.send(Server.gardens.list())[0].details.grower_ids.is_empty()
+  })
+}
+
+// ## Through the page
+
+test "a steward adds a garden with its grower, and says what it's close to"
+    with scenarios, test_tabs {
+  play(() => {
+    (steward, (rui, _)) = (first_steward(), invited("Rui"))
+    _ = (add_garden(steward, "Lameiro"), add_garden(steward, "Monte"))
+    office = steward.open_tab("/gardens")
+    office.click("Add a garden")
+    office.type("Name", "Eira")
+    office.type("Village", "Lindoso")
+    office.type("Address (optional)", "Rua da Fonte 3")
+    office.type("Who grows here", "ru")
+    office.click(css("[role=option]", text: "Rui"))
+    office.click("Save")
+    office.click("Close to Lameiro")
+
+    tab = rui.open_tab("/gardens")
+    expect tab.texts(css("aside dd")) == ["Lindoso", "Rua da Fonte 3", "Rui", "Lameiro"]
+    expect tab.texts(css(".spot.near strong")) == ["Lameiro"] and tab.count(css(".map path")) == 1
+    expect not tab.is_visible("Add a garden") and not tab.is_visible("Edit Eira")
+    tab.click("Monte")
+    expect tab.texts(css("aside dd")) == ["Soajo", "Nobody at present", "No other garden"]
+  })
+}
+
+test "editing a garden keeps its growers and its address" with scenarios, test_tabs {
+  play(() => {
+    (steward, (_, rui_id)) = (first_steward(), invited("Rui"))
+    _ = add_garden(steward, "Eira", [rui_id], address: "Rua da Fonte 3")
+    office = steward.open_tab("/gardens")
+    office.click("Edit Eira")
+    office.type("Village", "Lindoso")
+    office.click("Save")
+    expect office.texts(css("aside dd")) == ["Lindoso", "Rua da Fonte 3", "Rui"]
+
+    office.click("Edit Eira")
+    office.click(css("button.remove"))
+    office.click(css(".confirm button", text: "Remove"))
+    expect office.is_visible("No gardens have been recorded yet.")
   })
 }

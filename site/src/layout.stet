@@ -46,6 +46,9 @@ pub view Shell(children: view()) in Layout {
 view Sections(is_steward: Bool) {
   <nav>
     <NavLink href="/seeds" sections={["seeds"]}><Icon name={icons.bean}/>{say(:seeds)}</NavLink>
+    <NavLink href="/gardens" sections={["gardens"]}>
+      <Icon name={icons.fence}/>{say(:gardens)}
+    </NavLink>
     if is_steward {
       <NavLink href="/people" sections={["people"]}>
         <Icon name={icons.users}/>{say(:people)}
@@ -67,6 +70,7 @@ table Say       | text: Literal? {
   app_name      | `A Season to Save Seed`
   sign_in_again | `Sign in again`
   seeds         | `Seeds`
+  gardens       | `Gardens`
   people        | `People`
   account       | `Your account`
 }
