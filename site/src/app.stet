@@ -9,7 +9,7 @@ import ./gardens_screen
 import ./people_screen
 import ./reset_screens
 import ./seeds_screen
-import ./sign_in { SignInForm }
+import ./welcome { Welcome }
 
 const config = site.Config {}
 
@@ -18,7 +18,7 @@ const config = site.Config {}
 view ErrorPage(error: CallError) at else in Layout {
   // If a session has just ended, the layout is already offering a sign-in.
   if error.kind is :signed_out and not Server.session_ended {
-    <main class="flow narrow"><SignInForm/></main>
+    <Welcome/>
   } else {
     <main class="flow narrow notice">
       <Icon name={icons.sprout}/>

@@ -26,6 +26,7 @@ path.selected { stroke: var(--ochre); stroke-width: 3; stroke-dasharray: none }
   width: min(10.5rem, 30%);
   height: auto;
   padding: .4rem .5rem;
+  border: 1px solid var(--input);
   background: var(--card);
   line-height: 1.25;
   white-space: normal;

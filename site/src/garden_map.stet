@@ -12,7 +12,7 @@ pub view GardenMap(gardens: List<ListedGarden>, selected_id: Str, on.select: Tex
     class="map"
     role="group"
     aria-label={say(:map)}
-    style.height="{max(4, gardens.size.ceil_div(2)) * 5}rem"
+    style.height="{max(4, gardens.size.ceil_div(2)) * 6}rem"
   >
     <svg viewBox="0 0 100 100" preserveAspectRatio="none" aria-hidden="true">
       for a in @spots key a.garden.id {
@@ -56,9 +56,14 @@ view Link(a: Spot, b: Spot, is_selected: Bool) {
 // Goes down the right side and up the left, in even rows, so that labels have room however many
 // there are.
 fn ring(gardens: [ListedGarden]) -> List<Spot> {
-  rows = gardens.size.ceil_div(2)
+  on_right = gardens.size.ceil_div(2)
   List.filled_by(gardens.size, i => {
-    (row, side) = if i < rows { (i, 1.0) } else { (2 * rows - 1 - i, -1.0) }
+    (row, rows, side) = if i < on_right {
+      (i, on_right, 1.0)
+    } else {
+      (gardens.size - 1 - i, gardens.size - on_right, -1.0)
+    }
+
     y = (F64(row) + 0.5) / F64(rows)
     width = 20.0 + 56.0 * y * (1.0 - y)
     Spot { garden: gardens[i], x: 50.0 + side * width, y: y * 100.0 }
