@@ -37,3 +37,12 @@ The brief is silent on these. Each says what the app does today.
 ## Other rules
 - Days are those of mainland Portugal.
 - Being neighbors goes both ways, and isn't passed on: a neighbor's neighbor is far enough.
+- Two species can't share the first two words of their botanical names, so "Brassica oleracea var.
+  acephala" is a variety of "Brassica oleracea" and not a species of its own.
+- A variety's last harvest can't be in the future.
+- A turn starts this year or next, and lasts at most 366 days.
+- A request that clashes stays in line, and is proposed if what's in its way goes. It lapses once its
+  first day has passed, and its grower can then move it or withdraw it.
+- A garden can have 50 requests waiting, and can't ask twice for one variety on the very same dates.
+- A species that has varieties can't be removed, and nor can a variety or a garden that has turns or
+  requests on record.

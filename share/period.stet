@@ -1,7 +1,8 @@
 import time { Date }
 
 // The days on which a crop may flower, including the first and the last.
-pub data Period { first: Date, last: Date } where first <= last
+pub data Period { first: Date, last: Date }
+  where first <= last, "The last day can't come before the first."
 
 pub fn Period.overlaps(self, other: Period) -> Bool {
   claim result == (any day: Date { @first <= day <= @last and other.first <= day <= other.last })

@@ -1,11 +1,12 @@
 // Who may see and do what. Queries and mutations get their rows from these functions, and don't
 // test the user themselves. Those that only a steward may call take a `Staff`.
 import calls
+import time { Date }
 import server/backend { User }
 import server/private_rows
 import ./crossing { Neighbors }
 import ./roles { Role }
-import ./state { Garden, Note, Species, State, Variety }
+import ./state { Garden, Note, Species, Stage, State, Turn, Variety }
 
 // A caller who has been let in. Only `member` makes one, so whatever takes one can't skip the test.
 pub check Member { pub readonly id: Text, pub readonly is_steward: Bool }
@@ -23,6 +24,7 @@ pub fn member(user: User) -> Member {
 pub fn all_species(db: State, _: Member) -> Map<Text, Species> { db.species.all().to_map() }
 pub fn all_varieties(db: State, _: Member) -> Map<Text, Variety> { db.varieties.all().to_map() }
 pub fn all_gardens(db: State, _: Member) -> Map<Text, Garden> { db.gardens.all().to_map() }
+pub fn all_turns(db: State, _: Member) -> Map<Text, Turn> { db.turns.all().to_map() }
 pub fn neighbors(db: State, _: Member) -> Neighbors { db.neighbor_pairs() }
 
 pub fn address(db: State, member: Member, garden_id: Text) -> Note? {
@@ -31,4 +33,49 @@ pub fn address(db: State, member: Member, garden_id: Text) -> Note? {
   if not (member.is_steward or db.grows_in(member.id, garden_id)) { return none }
   stored = try db.addresses.get(garden_id)
   copy try stored.read(private_rows.read_as(garden_id))
+}
+
+// ## Turns
+
+pub fn check_grows_in(db: State, member: Member, garden_id: Text) {
+  if not db.grows_in(member.id, garden_id) {
+    fail calls.forbidden("You can only ask for a turn in your own garden.")
+  }
+}
+
+pub type TurnAction = move | withdraw
+
+// Returns the turn if `member` may do `action` to it. Otherwise the page shows why they may not.
+pub fn turn(db: State, member: Member, id: Text, action: TurnAction, today: Date) -> Turn {
+  saved = db.turns.get(id) else fail calls.not_found("That request has been withdrawn.")
+  if refusal(db, member, saved, action, today) is some(why) { fail why }
+  saved
+}
+
+// The page offers just these.
+pub fn turn_actions(db: State, member: Member, saved: Turn, today: Date) -> List<TurnAction> {
+  TurnAction.all.filter(action => refusal(db, member, saved, action, today) is none)
+}
+
+fn refusal(
+  db: State,
+  member: Member,
+  saved: Turn,
+  action: TurnAction,
+  _today: Date,
+) -> calls.CallError? {
+  if not db.grows_in(member.id, saved.garden_id) {
+    return calls.forbidden("Only that garden's growers can do this.")
+  }
+
+  stage_refusal(action, saved.stage)
+}
+
+// The first row that matches wins.
+table stage_refusal(action: TurnAction, stage: Stage) -> calls.CallError? {
+  _         | :requested  => none
+  :withdraw | :declined   => none
+  _         | :declined   => calls.invalid("A steward has declined that request.")
+  _         | :confirmed  => calls.invalid("That turn has been confirmed, so it can only be given back.")
+  _         | :given_back => calls.invalid("That turn has been given back.")
 }

@@ -1,10 +1,15 @@
 import server/access_test { Customer }
-import server/scenarios { anonymous }
+import server/scenarios { TestClient, anonymous }
 import server/two_worlds
 import ./account { joined }
 import ./gardens { GardenDetails, add_garden }
 import ./main { play }
 import ./people { first_steward, invited }
+import ./requests { Request }
+import ./species { add_species }
+import ./state { Name }
+import ./varieties { add_variety }
+import ./village { days }
 
 // This fails if a newcomer can use anything but their own account, or a grower what's only for a
 // steward or for another garden. It finds each export by itself.
@@ -16,6 +21,7 @@ test "each route keeps users apart" with scenarios {
     :shared("/_calls/gardens/list"),
     :shared("/_calls/species/list"),
     :shared("/_calls/varieties/list"),
+    :shared_input("/_calls/requests/*", "variety_id"),
   ])
 }
 
@@ -66,12 +72,13 @@ const only_for_stewards: List<Text> = [
 
 // This is called for each of two growers, on one server.
 fn set_up_users(name: Str) -> Customer {
-  (steward, (grower, _)) = (first_steward(), invited(name))
+  (steward, (grower, grower_id)) = (first_steward(), invited(name))
   (newcomer, signed_out) = (joined("new-{name}"), joined("old-{name}"))
   expect signed_out.post("/_calls/sign_out", "").status() == 204
   (leaver, leaver_id) = invited("left-{name}", :steward)
   steward.send(Server.people.set_disabled(leaver_id, true))
   steward.send(Server.people.invite("invited-{name}", "invited-{name}@example.com"))
+  set_up_garden(steward, grower, grower_id, name)
   Customer {
     people: [grower],
     staff: [copy steward],
@@ -82,4 +89,16 @@ fn set_up_users(name: Str) -> Customer {
       (leaver, only_for_members),
     ],
   }
+}
+
+// Each grower's species is different, so that neither is told of a clash with the other.
+fn set_up_garden(steward: TestClient, grower: TestClient, grower_id: Text, name: Str) {
+  label = Name.of(name) else panic("it's short enough")
+  garden_id = add_garden(steward, label, [grower_id], address: "Rua da Fonte 3")
+  variety_id = add_variety(steward, label, add_species(steward, label, label), 2020)
+  _ = grower.send(Server.requests.add(Request {
+    garden_id,
+    variety_id,
+    period: days("04-01", "04-30"),
+  }))
 }

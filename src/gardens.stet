@@ -60,6 +60,10 @@ export mutation update(
 export mutation remove(staff: Staff, edit db: State, id: Text, seen: Seen<GardenDetails>) {
   saved = db.gardens.get(id) else return
   seen.check_unchanged(details_of(db, access.member(User.of_staff(staff)), id, saved))
+  if db.garden_has_turns(id) {
+    fail calls.invalid("This garden has turns or requests on record, so it can't be removed.")
+  }
+
   db.gardens.remove(id)
   db.addresses.remove(id)
   for pair in db.neighbors.all().keys() {

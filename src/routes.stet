@@ -5,9 +5,11 @@ import ./account
 import ./account_mail
 import ./gardens
 import ./people
+import ./requests
 import ./reset
 import ./species
 import ./state { database }
+import ./turns
 import ./varieties
 
 // To keep one user from filling the server, add `calls_per_tenant` (`stet doc OVERLOAD`).
@@ -22,8 +24,10 @@ pub fn add(edit router: backend.Router) {
   account.add_routes(edit router)
   gardens.add_routes(edit router)
   people.add_routes(edit router)
+  requests.add_routes(edit router)
   reset.add_routes(edit router)
   species.add_routes(edit router)
+  turns.add_routes(edit router)
   varieties.add_routes(edit router)
   backend.add_sign_out(edit router, database)
   router.background(() => account_mail.send_codes(database))

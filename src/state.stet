@@ -1,10 +1,12 @@
 // What the server saves, and the rules that it follows. Rows are held in memory, and each change is
 // synced to a log on disk before the reply is sent.
+import time { Date }
 import unicode
 import server/members
 import server/private_rows { Private }
 import server/saved_state
 import server/store
+import ../share/period { Period }
 import ./crossing { Neighbors }
 import ./roles { Role }
 
@@ -31,6 +33,31 @@ pub VarietyIndexes is store.Indexes<Text, Variety> {
 
 pub data Garden { name: Name, village: Name, grower_ids: List<Text> }
 
+// A turn begins as a request. Whether it's proposed isn't saved, since any change can alter that.
+pub type Stage = requested | declined | confirmed | given_back
+
+pub data Stamp { by: Text, at: Moment }
+
+pub data Turn {
+  garden_id: Text,
+  variety_id: Text,
+  period: Period,
+  asked: Stamp,
+  stage: Stage = :requested,
+}
+
+// Whether it's a request that can still be granted.
+pub fn Turn.is_open(self, today: Date) -> Bool { @stage is :requested and today <= @period.first }
+
+pub data TurnIndexes { garden: store.Index<Text>, variety: store.Index<Text> }
+
+pub TurnIndexes is store.Indexes<Text, Turn> {
+  fn add_keys(edit self, _id: Text, turn: Turn) {
+    @garden.add(turn.garden_id)
+    @variety.add(turn.variety_id)
+  }
+}
+
 pub type State {
   // By user id. Show these to others, and not email addresses.
   pub names: store.Table<Text, UserName> = store.Table(),
@@ -43,6 +70,7 @@ pub type State {
 
   // Each pair of gardens that are close, with the lower id first. Only the keys matter.
   pub neighbors: store.Table<(Text, Text), Bool> = store.Table(),
+  pub turns: store.Table<Text, Turn, store.InMemory, TurnIndexes> = store.Table(),
 }
 
 pub State is store.Tables
@@ -66,7 +94,7 @@ pub State is saved_state.Stored {
 
   // This runs after every change. If a rule is broken, nothing is saved.
   fn rules(before: State, after: State, edit tx: saved_state.Tx) {
-    State { names, species, varieties, gardens, addresses, neighbors } = after
+    State { names, species, varieties, gardens, addresses, neighbors, turns: _ } = after
     is_steward = tx.role >= Role.steward.rank()
 
     only_own_name = names.all_changes(before.names, (member_id, _, _) => member_id == tx.user_id)
@@ -81,7 +109,7 @@ pub State is saved_state.Stored {
   }
 
   fn invariants(before: State, after: State, edit checks: saved_state.Checks) {
-    State { species, varieties, .. } = after
+    State { species, varieties, gardens, turns, .. } = after
 
     has_species = varieties.all_new_values(
       before.varieties,
@@ -93,12 +121,29 @@ pub State is saved_state.Stored {
         (id, _, _) => species.has(id) or not after.has_varieties(id),
       )
     checks.guard_rule("a variety's species exists", has_species)
+
+    has_variety = turns.all_new_values(before.turns, it => it.variety_id, id => varieties.has(id))
+      and varieties.all_changes(
+        before.varieties,
+        (id, _, _) => varieties.has(id) or not after.variety_has_turns(id),
+      )
+    checks.guard_rule("a turn's variety exists", has_variety)
+
+    has_garden = turns.all_new_values(before.turns, it => it.garden_id, id => gardens.has(id))
+      and gardens.all_changes(
+        before.gardens,
+        (id, _, _) => gardens.has(id) or not after.garden_has_turns(id),
+      )
+    checks.guard_rule("a turn's garden exists", has_garden)
   }
 }
 
 pub fn State.has_varieties(self, species_id: Text) -> Bool {
   @varieties.count_by(it => it.species, species_id) > 0
 }
+
+pub fn State.variety_has_turns(self, id: Text) -> Bool { @turns.count_by(it => it.variety, id) > 0 }
+pub fn State.garden_has_turns(self, id: Text) -> Bool { @turns.count_by(it => it.garden, id) > 0 }
 
 pub fn State.grows_in(self, user_id: Str, garden_id: Text) -> Bool {
   claim result == (@gardens.row(garden_id) is some(garden) and garden.grower_ids.has(user_id))

@@ -46,6 +46,10 @@ export mutation update(
 export mutation remove(_: Staff, edit db: State, id: Text, seen: Seen<VarietyDetails>) {
   saved = db.varieties.get(id) else return
   seen.check_unchanged(details_of(saved))
+  if db.variety_has_turns(id) {
+    fail calls.invalid("This variety has turns or requests on record, so it can't be removed.")
+  }
+
   db.varieties.remove(id)
 }
 

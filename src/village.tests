@@ -1,8 +1,13 @@
 // A circle of a realistic size, for the scenes that read whole screens, and for screenshots.
+import calls { Seen }
+import time { Date }
 import server/scenarios { TestClient }
+import ../share/period { Period }
 import ./gardens { GardenDetails }
 import ./people { first_steward, invited }
+import ./requests { Request }
 import ./species { add_species }
+import ./turns { Reason, ShownTurn, Terms }
 import ./varieties { VarietyDetails }
 import ./state { HarvestYear, Name, Note }
 
@@ -60,4 +65,37 @@ fn Village.add_seeds(edit self) {
 fn Village.add_variety(edit self, name: Name, kind: Str, harvest_year: HarvestYear, note: Note) {
   details = VarietyDetails { name, species_id: @id(kind), harvest_year, note }
   @ids[name] = @steward.send(Server.varieties.add(details))
+}
+
+// ## Turns
+
+// A day such as "04-01" is in 2027. A scene starts on March 1 of that year.
+pub fn days(first: Str, last: Str) -> Period { Period { first: date(first), last: date(last) } }
+
+fn date(text: Str) -> Date {
+  Date.parse(text) else Date.parse("2027-{text}") else panic("not a date")
+}
+
+// The garden's grower asks, and this returns the request's id.
+pub fn Village.ask(self, variety: Str, garden: Str, first: Str, last: Str) -> Text {
+  grower = match garden {
+    "Eira" => @ana
+    "Lameiro" | "Moinho" => @rui
+    else => @ines
+  }
+
+  request = Request { garden_id: @id(garden), variety_id: @id(variety), period: days(first, last) }
+  grower.send(Server.requests.add(request))
+}
+
+// The turn as its grower sees it.
+pub fn Village.turn(self, id: Str) -> ShownTurn {
+  all_turns = [@ana, @rui, @ines].flat_map(grower => grower.send(Server.turns.mine()))
+  copy (all_turns.first_where(it => it.crop.id == id) else panic("there's no such turn"))
+}
+
+pub fn Village.seen(self, id: Str) -> Seen<Terms> { Seen.of(@turn(id).terms) }
+
+pub fn Village.reasons(self, id: Str) -> List<(Text, Reason)> {
+  @turn(id).clashes.map(clash => (clash.other.id, clash.reason))
 }

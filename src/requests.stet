@@ -1,0 +1,90 @@
+// Asking for a turn, and changing a request before it's confirmed.
+import calls { Edit, Seen }
+import time { Date }
+import server/backend { Tx, User }
+import ../share/period { Period }
+import ./access
+import ./state { Stamp, State, Turn }
+import ./today { today }
+import ./turns { Terms }
+
+pub data Request { garden_id: Text, variety_id: Text, period: Period }
+
+const max_days = 366
+
+// Each query works out the whole proposal, so one garden mustn't be able to make that slow.
+const max_open_requests = 50
+
+export mutation add(user: User, edit db: State, edit tx: Tx, request: Request) -> Text {
+  access.check_grows_in(db, access.member(user), request.garden_id)
+  if not db.varieties.has(request.variety_id) {
+    fail calls.invalid("Choose one of the circle's varieties.", "variety_id")
+  }
+
+  id = tx.new_id()
+  save(edit db, id, request, Stamp { by: user.id, at: tx.now })
+  id
+}
+
+// A request that's moved counts as newly made, so that nobody can hold a place with any dates.
+export mutation move(
+  user: User,
+  edit db: State,
+  edit tx: Tx,
+  id: Text,
+  change: Edit<Period>,
+) -> Period {
+  saved = access.turn(db, access.member(user), id, :move, today(tx.now))
+  period = change.over(saved.period)
+  if period != saved.period {
+    request = Request { garden_id: saved.garden_id, variety_id: saved.variety_id, period }
+    save(edit db, id, request, Stamp { by: user.id, at: tx.now })
+  }
+
+  period
+}
+
+export mutation withdraw(user: User, edit db: State, edit tx: Tx, seen: Seen<Terms>) {
+  id = seen.value.id
+  saved = access.turn(db, access.member(user), id, :withdraw, today(tx.now))
+  seen.check_unchanged(turns.terms_of(id, saved))
+  db.turns.remove(id)
+}
+
+fn save(edit db: State, id: Text, request: Request, asked: Stamp) {
+  check_period(request.period, today(asked.at))
+  check_room(db, id, request, today(asked.at))
+  Request { garden_id, variety_id, period } = request
+  db.turns.put(id, Turn { garden_id, variety_id, period, asked })
+}
+
+pub fn check_period(period: Period, this_day: Date) {
+  claim succeeds
+    == (this_day <= period.first
+      and period.first.year <= this_day.year + 1
+      and period.days() <= 366)
+
+  if period.first < this_day {
+    fail calls.invalid("A turn can't start on a day that has passed.")
+  }
+
+  if period.season() > this_day.year + 1 {
+    fail calls.invalid("A turn has to start this year or next year.")
+  }
+
+  if period.days() > max_days { fail calls.invalid("A turn can't last more than a year.") }
+}
+
+fn check_room(db: State, id: Text, request: Request, this_day: Date) {
+  var others = db.turns.all_with_key(it => it.garden, request.garden_id).to_map()
+  others.retain((other_id, other) => other_id != id and other.stage is :requested | :confirmed)
+  if others.any(
+    (_, other) => other.variety_id == request.variety_id and other.period == request.period
+  ) {
+    fail calls.invalid("This garden has already asked for that variety on those dates.")
+  }
+
+  if others.count((_, other) => other.is_open(this_day)) >= max_open_requests {
+    fail calls.invalid("This garden has 50 requests waiting. Withdraw one first.")
+  }
+}
