@@ -46,3 +46,6 @@ The brief is silent on these. Each says what the app does today.
 - A garden can have 50 requests waiting, and can't ask twice for one variety on the very same dates.
 - A species that has varieties can't be removed, and nor can a variety or a garden that has turns or
   requests on record.
+- A season can be confirmed again, for later requests and for those that a turn given back let in.
+- A turn can be given back until its last day, and others can have its days from that day on.
+- A steward can decline a request that isn't confirmed. Its growers see that, and can ask again.

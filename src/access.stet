@@ -43,7 +43,7 @@ pub fn check_grows_in(db: State, member: Member, garden_id: Text) {
   }
 }
 
-pub type TurnAction = move | withdraw
+pub type TurnAction = move | withdraw | give_back | decline
 
 // Returns the turn if `member` may do `action` to it. Otherwise the page shows why they may not.
 pub fn turn(db: State, member: Member, id: Text, action: TurnAction, today: Date) -> Turn {
@@ -62,10 +62,18 @@ fn refusal(
   member: Member,
   saved: Turn,
   action: TurnAction,
-  _today: Date,
+  today: Date,
 ) -> calls.CallError? {
-  if not db.grows_in(member.id, saved.garden_id) {
+  if action is :decline {
+    if not member.is_steward {
+      return calls.forbidden("Only a steward can decline a request.")
+    }
+  } else if not db.grows_in(member.id, saved.garden_id) {
     return calls.forbidden("Only that garden's growers can do this.")
+  }
+
+  if saved.stage is :confirmed and saved.period.last < today {
+    return calls.invalid("That turn is over.")
   }
 
   stage_refusal(action, saved.stage)
@@ -73,9 +81,11 @@ fn refusal(
 
 // The first row that matches wins.
 table stage_refusal(action: TurnAction, stage: Stage) -> calls.CallError? {
-  _         | :requested  => none
-  :withdraw | :declined   => none
-  _         | :declined   => calls.invalid("A steward has declined that request.")
-  _         | :confirmed  => calls.invalid("That turn has been confirmed, so it can only be given back.")
-  _         | :given_back => calls.invalid("That turn has been given back.")
+  :give_back | :requested  => calls.invalid("That request hasn't been confirmed.")
+  _          | :requested  => none
+  :give_back | :confirmed  => none
+  _          | :confirmed  => calls.invalid("That turn has been confirmed, so it can only be given back.")
+  :withdraw  | :declined   => none
+  _          | :declined   => calls.invalid("A steward has declined that request.")
+  _          | :given_back => calls.invalid("That turn has been given back.")
 }

@@ -1,3 +1,4 @@
+import calls { Edit, Seen }
 import server/access_test { Customer }
 import server/scenarios { TestClient, anonymous }
 import server/two_worlds
@@ -6,8 +7,10 @@ import ./gardens { GardenDetails, add_garden }
 import ./main { play }
 import ./people { first_steward, invited }
 import ./requests { Request }
+import ./seasons
 import ./species { add_species }
 import ./state { Name }
+import ./turns { Terms }
 import ./varieties { add_variety }
 import ./village { days }
 
@@ -19,6 +22,7 @@ test "each route keeps users apart" with scenarios {
     :shared("/_calls/account/join"),
     :shared("/_calls/reset/*"),
     :shared("/_calls/gardens/list"),
+    :shared("/_calls/seasons/show"),
     :shared("/_calls/species/list"),
     :shared("/_calls/varieties/list"),
     :shared_input("/_calls/requests/*", "variety_id"),
@@ -66,6 +70,8 @@ const only_for_members =
 const only_for_stewards: List<Text> = [
   "/_calls/gardens/* except /_calls/gardens/list",
   "/_calls/people/*",
+  "/_calls/requests/decline",
+  "/_calls/seasons/confirm",
   "/_calls/species/* except /_calls/species/list",
   "/_calls/varieties/* except /_calls/varieties/list",
 ]
@@ -96,9 +102,18 @@ fn set_up_garden(steward: TestClient, grower: TestClient, grower_id: Text, name:
   label = Name.of(name) else panic("it's short enough")
   garden_id = add_garden(steward, label, [grower_id], address: "Rua da Fonte 3")
   variety_id = add_variety(steward, label, add_species(steward, label, label), 2020)
-  _ = grower.send(Server.requests.add(Request {
-    garden_id,
-    variety_id,
-    period: days("04-01", "04-30"),
-  }))
+  request = Request { garden_id, variety_id, period: days("04-01", "04-30") }
+  _ = grower.send(Server.requests.add(request))
+  proposal = Seen.of(steward.send(Server.seasons.show(2027)).to_confirm)
+  steward.send(Server.seasons.confirm(2027, proposal))
+
+  (april, may) = (days("2028-04-01", "2028-04-30"), days("2028-05-01", "2028-05-31"))
+  id = grower.send(Server.requests.add(Request { ..request, period: april }))
+  _ = grower.send(Server.requests.move(id, Edit.of(april, may)))
+  spare_id = grower.send(Server.requests.add(Request { ..request, period: april }))
+  grower.send(Server.requests.withdraw(Seen.of(Terms {
+    id: spare_id,
+    period: april,
+    stage: :requested,
+  })))
 }

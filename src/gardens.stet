@@ -9,6 +9,7 @@ import ./account
 import ./crossing { are_close }
 import ./roles { Role }
 import ./state { Garden, Name, Note, State }
+import ./turns
 
 pub data GardenDetails {
   name: Name,
@@ -71,13 +72,21 @@ export mutation remove(staff: Staff, edit db: State, id: Text, seen: Seen<Garden
   }
 }
 
-export mutation set_close(_: Staff, edit db: State, ids: (Text, Text), is_close: Bool) {
+export mutation set_close(
+  _: Staff,
+  edit db: State,
+  edit tx: Tx,
+  ids: (Text, Text),
+  is_close: Bool,
+) {
   (id, other_id) = ids
   _ = (find(db, id), find(db, other_id))
   if id == other_id { fail calls.invalid("Choose two different gardens.") }
 
   pair = if id < other_id { (id, other_id) } else { (other_id, id) }
-  if is_close { db.neighbors.put(pair, true) } else { db.neighbors.remove(pair) }
+  if not is_close { return db.neighbors.remove(pair) }
+  db.neighbors.put(pair, true)
+  turns.check_still_apart(db, tx.now)
 }
 
 // Takes someone whose account is going off the list of each garden that they're in.

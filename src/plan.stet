@@ -20,6 +20,18 @@ pub fn Plan.clashes(self, request: Bloom) -> List<Bloom> {
   crossing.clashes(request, @confirmed + @proposal.granted, @neighbors)
 }
 
+// Finds two confirmed turns that would cross, among those that aren't over.
+pub fn crossing_turns(db: State, today: Date) -> (Bloom, Bloom)? {
+  (confirmed, neighbors) = (confirmed_turns(db, today), db.neighbor_pairs())
+  for a in confirmed {
+    for b in confirmed {
+      if crossing.would_cross(a, b, neighbors) { return (copy a, copy b) }
+    }
+  }
+
+  none
+}
+
 // Those that aren't over.
 pub fn confirmed_turns(db: State, today: Date) -> List<Bloom> {
   blooms(db, turn => turn.stage is :confirmed and today <= turn.period.last)

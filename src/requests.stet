@@ -51,6 +51,14 @@ export mutation withdraw(user: User, edit db: State, edit tx: Tx, seen: Seen<Ter
   db.turns.remove(id)
 }
 
+// For a request that nobody will follow up, as when its grower has left.
+export mutation decline(user: User, edit db: State, edit tx: Tx, seen: Seen<Terms>) {
+  id = seen.value.id
+  saved = access.turn(db, access.member(user), id, :decline, today(tx.now))
+  seen.check_unchanged(turns.terms_of(id, saved))
+  db.turns.put(id, Turn { ..saved, stage: :declined })
+}
+
 fn save(edit db: State, id: Text, request: Request, asked: Stamp) {
   check_period(request.period, today(asked.at))
   check_room(db, id, request, today(asked.at))

@@ -7,6 +7,7 @@ import ./gardens
 import ./people
 import ./requests
 import ./reset
+import ./seasons
 import ./species
 import ./state { database }
 import ./turns
@@ -26,6 +27,7 @@ pub fn add(edit router: backend.Router) {
   people.add_routes(edit router)
   requests.add_routes(edit router)
   reset.add_routes(edit router)
+  seasons.add_routes(edit router)
   species.add_routes(edit router)
   turns.add_routes(edit router)
   varieties.add_routes(edit router)

@@ -9,6 +9,8 @@ import server/store
 import ../share/period { Period }
 import ./crossing { Neighbors }
 import ./roles { Role }
+import ./rules
+import ./today { today }
 
 // A form shows the message that follows each `where`.
 pub type UserName = Text
@@ -47,7 +49,9 @@ pub data Turn {
 }
 
 // Whether it's a request that can still be granted.
-pub fn Turn.is_open(self, today: Date) -> Bool { @stage is :requested and today <= @period.first }
+pub fn Turn.is_open(self, this_day: Date) -> Bool {
+  @stage is :requested and this_day <= @period.first
+}
 
 pub data TurnIndexes { garden: store.Index<Text>, variety: store.Index<Text> }
 
@@ -94,18 +98,32 @@ pub State is saved_state.Stored {
 
   // This runs after every change. If a rule is broken, nothing is saved.
   fn rules(before: State, after: State, edit tx: saved_state.Tx) {
-    State { names, species, varieties, gardens, addresses, neighbors, turns: _ } = after
+    // A new table won't compile until it's listed here, as a reminder to give it a rule.
+    State { names, species: _, varieties: _, gardens: _, addresses: _, neighbors: _, turns: _ } =
+      after
     is_steward = tx.role >= Role.steward.rank()
 
     only_own_name = names.all_changes(before.names, (member_id, _, _) => member_id == tx.user_id)
     tx.guard_rule("only a steward can set someone else's name", only_own_name or is_steward)
 
-    same_records = species.all_changes(before.species, (_, _, _) => false)
-      and varieties.all_changes(before.varieties, (_, _, _) => false)
-      and gardens.all_changes(before.gardens, (_, _, _) => false)
-      and addresses.all_changes(before.addresses, (_, _, _) => false)
-      and neighbors.all_changes(before.neighbors, (_, _, _) => false)
-    tx.guard_rule("only a steward changes the circle's records", same_records or is_steward)
+    by_steward = is_steward or rules.records_are_unchanged(before, after)
+    tx.guard_rule("only a steward changes the circle's records", by_steward)
+
+    turns_stay = rules.confirmed_turns_stay(before, after, tx.user_id)
+    tx.guard_rule("a confirmed turn stays until its growers give it back", turns_stay)
+
+    by_right = rules.turns_are_changed_by_right(before, after, tx.user_id, is_steward)
+    tx.guard_rule("only a garden's growers ask for it, and only a steward decides", by_right)
+
+    this_day = today(tx.now)
+    in_time = rules.none_start_in_the_past(before, after, this_day)
+    tx.guard_rule("no turn is asked for or confirmed after its first day", in_time)
+
+    are_apart = rules.turns_stay_apart(before, after, this_day)
+    tx.guard_rule("varieties that would cross never flower together", are_apart)
+
+    as_proposed = rules.only_the_proposal_is_confirmed(before, after, this_day)
+    tx.guard_rule("only what's proposed is confirmed", as_proposed)
   }
 
   fn invariants(before: State, after: State, edit checks: saved_state.Checks) {

@@ -1,33 +1,120 @@
 // These tests break each rule in `State.rules` on purpose. The mutations never do, so nothing else
 // would notice if a rule were weakened or removed.
+import ./village { days }
 
-const pigarro = Variety { name: "Pigarro", species_id: "zea", harvest_year: 2020, note: "" }
-
-fn garden_of(grower_id: Text) -> Garden {
-  Garden { name: "Eira", village: "Soajo", grower_ids: [grower_id] }
+fn variety(species_id: Text, harvest_year: HarvestYear) -> Variety {
+  Variety { name: "A variety", species_id, harvest_year, note: "" }
 }
 
-fn is_allowed(user_id: Str, role: Role, make_edit: fn(edit State)) -> Bool {
-  var before = State {}
-  before.species.put("zea", Species { botanical_name: "Zea mays", common_name: "Maize" })
-  var after = copy before, tx = saved_state.fake_tx(user_id, Moment.epoch(), role.rank())
+fn turn(variety_id: Text, garden_id: Text, stage: Stage = :requested) -> Turn {
+  Turn {
+    garden_id,
+    variety_id,
+    period: days("04-01", "04-30"),
+    asked: Stamp { by: "", at: Moment.epoch() },
+    stage,
+  }
+}
+
+// Each garden has its grower's name, and only Ana's and Rui's are close.
+fn circle() -> State {
+  var db = State {}
+  for id in ["kale", "maize"] {
+    db.species.put(id, Species { botanical_name: "Planta", common_name: "Plant" })
+  }
+
+  for id in ["ana", "rui", "ines"] {
+    db.gardens.put(id, Garden { name: "Horta", village: "Soajo", grower_ids: [id] })
+  }
+
+  db.neighbors.put(("ana", "rui"), true)
+  db.varieties.put("galega", variety("kale", 2024))
+  db.varieties.put("penca", variety("kale", 2019))
+  db.varieties.put("pigarro", variety("maize", 2022))
+  db.varieties.put("verdeal", variety("maize", 2026))
+  db.turns.put("held", turn("galega", "ana", :confirmed))
+  db.turns.put("far", turn("penca", "ines", :confirmed))
+  db.turns.put("held maize", turn("pigarro", "ines", :confirmed))
+  db.turns.put("older", turn("pigarro", "rui"))
+  db.turns.put("newer", turn("verdeal", "ana"))
+  db
+}
+
+// Returns the first rule that stops this edit on March 1, or "" if none does.
+fn broken_by(user_id: Str, make_edit: fn(edit State)) -> Text {
+  role: Role = if user_id == "steward" { :steward } else { :grower }
+  now = days("03-01", "03-01").first.start_of_day()
+  var after = circle(), tx = saved_state.fake_tx(user_id, now, role.rank())
   make_edit(edit after)
-  saved_state.run_rules(before, after, edit tx)
-  tx.broken_rule is none
+  saved_state.run_rules(circle(), after, edit tx)
+  if tx.broken_rule is some(rule) { "{rule.text()}" } else { "" }
 }
 
 test "only a steward can set someone else's name" {
-  expect is_allowed("rui", :grower, db => db.names.put("rui", "Rui"))
-  expect not is_allowed("ana", :grower, db => db.names.put("rui", "Rui"))
-  expect is_allowed("ana", :steward, db => db.names.put("rui", "Rui"))
+  expect broken_by(each("rui", "steward"), db => db.names.put("rui", "Rui")) == ""
+  expect broken_by("ana", db => db.names.put("rui", "Rui")).contains("someone else's name")
 }
 
 test "only a steward changes the circle's records" {
-  maize = Species { botanical_name: "Zea mays", common_name: "Maize" }
-  expect is_allowed("ana", :steward, db => db.species.put("maize", maize))
-  expect not is_allowed("rui", :grower, db => db.species.put("maize", maize))
-  expect not is_allowed("rui", :grower, db => db.varieties.put("pigarro", pigarro))
-  expect not is_allowed("rui", :grower, db => db.gardens.put("eira", garden_of("rui")))
-  expect not is_allowed("rui", :grower, db => db.addresses.put("eira", Private("eira", "Here")))
-  expect not is_allowed("rui", :grower, db => db.neighbors.put(("eira", "horta"), true))
+  (user_id, table_number) = (each("rui", "steward"), each(0..5))
+  broken = broken_by(user_id, db => match table_number {
+    0 => db.species.put("bean", Species { botanical_name: "Vicia faba", common_name: "Favas" })
+    1 => db.varieties.put("verdeal", variety("maize", 1990))
+    2 => db.gardens.put("ana", Garden { name: "Horta", village: "Soajo", grower_ids: ["rui"] })
+    3 => db.addresses.put("ana", Private("ana", "Here"))
+    else => db.neighbors.remove(("ana", "rui"))
+  })
+
+  expect if user_id == "steward" { broken == "" } else { broken.contains("the circle's records") }
+}
+
+test "only a garden's growers ask for it, and only a steward decides" {
+  rule = "only a steward decides"
+  expect broken_by("rui", db => db.turns.put("new", turn("penca", "rui"))) == ""
+  expect broken_by(each("ana", "steward"), db => db.turns.put("new", turn("penca", "rui")))
+    .contains(rule)
+  expect broken_by("ana", db => db.turns.remove("older")).contains(rule)
+  expect broken_by("ana", db => db.turns.put("older", turn("pigarro", "ana"))).contains(rule)
+  decided = turn("pigarro", "rui", each(:confirmed, :declined))
+  expect broken_by("steward", db => db.turns.put("older", decided)) == ""
+  expect broken_by("rui", db => db.turns.put("older", decided)).contains(rule)
+  expect broken_by("steward", db => db.turns.put("new", decided)).contains(rule)
+}
+
+test "a confirmed turn can only be given back, by its growers" {
+  rule = "a confirmed turn stays"
+  given_back = turn("galega", "ana", :given_back)
+  expect broken_by("ana", db => db.turns.put("held", given_back)) == ""
+  expect broken_by(each("rui", "steward"), db => db.turns.put("held", given_back)).contains(rule)
+  expect broken_by("ana", db => db.turns.put("held", turn("galega", "ana"))).contains(rule)
+  expect broken_by("ana", db => db.turns.remove("held")).contains(rule)
+}
+
+test "varieties that would cross can't be brought together" {
+  rule = "never flower together"
+  expect broken_by("steward", db => db.neighbors.put(("ana", "ines"), true)).contains(rule)
+  expect broken_by("steward", db => db.varieties.put("pigarro", variety("kale", 2022)))
+    .contains(rule)
+  confirming_both = broken_by("steward", db => {
+    db.turns.put("older", turn("pigarro", "rui", :confirmed))
+    db.turns.put("newer", turn("verdeal", "ana", :confirmed))
+  })
+
+  expect confirming_both.contains(rule)
+}
+
+test "newer seed can't be confirmed in place of older" {
+  expect broken_by("steward", db => db.turns.put("newer", turn("verdeal", "ana", :confirmed)))
+    .contains("what's proposed")
+}
+
+test "no turn starts in the past" {
+  late = Turn { ..turn("penca", "rui"), period: days("02-28", "03-31") }
+  expect broken_by("rui", db => db.turns.put("new", late)).contains("after its first day")
+}
+
+test "nothing refers to what's gone" {
+  expect broken_by("steward", db => db.species.remove("kale")).contains("species exists")
+  expect broken_by("steward", db => db.varieties.remove("verdeal")).contains("variety exists")
+  expect broken_by("steward", db => db.gardens.remove("rui")).contains("garden exists")
 }

@@ -1,6 +1,7 @@
 // Turns and requests as the page shows them, each with the planner's answer.
+import calls { Seen }
 import time { Date }
-import server/backend { Now, User }
+import server/backend { Now, Tx, User }
 import ../share/period { Period }
 import ./access
 import ./access { Member, TurnAction }
@@ -62,6 +63,26 @@ export query mine(user: User, db: State, now: Now) -> List<ShownTurn> {
   member = access.member(user)
   listed = shown(db, member, today(now), turn => db.grows_in(member.id, turn.garden_id))
   listed.sorted_by(it => it.crop.period.first)
+}
+
+export mutation give_back(user: User, edit db: State, edit tx: Tx, seen: Seen<Terms>) {
+  id = seen.value.id
+  saved = access.turn(db, access.member(user), id, :give_back, today(tx.now))
+  seen.check_unchanged(terms_of(id, saved))
+  db.turns.put(id, Turn { ..saved, stage: :given_back })
+}
+
+// Refuses a correction to the records that has brought two confirmed turns together.
+pub fn check_still_apart(db: State, now: Moment) {
+  (a, b) = plan.crossing_turns(db, today(now)) else return
+  (one, other) = (crop_of(db, a), crop_of(db, b))
+  fail calls.invalid(
+    `{variety} in {garden} would cross with {other_variety} in {other_garden}. Both turns are confirmed, so one has to be given back first.`
+  )
+    .with_value("variety", one.variety)
+    .with_value("garden", one.garden)
+    .with_value("other_variety", other.variety)
+    .with_value("other_garden", other.garden)
 }
 
 // They come in the order in which the planner takes them.

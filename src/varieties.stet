@@ -5,6 +5,7 @@ import server/backend { Now, Staff, Tx, User }
 import ./access
 import ./state { HarvestYear, Name, Note, State, Variety }
 import ./today { today }
+import ./turns
 
 pub data VarietyDetails { name: Name, species_id: Text, harvest_year: HarvestYear, note: Note = "" }
 
@@ -40,6 +41,7 @@ export mutation update(
   saved = db.varieties.get(id) else fail calls.not_found("That variety has been removed.")
   details = change.over(details_of(saved))
   save(edit db, id, details, tx.now)
+  if details.species_id != saved.species_id { turns.check_still_apart(db, tx.now) }
   details
 }
 

@@ -6,6 +6,7 @@ import ../share/period { Period }
 import ./gardens { GardenDetails }
 import ./people { first_steward, invited }
 import ./requests { Request }
+import ./seasons
 import ./species { add_species }
 import ./turns { Reason, ShownTurn, Terms }
 import ./varieties { VarietyDetails }
@@ -98,4 +99,12 @@ pub fn Village.seen(self, id: Str) -> Seen<Terms> { Seen.of(@turn(id).terms) }
 
 pub fn Village.reasons(self, id: Str) -> List<(Text, Reason)> {
   @turn(id).clashes.map(clash => (clash.other.id, clash.reason))
+}
+
+pub fn Village.proposal(self, year: Int) -> Seen<List<Terms>> {
+  Seen.of(@steward.send(Server.seasons.show(year)).to_confirm)
+}
+
+pub fn Village.confirm(self, year: Int) {
+  @steward.send(Server.seasons.confirm(year, @proposal(year)))
 }

@@ -1,0 +1,72 @@
+// The tests behind `State.rules`. Each compares the State before a change with the State after it.
+import time { Date }
+import ./plan
+import ./state { State, Turn }
+
+pub fn records_are_unchanged(before: State, after: State) -> Bool {
+  after.species.all_changes(before.species, (_, _, _) => false)
+    and after.varieties.all_changes(before.varieties, (_, _, _) => false)
+    and after.gardens.all_changes(before.gardens, (_, _, _) => false)
+    and after.addresses.all_changes(before.addresses, (_, _, _) => false)
+    and after.neighbors.all_changes(before.neighbors, (_, _, _) => false)
+}
+
+// A steward can confirm or decline a request as it stands. Any other change is for its growers.
+pub fn turns_are_changed_by_right(
+  before: State,
+  after: State,
+  user_id: Str,
+  is_steward: Bool,
+) -> Bool {
+  after.turns.all_changes(before.turns, (_, old_turn, new_turn) => {
+    if new_turn is some(decided) and decided.stage is :confirmed | :declined {
+      return is_steward and old_turn == Turn { ..decided, stage: :requested }
+    }
+
+    is_theirs(before, user_id, old_turn) and is_theirs(before, user_id, new_turn)
+  })
+}
+
+fn is_theirs(db: State, user_id: Str, turn: Turn?) -> Bool {
+  if turn is some(found) { db.grows_in(user_id, found.garden_id) } else { true }
+}
+
+pub fn confirmed_turns_stay(before: State, after: State, user_id: Str) -> Bool {
+  after.turns.all_changes(before.turns, (_, old_turn, new_turn) => {
+    held = old_turn else return true
+    held.stage is not :confirmed
+      or (new_turn == Turn { ..held, stage: :given_back }
+        and before.grows_in(user_id, held.garden_id))
+  })
+}
+
+pub fn none_start_in_the_past(before: State, after: State, today: Date) -> Bool {
+  after.turns.all_changes(before.turns, (_, _, new_turn) => {
+    turn = new_turn else return true
+    turn.stage is :declined | :given_back or today <= turn.period.first
+  })
+}
+
+pub fn only_the_proposal_is_confirmed(before: State, after: State, today: Date) -> Bool {
+  if not confirms_a_turn(before, after) { return true }
+  proposed = plan.current(before, today)
+  after.turns.all_changes(
+    before.turns,
+    (id, _, turn) => turn?.stage != :confirmed or proposed.is_granted(id),
+  )
+}
+
+// Comparing every two turns takes a while, so it's only done after a change that could matter.
+pub fn turns_stay_apart(before: State, after: State, today: Date) -> Bool {
+  is_harmless = not confirms_a_turn(before, after)
+    and after.neighbors.all_changes(before.neighbors, (_, _, now_close) => now_close is none)
+    and after.varieties.all_changes(
+      before.varieties,
+      (_, was, is_now) => was?.species_id == is_now?.species_id,
+    )
+  is_harmless or plan.crossing_turns(after, today) is none
+}
+
+fn confirms_a_turn(before: State, after: State) -> Bool {
+  not after.turns.all_changes(before.turns, (_, _, turn) => turn?.stage != :confirmed)
+}

@@ -1,0 +1,61 @@
+// A year's calendar, and confirming what's proposed for it.
+import calls { Seen }
+import time { Date }
+import server/backend { Now, Staff, Tx, User }
+import ./access
+import ./plan
+import ./state { State }
+import ./today { today }
+import ./turns { ShownTurn, Terms }
+
+pub data Season {
+  year: Int,
+  today: Date,
+  years: List<Int>,        // Those that are worth a look, in order.
+  turns: List<ShownTurn>,  // All that have a day in this year, oldest seed first.
+  to_confirm: List<Terms>,
+}
+
+// Gives this year's unless another is asked for.
+export query show(user: User, db: State, now: Now, wanted_year: Int?) -> Season {
+  (member, this_day) = (access.member(user), today(now))
+  year = wanted_year else this_day.year
+  var years = Set<Int>()
+  for _, turn in access.all_turns(db, member) { years.add(turn.period.season()) }
+  years.add(this_day.year)
+  years.add(this_day.year + 1)
+
+  Season {
+    year,
+    today: this_day,
+    years: years.keys().sorted(),
+    turns: turns.shown(
+      db,
+      member,
+      this_day,
+      it => it.period.first.year <= year <= it.period.last.year,
+    ),
+    to_confirm: proposed_in(db, year, this_day),
+  }
+}
+
+// A season can be confirmed again, for requests that came later or that a turn given back let in.
+export mutation confirm(_: Staff, edit db: State, edit tx: Tx, year: Int, seen: Seen<List<Terms>>) {
+  proposed = proposed_in(db, year, today(tx.now))
+  seen.check_unchanged(
+    proposed,
+    "The proposal has changed since you saw it. Look again, and then confirm.",
+  )
+  for terms in proposed {
+    var turn = db.turns.get(terms.id) else panic("only saved requests are proposed")
+    turn.stage = :confirmed
+    db.turns.put(terms.id, turn)
+  }
+}
+
+fn proposed_in(db: State, year: Int, this_day: Date) -> List<Terms> {
+  granted = plan.current(db, this_day).proposal.granted.filter(it => it.period.season() == year)
+  granted
+    .map(it => Terms { id: it.id, period: it.period, stage: :requested })
+    .sorted_by(it => it.id)
+}
