@@ -44,3 +44,18 @@ pub fn clashes(bloom: Bloom, others: [Bloom], neighbors: Neighbors) -> List<Bloo
 
   others.filter(other => would_cross(bloom, other, neighbors))
 }
+
+// Finds two that would cross, if there are any.
+pub fn find_pair(blooms: [Bloom], neighbors: Neighbors) -> (Bloom, Bloom)? {
+  claim (result is none) == (every a in blooms {
+    every b in blooms { not crosses(a, b, neighbors) }
+  })
+
+  for a in blooms {
+    for b in blooms {
+      if would_cross(a, b, neighbors) { return (copy a, copy b) }
+    }
+  }
+
+  none
+}

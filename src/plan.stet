@@ -22,18 +22,19 @@ pub fn Plan.clashes(self, request: Bloom) -> List<Bloom> {
 
 // Finds two confirmed turns that would cross, among those that aren't over.
 pub fn crossing_turns(db: State, today: Date) -> (Bloom, Bloom)? {
-  (confirmed, neighbors) = (confirmed_turns(db, today), db.neighbor_pairs())
-  for a in confirmed {
-    for b in confirmed {
-      if crossing.would_cross(a, b, neighbors) { return (copy a, copy b) }
-    }
-  }
+  claim if result is none { are_apart(db, today) }
 
-  none
+  crossing.find_pair(confirmed_turns(db, today), db.neighbor_pairs())
 }
 
 // Those that aren't over.
 pub fn confirmed_turns(db: State, today: Date) -> List<Bloom> {
+  claim every id: Text {
+    if db.turns.row(id) is some(turn) and is_held(turn, today) {
+      any bloom in result { describes(db, bloom, turn) }
+    }
+  }
+
   blooms(db, turn => turn.stage is :confirmed and today <= turn.period.last)
 }
 
@@ -42,15 +43,15 @@ pub fn open_requests(db: State, today: Date) -> List<Bloom> {
 }
 
 fn blooms(db: State, is_wanted: fn(Turn) -> Bool) -> List<Bloom> {
-  var found = List<Bloom>()
-  for row in db.turns.all() {
-    if is_wanted(row.value()) { found.push(bloom_of(db, row.key(), row.value())) }
-  }
-
-  found
+  db.turns.all()
+    .to_list()
+    .filter(((_, turn)) => is_wanted(turn))
+    .map(((id, turn)) => bloom_of(db, id, turn))
 }
 
 pub fn bloom_of(db: State, id: Text, turn: Turn) -> Bloom {
+  claim result.id == id and describes(db, result, turn)
+
   variety = db.varieties.get(turn.variety_id) else panic("a turn's variety exists")
   Bloom {
     id,
@@ -61,4 +62,45 @@ pub fn bloom_of(db: State, id: Text, turn: Turn) -> Bloom {
     harvest_year: variety.harvest_year,
     asked_at: turn.asked.at,
   }
+}
+
+// ## The brief's rule, in terms of the saved rows
+
+pub spec fn are_apart(db: State, today: Date) -> Bool {
+  every i: Text {
+    every j: Text {
+      if db.turns.row(i) is some(a)
+          and db.turns.row(j) is some(b)
+          and is_held(a, today)
+          and is_held(b, today) {
+        not turns_cross(db, a, b)
+      }
+    }
+  }
+}
+
+spec fn is_held(turn: Turn, today: Date) -> Bool {
+  turn.stage is :confirmed and today <= turn.period.last
+}
+
+spec fn turns_cross(db: State, a: Turn, b: Turn) -> Bool {
+  a.variety_id != b.variety_id
+    and db.varieties.row(a.variety_id) is some(one)
+    and db.varieties.row(b.variety_id) is some(other)
+    and one.species_id == other.species_id
+    and a.period.first <= b.period.last
+    and b.period.first <= a.period.last
+    and (a.garden_id == b.garden_id
+      or db.neighbors.row((a.garden_id, b.garden_id)) is not none
+      or db.neighbors.row((b.garden_id, a.garden_id)) is not none)
+}
+
+spec fn describes(db: State, bloom: Bloom, turn: Turn) -> Bool {
+  bloom.garden_id == turn.garden_id
+    and bloom.variety_id == turn.variety_id
+    and bloom.period == turn.period
+    and bloom.asked_at == turn.asked.at
+    and db.varieties.row(turn.variety_id) is some(variety)
+    and bloom.species_id == variety.species_id
+    and bloom.harvest_year == variety.harvest_year
 }

@@ -22,7 +22,7 @@ export mutation add(user: User, edit db: State, edit tx: Tx, request: Request) -
   }
 
   id = tx.new_id()
-  save(edit db, id, request, Stamp { by: user.id, at: tx.now })
+  db.turns.insert(id, checked_turn(db, id, request, Stamp { by: user.id, at: tx.now }))
   id
 }
 
@@ -38,7 +38,7 @@ export mutation move(
   period = change.over(saved.period)
   if period != saved.period {
     request = Request { garden_id: saved.garden_id, variety_id: saved.variety_id, period }
-    save(edit db, id, request, Stamp { by: user.id, at: tx.now })
+    db.turns.put(id, checked_turn(db, id, request, Stamp { by: user.id, at: tx.now }))
   }
 
   period
@@ -59,11 +59,11 @@ export mutation decline(user: User, edit db: State, edit tx: Tx, seen: Seen<Term
   db.turns.put(id, Turn { ..saved, stage: :declined })
 }
 
-fn save(edit db: State, id: Text, request: Request, asked: Stamp) {
+fn checked_turn(db: State, id: Text, request: Request, asked: Stamp) -> Turn {
   check_period(request.period, today(asked.at))
   check_room(db, id, request, today(asked.at))
   Request { garden_id, variety_id, period } = request
-  db.turns.put(id, Turn { garden_id, variety_id, period, asked })
+  Turn { garden_id, variety_id, period, asked }
 }
 
 pub fn check_period(period: Period, this_day: Date) {

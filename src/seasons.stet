@@ -4,9 +4,9 @@ import time { Date }
 import server/backend { Now, Staff, Tx, User }
 import ./access
 import ./plan
-import ./state { State }
+import ./state { State, Turn }
 import ./today { today }
-import ./turns { ShownTurn, Terms }
+import ./turns { ShownTurn, Terms, terms_of }
 
 pub data Season {
   year: Int,
@@ -35,7 +35,7 @@ export query show(user: User, db: State, now: Now, wanted_year: Int?) -> Season 
       this_day,
       it => it.period.first.year <= year <= it.period.last.year,
     ),
-    to_confirm: proposed_in(db, year, this_day),
+    to_confirm: proposed_in(db, year, this_day).map(terms_of),
   }
 }
 
@@ -43,19 +43,18 @@ export query show(user: User, db: State, now: Now, wanted_year: Int?) -> Season 
 export mutation confirm(_: Staff, edit db: State, edit tx: Tx, year: Int, seen: Seen<List<Terms>>) {
   proposed = proposed_in(db, year, today(tx.now))
   seen.check_unchanged(
-    proposed,
+    proposed.map(terms_of),
     "The proposal has changed since you saw it. Look again, and then confirm.",
   )
-  for terms in proposed {
-    var turn = db.turns.get(terms.id) else panic("only saved requests are proposed")
-    turn.stage = :confirmed
-    db.turns.put(terms.id, turn)
-  }
+
+  for id, request in proposed { db.turns.put(id, Turn { ..request, stage: :confirmed }) }
 }
 
-fn proposed_in(db: State, year: Int, this_day: Date) -> List<Terms> {
-  granted = plan.current(db, this_day).proposal.granted.filter(it => it.period.season() == year)
-  granted
-    .map(it => Terms { id: it.id, period: it.period, stage: :requested })
-    .sorted_by(it => it.id)
+fn proposed_in(db: State, year: Int, this_day: Date) -> Map<Text, Turn> {
+  current = plan.current(db, this_day)
+  var proposed = db.turns.all().to_map()
+  proposed.retain(
+    (id, turn) => turn.is_open(this_day) and turn.period.season() == year and current.is_granted(id)
+  )
+  proposed
 }

@@ -107,17 +107,23 @@ pub State is saved_state.Stored {
     tx.guard_rule("only a steward can set someone else's name", only_own_name or is_steward)
 
     by_steward = is_steward or rules.records_are_unchanged(before, after)
-    tx.guard_rule("only a steward changes the circle's records", by_steward)
+    kept_by_steward = tx.keeps_rule("only a steward changes the circle's records", by_steward)
+    proved require kept_by_steward
 
     turns_stay = rules.confirmed_turns_stay(before, after, tx.user_id)
-    tx.guard_rule("a confirmed turn stays until its growers give it back", turns_stay)
+    kept_turns_stay =
+      tx.keeps_rule("a confirmed turn stays until its growers give it back", turns_stay)
+    proved require kept_turns_stay
 
     by_right = rules.turns_are_changed_by_right(before, after, tx.user_id, is_steward)
-    tx.guard_rule("only a garden's growers ask for it, and only a steward decides", by_right)
+    kept_by_right =
+      tx.keeps_rule("only a garden's growers ask for it, and only a steward decides", by_right)
+    proved require kept_by_right
 
     this_day = today(tx.now)
     in_time = rules.none_start_in_the_past(before, after, this_day)
-    tx.guard_rule("no turn is asked for or confirmed after its first day", in_time)
+    kept_in_time = tx.keeps_rule("no turn is asked for or confirmed after its first day", in_time)
+    proved require kept_in_time
 
     are_apart = rules.turns_stay_apart(before, after, this_day)
     tx.guard_rule("varieties that would cross never flower together", are_apart)
@@ -169,4 +175,8 @@ pub fn State.grows_in(self, user_id: Str, garden_id: Text) -> Bool {
   @gardens.get(garden_id)?.grower_ids.has(user_id) else false
 }
 
-pub fn State.neighbor_pairs(self) -> Neighbors { Set.of(@neighbors.all().keys()) }
+pub fn State.neighbor_pairs(self) -> Neighbors {
+  claim every pair: (Text, Text) { result.has(pair) == (@neighbors.row(pair) is not none) }
+
+  Set.of(@neighbors.all().keys())
+}
