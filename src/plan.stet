@@ -1,6 +1,7 @@
 // Gives the planner the saved turns that still matter.
 import time { Date }
 import ./crossing { Bloom, Neighbors }
+import ./plan_spec { are_apart, describes, is_held, turns_cross }
 import ./planner { Proposal }
 import ./state { State, Turn }
 
@@ -11,6 +12,29 @@ pub fn current(db: State, today: Date) -> Plan {
   (confirmed, neighbors) = (confirmed_turns(db, today), db.neighbor_pairs())
   proposal = planner.propose(confirmed, open_requests(db, today), neighbors)
   Plan { confirmed, proposal, neighbors }
+}
+
+// The requests that confirming this season would grant, by id.
+pub fn proposed_in(db: State, year: Int, today: Date) -> Map<Text, Turn> {
+  claim every id, request in result { db.turns.row(id) == request and request.is_open(today) }
+  claim every _, a in result {
+    every _, b in result { not turns_cross(db, a, b) }
+  }
+
+  claim every _, request in result {
+    every id: Text {
+      if db.turns.row(id) is some(turn) and is_held(turn, today) {
+        not turns_cross(db, request, turn)
+      }
+    }
+  }
+
+  plan = current(db, today)
+  var proposed = db.turns.all().to_map()
+  proposed.retain(
+    (id, turn) => turn.is_open(today) and turn.period.season() == year and plan.is_granted(id)
+  )
+  proposed
 }
 
 pub fn Plan.is_granted(self, id: Str) -> Bool { @proposal.granted.any(it => it.id == id) }
@@ -39,6 +63,10 @@ pub fn confirmed_turns(db: State, today: Date) -> List<Bloom> {
 }
 
 pub fn open_requests(db: State, today: Date) -> List<Bloom> {
+  claim every bloom in result {
+    db.turns.row(bloom.id) is some(turn) and describes(db, bloom, turn)
+  }
+
   blooms(db, turn => turn.is_open(today))
 }
 
@@ -62,45 +90,4 @@ pub fn bloom_of(db: State, id: Text, turn: Turn) -> Bloom {
     harvest_year: variety.harvest_year,
     asked_at: turn.asked.at,
   }
-}
-
-// ## The brief's rule, in terms of the saved rows
-
-pub spec fn are_apart(db: State, today: Date) -> Bool {
-  every i: Text {
-    every j: Text {
-      if db.turns.row(i) is some(a)
-          and db.turns.row(j) is some(b)
-          and is_held(a, today)
-          and is_held(b, today) {
-        not turns_cross(db, a, b)
-      }
-    }
-  }
-}
-
-spec fn is_held(turn: Turn, today: Date) -> Bool {
-  turn.stage is :confirmed and today <= turn.period.last
-}
-
-spec fn turns_cross(db: State, a: Turn, b: Turn) -> Bool {
-  a.variety_id != b.variety_id
-    and db.varieties.row(a.variety_id) is some(one)
-    and db.varieties.row(b.variety_id) is some(other)
-    and one.species_id == other.species_id
-    and a.period.first <= b.period.last
-    and b.period.first <= a.period.last
-    and (a.garden_id == b.garden_id
-      or db.neighbors.row((a.garden_id, b.garden_id)) is not none
-      or db.neighbors.row((b.garden_id, a.garden_id)) is not none)
-}
-
-spec fn describes(db: State, bloom: Bloom, turn: Turn) -> Bool {
-  bloom.garden_id == turn.garden_id
-    and bloom.variety_id == turn.variety_id
-    and bloom.period == turn.period
-    and bloom.asked_at == turn.asked.at
-    and db.varieties.row(turn.variety_id) is some(variety)
-    and bloom.species_id == variety.species_id
-    and bloom.harvest_year == variety.harvest_year
 }

@@ -35,26 +35,29 @@ export query show(user: User, db: State, now: Now, wanted_year: Int?) -> Season 
       this_day,
       it => it.period.first.year <= year <= it.period.last.year,
     ),
-    to_confirm: proposed_in(db, year, this_day).map(terms_of),
+    to_confirm: plan.proposed_in(db, year, this_day).map(terms_of),
   }
 }
 
 // A season can be confirmed again, for requests that came later or that a turn given back let in.
 export mutation confirm(_: Staff, edit db: State, edit tx: Tx, year: Int, seen: Seen<List<Terms>>) {
-  proposed = proposed_in(db, year, today(tx.now))
+  proposed = plan.proposed_in(db, year, today(tx.now))
   seen.check_unchanged(
     proposed.map(terms_of),
     "The proposal has changed since you saw it. Look again, and then confirm.",
   )
 
-  for id, request in proposed { db.turns.put(id, Turn { ..request, stage: :confirmed }) }
+  mark_confirmed(edit db, proposed)
 }
 
-fn proposed_in(db: State, year: Int, this_day: Date) -> Map<Text, Turn> {
-  current = plan.current(db, this_day)
-  var proposed = db.turns.all().to_map()
-  proposed.retain(
-    (id, turn) => turn.is_open(this_day) and turn.period.season() == year and current.is_granted(id)
-  )
-  proposed
+fn mark_confirmed(edit db: State, requests: Map<Text, Turn>) {
+  claim every id: Text {
+    if requests.get(id) is some(request) {
+      db.turns.row(id) == Turn { ..request, stage: :confirmed }
+    } else {
+      db.turns.row(id) == (old db).turns.row(id)
+    }
+  }
+
+  for id, request in requests { db.turns.put(id, Turn { ..request, stage: :confirmed }) }
 }

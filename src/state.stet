@@ -8,6 +8,7 @@ import server/saved_state
 import server/store
 import ../share/period { Period }
 import ./crossing { Neighbors }
+import ./plan_spec
 import ./roles { Role }
 import ./rules
 import ./today { today }
@@ -127,6 +128,11 @@ pub State is saved_state.Stored {
 
     are_apart = rules.turns_stay_apart(before, after, this_day)
     tx.guard_rule("varieties that would cross never flower together", are_apart)
+    if not tx.skips_proof {
+      proved require if plan_spec.are_apart(before, this_day) {
+        plan_spec.are_apart(after, this_day)
+      }
+    }
 
     as_proposed = rules.only_the_proposal_is_confirmed(before, after, this_day)
     tx.guard_rule("only what's proposed is confirmed", as_proposed)

@@ -41,7 +41,6 @@ export mutation update(
   saved = db.varieties.get(id) else fail calls.not_found("That variety has been removed.")
   details = change.over(details_of(saved))
   save(edit db, id, details, tx.now)
-  if details.species_id != saved.species_id { turns.check_still_apart(db, tx.now) }
   details
 }
 
@@ -80,4 +79,5 @@ fn save(edit db: State, id: Str, details: VarietyDetails, now: Moment) {
   }
 
   db.varieties.put(id, Variety { name, species_id, harvest_year, note })
+  turns.check_still_apart(db, now)
 }
