@@ -10,6 +10,14 @@ pub fn Period.overlaps(self, other: Period) -> Bool {
   @first <= other.last and other.first <= @last
 }
 
+pub fn Period.shared_with(self, other: Period) -> Period? {
+  if @overlaps(other) {
+    Period { first: max(@first, other.first), last: min(@last, other.last) }
+  } else {
+    none
+  }
+}
+
 pub fn Period.days(self) -> Int { @last.day_number() - @first.day_number() + 1 }
 
 // A turn belongs to the season in which it starts.

@@ -8,6 +8,7 @@
   --font-size: 15px;
   --background: light-dark(#faf7ef, #171612);
   --ochre: light-dark(#b87d14, #e0ac48);
+  --tile-blue: light-dark(#2b5a94, #86b2ea);
   --clay: light-dark(#b0432a, #f08f75);
 }
 
@@ -43,6 +44,46 @@ main.flow > section { border-top: 1px solid var(--border); padding-top: 1.5rem }
 
 .titled { display: grid }
 .titled small { color: var(--muted-foreground) }
+
+/* ## Charts of turns */
+
+.chart { container-type: inline-size; border: 1px solid var(--border); border-radius: calc(var(--radius) * 2); background: var(--card); overflow: clip }
+.chart .sticky { position: sticky; top: var(--look-bars); z-index: 1; background: var(--card) }
+.chart > h2 { margin: 0; padding: .35rem 1rem; border-block: 1px solid var(--border); background: var(--background); font-size: 1.05rem }
+.chart small { color: var(--muted-foreground) }
+.turn-line { display: block; width: 100%; padding: 0; border-radius: 0; text-align: start }
+.turn-line:hover { background: color-mix(in oklab, var(--ochre) 8%, transparent) }
+.turn-line.mine { box-shadow: inset 4px 0 var(--primary) }
+
+.swatch { border-radius: .3rem; print-color-adjust: exact }
+.swatch:is(.confirmed, .flowering) { background: var(--primary) }
+.swatch.proposed { background: color-mix(in oklab, var(--ochre) 35%, var(--card)); outline: 2px solid var(--ochre); outline-offset: -2px }
+.swatch.clashing { background: repeating-linear-gradient(135deg, var(--clay) 0 1.5px, var(--card) 1.5px 5px); outline: 1px solid var(--clay); outline-offset: -1px }
+.swatch.over { background: color-mix(in oklab, var(--muted-foreground) 45%, var(--card)) }
+
+.legend { display: flex; flex-wrap: wrap; gap: .4rem 1.25rem; padding: 0; list-style: none; color: var(--muted-foreground); font-size: .85rem }
+.legend li { display: flex; align-items: center; gap: .4rem; margin: 0 }
+.legend .swatch { width: 1.5rem; height: .8rem }
+.legend .today { width: 2px; background: var(--tile-blue) }
+.legend .own { width: 4px; background: var(--primary) }
+
+.years { display: flex; flex-wrap: wrap; gap: .25rem }
+.years a { padding: .3rem .9rem; border-radius: 2rem; color: inherit; font-weight: 600; text-decoration: none }
+.years a:hover { background: var(--border) }
+.years a[aria-current] { background: var(--foreground); color: var(--background) }
+
+/* ## Turns */
+
+.turn { display: grid; gap: .5rem; min-width: 0; overflow-wrap: anywhere }
+.turn > * { margin: 0 }
+.turn header { display: flex; align-items: center; justify-content: space-between; gap: .75rem }
+.turn h3 { font-family: var(--font-heading); font-size: 1.25rem }
+.turn .when { display: flex; flex-wrap: wrap; gap: 0 1rem }
+.turn-dialog[open] { display: grid; gap: 1rem; width: 36rem }
+
+.clashes { display: grid; gap: .4rem; padding: .6rem .75rem; border-radius: var(--radius); background: color-mix(in oklab, var(--clay) 8%, var(--card)); list-style: none }
+.clashes li { display: flex; gap: .6rem; margin: 0 }
+.clashes svg { flex: none; margin-top: .2rem; color: var(--clay) }
 
 /* ## Seeds */
 

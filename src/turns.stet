@@ -35,6 +35,7 @@ pub data Crop {
   key id: Text,
   variety_id: Text,
   variety: Text,
+  species_id: Text,
   species: Text,
   harvest_year: Int,
   garden_id: Text,
@@ -131,6 +132,7 @@ pub fn crop_of(db: State, bloom: Bloom) -> Crop {
     id,
     variety_id,
     variety: variety.name,
+    species_id: variety.species_id,
     species: db.species.get(variety.species_id)?.common_name else panic("a variety has a species"),
     harvest_year,
     garden_id,

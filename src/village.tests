@@ -108,3 +108,20 @@ pub fn Village.proposal(self, year: Int) -> Seen<List<Terms>> {
 pub fn Village.confirm(self, year: Int) {
   @steward.send(Server.seasons.confirm(year, @proposal(year)))
 }
+
+// A season that has been confirmed once, and has had more requests since.
+pub fn busy_village() -> Village {
+  circle = village()
+  _ = circle.ask("Couve-galega", "Eira", "03-01", "04-20")
+  _ = circle.ask("Couve-galega", "Lameiro", "03-20", "04-30")
+  spare = circle.ask("Pigarro", "Fonte", "06-15", "07-20")
+  circle.confirm(2027)
+  circle.ines.send(Server.turns.give_back(circle.seen(spare)))
+  _ = circle.ask("Tronchuda", "Moinho", "05-01", "06-10")
+  _ = circle.ask("Penca de Chaves", "Socalcos", "04-15", "05-31")
+  _ = circle.ask("Penca de Chaves", "Fonte", "04-20", "05-20")
+  _ = circle.ask("Verdeal", "Eira", "07-01", "07-25")
+  _ = circle.ask("Pigarro", "Lameiro", "07-21", "08-31")
+  _ = circle.ask("Tronchuda", "Eira", "12-01", "2028-01-31")
+  circle
+}

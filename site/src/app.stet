@@ -5,6 +5,7 @@ import messages
 import site
 import ./layout { Layout }
 import ./account_screen
+import ./calendar_screen
 import ./gardens_screen
 import ./people_screen
 import ./reset_screens

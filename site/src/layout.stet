@@ -48,23 +48,22 @@ pub view Shell(children: view()) in Layout {
 
 view Sections(is_steward: Bool) {
   <nav>
-    <NavLink href="/seeds" sections={["seeds"]}><Icon name={icons.bean}/>{say(:seeds)}</NavLink>
-    <NavLink href="/gardens" sections={["gardens"]}>
+    <NavLink href="/" section=""><Icon name={icons.calendar_range}/>{say(:calendar)}</NavLink>
+    <NavLink href="/seeds" section="seeds"><Icon name={icons.bean}/>{say(:seeds)}</NavLink>
+    <NavLink href="/gardens" section="gardens">
       <Icon name={icons.fence}/>{say(:gardens)}
     </NavLink>
     if is_steward {
-      <NavLink href="/people" sections={["people"]}>
+      <NavLink href="/people" section="people">
         <Icon name={icons.users}/>{say(:people)}
       </NavLink>
     }
   </nav>
 }
 
-// The link is marked while the address begins with one of `sections`.
-view NavLink(sections: List<Text>, children: view(), ...a) {
-  live section = Text(router.segments().first() else "")
-
-  <a aria-current={if sections.has(@section) { "page" }} ...>
+// The link is marked while the address begins with `section`.
+view NavLink(section: Str, children: view(), ...a) {
+  <a aria-current={if (router.segments().first() else "") == section { "page" }} ...>
     children()
   </a>
 }
@@ -72,6 +71,7 @@ view NavLink(sections: List<Text>, children: view(), ...a) {
 table Say       | text: Literal? {
   app_name      | `A Season to Save Seed`
   sign_in_again | `Sign in again`
+  calendar      | `Calendar`
   seeds         | `Seeds`
   gardens       | `Gardens`
   people        | `People`

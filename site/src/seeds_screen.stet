@@ -11,8 +11,6 @@ import ./layout { Shell }
 import ./species_list { SpeciesList }
 import ./variety_form { VarietyForm }
 
-view Home() at "/" in Shell {}
-
 view SeedsScreen() at "/seeds" in Shell {
   live me = await Server.account.me()
   live all_species = await Server.species.list()
