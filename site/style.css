@@ -74,6 +74,8 @@ main.flow > section { border-top: 1px solid var(--border); padding-top: 1.5rem }
 
 /* ## Turns */
 
+.cards { display: grid; grid-template-columns: repeat(auto-fill, minmax(min(100%, 26rem), 1fr)); gap: 1rem; margin-top: 1rem; padding: 0; list-style: none }
+.cards > li { margin: 0 }
 .turn { display: grid; gap: .5rem; min-width: 0; overflow-wrap: anywhere }
 .turn > * { margin: 0 }
 .turn header { display: flex; align-items: center; justify-content: space-between; gap: .75rem }

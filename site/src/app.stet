@@ -7,6 +7,7 @@ import ./layout { Layout }
 import ./account_screen
 import ./calendar_screen
 import ./gardens_screen
+import ./my_turns_screen
 import ./people_screen
 import ./reset_screens
 import ./seeds_screen

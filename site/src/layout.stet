@@ -49,6 +49,7 @@ pub view Shell(children: view()) in Layout {
 view Sections(is_steward: Bool) {
   <nav>
     <NavLink href="/" section=""><Icon name={icons.calendar_range}/>{say(:calendar)}</NavLink>
+    <NavLink href="/turns" section="turns"><Icon name={icons.flower}/>{say(:my_turns)}</NavLink>
     <NavLink href="/seeds" section="seeds"><Icon name={icons.bean}/>{say(:seeds)}</NavLink>
     <NavLink href="/gardens" section="gardens">
       <Icon name={icons.fence}/>{say(:gardens)}
@@ -72,6 +73,7 @@ table Say       | text: Literal? {
   app_name      | `A Season to Save Seed`
   sign_in_again | `Sign in again`
   calendar      | `Calendar`
+  my_turns      | `My turns`
   seeds         | `Seeds`
   gardens       | `Gardens`
   people        | `People`

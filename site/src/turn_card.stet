@@ -5,6 +5,7 @@ import messages
 import ../../share/period { Period }
 import ../../src/turns { Clash, Crop, Reason, ShownTurn, Status }
 import ./dates
+import ./turn_buttons { TurnButtons }
 
 pub view TurnCard(turn: ShownTurn) {
   live crop = turn.crop
@@ -22,6 +23,7 @@ pub view TurnCard(turn: ShownTurn) {
     if turn.status is :lapsed { <p class="muted">{say(:lapsed)}</p> }
     if turn.status is :declined { <p class="muted">{say(:declined)}</p> }
     <Clashes period={@crop.period} clashes={turn.clashes}/>
+    <TurnButtons turn={turn}/>
   </article>
 }
 
