@@ -22,10 +22,11 @@ main.flow > section { border-top: 1px solid var(--border); padding-top: 1.5rem }
 /* ## Layout */
 
 .with-aside { display: grid; grid-template-columns: minmax(0, 1fr) 21rem; gap: 1.5rem; align-items: start }
+.with-form { display: grid; grid-template-columns: 21rem minmax(0, 1fr); gap: 1.5rem; align-items: start }
 .with-aside header h2 { flex: 1 }
 
 @media (width < 56rem) {
-  .with-aside { grid-template-columns: minmax(0, 1fr) }
+  .with-aside, .with-form { grid-template-columns: minmax(0, 1fr) }
 }
 
 .notice { justify-items: center; padding-top: 18vh; text-align: center }
@@ -50,9 +51,11 @@ main.flow > section { border-top: 1px solid var(--border); padding-top: 1.5rem }
 .chart { container-type: inline-size; border: 1px solid var(--border); border-radius: calc(var(--radius) * 2); background: var(--card); overflow: clip }
 .chart .sticky { position: sticky; top: var(--look-bars); z-index: 1; background: var(--card) }
 .chart > h2 { margin: 0; padding: .35rem 1rem; border-block: 1px solid var(--border); background: var(--background); font-size: 1.05rem }
+.chart.compact { --label-width: 12rem; padding-bottom: .4rem }
+.chart > p { padding: .75rem 1rem }
 .chart small { color: var(--muted-foreground) }
 .turn-line { display: block; width: 100%; padding: 0; border-radius: 0; text-align: start }
-.turn-line:hover { background: color-mix(in oklab, var(--ochre) 8%, transparent) }
+button.turn-line:hover { background: color-mix(in oklab, var(--ochre) 8%, transparent) }
 .turn-line.mine { box-shadow: inset 4px 0 var(--primary) }
 
 .swatch { border-radius: .3rem; print-color-adjust: exact }

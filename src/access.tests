@@ -22,6 +22,7 @@ test "each route keeps users apart" with scenarios {
     :shared("/_calls/account/join"),
     :shared("/_calls/reset/*"),
     :shared("/_calls/gardens/list"),
+    :shared("/_calls/outlook/*"),
     :shared("/_calls/seasons/show"),
     :shared("/_calls/species/list"),
     :shared("/_calls/varieties/list"),

@@ -8,10 +8,11 @@ import ./state { State, Turn }
 // There's one plan for every season, since a turn can run on past New Year.
 pub data Plan { confirmed: List<Bloom>, proposal: Proposal, neighbors: Neighbors }
 
-pub fn current(db: State, today: Date) -> Plan {
+pub fn current(db: State, today: Date) -> Plan { for_requests(db, open_requests(db, today), today) }
+
+pub fn for_requests(db: State, requests: [Bloom], today: Date) -> Plan {
   (confirmed, neighbors) = (confirmed_turns(db, today), db.neighbor_pairs())
-  proposal = planner.propose(confirmed, open_requests(db, today), neighbors)
-  Plan { confirmed, proposal, neighbors }
+  Plan { proposal: planner.propose(confirmed, requests, neighbors), confirmed, neighbors }
 }
 
 // The requests that confirming this season would grant, by id.

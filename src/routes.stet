@@ -4,6 +4,7 @@ import server/http
 import ./account
 import ./account_mail
 import ./gardens
+import ./outlook
 import ./people
 import ./requests
 import ./reset
@@ -24,6 +25,7 @@ pub fn config() -> http.Config {
 pub fn add(edit router: backend.Router) {
   account.add_routes(edit router)
   gardens.add_routes(edit router)
+  outlook.add_routes(edit router)
   people.add_routes(edit router)
   requests.add_routes(edit router)
   reset.add_routes(edit router)

@@ -16,6 +16,11 @@ pub data Season {
   to_confirm: List<Terms>,
 }
 
+export query current_day(user: User, now: Now) -> Date {
+  _ = access.member(user)
+  today(now)
+}
+
 // Gives this year's unless another is asked for.
 export query show(user: User, db: State, now: Now, wanted_year: Int?) -> Season {
   (member, this_day) = (access.member(user), today(now))

@@ -9,17 +9,20 @@ import ../../src/seasons { Season }
 import ../../src/turns { ShownTurn, Status }
 import ./layout { Shell }
 import ./timeline
+import ./turn_buttons { AskLink }
 import ./turn_card { TurnCard, status_name }
 
 view CalendarScreen(year: Int? = none, edit nearby: Bool = false) at "/" in Shell {
   live season = await Server.seasons.show(year)
   live all_gardens = await Server.gardens.list()
+  live has_garden = @all_gardens.any(it => it.is_mine)
   live standing = @season.turns.filter(it => it.status is not :lapsed | :declined | :given_back)
   live shown = @standing.filter(it => not @nearby or is_near_mine(it.crop.garden_id, @all_gardens))
 
   <title>{say(:title("{@season.year}"))}</title>
   <header>
     <hgroup><h1>{say(:title("{@season.year}"))}</h1><p>{say(:lead)}</p></hgroup>
+    if @has_garden { <AskLink/> }
   </header>
   <div class="row">
     <nav class="years" aria-label={say(:seasons)}>
@@ -29,7 +32,7 @@ view CalendarScreen(year: Int? = none, edit nearby: Bool = false) at "/" in Shel
         </a>
       }
     </nav>
-    if @all_gardens.any(it => it.is_mine) {
+    if @has_garden {
       <label class="end">
         <input type="checkbox" role="switch" checked={edit @nearby}/>{say(:nearby)}
       </label>

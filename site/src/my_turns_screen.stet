@@ -3,6 +3,7 @@ import messages
 import ../../src/gardens
 import ../../src/turns { ShownTurn, Status }
 import ./layout { Shell }
+import ./turn_buttons { AskLink }
 import ./turn_card { TurnCard }
 
 type Group = needs_you | confirmed | proposed | past
@@ -22,6 +23,7 @@ view MyTurnsScreen() at "/turns" in Shell {
   <title>{say(:title)}</title>
   <header>
     <hgroup><h1>{say(:title)}</h1><p>{say(:lead)}</p></hgroup>
+    if @has_garden { <AskLink/> }
   </header>
   if @mine.is_empty() {
     <p class="empty">

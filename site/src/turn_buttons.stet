@@ -1,5 +1,6 @@
 // A button for each thing that the server says this person may do to a turn.
 import calls
+import icons { Icon }
 import messages
 import widgets/dialog
 import widgets/toasts
@@ -52,6 +53,9 @@ pub view TurnButtons(turn: ShownTurn) {
 
   if not turn.actions.is_empty() {
     <div class="row">
+      if turn.actions.has(:move) {
+        <a class="button small" href="/turns/{turn.crop.id}/dates">{say(:move)}</a>
+      }
       if turn.actions.has(:give_back) {
         <button class="small" on.click={give_back()}>{say(:give_back)}</button>
       }
@@ -64,7 +68,13 @@ pub view TurnButtons(turn: ShownTurn) {
   }
 }
 
+pub view AskLink() {
+  <a class="button primary" href="/turns/new"><Icon name={icons.plus}/>{say(:ask)}</a>
+}
+
 table Say                        | text: Literal? {
+  ask                            | `Ask for a turn`
+  move                           | `Change dates`
   give_back                      | `Give back`
   give_back_question(name: Text) | `Give back the turn for {name}?`
   others_may_take                | `Others can then have these days. If you change your mind, you'll have to ask again.`

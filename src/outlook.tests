@@ -1,0 +1,85 @@
+import test_tabs { BrowserTab, css }
+import server/scenarios
+import ./main { play }
+import ./village { busy_village, days, village }
+
+fn choose_dates(tab: BrowserTab, first: Str, last: Str) {
+  tab.type("First flowers", "2027-{first}")
+  tab.type("Last flowers", "2027-{last}")
+}
+
+test "a grower sees what's nearby and how they'd fare, and then asks" with scenarios, test_tabs {
+  play(() => {
+    circle = busy_village()
+    tab = circle.ines.open_tab("/")
+    tab.click("Ask for a turn")
+    tab.type("Garden", "Socalcos")
+    tab.type("Variety", "Tronchuda (seed from 2024)")
+    expect tab.texts(css(".chart small")) == ["Lameiro · Confirmed", "Socalcos · Clashes"]
+
+    choose_dates(tab, "04-30", "05-31")
+    expect tab.texts(css(".clashes p"))
+      == ["Would cross with Couve-galega in Lameiro (Rui), Apr 30. That turn is already confirmed."]
+    choose_dates(tab, "05-01", "05-31")
+    expect tab.is_visible("As things stand, this would be proposed.")
+    tab.click("Ask")
+    expect tab.address() == "/turns"
+    expect tab.texts(css("section.proposed h3")) == ["Penca de Chaves", "Tronchuda"]
+  })
+}
+
+test "a grower is told whom they'd push out, and looking changes nothing"
+    with scenarios, test_tabs {
+  play(() => {
+    circle = village()
+    galega = circle.ask("Couve-galega", "Lameiro", "04-01", "04-30")
+    tab = circle.ana.open_tab("/turns/new")
+    tab.type("Variety", "Penca de Chaves (seed from 2019)")
+    choose_dates(tab, "04-20", "05-20")
+    expect tab.is_visible("The proposal would then leave out Couve-galega in Lameiro (Rui).")
+    expect circle.turn(galega).status is :proposed
+  })
+}
+
+test "dates that won't do are refused in words, and stay in the form" with scenarios, test_tabs {
+  play(() => {
+    tab = village().ana.open_tab("/turns/new")
+    tab.type("Variety", "Pigarro (seed from 2022)")
+    choose_dates(tab, "07-10", "07-01")
+    tab.click("Ask")
+    expect tab.has_text(css("form"), "The last day can't come before the first.")
+    tab.type("Last flowers", "2028-08-01")
+    tab.click("Ask")
+    expect tab.has_text(css("form"), "A turn can't last more than a year.")
+    expect tab.value("First flowers") == "2027-07-10" and tab.count(css(".alert")) == 0
+  })
+}
+
+test "a request keeps its place while its dates are looked at, and loses it if they change"
+    with scenarios, test_tabs {
+  play(() => {
+    circle = village()
+    galega = circle.ask("Couve-galega", "Eira", "04-01", "04-30")
+    _ = circle.ask("Tronchuda", "Lameiro", "04-01", "04-30")
+    tab = circle.ana.open_tab("/turns")
+    tab.click("Change dates")
+    expect tab.is_visible("As things stand, this would be proposed.")
+    choose_dates(tab, "04-30", "05-31")
+    expect tab.has_text(css(".clashes"), "Its seed is as old, and it asked first.")
+    choose_dates(tab, "05-01", "05-31")
+    tab.click("Save")
+    expect circle.turn(galega).crop.period == days("05-01", "05-31")
+  })
+}
+
+test "the forms say so to someone who has no garden, or whose request is confirmed"
+    with scenarios, test_tabs {
+  play(() => {
+    circle = village()
+    id = circle.ask("Couve-galega", "Eira", "04-01", "04-30")
+    circle.confirm(2027)
+    expect circle.ana.open_tab("/turns/{id}/dates").has_text(css(".empty"), "can't be changed")
+    office = circle.steward.open_tab("/turns/new")
+    expect office.is_visible("You can ask for a turn once a steward has listed you in a garden.")
+  })
+}
