@@ -23,11 +23,14 @@ main.flow > section { border-top: 1px solid var(--border); padding-top: 1.5rem }
 
 .with-aside { display: grid; grid-template-columns: minmax(0, 1fr) 21rem; gap: 1.5rem; align-items: start }
 .with-form { display: grid; grid-template-columns: 21rem minmax(0, 1fr); gap: 1.5rem; align-items: start }
+.halves { display: grid; grid-template-columns: repeat(2, minmax(0, 1fr)); gap: 1.5rem; margin-top: 1rem }
 .with-aside header h2 { flex: 1 }
 
 @media (width < 56rem) {
-  .with-aside, .with-form { grid-template-columns: minmax(0, 1fr) }
+  .with-aside, .with-form, .halves { grid-template-columns: minmax(0, 1fr) }
 }
+
+.alert { max-width: none }
 
 .notice { justify-items: center; padding-top: 18vh; text-align: center }
 .notice > svg { width: 3rem; height: 3rem; margin-inline: auto; color: var(--primary-text) }
@@ -49,19 +52,29 @@ main.flow > section { border-top: 1px solid var(--border); padding-top: 1.5rem }
 /* ## Charts of turns */
 
 .chart { container-type: inline-size; border: 1px solid var(--border); border-radius: calc(var(--radius) * 2); background: var(--card); overflow: clip }
-.chart .sticky { position: sticky; top: var(--look-bars); z-index: 1; background: var(--card) }
+.chart .sticky { position: sticky; top: 3.25rem; z-index: 1; background: var(--card) }
 .chart > h2 { margin: 0; padding: .35rem 1rem; border-block: 1px solid var(--border); background: var(--background); font-size: 1.05rem }
 .chart.compact { --label-width: 12rem; padding-bottom: .4rem }
+.chart.compact > h2 { border-top: 0 }
 .chart > p { padding: .75rem 1rem }
 .chart small { color: var(--muted-foreground) }
 .turn-line { display: block; width: 100%; padding: 0; border-radius: 0; text-align: start }
 button.turn-line:hover { background: color-mix(in oklab, var(--ochre) 8%, transparent) }
 .turn-line.mine { box-shadow: inset 4px 0 var(--primary) }
 
+@media (width < 40rem) {
+  .turn-line + .turn-line { border-top: 1px solid var(--border) }
+  .chart > h2 { padding-inline: .75rem }
+  .stats { grid-template-columns: repeat(4, minmax(0, 1fr)); gap: .6rem }
+  .stats > div { display: grid; align-content: space-between }
+  .stats dt { font-size: .75rem; line-height: 1.2 }
+}
+
 .swatch { border-radius: .3rem; print-color-adjust: exact }
 .swatch:is(.confirmed, .flowering) { background: var(--primary) }
 .swatch.proposed { background: color-mix(in oklab, var(--ochre) 35%, var(--card)); outline: 2px solid var(--ochre); outline-offset: -2px }
 .swatch.clashing { background: repeating-linear-gradient(135deg, var(--clay) 0 1.5px, var(--card) 1.5px 5px); outline: 1px solid var(--clay); outline-offset: -1px }
+.swatch.overlap { background: var(--clay) }
 .swatch.over { background: color-mix(in oklab, var(--muted-foreground) 45%, var(--card)) }
 
 .legend { display: flex; flex-wrap: wrap; gap: .4rem 1.25rem; padding: 0; list-style: none; color: var(--muted-foreground); font-size: .85rem }
@@ -79,9 +92,10 @@ button.turn-line:hover { background: color-mix(in oklab, var(--ochre) 8%, transp
 
 .cards { display: grid; grid-template-columns: repeat(auto-fill, minmax(min(100%, 26rem), 1fr)); gap: 1rem; margin-top: 1rem; padding: 0; list-style: none }
 .cards > li { margin: 0 }
+.halves .cards { grid-template-columns: minmax(0, 1fr); gap: .75rem; margin-top: .5rem }
 .turn { display: grid; gap: .5rem; min-width: 0; overflow-wrap: anywhere }
 .turn > * { margin: 0 }
-.turn header { display: flex; align-items: center; justify-content: space-between; gap: .75rem }
+.turn header { display: flex; flex-wrap: wrap; align-items: center; gap: .4rem .75rem }
 .turn h3 { font-family: var(--font-heading); font-size: 1.25rem }
 .turn .when { display: flex; flex-wrap: wrap; gap: 0 1rem }
 .turn-dialog[open] { display: grid; gap: 1rem; width: 36rem }

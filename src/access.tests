@@ -23,6 +23,7 @@ test "each route keeps users apart" with scenarios {
     :shared("/_calls/reset/*"),
     :shared("/_calls/gardens/list"),
     :shared("/_calls/outlook/*"),
+    :shared("/_calls/seasons/proposals"),
     :shared("/_calls/seasons/show"),
     :shared("/_calls/species/list"),
     :shared("/_calls/varieties/list"),
@@ -105,7 +106,7 @@ fn set_up_garden(steward: TestClient, grower: TestClient, grower_id: Text, name:
   variety_id = add_variety(steward, label, add_species(steward, label, label), 2020)
   request = Request { garden_id, variety_id, period: days("04-01", "04-30") }
   _ = grower.send(Server.requests.add(request))
-  proposal = Seen.of(steward.send(Server.seasons.show(2027)).to_confirm)
+  proposal = Seen.of(steward.send(Server.seasons.proposals())[0].to_confirm)
   steward.send(Server.seasons.confirm(2027, proposal))
 
   (april, may) = (days("2028-04-01", "2028-04-30"), days("2028-05-01", "2028-05-31"))

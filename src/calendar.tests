@@ -42,7 +42,7 @@ test "a bar covers its days, and its dark part the days that clash" with scenari
 
     // July 1 has 181 of the year's 365 days before it, and the last 5 of these 25 days clash.
     expect tab.attribute(css(".bar.clashing"), "style") == "left: 49.59%; width: 6.85%;"
-    expect tab.attribute(css(".overlap"), "style") == "left: 80%; width: 20%;"
+    expect tab.attribute(css(".bar .overlap"), "style") == "left: 80%; width: 20%;"
     expect tab.attribute(css(".turn-line.mine .today"), "style") == "left: 16.16%;"
     expect tab.texts(css(".dates")) == ["Jul 1 – Jul 25", "Jul 21 – Aug 31"]
   })

@@ -13,7 +13,6 @@ pub data Season {
   today: Date,
   years: List<Int>,        // Those that are worth a look, in order.
   turns: List<ShownTurn>,  // All that have a day in this year, oldest seed first.
-  to_confirm: List<Terms>,
 }
 
 export query current_day(user: User, now: Now) -> Date {
@@ -40,15 +39,39 @@ export query show(user: User, db: State, now: Now, wanted_year: Int?) -> Season 
       this_day,
       it => it.period.first.year <= year <= it.period.last.year,
     ),
-    to_confirm: plan.proposed_in(db, year, this_day).map(terms_of),
   }
+}
+
+// The first two lists have the oldest seed first. The page passes `to_confirm` back to `confirm`.
+pub data SeasonProposal {
+  key year: Int,
+  granted: List<ShownTurn>,
+  passed_over: List<ShownTurn>,
+  to_confirm: List<Terms>,
+}
+
+// One for each season that has requests waiting, in order.
+export query proposals(user: User, db: State, now: Now) -> List<SeasonProposal> {
+  this_day = today(now)
+  waiting = turns.shown(db, access.member(user), this_day, turn => turn.is_open(this_day))
+  years = Set.of(waiting.map(it => it.crop.period.season())).keys().sorted()
+  years.map(year => {
+    in_season = waiting.filter(it => it.crop.period.season() == year)
+    granted = in_season.filter(it => it.status is :proposed)
+    SeasonProposal {
+      year,
+      to_confirm: granted.map(it => it.terms).sorted_by(it => it.id),
+      granted,
+      passed_over: in_season.filter(it => it.status is :clashing),
+    }
+  })
 }
 
 // A season can be confirmed again, for requests that came later or that a turn given back let in.
 export mutation confirm(_: Staff, edit db: State, edit tx: Tx, year: Int, seen: Seen<List<Terms>>) {
   proposed = plan.proposed_in(db, year, today(tx.now))
   seen.check_unchanged(
-    proposed.map(terms_of),
+    proposed.map(terms_of).sorted_by(it => it.id),
     "The proposal has changed since you saw it. Look again, and then confirm.",
   )
 

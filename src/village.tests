@@ -102,7 +102,8 @@ pub fn Village.reasons(self, id: Str) -> List<(Text, Reason)> {
 }
 
 pub fn Village.proposal(self, year: Int) -> Seen<List<Terms>> {
-  Seen.of(@steward.send(Server.seasons.show(year)).to_confirm)
+  proposals = @steward.send(Server.seasons.proposals())
+  Seen.of(proposals.first_where(it => it.year == year)?.to_confirm else [])
 }
 
 pub fn Village.confirm(self, year: Int) {

@@ -9,6 +9,7 @@ import ./calendar_screen
 import ./gardens_screen
 import ./my_turns_screen
 import ./people_screen
+import ./proposal_screen
 import ./request_screens
 import ./reset_screens
 import ./seeds_screen

@@ -4,10 +4,12 @@ import messages
 import time { Date }
 import widgets/dialog
 import ../../share/period { Period }
+import ../../src/account
 import ../../src/gardens { ListedGarden }
 import ../../src/seasons { Season }
 import ../../src/turns { ShownTurn, Status }
 import ./layout { Shell }
+import ./proposal_screen { Reminder }
 import ./timeline
 import ./turn_buttons { AskLink }
 import ./turn_card { TurnCard, status_name }
@@ -15,6 +17,8 @@ import ./turn_card { TurnCard, status_name }
 view CalendarScreen(year: Int? = none, edit nearby: Bool = false) at "/" in Shell {
   live season = await Server.seasons.show(year)
   live all_gardens = await Server.gardens.list()
+  live me = await Server.account.me()
+  live proposals = await Server.seasons.proposals()
   live has_garden = @all_gardens.any(it => it.is_mine)
   live standing = @season.turns.filter(it => it.status is not :lapsed | :declined | :given_back)
   live shown = @standing.filter(it => not @nearby or is_near_mine(it.crop.garden_id, @all_gardens))
@@ -24,6 +28,9 @@ view CalendarScreen(year: Int? = none, edit nearby: Bool = false) at "/" in Shel
     <hgroup><h1>{say(:title("{@season.year}"))}</h1><p>{say(:lead)}</p></hgroup>
     if @has_garden { <AskLink/> }
   </header>
+  if @me.role is :steward {
+    for proposal in @proposals { <Reminder proposal={proposal}/> }
+  }
   <div class="row">
     <nav class="years" aria-label={say(:seasons)}>
       for other in @season.years {
@@ -109,9 +116,11 @@ view TurnLine(turn: ShownTurn, extent: Period, today: Date, ...button) {
 
 view Legend() {
   <ul class="legend">
-    for status in [Status.confirmed, Status.proposed, Status.clashing, Status.over] {
+    for status in [Status.confirmed, Status.proposed, Status.clashing] {
       <li><span class="swatch {status.name}"></span>{status_name(status)}</li>
     }
+    <li><span class="swatch overlap"></span>{say(:overlap)}</li>
+    <li><span class="swatch over"></span>{status_name(:over)}</li>
     <li><span class="swatch today"></span>{say(:today)}</li>
     <li><span class="swatch own"></span>{say(:yours)}</li>
   </ul>
@@ -148,6 +157,7 @@ table Say           | text: Literal? {
   proposed          | `Proposed`
   clashing          | `Waiting on a clash`
   varieties         | `Varieties with a turn`
+  overlap           | `Days that clash`
   today             | `Today`
   yours             | `In your garden`
   close             | `Close`

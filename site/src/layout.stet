@@ -50,6 +50,9 @@ view Sections(is_steward: Bool) {
   <nav>
     <NavLink href="/" section=""><Icon name={icons.calendar_range}/>{say(:calendar)}</NavLink>
     <NavLink href="/turns" section="turns"><Icon name={icons.flower}/>{say(:my_turns)}</NavLink>
+    <NavLink href="/proposal" section="proposal">
+      <Icon name={icons.stamp}/>{say(:proposal)}
+    </NavLink>
     <NavLink href="/seeds" section="seeds"><Icon name={icons.bean}/>{say(:seeds)}</NavLink>
     <NavLink href="/gardens" section="gardens">
       <Icon name={icons.fence}/>{say(:gardens)}
@@ -74,6 +77,7 @@ table Say       | text: Literal? {
   sign_in_again | `Sign in again`
   calendar      | `Calendar`
   my_turns      | `My turns`
+  proposal      | `Proposal`
   seeds         | `Seeds`
   gardens       | `Gardens`
   people        | `People`

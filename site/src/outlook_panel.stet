@@ -16,7 +16,6 @@ pub view OutlookPanel(
   moved_id: Text? = none,
   today: Date,
 ) {
-  <h2>{say(:title)}</h2>
   if period is some(chosen) {
     request = Request { garden_id, variety_id, period: chosen }
     <Answer request={request} moved_id={moved_id} today={today}/>
@@ -36,9 +35,9 @@ view Answer(request: Request, moved_id: Text?, today: Date) {
   live found: Outlook? = @loaded else none
   live extent = year_around(if @found is none { today } else { request.period.first }, today)
 
-  <div role="status" class="stack">
-    if @found is some(expected) { <Verdict period={request.period} expected={expected}/> }
-  </div>
+  if @found is some(expected) {
+    <div role="status" class="stack"><Verdict period={request.period} expected={expected}/></div>
+  }
   <Nearby
     garden_id={request.garden_id}
     variety_id={request.variety_id}
@@ -89,6 +88,7 @@ view Nearby(
     (@loaded else []).filter(it => it.crop.id != moved_id and it.crop.period.overlaps(extent))
 
   <div class="chart compact">
+    <h2>{say(:title)}</h2>
     <timeline.Months extent={extent}/>
     children()
     for turn in @others key turn.crop.id {

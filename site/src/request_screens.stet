@@ -22,7 +22,7 @@ view AskScreen() at "/turns/new" in Shell {
   live own = @all_gardens.filter(it => it.is_mine)
 
   <title>{say(:ask_title)}</title>
-  <hgroup><h1>{say(:ask_title)}</h1><p>{say(:ask_lead)}</p></hgroup>
+  <header><hgroup><h1>{say(:ask_title)}</h1><p>{say(:ask_lead)}</p></hgroup></header>
   if @own.is_empty() {
     <p class="empty">{say(:no_garden)}</p>
   } else {
@@ -110,7 +110,7 @@ view MoveScreen(id: Text) at "/turns/{id}/dates" in Shell {
   live today = await Server.seasons.current_day()
 
   <title>{say(:move_title)}</title>
-  <hgroup><h1>{say(:move_title)}</h1><p>{say(:move_lead)}</p></hgroup>
+  <header><hgroup><h1>{say(:move_title)}</h1><p>{say(:move_lead)}</p></hgroup></header>
   if @mine.first_where(it => it.crop.id == id and it.actions.has(:move)) is some(turn) {
     <MoveForm crop={turn.crop} today={@today}/>
   } else {

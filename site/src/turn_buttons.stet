@@ -52,7 +52,7 @@ pub view TurnButtons(turn: ShownTurn) {
   }
 
   if not turn.actions.is_empty() {
-    <div class="row">
+    <div class="row end">
       if turn.actions.has(:move) {
         <a class="button small" href="/turns/{turn.crop.id}/dates">{say(:move)}</a>
       }

@@ -14,6 +14,7 @@ pub view TurnCard(turn: ShownTurn) {
     <header>
       <h3>{@crop.variety}</h3>
       <StatusBadge status={turn.status}/>
+      <TurnButtons turn={turn}/>
     </header>
     <p class="when">
       <strong>{dates.span(@crop.period)}</strong>
@@ -23,7 +24,6 @@ pub view TurnCard(turn: ShownTurn) {
     if turn.status is :lapsed { <p class="muted">{say(:lapsed)}</p> }
     if turn.status is :declined { <p class="muted">{say(:declined)}</p> }
     <Clashes period={@crop.period} clashes={turn.clashes}/>
-    <TurnButtons turn={turn}/>
   </article>
 }
 

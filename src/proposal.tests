@@ -1,0 +1,72 @@
+import test_tabs { css }
+import server/scenarios
+import ./main { play }
+import ./village { busy_village, village }
+
+const accept = css(".confirm button", text: "Confirm")
+
+test "a steward is reminded, reads the proposal oldest seed first, and confirms it"
+    with scenarios, test_tabs {
+  play(() => {
+    office = busy_village().steward.open_tab("/")
+    expect office.has_text(
+      css(".reminder"),
+      "3 turns are proposed for 2027. The first starts on April 20, 2027",
+    )
+    office.click("Review the proposal")
+    expect office.texts(css(".column-heading")) == ["To grant (3)", "Waiting on a clash (3)"]
+    expect office.texts(css(".turn.proposed h3")) == ["Penca de Chaves", "Pigarro", "Tronchuda"]
+    expect office.texts(css(".turn.clashing h3")) == ["Penca de Chaves", "Tronchuda", "Verdeal"]
+
+    office.click("Confirm the 2027 season")
+    expect office.is_visible("Confirm 3 turns for 2027?")
+    office.click(accept)
+    expect office.is_visible("There's nothing to confirm, unless days come free.")
+    office.click("Calendar")
+    expect office.texts(css(".stats dd")) == ["5", "0", "3", "4"]
+      and office.count(css(".reminder")) == 0
+  })
+}
+
+test "each season is confirmed by itself" with scenarios, test_tabs {
+  play(() => {
+    circle = village()
+    next_year = circle.ask("Pigarro", "Eira", "2028-07-01", "2028-07-31")
+    this_year = circle.ask("Verdeal", "Eira", "07-01", "07-31")
+    office = circle.steward.open_tab("/proposal")
+    expect office.texts(css("section h2")) == ["The 2027 season", "The 2028 season"]
+    office.click("Confirm the 2028 season")
+    office.click(accept)
+    expect circle.turn(next_year).status is :confirmed
+      and circle.turn(this_year).status is :proposed
+  })
+}
+
+test "a request that arrives while the steward is deciding isn't confirmed unseen"
+    with scenarios, test_tabs {
+  play(() => {
+    circle = village()
+    _ = circle.ask("Couve-galega", "Eira", "04-01", "04-30")
+    office = circle.steward.open_tab("/proposal")
+    office.click("Confirm the 2027 season")
+    penca = circle.ask("Penca de Chaves", "Lameiro", "04-01", "04-30")
+    office.click(accept)
+    expect office.has_text(css("body"), "has changed since")
+      and circle.turn(penca).status is :proposed
+
+    office.click("Confirm the 2027 season")
+    office.click(accept)
+    expect circle.turn(penca).status is :confirmed
+  })
+}
+
+test "a grower reads the proposal, and isn't offered the confirmation" with scenarios, test_tabs {
+  play(() => {
+    circle = village()
+    tab = circle.rui.open_tab("/proposal")
+    expect tab.is_visible("No requests are waiting. Confirmed turns are on the calendar.")
+    _ = circle.ask("Couve-galega", "Eira", "04-01", "04-30")
+    tab.reload()
+    expect tab.is_visible("To grant (1)") and tab.count(css("main button")) == 0
+  })
+}
