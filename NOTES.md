@@ -49,3 +49,5 @@ The brief is silent on these. Each says what the app does today.
 - A season can be confirmed again, for later requests and for those that a turn given back let in.
 - A turn can be given back until its last day, and others can have its days from that day on.
 - A steward can decline a request that isn't confirmed. Its growers see that, and can ask again.
+- A grower whose request clashes is offered the nearest free dates of the same length, if there are
+  any within 60 days. Taking them pushes nobody out.

@@ -18,6 +18,10 @@ pub fn Period.shared_with(self, other: Period) -> Period? {
   }
 }
 
+pub fn Period.shifted(self, days: Int) -> Period? {
+  Period { first: try @first.plus_days(days), last: try @last.plus_days(days) }
+}
+
 pub fn Period.days(self) -> Int { @last.day_number() - @first.day_number() + 1 }
 
 // A turn belongs to the season in which it starts.

@@ -104,6 +104,10 @@ button.turn-line:hover { background: color-mix(in oklab, var(--ochre) 8%, transp
 .clashes li { display: flex; gap: .6rem; margin: 0 }
 .clashes svg { flex: none; margin-top: .2rem; color: var(--clay) }
 
+.free-dates { display: flex; flex-wrap: wrap; align-items: center; gap: .3rem .6rem; padding-inline: .75rem }
+.free-dates svg { flex: none; color: var(--primary-text) }
+.free-dates span { flex: 0 1 auto; max-width: calc(100% - 2rem) }
+
 /* ## Seeds */
 
 .seed-age { display: inline-flex; align-items: center; gap: .75rem }

@@ -1,6 +1,7 @@
 // What would come of a request, for a grower who is still choosing dates. Nothing is saved.
 import time { Date }
 import server/backend { Now, User }
+import ../share/period { Period }
 import ./access
 import ./crossing { Bloom, are_close }
 import ./plan { Plan }
@@ -30,7 +31,7 @@ export query nearby(
 }
 
 // It would be proposed if it has no `clashes`. `displaced` are proposed now, and wouldn't be then.
-pub data Outlook { clashes: List<Clash>, displaced: List<Crop> }
+pub data Outlook { clashes: List<Clash>, displaced: List<Crop>, free_period: Period? }
 
 // `moved_id` is the request that this would replace. Gives none for one that can't be made at all.
 export query of(user: User, db: State, now: Now, request: Request, moved_id: Text?) -> Outlook? {
@@ -50,6 +51,7 @@ export query of(user: User, db: State, now: Now, request: Request, moved_id: Tex
   wanted = plan.bloom_of(db, id, Turn { garden_id, variety_id, period, asked })
   (before, after) = (plan.current(db, today(now)), plan_with(db, wanted, today(now)))
   Outlook {
+    free_period: if after.is_granted(id) { none } else { after.free_period(wanted, today(now)) },
     clashes: turns.clashes_of(db, after, wanted),
     displaced: before.proposal.granted
       .filter(it => it.id != id and not after.is_granted(it.id))

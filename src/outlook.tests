@@ -83,3 +83,18 @@ test "the forms say so to someone who has no garden, or whose request is confirm
     expect office.is_visible("You can ask for a turn once a steward has listed you in a garden.")
   })
 }
+
+test "a grower whose request clashes is offered the nearest free dates" with scenarios, test_tabs {
+  play(() => {
+    circle = village()
+    _ = circle.ask("Pigarro", "Lameiro", "07-21", "08-31")
+    verdeal = circle.ask("Verdeal", "Eira", "07-01", "07-25")
+    tab = circle.ana.open_tab("/turns")
+    expect tab.is_visible("The nearest free dates are Jun 26 – Jul 20, 2027.")
+    tab.click("Change dates")
+    tab.click("Use these dates")
+    expect tab.value("First flowers") == "2027-06-26" and tab.value("Last flowers") == "2027-07-20"
+    tab.click("Save")
+    expect circle.turn(verdeal).status is :proposed
+  })
+}

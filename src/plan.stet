@@ -1,6 +1,8 @@
 // Gives the planner the saved turns that still matter.
 import time { Date }
+import ../share/period { Period }
 import ./crossing { Bloom, Neighbors }
+import ./free_dates
 import ./plan_spec { are_apart, describes, is_held, turns_cross }
 import ./planner { Proposal }
 import ./state { State, Turn }
@@ -43,6 +45,10 @@ pub fn Plan.is_granted(self, id: Str) -> Bool { @proposal.granted.any(it => it.i
 // Whatever is confirmed or proposed that this would cross with.
 pub fn Plan.clashes(self, request: Bloom) -> List<Bloom> {
   crossing.clashes(request, @confirmed + @proposal.granted, @neighbors)
+}
+
+pub fn Plan.free_period(self, request: Bloom, today: Date) -> Period? {
+  free_dates.nearest(request, @confirmed + @proposal.granted, @neighbors, today)
 }
 
 // Finds two confirmed turns that would cross, among those that aren't over.

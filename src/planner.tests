@@ -71,10 +71,10 @@ test "a request that's passed over stands in nobody's way" {
 
 test "no requests make an empty proposal" { expect granted([]).is_empty() }
 
-type Small = Int where 0 <= it <= 3
-data Wish { variety: Small, garden: Small, week: Small, weeks: Small, age: Small }
+pub type Small = Int where 0 <= it <= 3
+pub data Wish { variety: Small, garden: Small, week: Small, weeks: Small, age: Small }
 
-fn numbered(wishes: [Wish]) -> List<Bloom> {
+pub fn numbered(wishes: [Wish]) -> List<Bloom> {
   List.filled_by(wishes.size, i => {
     Wish { variety, garden, week, weeks, age } = wishes[i]
     (first, last) = (week * 7, (week + weeks) * 7)

@@ -55,6 +55,7 @@ pub data ShownTurn {
   terms: Terms,
   status: Status,
   clashes: List<Clash>,
+  free_period: Period?,  // Dates to suggest, for one's own request that clashes.
   is_mine: Bool,
   actions: List<TurnAction>,
 }
@@ -102,12 +103,18 @@ pub fn shown(
   listed.sort_by(((bloom, _)) => rank(bloom))
   listed.map(((bloom, turn)) => {
     status = status_of(turn, current.is_granted(bloom.id), this_day)
+    is_mine = db.grows_in(member.id, turn.garden_id)
     ShownTurn {
       crop: crop_of(db, bloom),
       terms: terms_of(bloom.id, turn),
       status,
       clashes: if status is :clashing { clashes_of(db, current, bloom) } else { [] },
-      is_mine: db.grows_in(member.id, turn.garden_id),
+      free_period: if status is :clashing and is_mine {
+        current.free_period(bloom, this_day)
+      } else {
+        none
+      },
+      is_mine,
       actions: access.turn_actions(db, member, turn, this_day),
     }
   })

@@ -7,7 +7,7 @@ import ../../share/period { Period }
 import ../../src/outlook { Outlook }
 import ../../src/requests { Request }
 import ./timeline
-import ./turn_card { Clashes, place, status_name }
+import ./turn_card { Clashes, FreeDates, place, status_name }
 
 pub view OutlookPanel(
   garden_id: Text,
@@ -15,10 +15,11 @@ pub view OutlookPanel(
   period: Period?,
   moved_id: Text? = none,
   today: Date,
+  on.choose: Period,
 ) {
   if period is some(chosen) {
     request = Request { garden_id, variety_id, period: chosen }
-    <Answer request={request} moved_id={moved_id} today={today}/>
+    <Answer request={request} moved_id={moved_id} today={today} on.choose={on.choose(value)}/>
   } else {
     <Nearby
       garden_id={garden_id}
@@ -30,13 +31,15 @@ pub view OutlookPanel(
   }
 }
 
-view Answer(request: Request, moved_id: Text?, today: Date) {
+view Answer(request: Request, moved_id: Text?, today: Date, on.choose: Period) {
   live loaded = Server.outlook.of(request, moved_id)
   live found: Outlook? = @loaded else none
   live extent = year_around(if @found is none { today } else { request.period.first }, today)
 
   if @found is some(expected) {
-    <div role="status" class="stack"><Verdict period={request.period} expected={expected}/></div>
+    <div role="status" class="stack">
+      <Verdict period={request.period} expected={expected} on.choose={on.choose(value)}/>
+    </div>
   }
   <Nearby
     garden_id={request.garden_id}
@@ -61,12 +64,17 @@ view Answer(request: Request, moved_id: Text?, today: Date) {
   </Nearby>
 }
 
-view Verdict(period: Period, expected: Outlook) {
+view Verdict(period: Period, expected: Outlook, on.choose: Period) {
   if expected.clashes.is_empty() {
     <p class="alert success"><Icon name={icons.circle_check}/>{say(:would_be_proposed)}</p>
   } else {
     <p class="alert warning"><Icon name={icons.hourglass}/>{say(:would_wait)}</p>
     <Clashes period={period} clashes={expected.clashes}/>
+  }
+  if expected.free_period is some(free) {
+    <FreeDates period={free}>
+      <button class="small" on.click={on.choose(free)}>{say(:use_dates)}</button>
+    </FreeDates>
   }
   if not expected.displaced.is_empty() {
     names = expected.displaced.map(crop => say(:crop(crop.variety, place(crop))))
@@ -108,6 +116,7 @@ fn year_around(day: Date, today: Date) -> Period {
 }
 
 table Say                          | text: Literal? {
+  use_dates                        | `Use these dates`
   title                            | `This species, in your garden and its neighbors`
   yours                            | `Your request`
   nothing_nearby                   | `Nobody else has asked for it in these months.`

@@ -62,6 +62,7 @@ view AskForm(own: List<ListedGarden>, choices: List<ListedVariety>, today: Date)
           garden_id={@draft.garden_id.text()}
           variety_id={@draft.variety_id.text()}
           period={@draft.period.value()}
+          on.choose={@draft.period.set(value)}
           today={today}
         />
       }
@@ -140,6 +141,7 @@ view MoveForm(crop: Crop, today: Date) {
         garden_id={crop.garden_id}
         variety_id={crop.variety_id}
         period={@draft.value()}
+        on.choose={@draft.set(value)}
         moved_id={crop.id}
         today={today}
       />

@@ -24,6 +24,7 @@ pub view TurnCard(turn: ShownTurn) {
     if turn.status is :lapsed { <p class="muted">{say(:lapsed)}</p> }
     if turn.status is :declined { <p class="muted">{say(:declined)}</p> }
     <Clashes period={@crop.period} clashes={turn.clashes}/>
+    if turn.free_period is some(free) { <FreeDates period={free}/> }
   </article>
 }
 
@@ -64,7 +65,14 @@ pub view Clashes(period: Period, clashes: [Clash]) {
   }
 }
 
+pub view FreeDates(period: Period, children: view()) {
+  <p class="free-dates">
+    <Icon name={icons.calendar_check}/><span>{say(:free(dates.span(period)))}</span> children()
+  </p>
+}
+
 table Say                            | text: Literal? {
+  free(days: Text)                   | `The nearest free dates are {days}.`
   status(status: Status)             | `{status, select, proposed {Proposed} clashing {Clashes} lapsed {Lapsed} declined {Declined} confirmed {Confirmed} flowering {In flower} over {Over} other {Given back}}`
   seed(species: Text, year: Text)    | `{species}, seed from {year}`
   lapsed                             | `Its first day passed before it was confirmed.`
