@@ -49,6 +49,12 @@ main.flow > section { border-top: 1px solid var(--border); padding-top: 1.5rem }
 .titled { display: grid }
 .titled small { color: var(--muted-foreground) }
 
+.first-steps { display: grid; gap: .6rem; padding: 0; list-style: none }
+.first-steps li { display: flex; align-items: center; gap: .6rem; margin: 0 }
+.first-steps svg { flex: none; color: var(--muted-foreground) }
+.first-steps .done svg { color: var(--primary-text) }
+.first-steps .done a { color: var(--muted-foreground); text-decoration: line-through }
+
 /* ## Charts of turns */
 
 .chart { container-type: inline-size; border: 1px solid var(--border); border-radius: calc(var(--radius) * 2); background: var(--card); overflow: clip }

@@ -1,7 +1,12 @@
 // Reads the calendar back, and compares it with answers that were worked out by hand.
 import test_tabs { BrowserTab, css }
 import server/scenarios
+import ./account { joined }
+import ./gardens { add_garden }
 import ./main { play }
+import ./people { first_steward, invited }
+import ./species { add_species }
+import ./varieties { add_variety }
 import ./village { busy_village, village }
 
 fn lines(tab: BrowserTab) -> List<Text> {
@@ -80,5 +85,20 @@ test "an open calendar follows what others do" with scenarios, test_tabs {
     _ = circle.ask("Pigarro", "Lameiro", "07-21", "08-31")
     circle.confirm(2027)
     expect test_tabs.becomes_true(10s, () => lines(tab) == ["Pigarro, Lameiro · Confirmed"])
+  })
+}
+
+test "a new circle's steward is told what to do first, and who is waiting"
+    with scenarios, test_tabs {
+  play(() => {
+    (steward, _) = (first_steward(), joined("rita"))
+    _ = add_variety(steward, "Pigarro", add_species(steward, "Zea mays", "Maize"), 2020)
+    office = steward.open_tab("/")
+    expect office.texts(css(".first-steps .done a")) == ["Record the species and their varieties"]
+    expect office.is_visible("1 person is waiting to be let in.")
+
+    _ = add_garden(steward, "Eira", [invited("Ana").1])
+    office.reload()
+    expect not office.is_visible("Set up the circle")
   })
 }

@@ -9,7 +9,7 @@ import ../../src/gardens { ListedGarden }
 import ../../src/seasons { Season }
 import ../../src/turns { ShownTurn, Status }
 import ./layout { Shell }
-import ./proposal_screen { Reminder }
+import ./steward_notes { StewardNotes }
 import ./timeline
 import ./turn_buttons { AskLink }
 import ./turn_card { TurnCard, status_name }
@@ -29,7 +29,7 @@ view CalendarScreen(year: Int? = none, edit nearby: Bool = false) at "/" in Shel
     if @has_garden { <AskLink/> }
   </header>
   if @me.role is :steward {
-    for proposal in @proposals { <Reminder proposal={proposal}/> }
+    <StewardNotes all_gardens={@all_gardens} proposals={@proposals}/>
   }
   <div class="row">
     <nav class="years" aria-label={say(:seasons)}>

@@ -29,7 +29,7 @@ view PeopleScreen() at "/people" in Shell {
   if @is_inviting { <InvitationForm on.close={@is_inviting = false}/> }
 }
 
-fn is_waiting(person: Person) -> Bool { person.role is :newcomer and not person.is_disabled }
+pub fn is_waiting(person: Person) -> Bool { person.role is :newcomer and not person.is_disabled }
 
 view PersonRow(person: Person) {
   <li tabindex="-1">
