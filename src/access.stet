@@ -27,6 +27,10 @@ pub fn all_gardens(db: State, _: Member) -> Map<Text, Garden> { db.gardens.all()
 pub fn all_turns(db: State, _: Member) -> Map<Text, Turn> { db.turns.all().to_map() }
 pub fn neighbors(db: State, _: Member) -> Neighbors { db.neighbor_pairs() }
 
+pub fn turns_of_variety(db: State, _: Member, id: Text) -> List<Turn> {
+  db.turns.all_with_key(it => it.variety, id).values()
+}
+
 pub fn address(db: State, member: Member, garden_id: Text) -> Note? {
   claim if result is not none { member.is_steward or db.grows_in(member.id, garden_id) }
 

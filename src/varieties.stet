@@ -2,6 +2,7 @@
 import calls { Edit, Seen }
 import unicode
 import server/backend { Now, Staff, Tx, User }
+import ../share/period { Period }
 import ./access
 import ./state { HarvestYear, Name, Note, State, Variety }
 import ./today { today }
@@ -9,17 +10,32 @@ import ./turns
 
 pub data VarietyDetails { name: Name, species_id: Text, harvest_year: HarvestYear, note: Note = "" }
 
-pub data ListedVariety { key id: Text, details: VarietyDetails, species: Text, seed_age: Int }
+pub data ListedVariety {
+  key id: Text,
+  details: VarietyDetails,
+  species: Text,
+  seed_age: Int,
+  next_turn: Period?,  // The first confirmed turn that isn't over.
+  flowered_in: Int?,   // The year in which a turn ended, if that's since the last recorded harvest.
+}
 
 // The oldest seed comes first.
 export query list(user: User, db: State, now: Now) -> List<ListedVariety> {
-  member = access.member(user)
-  (all_species, this_year) = (access.all_species(db, member), today(now).year)
-  listed = access.all_varieties(db, member).map((id, saved) => ListedVariety {
-    id,
-    details: details_of(saved),
-    species: all_species.get(saved.species_id)?.common_name else panic("a variety has a species"),
-    seed_age: this_year - saved.harvest_year,
+  (member, this_day) = (access.member(user), today(now))
+  all_species = access.all_species(db, member)
+  listed = access.all_varieties(db, member).map((id, saved) => {
+    periods = access.turns_of_variety(db, member, id)
+      .filter(it => it.stage is :confirmed)
+      .map(it => it.period)
+    ended_in = periods.filter(it => it.last < this_day).map(it => Int(it.last.year))
+    ListedVariety {
+      id,
+      details: details_of(saved),
+      species: all_species.get(saved.species_id)?.common_name else panic("a variety has a species"),
+      seed_age: this_day.year - saved.harvest_year,
+      next_turn: periods.filter(it => this_day <= it.last).min_by(it => it.first),
+      flowered_in: ended_in.filter(year => year > saved.harvest_year).max(),
+    }
   })
 
   listed.sorted_by(it => it.details.harvest_year)

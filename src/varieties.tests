@@ -1,8 +1,9 @@
 import test_tabs { css }
-import server/scenarios { TestClient }
+import server/scenarios { TestClient, day, move_clock }
 import ./main { play }
 import ./people { first_steward, invited }
 import ./species { add_species }
+import ./village { village }
 
 pub fn add_variety(
   steward: TestClient,
@@ -23,9 +24,9 @@ test "the varieties are listed oldest seed first, with their ages" with scenario
 
     tab = invited("rui").0.open_tab("/seeds")
     expect tab.texts(css("tbody td")) == [
-      "Penca", "Kales", "2019", "8 years",
-      "Galega", "Kales", "2026", "1 year",
-      "Pigarro", "Maize", "2027", "Fresh",
+      "Penca", "Kales", "2019", "8 years", "None",
+      "Galega", "Kales", "2026", "1 year", "None",
+      "Pigarro", "Maize", "2027", "Fresh", "None",
     ]
     expect not tab.is_visible("Add a variety") and not tab.is_visible("Edit Penca")
   })
@@ -92,5 +93,28 @@ test "one steward's edit doesn't undo another's" with scenarios {
     stale = Edit.of(was, VarietyDetails { ..was, name: "Amarelo" })
     expect steward.send(Server.varieties.update(id, stale)) fails e
       and e.code == "changed_elsewhere"
+  })
+}
+
+test "a variety shows its next turn, and then that a harvest may need recording"
+    with scenarios, test_tabs {
+  play(() => {
+    circle = village()
+    _ = circle.ask("Penca de Chaves", "Fonte", "05-01", "05-31")
+    _ = circle.ask("Penca de Chaves", "Eira", "03-01", "03-02")
+    circle.confirm(2027)
+    _ = circle.ask("Pigarro", "Eira", "07-01", "07-31")
+    office = circle.steward.open_tab("/seeds")
+    expect office.texts(css(".next-turn")) == ["Mar 1 – Mar 2, 2027"]
+    expect office.count(css(".badge")) == 0
+
+    move_clock(day * 2)
+    office.reload()
+    expect office.texts(css(".next-turn")) == ["May 1 – May 31, 2027"]
+    expect office.texts(css(".badge")) == ["Flowered in 2027"]
+    office.click("Edit Penca de Chaves")
+    office.type("Year of the last harvest", "2027")
+    office.click("Save")
+    expect office.count(css(".badge")) == 0
   })
 }

@@ -1,15 +1,13 @@
 // The circle's varieties, oldest seed first, and their species.
-import fields
 import icons { Icon }
 import messages
-import extra/data_table { DataTable }
 import ../../src/account
 import ../../src/species
-import ../../src/varieties { ListedVariety }
-import ./forms { EditButton }
+import ../../src/varieties
 import ./layout { Shell }
 import ./species_list { SpeciesList }
 import ./variety_form { VarietyForm }
+import ./variety_table { VarietyTable }
 
 view SeedsScreen() at "/seeds" in Shell {
   live me = await Server.account.me()
@@ -45,75 +43,12 @@ view SeedsScreen() at "/seeds" in Shell {
   }
 }
 
-data Row { id: Text, name: Text, note: Text, species: Text, harvest_year: Int, seed_age: Int }
-
-Row is fields.Fields
-
-fn row_for(listed: ListedVariety) -> Row {
-  ListedVariety { id, details, species: species_name, seed_age } = listed
-  Row {
-    id,
-    name: details.name,
-    note: details.note,
-    species: species_name,
-    harvest_year: details.harvest_year,
-    seed_age,
-  }
-}
-
-fn columns(may_edit: Bool) -> List<data_table.Column> {
-  var shown: List<data_table.Column> = [
-    data_table.column("name", say(:variety), cell_class: "wrap", also_shows: ["note"]),
-    data_table.column("species", say(:species), filter: true),
-    data_table.column("harvest_year", say(:last_harvest)),
-    data_table.column("seed_age", say(:seed_age)),
-  ]
-
-  if may_edit { shown.push(data_table.actions_column(say(:actions))) }
-  shown
-}
-
-view VarietyTable(listed: List<ListedVariety>, may_edit: Bool, on.edit: Text) {
-  live table = data_table.table(
-    listed.map(row_for),
-    row => row.id,
-    columns(may_edit),
-    default_sort: "harvest_year",
-  )
-
-  <DataTable table={@table} label={say(:title)}>
-    view cell(row, field) {
-      match field {
-        "name" => <span class="titled"><strong>{row.name}</strong><small>{row.note}</small></span>
-        "harvest_year" => "{row.harvest_year}"
-        "seed_age" => <SeedAge years={row.seed_age}/>
-        "actions" => <EditButton name={row.name} on.click={on.edit(row.id)}/>
-        else => "{@table.cell_text(row, field)}"
-      }
-    }
-  </DataTable>
-}
-
-// The bar is full at ten years, by when most seed has stopped sprouting.
-view SeedAge(years: Int) {
-  <span class="seed-age">
-    {say(:years(years))}
-    <span class="gauge"><span style.width="{min(years, 10) * 10}%"></span></span>
-  </span>
-}
-
-table Say           | text: Literal? {
-  title             | `Seeds`
-  lead              | `When two requests clash, the variety that was harvested longest ago goes first.`
-  add               | `Add a variety`
-  no_species        | `The steward lists the species first, and then their varieties.`
-  no_varieties      | `No varieties have been recorded yet.`
-  variety           | `Variety`
-  species           | `Species`
-  last_harvest      | `Last harvest`
-  seed_age          | `Age of the seed`
-  actions           | `Actions`
-  years(count: Int) | `{count, plural, =0 {Fresh} one {# year} other {# years}}`
+table Say      | text: Literal? {
+  title        | `Seeds`
+  lead         | `When two requests clash, the variety that was harvested longest ago goes first.`
+  add          | `Add a variety`
+  no_species   | `The steward lists the species first, and then their varieties.`
+  no_varieties | `No varieties have been recorded yet.`
 }
 
 Say is translated
