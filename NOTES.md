@@ -53,3 +53,5 @@ The brief is silent on these. Each says what the app does today.
   any within 60 days. Taking them pushes nobody out.
 - A turn that ends doesn't change its variety's harvest year, since the crop may have failed. The
   list of seeds points it out until a steward records a harvest.
+- A confirmation mails the growers who got a turn by it, and those whose requests for that season
+  clash with one of those turns. Nothing else about turns is mailed.

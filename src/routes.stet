@@ -8,6 +8,7 @@ import ./outlook
 import ./people
 import ./requests
 import ./reset
+import ./season_mail
 import ./seasons
 import ./species
 import ./state { database }
@@ -36,6 +37,7 @@ pub fn add(edit router: backend.Router) {
   backend.add_sign_out(edit router, database)
   router.background(() => account_mail.send_codes(database))
   router.background(() => account_mail.send_links(database))
+  router.background(() => season_mail.send_queued())
 }
 
 // Says who sent each request.

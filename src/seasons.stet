@@ -4,6 +4,7 @@ import time { Date }
 import server/backend { Now, Staff, Tx, User }
 import ./access
 import ./plan
+import ./season_mail
 import ./state { State, Turn }
 import ./today { today }
 import ./turns { ShownTurn, Terms, terms_of }
@@ -76,6 +77,7 @@ export mutation confirm(_: Staff, edit db: State, edit tx: Tx, year: Int, seen: 
   )
 
   mark_confirmed(edit db, proposed)
+  season_mail.queue(db, edit tx, year, Set.of(proposed.keys()))
 }
 
 fn mark_confirmed(edit db: State, requests: Map<Text, Turn>) {
