@@ -102,3 +102,21 @@ test "a new circle's steward is told what to do first, and who is waiting"
     expect not office.is_visible("Set up the circle")
   })
 }
+
+test "the page speaks Portuguese, even in the server's refusals" with scenarios, test_tabs {
+  play(() => {
+    circle = village()
+    _ = circle.ask("Penca de Chaves", "Socalcos", "04-01", "04-30")
+    _ = circle.ask("Couve-galega", "Eira", "04-01", "04-30")
+    circle.confirm(2027)
+    office = circle.steward.open_tab("/account")
+    office.click("Português")
+    office.click("Hortas")
+    office.click("Perto de Socalcos")
+    expect office.has_text(
+      css("body"),
+      "Penca de Chaves em Socalcos cruzaria com Couve-galega em Eira.",
+    )
+    expect not office.is_checked("Perto de Socalcos")
+  })
+}

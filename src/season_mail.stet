@@ -57,7 +57,7 @@ fn send(mailer: Mailer, site_url: Href, notice: Notice) {
   message = smtp.Mail {
     sender: smtp.Mailbox { name: "", address: mailer.sender },
     to: [smtp.Mailbox { name: "", address }],
-    subject: "As suas vezes em {notice.year} / Your turns in {notice.year}",
+    subject: "Os seus turnos em {notice.year} / Your turns in {notice.year}",
     text: "{lines.join("\n")}\n\n{link}\n",
   }
 
@@ -69,7 +69,7 @@ fn summary(db: State, notice: Notice, this_day: Date) -> List<Text> {
   current = plan.current(db, this_day)
   var lines = List<Text>()
   for turn in current.confirmed {
-    if is_about(db, notice, turn) { lines.push("Confirmada / Confirmed: {describe(db, turn)}") }
+    if is_about(db, notice, turn) { lines.push("Confirmado / Confirmed: {describe(db, turn)}") }
   }
 
   for request in current.proposal.passed_over {

@@ -32,8 +32,8 @@ test "a confirmation tells those who won and those who lost, and nobody else" wi
     ]
     expect mails_to("rui", since) == [
       [
-        "Confirmada / Confirmed: Penca de Chaves, Lameiro, 2027-04-01 – 2027-04-30",
-        "Confirmada / Confirmed: Verdeal, Lameiro, 2027-07-01 – 2027-07-31",
+        "Confirmado / Confirmed: Penca de Chaves, Lameiro, 2027-04-01 – 2027-04-30",
+        "Confirmado / Confirmed: Verdeal, Lameiro, 2027-07-01 – 2027-07-31",
         "",
         "https://app.example/turns",
       ],

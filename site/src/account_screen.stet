@@ -4,7 +4,7 @@ import messages
 import widgets/toasts
 import ../../src/account
 import ./forms { Field }
-import ./layout { Shell }
+import ./layout { LanguageLink, Shell }
 
 view AccountScreen() at "/account" in Shell {
   live me = await Server.account.me()
@@ -12,6 +12,7 @@ view AccountScreen() at "/account" in Shell {
   <title>{say(:title)}</title>
   <header>
     <h1>{say(:title)}</h1>
+    <LanguageLink/>
     <button on.click={Server.sign_out("/")}>{say(:sign_out)}</button>
   </header>
   <div class="columns">

@@ -9,7 +9,7 @@ import ../../src/people { Person }
 import ./forms { Field, FormButtons, FormDialog, RemoveButton }
 
 pub view GardenForm(listed: ListedGarden?, on.added: Text, on.close) {
-  var draft = Draft.of(listed?.details)
+  var draft = Draft.of(copy listed?.details)
 
   <FormDialog
     title={say(if listed is none { :new_title } else { :edit_title })}

@@ -77,7 +77,7 @@ view GardenCard(garden: ListedGarden, others: List<ListedGarden>, may_edit: Bool
       </fieldset>
     }
     if @is_editing {
-      <GardenForm listed={garden} on.close={@is_editing = false}/>
+      <GardenForm listed={copy garden} on.close={@is_editing = false}/>
     }
   </aside>
 }

@@ -1,6 +1,7 @@
 // What goes around the screens.
 import avatar { Avatar }
 import icons { Icon }
+import locale
 import messages
 import router
 import widgets/dialog
@@ -70,6 +71,15 @@ view NavLink(section: Str, children: view(), ...a) {
   <a aria-current={if (router.segments().first() else "") == section { "page" }} ...>
     children()
   </a>
+}
+
+// The device remembers the choice. Until one is made, the browser's languages decide.
+pub view LanguageLink() {
+  if locale.language().starts_with("pt") {
+    <a href="?lang=en" lang="en">"English"</a>
+  } else {
+    <a href="?lang=pt" lang="pt">"Português"</a>
+  }
 }
 
 table Say       | text: Literal? {

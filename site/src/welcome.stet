@@ -1,6 +1,7 @@
 // What a visitor sees in place of any screen.
 import icons { Icon }
 import messages
+import ./layout { LanguageLink }
 import ./sign_in { SignInForm }
 
 pub view Welcome() {
@@ -10,6 +11,7 @@ pub view Welcome() {
       <p class="lead">{say(:lead)}</p>
       <Example/>
       <p class="muted">{say(:how)}</p>
+      <LanguageLink/>
     </div>
     <SignInForm/>
   </main>
