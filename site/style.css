@@ -16,23 +16,37 @@ h1 { font-size: 2.1rem }
 h2 { font-family: var(--font-heading); font-size: 1.4rem }
 label[for] { margin-bottom: .35rem }
 main.flow > section { border-top: 1px solid var(--border); padding-top: 1.5rem }
-.brand { font-family: var(--font-heading); font-size: 1.15rem }
+.brand { font-family: var(--font-heading); font-size: 1.15rem; white-space: nowrap }
 .account-link { display: flex; align-items: center; gap: .5rem; color: inherit; text-decoration: none }
+
+.account-link .wide-only { max-width: 9rem; overflow: hidden; text-overflow: ellipsis; white-space: nowrap }
+
+/* Between a phone and a laptop, the bar has room only for the sections. */
+@media (48rem <= width < 72rem) {
+  .brand, .account-link .wide-only { font-size: 0; gap: 0 }
+  .brand svg { font-size: 1.15rem }
+}
+
+@media (48rem <= width < 58rem) {
+  .shell > header nav svg { display: none }
+}
 
 /* ## Layout */
 
 .with-aside { display: grid; grid-template-columns: minmax(0, 1fr) 21rem; gap: 1.5rem; align-items: start }
 .with-form { display: grid; grid-template-columns: 21rem minmax(0, 1fr); gap: 1.5rem; align-items: start }
 .halves { display: grid; grid-template-columns: repeat(2, minmax(0, 1fr)); gap: 1.5rem; margin-top: 1rem }
+.with-heading { display: grid; grid-template-columns: 18rem minmax(0, 1fr); gap: 1rem 3rem; align-items: start }
+.with-aside header { margin: 0 }
 .with-aside header h2 { flex: 1 }
 
 @media (width < 56rem) {
-  .with-aside, .with-form, .halves { grid-template-columns: minmax(0, 1fr) }
+  .with-aside, .with-form, .with-heading, .halves { grid-template-columns: minmax(0, 1fr) }
 }
 
 .alert { max-width: none }
 
-.notice { justify-items: center; padding-top: 18vh; text-align: center }
+.notice { display: grid; gap: 1rem; justify-items: center; padding: 14vh 1rem 0; text-align: center }
 .notice > svg { width: 3rem; height: 3rem; margin-inline: auto; color: var(--primary-text) }
 .notice .row { justify-content: center }
 
@@ -45,6 +59,8 @@ main.flow > section { border-top: 1px solid var(--border); padding-top: 1.5rem }
 .facts > div { display: grid; gap: 0 }
 .facts dt { color: var(--muted-foreground); font-size: .85rem }
 .facts dd { margin: 0; overflow-wrap: anywhere }
+
+.list > li { align-items: center; column-gap: .75rem }
 
 .titled { display: grid }
 .titled small { color: var(--muted-foreground) }
@@ -96,15 +112,16 @@ button.turn-line:hover { background: color-mix(in oklab, var(--ochre) 8%, transp
 
 /* ## Turns */
 
-.cards { display: grid; grid-template-columns: repeat(auto-fill, minmax(min(100%, 26rem), 1fr)); gap: 1rem; margin-top: 1rem; padding: 0; list-style: none }
+.cards { display: grid; gap: .75rem; margin: 0; padding: 0; list-style: none }
 .cards > li { margin: 0 }
-.halves .cards { grid-template-columns: minmax(0, 1fr); gap: .75rem; margin-top: .5rem }
+.column-heading { margin-bottom: .5rem }
 .turn { display: grid; gap: .5rem; min-width: 0; overflow-wrap: anywhere }
 .turn > * { margin: 0 }
 .turn header { display: flex; flex-wrap: wrap; align-items: center; gap: .4rem .75rem }
-.turn h3 { font-family: var(--font-heading); font-size: 1.25rem }
+.turn h3 { flex: 0 1 auto; font-family: var(--font-heading); font-size: 1.25rem }
 .turn .when { display: flex; flex-wrap: wrap; gap: 0 1rem }
-.turn-dialog[open] { display: grid; gap: 1rem; width: 36rem }
+.turn-dialog[open] { display: grid; gap: 1rem; width: 40rem }
+.turn-dialog > * { margin-block: 0; margin-inline-end: 0 }
 
 .clashes { display: grid; gap: .4rem; padding: .6rem .75rem; border-radius: var(--radius); background: color-mix(in oklab, var(--clay) 8%, var(--card)); list-style: none }
 .clashes li { display: flex; gap: .6rem; margin: 0 }

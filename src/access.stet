@@ -15,7 +15,7 @@ pub fn member(user: User) -> Member {
   claim succeeds == (user.role >= Role.grower.rank())
 
   if user.role < Role.grower.rank() {
-    fail calls.forbidden("A steward hasn't let you into the circle yet.")
+    fail calls.forbidden("A steward hasn't let you into the circle yet.").with_code("newcomer")
   }
 
   Member { id: user.id, is_steward: user.role >= Role.steward.rank() }

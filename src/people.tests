@@ -34,8 +34,8 @@ test "a newcomer sees nothing of the circle until a steward lets them in"
     expect rui.send(Server.species.list()) fails e and e.kind is :forbidden
 
     first_steward().open_tab("/people").click("Let rui in")
-    tab.reload()
-    expect tab.is_visible("No species have been recorded yet.")
+    tab.click("Look again")
+    expect tab.is_visible("The 2027 season")
   })
 }
 

@@ -43,6 +43,8 @@
   "site/src/account_screen.Say.sign_out: Sign out": "Sair",
   "site/src/account_screen.Say.title: Your account": "A sua conta",
   "site/src/app.Say.account: Your account": "A sua conta",
+  "site/src/app.Say.joined: You've joined, and the stewards can see that you're waiting.": "A sua inscrição está feita, e a coordenação pode ver que está à espera.",
+  "site/src/app.Say.look_again: Look again": "Ver de novo",
   "site/src/app.Say.to_calendar: Go to the calendar": "Ir para o calendário",
   "site/src/calendar_screen.Say.clashing: Waiting on a clash": "Em conflito",
   "site/src/calendar_screen.Say.close: Close": "Fechar",

@@ -33,7 +33,7 @@ view MyTurnsScreen() at "/turns" in Shell {
   for group in Group.all {
     members = @mine.filter(turn => group_of(turn.status) == group)
     if not members.is_empty() {
-      <section class={group.name}>
+      <section class="with-heading {group.name}">
         <hgroup><h2>{say(:heading(group))}</h2><p>{say(:about(group))}</p></hgroup>
         <ul class="cards">
           for turn in if group is :past { members.reversed() } else { members } key turn.crop.id {
