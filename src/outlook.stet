@@ -6,7 +6,7 @@ import ./access
 import ./crossing { Bloom, are_close }
 import ./plan { Plan }
 import ./requests { Request }
-import ./state { Stamp, State, Turn }
+import ./state { State, Turn }
 import ./today { today }
 import ./turns { Clash, Crop, ShownTurn }
 
@@ -42,13 +42,8 @@ export query of(user: User, db: State, now: Now, request: Request, moved_id: Tex
 
   id = moved_id else ""
   saved = db.turns.get(id)
-  asked = if saved is some(same) and same.period == period {
-    same.asked
-  } else {
-    Stamp { by: user.id, at: now }
-  }
-
-  wanted = plan.bloom_of(db, id, Turn { garden_id, variety_id, period, asked })
+  asked_at: Moment = if saved is some(same) and same.period == period { same.asked_at } else { now }
+  wanted = plan.bloom_of(db, id, Turn { garden_id, variety_id, period, asked_at })
   (before, after) = (plan.current(db, today(now)), plan_with(db, wanted, today(now)))
   Outlook {
     free_period: if after.is_granted(id) { none } else { after.free_period(wanted, today(now)) },

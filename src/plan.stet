@@ -33,6 +33,10 @@ pub fn proposed_in(db: State, year: Int, today: Date) -> Map<Text, Turn> {
   }
 
   plan = current(db, today)
+  prove every a in plan.proposal.granted {
+    db.turns.row(a.id) is some(turn) and describes(db, a, turn)
+  }
+
   var proposed = db.turns.all().to_map()
   proposed.retain(
     (id, turn) => turn.is_open(today) and turn.period.season() == year and plan.is_granted(id)
@@ -95,6 +99,6 @@ pub fn bloom_of(db: State, id: Text, turn: Turn) -> Bloom {
     species_id: variety.species_id,
     period: turn.period,
     harvest_year: variety.harvest_year,
-    asked_at: turn.asked.at,
+    asked_at: turn.asked_at,
   }
 }

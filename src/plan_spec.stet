@@ -38,7 +38,7 @@ pub spec fn describes(db: State, bloom: Bloom, turn: Turn) -> Bool {
   bloom.garden_id == turn.garden_id
     and bloom.variety_id == turn.variety_id
     and bloom.period == turn.period
-    and bloom.asked_at == turn.asked.at
+    and bloom.asked_at == turn.asked_at
     and db.varieties.row(turn.variety_id) is some(variety)
     and bloom.species_id == variety.species_id
     and bloom.harvest_year == variety.harvest_year

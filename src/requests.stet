@@ -4,7 +4,7 @@ import time { Date }
 import server/backend { Tx, User }
 import ../share/period { Period }
 import ./access
-import ./state { Stamp, State, Turn }
+import ./state { State, Turn }
 import ./today { today }
 import ./turns { Terms }
 
@@ -22,7 +22,7 @@ export mutation add(user: User, edit db: State, edit tx: Tx, request: Request) -
   }
 
   id = tx.new_id()
-  db.turns.insert(id, checked_turn(db, id, request, Stamp { by: user.id, at: tx.now }))
+  db.turns.insert(id, checked_turn(db, id, request, tx.now))
   id
 }
 
@@ -38,7 +38,7 @@ export mutation move(
   period = change.over(saved.period)
   if period != saved.period {
     request = Request { garden_id: saved.garden_id, variety_id: saved.variety_id, period }
-    db.turns.put(id, checked_turn(db, id, request, Stamp { by: user.id, at: tx.now }))
+    db.turns.put(id, checked_turn(db, id, request, tx.now))
   }
 
   period
@@ -59,11 +59,11 @@ export mutation decline(user: User, edit db: State, edit tx: Tx, seen: Seen<Term
   db.turns.put(id, Turn { ..saved, stage: :declined })
 }
 
-fn checked_turn(db: State, id: Text, request: Request, asked: Stamp) -> Turn {
-  check_period(request.period, today(asked.at))
-  check_room(db, id, request, today(asked.at))
+fn checked_turn(db: State, id: Text, request: Request, now: Moment) -> Turn {
+  check_period(request.period, today(now))
+  check_room(db, id, request, today(now))
   Request { garden_id, variety_id, period } = request
-  Turn { garden_id, variety_id, period, asked }
+  Turn { garden_id, variety_id, period, asked_at: now }
 }
 
 pub fn check_period(period: Period, this_day: Date) {

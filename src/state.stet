@@ -39,13 +39,11 @@ pub data Garden { name: Name, village: Name, grower_ids: List<Text> }
 // A turn begins as a request. Whether it's proposed isn't saved, since any change can alter that.
 pub type Stage = requested | declined | confirmed | given_back
 
-pub data Stamp { by: Text, at: Moment }
-
 pub data Turn {
   garden_id: Text,
   variety_id: Text,
   period: Period,
-  asked: Stamp,
+  asked_at: Moment,
   stage: Stage = :requested,
 }
 

@@ -7,13 +7,7 @@ fn variety(species_id: Text, harvest_year: HarvestYear) -> Variety {
 }
 
 fn turn(variety_id: Text, garden_id: Text, stage: Stage = :requested) -> Turn {
-  Turn {
-    garden_id,
-    variety_id,
-    period: days("04-01", "04-30"),
-    asked: Stamp { by: "", at: Moment.epoch() },
-    stage,
-  }
+  Turn { garden_id, variety_id, period: days("04-01", "04-30"), asked_at: Moment.epoch(), stage }
 }
 
 // Each garden has its grower's name, and only Ana's and Rui's are close.
