@@ -36,8 +36,8 @@ pub data Outlook { clashes: List<Clash>, displaced: List<Crop>, free_period: Per
 // `moved_id` is the request that this would replace. Gives none for one that can't be made at all.
 export query of(user: User, db: State, now: Now, request: Request, moved_id: Text?) -> Outlook? {
   Request { garden_id, variety_id, period } = request
-  is_possible = db.grows_in(access.member(user).id, garden_id) and db.varieties.has(variety_id)
-  if not is_possible { return none }
+  access.check_grows_in(db, access.member(user), garden_id)
+  if not db.varieties.has(variety_id) { return none }
   requests.check_period(period, today(now)) catch _ { return none }
 
   id = moved_id else ""

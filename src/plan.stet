@@ -78,6 +78,12 @@ pub fn open_requests(db: State, today: Date) -> List<Bloom> {
     db.turns.row(bloom.id) is some(turn) and describes(db, bloom, turn)
   }
 
+  claim every id: Text {
+    if db.turns.row(id) is some(turn) and turn.stage is :requested and today <= turn.period.first {
+      any bloom in result { bloom.id == id }
+    }
+  }
+
   blooms(db, turn => turn.is_open(today))
 }
 

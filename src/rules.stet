@@ -70,3 +70,33 @@ pub fn turns_stay_apart(before: State, after: State, today: Date) -> Bool {
 fn confirms_a_turn(before: State, after: State) -> Bool {
   not after.turns.all_changes(before.turns, (_, _, turn) => turn?.stage != :confirmed)
 }
+
+// ## References
+// Each can be broken from either end, by saving a row or by removing the one that it refers to.
+
+pub fn species_exist(before: State, after: State) -> Bool {
+  State { species, varieties, .. } = after
+  varieties.all_new_values(before.varieties, it => it.species_id, id => species.has(id))
+    and species.all_changes(
+      before.species,
+      (id, _, _) => species.has(id) or not after.species_has_varieties(id),
+    )
+}
+
+pub fn varieties_exist(before: State, after: State) -> Bool {
+  State { varieties, turns, .. } = after
+  turns.all_new_values(before.turns, it => it.variety_id, id => varieties.has(id))
+    and varieties.all_changes(
+      before.varieties,
+      (id, _, _) => varieties.has(id) or not after.variety_has_turns(id),
+    )
+}
+
+pub fn gardens_exist(before: State, after: State) -> Bool {
+  State { gardens, turns, .. } = after
+  turns.all_new_values(before.turns, it => it.garden_id, id => gardens.has(id))
+    and gardens.all_changes(
+      before.gardens,
+      (id, _, _) => gardens.has(id) or not after.garden_has_turns(id),
+    )
+}

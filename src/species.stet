@@ -35,7 +35,7 @@ export mutation remove(_: Staff, edit db: State, seen: Seen<ListedSpecies>) {
   id = seen.value.id
   saved = db.species.get(id) else return
   seen.check_unchanged(ListedSpecies { id, details: details_of(saved) })
-  if db.has_varieties(id) {
+  if db.species_has_varieties(id) {
     fail calls.invalid("This species still has varieties, so it can't be removed.")
   }
 

@@ -126,6 +126,8 @@ pub State is saved_state.Stored {
 
     are_apart = rules.turns_stay_apart(before, after, this_day)
     tx.guard_rule("varieties that would cross never flower together", are_apart)
+
+    // That guard never has to step in, since no mutation brings two such turns together.
     if not tx.skips_proof {
       proved require if plan_spec.are_apart(before, this_day) {
         plan_spec.are_apart(after, this_day)
@@ -137,36 +139,13 @@ pub State is saved_state.Stored {
   }
 
   fn invariants(before: State, after: State, edit checks: saved_state.Checks) {
-    State { species, varieties, gardens, turns, .. } = after
-
-    has_species = varieties.all_new_values(
-      before.varieties,
-      it => it.species_id,
-      id => species.has(id),
-    )
-      and species.all_changes(
-        before.species,
-        (id, _, _) => species.has(id) or not after.has_varieties(id),
-      )
-    checks.guard_rule("a variety's species exists", has_species)
-
-    has_variety = turns.all_new_values(before.turns, it => it.variety_id, id => varieties.has(id))
-      and varieties.all_changes(
-        before.varieties,
-        (id, _, _) => varieties.has(id) or not after.variety_has_turns(id),
-      )
-    checks.guard_rule("a turn's variety exists", has_variety)
-
-    has_garden = turns.all_new_values(before.turns, it => it.garden_id, id => gardens.has(id))
-      and gardens.all_changes(
-        before.gardens,
-        (id, _, _) => gardens.has(id) or not after.garden_has_turns(id),
-      )
-    checks.guard_rule("a turn's garden exists", has_garden)
+    checks.guard_rule("a variety's species exists", rules.species_exist(before, after))
+    checks.guard_rule("a turn's variety exists", rules.varieties_exist(before, after))
+    checks.guard_rule("a turn's garden exists", rules.gardens_exist(before, after))
   }
 }
 
-pub fn State.has_varieties(self, species_id: Text) -> Bool {
+pub fn State.species_has_varieties(self, species_id: Text) -> Bool {
   @varieties.count_by(it => it.species, species_id) > 0
 }
 
