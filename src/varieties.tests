@@ -28,6 +28,7 @@ test "the varieties are listed oldest seed first, with their ages" with scenario
       "Galega", "Kales", "2026", "1 year", "None",
       "Pigarro", "Maize", "2027", "Fresh", "None",
     ]
+    expect tab.attribute(test_tabs.in_row("Penca", css(".gauge span")), "style") == "width: 80%;"
     expect not tab.is_visible("Add a variety") and not tab.is_visible("Edit Penca")
   })
 }
