@@ -1,0 +1,155 @@
+// Takes the model's steps on the real server, and compares what the two then say.
+import calls { CallError, Edit, Seen }
+import server/scenarios { TestClient, day, move_clock }
+import ./account { signed_in }
+import ./gardens { GardenDetails }
+import ./model { Model, Person, Seed, Step, Told, Wish, plus }
+import ./people { id_of }
+import ./requests { Request }
+import ./seasons
+import ./state { HarvestYear, Name }
+import ./turns { Clash, Reason, ShownTurn }
+import ./varieties { VarietyDetails }
+import ./village { Village, days, village }
+
+// The lists have the details that the model leaves out, and that no step changes.
+pub data Driver {
+  circle: Village,
+  person_ids: List<Text>,
+  gardens: List<GardenDetails>,
+  varieties: List<VarietyDetails>,
+}
+
+pub fn Driver.new() -> Driver {
+  circle = village()
+  Driver {
+    person_ids: ["admin", "ana", "rui", "ines"].map(name => id_of(circle.steward, name)),
+    gardens: circle.steward.send(Server.gardens.list()).map(it => it.details),
+    varieties: circle.steward.send(Server.varieties.list()).map(it => it.details),
+    circle,
+  }
+}
+
+// The circle that `village` sets up.
+pub fn village_model() -> Model {
+  seeds: List<(Text, Seed)> = [
+    ("Penca de Chaves", Seed { species: "Cabbages", harvest_year: 2019 }),
+    ("Couve-galega", Seed { species: "Cabbages", harvest_year: 2024 }),
+    ("Tronchuda", Seed { species: "Cabbages", harvest_year: 2024 }),
+    ("Pigarro", Seed { species: "Maize", harvest_year: 2022 }),
+    ("Verdeal", Seed { species: "Maize", harvest_year: 2026 }),
+  ]
+
+  growers: List<(Text, List<Person>)> = [
+    ("Eira", [:ana]),
+    ("Lameiro", [:rui]),
+    ("Socalcos", [:ines]),
+    ("Moinho", [:rui]),
+    ("Fonte", [:ines]),
+  ]
+
+  Model {
+    today: days("03-01", "03-01").first,
+    seeds: Map.of(seeds, it => it),
+    growers: Map.of(growers, it => it),
+    close: [("Eira", "Lameiro"), ("Socalcos", "Lameiro"), ("Moinho", "Fonte")],
+  }
+}
+
+pub fn Driver.client(self, who: Person) -> TestClient {
+  match who {
+    :steward => @circle.steward
+    :ana => @circle.ana
+    :rui => @circle.rui
+    :ines => @circle.ines
+  }
+}
+
+// Everyone signs in again, since a session only lasts a month.
+pub fn Driver.pass_days(edit self, edit model: Model, count: Int) {
+  model.today = plus(model.today, count)
+  move_clock(day * count)
+  @circle.steward = signed_in("admin")
+  @circle.ana = signed_in("ana")
+  @circle.rui = signed_in("rui")
+  @circle.ines = signed_in("ines")
+}
+
+// Returns none if the server refuses the step, and otherwise a new request's id, or "".
+pub fn Driver.take_step(self, who: Person, step: Step) -> Text? {
+  @send(@client(who), step) catch CallError(refusal) {
+    // A 500 would mean that one of `State.rules` had to step in.
+    expect refusal.status is some(status) and 400 <= status < 500 and status != 401
+    return none
+  }
+}
+
+fn Driver.send(self, client: TestClient, step: Step) -> Text {
+  match step {
+    :ask(wish) => return client.send(Server.requests.add(@request(wish)))
+    :move(id, was, period) => _ = client.send(Server.requests.move(id, Edit.of(was, period)))
+    :withdraw(seen) => client.send(Server.requests.withdraw(Seen.of(seen)))
+    :decline(seen) => client.send(Server.requests.decline(Seen.of(seen)))
+    :give_back(seen) => client.send(Server.turns.give_back(Seen.of(seen)))
+    :confirm(year, seen) => client.send(Server.seasons.confirm(year, Seen.of(seen)))
+    :set_close((a, b), is_close) =>
+      client.send(Server.gardens.set_close((@circle.id(a), @circle.id(b)), is_close))
+    :set_seed(name, was, seed) => {
+      change = Edit.of(@variety(name, was), @variety(name, seed))
+      _ = client.send(Server.varieties.update(@circle.id(name), change))
+    }
+    :set_growers(name, was, growers) => {
+      change = Edit.of(@garden(name, was), @garden(name, growers))
+      _ = client.send(Server.gardens.update(@circle.id(name), change))
+    }
+  }
+
+  ""
+}
+
+fn Driver.request(self, wish: Wish) -> Request {
+  Wish { garden, variety, period } = wish
+  Request { garden_id: @circle.id(garden), variety_id: @circle.id(variety), period }
+}
+
+fn Driver.variety(self, name: Str, seed: Seed) -> VarietyDetails {
+  VarietyDetails {
+    ..@varieties.filter(it => it.name == name)[0],
+    species_id: @circle.id(seed.species),
+    harvest_year: HarvestYear.of(seed.harvest_year) else panic("not a year"),
+  }
+}
+
+fn Driver.garden(self, name: Str, growers: [Person]) -> GardenDetails {
+  grower_ids = growers.map(who => @person_ids[Int(who)])
+  GardenDetails { ..@gardens.filter(it => it.name == name)[0], grower_ids }
+}
+
+// Checks this person's turns, one year's calendar and the proposals.
+pub fn Driver.check_screens(self, model: Model, who: Person, year: Int) {
+  (client, told) = (@client(who), model.told(who))
+  mine = told.filter(it => model.grows(who, it.wish.garden)).sorted_by(it => it.wish.period.first)
+  expect client.send(Server.turns.mine()).map(as_told) == mine
+  expect client.send(Server.seasons.show(year)).turns.map(as_told)
+    == told.filter(it => it.wish.period.first.year == year or it.wish.period.last.year == year)
+
+  proposals = client.send(Server.seasons.proposals())
+  years = Set.of(model.waiting().map(it => Int(it.wish.period.first.year)))
+  expect proposals.map(it => it.year) == years.keys().sorted()
+  for proposal in proposals {
+    in_season = told.filter(it => it.wish.period.first.year == proposal.year)
+    expect proposal.granted.map(as_told) == in_season.filter(it => it.status is :proposed)
+    expect proposal.passed_over.map(as_told) == in_season.filter(it => it.status is :clashing)
+    expect proposal.to_confirm == model.to_confirm(proposal.year)
+  }
+}
+
+pub fn as_told(turn: ShownTurn) -> Told {
+  ShownTurn { crop, status, clashes, free_period, actions, .. } = turn
+  wish = Wish { garden: crop.garden, variety: crop.variety, period: crop.period }
+  Told { id: crop.id, wish, status, clashes: reasons(clashes), free_period, actions }
+}
+
+fn reasons(clashes: [Clash]) -> List<(Text, Reason)> {
+  clashes.sorted_by(it => it.other.id).map(it => (it.other.id, it.reason))
+}

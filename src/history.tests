@@ -1,0 +1,142 @@
+// Long drawn histories, played on the server and on the model.
+import random { Rng }
+import server/scenarios { kill, start }
+import ../share/period { Period }
+import ./driver { Driver, village_model }
+import ./main { play }
+import ./model { Model, Person, Seed, Step, Wish, plus }
+import ./turns { Reason, Status }
+
+// A history begins on December 20, and its days pass until well into January.
+const days_to_december = 294
+const history_length = 200
+
+test "the server agrees with a plain model through a long history" (seed: u32) with scenarios {
+  set_time_limit(2m)
+  play(() => {
+    var driver = Driver(), model = village_model(), rng = random.new(seed)
+    driver.pass_days(edit model, days_to_december)
+    var screen = copy model
+    for number in 1..=history_length {
+      // Some steps are taken from a screen that's out of date.
+      if rng.chance(0.8) { screen = model }
+      (who, step) = draw_step(edit rng, screen)
+      reply = driver.take_step(who, step)
+      expect (step, reply is not none) == (step, model.take_step(who, step, reply else "new"))
+
+      if number % 10 == 0 { driver.pass_days(edit model, rng.between(1, 3)) }
+      if number % 70 == 0 {
+        kill()
+        start([])
+      }
+
+      driver.check_screens(model, one_of(edit rng, Person.all), rng.between(2027, 2028))
+    }
+
+    expect model.today.year == 2028
+  })
+}
+
+// Otherwise the test above could go on passing with histories in which little happens.
+test "histories reach every status and reason, and each kind of step is accepted and refused" {
+  var rng = random.new(1), statuses = Set<Status>(), reasons = Set<Reason>()
+  var answers = Set<(Text, Bool)>()
+  for _ in 0..3 {
+    var model = village_model()
+    model.today = plus(model.today, days_to_december)
+    for number in 1..=history_length {
+      (who, step) = draw_step(edit rng, model)
+      answers.add((kind_of(step), model.take_step(who, step, number.zero_pad(3))))
+      if number % 10 != 0 { continue }
+      model.today = plus(model.today, 2)
+      for told in model.told(:steward) {
+        statuses.add(told.status)
+        for (_, reason) in told.clashes { reasons.add(reason) }
+      }
+    }
+  }
+
+  expect statuses.size == Status.all.size and reasons.size == Reason.all.size
+  expect answers.size == 9 * 2
+}
+
+table kind_of(step: Step) -> Str {
+  :ask(_)               => "ask"
+  :move(_, _, _)        => "move"
+  :withdraw(_)          => "withdraw"
+  :decline(_)           => "decline"
+  :give_back(_)         => "give back"
+  :confirm(_, _)        => "confirm"
+  :set_close(_, _)      => "set close"
+  :set_seed(_, _, _)    => "set seed"
+  :set_growers(_, _, _) => "set growers"
+}
+
+fn one_of<T: Copy>(edit rng: Rng, items: [T]) -> T { rng.choice(items) else panic("it's empty") }
+
+// Most steps are taken by someone who may take them.
+pub fn draw_step(edit rng: Rng, model: Model) -> (Person, Step) {
+  (step, garden) = if rng.chance(0.25) {
+    (draw_for_steward(edit rng, model), "")
+  } else {
+    draw_for_turn(edit rng, model)
+  }
+
+  likely = if step is :decline(_) { none } else { rng.choice(model.growers.get(garden) else []) }
+  (if rng.chance(0.1) { one_of(edit rng, Person.all) } else { likely else :steward }, step)
+}
+
+// Also returns the garden that it's about.
+fn draw_for_turn(edit rng: Rng, model: Model) -> (Step, Text) {
+  wish = Wish {
+    garden: draw_garden(edit rng),
+    variety: one_of(edit rng, model.seeds.keys()),
+    period: draw_period(edit rng, model),
+  }
+
+  kind = rng.below(20)
+  likely = if kind >= 18 { model.held() } else { model.waiting() }
+  entry = rng.choice(if rng.chance(0.7) { likely } else { model.line })
+    else return (:ask(wish), wish.garden)
+  was = entry.wish.period
+  step: Step = match kind {
+    0..=10 => return (:ask(wish), wish.garden)
+    11 => :ask(entry.wish)
+    12..=14 => :move(entry.id, was, wish.period)
+    15 => :move(entry.id, was, was)
+    16 => :withdraw(entry.terms())
+    17 => :decline(entry.terms())
+    else => :give_back(entry.terms())
+  }
+
+  (step, entry.wish.garden)
+}
+
+fn draw_for_steward(edit rng: Rng, model: Model) -> Step {
+  (garden, variety) = (draw_garden(edit rng), one_of(edit rng, model.seeds.keys()))
+  (year, was) = (model.today.year + rng.below(3) / 2, model.seed(variety))
+  match rng.below(10) {
+    0..=3 => :confirm(year, model.to_confirm(year))
+    4..=6 => :set_close((garden, draw_garden(edit rng)), rng.chance(0.7))
+    7 => :set_seed(variety, was, Seed { ..was, species: one_of(edit rng, ["Cabbages", "Maize"]) })
+    8 => :set_seed(variety, was, Seed { ..was, harvest_year: one_of(edit rng, [2019, 2024, 2028]) })
+    else => {
+      count = rng.between(0, 3)
+      :set_growers(garden, model.growers.get(garden) else [], rng.sample(Person.all, count))
+    }
+  }
+}
+
+// The three that stand in a row come up most, so that clashes form chains.
+fn draw_garden(edit rng: Rng) -> Text {
+  in_a_row: List<Text> = ["Eira", "Lameiro", "Socalcos"]
+  one_of(edit rng, in_a_row + in_a_row + ["Moinho", "Fonte"])
+}
+
+// A few are at or beyond a limit.
+fn draw_period(edit rng: Rng, model: Model) -> Period {
+  days_ahead = if rng.chance(0.05) { rng.between(360, 740) } else { rng.between(-1, 12) }
+  more_days = if rng.chance(0.03) { rng.between(365, 366) } else { rng.between(0, 8) }
+  first = plus(model.today, days_ahead)
+  Period { first, last: plus(first, more_days) }
+}

@@ -1,0 +1,237 @@
+// The rules of SPEC.md and NOTES.md, written as plainly as possible, for tests to compare the
+// server with. It uses the server's types, and must never call its functions.
+import time { Date }
+import ../share/period { Period }
+import ./access { TurnAction }
+import ./state { Stage }
+import ./turns { Reason, Status, Terms }
+
+pub type Person = steward | ana | rui | ines
+pub data Seed { species: Text, harvest_year: Int }
+
+// Gardens, varieties and species go by their names.
+pub data Wish { garden: Text, variety: Text, period: Period }
+pub data Entry { id: Text, wish: Wish, stage: Stage = :requested }
+
+pub data Model {
+  today: Date,
+  seeds: Map<Text, Seed>,
+  growers: Map<Text, List<Person>>,
+  close: List<(Text, Text)>,
+  line: List<Entry> = [],  // In the order in which they were asked for, or last moved.
+}
+
+// What someone can ask the server to do. Each `seen` and `was` is what they had on their screen.
+pub type Step =
+  | ask(wish: Wish)
+  | move(id: Text, was: Period, period: Period)
+  | withdraw(seen: Terms)
+  | decline(seen: Terms)
+  | give_back(seen: Terms)
+  | confirm(year: Int, seen: List<Terms>)
+  | set_close(gardens: (Text, Text), is_close: Bool)
+  | set_seed(variety: Text, was: Seed, seed: Seed)
+  | set_growers(garden: Text, was: List<Person>, growers: List<Person>)
+
+// ## The proposal
+
+pub fn Model.seed(self, variety: Str) -> Seed { @seeds.get(variety) else panic("no such variety") }
+pub fn Model.entry(self, id: Str) -> Entry? { copy try @line.first_where(it => it.id == id) }
+pub fn Entry.terms(self) -> Terms { Terms { id: @id, period: @wish.period, stage: @stage } }
+
+pub fn Model.grows(self, who: Person, garden: Str) -> Bool {
+  @growers.get(garden)?.has(who) else false
+}
+
+pub fn Model.cross(self, a: Wish, b: Wish) -> Bool {
+  max(a.period.first, b.period.first) <= min(a.period.last, b.period.last)
+    and a.variety != b.variety
+    and @seed(a.variety).species == @seed(b.variety).species
+    and (a.garden == b.garden
+      or @close.has((a.garden, b.garden))
+      or @close.has((b.garden, a.garden)))
+}
+
+pub fn Model.held(self) -> List<Entry> {
+  @line.filter(it => it.stage is :confirmed and not (it.wish.period.last < @today))
+}
+
+pub fn Model.waiting(self) -> List<Entry> {
+  @line.filter(it => it.stage is :requested and not (it.wish.period.first < @today))
+}
+
+// Takes the oldest seed that's still possible, strikes out all that it would cross, and repeats.
+pub fn Model.proposed(self) -> List<Entry> {
+  held = @held()
+  var left = @waiting().filter(it => not held.any(turn => @cross(it.wish, turn.wish)))
+  var chosen = List<Entry>()
+  while left.map(it => @seed(it.wish.variety).harvest_year).min() is some(oldest) {
+    next = copy left.filter(it => @seed(it.wish.variety).harvest_year == oldest)[0]
+    left.retain(it => it.id != next.id and not @cross(it.wish, next.wish))
+    chosen.push(next)
+  }
+
+  chosen
+}
+
+pub fn Model.to_confirm(self, year: Int) -> List<Terms> {
+  @proposed().filter(it => it.wish.period.first.year == year).map(it => it.terms())
+    .sorted_by(it => it.id)
+}
+
+// ## Steps
+
+// Returns whether the step is accepted. A new request is given `new_id`.
+pub fn Model.take_step(edit self, who: Person, step: Step, new_id: Text) -> Bool {
+  after = @after(who, step, new_id) else return false
+  held = after.held()
+  if held.any(a => held.any(b => after.cross(a.wish, b.wish))) { return false }
+  self = after
+  true
+}
+
+fn Model.after(self, who: Person, step: Step, new_id: Text) -> Model? {
+  var next = copy self
+  match step {
+    :ask(wish) => {
+      if not @may_ask(who, wish, new_id) { return none }
+      next.line.push(Entry { id: new_id, wish })
+    }
+    :move(id, was, period) => {
+      entry = try @entry(id)
+      if entry.wish.period != was or not @actions(who, entry).has(:move) { return none }
+      if period == was { return next }
+      wish = Wish { ..entry.wish, period }
+      if not @may_ask(who, wish, id) { return none }
+      next.line = @line.filter(it => it.id != id) + [Entry { id, wish }]
+    }
+    :withdraw(seen) => {
+      if not @may(who, :withdraw, seen) { return none }
+      next.line.retain(it => it.id != seen.id)
+    }
+    :decline(seen) => {
+      if not @may(who, :decline, seen) { return none }
+      next.set_stage(seen.id, :declined)
+    }
+    :give_back(seen) => {
+      if not @may(who, :give_back, seen) { return none }
+      next.set_stage(seen.id, :given_back)
+    }
+    :confirm(year, seen) => {
+      if who is not :steward or seen != @to_confirm(year) { return none }
+      for terms in seen { next.set_stage(terms.id, :confirmed) }
+    }
+    :set_close((a, b), is_close) => {
+      if who is not :steward or a == b { return none }
+      next.close.retain(pair => pair != (a, b) and pair != (b, a))
+      if is_close { next.close.push((a, b)) }
+    }
+    :set_seed(variety, was, seed) => {
+      if who is not :steward or was != @seed(variety) { return none }
+      if seed.harvest_year > @today.year { return none }
+      next.seeds[variety] = seed
+    }
+    :set_growers(garden, was, growers) => {
+      if who is not :steward or @growers.get(garden) != was { return none }
+      next.growers[garden] = growers
+    }
+  }
+
+  next
+}
+
+fn Model.set_stage(edit self, id: Str, stage: Stage) {
+  for edit entry in @line {
+    if entry.id == id { entry.stage = stage }
+  }
+}
+
+fn Model.may(self, who: Person, action: TurnAction, seen: Terms) -> Bool {
+  @entry(seen.id) is some(entry) and entry.terms() == seen and @actions(who, entry).has(action)
+}
+
+pub fn Model.actions(self, who: Person, entry: Entry) -> List<TurnAction> {
+  is_theirs = @grows(who, entry.wish.garden)
+  TurnAction.all.filter(action => match action {
+    :move => is_theirs and entry.stage is :requested
+    :withdraw => is_theirs and entry.stage is :requested | :declined
+    :give_back => is_theirs and entry.stage is :confirmed and @today <= entry.wish.period.last
+    :decline => who is :steward and entry.stage is :requested
+  })
+}
+
+fn Model.may_ask(self, who: Person, wish: Wish, id: Text) -> Bool {
+  others = (@waiting() + @held()).filter(it => it.id != id and it.wish.garden == wish.garden)
+  @grows(who, wish.garden)
+    and @may_start(wish.period)
+    and wish.period.first.through(wish.period.last).size <= 366
+    and others.all(it => it.wish != wish)
+    and others.count(it => it.stage is :requested) < 50
+}
+
+fn Model.may_start(self, period: Period) -> Bool {
+  @today <= period.first and [@today.year, @today.year + 1].has(period.first.year)
+}
+
+// ## What people are told
+
+// The clashes are in the order of their ids.
+pub data Told {
+  id: Text,
+  wish: Wish,
+  status: Status,
+  clashes: List<(Text, Reason)>,
+  free_period: Period?,
+  actions: List<TurnAction>,
+}
+
+// Every turn and request as this person sees it, with the oldest seed first.
+pub fn Model.told(self, who: Person) -> List<Told> {
+  taken = @held() + @proposed()
+  @line.sorted_by(it => @seed(it.wish.variety).harvest_year).map(entry => {
+    Entry { id, wish, .. } = entry
+    status = @status(entry, taken)
+    in_the_way = taken.filter(it => status is :clashing and @cross(wish, it.wish))
+    is_offered_dates = status is :clashing and @grows(who, wish.garden)
+    Told {
+      id,
+      wish,
+      status,
+      clashes: in_the_way.sorted_by(it => it.id).map(it => (it.id, @reason(it, entry))),
+      free_period: if is_offered_dates { @free_period(wish, taken) } else { none },
+      actions: @actions(who, entry),
+    }
+  })
+}
+
+fn Model.status(self, entry: Entry, taken: [Entry]) -> Status {
+  Period { first, last } = entry.wish.period
+  match entry.stage {
+    :declined => :declined
+    :given_back => :given_back
+    :requested if first < @today => :lapsed
+    :requested => if taken.has(entry) { :proposed } else { :clashing }
+    :confirmed if @today < first => :confirmed
+    :confirmed => if @today <= last { :flowering } else { :over }
+  }
+}
+
+fn Model.reason(self, winner: Entry, loser: Entry) -> Reason {
+  if winner.stage is :confirmed { return :confirmed }
+  years_older = @seed(loser.wish.variety).harvest_year - @seed(winner.wish.variety).harvest_year
+  asked_first = @line.first_where(it => it.id == winner.id or it.id == loser.id)?.id == winner.id
+  if years_older > 0 { return :older_seed }
+  if years_older == 0 and asked_first { :asked_first } else { :next_in_line }
+}
+
+fn Model.free_period(self, wish: Wish, taken: [Entry]) -> Period? {
+  for shift in List.filled_by(121, i => i - 60).sorted_by(days => (days.abs(), -days)) {
+    period = Period { first: plus(wish.period.first, shift), last: plus(wish.period.last, shift) }
+    moved = Wish { ..wish, period }
+    if @may_start(period) and not taken.any(it => @cross(moved, it.wish)) { return period }
+  }
+
+  none
+}
+
+pub fn plus(day: Date, days: Int) -> Date { day.plus_days(days) else panic("out of range") }
