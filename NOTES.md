@@ -41,6 +41,8 @@ The brief is silent on these. Each says what the app does today.
   acephala" is a variety of "Brassica oleracea" and not a species of its own.
 - A variety's last harvest can't be in the future.
 - A turn starts this year or next, and lasts at most 366 days.
+- The form's preview says what would come of saving it, and gives no verdict on a request that would
+  be refused.
 - A request that clashes stays in line, and is proposed if what's in its way goes. It lapses once its
   first day has passed, and its grower can then move it or withdraw it.
 - A garden can have 50 requests waiting, and can't ask twice for one variety on the very same dates.

@@ -3,7 +3,8 @@ import calls { CallError, Edit, Seen }
 import server/scenarios { TestClient, day, move_clock }
 import ./account { signed_in }
 import ./gardens { GardenDetails }
-import ./model { Model, Person, Seed, Step, Told, Wish, plus }
+import ./model { Model, Person, Preview, Seed, Step, Told, Wish, plus }
+import ./outlook
 import ./people { id_of }
 import ./requests { Request }
 import ./seasons
@@ -142,6 +143,30 @@ pub fn Driver.check_screens(self, model: Model, who: Person, year: Int) {
     expect proposal.passed_over.map(as_told) == in_season.filter(it => it.status is :clashing)
     expect proposal.to_confirm == model.to_confirm(proposal.year)
   }
+}
+
+// Checks what a grower is shown in the form, before they ask or move.
+pub fn Driver.check_preview(self, model: Model, who: Person, step: Step) {
+  (wish, moved_id): (Wish, Text?) = match step {
+    :ask(wish) => (wish, none)
+    :move(id, was, period) if model.entry(id) is some(entry) and entry.wish.period == was =>
+      (Wish { ..entry.wish, period }, id)
+    else => return
+  }
+
+  asking = Server.outlook.of(@request(wish), moved_id)
+  if not model.grows(who, wish.garden) {
+    expect @client(who).send(asking) fails e and e.kind is :forbidden
+    return
+  }
+
+  shown = @client(who).send(asking).map(outlook => Preview {
+    clashes: reasons(outlook.clashes),
+    pushed_out: outlook.displaced.map(it => it.id),
+    free_period: outlook.free_period,
+  })
+
+  expect (step, shown) == (step, model.preview(who, step))
 }
 
 pub fn as_told(turn: ShownTurn) -> Told {

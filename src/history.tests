@@ -21,6 +21,7 @@ test "the server agrees with a plain model through a long history" (seed: u32) w
       // Some steps are taken from a screen that's out of date.
       if rng.chance(0.8) { screen = model }
       (who, step) = draw_step(edit rng, screen)
+      driver.check_preview(model, who, step)
       reply = driver.take_step(who, step)
       expect (step, reply is not none) == (step, model.take_step(who, step, reply else "new"))
 

@@ -75,7 +75,9 @@ pub fn Model.proposed(self) -> List<Entry> {
 }
 
 pub fn Model.to_confirm(self, year: Int) -> List<Terms> {
-  @proposed().filter(it => it.wish.period.first.year == year).map(it => it.terms())
+  @proposed()
+    .filter(it => it.wish.period.first.year == year)
+    .map(it => it.terms())
     .sorted_by(it => it.id)
 }
 
@@ -232,6 +234,24 @@ fn Model.free_period(self, wish: Wish, taken: [Entry]) -> Period? {
   }
 
   none
+}
+
+// `pushed_out` has the ids of those that are proposed now and wouldn't be then.
+pub data Preview { clashes: List<(Text, Reason)>, pushed_out: List<Text>, free_period: Period? }
+
+// What would really come of asking or moving, or none if that would be refused.
+pub fn Model.preview(self, who: Person, step: Step) -> Preview? {
+  id = if step is :move(moved_id, _, _) { moved_id } else { "new" }
+  after = try @after(who, step, id)
+  told = after.told(who)
+  own = try told.first_where(it => it.id == id and it.status is not :lapsed)
+  Preview {
+    clashes: own.clashes,
+    pushed_out: @proposed()
+      .map(it => it.id)
+      .filter(other => other != id and told.any(it => it.id == other and it.status is :clashing)),
+    free_period: own.free_period,
+  }
 }
 
 pub fn plus(day: Date, days: Int) -> Date { day.plus_days(days) else panic("out of range") }

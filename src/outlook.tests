@@ -41,6 +41,28 @@ test "a grower is told whom they'd push out, and looking changes nothing"
   })
 }
 
+test "a request that would be refused isn't said to be proposed" with scenarios {
+  play(() => {
+    circle = village()
+    held = circle.ask("Pigarro", "Eira", "07-01", "07-31")
+    circle.confirm(2027)
+    (own, other) = (
+      circle.ask("Pigarro", "Eira", "08-01", "08-31"),
+      circle.ask("Pigarro", "Lameiro", "08-01", "08-31"),
+    )
+
+    (garden_id, variety_id) = (circle.id("Eira"), circle.id("Pigarro"))
+    again = Request { garden_id, variety_id, period: days("08-01", "08-31") }
+    later = Request { ..again, period: days("09-01", "09-30") }
+    expect circle.ana.send(Server.outlook.of(again, none)) is none
+    expect circle.ana.send(Server.outlook.of(later, own)) is not none
+    for id in [held, other, "gone"] { expect circle.ana.send(Server.outlook.of(later, id)) is none }
+
+    another_variety = Request { ..later, variety_id: circle.id("Verdeal") }
+    expect circle.ana.send(Server.outlook.of(another_variety, own)) is none
+  })
+}
+
 test "dates that won't do are refused in words, and stay in the form" with scenarios, test_tabs {
   play(() => {
     tab = village().ana.open_tab("/turns/new")

@@ -10,11 +10,10 @@ import ./state { State, Turn }
 // There's one plan for every season, since a turn can run on past New Year.
 pub data Plan { confirmed: List<Bloom>, proposal: Proposal, neighbors: Neighbors }
 
-pub fn current(db: State, today: Date) -> Plan { for_requests(db, open_requests(db, today), today) }
-
-pub fn for_requests(db: State, requests: [Bloom], today: Date) -> Plan {
+pub fn current(db: State, today: Date) -> Plan {
   (confirmed, neighbors) = (confirmed_turns(db, today), db.neighbor_pairs())
-  Plan { proposal: planner.propose(confirmed, requests, neighbors), confirmed, neighbors }
+  proposal = planner.propose(confirmed, open_requests(db, today), neighbors)
+  Plan { confirmed, proposal, neighbors }
 }
 
 // The requests that confirming this season would grant, by id.
@@ -63,7 +62,7 @@ pub fn crossing_turns(db: State, today: Date) -> (Bloom, Bloom)? {
 }
 
 // Those that aren't over.
-pub fn confirmed_turns(db: State, today: Date) -> List<Bloom> {
+fn confirmed_turns(db: State, today: Date) -> List<Bloom> {
   claim every id: Text {
     if db.turns.row(id) is some(turn) and is_held(turn, today) {
       any bloom in result { describes(db, bloom, turn) }
@@ -73,7 +72,7 @@ pub fn confirmed_turns(db: State, today: Date) -> List<Bloom> {
   blooms(db, turn => turn.stage is :confirmed and today <= turn.period.last)
 }
 
-pub fn open_requests(db: State, today: Date) -> List<Bloom> {
+fn open_requests(db: State, today: Date) -> List<Bloom> {
   claim every bloom in result {
     db.turns.row(bloom.id) is some(turn) and describes(db, bloom, turn)
   }

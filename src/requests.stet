@@ -17,10 +17,6 @@ const max_open_requests = 50
 
 export mutation add(user: User, edit db: State, edit tx: Tx, request: Request) -> Text {
   access.check_grows_in(db, access.member(user), request.garden_id)
-  if not db.varieties.has(request.variety_id) {
-    fail calls.invalid("Choose one of the circle's varieties.", "variety_id")
-  }
-
   id = tx.new_id()
   db.turns.insert(id, checked_turn(db, id, request, tx.now))
   id
@@ -59,14 +55,19 @@ export mutation decline(user: User, edit db: State, edit tx: Tx, seen: Seen<Term
   db.turns.put(id, Turn { ..saved, stage: :declined })
 }
 
-fn checked_turn(db: State, id: Text, request: Request, now: Moment) -> Turn {
+// The row to save under `id`. The preview calls this too, so that it refuses the same requests.
+pub fn checked_turn(db: State, id: Text, request: Request, now: Moment) -> Turn {
+  if not db.varieties.has(request.variety_id) {
+    fail calls.invalid("Choose one of the circle's varieties.", "variety_id")
+  }
+
   check_period(request.period, today(now))
   check_room(db, id, request, today(now))
   Request { garden_id, variety_id, period } = request
   Turn { garden_id, variety_id, period, asked_at: now }
 }
 
-pub fn check_period(period: Period, this_day: Date) {
+fn check_period(period: Period, this_day: Date) {
   claim succeeds
     == (this_day <= period.first
       and period.first.year <= this_day.year + 1
