@@ -21,6 +21,7 @@ The brief is silent on these. Each says what the app does today.
   neighboring ones. The same variety may. A turn includes its first day and its last.
 - The oldest seed goes first. A request is passed over only for a confirmed turn, or for a proposed
   one whose seed is at least as old. Whoever is passed over is told every turn that they clash with.
+- A new or moved request goes behind every earlier one of its age, whatever the server's clock says.
 - A confirmed turn is never displaced, moved or deleted, however old a later request's seed is. It
   ends only if a grower of that garden gives it back.
 - The steward confirms only what the app proposes, and exactly the turns that were on their screen.

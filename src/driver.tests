@@ -131,8 +131,7 @@ pub fn Driver.check_screens(self, model: Model, who: Person, year: Int) {
   (client, told) = (@client(who), model.told(who))
   mine = told.filter(it => model.grows(who, it.wish.garden)).sorted_by(it => it.wish.period.first)
   expect client.send(Server.turns.mine()).map(as_told) == mine
-  expect client.send(Server.seasons.show(year)).turns.map(as_told)
-    == told.filter(it => it.wish.period.first.year == year or it.wish.period.last.year == year)
+  expect client.send(Server.seasons.show(year)).turns.map(as_told) == model.calendar(who, year)
 
   proposals = client.send(Server.seasons.proposals())
   years = Set.of(model.waiting().map(it => Int(it.wish.period.first.year)))

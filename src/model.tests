@@ -206,6 +206,10 @@ pub fn Model.told(self, who: Person) -> List<Told> {
   })
 }
 
+pub fn Model.calendar(self, who: Person, year: Int) -> List<Told> {
+  @told(who).filter(it => it.wish.period.first.year == year or it.wish.period.last.year == year)
+}
+
 fn Model.status(self, entry: Entry, taken: [Entry]) -> Status {
   Period { first, last } = entry.wish.period
   match entry.stage {

@@ -64,7 +64,13 @@ pub fn checked_turn(db: State, id: Text, request: Request, now: Moment) -> Turn 
   check_period(request.period, today(now))
   check_room(db, id, request, today(now))
   Request { garden_id, variety_id, period } = request
-  Turn { garden_id, variety_id, period, asked_at: now }
+  Turn { garden_id, variety_id, period, asked_at: back_of_the_line(db, now) }
+}
+
+// The clock isn't enough, since two can ask in one millisecond, and it can be set back.
+fn back_of_the_line(db: State, now: Moment) -> Moment {
+  latest = db.turns.all().values().map(it => it.asked_at).max() else return now
+  max(now, Moment.checked_from_ms(latest.ms() + 1) else panic("time hasn't run out"))
 }
 
 fn check_period(period: Period, this_day: Date) {

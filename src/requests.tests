@@ -50,6 +50,24 @@ test "moving a request puts it behind others of its age, unless the dates are th
   })
 }
 
+test "whoever asked first stays first, though the clock is then set back" with scenarios {
+  play(() => {
+    circle = village()
+    galega = circle.ask("Couve-galega", "Eira", "04-01", "04-30")
+    move_clock(-1h)
+    tronchuda = circle.ask("Tronchuda", "Lameiro", "04-01", "04-30")
+    expect circle.reasons(tronchuda) == [(galega, :asked_first)]
+  })
+}
+
+test "of two requests in one millisecond, the second is behind the first" {
+  now = days("03-01", "03-01").first.start_of_day()
+  var db = State {}
+  first = Turn { garden_id: "g", variety_id: "v", period: days("04-01", "04-30"), asked_at: now }
+  db.turns.put("first", first)
+  expect back_of_the_line(db, now) > now
+}
+
 test "withdrawing a request lets the next one through" with scenarios {
   play(() => {
     circle = village()

@@ -47,6 +47,14 @@ pub fn none_start_in_the_past(before: State, after: State, today: Date) -> Bool 
   })
 }
 
+pub fn nobody_jumps_the_line(before: State, after: State) -> Bool {
+  after.turns.all_changes(before.turns, (_, _, new_turn) => {
+    turn = new_turn else return true
+    turn.stage is not :requested
+      or before.turns.all().values().all(earlier => earlier.asked_at < turn.asked_at)
+  })
+}
+
 pub fn only_the_proposal_is_confirmed(before: State, after: State, today: Date) -> Bool {
   if not confirms_a_turn(before, after) { return true }
   proposed = plan.current(before, today)

@@ -144,19 +144,22 @@ test "a variety can't change species while its turn would then cross" with scena
 
 test "of a confirmation and an older seed's request at the same moment, just one wins"
     with scenarios {
-  simulate(only: [], () => play(() => {
+  play(() => {
     circle = village()
     galega = circle.ask("Couve-galega", "Eira", "04-01", "04-30")
     seen = circle.proposal(2027)
-    (reply, penca) = tasks.all(
-      () => circle.steward.post_call(Server.seasons.confirm(2027, seen)),
-      () => circle.ask("Penca de Chaves", "Lameiro", "04-01", "04-30"),
+    (reply, penca) = simulate(
+      only: [],
+      () => tasks.all(
+        () => circle.steward.post_call(Server.seasons.confirm(2027, seen)),
+        () => circle.ask("Penca de Chaves", "Lameiro", "04-01", "04-30"),
+      ),
     )
 
     statuses = (circle.turn(galega).status, circle.turn(penca).status)
     expect statuses
       == if reply.status() < 300 { (:confirmed, :clashing) } else { (:clashing, :proposed) }
-  }))
+  })
 }
 
 test "a request that's sent again after a crash is saved once, and a confirmation lasts"

@@ -43,7 +43,7 @@ pub data Turn {
   garden_id: Text,
   variety_id: Text,
   period: Period,
-  asked_at: Moment,
+  asked_at: Moment,  // Later than that of every turn that was saved before it.
   stage: Stage = :requested,
 }
 
@@ -123,6 +123,10 @@ pub State is saved_state.Stored {
     in_time = rules.none_start_in_the_past(before, after, this_day)
     kept_in_time = tx.keeps_rule("no turn is asked for or confirmed after its first day", in_time)
     proved require kept_in_time
+
+    in_line = rules.nobody_jumps_the_line(before, after)
+    kept_in_line = tx.keeps_rule("a new or moved request goes to the back of the line", in_line)
+    proved require kept_in_line
 
     are_apart = rules.turns_stay_apart(before, after, this_day)
     tx.guard_rule("varieties that would cross never flower together", are_apart)

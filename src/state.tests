@@ -10,6 +10,10 @@ fn turn(variety_id: Text, garden_id: Text, stage: Stage = :requested) -> Turn {
   Turn { garden_id, variety_id, period: days("04-01", "04-30"), asked_at: Moment.epoch(), stage }
 }
 
+fn new_request(variety_id: Text, garden_id: Text) -> Turn {
+  Turn { ..turn(variety_id, garden_id), asked_at: Moment.epoch() + 1ms }
+}
+
 // Each garden has its grower's name, and only Ana's and Rui's are close.
 fn circle() -> State {
   var db = State {}
@@ -64,8 +68,8 @@ test "only a steward changes the circle's records" {
 
 test "only a garden's growers ask for it, and only a steward decides" {
   rule = "only a steward decides"
-  expect broken_by("rui", db => db.turns.put("new", turn("penca", "rui"))) == ""
-  expect broken_by(each("ana", "steward"), db => db.turns.put("new", turn("penca", "rui")))
+  expect broken_by("rui", db => db.turns.put("new", new_request("penca", "rui"))) == ""
+  expect broken_by(each("ana", "steward"), db => db.turns.put("new", new_request("penca", "rui")))
     .contains(rule)
   expect broken_by("ana", db => db.turns.remove("older")).contains(rule)
   expect broken_by("ana", db => db.turns.put("older", turn("pigarro", "ana"))).contains(rule)
@@ -105,6 +109,15 @@ test "newer seed can't be confirmed in place of older" {
 test "no turn starts in the past" {
   late = Turn { ..turn("penca", "rui"), period: days("02-28", "03-31") }
   expect broken_by("rui", db => db.turns.put("new", late)).contains("after its first day")
+}
+
+test "a request can't be put ahead of an earlier one, or keep its place with new dates" {
+  (rule, may) = ("the back of the line", days("05-01", "05-31"))
+  expect broken_by("rui", db => db.turns.put("new", turn("penca", "rui"))).contains(rule)
+  moved = Turn { ..new_request("pigarro", "rui"), period: may }
+  expect broken_by("rui", db => db.turns.put("older", moved)) == ""
+  expect broken_by("rui", db => db.turns.put("older", Turn { ..moved, asked_at: Moment.epoch() }))
+    .contains(rule)
 }
 
 test "nothing refers to what's gone" {
