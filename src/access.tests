@@ -12,7 +12,7 @@ import ./seasons
 import ./species { add_species }
 import ./state { Name }
 import ./turns { Terms }
-import ./varieties { add_variety }
+import ./varieties { VarietyDetails, add_variety }
 import ./village { days }
 
 // This fails if a newcomer can use anything but their own account, or a grower what's only for a
@@ -50,6 +50,7 @@ test "only a steward can tell what a member's email address is" with scenarios {
       () => steward.post_call(Server.people.invite("Ann", "ann@example.com")),
       () => steward.post_call(Server.people.invite("Ann", "amy@example.com")),
     )
+    try_for_stewards(bo)
   })
 }
 
@@ -68,7 +69,17 @@ test "a neighbor can't tell what a garden's address is" with scenarios {
         address: "Largo do Eiró 12",
       })),
     )
+    try_for_stewards(rui)
   })
+}
+
+// `two_worlds` can't make up the arguments for these.
+fn try_for_stewards(outsider: TestClient) {
+  variety = VarietyDetails { name: "Penca", species_id: "any", harvest_year: 2020 }
+  for client in [outsider, anonymous()] {
+    _ = client.post_call(Server.seasons.confirm(2027, Seen.of([])))
+    _ = client.post_call(Server.varieties.update("any", Edit.of(variety, variety)))
+  }
 }
 
 // What a lower role may use comes after `except`, so that a route that's added later is refused
@@ -93,9 +104,10 @@ fn set_up_users(name: Str) -> Customer {
   (leaver, leaver_id) = invited("left-{name}", :steward)
   steward.send(Server.people.set_disabled(leaver_id, true))
   steward.send(Server.people.invite("invited-{name}", "invited-{name}@example.com"))
-  set_up_garden(steward, grower, grower_id, name)
+  (partner, partner_id) = invited("with-{name}")
+  set_up_garden(steward, grower, [grower_id, partner_id], name)
   Customer {
-    people: [grower],
+    people: [grower, partner],
     staff: [copy steward],
     staff_only: only_for_stewards,
     refused: [
@@ -107,22 +119,22 @@ fn set_up_users(name: Str) -> Customer {
 }
 
 // Each grower's species is different, so that neither is told of a clash with the other.
-fn set_up_garden(steward: TestClient, grower: TestClient, grower_id: Text, name: Str) {
+fn set_up_garden(steward: TestClient, grower: TestClient, grower_ids: List<Text>, name: Str) {
   label = Name.of(name) else panic("it's short enough")
-  garden_id = add_garden(steward, label, [grower_id], address: "Rua da Fonte 3")
+  garden_id = add_garden(steward, label, grower_ids, address: "Rua da Fonte 3")
   variety_id = add_variety(steward, label, add_species(steward, label, label), 2020)
   request = Request { garden_id, variety_id, period: days("04-01", "04-30") }
   _ = grower.send(Server.requests.add(request))
   proposal = Seen.of(steward.send(Server.seasons.proposals())[0].to_confirm)
   steward.send(Server.seasons.confirm(2027, proposal))
 
-  (april, may) = (days("2028-04-01", "2028-04-30"), days("2028-05-01", "2028-05-31"))
-  id = grower.send(Server.requests.add(Request { ..request, period: april }))
-  _ = grower.send(Server.requests.move(id, Edit.of(april, may)))
-  spare_id = grower.send(Server.requests.add(Request { ..request, period: april }))
-  grower.send(Server.requests.withdraw(Seen.of(Terms {
-    id: spare_id,
-    period: april,
-    stage: :requested,
-  })))
+  // The access test copies a request from the top of the proposals, which list everyone's. So the
+  // second customer asks for an earlier season, and finds its own there.
+  year = if name == access_test.names[0] { 2028 } else { 2027 }
+  (may, june) = (days("{year}-05-01", "{year}-05-31"), days("{year}-06-01", "{year}-06-30"))
+  id = grower.send(Server.requests.add(Request { ..request, period: may }))
+  _ = grower.send(Server.requests.move(id, Edit.of(may, june)))
+  spare_id = grower.send(Server.requests.add(Request { ..request, period: may }))
+  spare = Terms { id: spare_id, period: may, stage: :requested }
+  grower.send(Server.requests.withdraw(Seen.of(spare)))
 }
