@@ -1,17 +1,21 @@
 // Takes the model's steps on the real server, and compares what the two then say.
 import calls { CallError, Edit, Seen }
-import server/scenarios { TestClient, day, move_clock }
+import server/scenarios { Checkpoint, TestClient, day, move_clock, wait }
 import ./account { signed_in }
 import ./gardens { GardenDetails }
 import ./model { Model, Person, Preview, Seed, Step, Told, Wish, plus }
 import ./outlook
 import ./people { id_of }
 import ./requests { Request }
+import ./season_mail { mails_to }
 import ./seasons
 import ./state { HarvestYear, Name }
 import ./turns { Clash, Reason, ShownTurn }
 import ./varieties { VarietyDetails }
 import ./village { Village, days, village }
+
+// Each Person's, in order.
+const accounts = ["admin", "ana", "rui", "ines"]
 
 // The lists have the details that the model leaves out, and that no step changes.
 pub data Driver {
@@ -24,7 +28,7 @@ pub data Driver {
 pub fn Driver.new() -> Driver {
   circle = village()
   Driver {
-    person_ids: ["admin", "ana", "rui", "ines"].map(name => id_of(circle.steward, name)),
+    person_ids: accounts.map(name => id_of(circle.steward, name)),
     gardens: circle.steward.send(Server.gardens.list()).map(it => it.details),
     varieties: circle.steward.send(Server.varieties.list()).map(it => it.details),
     circle,
@@ -166,6 +170,32 @@ pub fn Driver.check_preview(self, model: Model, who: Person, step: Step) {
   })
 
   expect (step, shown) == (step, model.preview(who, step))
+}
+
+// Checks the mail that an accepted step has caused, apart from the order of its lines.
+pub fn check_mail(model: Model, step: Step, since: Checkpoint) {
+  :confirm(year, confirmed) = step else return
+  wait(5s)
+  for who in Person.all {
+    sent = mails_to(accounts[Int(who)], since).map(lines => lines[..lines.size - 2].sorted())
+    turns = model.mail(who, year, confirmed) else {
+      expect sent.is_empty()
+      continue
+    }
+
+    expect sent == [turns.flat_map(turn => mail_lines(model, turn)).sorted()]
+  }
+}
+
+fn mail_lines(model: Model, turn: Told) -> List<Text> {
+  if turn.status is not :clashing { return ["Confirmado / Confirmed: {in_words(turn.wish)}"] }
+  others = turn.clashes.filter_map(((id, _)) => model.entry(id))
+  ["Em espera / Not granted: {in_words(turn.wish)}"]
+    + others.map(it => "  Cruzaria com / Would cross with: {in_words(it.wish)}")
+}
+
+fn in_words(wish: Wish) -> Text {
+  "{wish.variety}, {wish.garden}, {wish.period.first} – {wish.period.last}"
 }
 
 pub fn as_told(turn: ShownTurn) -> Told {

@@ -258,4 +258,16 @@ pub fn Model.preview(self, who: Person, step: Step) -> Preview? {
   }
 }
 
+// What this person is mailed once these turns have been confirmed, if anything.
+pub fn Model.mail(self, who: Person, year: Int, confirmed: [Terms]) -> List<Told>? {
+  ids = confirmed.map(it => it.id)
+  theirs =
+    @told(who).filter(it => @grows(who, it.wish.garden) and it.wish.period.first.year == year)
+  if not theirs.any(it => ids.has(it.id) or it.clashes.any(((id, _)) => ids.has(id))) {
+    return none
+  }
+
+  theirs.filter(it => it.status is :confirmed | :flowering | :clashing)
+}
+
 pub fn plus(day: Date, days: Int) -> Date { day.plus_days(days) else panic("out of range") }

@@ -1,11 +1,11 @@
-import server/scenarios { Checkpoint, checkpoint, last_as_reply, wait }
+import server/scenarios { Checkpoint, becomes_true, checkpoint, last_as_reply, wait }
 import ./main { play }
 import ./people { id_of }
+import ./seasons
 import ./village { village }
 
 // The lines of each mail that they've been sent.
-fn mails_to(name: Str, since: Checkpoint) -> List<List<Text>> {
-  wait(20s)
+pub fn mails_to(name: Str, since: Checkpoint) -> List<List<Text>> {
   sent = since.outgoing_calls("MAIL {name}@example.com")
   sent.map(call => last_as_reply([call]).body.lines().map(line => Text(line)))
 }
@@ -21,6 +21,7 @@ test "a confirmation tells those who won and those who lost, and nobody else" wi
     _ = circle.ask("Couve-galega", "Eira", "04-20", "05-20")
     since = checkpoint()
     circle.confirm(2027)
+    wait(20s)
 
     expect mails_to("ana", since) == [
       [
@@ -49,6 +50,37 @@ test "a grower who has been disabled gets no mail" with scenarios {
     circle.steward.send(Server.people.set_disabled(id_of(circle.steward, "ana"), true))
     since = checkpoint()
     circle.confirm(2027)
+    wait(20s)
     expect mails_to("ana", since).is_empty()
+  })
+}
+
+test "whatever fails, a confirmation is saved whole or not at all, and mailed only if it's saved"
+    with scenarios {
+  set_time_limit(2m)
+  play(() => {
+    circle = village()
+    ids = [
+      circle.ask("Penca de Chaves", "Lameiro", "04-01", "04-30"),
+      circle.ask("Pigarro", "Fonte", "07-01", "07-31"),
+      circle.ask("Couve-galega", "Eira", "04-20", "05-20"),
+    ]
+
+    (seen, since) = (circle.proposal(2027), checkpoint())
+    reply = simulate(() => {
+      sent = circle.steward.post_call(Server.seasons.confirm(2027, seen))
+      wait(1s)  // The mail goes out in this time.
+      sent
+    })
+
+    statuses = ids.map(id => circle.turn(id).status)
+    names = ["ana", "rui", "ines"]
+    if reply.end is :status(200) or statuses != [:proposed, :proposed, :clashing] {
+      expect statuses == [:confirmed, :confirmed, :clashing]
+      expect becomes_true(30m, () => names.all(name => not mails_to(name, since).is_empty()))
+    } else {
+      wait(1m)
+      expect names.all(name => mails_to(name, since).is_empty())
+    }
   })
 }
