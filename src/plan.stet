@@ -3,7 +3,10 @@ import time { Date }
 import ../share/period { Period }
 import ./crossing { Bloom, Neighbors }
 import ./free_dates
-import ./plan_spec { are_apart, describes, is_held, turns_cross }
+import ./plan_spec {
+  are_apart, describes, favors_oldest_seed, grants, grants_no_clash, is_held, is_plan_of,
+  lists_held, lists_waiting, turns_cross,
+}
 import ./planner { Proposal }
 import ./state { State, Turn }
 
@@ -11,6 +14,10 @@ import ./state { State, Turn }
 pub data Plan { confirmed: List<Bloom>, proposal: Proposal, neighbors: Neighbors }
 
 pub fn current(db: State, today: Date) -> Plan {
+  claim is_plan_of(db, today, result)
+  claim grants_no_clash(db, today, result)
+  claim favors_oldest_seed(db, today, result)
+
   (confirmed, neighbors) = (confirmed_turns(db, today), db.neighbor_pairs())
   proposal = planner.propose(confirmed, open_requests(db, today), neighbors)
   Plan { confirmed, proposal, neighbors }
@@ -18,6 +25,11 @@ pub fn current(db: State, today: Date) -> Plan {
 
 // The requests that confirming this season would grant, by id.
 pub fn proposed_in(db: State, year: Int, today: Date) -> Map<Text, Turn> {
+  claim every id: Text {
+    result.has(id)
+      == (grants(current(db, today), id) and db.turns.row(id)?.period.first.year == year)
+  }
+
   claim every id, request in result { db.turns.row(id) == request and request.is_open(today) }
   claim every _, a in result {
     every _, b in result { not turns_cross(db, a, b) }
@@ -43,7 +55,11 @@ pub fn proposed_in(db: State, year: Int, today: Date) -> Map<Text, Turn> {
   proposed
 }
 
-pub fn Plan.is_granted(self, id: Str) -> Bool { @proposal.granted.any(it => it.id == id) }
+pub fn Plan.is_granted(self, id: Str) -> Bool {
+  claim result == grants(self, id)
+
+  @proposal.granted.any(it => it.id == id)
+}
 
 // Whatever is confirmed or proposed that this would cross with.
 pub fn Plan.clashes(self, request: Bloom) -> List<Bloom> {
@@ -63,25 +79,13 @@ pub fn crossing_turns(db: State, today: Date) -> (Bloom, Bloom)? {
 
 // Those that aren't over.
 fn confirmed_turns(db: State, today: Date) -> List<Bloom> {
-  claim every id: Text {
-    if db.turns.row(id) is some(turn) and is_held(turn, today) {
-      any bloom in result { describes(db, bloom, turn) }
-    }
-  }
+  claim lists_held(db, today, result)
 
   blooms(db, turn => turn.stage is :confirmed and today <= turn.period.last)
 }
 
 fn open_requests(db: State, today: Date) -> List<Bloom> {
-  claim every bloom in result {
-    db.turns.row(bloom.id) is some(turn) and describes(db, bloom, turn)
-  }
-
-  claim every id: Text {
-    if db.turns.row(id) is some(turn) and turn.stage is :requested and today <= turn.period.first {
-      any bloom in result { bloom.id == id }
-    }
-  }
+  claim lists_waiting(db, today, result)
 
   blooms(db, turn => turn.is_open(today))
 }

@@ -1,6 +1,7 @@
-// The brief's rule in terms of the saved rows, for claims. None of this ever runs.
+// The brief's rules in terms of the saved rows, for claims. None of this ever runs.
 import time { Date }
 import ./crossing { Bloom }
+import ./plan { Plan }
 import ./state { State, Turn }
 
 // No two confirmed turns that aren't over would cross.
@@ -21,6 +22,10 @@ pub spec fn is_held(turn: Turn, today: Date) -> Bool {
   turn.stage is :confirmed and today <= turn.period.last
 }
 
+pub spec fn is_waiting(turn: Turn, today: Date) -> Bool {
+  turn.stage is :requested and today <= turn.period.first
+}
+
 pub spec fn turns_cross(db: State, a: Turn, b: Turn) -> Bool {
   a.variety_id != b.variety_id
     and db.varieties.row(a.variety_id) is some(one)
@@ -31,6 +36,112 @@ pub spec fn turns_cross(db: State, a: Turn, b: Turn) -> Bool {
     and (a.garden_id == b.garden_id
       or db.neighbors.row((a.garden_id, b.garden_id)) is not none
       or db.neighbors.row((b.garden_id, a.garden_id)) is not none)
+}
+
+// ## The proposal
+
+pub spec fn grants(plan: Plan, id: Text) -> Bool {
+  any bloom in plan.proposal.granted { bloom.id == id }
+}
+
+// Whether the turn that's saved under `id` is held or proposed, and would cross with `request`.
+pub spec fn is_in_the_way(db: State, today: Date, plan: Plan, id: Text, request: Turn) -> Bool {
+  db.turns.row(id) is some(other)
+    and (is_held(other, today) or grants(plan, id))
+    and turns_cross(db, request, other)
+}
+
+pub spec fn has_older_seed(db: State, a: Turn, b: Turn) -> Bool {
+  db.varieties.row(a.variety_id) is some(one)
+    and db.varieties.row(b.variety_id) is some(other)
+    and one.harvest_year < other.harvest_year
+}
+
+pub spec fn goes_before(db: State, a: Turn, b: Turn) -> Bool {
+  has_older_seed(db, a, b) or (not has_older_seed(db, b, a) and a.asked_at <= b.asked_at)
+}
+
+// Only waiting requests are granted, and only if nothing is in their way.
+pub spec fn grants_no_clash(db: State, today: Date, plan: Plan) -> Bool {
+  every id: Text {
+    if grants(plan, id) {
+      db.turns.row(id) is some(request)
+        and is_waiting(request, today)
+        and every other_id: Text { not is_in_the_way(db, today, plan, other_id, request) }
+    }
+  }
+}
+
+// A waiting request is passed over only for a held turn, or for a granted one that goes before it.
+pub spec fn favors_oldest_seed(db: State, today: Date, plan: Plan) -> Bool {
+  every id: Text {
+    if db.turns.row(id) is some(request) and is_waiting(request, today) and not grants(plan, id) {
+      any other_id: Text {
+        is_in_the_way(db, today, plan, other_id, request)
+          and db.turns.row(other_id) is some(other)
+          and (is_held(other, today) or goes_before(db, other, request))
+      }
+    }
+  }
+}
+
+// The harm, said without any plan. If a request is confirmed over one with older seed, then that
+// one had lost anyway, to a turn that was already held or to a request that goes before it.
+pub spec fn no_older_seed_loses(before: State, after: State, today: Date) -> Bool {
+  every winner_id: Text {
+    every loser_id: Text {
+      if before.turns.row(winner_id) is some(winner)
+          and winner.stage is not :confirmed
+          and after.turns.row(winner_id)?.stage == :confirmed
+          and before.turns.row(loser_id) is some(loser)
+          and is_waiting(loser, today)
+          and turns_cross(before, loser, winner)
+          and has_older_seed(before, loser, winner) {
+        has_a_better_rival(before, today, loser)
+      }
+    }
+  }
+}
+
+spec fn has_a_better_rival(db: State, today: Date, request: Turn) -> Bool {
+  any id: Text {
+    db.turns.row(id) is some(rival)
+      and turns_cross(db, request, rival)
+      and (is_held(rival, today) or (is_waiting(rival, today) and goes_before(db, rival, request)))
+  }
+}
+
+// ## What the planner is given
+
+// The plan has every held turn and every waiting request, and nothing else.
+pub spec fn is_plan_of(db: State, today: Date, plan: Plan) -> Bool {
+  lists_held(db, today, plan.confirmed)
+    and lists_waiting(db, today, plan.proposal.granted + plan.proposal.passed_over)
+    and every pair: (Text, Text) {
+      plan.neighbors.has(pair) == (db.neighbors.row(pair) is not none)
+    }
+}
+
+pub spec fn lists_held(db: State, today: Date, blooms: [Bloom]) -> Bool {
+  (every bloom in blooms {
+    db.turns.row(bloom.id) is some(turn) and is_held(turn, today) and describes(db, bloom, turn)
+  })
+    and every id: Text {
+      if db.turns.row(id) is some(turn) and is_held(turn, today) {
+        any bloom in blooms { bloom.id == id }
+      }
+    }
+}
+
+pub spec fn lists_waiting(db: State, today: Date, blooms: [Bloom]) -> Bool {
+  (every bloom in blooms {
+    db.turns.row(bloom.id) is some(turn) and is_waiting(turn, today) and describes(db, bloom, turn)
+  })
+    and every id: Text {
+      if db.turns.row(id) is some(turn) and is_waiting(turn, today) {
+        any bloom in blooms { bloom.id == id }
+      }
+    }
 }
 
 // Whether the planner is given the truth about this turn.

@@ -139,7 +139,11 @@ pub State is saved_state.Stored {
     }
 
     as_proposed = rules.only_the_proposal_is_confirmed(before, after, this_day)
-    tx.guard_rule("only what's proposed is confirmed", as_proposed)
+    kept_as_proposed = tx.keeps_rule("only what's proposed is confirmed", as_proposed)
+    proved require kept_as_proposed
+    if not tx.skips_proof {
+      proved require plan_spec.no_older_seed_loses(before, after, this_day)
+    }
   }
 
   fn invariants(before: State, after: State, edit checks: saved_state.Checks) {
