@@ -13,6 +13,9 @@ pub check Member { pub readonly id: Text, pub readonly is_steward: Bool }
 
 pub fn member(user: User) -> Member {
   claim succeeds == (user.role >= Role.grower.rank())
+  claim if succeeds {
+    result.id == user.id and result.is_steward == (user.role >= Role.steward.rank())
+  }
 
   if user.role < Role.grower.rank() {
     fail calls.forbidden("A steward hasn't let you into the circle yet.").with_code("newcomer")
@@ -24,7 +27,7 @@ pub fn member(user: User) -> Member {
 pub fn all_species(db: State, _: Member) -> Map<Text, Species> { db.species.all().to_map() }
 pub fn all_varieties(db: State, _: Member) -> Map<Text, Variety> { db.varieties.all().to_map() }
 pub fn all_gardens(db: State, _: Member) -> Map<Text, Garden> { db.gardens.all().to_map() }
-pub fn all_turns(db: State, _: Member) -> Map<Text, Turn> { db.turns.all().to_map() }
+pub fn all_turns(db: State, _: Member) -> List<(Text, Turn)> { db.turns.all().to_list() }
 pub fn neighbors(db: State, _: Member) -> Neighbors { db.neighbor_pairs() }
 
 pub fn turns_of_variety(db: State, _: Member, id: Text) -> List<Turn> {

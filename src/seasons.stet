@@ -4,7 +4,9 @@ import time { Date }
 import server/backend { Now, Staff, Tx, User }
 import ./access
 import ./plan
+import ./plan_spec { is_waiting }
 import ./season_mail
+import ./shown_spec { all_are_true, is_listed, is_proposal, is_drawn_from, drawn_proposal_is_true }
 import ./state { State, Turn }
 import ./today { today }
 import ./turns { ShownTurn, Terms, terms_of }
@@ -23,10 +25,22 @@ export query current_day(user: User, now: Now) -> Date {
 
 // Gives this year's unless another is asked for.
 export query show(user: User, db: State, now: Now, wanted_year: Int?) -> Season {
+  claim if succeeds {
+    all_are_true(db, today(now), plan.current(db, today(now)), result.turns)
+  }
+
+  claim if succeeds {
+    every id: Text {
+      is_listed(result.turns, id)
+        == (db.turns.row(id) is some(turn)
+          and turn.period.first.year <= result.year <= turn.period.last.year)
+    }
+  }
+
   (member, this_day) = (access.member(user), today(now))
   year = wanted_year else this_day.year
   var years = Set<Int>()
-  for _, turn in access.all_turns(db, member) { years.add(turn.period.season()) }
+  for (_, turn) in access.all_turns(db, member) { years.add(turn.period.season()) }
   years.add(this_day.year)
   years.add(this_day.year + 1)
 
@@ -53,19 +67,48 @@ pub data SeasonProposal {
 
 // One for each season that has requests waiting, in order.
 export query proposals(user: User, db: State, now: Now) -> List<SeasonProposal> {
+  claim if succeeds {
+    every proposal in result {
+      is_proposal(db, today(now), plan.current(db, today(now)), proposal)
+    }
+  }
+
+  claim if succeeds {
+    every id: Text {
+      if db.turns.row(id) is some(turn) and is_waiting(turn, today(now)) {
+        any proposal in result { proposal.year == turn.period.first.year }
+      }
+    }
+  }
+
   this_day = today(now)
   waiting = turns.shown(db, access.member(user), this_day, turn => turn.is_open(this_day))
-  years = Set.of(waiting.map(it => it.crop.period.season())).keys().sorted()
-  years.map(year => {
-    in_season = waiting.filter(it => it.crop.period.season() == year)
-    granted = in_season.filter(it => it.status is :proposed)
-    SeasonProposal {
-      year,
-      to_confirm: granted.map(it => it.terms).sorted_by(it => it.id),
-      granted,
-      passed_over: in_season.filter(it => it.status is :clashing),
-    }
-  })
+  by_season = seasons_of(waiting).map(year => proposal_for(waiting, year))
+  spec current = plan.current(db, this_day)
+  prove every proposal in by_season { is_proposal(db, this_day, current, proposal) } by {
+    drawn_proposal_is_true(db, this_day, current, waiting, proposal)
+  }
+
+  by_season
+}
+
+fn seasons_of(listed: [ShownTurn]) -> List<Int> {
+  claim every shown in listed { result.has(shown.crop.period.first.year) }
+
+  Set.of(listed.map(it => it.crop.period.season())).keys().sorted()
+}
+
+fn proposal_for(waiting: [ShownTurn], year: Int) -> SeasonProposal {
+  claim result.year == year and is_drawn_from(waiting, result)
+
+  in_season = waiting.filter(it => it.crop.period.season() == year)
+  granted = in_season.filter(it => it.status is :proposed)
+  SeasonProposal {
+    year,
+    to_confirm: granted.map(it => it.terms).sorted_by(it => it.id),
+    granted,
+    passed_over: in_season.filter(it => it.status is :clashing),
+  }
 }
 
 // A season can be confirmed again, for requests that came later or that a turn given back let in.

@@ -8,7 +8,9 @@ import ./access { Member, TurnAction }
 import ./account
 import ./crossing { Bloom }
 import ./plan { Plan }
+import ./plan_spec { describes, is_plan_of }
 import ./planner { rank }
+import ./shown_spec { all_are_true, are_all_clashes, is_crop_of, is_listed, is_true }
 import ./state { Stage, State, Turn }
 import ./today { today }
 
@@ -62,6 +64,17 @@ pub data ShownTurn {
 
 // Every turn and request in the user's gardens, in the order of their first days.
 export query mine(user: User, db: State, now: Now) -> List<ShownTurn> {
+  claim if succeeds {
+    all_are_true(db, today(now), plan.current(db, today(now)), result)
+  }
+
+  claim if succeeds {
+    every id: Text {
+      is_listed(result, id)
+        == (db.turns.row(id) is some(turn) and db.grows_in(user.id, turn.garden_id))
+    }
+  }
+
   member = access.member(user)
   listed = shown(db, member, today(now), turn => db.grows_in(member.id, turn.garden_id))
   listed.sorted_by(it => it.crop.period.first)
@@ -94,30 +107,59 @@ pub fn shown(
   this_day: Date,
   is_wanted: fn(Turn) -> Bool,
 ) -> List<ShownTurn> {
-  current = plan.current(db, this_day)
-  var listed = List<(Bloom, Turn)>()
-  for id, turn in access.all_turns(db, member) {
-    if is_wanted(turn) { listed.push((plan.bloom_of(db, id, turn), turn)) }
+  claim all_are_true(db, this_day, plan.current(db, this_day), result)
+  claim every id: Text {
+    is_listed(result, id) == (db.turns.row(id) is some(turn) and is_wanted(turn))
   }
 
-  listed.sort_by(((bloom, _)) => rank(bloom))
-  listed.map(((bloom, turn)) => {
-    status = status_of(turn, current.is_granted(bloom.id), this_day)
-    is_mine = db.grows_in(member.id, turn.garden_id)
-    ShownTurn {
-      crop: crop_of(db, bloom),
-      terms: terms_of(bloom.id, turn),
-      status,
-      clashes: if status is :clashing { clashes_of(db, current, bloom) } else { [] },
-      free_period: if status is :clashing and is_mine {
-        current.free_period(bloom, this_day)
-      } else {
-        none
-      },
-      is_mine,
-      actions: access.turn_actions(db, member, turn, this_day),
+  current = plan.current(db, this_day)
+  in_line = wanted_turns(db, member, is_wanted).sorted_by(((bloom, _)) => rank(bloom))
+  in_line.map(((bloom, turn)) => shown_turn(db, member, this_day, current, bloom, turn))
+}
+
+fn wanted_turns(db: State, member: Member, is_wanted: fn(Turn) -> Bool) -> List<(Bloom, Turn)> {
+  claim every (bloom, turn) in result {
+    db.turns.row(bloom.id) == turn and describes(db, bloom, turn) and is_wanted(turn)
+  }
+
+  claim every id: Text {
+    if db.turns.row(id) is some(turn) and is_wanted(turn) {
+      any (bloom, _) in result { bloom.id == id }
     }
-  })
+  }
+
+  access.all_turns(db, member)
+    .filter(((_, turn)) => is_wanted(turn))
+    .map(((id, turn)) => (plan.bloom_of(db, id, turn), turn))
+}
+
+fn shown_turn(
+  db: State,
+  member: Member,
+  this_day: Date,
+  current: Plan,
+  bloom: Bloom,
+  turn: Turn,
+) -> ShownTurn {
+  proved require is_plan_of(db, this_day, current)
+  proved require db.turns.row(bloom.id) == turn and describes(db, bloom, turn)
+  claim result.crop.id == bloom.id and is_true(db, this_day, current, result)
+
+  status = status_of(turn, current.is_granted(bloom.id), this_day)
+  is_mine = db.grows_in(member.id, turn.garden_id)
+  ShownTurn {
+    crop: crop_of(db, bloom),
+    terms: terms_of(bloom.id, turn),
+    status,
+    clashes: if status is :clashing { clashes_of(db, current, bloom) } else { [] },
+    free_period: if status is :clashing and is_mine {
+      current.free_period(bloom, this_day)
+    } else {
+      none
+    },
+    is_mine,
+    actions: access.turn_actions(db, member, turn, this_day),
+  }
 }
 
 fn status_of(turn: Turn, is_granted: Bool, this_day: Date) -> Status {
@@ -132,6 +174,11 @@ fn status_of(turn: Turn, is_granted: Bool, this_day: Date) -> Status {
 }
 
 pub fn crop_of(db: State, bloom: Bloom) -> Crop {
+  claim result.id == bloom.id
+  claim if db.turns.row(bloom.id) is some(turn) and describes(db, bloom, turn) {
+    is_crop_of(db, result, turn)
+  }
+
   Bloom { id, variety_id, garden_id, harvest_year, period, .. } = bloom
   variety = db.varieties.get(variety_id) else panic("a turn's variety exists")
   garden = db.gardens.get(garden_id) else panic("a turn's garden exists")
@@ -150,6 +197,14 @@ pub fn crop_of(db: State, bloom: Bloom) -> Crop {
 }
 
 pub fn clashes_of(db: State, current: Plan, request: Bloom) -> List<Clash> {
+  claim every today: Date {
+    if is_plan_of(db, today, current)
+        and db.turns.row(request.id) is some(turn)
+        and describes(db, request, turn) {
+      are_all_clashes(db, today, current, turn, result)
+    }
+  }
+
   current.clashes(request).map(other => Clash {
     other: crop_of(db, other),
     reason: if current.is_granted(other.id) { reason_for(other, request) } else { :confirmed },

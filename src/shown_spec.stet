@@ -1,0 +1,124 @@
+// What people have to be told about the saved turns, for claims. None of this ever runs.
+import time { Date }
+import ../share/period { Period }
+import ./plan { Plan }
+import ./plan_spec { goes_before, grants, has_older_seed, is_held, is_in_the_way, is_waiting }
+import ./seasons { SeasonProposal }
+import ./state { State, Turn }
+import ./turns { Clash, Crop, Reason, ShownTurn, Status, Terms }
+
+pub spec fn is_listed(listed: [ShownTurn], id: Text) -> Bool {
+  any shown in listed { shown.crop.id == id }
+}
+
+pub spec fn all_are_true(db: State, today: Date, plan: Plan, listed: [ShownTurn]) -> Bool {
+  every shown in listed { is_true(db, today, plan, shown) }
+}
+
+pub spec fn is_true(db: State, today: Date, plan: Plan, shown: ShownTurn) -> Bool {
+  id = shown.crop.id
+  turn = db.turns.row(id) else return false
+  is_passed_over = is_waiting(turn, today) and not grants(plan, id)
+  is_crop_of(db, shown.crop, turn)
+    and shown.terms == Terms { id, period: turn.period, stage: turn.stage }
+    and (shown.status is :confirmed | :flowering) == is_held(turn, today)
+    and (shown.status is :proposed) == grants(plan, id)
+    and (shown.status is :clashing) == is_passed_over
+    and (if is_passed_over {
+      are_all_clashes(db, today, plan, turn, shown.clashes)
+    } else {
+      shown.clashes.is_empty()
+    })
+    and is_free(db, today, plan, turn, shown.free_period)
+}
+
+pub spec fn is_crop_of(db: State, crop: Crop, turn: Turn) -> Bool {
+  crop.period == turn.period
+    and db.gardens.row(turn.garden_id)?.name == crop.garden
+    and db.varieties.row(turn.variety_id) is some(variety)
+    and crop.variety == variety.name
+    and crop.harvest_year == variety.harvest_year
+}
+
+// They name every turn that's in the request's way and no other, each with the right reason.
+pub spec fn are_all_clashes(
+  db: State,
+  today: Date,
+  plan: Plan,
+  request: Turn,
+  clashes: [Clash],
+) -> Bool {
+  (every id: Text {
+    if is_in_the_way(db, today, plan, id, request) {
+      any clash in clashes { clash.other.id == id }
+    }
+  })
+    and every clash in clashes {
+      is_in_the_way(db, today, plan, clash.other.id, request)
+        and db.turns.row(clash.other.id) is some(other)
+        and is_crop_of(db, clash.other, other)
+        and clash.reason == true_reason(db, other, request)
+    }
+}
+
+spec fn true_reason(db: State, other: Turn, request: Turn) -> Reason {
+  if other.stage is :confirmed { return :confirmed }
+  if has_older_seed(db, other, request) { return :older_seed }
+  if goes_before(db, other, request) { :asked_first } else { :next_in_line }
+}
+
+// Nothing would be in the request's way on the suggested dates, if there are any.
+pub spec fn is_free(db: State, today: Date, plan: Plan, request: Turn, dates: Period?) -> Bool {
+  period = dates else return true
+  today <= period.first and every id: Text {
+    not is_in_the_way(db, today, plan, id, Turn { ..request, period })
+  }
+}
+
+// It has each of that season's waiting requests in the right list, and offers the granted ones.
+pub spec fn is_proposal(db: State, today: Date, plan: Plan, proposal: SeasonProposal) -> Bool {
+  SeasonProposal { year, granted, passed_over, to_confirm } = proposal
+  all_are_true(db, today, plan, granted)
+    and all_are_true(db, today, plan, passed_over)
+    and (every id: Text {
+      is_listed(granted, id) == (waits_in(db, today, id, year) and grants(plan, id))
+    })
+    and (every id: Text {
+      is_listed(passed_over, id) == (waits_in(db, today, id, year) and not grants(plan, id))
+    })
+    and is_permutation(to_confirm, granted.map(it => it.terms))
+}
+
+pub spec fn waits_in(db: State, today: Date, id: Text, year: Int) -> Bool {
+  db.turns.row(id) is some(turn) and is_waiting(turn, today) and turn.period.first.year == year
+}
+
+// ## Steps toward `is_proposal`
+
+pub spec fn is_drawn_from(waiting: [ShownTurn], proposal: SeasonProposal) -> Bool {
+  picks(proposal.granted, waiting, proposal.year, :proposed)
+    and picks(proposal.passed_over, waiting, proposal.year, :clashing)
+    and is_permutation(proposal.to_confirm, proposal.granted.map(it => it.terms))
+}
+
+spec fn picks(picked: [ShownTurn], waiting: [ShownTurn], year: Int, status: Status) -> Bool {
+  identical(
+    picked,
+    waiting.filter(it => it.crop.period.first.year == year).filter(it => it.status == status),
+  )
+}
+
+pub proof fn drawn_proposal_is_true(
+  db: State,
+  today: Date,
+  plan: Plan,
+  waiting: [ShownTurn],
+  proposal: SeasonProposal,
+) {
+  require all_are_true(db, today, plan, waiting) and is_drawn_from(waiting, proposal)
+  require every id: Text {
+    is_listed(waiting, id) == (db.turns.row(id) is some(turn) and is_waiting(turn, today))
+  }
+
+  claim is_proposal(db, today, plan, proposal)
+}
