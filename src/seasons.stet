@@ -6,7 +6,10 @@ import ./access
 import ./plan
 import ./plan_spec { is_waiting }
 import ./season_mail
-import ./shown_spec { all_are_true, is_listed, is_proposal, is_drawn_from, drawn_proposal_is_true }
+import ./shown_spec {
+  all_are_true, confirms_exactly, drawn_proposal_is_true, is_drawn_from, is_listed, is_proposal,
+  is_whole_season,
+}
 import ./state { State, Turn }
 import ./today { today }
 import ./turns { ShownTurn, Terms, terms_of }
@@ -113,6 +116,12 @@ fn proposal_for(waiting: [ShownTurn], year: Int) -> SeasonProposal {
 
 // A season can be confirmed again, for requests that came later or that a turn given back let in.
 export mutation confirm(_: Staff, edit db: State, edit tx: Tx, year: Int, seen: Seen<List<Terms>>) {
+  spec this_day = today(old tx.now)
+  claim if succeeds { confirms_exactly(old db, db, seen.value) }
+  claim if succeeds {
+    is_whole_season(old db, this_day, plan.current(old db, this_day), year, seen.value)
+  }
+
   proposed = plan.proposed_in(db, year, today(tx.now))
   seen.check_unchanged(
     proposed.map(terms_of).sorted_by(it => it.id),

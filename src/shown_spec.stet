@@ -93,6 +93,29 @@ pub spec fn waits_in(db: State, today: Date, id: Text, year: Int) -> Bool {
   db.turns.row(id) is some(turn) and is_waiting(turn, today) and turn.period.first.year == year
 }
 
+// ## Confirming
+
+// Each request that was seen is now confirmed, on the dates that were seen. No other turn has
+// changed.
+pub spec fn confirms_exactly(before: State, after: State, seen: [Terms]) -> Bool {
+  (every terms in seen {
+    before.turns.row(terms.id) is some(request)
+      and request.stage is :requested
+      and request.period == terms.period
+      and after.turns.row(terms.id) == Turn { ..request, stage: :confirmed }
+  })
+    and every id: Text {
+      after.turns.row(id) == before.turns.row(id) or any terms in seen { terms.id == id }
+    }
+}
+
+// What was seen is all that's proposed for that season, and nothing else.
+pub spec fn is_whole_season(db: State, today: Date, plan: Plan, year: Int, seen: [Terms]) -> Bool {
+  every id: Text {
+    (any terms in seen { terms.id == id }) == (waits_in(db, today, id, year) and grants(plan, id))
+  }
+}
+
 // ## Steps toward `is_proposal`
 
 pub spec fn is_drawn_from(waiting: [ShownTurn], proposal: SeasonProposal) -> Bool {
