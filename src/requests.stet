@@ -4,6 +4,7 @@ import time { Date }
 import server/backend { Tx, User }
 import ../share/period { Period }
 import ./access
+import ./shown_spec { is_row_for }
 import ./state { State, Turn }
 import ./today { today }
 import ./turns { Terms }
@@ -16,6 +17,12 @@ const max_days = 366
 const max_open_requests = 50
 
 export mutation add(user: User, edit db: State, edit tx: Tx, request: Request) -> Text {
+  claim if succeeds {
+    db.turns.row(result) is some(turn)
+      and is_row_for(old db, result, request, turn)
+      and db.turns.differs_only_at(old db.turns, result)
+  }
+
   access.check_grows_in(db, access.member(user), request.garden_id)
   id = tx.new_id()
   db.turns.insert(id, checked_turn(db, id, request, tx.now))
@@ -30,6 +37,18 @@ export mutation move(
   id: Text,
   change: Edit<Period>,
 ) -> Period {
+  claim if succeeds {
+    (old db).turns.row(id) is some(was)
+      and db.turns.row(id) is some(turn)
+      and is_row_for(
+        old db,
+        id,
+        Request { garden_id: was.garden_id, variety_id: was.variety_id, period: result },
+        turn,
+      )
+      and db.turns.differs_only_at(old db.turns, id)
+  }
+
   saved = access.turn(db, access.member(user), id, :move, today(tx.now))
   period = change.over(saved.period)
   if period != saved.period {

@@ -1,8 +1,10 @@
 // What people have to be told about the saved turns, for claims. None of this ever runs.
 import time { Date }
 import ../share/period { Period }
-import ./plan { Plan }
+import ./outlook { Outlook }
+import ./plan { Plan, current }
 import ./plan_spec { goes_before, grants, has_older_seed, is_held, is_in_the_way, is_waiting }
+import ./requests { Request }
 import ./seasons { SeasonProposal }
 import ./state { State, Turn }
 import ./turns { Clash, Crop, Reason, ShownTurn, Status, Terms }
@@ -91,6 +93,40 @@ pub spec fn is_proposal(db: State, today: Date, plan: Plan, proposal: SeasonProp
 
 pub spec fn waits_in(db: State, today: Date, id: Text, year: Int) -> Bool {
   db.turns.row(id) is some(turn) and is_waiting(turn, today) and turn.period.first.year == year
+}
+
+// ## Asking
+
+// The row that a request is saved as. It keeps its place in line only if its dates stay the same.
+pub spec fn is_row_for(db: State, id: Text, request: Request, turn: Turn) -> Bool {
+  turn.garden_id == request.garden_id
+    and turn.variety_id == request.variety_id
+    and turn.period == request.period
+    and turn.stage is :requested
+    and if db.turns.row(id) is some(saved) and saved.period == request.period {
+      turn == saved
+    } else {
+      every other_id: Text {
+        if db.turns.row(other_id) is some(other) { other.asked_at < turn.asked_at }
+      }
+    }
+}
+
+// `trial` is `db` with the request saved under `id`.
+pub spec fn is_outlook(db: State, trial: State, today: Date, id: Text, outlook: Outlook) -> Bool {
+  request = trial.turns.row(id) else return false
+  (before, after) = (current(db, today), current(trial, today))
+  outlook.clashes.is_empty() == grants(after, id)
+    and are_all_clashes(trial, today, after, request, outlook.clashes)
+    and is_free(trial, today, after, request, outlook.free_period)
+    and are_displaced(before, after, id, outlook.displaced)
+}
+
+pub spec fn are_displaced(before: Plan, after: Plan, id: Text, crops: [Crop]) -> Bool {
+  every other_id: Text {
+    (any crop in crops { crop.id == other_id })
+      == (other_id != id and grants(before, other_id) and not grants(after, other_id))
+  }
 }
 
 // ## Confirming
