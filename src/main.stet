@@ -13,12 +13,17 @@ import server/http
 import server/private_rows
 import server/saved_state
 import ./access
+import ./gardens
 import ./people
+import ./privacy
 import ./routes
 import ./state { database }
 
 // Only access.address can look at a garden's saved address.
 claim never uses private_rows.read_as except [access.address]
+
+// privacy.stet covers the first of these, and the others are only for stewards.
+claim never uses access.address except [gardens.list, gardens.update, gardens.remove]
 
 fn main() {
   system.private_file_modes()  // so that this machine's other users can't read what it saves
