@@ -111,6 +111,22 @@ spec fn has_a_better_rival(db: State, today: Date, request: Turn) -> Bool {
   }
 }
 
+// Confirming any of what a fair plan grants does neither harm.
+pub proof fn confirming_is_safe(before: State, after: State, today: Date, plan: Plan) {
+  require grants_no_clash(before, today, plan) and favors_oldest_seed(before, today, plan)
+  require identical(after.varieties, before.varieties)
+    and identical(after.neighbors, before.neighbors)
+  require every id: Text {
+    after.turns.row(id) == before.turns.row(id)
+      or (grants(plan, id)
+        and before.turns.row(id) is some(request)
+        and after.turns.row(id) == Turn { ..request, stage: :confirmed })
+  }
+
+  claim if are_apart(before, today) { are_apart(after, today) }
+  claim no_older_seed_loses(before, after, today)
+}
+
 // ## What the planner is given
 
 // The plan has every held turn and every waiting request, and nothing else.

@@ -4,7 +4,7 @@ import time { Date }
 import server/backend { Now, Staff, Tx, User }
 import ./access
 import ./plan
-import ./plan_spec { is_waiting }
+import ./plan_spec { confirming_is_safe, is_waiting }
 import ./season_mail
 import ./shown_spec {
   all_are_true, confirms_exactly, drawn_proposal_is_true, is_drawn_from, is_listed, is_proposal,
@@ -129,6 +129,7 @@ export mutation confirm(_: Staff, edit db: State, edit tx: Tx, year: Int, seen: 
   )
 
   mark_confirmed(edit db, proposed)
+  proof confirming_is_safe(old db, db, this_day, plan.current(old db, this_day))
   season_mail.queue(db, edit tx, year, Set.of(proposed.keys()))
 }
 
