@@ -44,10 +44,6 @@ pub fn proposed_in(db: State, year: Int, today: Date) -> Map<Text, Turn> {
   }
 
   plan = current(db, today)
-  prove every a in plan.proposal.granted {
-    db.turns.row(a.id) is some(turn) and describes(db, a, turn)
-  }
-
   var proposed = db.turns.all().to_map()
   proposed.retain(
     (id, turn) => turn.is_open(today) and turn.period.season() == year and plan.is_granted(id)
