@@ -21,6 +21,26 @@ test "a grower's turns are grouped by where they stand, from all their gardens"
   })
 }
 
+test "a request with several clashes shows them all, each with its reason"
+    with scenarios, test_tabs {
+  play(() => {
+    circle = village()
+    _ = circle.ask("Tronchuda", "Eira", "03-20", "04-01")
+    circle.confirm(2027)
+    _ = circle.ask("Tronchuda", "Eira", "04-10", "04-15")
+    _ = circle.ask("Couve-galega", "Lameiro", "04-01", "05-31")
+    _ = circle.ask("Tronchuda", "Socalcos", "05-31", "06-10")
+    _ = circle.ask("Penca de Chaves", "Socalcos", "05-01", "05-10")
+    tab = circle.rui.open_tab(each("/turns", "/proposal"))
+    expect tab.texts(css(".clashes p")) == [
+      "Would cross with Tronchuda in Eira (Ana), Apr 1. That turn is already confirmed.",
+      "Would cross with Penca de Chaves in Socalcos (Ines), May 1 – May 10. Its seed is older, from 2019.",
+      "Would cross with Tronchuda in Eira (Ana), Apr 10 – Apr 15. Its seed is as old, and it asked first.",
+      "Would cross with Tronchuda in Socalcos (Ines), May 31. It comes later in line, and has those days only because of another clash.",
+    ]
+  })
+}
+
 test "a turn that's given back, though the reply is lost, goes to the next in line"
     with scenarios, test_tabs {
   play(() => {
