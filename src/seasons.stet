@@ -28,6 +28,7 @@ export query current_day(user: User, now: Now) -> Date {
 
 // Gives this year's unless another is asked for.
 export query show(user: User, db: State, now: Now, wanted_year: Int?) -> Season {
+  claim if succeeds { result.year == (wanted_year else today(now).year) }
   claim if succeeds {
     all_are_true(db, today(now), plan.current(db, today(now)), result.turns)
   }
