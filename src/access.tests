@@ -134,7 +134,13 @@ fn set_up_garden(steward: TestClient, grower: TestClient, grower_ids: List<Text>
   (may, june) = (days("{year}-05-01", "{year}-05-31"), days("{year}-06-01", "{year}-06-30"))
   id = grower.send(Server.requests.add(Request { ..request, period: may }))
   _ = grower.send(Server.requests.move(id, Edit.of(may, june)))
-  spare_id = grower.send(Server.requests.add(Request { ..request, period: may }))
-  spare = Terms { id: spare_id, period: may, stage: :requested }
-  grower.send(Server.requests.withdraw(Seen.of(spare)))
+  for is_declined in [false, true] {
+    spare_id = grower.send(Server.requests.add(Request { ..request, period: may }))
+    spare = Seen.of(Terms { id: spare_id, period: may, stage: :requested })
+    if is_declined {
+      steward.send(Server.requests.decline(spare))
+    } else {
+      grower.send(Server.requests.withdraw(spare))
+    }
+  }
 }
