@@ -15,6 +15,11 @@ test "a species can't be listed twice, however it's written" with scenarios {
       " brassica  OLERACEA",
       "Brassica oleracea var. acephala",
       "Brassica × oleracea L.",
+      "Brassica oleracea, var. acephala",
+      "Brassica oleracea(galega)",
+      "Brassica\toleracea",
+      "Brássica oleracea",
+      "B. oleracea",
     ]
     for spelling in spellings {
       expect add_species(steward, spelling, "Kales") fails e

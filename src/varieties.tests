@@ -66,6 +66,8 @@ test "a variety needs a species, and a name of its own within that" with scenari
     maize = add_species(steward, "Zea mays", "Maize")
     _ = add_variety(steward, "Branco", maize, 2020)
     expect add_variety(steward, " BRANCO", maize, 2021) fails e and e.field == "name"
+    _ = add_variety(steward, "Amarelo de Aperrela", maize, 2020)
+    expect add_variety(steward, "Amarelo  de Aperrela", maize, 2021) fails e and e.field == "name"
     expect add_variety(steward, "Pigarro", "no-such-id", 2021) fails e and e.field == "species_id"
     _ = add_variety(steward, "Branco", add_species(steward, "Phaseolus vulgaris", "Beans"), 2020)
   })
