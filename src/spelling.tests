@@ -1,0 +1,94 @@
+// The proofs about crossing go by ids, so they rely on nothing being listed twice. These tests draw
+// ways of typing a name, and expect it to be accepted just the first time, however it's typed.
+import calls { CallError }
+import random { Rng }
+import unicode
+import server/scenarios
+import ./gardens { add_garden }
+import ./main { play }
+import ./people { first_steward }
+import ./species { add_species }
+import ./state { Name }
+import ./varieties { add_variety }
+
+// Each shares a word, or most of one, with another.
+const botanical_names: List<(Text, Text)> = [
+  ("Brassica", "oleracea"),
+  ("Brassica", "rapa"),
+  ("Portulaca", "oleracea"),
+  ("Beta", "vulgaris"),
+  ("Phaseolus", "vulgaris"),
+  ("Cucurbita", "pepo"),
+  ("Cucumis", "melo"),
+  ("Opuntia", "ficus-indica"),
+  ("Opuntia", "ficus-barbarica"),
+]
+
+const other_names: List<Text> = ["Avó Rosa", "Avô Rosa", "Vale da Pena", "Vale da Penha", "Vale"]
+
+test "each species can be listed just once" (seed: u32) with scenarios {
+  play(() => {
+    var rng = random.new(seed), listed = Set<(Text, Text)>()
+    steward = first_steward()
+    for _ in 0..40 {
+      meant = one_of(edit rng, botanical_names)
+      name = as_typed(edit rng, draw_botanical_name(edit rng, meant.0, meant.1))
+      expect (name, is_accepted(() => add_species(steward, name, "Crop")))
+        == (name, listed.add(meant))
+    }
+  })
+}
+
+test "each variety and each garden can be listed just once" (seed: u32) with scenarios {
+  play(() => {
+    var rng = random.new(seed), listed = Set<Text>()
+    steward = first_steward()
+    maize = add_species(steward, "Zea mays", "Maize")
+    for _ in 0..20 {
+      meant = one_of(edit rng, other_names)
+      (name, is_new) = (as_typed(edit rng, meant), listed.add(meant))
+      expect (name, is_accepted(() => add_variety(steward, name, maize, 2020))) == (name, is_new)
+      expect (name, is_accepted(() => add_garden(steward, name))) == (name, is_new)
+    }
+  })
+}
+
+fn one_of<T: Copy>(edit rng: Rng, items: [T]) -> T { rng.choice(items) else panic("it's empty") }
+
+fn is_accepted(add: fn() -> Text fails CallError) -> Bool {
+  _ = add() catch refusal {
+    expect refusal.kind is :invalid
+    return false
+  }
+
+  true
+}
+
+// As a catalog or a seed packet might have it.
+fn draw_botanical_name(edit rng: Rng, genus: Str, epithet: Str) -> Text {
+  start: Text = match rng.below(6) {
+    0 => "{genus[..1]}. "
+    1 => "{genus[..1]}."
+    2 => "{genus} {one_of(edit rng, ["× ", "×", "x "])}"
+    3 => "{genus.replace("a", "á")} "
+    else => "{genus} "
+  }
+
+  mark = one_of(edit rng, ["", "", "*", "\""])
+  rest = one_of(edit rng, ["", ".", " L.", ", var. alba", "(roxa)", " - roxa", " 'Galega'", "; L."])
+  "{mark}{start}{epithet}{mark}{rest}"
+}
+
+// Changes the case, the spacing and what can't be seen, as typing and pasting do.
+fn as_typed(edit rng: Rng, name: Str) -> Name {
+  spaces = [" ", " ", "  ", "\t", "\u{a0}", "\u{202f}"]
+  var typed = Text(one_of(edit rng, ["", " ", "\u{feff}"]))
+  for c in (if rng.chance(0.5) { unicode.nfd(name) } else { name }).chars {
+    if c == ' ' { typed.add(one_of(edit rng, spaces)) } else { typed.push_char(c) }
+    if rng.chance(0.03) {
+      typed.add(one_of(edit rng, ["\u{ad}", "\u{200b}", "\u{200e}"]))
+    }
+  }
+
+  Name.of(if rng.chance(0.3) { unicode.upper(typed) } else { typed }) else panic("it's too long")
+}
