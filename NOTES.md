@@ -39,7 +39,10 @@ The brief is silent on these. Each says what the app does today.
 - Days are those of mainland Portugal.
 - Being neighbors goes both ways, and isn't passed on: a neighbor's neighbor is far enough.
 - Two species can't share the first two words of their botanical names, so "Brassica oleracea var.
-  acephala" is a variety of "Brassica oleracea" and not a species of its own.
+  acephala" is a variety of "Brassica oleracea" and not a species of its own. Punctuation and accents
+  make no difference, and "B." stands for any genus with that initial.
+- Two gardens, or two varieties of one species, can't have names that differ only in case, spacing or
+  characters that can't be seen.
 - A variety's last harvest can't be in the future.
 - A turn starts this year or next, and lasts at most 366 days.
 - The form's preview says what would come of saving it, and gives no verdict on a request that would

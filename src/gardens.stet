@@ -1,6 +1,5 @@
 // The circle's gardens, who grows in each, and which are close together.
 import calls { Edit, Seen }
-import unicode
 import server/backend { Staff, Tx, User }
 import server/private_rows { Private }
 import ./access
@@ -8,6 +7,7 @@ import ./access { Member }
 import ./account
 import ./crossing { are_close }
 import ./roles { Role }
+import ./spelling { is_same_name }
 import ./state { Garden, Name, Note, State }
 import ./turns
 
@@ -107,9 +107,8 @@ fn details_of(db: State, member: Member, id: Text, saved: Garden) -> GardenDetai
 
 fn save(edit db: State, tx: Tx, id: Str, details: GardenDetails) {
   GardenDetails { name, village, grower_ids, address } = details
-  name_key = unicode.name_key(name)
   gardens = db.gardens.all().to_map()
-  if gardens.any((other_id, other) => other_id != id and unicode.name_key(other.name) == name_key) {
+  if gardens.any((other_id, other) => other_id != id and is_same_name(other.name, name)) {
     fail calls.invalid("Another garden has this name.", "name")
   }
 

@@ -1,8 +1,8 @@
 // The species that the circle grows. Only varieties of one species can cross.
 import calls { Edit, Seen }
-import unicode
 import server/backend { Staff, Tx, User }
 import ./access
+import ./spelling { is_same_species }
 import ./state { Name, Species, State }
 
 pub data SpeciesDetails { botanical_name: Name, common_name: Name }
@@ -50,23 +50,11 @@ fn details_of(saved: Species) -> SpeciesDetails {
 fn save(edit db: State, id: Str, details: SpeciesDetails) {
   SpeciesDetails { botanical_name, common_name } = details
   for other_id, other in db.species.all().to_map() {
-    if other_id != id and species_key(other.botanical_name) == species_key(botanical_name) {
+    if other_id != id and is_same_species(other.botanical_name, botanical_name) {
       fail calls.invalid(`{name} is already listed, and all its forms can cross.`, "botanical_name")
         .with_value("name", other.botanical_name)
     }
   }
 
   db.species.put(id, Species { botanical_name, common_name })
-}
-
-// The genus and the epithet name a species. What follows them, such as "var. acephala" or "L.",
-// makes no difference to what it crosses with. Nor does a hybrid's sign.
-fn species_key(botanical_name: Str) -> List<Text> {
-  name = unicode.name_key(botanical_name).replace("×", " ").replace("\u{a0}", " ")
-  var words = List<Text>()
-  for word in name.split(' ') {
-    if words.size < 2 and word is not "" | "x" { words.push(word) }
-  }
-
-  words
 }

@@ -1,9 +1,9 @@
 // The varieties that the circle keeps, and how old each one's seed is.
 import calls { Edit, Seen }
-import unicode
 import server/backend { Now, Staff, Tx, User }
 import ../share/period { Period }
 import ./access
+import ./spelling { is_same_name }
 import ./state { HarvestYear, Name, Note, State, Variety }
 import ./today { today }
 import ./turns
@@ -87,10 +87,7 @@ fn save(edit db: State, id: Str, details: VarietyDetails, now: Moment) {
 
   // A variety that was listed twice would be kept apart from itself.
   siblings = db.varieties.all_with_key(it => it.species, species_id).to_map()
-  name_key = unicode.name_key(name)
-  if siblings.any(
-    (other_id, other) => other_id != id and unicode.name_key(other.name) == name_key
-  ) {
+  if siblings.any((other_id, other) => other_id != id and is_same_name(other.name, name)) {
     fail calls.invalid("That species already has a variety of this name.", "name")
   }
 
