@@ -120,3 +120,16 @@ test "a grower whose request clashes is offered the nearest free dates" with sce
     expect circle.turn(verdeal).status is :proposed
   })
 }
+
+test "dates that the garden has already asked for aren't offered" with scenarios, test_tabs {
+  play(() => {
+    circle = village()
+    _ = circle.ask("Pigarro", "Lameiro", "07-21", "08-31")
+    first_choice = circle.ask("Verdeal", "Eira", "07-01", "07-25")
+    _ = circle.ask("Verdeal", "Eira", "06-26", "07-20")
+    tab = circle.ana.open_tab("/turns/{first_choice}/dates")
+    tab.click("Use these dates")
+    tab.click("Save")
+    expect circle.turn(first_choice).crop.period == days("06-25", "07-19")
+  })
+}
