@@ -44,7 +44,7 @@ test "the server agrees with a plain model through a long history" (seed: u32) w
 test "histories reach every status and reason, and each kind of step is accepted and refused" {
   var rng = random.new(1), statuses = Set<Status>(), reasons = Set<Reason>()
   var answers = Set<(Text, Bool)>()
-  for _ in 0..3 {
+  for _ in 0..8 {
     var model = village_model()
     model.today = plus(model.today, days_to_december)
     for number in 1..=history_length {
@@ -103,7 +103,8 @@ fn draw_for_turn(edit rng: Rng, model: Model) -> (Step, Text) {
     else return (:ask(wish), wish.garden)
   was = entry.wish.period
   step: Step = match kind {
-    0..=10 => return (:ask(wish), wish.garden)
+    0..=9 => return (:ask(wish), wish.garden)
+    10 => return draw_fallback(edit rng, model) else (:ask(wish), wish.garden)
     11 => :ask(entry.wish)
     12..=14 => :move(entry.id, was, wish.period)
     15 => :move(entry.id, was, was)
@@ -113,6 +114,13 @@ fn draw_for_turn(edit rng: Rng, model: Model) -> (Step, Text) {
   }
 
   (step, entry.wish.garden)
+}
+
+// A grower whose request clashes leaves it in line, and also asks for the dates that it suggests.
+fn draw_fallback(edit rng: Rng, model: Model) -> (Step, Text)? {
+  told = model.told(one_of(edit rng, [Person.ana, Person.rui, Person.ines]))
+  clashing = try rng.choice(told.filter(it => it.free_period is not none))
+  (:ask(Wish { ..clashing.wish, period: try clashing.free_period }), clashing.wish.garden)
 }
 
 fn draw_for_steward(edit rng: Rng, model: Model) -> Step {

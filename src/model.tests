@@ -200,7 +200,7 @@ pub fn Model.told(self, who: Person) -> List<Told> {
       wish,
       status,
       clashes: in_the_way.sorted_by(it => it.id).map(it => (it.id, @reason(it, entry))),
-      free_period: if is_offered_dates { @free_period(wish, taken) } else { none },
+      free_period: if is_offered_dates { @free_period(who, entry, taken) } else { none },
       actions: @actions(who, entry),
     }
   })
@@ -230,11 +230,13 @@ fn Model.reason(self, winner: Entry, loser: Entry) -> Reason {
   if years_older == 0 and asked_first { :asked_first } else { :next_in_line }
 }
 
-fn Model.free_period(self, wish: Wish, taken: [Entry]) -> Period? {
+// The nearest dates that the request could be moved to, and on which nothing would be in its way.
+fn Model.free_period(self, who: Person, entry: Entry, taken: [Entry]) -> Period? {
+  Entry { id, wish, .. } = entry
   for shift in List.filled_by(121, i => i - 60).sorted_by(days => (days.abs(), -days)) {
     period = Period { first: plus(wish.period.first, shift), last: plus(wish.period.last, shift) }
     moved = Wish { ..wish, period }
-    if @may_start(period) and not taken.any(it => @cross(moved, it.wish)) { return period }
+    if not taken.any(it => @cross(moved, it.wish)) and @may_ask(who, moved, id) { return period }
   }
 
   none

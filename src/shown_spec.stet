@@ -69,12 +69,24 @@ spec fn true_reason(db: State, other: Turn, request: Turn) -> Reason {
   if goes_before(db, other, request) { :asked_first } else { :next_in_line }
 }
 
-// Nothing would be in the request's way on the suggested dates, if there are any.
+// If dates are suggested, the garden may ask for them, and nothing would then be in its way.
 pub spec fn is_free(db: State, today: Date, plan: Plan, request: Turn, dates: Period?) -> Bool {
   period = dates else return true
-  today <= period.first and every id: Text {
-    not is_in_the_way(db, today, plan, id, Turn { ..request, period })
-  }
+  moved = Turn { ..request, period }
+  today <= period.first
+    and period.first.year <= today.year + 1
+    and period.days() == request.period.days()
+    and (every id: Text { not is_in_the_way(db, today, plan, id, moved) })
+    and every id: Text { not repeats(db, id, moved) }
+}
+
+// Whether the turn that's saved under `id` is a standing one for the very same thing.
+spec fn repeats(db: State, id: Text, request: Turn) -> Bool {
+  db.turns.row(id) is some(other)
+    and other.stage is :requested | :confirmed
+    and other.garden_id == request.garden_id
+    and other.variety_id == request.variety_id
+    and other.period == request.period
 }
 
 // It has each of that season's waiting requests in the right list, and offers the granted ones.
