@@ -56,7 +56,8 @@ The brief is silent on these. Each says what the app does today.
 - A turn can be given back until its last day, and others can have its days from that day on.
 - A steward can decline a request that isn't confirmed. Its growers see that, and can ask again.
 - A grower whose request clashes is offered the nearest free dates of the same length, if there are
-  any within 60 days. Taking them pushes nobody out.
+  any within 60 days that their garden hasn't already asked for with that variety. Taking them
+  pushes nobody out.
 - A turn that ends doesn't change its variety's harvest year, since the crop may have failed. The
   list of seeds points it out until a steward records a harvest.
 - A confirmation mails the growers who got a turn by it, and those whose requests for that season

@@ -8,7 +8,7 @@ import ./access { Member, TurnAction }
 import ./account
 import ./crossing { Bloom }
 import ./plan { Plan }
-import ./plan_spec { describes, is_plan_of }
+import ./plan_spec { describes, favors_oldest_seed, is_plan_of }
 import ./planner { rank }
 import ./shown_spec { all_are_true, are_all_clashes, is_crop_of, is_listed, is_true }
 import ./state { Stage, State, Turn }
@@ -141,7 +141,7 @@ fn shown_turn(
   bloom: Bloom,
   turn: Turn,
 ) -> ShownTurn {
-  proved require is_plan_of(db, this_day, current)
+  proved require is_plan_of(db, this_day, current) and favors_oldest_seed(db, this_day, current)
   proved require db.turns.row(bloom.id) == turn and describes(db, bloom, turn)
   claim result.crop.id == bloom.id and is_true(db, this_day, current, result)
 
