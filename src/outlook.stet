@@ -34,9 +34,9 @@ export query nearby(
       and varieties.get(turn.variety_id)?.species_id == varieties.get(variety_id)?.species_id
   })
 
-  listed
-    .filter(it => it.status is :proposed | :clashing | :confirmed | :flowering)
-    .sorted_by(it => it.crop.period.first)
+  standing = listed.filter(it => it.status is :proposed | :clashing | :confirmed | :flowering)
+  prove all_are_true(db, today(now), plan.current(db, today(now)), standing)
+  standing.sorted_by(it => it.crop.period.first)
 }
 
 // It would be proposed if it has no `clashes`. `displaced` are proposed now, and wouldn't be then.
