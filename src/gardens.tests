@@ -100,6 +100,21 @@ test "a steward adds a garden with its grower, and says what it's close to"
   })
 }
 
+test "a steward can tell two growers of one name apart" with scenarios, test_tabs {
+  play(() => {
+    steward = first_steward()
+    steward.send(Server.people.invite("Maria", "soajo@example.com"))
+    steward.send(Server.people.invite("Maria", "lindoso@example.com"))
+    _ = add_garden(steward, "Eira")
+    office = steward.open_tab("/gardens")
+    office.click("Edit Eira")
+    office.type("Who grows here", "maria")
+    office.click(css("[role=option]", showing: "lindoso@example.com"))
+    office.click("Save")
+    expect steward.send(Server.gardens.list())[0].details.grower_ids == [id_of(steward, "lindoso")]
+  })
+}
+
 test "editing a garden keeps its growers and its address" with scenarios, test_tabs {
   play(() => {
     (steward, (_, rui_id)) = (first_steward(), invited("Rui"))
