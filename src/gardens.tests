@@ -87,7 +87,7 @@ test "a steward adds a garden with its grower, and says what it's close to"
     office.type("Village", "Lindoso")
     office.type("Address (optional)", "Rua da Fonte 3")
     office.type("Who grows here", "ru")
-    office.click(css("[role=option]", text: "Rui"))
+    office.click(css("[role=option]", text: "Rui (rui@example.com)"))
     office.click("Save")
     office.click("Close to Lameiro")
 

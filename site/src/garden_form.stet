@@ -59,8 +59,9 @@ view GrowerPicker(edit ids: Draft<List<Text>>) {
         chosen={@chosen.map(option_for)}
         options={
           @everyone
-            .filter(it => may_grow(it) and text_search.contains(it.name, @search))
+            .filter(may_grow)
             .map(option_for)
+            .filter(it => text_search.contains(it.label, @search))
         }
         on.search={@search = value}
         on.change={@ids.set(value.map(it => it.value))}
@@ -72,8 +73,9 @@ view GrowerPicker(edit ids: Draft<List<Text>>) {
 
 fn may_grow(person: Person) -> Bool { person.role is not :newcomer and not person.is_disabled }
 
+// People choose their own names, so only the email address tells two of them apart.
 fn option_for(person: Person) -> combobox.Option {
-  combobox.Option { value: person.id, label: person.name }
+  combobox.Option { value: person.id, label: "{person.name} ({person.email})" }
 }
 
 view RemoveGarden(listed: ListedGarden) {

@@ -1,6 +1,5 @@
 // Asking for a turn, and changing a request's dates.
 import editing { Draft }
-import locale
 import messages
 import router
 import time { Date }
@@ -9,14 +8,17 @@ import ../../share/period { Period }
 import ../../src/gardens { ListedGarden }
 import ../../src/requests { Request }
 import ../../src/seasons
+import ../../src/species { ListedSpecies }
 import ../../src/turns { Crop }
 import ../../src/varieties { ListedVariety }
 import ./forms { Field, FormButtons }
 import ./layout { Shell }
 import ./outlook_panel { OutlookPanel }
+import ./species_list { by_common_name, full_name }
 
 view AskScreen() at "/turns/new" in Shell {
   live all_gardens = await Server.gardens.list()
+  live all_species = await Server.species.list()
   live all_varieties = await Server.varieties.list()
   live today = await Server.seasons.current_day()
   live own = @all_gardens.filter(it => it.is_mine)
@@ -26,11 +28,11 @@ view AskScreen() at "/turns/new" in Shell {
   if @own.is_empty() {
     <p class="empty">{say(:no_garden)}</p>
   } else {
-    <AskForm own={@own} choices={@all_varieties} today={@today}/>
+    <AskForm own={@own} all_species={@all_species} choices={@all_varieties} today={@today}/>
   }
 }
 
-view AskForm(own: List<ListedGarden>, choices: List<ListedVariety>, today: Date) {
+view AskForm(own: List<ListedGarden>, all_species: List<ListedSpecies>, choices: List<ListedVariety>, today: Date) {
   var draft = Draft<Request>.blank().preset((edit new) => new.garden_id.set(own[0].id))
 
   <div class="with-form">
@@ -50,7 +52,7 @@ view AskForm(own: List<ListedGarden>, choices: List<ListedVariety>, today: Date)
           for garden in own { <option value={garden.id}>{garden.details.name}</option> }
         </select>
       </label>
-      <VarietySelect id={edit @draft.variety_id} choices={choices}/>
+      <VarietySelect id={edit @draft.variety_id} all_species={all_species} choices={choices}/>
       <PeriodFields period={edit @draft.period} today={today}/>
       <FormButtons submit={say(:ask)} on.cancel={router.push("/turns")}/>
     </form>
@@ -70,14 +72,16 @@ view AskForm(own: List<ListedGarden>, choices: List<ListedVariety>, today: Date)
   </div>
 }
 
-view VarietySelect(edit id: Draft<Text>, choices: List<ListedVariety>) {
+view VarietySelect(edit id: Draft<Text>, all_species: List<ListedSpecies>, choices: List<ListedVariety>) {
   <label>
     {say(:variety)}
     <select value={edit @id} required>
       <option value="">{say(:choose)}</option>
-      for name in species_names(choices) {
-        <optgroup label={name}>
-          for choice in choices if choice.species == name {
+      for kind in by_common_name(all_species) {
+        of_kind = choices.filter(it => it.details.species_id == kind.id)
+        if of_kind.is_empty() { continue }
+        <optgroup label={full_name(kind)}>
+          for choice in of_kind {
             <option value={choice.id}>
               {say(:option(choice.details.name, "{choice.details.harvest_year}"))}
             </option>
@@ -86,12 +90,6 @@ view VarietySelect(edit id: Draft<Text>, choices: List<ListedVariety>) {
       }
     </select>
   </label>
-}
-
-fn species_names(choices: [ListedVariety]) -> List<Text> {
-  var names = Set.of(choices.map(it => it.species)).keys()
-  locale.sort_by(edit names, name => name)
-  names
 }
 
 view PeriodFields(edit period: Draft<Period>, today: Date) {

@@ -45,6 +45,11 @@ view SpeciesRow(listed: ListedSpecies, may_edit: Bool) {
   </li>
 }
 
+// For choosing one, since two species can have the same common name.
+pub fn full_name(listed: ListedSpecies) -> Text {
+  "{listed.details.common_name} ({listed.details.botanical_name})"
+}
+
 pub fn by_common_name(take all_species: List<ListedSpecies>) -> List<ListedSpecies> {
   locale.sort_by(edit all_species, listed => listed.details.common_name)
   all_species

@@ -5,7 +5,7 @@ import messages
 import ../../src/species { ListedSpecies }
 import ../../src/varieties { ListedVariety }
 import ./forms { Field, FormButtons, FormDialog, RemoveButton }
-import ./species_list { by_common_name }
+import ./species_list { by_common_name, full_name }
 
 pub view VarietyForm(listed: ListedVariety?, all_species: List<ListedSpecies>, on.close) {
   var draft = Draft.of(listed?.details)
@@ -32,9 +32,7 @@ pub view VarietyForm(listed: ListedVariety?, all_species: List<ListedSpecies>, o
         <select value={edit @draft.species_id} required>
           <option value="">{say(:choose)}</option>
           for choice in by_common_name(all_species) {
-            <option value={choice.id}>
-              "{choice.details.common_name} ({choice.details.botanical_name})"
-            </option>
+            <option value={choice.id}>{full_name(choice)}</option>
           }
         </select>
       </label>
