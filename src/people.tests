@@ -82,3 +82,13 @@ test "a steward can disable another, even the first, but not themselves" with sc
     expect ann.send(Server.people.set_disabled(ann_id, true)) fails e and e.kind is :forbidden
   })
 }
+
+test "inviting someone again doesn't undo making them a steward" with scenarios {
+  play(() => {
+    steward = first_steward()
+    steward.send(Server.people.invite("Rui", "rui@example.com"))
+    steward.send(Server.people.set_role(id_of(steward, "rui"), :steward))
+    steward.send(Server.people.invite("Rui", "rui@example.com"))
+    expect steward.send(Server.people.list()).map(it => it.role) == [:steward, :steward]
+  })
+}
