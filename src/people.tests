@@ -1,5 +1,5 @@
 import test_tabs { open_tab }
-import server/scenarios { TestClient, anonymous, checkpoint }
+import server/scenarios { TestClient, anonymous, checkpoint, wait }
 import ./account { joined, mailed_code, signed_in }
 import ./main { play }
 import ./people
@@ -90,5 +90,27 @@ test "inviting someone again doesn't undo making them a steward" with scenarios 
     steward.send(Server.people.set_role(id_of(steward, "rui"), :steward))
     steward.send(Server.people.invite("Rui", "rui@example.com"))
     expect steward.send(Server.people.list()).map(it => it.role) == [:steward, :steward]
+  })
+}
+
+test "each way into the circle makes a newcomer a grower, and leaves any other role alone"
+    with scenarios, test_tabs {
+  play(() => {
+    (steward, role) = (first_steward(), each(Role.all))
+    if each("invited again", "let in") == "invited again" {
+      steward.send(Server.people.invite("rui", "rui@example.com"))
+      steward.send(Server.people.set_role(id_of(steward, "rui"), role))
+      steward.send(Server.people.invite("rui", "rui@example.com"))
+    } else {
+      _ = joined("rui")
+      office = steward.open_tab("/people")
+      office.set_network(:late_request(5s))
+      office.click("Let rui in")
+      steward.send(Server.people.set_role(id_of(steward, "rui"), role))
+      wait(10s)
+    }
+
+    expect steward.send(Server.people.list())[1].role
+      == if role is :newcomer { :grower } else { role }
   })
 }
