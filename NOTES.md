@@ -62,4 +62,5 @@ The brief is silent on these. Each says what the app does today.
   list of seeds points it out until a steward records a harvest.
 - A confirmation mails the growers who got a turn by it, and those whose requests for that season
   clash with one of those turns. Nothing else about turns is mailed.
+- Inviting someone again, or letting them in, never lowers their role.
 - The page is in Portuguese or English, as the browser prefers or the person chooses. Mail has both.

@@ -3,6 +3,7 @@
 //
 // Nothing here sets a password or an address, since whoever can do that can sign in as anyone, and
 // read what's private to them. People choose their own passwords, by a link that's mailed to them.
+import calls
 import server/backend { After, Staff, Tx }
 import server/members
 import server/password_reset
@@ -61,8 +62,19 @@ data Invitation { name: UserName, email: Text }
 Invitation is backend.Change {
   fn save(self, staff: Staff, edit db: State, edit tx: Tx) {
     member = password_reset.invite(edit tx, @email, members.as_staff(staff), database)
-    members.set_role(edit tx, member.id, Role.grower.rank(), members.as_staff(staff), database)
+    admit(staff, edit tx, member)
     db.names.put(member.id, @name)
+  }
+}
+
+export mutation let_in(staff: Staff, edit _db: State, edit tx: Tx, id: Text) {
+  admit(staff, edit tx, tx.members.get(id) else fail calls.not_found())
+}
+
+// Someone who is in already keeps their role.
+fn admit(staff: Staff, edit tx: Tx, member: members.Member) {
+  if member.role < Role.grower.rank() {
+    members.set_role(edit tx, member.id, Role.grower.rank(), members.as_staff(staff), database)
   }
 }
 
