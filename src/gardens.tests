@@ -1,5 +1,5 @@
 import test_tabs { css }
-import server/scenarios { TestClient }
+import server/scenarios { TestClient, wait }
 import ./account { joined }
 import ./main { play }
 import ./people { first_steward, id_of, invited }
@@ -129,5 +129,20 @@ test "editing a garden keeps its growers and its address" with scenarios, test_t
     office.click(css("button.remove"))
     office.click(css(".confirm button", text: "Remove"))
     expect office.is_visible("No gardens have been recorded yet.")
+  })
+}
+
+test "a garden's form stays open when its steward is listed in another garden"
+    with scenarios, test_tabs {
+  play(() => {
+    steward = first_steward()
+    _ = add_garden(steward, "Eira")
+    office = steward.open_tab("/gardens")
+    office.click("Edit Eira")
+    office.type("Village", "Lindoso")
+    _ = add_garden(steward, "Moinho", [id_of(steward, "admin")])
+    wait(10s)
+    office.click("Save")
+    expect steward.send(Server.gardens.list()).map(it => it.details.village) == ["Lindoso", "Soajo"]
   })
 }
