@@ -146,3 +146,21 @@ test "a garden's form stays open when its steward is listed in another garden"
     expect steward.send(Server.gardens.list()).map(it => it.details.village) == ["Lindoso", "Soajo"]
   })
 }
+
+test "the garden that's shown stays until another is chosen, whatever happens to the growers" (
+  changes: [(Bool, Bool); 4],
+) with scenarios, test_tabs {
+  play(() => {
+    steward = first_steward()
+    own_id = id_of(steward, "admin")
+    _ = (add_garden(steward, "Eira"), add_garden(steward, "Moinho", [own_id]))
+    office = steward.open_tab("/gardens")
+    for (is_eira, is_listed) in changes {
+      garden = steward.send(Server.gardens.list())[if is_eira { 0 } else { 1 }]
+      wanted = GardenDetails { ..garden.details, grower_ids: if is_listed { [own_id] } else { [] } }
+      _ = steward.send(Server.gardens.update(garden.id, Edit.of(garden.details, wanted)))
+      wait(10s)
+      expect office.texts(css("aside h2")) == ["Moinho"]
+    }
+  })
+}
