@@ -13,8 +13,11 @@ view GardensScreen(edit garden: Text = "") at "/gardens" in Shell {
   live me = await Server.account.me()
   live listed = await Server.gardens.list()
   live is_steward = @me.role is :steward
-  live selected = @listed.min_by(it => (it.id != @garden, not it.is_mine))
   var is_adding = false
+
+  // This is worked out once, so that a change of growers doesn't swap the garden that's shown.
+  var own_id: Text? = copy @listed.first_where(it => it.is_mine)?.id
+  live selected = @listed.min_by(it => (it.id != @garden, it.id != @own_id))
 
   <title>{say(:title)}</title>
   <header>
