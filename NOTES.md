@@ -7,12 +7,29 @@ The brief is silent on these. Each says what the app does today.
    dates counts as asking again.
 2. **What if the steward learns too late that two gardens are close, or that a variety is of another
    species?** If turns that aren't over would then cross, the correction is refused and names them,
-   until a grower gives one back. Turns that are over don't stop it, so past years can show overlaps
-   that nobody knew of at the time.
-3. **May the steward take a confirmed turn away?** No. If its growers have left, the steward can
-   give the garden new ones, who can give the turn back.
+   until a grower gives one back. Meanwhile the app goes by the old records, so **it can propose and
+   confirm more turns that would really cross**, and the growers aren't told. It could instead accept
+   the correction, and flag the turns that cross. Turns that are over don't stop a correction, so
+   past years can show overlaps that nobody knew of at the time.
+3. **May the steward take a confirmed turn away?** Only by way of the garden's growers, which is
+   meant for when they've left. But a steward can list themselves, give the turn back and confirm
+   another in its place, and **its growers get no mail, and may let their crop flower**. The app
+   could instead mail a garden's growers whenever one of its turns is given back.
 4. **What is a season?** A calendar year. A turn belongs to the year in which it starts, and may run
    into the next, where it still keeps other varieties away.
+5. **What's left of a turn that's given back in flower?** Nothing but its card. Another variety can
+   have its days from that same day, though it was in flower that morning. It also leaves the
+   calendar, and nobody is reminded to record its harvest. It could instead keep its days up to and
+   including that one.
+6. **Should everyone who is passed over be mailed?** Only those are who clash with a turn that has
+   just been confirmed for the same season. Someone who loses to an earlier confirmation, or to a
+   turn across New Year, finds out only in the app. Each confirmation could instead mail all of them.
+7. **What becomes of the requests of a grower who has left?** They stay in line, and can win. The
+   proposal doesn't show that the account is disabled, so the steward has to remember to decline
+   them. It could instead mark them.
+8. **Should the app know the names of plants?** It only compares what was typed. So a misspelling, a
+   synonym or a genus by itself is a species of its own, whose varieties aren't kept apart from
+   those of the real one. It could instead ask about a name that isn't on a list.
 
 ## Rules that must always hold
 
