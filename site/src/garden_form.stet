@@ -57,12 +57,9 @@ view GrowerPicker(edit ids: Draft<List<Text>>) {
         id="growers"
         form-part={edit @ids}
         chosen={@chosen.map(option_for)}
-        options={
-          @everyone
-            .filter(may_grow)
-            .map(option_for)
-            .filter(it => text_search.contains(it.label, @search))
-        }
+        options={@everyone.filter(may_grow)
+          .map(option_for)
+          .filter(it => text_search.contains(it.label, @search))}
         on.search={@search = value}
         on.change={@ids.set(value.map(it => it.value))}
       />

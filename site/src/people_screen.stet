@@ -38,9 +38,7 @@ view PersonRow(person: Person) {
     if person.is_invited { <span class="badge">{say(:invited)}</span> }
     if person.is_disabled { <span class="badge danger">{say(:disabled)}</span> }
     if is_waiting(person) {
-      <button on.click={await Server.people.let_in(person.id)}>
-        {say(:let_in(person.name))}
-      </button>
+      <button on.click={await Server.people.let_in(person.id)}>{say(:let_in(person.name))}</button>
     } else {
       <span class="badge" class.primary={person.role is :steward}>{say(:role(person.role))}</span>
     }

@@ -32,7 +32,12 @@ view AskScreen() at "/turns/new" in Shell {
   }
 }
 
-view AskForm(own: List<ListedGarden>, all_species: List<ListedSpecies>, choices: List<ListedVariety>, today: Date) {
+view AskForm(
+  own: List<ListedGarden>,
+  all_species: List<ListedSpecies>,
+  choices: List<ListedVariety>,
+  today: Date,
+) {
   var draft = Draft<Request>.blank().preset((edit new) => new.garden_id.set(own[0].id))
 
   <div class="with-form">
@@ -72,7 +77,11 @@ view AskForm(own: List<ListedGarden>, all_species: List<ListedSpecies>, choices:
   </div>
 }
 
-view VarietySelect(edit id: Draft<Text>, all_species: List<ListedSpecies>, choices: List<ListedVariety>) {
+view VarietySelect(
+  edit id: Draft<Text>,
+  all_species: List<ListedSpecies>,
+  choices: List<ListedVariety>,
+) {
   <label>
     {say(:variety)}
     <select value={edit @id} required>
