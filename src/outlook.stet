@@ -34,9 +34,17 @@ export query nearby(
       and varieties.get(turn.variety_id)?.species_id == varieties.get(variety_id)?.species_id
   })
 
-  standing = listed.filter(it => it.status is :proposed | :clashing | :confirmed | :flowering)
-  prove all_are_true(db, today(now), plan.current(db, today(now)), standing)
-  standing.sorted_by(it => it.crop.period.first)
+  standing_by_date(listed)
+}
+
+fn standing_by_date(listed: [ShownTurn]) -> List<ShownTurn> {
+  claim every shown in result {
+    any other in listed { identical(shown, other) }
+  }
+
+  listed
+    .filter(it => it.status is :proposed | :clashing | :confirmed | :flowering)
+    .sorted_by(it => it.crop.period.first)
 }
 
 // It would be proposed if it has no `clashes`. `displaced` are proposed now, and wouldn't be then.
