@@ -36,10 +36,30 @@ pub fn village() -> Village {
   circle.add_garden("Moinho", "Lindoso", rui_id)
   circle.add_garden("Fonte", "Lindoso", ines_id)
   for (a, b) in [("Eira", "Lameiro"), ("Socalcos", "Lameiro"), ("Moinho", "Fonte")] {
-    circle.steward.send(Server.gardens.set_close((circle.id(a), circle.id(b)), true))
+    circle.set_close(a, b)
   }
 
   circle
+}
+
+// A smaller circle, in which Ana grows in Eira, Rui in Lameiro, and Ines nowhere.
+pub fn two_gardens(are_close: Bool = true) -> Village {
+  ((ana, ana_id), (rui, rui_id), (ines, _)) = (invited("Ana"), invited("Rui"), invited("Ines"))
+  var circle = Village { steward: first_steward(), ana, rui, ines }
+  circle.ids["Cabbages"] = add_species(circle.steward, "Brassica oleracea", "Cabbages")
+  circle.ids["Turnips"] = add_species(circle.steward, "Brassica rapa", "Turnips")
+  circle.add_variety("Penca", "Cabbages", 2019, "")
+  circle.add_variety("Galega", "Cabbages", 2024, "")
+  circle.add_variety("Nabo", "Turnips", 2022, "")
+  circle.add_variety("Nabiça", "Turnips", 2023, "")
+  circle.add_garden("Eira", "Soajo", ana_id)
+  circle.add_garden("Lameiro", "Soajo", rui_id)
+  if are_close { circle.set_close("Eira", "Lameiro") }
+  circle
+}
+
+pub fn Village.set_close(self, garden: Str, other: Str, is_close: Bool = true) {
+  @steward.send(Server.gardens.set_close((@id(garden), @id(other)), is_close))
 }
 
 fn Village.add_garden(edit self, name: Name, place: Name, grower_id: Text) {
