@@ -38,6 +38,19 @@ pub spec fn turns_cross(db: State, a: Turn, b: Turn) -> Bool {
       or db.neighbors.row((b.garden_id, a.garden_id)) is not none)
 }
 
+// Whatever becomes of a turn that's in flower, it goes on holding each of its days up to today.
+pub spec fn days_in_flower_stay_held(before: State, after: State, today: Date) -> Bool {
+  every id: Text {
+    if before.turns.row(id) is some(was) and is_held(was, today) and was.period.first <= today {
+      after.turns.row(id) is some(turn)
+        and is_held(turn, today)
+        and turn.period.first == was.period.first
+        and turn.garden_id == was.garden_id
+        and turn.variety_id == was.variety_id
+    }
+  }
+}
+
 // ## The proposal
 
 pub spec fn grants(plan: Plan, id: Text) -> Bool {

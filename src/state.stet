@@ -100,7 +100,7 @@ pub State is saved_state.Stored {
     // A new table won't compile until it's listed here, as a reminder to give it a rule.
     State { names, species: _, varieties: _, gardens: _, addresses: _, neighbors: _, turns: _ } =
       after
-    is_steward = tx.role >= Role.steward.rank()
+    (is_steward, this_day) = (tx.role >= Role.steward.rank(), today(tx.now))
 
     only_own_name = names.all_changes(before.names, (member_id, _, _) => member_id == tx.user_id)
     tx.guard_rule("only a steward can set someone else's name", only_own_name or is_steward)
@@ -113,13 +113,15 @@ pub State is saved_state.Stored {
     kept_turns_stay =
       tx.keeps_rule("a confirmed turn stays until its growers give it back", turns_stay)
     proved require kept_turns_stay
+    if not tx.skips_proof {
+      proved require plan_spec.days_in_flower_stay_held(before, after, this_day)
+    }
 
     by_right = rules.turns_are_changed_by_right(before, after, tx.user_id, is_steward)
     kept_by_right =
       tx.keeps_rule("only a garden's growers ask for it, and only a steward decides", by_right)
     proved require kept_by_right
 
-    this_day = today(tx.now)
     in_time = rules.none_start_in_the_past(before, after, this_day)
     kept_in_time = tx.keeps_rule("no turn is asked for or confirmed after its first day", in_time)
     proved require kept_in_time
