@@ -17,17 +17,13 @@ The brief is silent on these. Each says what the app does today.
    could instead mail a garden's growers whenever one of its turns is given back.
 4. **What is a season?** A calendar year. A turn belongs to the year in which it starts, and may run
    into the next, where it still keeps other varieties away.
-5. **What's left of a turn that's given back in flower?** Nothing but its card. Another variety can
-   have its days from that same day, though it was in flower that morning. It also leaves the
-   calendar, and nobody is reminded to record its harvest. It could instead keep its days up to and
-   including that one.
-6. **Should everyone who is passed over be mailed?** Only those are who clash with a turn that has
+5. **Should everyone who is passed over be mailed?** Only those are who clash with a turn that has
    just been confirmed for the same season. Someone who loses to an earlier confirmation, or to a
    turn across New Year, finds out only in the app. Each confirmation could instead mail all of them.
-7. **What becomes of the requests of a grower who has left?** They stay in line, and can win. The
+6. **What becomes of the requests of a grower who has left?** They stay in line, and can win. The
    proposal doesn't show that the account is disabled, so the steward has to remember to decline
    them. It could instead mark them.
-8. **Should the app know the names of plants?** It only compares what was typed. So a misspelling, a
+7. **Should the app know the names of plants?** It only compares what was typed. So a misspelling, a
    synonym or a genus by itself is a species of its own, whose varieties aren't kept apart from
    those of the real one. It could instead ask about a name that isn't on a list.
 
@@ -36,8 +32,11 @@ The brief is silent on these. Each says what the app does today.
 ### Turns
 - Different varieties of one species never hold turns on the same day, in one garden or in two
   neighboring ones. The same variety may. A turn includes its first day and its last.
-- The oldest seed goes first. A request is passed over only for a confirmed turn, or for a proposed
-  one whose seed is at least as old. Whoever is passed over is told every turn that they clash with.
+- No turn is granted for a day on which a variety that would cross with it was in flower, in that
+  garden or a neighboring one, even if that turn has since been given back.
+- The oldest seed goes first. A request is passed over only for a turn that holds its days, or for a
+  proposed one whose seed is at least as old. Whoever is passed over is told every turn that they
+  clash with.
 - A new or moved request goes behind every earlier one of its age, whatever the server's clock says.
 - A confirmed turn is never displaced, moved or deleted, however old a later request's seed is. It
   ends only if a grower of that garden gives it back.
@@ -70,13 +69,15 @@ The brief is silent on these. Each says what the app does today.
 - A species that has varieties can't be removed, and nor can a variety or a garden that has turns or
   requests on record.
 - A season can be confirmed again, for later requests and for those that a turn given back let in.
-- A turn can be given back until its last day, and others can have its days from that day on.
+- A turn can be given back until its last day. From its first day on, it keeps its days up to and
+  including that one, and the calendar shows them as given back. Before then it keeps none, and nor
+  does one that an earlier release saved as given back.
 - A steward can decline a request that isn't confirmed. Its growers see that, and can ask again.
 - A grower whose request clashes is offered the nearest free dates of the same length, if there are
   any within 60 days that their garden hasn't already asked for with that variety. Taking them
   pushes nobody out.
 - A turn that ends doesn't change its variety's harvest year, since the crop may have failed. The
-  list of seeds points it out until a steward records a harvest.
+  list of seeds points it out until a steward records a harvest, unless it was given back.
 - A confirmation mails the growers who got a turn by it, and those whose requests for that season
   clash with one of those turns. Nothing else about turns is mailed.
 - Inviting someone again, or letting them in, never lowers their role.

@@ -98,6 +98,7 @@ button.turn-line:hover { background: color-mix(in oklab, var(--ochre) 8%, transp
 .swatch.clashing { background: repeating-linear-gradient(135deg, var(--clay) 0 1.5px, var(--card) 1.5px 5px); outline: 1px solid var(--clay); outline-offset: -1px }
 .swatch.overlap { background: var(--clay) }
 .swatch.over { background: color-mix(in oklab, var(--muted-foreground) 45%, var(--card)) }
+.swatch.given_back { background: color-mix(in oklab, var(--primary) 20%, var(--card)); outline: 2px dashed var(--primary); outline-offset: -2px }
 
 .legend { display: flex; flex-wrap: wrap; gap: .4rem 1.25rem; padding: 0; list-style: none; color: var(--muted-foreground); font-size: .85rem }
 .legend li { display: flex; align-items: center; gap: .4rem; margin: 0 }

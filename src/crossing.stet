@@ -10,6 +10,7 @@ pub data Bloom {
   period: Period,
   harvest_year: Int,
   asked_at: Moment,
+  is_given_back: Bool = false,
 }
 
 // Pairs of gardens' ids. A pair counts in both directions, whichever way round it's listed.

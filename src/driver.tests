@@ -1,7 +1,6 @@
 // Takes the model's steps on the real server, and compares what the two then say.
 import calls { CallError, Edit, Seen }
-import server/scenarios { Checkpoint, TestClient, day, move_clock, wait }
-import ./account { signed_in }
+import server/scenarios { Checkpoint, TestClient, wait }
 import ./gardens { GardenDetails }
 import ./model { Model, Person, Preview, Seed, Step, Told, Wish, plus }
 import ./outlook
@@ -70,14 +69,9 @@ pub fn Driver.client(self, who: Person) -> TestClient {
   }
 }
 
-// Everyone signs in again, since a session only lasts a month.
 pub fn Driver.pass_days(edit self, edit model: Model, count: Int) {
   model.today = plus(model.today, count)
-  move_clock(day * count)
-  @circle.steward = signed_in("admin")
-  @circle.ana = signed_in("ana")
-  @circle.rui = signed_in("rui")
-  @circle.ines = signed_in("ines")
+  @circle.pass_days(count)
 }
 
 // Returns none if the server refuses the step, and otherwise a new request's id, or "".
@@ -199,9 +193,9 @@ fn in_words(wish: Wish) -> Text {
 }
 
 pub fn as_told(turn: ShownTurn) -> Told {
-  ShownTurn { crop, status, clashes, free_period, actions, .. } = turn
+  ShownTurn { crop, status, is_cut_short, clashes, free_period, actions, .. } = turn
   wish = Wish { garden: crop.garden, variety: crop.variety, period: crop.period }
-  Told { id: crop.id, wish, status, clashes: reasons(clashes), free_period, actions }
+  Told { id: crop.id, wish, status, is_cut_short, clashes: reasons(clashes), free_period, actions }
 }
 
 fn reasons(clashes: [Clash]) -> List<(Text, Reason)> {

@@ -34,7 +34,10 @@ pub fn nearest(request: Bloom, taken: [Bloom], neighbors: Neighbors, today: Date
   none
 }
 
-// A garden can't ask twice for one variety on the very same dates.
+// A garden can't ask twice for one variety on the very same dates, unless it gave them back.
 fn repeats(a: Bloom, b: Bloom) -> Bool {
-  a.garden_id == b.garden_id and a.variety_id == b.variety_id and a.period == b.period
+  not b.is_given_back
+    and a.garden_id == b.garden_id
+    and a.variety_id == b.variety_id
+    and a.period == b.period
 }

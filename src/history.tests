@@ -50,8 +50,8 @@ test "histories reach every status and reason, and each kind of step is accepted
     for number in 1..=history_length {
       (who, step) = draw_step(edit rng, model)
       answers.add((kind_of(step), model.take_step(who, step, number.zero_pad(3))))
-      if number % 10 != 0 { continue }
-      model.today = plus(model.today, 2)
+      if number % 10 == 0 { model.today = plus(model.today, 2) }
+      if number % 5 != 0 { continue }
       for told in model.told(:steward) {
         statuses.add(told.status)
         for (_, reason) in told.clashes { reasons.add(reason) }
@@ -144,9 +144,10 @@ fn draw_garden(edit rng: Rng) -> Text {
   one_of(edit rng, in_a_row + in_a_row + ["Moinho", "Fonte"])
 }
 
-// A few are at or beyond a limit.
+// A few are at or beyond a limit. Many start today, which a turn that's given back can still hold.
 fn draw_period(edit rng: Rng, model: Model) -> Period {
-  days_ahead = if rng.chance(0.05) { rng.between(360, 740) } else { rng.between(-1, 12) }
+  soon = if rng.chance(0.15) { 0 } else { rng.between(-1, 12) }
+  days_ahead = if rng.chance(0.05) { rng.between(360, 740) } else { soon }
   more_days = if rng.chance(0.03) { rng.between(365, 366) } else { rng.between(0, 8) }
   first = plus(model.today, days_ahead)
   Period { first, last: plus(first, more_days) }

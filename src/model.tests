@@ -11,7 +11,7 @@ pub data Seed { species: Text, harvest_year: Int }
 
 // Gardens, varieties and species go by their names.
 pub data Wish { garden: Text, variety: Text, period: Period }
-pub data Entry { id: Text, wish: Wish, stage: Stage = :requested }
+pub data Entry { id: Text, wish: Wish, stage: Stage = :requested, has_flowered: Bool = false }
 
 pub data Model {
   today: Date,
@@ -53,7 +53,9 @@ pub fn Model.cross(self, a: Wish, b: Wish) -> Bool {
 }
 
 pub fn Model.held(self) -> List<Entry> {
-  @line.filter(it => it.stage is :confirmed and not (it.wish.period.last < @today))
+  @line.filter(
+    it => (it.stage is :confirmed or it.has_flowered) and not (it.wish.period.last < @today)
+  )
 }
 
 pub fn Model.waiting(self) -> List<Entry> {
@@ -118,6 +120,11 @@ fn Model.after(self, who: Person, step: Step, new_id: Text) -> Model? {
     :give_back(seen) => {
       if not @may(who, :give_back, seen) { return none }
       next.set_stage(seen.id, :given_back)
+      for edit entry in next.line {
+        if entry.id != seen.id or @today < seen.period.first { continue }
+        entry.wish.period = Period { first: seen.period.first, last: @today }
+        entry.has_flowered = true
+      }
     }
     :confirm(year, seen) => {
       if who is not :steward or seen != @to_confirm(year) { return none }
@@ -167,7 +174,7 @@ fn Model.may_ask(self, who: Person, wish: Wish, id: Text) -> Bool {
   @grows(who, wish.garden)
     and @may_start(wish.period)
     and wish.period.first.through(wish.period.last).size <= 366
-    and others.all(it => it.wish != wish)
+    and others.all(it => it.wish != wish or it.stage is :given_back)
     and others.count(it => it.stage is :requested) < 50
 }
 
@@ -182,6 +189,7 @@ pub data Told {
   id: Text,
   wish: Wish,
   status: Status,
+  is_cut_short: Bool,
   clashes: List<(Text, Reason)>,
   free_period: Period?,
   actions: List<TurnAction>,
@@ -199,6 +207,7 @@ pub fn Model.told(self, who: Person) -> List<Told> {
       id,
       wish,
       status,
+      is_cut_short: entry.has_flowered,
       clashes: in_the_way.sorted_by(it => it.id).map(it => (it.id, @reason(it, entry))),
       free_period: if is_offered_dates { @free_period(who, entry, taken) } else { none },
       actions: @actions(who, entry),
@@ -224,6 +233,7 @@ fn Model.status(self, entry: Entry, taken: [Entry]) -> Status {
 
 fn Model.reason(self, winner: Entry, loser: Entry) -> Reason {
   if winner.stage is :confirmed { return :confirmed }
+  if winner.stage is :given_back { return :given_back }
   years_older = @seed(loser.wish.variety).harvest_year - @seed(winner.wish.variety).harvest_year
   asked_first = @line.first_where(it => it.id == winner.id or it.id == loser.id)?.id == winner.id
   if years_older > 0 { return :older_seed }

@@ -34,16 +34,19 @@ export query nearby(
       and varieties.get(turn.variety_id)?.species_id == varieties.get(variety_id)?.species_id
   })
 
-  standing_by_date(listed)
+  standing_by_date(listed, today(now))
 }
 
-fn standing_by_date(listed: [ShownTurn]) -> List<ShownTurn> {
+fn standing_by_date(listed: [ShownTurn], this_day: Date) -> List<ShownTurn> {
   claim every shown in result {
     any other in listed { identical(shown, other) }
   }
 
   listed
-    .filter(it => it.status is :proposed | :clashing | :confirmed | :flowering)
+    .filter(it => {
+      it.status is :proposed | :clashing | :confirmed | :flowering
+        or (it.is_cut_short and this_day <= it.crop.period.last)
+    })
     .sorted_by(it => it.crop.period.first)
 }
 

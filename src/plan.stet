@@ -11,16 +11,16 @@ import ./planner { Proposal }
 import ./state { State, Turn }
 
 // There's one plan for every season, since a turn can run on past New Year.
-pub data Plan { confirmed: List<Bloom>, proposal: Proposal, neighbors: Neighbors }
+pub data Plan { held: List<Bloom>, proposal: Proposal, neighbors: Neighbors }
 
 pub fn current(db: State, today: Date) -> Plan {
   claim is_plan_of(db, today, result)
   claim grants_no_clash(db, today, result)
   claim favors_oldest_seed(db, today, result)
 
-  (confirmed, neighbors) = (confirmed_turns(db, today), db.neighbor_pairs())
-  proposal = planner.propose(confirmed, open_requests(db, today), neighbors)
-  Plan { confirmed, proposal, neighbors }
+  (held, neighbors) = (held_turns(db, today), db.neighbor_pairs())
+  proposal = planner.propose(held, open_requests(db, today), neighbors)
+  Plan { held, proposal, neighbors }
 }
 
 // The requests that confirming this season would grant, by id.
@@ -57,27 +57,27 @@ pub fn Plan.is_granted(self, id: Str) -> Bool {
   @proposal.granted.any(it => it.id == id)
 }
 
-// Whatever is confirmed or proposed that this would cross with.
+// Whatever is held or proposed that this would cross with.
 pub fn Plan.clashes(self, request: Bloom) -> List<Bloom> {
-  crossing.clashes(request, @confirmed + @proposal.granted, @neighbors)
+  crossing.clashes(request, @held + @proposal.granted, @neighbors)
 }
 
 pub fn Plan.free_period(self, request: Bloom, today: Date) -> Period? {
-  free_dates.nearest(request, @confirmed + @proposal.granted, @neighbors, today)
+  free_dates.nearest(request, @held + @proposal.granted, @neighbors, today)
 }
 
-// Finds two confirmed turns that would cross, among those that aren't over.
+// Finds two held turns that would cross.
 pub fn crossing_turns(db: State, today: Date) -> (Bloom, Bloom)? {
   claim if result is none { are_apart(db, today) }
 
-  crossing.find_pair(confirmed_turns(db, today), db.neighbor_pairs())
+  crossing.find_pair(held_turns(db, today), db.neighbor_pairs())
 }
 
-// Those that aren't over.
-fn confirmed_turns(db: State, today: Date) -> List<Bloom> {
+// Those that are confirmed or were given back in flower, and aren't over.
+fn held_turns(db: State, today: Date) -> List<Bloom> {
   claim lists_held(db, today, result)
 
-  blooms(db, turn => turn.stage is :confirmed and today <= turn.period.last)
+  blooms(db, turn => turn.holds_days(today))
 }
 
 fn open_requests(db: State, today: Date) -> List<Bloom> {
@@ -105,5 +105,6 @@ pub fn bloom_of(db: State, id: Text, turn: Turn) -> Bloom {
     period: turn.period,
     harvest_year: variety.harvest_year,
     asked_at: turn.asked_at,
+    is_given_back: turn.stage is :given_back,
   }
 }

@@ -4,7 +4,7 @@ import ./crossing { Bloom }
 import ./plan { Plan }
 import ./state { State, Turn }
 
-// No two confirmed turns that aren't over would cross.
+// No two held turns would cross.
 pub spec fn are_apart(db: State, today: Date) -> Bool {
   every i: Text {
     every j: Text {
@@ -18,8 +18,10 @@ pub spec fn are_apart(db: State, today: Date) -> Bool {
   }
 }
 
+// It's confirmed or was given back in flower, and its last day hasn't passed.
 pub spec fn is_held(turn: Turn, today: Date) -> Bool {
-  turn.stage is :confirmed and today <= turn.period.last
+  (turn.stage is :confirmed or (turn.stage is :given_back and turn.cut_from is not none))
+    and today <= turn.period.last
 }
 
 pub spec fn is_waiting(turn: Turn, today: Date) -> Bool {
@@ -144,7 +146,7 @@ pub proof fn confirming_is_safe(before: State, after: State, today: Date, plan: 
 
 // The plan has every held turn and every waiting request, and nothing else.
 pub spec fn is_plan_of(db: State, today: Date, plan: Plan) -> Bool {
-  lists_held(db, today, plan.confirmed)
+  lists_held(db, today, plan.held)
     and lists_waiting(db, today, plan.proposal.granted + plan.proposal.passed_over)
     and every pair: (Text, Text) {
       plan.neighbors.has(pair) == (db.neighbors.row(pair) is not none)
@@ -179,6 +181,7 @@ pub spec fn describes(db: State, bloom: Bloom, turn: Turn) -> Bool {
     and bloom.variety_id == turn.variety_id
     and bloom.period == turn.period
     and bloom.asked_at == turn.asked_at
+    and bloom.is_given_back == (turn.stage is :given_back)
     and db.varieties.row(turn.variety_id) is some(variety)
     and bloom.species_id == variety.species_id
     and bloom.harvest_year == variety.harvest_year

@@ -31,12 +31,15 @@ fn is_theirs(db: State, user_id: Str, turn: Turn?) -> Bool {
   if turn is some(found) { db.grows_in(user_id, found.garden_id) } else { true }
 }
 
-pub fn confirmed_turns_stay(before: State, after: State, user_id: Str) -> Bool {
+// Once it has been given back, a turn never changes again.
+pub fn confirmed_turns_stay(before: State, after: State, user_id: Str, today: Date) -> Bool {
   after.turns.all_changes(before.turns, (_, old_turn, new_turn) => {
     held = old_turn else return true
-    held.stage is not :confirmed
-      or (new_turn == Turn { ..held, stage: :given_back }
-        and before.grows_in(user_id, held.garden_id))
+    match held.stage {
+      :requested | :declined => true
+      :confirmed => new_turn == held.given_back(today) and before.grows_in(user_id, held.garden_id)
+      :given_back => false
+    }
   })
 }
 

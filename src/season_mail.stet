@@ -30,7 +30,7 @@ Notices is jobs.Queue {
 // clashes with one of those.
 pub fn queue(db: State, edit tx: Tx, year: Int, confirmed_ids: Set<Text>) {
   current = plan.current(db, today(tx.now))
-  winners = current.confirmed.filter(it => confirmed_ids.has(it.id))
+  winners = current.held.filter(it => confirmed_ids.has(it.id))
   losers = current.proposal.passed_over.filter(it => {
     it.period.season() == year and not crossing.clashes(it, winners, current.neighbors).is_empty()
   })
@@ -68,7 +68,7 @@ fn send(mailer: Mailer, site_url: Href, notice: Notice) {
 fn summary(db: State, notice: Notice, this_day: Date) -> List<Text> {
   current = plan.current(db, this_day)
   var lines = List<Text>()
-  for turn in current.confirmed {
+  for turn in current.held.filter(it => not it.is_given_back) {
     if is_about(db, notice, turn) { lines.push("Confirmado / Confirmed: {describe(db, turn)}") }
   }
 

@@ -23,7 +23,9 @@ pub spec fn is_true(db: State, today: Date, plan: Plan, shown: ShownTurn) -> Boo
   is_passed_over = is_waiting(turn, today) and not grants(plan, id)
   is_crop_of(db, shown.crop, turn)
     and shown.terms == Terms { id, period: turn.period, stage: turn.stage }
-    and (shown.status is :confirmed | :flowering) == is_held(turn, today)
+    and (shown.status is :confirmed | :flowering)
+      == (turn.stage is :confirmed and is_held(turn, today))
+    and shown.is_cut_short == (turn.stage is :given_back and turn.cut_from is not none)
     and (shown.status is :proposed) == grants(plan, id)
     and (shown.status is :clashing) == is_passed_over
     and (if is_passed_over {
@@ -65,6 +67,7 @@ pub spec fn are_all_clashes(
 
 spec fn true_reason(db: State, other: Turn, request: Turn) -> Reason {
   if other.stage is :confirmed { return :confirmed }
+  if other.stage is :given_back { return :given_back }
   if has_older_seed(db, other, request) { return :older_seed }
   if goes_before(db, other, request) { :asked_first } else { :next_in_line }
 }

@@ -45,11 +45,36 @@ pub data Turn {
   period: Period,
   asked_at: Moment,  // Later than that of every turn that was saved before it.
   stage: Stage = :requested,
+
+  // The dates that it was confirmed for, if it was given back in flower. `period` then ends on the
+  // day that it was given back.
+  cut_from: Period? = none,
 }
 
 // Whether it's a request that can still be granted.
 pub fn Turn.is_open(self, this_day: Date) -> Bool {
   @stage is :requested and this_day <= @period.first
+}
+
+// What's left of it if it's given back on this day.
+pub fn Turn.given_back(self, this_day: Date) -> Turn {
+  claim if @period.first <= this_day <= @period.last {
+    result.is_cut_short() and result.period == Period { first: @period.first, last: this_day }
+  }
+
+  claim if this_day < @period.first { not result.is_cut_short() and result.period == @period }
+
+  if this_day < @period.first { return Turn { ..self, stage: :given_back, cut_from: none } }
+  period = Period { first: @period.first, last: min(this_day, @period.last) }
+  Turn { ..self, stage: :given_back, period, cut_from: @period }
+}
+
+// Whether it was given back in flower.
+pub fn Turn.is_cut_short(self) -> Bool { @stage is :given_back and @cut_from is not none }
+
+// Whether it keeps other varieties away, today or later.
+pub fn Turn.holds_days(self, this_day: Date) -> Bool {
+  (@stage is :confirmed or @is_cut_short()) and this_day <= @period.last
 }
 
 pub data TurnIndexes { garden: store.Index<Text>, variety: store.Index<Text> }
@@ -109,7 +134,7 @@ pub State is saved_state.Stored {
     kept_by_steward = tx.keeps_rule("only a steward changes the circle's records", by_steward)
     proved require kept_by_steward
 
-    turns_stay = rules.confirmed_turns_stay(before, after, tx.user_id)
+    turns_stay = rules.confirmed_turns_stay(before, after, tx.user_id, this_day)
     kept_turns_stay =
       tx.keeps_rule("a confirmed turn stays until its growers give it back", turns_stay)
     proved require kept_turns_stay

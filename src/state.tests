@@ -14,6 +14,10 @@ fn new_request(variety_id: Text, garden_id: Text) -> Turn {
   Turn { ..turn(variety_id, garden_id), asked_at: Moment.epoch() + 1ms }
 }
 
+fn in_flower() -> Turn {
+  Turn { ..turn("galega", "ana", :confirmed), period: days("02-20", "03-10") }
+}
+
 // Each garden has its grower's name, and only Ana's and Rui's are close.
 fn circle() -> State {
   var db = State {}
@@ -33,6 +37,8 @@ fn circle() -> State {
   db.turns.put("held", turn("galega", "ana", :confirmed))
   db.turns.put("far", turn("penca", "ines", :confirmed))
   db.turns.put("held maize", turn("pigarro", "ines", :confirmed))
+  db.turns.put("in flower", in_flower())
+  db.turns.put("cut", in_flower().given_back(in_flower().period.first))
   db.turns.put("older", turn("pigarro", "rui"))
   db.turns.put("newer", turn("verdeal", "ana"))
   db
@@ -86,6 +92,15 @@ test "a confirmed turn can only be given back, by its growers" {
   expect broken_by(each("rui", "steward"), db => db.turns.put("held", given_back)).contains(rule)
   expect broken_by("ana", db => db.turns.put("held", turn("galega", "ana"))).contains(rule)
   expect broken_by("ana", db => db.turns.remove("held")).contains(rule)
+}
+
+test "a turn that's given back in flower keeps its days up to that one, for good" {
+  rule = "a confirmed turn stays"
+  freed = Turn { ..in_flower(), stage: :given_back }
+  kept = Turn { ..freed, period: days("02-20", "03-01"), cut_from: freed.period }
+  expect broken_by("ana", db => db.turns.put("in flower", kept)) == ""
+  expect broken_by("ana", db => db.turns.put("in flower", freed)).contains(rule)
+  expect broken_by("ana", db => db.turns.remove("cut")).contains(rule)
 }
 
 test "varieties that would cross can't be brought together" {

@@ -48,7 +48,7 @@ pub data Crop {
 
 // Why the other crop has the days. `next_in_line` ranks lower, and has them only because this
 // request is ruled out by another clash.
-pub type Reason = confirmed | older_seed | asked_first | next_in_line
+pub type Reason = confirmed | given_back | older_seed | asked_first | next_in_line
 
 pub data Clash { other: Crop, reason: Reason }
 
@@ -56,6 +56,8 @@ pub data ShownTurn {
   crop: Crop,
   terms: Terms,
   status: Status,
+  // It was given back in flower, and keeps the days that are left in its period.
+  is_cut_short: Bool,
   clashes: List<Clash>,
   free_period: Period?,  // Dates to suggest, for one's own request that clashes.
   is_mine: Bool,
@@ -84,7 +86,7 @@ export mutation give_back(user: User, edit db: State, edit tx: Tx, seen: Seen<Te
   id = seen.value.id
   saved = access.turn(db, access.member(user), id, :give_back, today(tx.now))
   seen.check_unchanged(terms_of(id, saved))
-  db.turns.put(id, Turn { ..saved, stage: :given_back })
+  db.turns.put(id, saved.given_back(today(tx.now)))
 }
 
 // Refuses a correction to the records that has brought two confirmed turns together.
@@ -151,6 +153,7 @@ fn shown_turn(
     crop: crop_of(db, bloom),
     terms: terms_of(bloom.id, turn),
     status,
+    is_cut_short: turn.is_cut_short(),
     clashes: if status is :clashing { clashes_of(db, current, bloom) } else { [] },
     free_period: if status is :clashing and is_mine {
       current.free_period(bloom, this_day)
@@ -205,13 +208,13 @@ pub fn clashes_of(db: State, current: Plan, request: Bloom) -> List<Clash> {
     }
   }
 
-  current.clashes(request).map(other => Clash {
-    other: crop_of(db, other),
-    reason: if current.is_granted(other.id) { reason_for(other, request) } else { :confirmed },
-  })
+  current.clashes(request)
+    .map(other => Clash { other: crop_of(db, other), reason: reason_for(current, other, request) })
 }
 
-fn reason_for(winner: Bloom, loser: Bloom) -> Reason {
+fn reason_for(current: Plan, winner: Bloom, loser: Bloom) -> Reason {
+  if winner.is_given_back { return :given_back }
+  if not current.is_granted(winner.id) { return :confirmed }
   if winner.harvest_year < loser.harvest_year { return :older_seed }
   if rank(winner) <= rank(loser) { :asked_first } else { :next_in_line }
 }

@@ -1,7 +1,8 @@
 // A circle of a realistic size, for the scenes that read whole screens, and for screenshots.
 import calls { Seen }
 import time { Date }
-import server/scenarios { TestClient }
+import server/scenarios { TestClient, day, move_clock }
+import ./account { signed_in }
 import ../share/period { Period }
 import ./gardens { GardenDetails }
 import ./people { first_steward, invited }
@@ -86,6 +87,15 @@ fn Village.add_seeds(edit self) {
 fn Village.add_variety(edit self, name: Name, kind: Str, harvest_year: HarvestYear, note: Note) {
   details = VarietyDetails { name, species_id: @id(kind), harvest_year, note }
   @ids[name] = @steward.send(Server.varieties.add(details))
+}
+
+// Everyone signs in again, since a session only lasts a month.
+pub fn Village.pass_days(edit self, count: Int) {
+  move_clock(day * count)
+  @steward = signed_in("admin")
+  @ana = signed_in("ana")
+  @rui = signed_in("rui")
+  @ines = signed_in("ines")
 }
 
 // ## Turns

@@ -195,7 +195,7 @@
   "site/src/steward_notes.Say.then: Growers can then ask for turns, and you confirm what the app proposes.": "Depois, os membros podem pedir turnos, e a coordenação confirma o que a aplicação propõe.",
   "site/src/steward_notes.Say.title: Set up the circle": "Preparar o círculo",
   "site/src/turn_buttons.Say.ask: Ask for a turn": "Pedir um turno",
-  "site/src/turn_buttons.Say.cut_first: Cut any flowers first, since another variety may have these days from today.": "Corte primeiro as flores, porque outra variedade pode ficar com estes dias a partir de hoje.",
+  "site/src/turn_buttons.Say.cut_first: Cut any flowers first, since another variety may have these days from tomorrow.": "Corte primeiro as flores, porque outra variedade pode ficar com estes dias a partir de amanhã.",
   "site/src/turn_buttons.Say.decline: Decline": "Recusar",
   "site/src/turn_buttons.Say.decline_detail: Its growers will see that, and the proposal will be worked out without it.": "Quem cultiva a horta verá a recusa, e a proposta será refeita sem este pedido.",
   "site/src/turn_buttons.Say.decline_question: Decline the request for {name}?": "Recusar o pedido de {name}?",
@@ -207,10 +207,11 @@
   "site/src/turn_buttons.Say.withdraw: Withdraw": "Retirar",
   "site/src/turn_buttons.Say.withdraw_question: Withdraw the request for {name}?": "Retirar o pedido de {name}?",
   "site/src/turn_card.Say.crosses: Would cross with {variety} in {place}, {days}.": "Nos dias {days}, cruzaria com {variety} em {place}.",
+  "site/src/turn_card.Say.cut_short: It was given back in flower, so it keeps these days.": "Foi devolvido em flor, por isso mantém estes dias.",
   "site/src/turn_card.Say.declined: A steward has declined this request.": "A coordenação recusou este pedido.",
   "site/src/turn_card.Say.free: The nearest free dates are {days}.": "As datas livres mais próximas são {days}.",
   "site/src/turn_card.Say.lapsed: Its first day passed before it was confirmed.": "O primeiro dia passou antes de ser confirmado.",
-  "site/src/turn_card.Say.reason: {reason, select, confirmed {That turn is already confirmed.} older_seed {Its seed is older, from {year}.} asked_first {Its seed is as old, and it asked first.} other {It comes later in line, and has those days only because of another clash.}}": "{reason, select, confirmed {Esse turno já está confirmado.} older_seed {Essa semente é mais antiga, de {year}.} asked_first {Essa semente tem a mesma idade, e foi pedida primeiro.} other {Esse pedido vem depois na fila, e só tem esses dias por causa de outro conflito.}}",
+  "site/src/turn_card.Say.reason: {reason, select, confirmed {That turn is already confirmed.} given_back {That turn was given back in flower, and keeps its days through today.} older_seed {Its seed is older, from {year}.} asked_first {Its seed is as old, and it asked first.} other {It comes later in line, and has those days only because of another clash.}}": "{reason, select, confirmed {Esse turno já está confirmado.} given_back {Esse turno foi devolvido em flor, e mantém os seus dias até hoje, inclusive.} older_seed {Essa semente é mais antiga, de {year}.} asked_first {Essa semente tem a mesma idade, e foi pedida primeiro.} other {Esse pedido vem depois na fila, e só tem esses dias por causa de outro conflito.}}",
   "site/src/turn_card.Say.seed: {species}, seed from {year}": "{species}, semente de {year}",
   "site/src/turn_card.Say.status: {status, select, proposed {Proposed} clashing {Clashes} lapsed {Lapsed} declined {Declined} confirmed {Confirmed} flowering {In flower} over {Over} other {Given back}}": "{status, select, proposed {Proposto} clashing {Em conflito} lapsed {Caducado} declined {Recusado} confirmed {Confirmado} flowering {Em flor} over {Terminado} other {Devolvido}}",
   "site/src/usual_species.Say.beans: Common beans": "Feijões",

@@ -20,7 +20,9 @@ view CalendarScreen(year: Int? = none, edit nearby: Bool = false) at "/" in Shel
   live me = await Server.account.me()
   live proposals = await Server.seasons.proposals()
   live has_garden = @all_gardens.any(it => it.is_mine)
-  live standing = @season.turns.filter(it => it.status is not :lapsed | :declined | :given_back)
+  live standing = @season.turns.filter(
+    it => it.status is not :lapsed | :declined | :given_back or it.is_cut_short
+  )
   live shown = @standing.filter(it => not @nearby or is_near_mine(it.crop.garden_id, @all_gardens))
 
   <title>{say(:title("{@season.year}"))}</title>
@@ -121,6 +123,7 @@ view Legend() {
     }
     <li><span class="swatch overlap"></span>{say(:overlap)}</li>
     <li><span class="swatch over"></span>{status_name(:over)}</li>
+    <li><span class="swatch given_back"></span>{status_name(:given_back)}</li>
     <li><span class="swatch today"></span>{say(:today)}</li>
     <li><span class="swatch own"></span>{say(:yours)}</li>
   </ul>

@@ -78,7 +78,7 @@ table Say                        | text: Literal? {
   give_back                      | `Give back`
   give_back_question(name: Text) | `Give back the turn for {name}?`
   others_may_take                | `Others can then have these days. If you change your mind, you'll have to ask again.`
-  cut_first                      | `Cut any flowers first, since another variety may have these days from today.`
+  cut_first                      | `Cut any flowers first, since another variety may have these days from tomorrow.`
   given_back                     | `The turn has been given back.`
   withdraw                       | `Withdraw`
   withdraw_question(name: Text)  | `Withdraw the request for {name}?`
