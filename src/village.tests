@@ -1,11 +1,11 @@
 // A circle of a realistic size, for the scenes that read whole screens, and for screenshots.
-import calls { Seen }
+import calls { Edit, Seen }
 import time { Date }
-import server/scenarios { TestClient, day, move_clock }
+import server/scenarios { TestClient, day, move_clock, wait }
 import ./account { signed_in }
 import ../share/period { Period }
 import ./gardens { GardenDetails }
-import ./people { first_steward, invited }
+import ./people { first_steward, id_of, invited }
 import ./requests { Request }
 import ./seasons
 import ./species { add_species }
@@ -61,6 +61,13 @@ pub fn two_gardens(are_close: Bool = true) -> Village {
 
 pub fn Village.set_close(self, garden: Str, other: Str, is_close: Bool = true) {
   @steward.send(Server.gardens.set_close((@id(garden), @id(other)), is_close))
+}
+
+// `accounts` are what comes before the @ in their addresses.
+pub fn Village.set_growers(self, garden: Str, accounts: [Str]) {
+  was = copy @steward.send(Server.gardens.list()).filter(it => it.id == @id(garden))[0].details
+  grower_ids = accounts.map(name => id_of(@steward, name))
+  _ = @steward.send(Server.gardens.update(@id(garden), Edit.of(was, GardenDetails { ..was, grower_ids })))
 }
 
 fn Village.add_garden(edit self, name: Name, place: Name, grower_id: Text) {
@@ -138,6 +145,14 @@ pub fn Village.proposal(self, year: Int) -> Seen<List<Terms>> {
 
 pub fn Village.confirm(self, year: Int) {
   @steward.send(Server.seasons.confirm(year, @proposal(year)))
+}
+
+// Asks, confirms the season, and waits for its mail to go.
+pub fn Village.grant(self, variety: Str, garden: Str, first: Str, last: Str) -> Text {
+  id = @ask(variety, garden, first, last)
+  @confirm(date(first).year)
+  wait(5s)
+  id
 }
 
 // A season that has been confirmed once, and has had more requests since.
