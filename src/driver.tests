@@ -166,30 +166,13 @@ pub fn Driver.check_preview(self, model: Model, who: Person, step: Step) {
   expect (step, shown) == (step, model.preview(who, step))
 }
 
-// Checks the mail that an accepted step has caused, apart from the order of its lines.
-pub fn check_mail(model: Model, step: Step, since: Checkpoint) {
-  :confirm(year, confirmed) = step else return
+// Checks all the mail that an accepted step has caused, apart from the order of its lines.
+pub fn check_mail(before: Model, after: Model, by: Person, step: Step, since: Checkpoint) {
   wait(5s)
-  for who in Person.all {
-    sent = mails_to(accounts[Int(who)], since).map(lines => lines[..lines.size - 2].sorted())
-    turns = model.mail(who, year, confirmed) else {
-      expect sent.is_empty()
-      continue
-    }
-
-    expect sent == [turns.flat_map(turn => mail_lines(model, turn)).sorted()]
+  for to in Person.all {
+    sent = mails_to(accounts[Int(to)], since).map(lines => lines[..lines.size - 2].sorted())
+    expect (step, to, sent) == (step, to, after.mail(to, before, by, step).map(it => it.sorted()))
   }
-}
-
-fn mail_lines(model: Model, turn: Told) -> List<Text> {
-  if turn.status is not :clashing { return ["Confirmado / Confirmed: {in_words(turn.wish)}"] }
-  others = turn.clashes.filter_map(((id, _)) => model.entry(id))
-  ["Em espera / Not granted: {in_words(turn.wish)}"]
-    + others.map(it => "  Cruzaria com / Would cross with: {in_words(it.wish)}")
-}
-
-fn in_words(wish: Wish) -> Text {
-  "{wish.variety}, {wish.garden}, {wish.period.first} – {wish.period.last}"
 }
 
 pub fn as_told(turn: ShownTurn) -> Told {

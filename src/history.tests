@@ -22,10 +22,10 @@ test "the server agrees with a plain model through a long history" (seed: u32) w
       if rng.chance(0.8) { screen = model }
       (who, step) = draw_step(edit rng, screen)
       driver.check_preview(model, who, step)
-      since = checkpoint()
+      (before, since) = (copy model, checkpoint())
       reply = driver.take_step(who, step)
       expect (step, reply is not none) == (step, model.take_step(who, step, reply else "new"))
-      if reply is not none { check_mail(model, step, since) }
+      if reply is not none { check_mail(before, model, who, step, since) }
 
       if number % 10 == 0 { driver.pass_days(edit model, rng.between(1, 3)) }
       if number % 70 == 0 {

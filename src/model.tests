@@ -11,7 +11,14 @@ pub data Seed { species: Text, harvest_year: Int }
 
 // Gardens, varieties and species go by their names.
 pub data Wish { garden: Text, variety: Text, period: Period }
-pub data Entry { id: Text, wish: Wish, stage: Stage = :requested, has_flowered: Bool = false }
+
+pub data Entry {
+  id: Text,
+  wish: Wish,
+  stage: Stage = :requested,
+  has_flowered: Bool = false,  // Only for one that's given back.
+  confirmed_for: List<Person> = [],
+}
 
 pub data Model {
   today: Date,
@@ -151,7 +158,9 @@ fn Model.after(self, who: Person, step: Step, new_id: Text) -> Model? {
 
 fn Model.set_stage(edit self, id: Str, stage: Stage) {
   for edit entry in @line {
-    if entry.id == id { entry.stage = stage }
+    if entry.id != id { continue }
+    entry.stage = stage
+    if stage is :confirmed { entry.confirmed_for = @growers.get(entry.wish.garden) else [] }
   }
 }
 
@@ -270,16 +279,44 @@ pub fn Model.preview(self, who: Person, step: Step) -> Preview? {
   }
 }
 
-// What this person is mailed once these turns have been confirmed, if anything.
-pub fn Model.mail(self, who: Person, year: Int, confirmed: [Terms]) -> List<Told>? {
-  ids = confirmed.map(it => it.id)
-  theirs =
-    @told(who).filter(it => @grows(who, it.wish.garden) and it.wish.period.first.year == year)
-  if not theirs.any(it => ids.has(it.id) or it.clashes.any(((id, _)) => ids.has(id))) {
-    return none
-  }
+// ## Mail
 
-  theirs.filter(it => it.status is :confirmed | :flowering | :clashing)
+// Each mail's lines, for someone who has a reason to hear of the step that led here from `before`.
+pub fn Model.mail(self, to: Person, before: Model, by: Person, step: Step) -> List<List<Text>> {
+  confirmation = if step is :confirm(year, seen) { @confirmation_mail(to, year, seen) } else { [] }
+  [confirmation, @give_back_mail(to, before, by)].filter(lines => not lines.is_empty())
+}
+
+fn Model.confirmation_mail(self, to: Person, year: Int, confirmed: [Terms]) -> List<Text> {
+  ids = confirmed.map(it => it.id)
+  theirs = @told(to).filter(it => @grows(to, it.wish.garden) and it.wish.period.first.year == year)
+  if not theirs.any(it => ids.has(it.id) or it.clashes.any(((id, _)) => ids.has(id))) { return [] }
+  theirs.flat_map(turn => match turn.status {
+    :confirmed | :flowering => ["Confirmado / Confirmed: {in_words(turn.wish)}"]
+    :clashing => ["Em espera / Not granted: {in_words(turn.wish)}"] + @clash_lines(turn)
+    else => []
+  })
+}
+
+// This goes by what has happened to the turns, whichever step did it.
+fn Model.give_back_mail(self, to: Person, before: Model, by: Person) -> List<Text> {
+  before.line
+    .filter(it => it.stage is :confirmed and @entry(it.id)?.stage != :confirmed)
+    .filter(it => to != by and (@grows(to, it.wish.garden) or it.confirmed_for.has(to)))
+    .flat_map(it => [
+      "Devolvido / Given back: {in_words(it.wish)}",
+      "  Por / By: {["Steward", "Ana", "Rui", "Ines"][Int(by)]}",
+      "Já não pode deixar florir esta cultura. / This crop may no longer flower.",
+    ])
+}
+
+fn Model.clash_lines(self, turn: Told) -> List<Text> {
+  others = turn.clashes.filter_map(((id, _)) => @entry(id))
+  others.map(it => "  Cruzaria com / Would cross with: {in_words(it.wish)}")
+}
+
+fn in_words(wish: Wish) -> Text {
+  "{wish.variety}, {wish.garden}, {wish.period.first} – {wish.period.last}"
 }
 
 pub fn plus(day: Date, days: Int) -> Date { day.plus_days(days) else panic("out of range") }
