@@ -11,10 +11,9 @@ The brief is silent on these. Each says what the app does today.
    confirm more turns that would really cross**, and the growers aren't told. It could instead accept
    the correction, and flag the turns that cross. Turns that are over don't stop a correction, so
    past years can show overlaps that nobody knew of at the time.
-3. **May the steward take a confirmed turn away?** Only by way of the garden's growers, which is
-   meant for when they've left. But a steward can list themselves, give the turn back and confirm
-   another in its place, and **its growers get no mail, and may let their crop flower**. The app
-   could instead mail a garden's growers whenever one of its turns is given back.
+3. **Should someone who is disabled, or no longer let in, be told that their turn was given back?**
+   They aren't, since they may see nothing of the circle. So a steward who disables a grower and then
+   gives their turn back has to tell them in some other way.
 4. **What is a season?** A calendar year. A turn belongs to the year in which it starts, and may run
    into the next, where it still keeps other varieties away.
 5. **Should everyone who is passed over be mailed?** Only those are who clash with a turn that has
@@ -39,7 +38,9 @@ The brief is silent on these. Each says what the app does today.
   clash with.
 - A new or moved request goes behind every earlier one of its age, whatever the server's clock says.
 - A confirmed turn is never displaced, moved or deleted, however old a later request's seed is. It
-  ends only if a grower of that garden gives it back.
+  ends only if a grower of that garden gives it back. A steward can list themselves there to do so.
+- Whenever a turn is given back, everyone who grows in that garden, or did when it was confirmed, is
+  mailed, apart from whoever gave it back. The mail names the turn and that person.
 - The steward confirms only what the app proposes, and exactly the turns that were on their screen.
 - No turn is asked for or confirmed after its first day.
 
@@ -79,6 +80,9 @@ The brief is silent on these. Each says what the app does today.
 - A turn that ends doesn't change its variety's harvest year, since the crop may have failed. The
   list of seeds points it out until a steward records a harvest, unless it was given back.
 - A confirmation mails the growers who got a turn by it, and those whose requests for that season
-  clash with one of those turns. Nothing else about turns is mailed.
+  clash with one of those turns.
+- For a turn that an earlier release confirmed, its growers at the upgrade count as those for whom it
+  was confirmed.
+- Someone who is disabled, or no longer let in, gets no mail about turns.
 - Inviting someone again, or letting them in, never lowers their role.
 - The page is in Portuguese or English, as the browser prefers or the person chooses. Mail has both.

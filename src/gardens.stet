@@ -92,7 +92,16 @@ export mutation set_close(
 // Takes someone whose account is going off the list of each garden that they're in.
 pub fn forget_grower(edit db: State, grower_id: Str) {
   for id in db.gardens.all().keys() {
+    if not db.grows_in(grower_id, id) { continue }
+    remember_growers(edit db, id)
     _ = db.gardens.update(id, garden => garden.grower_ids.retain(it => it != grower_id))
+  }
+}
+
+// Call this before changing a garden's growers, so that they still hear if a turn is given back.
+fn remember_growers(edit db: State, garden_id: Text) {
+  for (id, turn) in db.confirmed_turns_in(garden_id) {
+    db.confirmed_for.put(id, db.growers_when_confirmed(id, turn))
   }
 }
 
@@ -117,6 +126,7 @@ fn save(edit db: State, tx: Tx, id: Str, details: GardenDetails) {
     fail calls.invalid("Choose each grower once, from the people who have been let in.")
   }
 
+  remember_growers(edit db, id)
   db.gardens.put(id, Garden { name, village, grower_ids })
   db.addresses.put(id, Private(id, address))
 }

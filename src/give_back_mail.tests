@@ -1,5 +1,6 @@
-import server/scenarios { checkpoint, wait }
+import server/scenarios { becomes_true, checkpoint, wait }
 import ./main { play }
+import ./people { id_of }
 import ./season_mail { mails_to }
 import ./turns
 import ./village { two_gardens }
@@ -23,5 +24,73 @@ test "a grower is told when a steward takes their place and gives their turn bac
       ],
     ]
     expect since.outgoing_calls("MAIL").size == 1
+  })
+}
+
+test "nobody is mailed when a garden's only grower gives a turn back" with scenarios {
+  play(() => {
+    circle = two_gardens()
+    seen = circle.seen(circle.grant("Penca", "Eira", "04-01", "04-30"))
+    since = checkpoint()
+    circle.ana.send(Server.turns.give_back(seen))
+    wait(20s)
+    expect since.outgoing_calls("MAIL").is_empty()
+  })
+}
+
+test "it's those who grow there now or did at the confirmation, once each, and nobody in between"
+    with scenarios {
+  play(() => {
+    circle = two_gardens()
+    id = circle.ask("Penca", "Eira", "03-01", "03-30")
+    circle.set_growers("Eira", ["rui", "ines"])
+    circle.confirm(2027)
+    circle.set_growers("Eira", ["admin"])
+    circle.set_growers("Eira", ["ana", "ines"])
+    wait(20s)
+    since = checkpoint()
+    circle.ana.send(Server.turns.give_back(circle.seen(id)))
+    wait(20s)
+    expect ["admin", "ana", "rui", "ines"].map(name => mails_to(name, since).size) == [0, 0, 1, 1]
+
+    // It was in flower, and is still named by the dates that were confirmed.
+    expect mails_to("rui", since)[0][..2]
+      == ["Devolvido / Given back: Penca, Eira, 2027-03-01 – 2027-03-30", "  Por / By: Ana"]
+  })
+}
+
+test "an invitation can be withdrawn from someone for whom a turn was confirmed" with scenarios {
+  play(() => {
+    circle = two_gardens()
+    circle.steward.send(Server.people.invite("Maria", "maria@example.com"))
+    circle.set_growers("Eira", ["ana", "maria"])
+    seen = circle.seen(circle.grant("Penca", "Eira", "04-01", "04-30"))
+    circle.steward.send(Server.people.withdraw(id_of(circle.steward, "maria")))
+    since = checkpoint()
+    circle.ana.send(Server.turns.give_back(seen))
+    wait(20s)
+    expect since.outgoing_calls("MAIL").is_empty()
+  })
+}
+
+test "whatever fails, the growers are mailed just if the turn has been given back" with scenarios {
+  set_time_limit(2m)
+  play(() => {
+    circle = two_gardens()
+    circle.set_growers("Eira", ["ana", "ines"])
+    id = circle.grant("Penca", "Eira", "04-01", "04-30")
+    (seen, since) = (circle.seen(id), checkpoint())
+    _ = simulate(() => {
+      sent = circle.ana.post_call(Server.turns.give_back(seen))
+      wait(1s)  // The mail goes out in this time.
+      sent
+    })
+
+    if circle.turn(id).status is :given_back {
+      expect becomes_true(30m, () => not mails_to("ines", since).is_empty())
+    } else {
+      wait(1m)
+      expect mails_to("ines", since).is_empty()
+    }
   })
 }

@@ -160,7 +160,9 @@ fn Model.set_stage(edit self, id: Str, stage: Stage) {
   for edit entry in @line {
     if entry.id != id { continue }
     entry.stage = stage
-    if stage is :confirmed { entry.confirmed_for = @growers.get(entry.wish.garden) else [] }
+    if stage is :confirmed {
+      entry.confirmed_for = @growers.get(entry.wish.garden) else []
+    }
   }
 }
 

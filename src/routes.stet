@@ -4,6 +4,7 @@ import server/http
 import ./account
 import ./account_mail
 import ./gardens
+import ./give_back_mail
 import ./outlook
 import ./people
 import ./requests
@@ -37,6 +38,7 @@ pub fn add(edit router: backend.Router) {
   backend.add_sign_out(edit router, database)
   router.background(() => account_mail.send_codes(database))
   router.background(() => account_mail.send_links(database))
+  router.background(() => give_back_mail.send_queued())
   router.background(() => season_mail.send_queued())
 }
 

@@ -43,6 +43,15 @@ pub fn confirmed_turns_stay(before: State, after: State, user_id: Str, today: Da
   })
 }
 
+pub fn growers_are_remembered(before: State, after: State) -> Bool {
+  after.confirmed_for.all_old_rows(before.confirmed_for, _ => false)
+    and after.gardens.all_changes(before.gardens, (garden_id, _, garden) => {
+      garden is none or before.confirmed_turns_in(garden_id).all(((id, turn)) => {
+        after.growers_when_confirmed(id, turn) == before.growers_when_confirmed(id, turn)
+      })
+    })
+}
+
 pub fn none_start_in_the_past(before: State, after: State, today: Date) -> Bool {
   after.turns.all_changes(before.turns, (_, _, new_turn) => {
     turn = new_turn else return true

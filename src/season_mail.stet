@@ -1,18 +1,14 @@
 // Tells growers by mail what a confirmation meant for them, since few open the app every day.
-import error
 import json { Json }
-import smtp
 import time { Date }
 import server/backend { Tx }
 import server/jobs
-import server/mail
 import ./crossing { Bloom }
-import ./mail_settings { Mailer }
+import ./grower_mail { describe }
+import ./mail_settings
 import ./plan
-import ./roles { Role }
 import ./state { State, database }
 import ./today { today }
-import ./turns
 
 // The mail is written when it's sent, so it's never out of date by then.
 data Notice { grower_id: Text, year: Int }
@@ -35,36 +31,21 @@ pub fn queue(db: State, edit tx: Tx, year: Int, confirmed_ids: Set<Text>) {
     it.period.season() == year and not crossing.clashes(it, winners, current.neighbors).is_empty()
   })
 
-  grower_ids = (winners + losers).flat_map(it => db.gardens.get(it.garden_id)?.grower_ids else [])
+  grower_ids = (winners + losers).flat_map(it => db.growers_of(it.garden_id))
   for grower_id in Set.of(grower_ids) { Notices {}.add(edit tx, "", Notice { grower_id, year }) }
 }
 
 // Sends them until the server stops. `account_mail` logs what's wrong with the settings.
 pub fn send_queued() {
   (mailer, site_url) = (mail_settings.mailer(), mail_settings.site_url()) catch _ { return }
-  Notices {}.run_calls(database, :one_peer, job => send(mailer, site_url, job.value))
+  Notices {}.run_calls(database, :one_peer, job => {
+    Notice { grower_id, year } = job.value
+    lines = summary(database.state(), job.value, today(Clock.now()))
+    subject: Text = "Os seus turnos em {year} / Your turns in {year}"
+    grower_mail.send(mailer, site_url, grower_id, subject, lines)
+  })
 }
 
-fn send(mailer: Mailer, site_url: Href, notice: Notice) {
-  member = database.members().get(notice.grower_id) else return
-  if member.disabled or member.role < Role.grower.rank() { return }
-  address =
-    smtp.Address.parse_international(member.name) else fail jobs.give_up(error.other("bad address"))
-  lines = summary(database.state(), notice, today(Clock.now()))
-  if lines.is_empty() { return }
-
-  link: Href = "{site_url}/turns"
-  message = smtp.Mail {
-    sender: smtp.Mailbox { name: "", address: mailer.sender },
-    to: [smtp.Mailbox { name: "", address }],
-    subject: "Os seus turnos em {notice.year} / Your turns in {notice.year}",
-    text: "{lines.join("\n")}\n\n{link}\n",
-  }
-
-  with mail.Transport = mailer.relay { jobs.require_sent(mail.try_send("", message)) }
-}
-
-// The server doesn't know who reads which language, so this has both.
 fn summary(db: State, notice: Notice, this_day: Date) -> List<Text> {
   current = plan.current(db, this_day)
   var lines = List<Text>()
@@ -85,9 +66,4 @@ fn summary(db: State, notice: Notice, this_day: Date) -> List<Text> {
 
 fn is_about(db: State, notice: Notice, bloom: Bloom) -> Bool {
   bloom.period.season() == notice.year and db.grows_in(notice.grower_id, bloom.garden_id)
-}
-
-fn describe(db: State, bloom: Bloom) -> Text {
-  crop = turns.crop_of(db, bloom)
-  "{crop.variety}, {crop.garden}, {crop.period.first} – {crop.period.last}"
 }

@@ -99,6 +99,10 @@ pub type State {
   // Each pair of gardens that are close, with the lower id first. Only the keys matter.
   pub neighbors: store.Table<(Text, Text), Bool> = store.Table(),
   pub turns: store.Table<Text, Turn, store.InMemory, TurnIndexes> = store.Table(),
+
+  // By turn id, who grew in its garden when it was confirmed. A row is only added when the garden
+  // is next edited, which also serves for turns that an earlier release confirmed.
+  pub confirmed_for: store.Table<Text, List<Text>> = store.Table(),
 }
 
 pub State is store.Tables
@@ -123,8 +127,17 @@ pub State is saved_state.Stored {
   // This runs after every change. If a rule is broken, nothing is saved.
   fn rules(before: State, after: State, edit tx: saved_state.Tx) {
     // A new table won't compile until it's listed here, as a reminder to give it a rule.
-    State { names, species: _, varieties: _, gardens: _, addresses: _, neighbors: _, turns: _ } =
-      after
+    State {
+      names,
+      species: _,
+      varieties: _,
+      gardens: _,
+      addresses: _,
+      neighbors: _,
+      turns: _,
+      confirmed_for: _,
+    } = after
+
     (is_steward, this_day) = (tx.role >= Role.steward.rank(), today(tx.now))
 
     only_own_name = names.all_changes(before.names, (member_id, _, _) => member_id == tx.user_id)
@@ -141,6 +154,9 @@ pub State is saved_state.Stored {
     if not tx.skips_proof {
       proved require plan_spec.days_in_flower_stay_held(before, after, this_day)
     }
+
+    are_remembered = rules.growers_are_remembered(before, after)
+    tx.guard_rule("those for whom a turn was confirmed aren't forgotten", are_remembered)
 
     by_right = rules.turns_are_changed_by_right(before, after, tx.user_id, is_steward)
     kept_by_right =
@@ -191,6 +207,21 @@ pub fn State.grows_in(self, user_id: Str, garden_id: Text) -> Bool {
   claim result == (@gardens.row(garden_id) is some(garden) and garden.grower_ids.has(user_id))
 
   @gardens.get(garden_id)?.grower_ids.has(user_id) else false
+}
+
+pub fn State.growers_of(self, garden_id: Text) -> List<Text> {
+  @gardens.get(garden_id)?.grower_ids else panic("a turn's garden exists")
+}
+
+pub fn State.growers_when_confirmed(self, id: Text, turn: Turn) -> List<Text> {
+  @confirmed_for.get(id) else @growers_of(turn.garden_id)
+}
+
+pub fn State.confirmed_turns_in(self, garden_id: Text) -> List<(Text, Turn)> {
+  @turns
+    .all_with_key(it => it.garden, garden_id)
+    .to_list()
+    .filter(((_, turn)) => turn.stage is :confirmed)
 }
 
 pub fn State.neighbor_pairs(self) -> Neighbors {

@@ -36,6 +36,7 @@ fn circle() -> State {
   db.varieties.put("verdeal", variety("maize", 2026))
   db.turns.put("held", turn("galega", "ana", :confirmed))
   db.turns.put("far", turn("penca", "ines", :confirmed))
+  db.confirmed_for.put("far", ["maria"])
   db.turns.put("held maize", turn("pigarro", "ines", :confirmed))
   db.turns.put("in flower", in_flower())
   db.turns.put("cut", in_flower().given_back(in_flower().period.first))
@@ -64,7 +65,7 @@ test "only a steward changes the circle's records" {
   broken = broken_by(user_id, db => match table_number {
     0 => db.species.put("bean", Species { botanical_name: "Vicia faba", common_name: "Favas" })
     1 => db.varieties.put("verdeal", variety("maize", 1990))
-    2 => db.gardens.put("ana", Garden { name: "Horta", village: "Soajo", grower_ids: ["rui"] })
+    2 => db.gardens.put("rui", Garden { name: "Horta", village: "Soajo", grower_ids: ["ana"] })
     3 => db.addresses.put("ana", Private("ana", "Here"))
     else => db.neighbors.remove(("ana", "rui"))
   })
@@ -101,6 +102,18 @@ test "a turn that's given back in flower keeps its days up to that one, for good
   expect broken_by("ana", db => db.turns.put("in flower", kept)) == ""
   expect broken_by("ana", db => db.turns.put("in flower", freed)).contains(rule)
   expect broken_by("ana", db => db.turns.remove("cut")).contains(rule)
+}
+
+test "those for whom a turn was confirmed aren't forgotten" {
+  (rule, emptied) = ("aren't forgotten", Garden { name: "Horta", village: "Soajo", grower_ids: [] })
+  expect broken_by("steward", db => db.gardens.put("ines", emptied)).contains(rule)
+  expect broken_by("steward", db => db.confirmed_for.remove("far")).contains(rule)
+  remembering = broken_by("steward", db => {
+    db.confirmed_for.put("held maize", ["ines"])
+    db.gardens.put("ines", emptied)
+  })
+
+  expect remembering == ""
 }
 
 test "varieties that would cross can't be brought together" {

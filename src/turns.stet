@@ -7,6 +7,7 @@ import ./access
 import ./access { Member, TurnAction }
 import ./account
 import ./crossing { Bloom }
+import ./give_back_mail
 import ./plan { Plan }
 import ./plan_spec { describes, favors_oldest_seed, is_plan_of }
 import ./planner { rank }
@@ -87,6 +88,7 @@ export mutation give_back(user: User, edit db: State, edit tx: Tx, seen: Seen<Te
   saved = access.turn(db, access.member(user), id, :give_back, today(tx.now))
   seen.check_unchanged(terms_of(id, saved))
   db.turns.put(id, saved.given_back(today(tx.now)))
+  give_back_mail.queue(db, edit tx, id, saved)
 }
 
 // Refuses a correction to the records that has brought two confirmed turns together.

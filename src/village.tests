@@ -67,7 +67,9 @@ pub fn Village.set_close(self, garden: Str, other: Str, is_close: Bool = true) {
 pub fn Village.set_growers(self, garden: Str, accounts: [Str]) {
   was = copy @steward.send(Server.gardens.list()).filter(it => it.id == @id(garden))[0].details
   grower_ids = accounts.map(name => id_of(@steward, name))
-  _ = @steward.send(Server.gardens.update(@id(garden), Edit.of(was, GardenDetails { ..was, grower_ids })))
+  _ = @steward.send(
+    Server.gardens.update(@id(garden), Edit.of(was, GardenDetails { ..was, grower_ids }))
+  )
 }
 
 fn Village.add_garden(edit self, name: Name, place: Name, grower_id: Text) {

@@ -1,0 +1,53 @@
+// Tells a turn's growers that it has been given back, so that they don't let its crop flower.
+import json { Json }
+import server/backend { Tx }
+import server/jobs
+import ./account
+import ./grower_mail
+import ./mail_settings
+import ./plan
+import ./state { State, Turn, database }
+
+data Notice { grower_id: Text, turn_id: Text, given_back_by: Text }
+
+Notice is Json { is_saved = true }
+
+data Notices {}
+
+Notices is jobs.Queue {
+  name = "give-back notices"
+  Value = Notice
+}
+
+// Queues a mail for whoever grows in the turn's garden, or did when it was confirmed, apart from
+// the caller.
+pub fn queue(db: State, edit tx: Tx, turn_id: Text, turn: Turn) {
+  for grower_id in Set.of(
+    db.growers_of(turn.garden_id) + db.growers_when_confirmed(turn_id, turn)
+  ) {
+    notice = Notice { grower_id, turn_id, given_back_by: tx.user_id }
+    if grower_id != tx.user_id { Notices {}.add(edit tx, "", notice) }
+  }
+}
+
+// Sends them until the server stops. `account_mail` logs what's wrong with the settings.
+pub fn send_queued() {
+  (mailer, site_url) = (mail_settings.mailer(), mail_settings.site_url()) catch _ { return }
+  Notices {}.run_calls(database, :one_peer, job => {
+    lines = summary(database.state(), job.value)
+    grower_mail.send(mailer, site_url, job.value.grower_id, subject, lines)
+  })
+}
+
+const subject = "Um turno foi devolvido / A turn has been given back"
+
+fn summary(db: State, notice: Notice) -> List<Text> {
+  turn = db.turns.get(notice.turn_id) else panic("a turn that's given back is never removed")
+  as_confirmed =
+    plan.bloom_of(db, notice.turn_id, Turn { ..turn, period: turn.cut_from else turn.period })
+  [
+    "Devolvido / Given back: {grower_mail.describe(db, as_confirmed)}",
+    "  Por / By: {account.name_of(db, notice.given_back_by)}",
+    "Já não pode deixar florir esta cultura. / This crop may no longer flower.",
+  ]
+}
