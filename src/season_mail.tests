@@ -2,7 +2,7 @@ import server/scenarios { Checkpoint, becomes_true, checkpoint, last_as_reply, w
 import ./main { play }
 import ./people { id_of }
 import ./seasons
-import ./village { village }
+import ./village { two_gardens, village }
 
 // The lines of each mail that they've been sent.
 pub fn mails_to(name: Str, since: Checkpoint) -> List<List<Text>> {
@@ -40,6 +40,45 @@ test "a confirmation tells those who won and those who lost, and nobody else" wi
       ],
     ]
     expect mails_to("ines", since).is_empty()
+  })
+}
+
+test "someone who loses to a turn across New Year is told" with scenarios {
+  play(() => {
+    circle = two_gardens()
+    _ = circle.ask("Galega", "Lameiro", "2028-01-05", "2028-01-31")
+    since = checkpoint()
+    _ = circle.grant("Penca", "Eira", "12-15", "2028-01-15")
+
+    expect mails_to("ana", since).map(lines => lines[0])
+      == ["Confirmado / Confirmed: Penca, Eira, 2027-12-15 – 2028-01-15"]
+    expect mails_to("rui", since) == [
+      [
+        "Em espera / Not granted: Galega, Lameiro, 2028-01-05 – 2028-01-31",
+        "  Cruzaria com / Would cross with: Penca, Eira, 2027-12-15 – 2028-01-15",
+        "",
+        "https://app.example/turns",
+      ],
+    ]
+  })
+}
+
+test "someone who loses to an earlier confirmation is told at the next" with scenarios {
+  play(() => {
+    circle = two_gardens()
+    _ = circle.grant("Penca", "Eira", "04-01", "04-30")
+    _ = circle.ask("Galega", "Lameiro", "04-10", "04-20")
+    since = checkpoint()
+    _ = circle.grant("Nabo", "Eira", "07-01", "07-31")
+
+    expect mails_to("rui", since) == [
+      [
+        "Em espera / Not granted: Galega, Lameiro, 2027-04-10 – 2027-04-20",
+        "  Cruzaria com / Would cross with: Penca, Eira, 2027-04-01 – 2027-04-30",
+        "",
+        "https://app.example/turns",
+      ],
+    ]
   })
 }
 
