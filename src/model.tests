@@ -291,8 +291,12 @@ pub fn Model.mail(self, to: Person, before: Model, by: Person, step: Step) -> Li
 
 fn Model.confirmation_mail(self, to: Person, year: Int, confirmed: [Terms]) -> List<Text> {
   ids = confirmed.map(it => it.id)
-  theirs = @told(to).filter(it => @grows(to, it.wish.garden) and it.wish.period.first.year == year)
-  if not theirs.any(it => ids.has(it.id) or it.clashes.any(((id, _)) => ids.has(id))) { return [] }
+  theirs = @told(to).filter(it => {
+    has_just_lost = it.clashes.any(((id, _)) => ids.has(id))
+    @grows(to, it.wish.garden) and (it.wish.period.first.year == year or has_just_lost)
+  })
+
+  if not theirs.any(it => ids.has(it.id) or it.status is :clashing) { return [] }
   theirs.flat_map(turn => match turn.status {
     :confirmed | :flowering => ["Confirmado / Confirmed: {in_words(turn.wish)}"]
     :clashing => ["Em espera / Not granted: {in_words(turn.wish)}"] + @clash_lines(turn)
