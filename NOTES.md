@@ -16,9 +16,9 @@ The brief is silent on these. Each says what the app does today.
    gives their turn back has to tell them in some other way.
 4. **What is a season?** A calendar year. A turn belongs to the year in which it starts, and may run
    into the next, where it still keeps other varieties away.
-5. **Should everyone who is passed over be mailed?** Only those are who clash with a turn that has
-   just been confirmed for the same season. Someone who loses to an earlier confirmation, or to a
-   turn across New Year, finds out only in the app. Each confirmation could instead mail all of them.
+5. **Should someone who is passed over be mailed when there's nothing to confirm?** They aren't, since
+   that mail goes with a confirmation, and the page offers none then. They see the clash as they
+   ask, and in their turns.
 6. **What becomes of the requests of a grower who has left?** They stay in line, and can win. The
    proposal doesn't show that the account is disabled, so the steward has to remember to decline
    them. It could instead mark them.
@@ -79,8 +79,9 @@ The brief is silent on these. Each says what the app does today.
   pushes nobody out.
 - A turn that ends doesn't change its variety's harvest year, since the crop may have failed. The
   list of seeds points it out until a steward records a harvest, unless it was given back.
-- A confirmation mails the growers who got a turn by it, and those whose requests for that season
-  clash with one of those turns.
+- A confirmation mails the growers who got a turn by it, those of every request that's passed over in
+  that season, and those of any request in another season that clashes with a turn it has just
+  confirmed. Each gets one mail, which names every clash of those requests.
 - For a turn that an earlier release confirmed, its growers at the upgrade count as those for whom it
   was confirmed.
 - Someone who is disabled, or no longer let in, gets no mail about turns.

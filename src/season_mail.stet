@@ -11,7 +11,11 @@ import ./state { State, database }
 import ./today { today }
 
 // The mail is written when it's sent, so it's never out of date by then.
-data Notice { grower_id: Text, year: Int }
+data Notice {
+  grower_id: Text,
+  year: Int,
+  other_ids: List<Text> = [],  // Their requests in other seasons that it has to tell them of.
+}
 
 Notice is Json { is_saved = true }
 
@@ -22,48 +26,54 @@ Notices is jobs.Queue {
   Value = Notice
 }
 
-// Queues a mail for the growers of each turn that was just confirmed, and of each request that
-// clashes with one of those.
+// Queues one mail for each grower of a turn that was just confirmed, of a request that's passed
+// over in that season, or of a request in another that clashes with one of those turns.
 pub fn queue(db: State, edit tx: Tx, year: Int, confirmed_ids: Set<Text>) {
   current = plan.current(db, today(tx.now))
   winners = current.held.filter(it => confirmed_ids.has(it.id))
   losers = current.proposal.passed_over.filter(it => {
-    it.period.season() == year and not crossing.clashes(it, winners, current.neighbors).is_empty()
+    it.period.season() == year or not crossing.clashes(it, winners, current.neighbors).is_empty()
   })
 
-  grower_ids = (winners + losers).flat_map(it => db.growers_of(it.garden_id))
-  for grower_id in Set.of(grower_ids) { Notices {}.add(edit tx, "", Notice { grower_id, year }) }
+  var notices = Map<Text, Notice>()
+  for bloom in winners + losers {
+    for grower_id in db.growers_of(bloom.garden_id) {
+      edit notice = notices.get_or_insert(grower_id, Notice { grower_id, year })
+      if bloom.period.season() != year { notice.other_ids.push(bloom.id) }
+    }
+  }
+
+  for _, notice in notices { Notices {}.add(edit tx, "", notice) }
 }
 
 // Sends them until the server stops. `account_mail` logs what's wrong with the settings.
 pub fn send_queued() {
   (mailer, site_url) = (mail_settings.mailer(), mail_settings.site_url()) catch _ { return }
   Notices {}.run_calls(database, :one_peer, job => {
-    Notice { grower_id, year } = job.value
-    lines = summary(database.state(), job.value, today(Clock.now()))
-    subject: Text = "Os seus turnos em {year} / Your turns in {year}"
-    grower_mail.send(mailer, site_url, grower_id, subject, lines)
+    (subject, lines) = summary(database.state(), job.value, today(Clock.now()))
+    grower_mail.send(mailer, site_url, job.value.grower_id, subject, lines)
   })
 }
 
-fn summary(db: State, notice: Notice, this_day: Date) -> List<Text> {
+// Returns the mail's subject and its lines.
+fn summary(db: State, notice: Notice, this_day: Date) -> (Text, List<Text>) {
   current = plan.current(db, this_day)
-  var lines = List<Text>()
-  for turn in current.held.filter(it => not it.is_given_back) {
-    if is_about(db, notice, turn) { lines.push("Confirmado / Confirmed: {describe(db, turn)}") }
-  }
-
-  for request in current.proposal.passed_over {
-    if not is_about(db, notice, request) { continue }
+  confirmed = current.held.filter(it => not it.is_given_back and is_about(db, notice, it))
+  passed_over = current.proposal.passed_over.filter(it => is_about(db, notice, it))
+  var lines = confirmed.map(turn => "Confirmado / Confirmed: {describe(db, turn)}")
+  for request in passed_over {
     lines.push("Em espera / Not granted: {describe(db, request)}")
     for other in current.clashes(request) {
       lines.push("  Cruzaria com / Would cross with: {describe(db, other)}")
     }
   }
 
-  lines
+  years =
+    Set.of((confirmed + passed_over).map(it => "{it.period.season()}")).keys().sorted().join(", ")
+  ("Os seus turnos em {years} / Your turns in {years}", lines)
 }
 
 fn is_about(db: State, notice: Notice, bloom: Bloom) -> Bool {
-  bloom.period.season() == notice.year and db.grows_in(notice.grower_id, bloom.garden_id)
+  (bloom.period.season() == notice.year or notice.other_ids.has(bloom.id))
+    and db.grows_in(notice.grower_id, bloom.garden_id)
 }

@@ -82,6 +82,30 @@ test "someone who loses to an earlier confirmation is told at the next" with sce
   })
 }
 
+test "a grower gets one mail for both seasons, and its subject names them" with scenarios {
+  play(() => {
+    circle = two_gardens()
+    _ = circle.grant("Penca", "Eira", "2028-01-20", "2028-03-31")
+    _ = circle.ask("Galega", "Lameiro", "2028-01-05", "2028-01-31")
+    _ = circle.ask("Galega", "Lameiro", "2028-03-01", "2028-03-31")
+    _ = circle.ask("Nabo", "Lameiro", "07-01", "07-31")
+    since = checkpoint()
+    _ = circle.grant("Penca", "Eira", "12-15", "2028-01-15")
+
+    expect mails_to("rui", since) == [
+      [
+        "Confirmado / Confirmed: Nabo, Lameiro, 2027-07-01 – 2027-07-31",
+        "Em espera / Not granted: Galega, Lameiro, 2028-01-05 – 2028-01-31",
+        "  Cruzaria com / Would cross with: Penca, Eira, 2028-01-20 – 2028-03-31",
+        "  Cruzaria com / Would cross with: Penca, Eira, 2027-12-15 – 2028-01-15",
+        "",
+        "https://app.example/turns",
+      ],
+    ]
+    expect since.outgoing_calls("MAIL rui@example.com")[0].contains("Your turns in 2027, 2028")
+  })
+}
+
 test "a grower who has been disabled gets no mail" with scenarios {
   play(() => {
     circle = village()
