@@ -1,7 +1,8 @@
 import test_tabs { css }
-import server/scenarios
+import server/scenarios { wait }
 import ./main { play }
-import ./village { busy_village, village }
+import ./people { id_of }
+import ./village { busy_village, two_gardens, village }
 
 const accept = css(".confirm button", text: "Confirm")
 
@@ -68,5 +69,30 @@ test "a grower reads the proposal, and isn't offered the confirmation" with scen
     _ = circle.ask("Couve-galega", "Eira", "04-01", "04-30")
     tab.reload()
     expect tab.is_visible("To grant (1)") and tab.count(css("main button")) == 0
+  })
+}
+
+test "a request whose grower is disabled is marked, and keeps its place in line"
+    with scenarios, test_tabs {
+  play(() => {
+    circle = two_gardens()
+    _ = circle.ask("Penca", "Eira", "04-01", "04-30")
+    _ = circle.ask("Galega", "Lameiro", "04-01", "04-30")
+    (office, ana_id) = (circle.steward.open_tab("/proposal"), id_of(circle.steward, "ana"))
+    circle.steward.send(Server.people.set_disabled(ana_id, true))
+    wait(10s)
+    expect office.texts(css(".turn.proposed h3")) == ["Penca"]
+    expect office.texts(css(".turn .no-grower")) == ["This garden has no grower left."]
+    expect office.count(css(".turn.proposed .no-grower")) == 1
+
+    if each(true, false) {
+      circle.steward.send(Server.people.set_disabled(ana_id, false))
+    } else {
+      circle.set_growers("Eira", ["ana", "rui"])
+    }
+
+    wait(10s)
+    expect office.texts(css(".turn.proposed h3")) == ["Penca"]
+    expect office.count(css(".no-grower")) == 0
   })
 }
