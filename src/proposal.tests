@@ -2,6 +2,7 @@ import test_tabs { css }
 import server/scenarios { wait }
 import ./main { play }
 import ./people { id_of }
+import ./roles { Role }
 import ./village { busy_village, two_gardens, village }
 
 const accept = css(".confirm button", text: "Confirm")
@@ -94,5 +95,33 @@ test "a request whose grower is disabled is marked, and keeps its place in line"
     wait(10s)
     expect office.texts(css(".turn.proposed h3")) == ["Penca"]
     expect office.count(css(".no-grower")) == 0
+  })
+}
+
+data Account { is_listed: Bool, role: Role, is_disabled: Bool }
+
+test "a garden's requests are marked just if none of its growers is let in and enabled" (
+  ana: Account,
+  ines: Account,
+) with scenarios, test_tabs {
+  play(() => {
+    circle = two_gardens()
+    _ = circle.ask("Penca", "Eira", "04-01", "04-30")
+    _ = circle.ask("Galega", "Eira", "04-01", "04-30")
+    _ = circle.ask("Nabo", "Lameiro", "04-01", "04-30")
+    accounts = [("ana", ana), ("ines", ines)]
+    circle.set_growers("Eira", accounts.filter(it => it.1.is_listed).map(it => it.0))
+    for (name, account) in accounts {
+      id = id_of(circle.steward, name)
+      circle.steward.send(Server.people.set_role(id, account.role))
+      circle.steward.send(Server.people.set_disabled(id, account.is_disabled))
+    }
+
+    has_grower =
+      [ana, ines].any(it => it.is_listed and it.role is not :newcomer and not it.is_disabled)
+    office = circle.steward.open_tab("/proposal")
+    expect office.texts(css(".turn h3")) == ["Penca", "Nabo", "Galega"]
+    expect office.texts(css(".turn:has(.no-grower) h3"))
+      == if has_grower { [] } else { ["Penca", "Galega"] }
   })
 }
