@@ -19,10 +19,7 @@ The brief is silent on these. Each says what the app does today.
 5. **Should someone who is passed over be mailed when there's nothing to confirm?** They aren't, since
    that mail goes with a confirmation, and the page offers none then. They see the clash as they
    ask, and in their turns.
-6. **What becomes of the requests of a grower who has left?** They stay in line, and can win. The
-   proposal doesn't show that the account is disabled, so the steward has to remember to decline
-   them. It could instead mark them.
-7. **Should the app know the names of plants?** It only compares what was typed. So a misspelling, a
+6. **Should the app know the names of plants?** It only compares what was typed. So a misspelling, a
    synonym or a genus by itself is a species of its own, whose varieties aren't kept apart from
    those of the real one. It could instead ask about a name that isn't on a list.
 
@@ -74,6 +71,8 @@ The brief is silent on these. Each says what the app does today.
   including that one, and the calendar shows them as given back. Before then it keeps none, and nor
   does one that an earlier release saved as given back.
 - A steward can decline a request that isn't confirmed. Its growers see that, and can ask again.
+- When a garden has no grower left who is let in and not disabled, the proposal marks its requests,
+  for whoever reads it. They keep their place in line. Someone who is invited counts as let in.
 - A grower whose request clashes is offered the nearest free dates of the same length, if there are
   any within 60 days that their garden hasn't already asked for with that variety. Taking them
   pushes nobody out.

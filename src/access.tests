@@ -23,6 +23,7 @@ test "each route keeps users apart" with scenarios {
     :shared("/_calls/account/join"),
     :shared("/_calls/reset/*"),
     :shared("/_calls/gardens/list"),
+    :shared("/_calls/gardens/untended"),
     :shared("/_calls/outlook/*"),
     :shared("/_calls/seasons/proposals"),
     :shared("/_calls/seasons/show"),
@@ -88,7 +89,7 @@ const only_for_members =
   "/_calls/* except /_calls/account/* /_calls/reset/* /_calls/session /_calls/sign_out"
 
 const only_for_stewards: List<Text> = [
-  "/_calls/gardens/* except /_calls/gardens/list",
+  "/_calls/gardens/* except /_calls/gardens/list /_calls/gardens/untended",
   "/_calls/people/*",
   "/_calls/requests/decline",
   "/_calls/seasons/confirm",

@@ -6,9 +6,10 @@ import ./access
 import ./access { Member }
 import ./account
 import ./crossing { are_close }
+import ./roles
 import ./roles { Role }
 import ./spelling { is_same_name }
-import ./state { Garden, Name, Note, State }
+import ./state { Garden, Name, Note, State, database }
 import ./turns
 
 pub data GardenDetails {
@@ -37,6 +38,17 @@ export query list(user: User, db: State) -> List<ListedGarden> {
     neighbor_ids: gardens.keys().filter(other => other != id and are_close(neighbors, id, other)),
     is_mine: db.grows_in(member.id, id),
   })
+}
+
+// The ids of the gardens that have no grower left who is let in and not disabled.
+export query untended(user: User) -> List<Text> {
+  var gardens = access.all_gardens(database.state(), access.member(user))
+  accounts = database.members()
+  gardens.retain((_, garden) => {
+    not garden.grower_ids.filter_map(id => accounts.get(id)).any(roles.is_in_the_circle)
+  })
+
+  gardens.keys()
 }
 
 export mutation add(_: Staff, edit db: State, edit tx: Tx, details: GardenDetails) -> Text {

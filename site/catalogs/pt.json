@@ -130,6 +130,7 @@
   "site/src/proposal_screen.Say.final: After that, only a turn's own growers can give it up. Requests that clash stay in line.": "Depois disso, só quem cultiva a horta pode abdicar do turno. Os pedidos em conflito ficam na fila.",
   "site/src/proposal_screen.Say.granted: To grant ({count})": "A conceder ({count})",
   "site/src/proposal_screen.Say.lead: Requests are taken oldest seed first. Each is granted unless it would cross with a confirmed turn, or with one granted before it.": "Começa-se pela semente mais antiga. Cada pedido é concedido, a menos que se cruze com um turno confirmado ou com outro concedido antes dele.",
+  "site/src/proposal_screen.Say.no_grower: This garden has no grower left.": "Já ninguém cultiva esta horta.",
   "site/src/proposal_screen.Say.no_requests: No requests are waiting. Confirmed turns are on the calendar.": "Não há pedidos à espera. Os turnos confirmados estão no calendário.",
   "site/src/proposal_screen.Say.nothing_to_confirm: There's nothing to confirm, unless days come free.": "Não há nada para confirmar, a não ser que alguns dias fiquem livres.",
   "site/src/proposal_screen.Say.passed_over: Waiting on a clash ({count})": "Em conflito ({count})",

@@ -7,6 +7,7 @@ import time { Date }
 import widgets/dialog
 import widgets/toasts
 import ../../src/account
+import ../../src/gardens
 import ../../src/seasons { SeasonProposal }
 import ../../src/turns { ShownTurn }
 import ./layout { Shell }
@@ -15,16 +16,18 @@ import ./turn_card { TurnCard }
 view ProposalScreen() at "/proposal" in Shell {
   live me = await Server.account.me()
   live proposals = await Server.seasons.proposals()
+  live untended = await Server.gardens.untended()
 
   <title>{say(:title)}</title>
   <header><hgroup><h1>{say(:title)}</h1><p>{say(:lead)}</p></hgroup></header>
   if @proposals.is_empty() { <p class="empty">{say(:no_requests)}</p> }
   for proposal in @proposals {
-    <SeasonSection proposal={proposal} may_confirm={@me.role is :steward}/>
+    <SeasonSection proposal={proposal} untended={@untended} may_confirm={@me.role is :steward}/>
   }
 }
 
-view SeasonSection(proposal: SeasonProposal, may_confirm: Bool) {
+// `untended` has the ids of the gardens that have no grower left.
+view SeasonSection(proposal: SeasonProposal, untended: List<Text>, may_confirm: Bool) {
   live decision = calls.deciding_on(proposal.to_confirm)
   live year = "{proposal.year}"
 
@@ -63,18 +66,32 @@ view SeasonSection(proposal: SeasonProposal, may_confirm: Bool) {
       }
     </header>
     <div class="halves">
-      <Column heading={say(:granted(proposal.granted.size))} listed={proposal.granted}/>
-      <Column heading={say(:passed_over(proposal.passed_over.size))} listed={proposal.passed_over}/>
+      <Column
+        heading={say(:granted(proposal.granted.size))}
+        listed={proposal.granted}
+        untended={untended}
+      />
+      <Column
+        heading={say(:passed_over(proposal.passed_over.size))}
+        listed={proposal.passed_over}
+        untended={untended}
+      />
     </div>
   </section>
 }
 
-view Column(heading: Str, listed: List<ShownTurn>) {
+view Column(heading: Str, listed: List<ShownTurn>, untended: List<Text>) {
   <div>
     <h3 class="column-heading">{heading}</h3>
     <ol class="cards">
       for turn in listed key turn.crop.id {
-        <li class="card" tabindex="-1"><TurnCard turn={turn}/></li>
+        <li class="card" tabindex="-1">
+          <TurnCard turn={turn}>
+            if untended.has(turn.crop.garden_id) {
+              <p class="alert warning no-grower"><Icon name={icons.user_x}/>{say(:no_grower)}</p>
+            }
+          </TurnCard>
+        </li>
       }
     </ol>
   </div>
@@ -110,6 +127,7 @@ table Say                          | text: Literal? {
   nothing_to_confirm               | `There's nothing to confirm, unless days come free.`
   granted(count: Int)              | `To grant ({count})`
   passed_over(count: Int)          | `Waiting on a clash ({count})`
+  no_grower                        | `This garden has no grower left.`
   confirm_season(year: Text)       | `Confirm the {year} season`
   question(count: Int, year: Text) | `Confirm {count, plural, one {# turn} other {# turns}} for {year}?`
   final                            | `After that, only a turn's own growers can give it up. Requests that clash stay in line.`

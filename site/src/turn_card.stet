@@ -7,7 +7,8 @@ import ../../src/turns { Clash, Crop, Reason, ShownTurn, Status }
 import ./dates
 import ./turn_buttons { TurnButtons }
 
-pub view TurnCard(turn: ShownTurn) {
+// `children` is anything else that has to be said of it.
+pub view TurnCard(turn: ShownTurn, children: view()) {
   live crop = turn.crop
 
   <article class="turn {turn.status.name}">
@@ -21,6 +22,7 @@ pub view TurnCard(turn: ShownTurn) {
       <span>{place(@crop)}</span>
       <span class="muted">{say(:seed(@crop.species, "{@crop.harvest_year}"))}</span>
     </p>
+    children()
     if turn.status is :lapsed { <p class="muted">{say(:lapsed)}</p> }
     if turn.status is :declined { <p class="muted">{say(:declined)}</p> }
     if turn.is_cut_short { <p class="muted">{say(:cut_short)}</p> }
