@@ -10,7 +10,7 @@ import ./requests { Request }
 import ./seasons
 import ./species { add_species }
 import ./turns { Reason, ShownTurn, Terms }
-import ./varieties { VarietyDetails }
+import ./varieties { ListedVariety, VarietyDetails }
 import ./state { HarvestYear, Name, Note }
 
 // `ids` has each species', variety's and garden's id, by its name.
@@ -61,6 +61,15 @@ pub fn two_gardens(are_close: Bool = true) -> Village {
 
 pub fn Village.set_close(self, garden: Str, other: Str, is_close: Bool = true) {
   @steward.send(Server.gardens.set_close((@id(garden), @id(other)), is_close))
+}
+
+pub fn Village.variety(self, name: Str) -> ListedVariety {
+  copy @steward.send(Server.varieties.list()).filter(it => it.id == @id(name))[0]
+}
+
+pub fn Village.set_species(self, variety: Str, kind: Str) {
+  was = @variety(variety).details
+  _ = @steward.send(Server.varieties.update(@id(variety), Edit.of(was, VarietyDetails { ..was, species_id: @id(kind) })))
 }
 
 // `accounts` are what comes before the @ in their addresses.
