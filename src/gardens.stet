@@ -91,6 +91,12 @@ export mutation set_close(
   ids: (Text, Text),
   is_close: Bool,
 ) {
+  // Whatever turns there are, what a steward says of two gardens is kept.
+  claim succeeds == (ids.0 != ids.1 and (old db).gardens.row(ids.0) is not none and (old db).gardens.row(ids.1) is not none)
+  claim if succeeds {
+    (db.neighbors.row(if ids.0 < ids.1 { ids } else { (ids.1, ids.0) }) is not none) == is_close
+  }
+
   (id, other_id) = ids
   _ = (find(db, id), find(db, other_id))
   if id == other_id { fail calls.invalid("Choose two different gardens.") }

@@ -94,10 +94,7 @@ pub fn Model.to_confirm(self, year: Int) -> List<Terms> {
 
 // Returns whether the step is accepted. A new request is given `new_id`.
 pub fn Model.take_step(edit self, who: Person, step: Step, new_id: Text) -> Bool {
-  after = @after(who, step, new_id) else return false
-  held = after.held()
-  if held.any(a => held.any(b => after.cross(a.wish, b.wish))) { return false }
-  self = after
+  self = @after(who, step, new_id) else return false
   true
 }
 
