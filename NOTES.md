@@ -5,12 +5,8 @@ The brief is silent on these. Each says what the app does today.
 
 1. **Who goes first when two seeds are equally old?** Whoever asked first. Changing a request's
    dates counts as asking again.
-2. **What if the steward learns too late that two gardens are close, or that a variety is of another
-   species?** If turns that aren't over would then cross, the correction is refused and names them,
-   until a grower gives one back. Meanwhile the app goes by the old records, so **it can propose and
-   confirm more turns that would really cross**, and the growers aren't told. It could instead accept
-   the correction, and flag the turns that cross. Turns that are over don't stop a correction, so
-   past years can show overlaps that nobody knew of at the time.
+2. **Does a turn that's given back in flower still hold up a correction?** It does through that day,
+   since it keeps that day as a confirmed turn does. The correction takes effect at midnight.
 3. **Should someone who is disabled, or no longer let in, be told that their turn was given back?**
    They aren't, since they may see nothing of the circle. So a steward who disables a grower and then
    gives their turn back has to tell them in some other way.
@@ -27,7 +23,11 @@ The brief is silent on these. Each says what the app does today.
 
 ### Turns
 - Different varieties of one species never hold turns on the same day, in one garden or in two
-  neighboring ones. The same variety may. A turn includes its first day and its last.
+  neighboring ones, unless they were confirmed before a correction that's now waiting for them. The
+  same variety may. A turn includes its first day and its last.
+- While a steward's correction stands, even one that's waiting, nothing is proposed or confirmed
+  that would cross by it.
+- No correction moves, shortens or ends a confirmed turn.
 - No turn is granted for a day on which a variety that would cross with it was in flower, in that
   garden or a neighboring one, even if that turn has since been given back.
 - The oldest seed goes first. A request is passed over only for a turn that holds its days, or for a
@@ -48,6 +48,18 @@ The brief is silent on these. Each says what the app does today.
 | A newcomer | Their own name | Waits for a steward to let them in |
 | A grower | Every garden, variety, request and turn, and the address of their own gardens | Asks for turns in their own gardens, moves or withdraws those requests, and gives those turns back |
 | A steward | All that, and every garden's address and everyone's email | Records species, varieties, gardens, their growers and their neighbors. Lets people in, declines requests and confirms seasons. Is also a grower in any garden that lists them |
+
+## Corrections that wait
+- Marking two gardens as close, or changing a variety's species, *waits* if turns that hold their
+  days would cross by it. For every request the gardens are close at once, or the variety is of both
+  species. The rest of an edit to the variety is saved as usual.
+- Each turn that holds it up says which it would cross with. Two turns that cross only by two
+  corrections hold up both.
+- It takes effect by itself as soon as nothing holds it up. When that's because a turn has ended,
+  it's within moments of midnight, or of the server's next start.
+- Turns that are over hold nothing up, so past years can show overlaps that nobody knew of then.
+- A variety has at most one correction waiting, and choosing a third species replaces it. Meanwhile
+  its name has to be its own in both species.
 
 ## Other rules
 - Days are those of mainland Portugal.

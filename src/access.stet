@@ -29,6 +29,7 @@ pub fn all_varieties(db: State, _: Member) -> Map<Text, Variety> { db.varieties.
 pub fn all_gardens(db: State, _: Member) -> Map<Text, Garden> { db.gardens.all().to_map() }
 pub fn all_turns(db: State, _: Member) -> List<(Text, Turn)> { db.turns.all().to_list() }
 pub fn neighbors(db: State, _: Member) -> Neighbors { db.neighbor_pairs() }
+pub fn neighbors_in_effect(db: State, _: Member) -> Neighbors { db.neighbor_pairs_in_effect() }
 
 pub fn turns_of_variety(db: State, _: Member, id: Text) -> List<Turn> {
   db.turns.all_with_key(it => it.variety, id).values()

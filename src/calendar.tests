@@ -106,17 +106,12 @@ test "a new circle's steward is told what to do first, and who is waiting"
 test "the page speaks Portuguese, even in the server's refusals" with scenarios, test_tabs {
   play(() => {
     circle = village()
-    _ = circle.ask("Penca de Chaves", "Socalcos", "04-01", "04-30")
-    _ = circle.ask("Couve-galega", "Eira", "04-01", "04-30")
-    circle.confirm(2027)
     office = circle.steward.open_tab("/account")
     office.click("Português")
-    office.click("Hortas")
-    office.click("Perto de Socalcos")
-    expect office.has_text(
-      css("body"),
-      "Penca de Chaves em Socalcos cruzaria com Couve-galega em Eira.",
-    )
-    expect not office.is_checked("Perto de Socalcos")
+    office.click("Sementes")
+    office.click("Editar Maize")
+    office.type("Nome botânico", "B. oleracea")
+    office.click("Guardar")
+    expect office.has_text(css("body"), "Brassica oleracea já está registada")
   })
 }

@@ -1,29 +1,161 @@
-import server/scenarios
+import calls { Edit }
+import server/scenarios { day, kill, move_clock, start, wait }
+import ./gardens
 import ./main { play }
-import ./village { two_gardens }
+import ./varieties { VarietyDetails, add_variety }
+import ./village { Village, days, two_gardens }
+import ./turns
+
+// Penca in Eira and Galega in Lameiro are confirmed, and then the gardens are marked as close.
+// Returns the ids of those turns too.
+pub fn found_close() -> (Village, Text, Text) {
+  circle = two_gardens(are_close: false)
+  penca = circle.grant("Penca", "Eira", "04-01", "04-30")
+  galega = circle.grant("Galega", "Lameiro", "04-15", "05-15")
+  circle.set_close("Eira", "Lameiro")
+  (circle, penca, galega)
+}
+
+// Penca in Eira and Nabo in Lameiro are confirmed, and then Nabo is said to be a cabbage.
+pub fn found_cabbage() -> (Village, Text, Text) {
+  circle = two_gardens()
+  penca = circle.grant("Penca", "Eira", "04-01", "04-30")
+  nabo = circle.grant("Nabo", "Lameiro", "04-15", "05-15")
+  circle.set_species("Nabo", "Cabbages")
+  (circle, penca, nabo)
+}
+
+// How Eira stands to Lameiro.
+pub fn closeness(circle: Village) -> Str {
+  eira = circle.ana.send(Server.gardens.list())[0]
+  if not eira.neighbor_ids.is_empty() { return "close" }
+  if eira.waiting_ids.is_empty() { "far" } else { "waiting" }
+}
 
 test "gardens that a steward marks as close count as close, though confirmed turns would cross"
     with scenarios {
   play(() => {
-    circle = two_gardens(are_close: false)
-    _ = circle.grant("Penca", "Eira", "04-01", "04-30")
-    _ = circle.grant("Galega", "Lameiro", "04-15", "05-15")
-    _ = circle.set_close("Eira", "Lameiro") catch _ {}
+    (circle, penca, galega) = found_close()
+    newer = circle.ask("Galega", "Eira", "06-01", "06-30")
+    older = circle.ask("Penca", "Lameiro", "06-10", "07-10")
+    if each(false, true) {
+      kill()
+      start([])
+    }
 
-    galega = circle.ask("Galega", "Eira", "06-01", "06-30")
-    penca = circle.ask("Penca", "Lameiro", "06-10", "07-10")
-    expect circle.turn(penca).status is :proposed
-    expect circle.reasons(galega) == [(penca, :older_seed)]
+    expect closeness(circle) == "waiting"
+    expect [penca, galega].map(id => (circle.turn(id).status, circle.turn(id).crop.period))
+      == [(:confirmed, days("04-01", "04-30")), (:confirmed, days("04-15", "05-15"))]
+    expect circle.reasons(penca) == [(galega, :confirmed)]
+    expect circle.reasons(galega) == [(penca, :confirmed)]
+    expect circle.turn(older).status is :proposed
+    expect circle.reasons(newer) == [(older, :older_seed)]
+    expect circle.turn(newer).free_period == days("05-11", "06-09")
+  })
+}
+
+test "a correction takes effect when a turn that holds it up is given back" with scenarios {
+  play(() => {
+    var (circle, penca, galega) = found_close()
+    circle.pass_days(19)
+    circle.rui.send(Server.turns.give_back(circle.seen(galega)))
+    expect closeness(circle) == "close" and circle.reasons(penca).is_empty()
+  })
+}
+
+test "a turn that's given back in flower holds it up through that day" with scenarios {
+  play(() => {
+    var (circle, penca, galega) = found_close()
+    circle.pass_days(50)
+    circle.rui.send(Server.turns.give_back(circle.seen(galega)))
+    expect closeness(circle) == "waiting" and circle.reasons(penca) == [(galega, :given_back)]
+    circle.pass_days(1)
+    expect closeness(circle) == "close"
+  })
+}
+
+test "it takes effect by itself at the midnight when the first of them ends" with scenarios {
+  play(() => {
+    var (circle, _, _) = found_close()
+    circle.pass_days(60)
+
+    // From just after 10:00 in Portugal on April 30.
+    move_clock(13h + 50m)
+    wait(3s)
+    expect closeness(circle) == "waiting"
+    move_clock(10m)
+    wait(3s)
+    expect closeness(circle) == "close"
+  })
+}
+
+test "it takes effect though the server was down at that midnight" with scenarios {
+  play(() => {
+    var (circle, _, _) = found_close()
+    kill()
+    move_clock(day * 61)
+    start([])
+    circle.pass_days(0)
+    expect closeness(circle) == "close"
   })
 }
 
 test "a variety counts as of the species that a steward gives it, though confirmed turns would cross"
     with scenarios {
   play(() => {
+    var (circle, _, nabo) = found_cabbage()
+    galega = circle.ask("Galega", "Eira", "05-05", "05-25")
+    nabica = circle.ask("Nabiça", "Eira", "05-05", "05-25")
+    circle.pass_days(60)
+    expect circle.variety("Nabo").species == "Turnips"
+    expect circle.reasons(each(galega, nabica)) == [(nabo, :confirmed)]
+
+    circle.pass_days(1)
+    expect circle.variety("Nabo").species == "Cabbages"
+    expect circle.turn(nabica).status is :proposed
+    expect circle.reasons(galega) == [(nabo, :confirmed)]
+  })
+}
+
+test "the rest of an edit is saved, and a later edit leaves the correction waiting" with scenarios {
+  play(() => {
     circle = two_gardens()
-    _ = circle.grant("Penca", "Eira", "04-01", "04-30")
+    penca = circle.grant("Penca", "Eira", "04-01", "04-30")
     nabo = circle.grant("Nabo", "Lameiro", "04-15", "05-15")
-    _ = circle.set_species("Nabo", "Cabbages") catch _ {}
-    expect circle.reasons(circle.ask("Galega", "Eira", "05-05", "05-25")) == [(nabo, :confirmed)]
+    was = circle.variety("Nabo").details
+    first = VarietyDetails { ..was, species_id: circle.id("Cabbages"), harvest_year: 2010 }
+    second = VarietyDetails { ..first, name: "Couve-nabo", note: "From Ines" }
+    for (from, to) in [(was, first), (first, second)] {
+      expect circle.steward.send(Server.varieties.update(circle.id("Nabo"), Edit.of(from, to)))
+        == to
+      expect circle.variety("Nabo").details == to and circle.variety("Nabo").species == "Turnips"
+      expect circle.reasons(penca) == [(nabo, :confirmed)]
+    }
+  })
+}
+
+test "a variety that's waiting keeps its name in both species" with scenarios {
+  play(() => {
+    (circle, _, _) = found_cabbage()
+    expect add_variety(circle.steward, "NABO", circle.id(each("Cabbages", "Turnips")), 2020) fails e
+      and e.field == "name"
+    was = circle.variety("Nabo").details
+    renaming = Edit.of(was, VarietyDetails { ..was, name: each("Galega", "Nabiça") })
+    expect circle.steward.send(Server.varieties.update(circle.id("Nabo"), renaming)) fails e
+      and e.field == "name"
+  })
+}
+
+test "turns that cross only by two corrections hold up both" with scenarios {
+  play(() => {
+    (circle, penca, galega) = found_close()
+    nabo = circle.grant("Nabo", "Lameiro", "04-01", "04-10")
+    circle.set_species("Nabo", "Cabbages")
+    circle.rui.send(Server.turns.give_back(circle.seen(galega)))
+    expect closeness(circle) == "waiting" and circle.variety("Nabo").species == "Turnips"
+    expect circle.reasons(nabo) == [(penca, :confirmed)]
+
+    circle.set_close("Eira", "Lameiro", false)
+    expect circle.variety("Nabo").species == "Cabbages"
   })
 }

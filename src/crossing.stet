@@ -11,6 +11,12 @@ pub data Bloom {
   harvest_year: Int,
   asked_at: Moment,
   is_given_back: Bool = false,
+  waiting_species_id: Text? = none,
+}
+
+// While a correction to its species is waiting, it's of both.
+pub fn Bloom.is_of(self, species_id: Text) -> Bool {
+  @species_id == species_id or @waiting_species_id == species_id
 }
 
 // Pairs of gardens' ids. A pair counts in both directions, whichever way round it's listed.
@@ -23,16 +29,20 @@ pub fn are_close(neighbors: Neighbors, a: Text, b: Text) -> Bool {
 pub fn would_cross(a: Bloom, b: Bloom, neighbors: Neighbors) -> Bool {
   claim result == crosses(a, b, neighbors)
 
-  a.species_id == b.species_id
+  a.period.overlaps(b.period)
+    and (b.is_of(a.species_id) or (a.waiting_species_id is some(id) and b.is_of(id)))
     and a.variety_id != b.variety_id
-    and a.period.overlaps(b.period)
     and are_close(neighbors, a.garden_id, b.garden_id)
 }
 
 // The brief's rule, for claims. It shares no code with `would_cross`, so that a slip there is
 // caught.
 pub spec fn crosses(a: Bloom, b: Bloom, neighbors: Neighbors) -> Bool {
-  if a.species_id != b.species_id or a.variety_id == b.variety_id { return false }
+  share_a_species = a.species_id == b.species_id
+    or a.waiting_species_id == b.species_id
+    or b.waiting_species_id == a.species_id
+    or (a.waiting_species_id is not none and a.waiting_species_id == b.waiting_species_id)
+  if not share_a_species or a.variety_id == b.variety_id { return false }
   if a.period.last < b.period.first or b.period.last < a.period.first { return false }
   a.garden_id == b.garden_id
     or neighbors.has((a.garden_id, b.garden_id))

@@ -2,7 +2,7 @@
 import calls { CallError, Edit, Seen }
 import server/scenarios { Checkpoint, TestClient, wait }
 import ./gardens { GardenDetails }
-import ./model { Model, Person, Preview, Seed, Step, Told, Wish, plus }
+import ./model { Model, Person, Preview, Seed, Step, Told, Wish }
 import ./outlook
 import ./people { id_of }
 import ./requests { Request }
@@ -70,7 +70,7 @@ pub fn Driver.client(self, who: Person) -> TestClient {
 }
 
 pub fn Driver.pass_days(edit self, edit model: Model, count: Int) {
-  model.today = plus(model.today, count)
+  model.pass_days(count)
   @circle.pass_days(count)
 }
 
@@ -139,6 +139,22 @@ pub fn Driver.check_screens(self, model: Model, who: Person, year: Int) {
     expect proposal.granted.map(as_told) == in_season.filter(it => it.status is :proposed)
     expect proposal.passed_over.map(as_told) == in_season.filter(it => it.status is :clashing)
     expect proposal.to_confirm == model.to_confirm(proposal.year)
+  }
+}
+
+// Checks which gardens are close and each variety's species, both in effect and waiting.
+pub fn Driver.check_records(self, model: Model, who: Person) {
+  listed = @client(who).send(Server.gardens.list())
+  for (a, b) in listed.flat_map(a => listed.map(b => (a, b))) {
+    pairs: List<(Text, Text)> = [(a.details.name, b.details.name), (b.details.name, a.details.name)]
+    is_waiting = pairs.any(pair => model.corrections.has(:close(pair)))
+    expect a.waiting_ids.has(b.id) == is_waiting
+    expect a.neighbor_ids.has(b.id) == (pairs.any(pair => model.close.has(pair)) and not is_waiting)
+  }
+
+  for variety in @client(who).send(Server.varieties.list()) {
+    expect variety.species == model.species_of(variety.details.name)[0]
+    expect variety.details == @variety(variety.details.name, model.seed(variety.details.name))
   }
 }
 

@@ -5,12 +5,13 @@ import server/private_rows { Private }
 import ./access
 import ./access { Member }
 import ./account
+import ./corrections
 import ./crossing { are_close }
 import ./roles
 import ./roles { Role }
 import ./spelling { is_same_name }
 import ./state { Garden, Name, Note, State, database }
-import ./turns
+import ./today { today }
 
 pub data GardenDetails {
   name: Name,
@@ -25,18 +26,24 @@ pub data ListedGarden {
   details: GardenDetails,
   grower_names: List<Text>,
   neighbor_ids: List<Text>,
+  waiting_ids: List<Text>,  // Those that a waiting correction says are close too.
   is_mine: Bool,
 }
 
 export query list(user: User, db: State) -> List<ListedGarden> {
   member = access.member(user)
   (gardens, neighbors) = (access.all_gardens(db, member), access.neighbors(db, member))
-  gardens.map((id, saved) => ListedGarden {
-    id,
-    details: details_of(db, member, id, saved),
-    grower_names: saved.grower_ids.map(grower_id => account.name_of(db, grower_id)),
-    neighbor_ids: gardens.keys().filter(other => other != id and are_close(neighbors, id, other)),
-    is_mine: db.grows_in(member.id, id),
+  in_effect = access.neighbors_in_effect(db, member)
+  gardens.map((id, saved) => {
+    near = gardens.keys().filter(other => other != id and are_close(neighbors, id, other))
+    ListedGarden {
+      id,
+      details: details_of(db, member, id, saved),
+      grower_names: saved.grower_ids.map(grower_id => account.name_of(db, grower_id)),
+      neighbor_ids: near.filter(other => are_close(in_effect, id, other)),
+      waiting_ids: near.filter(other => not are_close(in_effect, id, other)),
+      is_mine: db.grows_in(member.id, id),
+    }
   })
 }
 
@@ -92,7 +99,10 @@ export mutation set_close(
   is_close: Bool,
 ) {
   // Whatever turns there are, what a steward says of two gardens is kept.
-  claim succeeds == (ids.0 != ids.1 and (old db).gardens.row(ids.0) is not none and (old db).gardens.row(ids.1) is not none)
+  claim succeeds
+    == (ids.0 != ids.1
+      and (old db).gardens.row(ids.0) is not none
+      and (old db).gardens.row(ids.1) is not none)
   claim if succeeds {
     (db.neighbors.row(if ids.0 < ids.1 { ids } else { (ids.1, ids.0) }) is not none) == is_close
   }
@@ -102,9 +112,14 @@ export mutation set_close(
   if id == other_id { fail calls.invalid("Choose two different gardens.") }
 
   pair = if id < other_id { (id, other_id) } else { (other_id, id) }
-  if not is_close { return db.neighbors.remove(pair) }
-  db.neighbors.put(pair, true)
-  turns.check_still_apart(db, tx.now)
+  if not is_close {
+    db.neighbors.remove(pair)
+  } else if not db.neighbors.has(pair) {
+    // It begins by waiting, which is for no time if nothing holds it up.
+    db.neighbors.put(pair, false)
+  }
+
+  corrections.settle(edit db, today(tx.now))
 }
 
 // Takes someone whose account is going off the list of each garden that they're in.

@@ -33,6 +33,7 @@ test "the server agrees with a plain model through a long history" (seed: u32) w
         start([])
       }
 
+      driver.check_records(model, one_of(edit rng, Person.all))
       driver.check_screens(model, one_of(edit rng, Person.all), rng.between(2027, 2028))
     }
 
@@ -50,7 +51,7 @@ test "histories reach every status and reason, and each kind of step is accepted
     for number in 1..=history_length {
       (who, step) = draw_step(edit rng, model)
       answers.add((kind_of(step), model.take_step(who, step, number.zero_pad(3))))
-      if number % 10 == 0 { model.today = plus(model.today, 2) }
+      if number % 10 == 0 { model.pass_days(2) }
       if number % 5 != 0 { continue }
       for told in model.told(:steward) {
         statuses.add(told.status)

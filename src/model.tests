@@ -20,11 +20,16 @@ pub data Entry {
   confirmed_for: List<Person> = [],
 }
 
+// A correction that hasn't taken effect. Until it does, the variety is of its `old_species` too.
+pub type Waiting = close(gardens: (Text, Text)) | species(variety: Text, old_species: Text)
+
+// `seeds` and `close` are what the steward has said, including the `corrections` that wait.
 pub data Model {
   today: Date,
   seeds: Map<Text, Seed>,
   growers: Map<Text, List<Person>>,
   close: List<(Text, Text)>,
+  corrections: List<Waiting> = [],
   line: List<Entry> = [],  // In the order in which they were asked for, or last moved.
 }
 
@@ -50,10 +55,19 @@ pub fn Model.grows(self, who: Person, garden: Str) -> Bool {
   @growers.get(garden)?.has(who) else false
 }
 
+// The one that's in effect comes first.
+pub fn Model.species_of(self, variety: Str) -> List<Text> {
+  @corrections.filter_map(it => if it is :species(name, was) and name == variety {
+    some(was)
+  } else {
+    none
+  }) + [@seed(variety).species]
+}
+
 pub fn Model.cross(self, a: Wish, b: Wish) -> Bool {
   max(a.period.first, b.period.first) <= min(a.period.last, b.period.last)
     and a.variety != b.variety
-    and @seed(a.variety).species == @seed(b.variety).species
+    and @species_of(a.variety).any(it => @species_of(b.variety).has(it))
     and (a.garden == b.garden
       or @close.has((a.garden, b.garden))
       or @close.has((b.garden, a.garden)))
@@ -90,11 +104,37 @@ pub fn Model.to_confirm(self, year: Int) -> List<Terms> {
     .sorted_by(it => it.id)
 }
 
+// ## Corrections
+
+// The held turns that would cross by it.
+pub fn Model.holding_up(self, correction: Waiting) -> List<(Entry, Entry)> {
+  held = @held()
+  held.flat_map(a => held.map(b => (a, b))).filter(((a, b)) => {
+    @cross(a.wish, b.wish) and match correction {
+      :close(gardens) => (a.wish.garden, b.wish.garden) == gardens
+      :species(variety, _) =>
+        a.wish.variety == variety and @species_of(b.wish.variety).has(@seed(variety).species)
+    }
+  })
+}
+
+fn Model.settle(edit self) {
+  while @corrections.find_where(it => @holding_up(it).is_empty()) is some(at) {
+    _ = @corrections.remove(at)
+  }
+}
+
 // ## Steps
+
+pub fn Model.pass_days(edit self, count: Int) {
+  @today = plus(@today, count)
+  @settle()
+}
 
 // Returns whether the step is accepted. A new request is given `new_id`.
 pub fn Model.take_step(edit self, who: Person, step: Step, new_id: Text) -> Bool {
   self = @after(who, step, new_id) else return false
+  @settle()
   true
 }
 
@@ -136,13 +176,21 @@ fn Model.after(self, who: Person, step: Step, new_id: Text) -> Model? {
     }
     :set_close((a, b), is_close) => {
       if who is not :steward or a == b { return none }
+      if is_close == (@close.has((a, b)) or @close.has((b, a))) { return next }
       next.close.retain(pair => pair != (a, b) and pair != (b, a))
-      if is_close { next.close.push((a, b)) }
+      next.corrections.retain(it => it != :close((a, b)) and it != :close((b, a)))
+      if is_close {
+        next.close.push((a, b))
+        next.corrections.push(:close((a, b)))
+      }
     }
     :set_seed(variety, was, seed) => {
       if who is not :steward or was != @seed(variety) { return none }
       if seed.harvest_year > @today.year { return none }
       next.seeds[variety] = seed
+      correction: Waiting = :species(variety, @species_of(variety)[0])
+      next.corrections.retain(it => it != correction)
+      if seed.species != @species_of(variety)[0] { next.corrections.push(correction) }
     }
     :set_growers(garden, was, growers) => {
       if who is not :steward or @growers.get(garden) != was { return none }
@@ -209,7 +257,8 @@ pub fn Model.told(self, who: Person) -> List<Told> {
   @line.sorted_by(it => @seed(it.wish.variety).harvest_year).map(entry => {
     Entry { id, wish, .. } = entry
     status = @status(entry, taken)
-    in_the_way = taken.filter(it => status is :clashing and @cross(wish, it.wish))
+    in_the_way =
+      taken.filter(it => (status is :clashing or taken.has(entry)) and @cross(wish, it.wish))
     is_offered_dates = status is :clashing and @grows(who, wish.garden)
     Told {
       id,

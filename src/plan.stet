@@ -59,22 +59,24 @@ pub fn Plan.is_granted(self, id: Str) -> Bool {
 
 // Whatever is held or proposed that this would cross with.
 pub fn Plan.clashes(self, request: Bloom) -> List<Bloom> {
-  crossing.clashes(request, @held + @proposal.granted, @neighbors)
+  crossing.clashes(request, @held, @neighbors)
+    + crossing.clashes(request, @proposal.granted, @neighbors)
 }
 
 pub fn Plan.free_period(self, request: Bloom, today: Date) -> Period? {
   free_dates.nearest(request, @held + @proposal.granted, @neighbors, today)
 }
 
-// Finds two held turns that would cross.
+// Finds two held turns that would cross, going by the records without the corrections that wait.
 pub fn crossing_turns(db: State, today: Date) -> (Bloom, Bloom)? {
   claim if result is none { are_apart(db, today) }
 
-  crossing.find_pair(held_turns(db, today), db.neighbor_pairs())
+  held = held_turns(db, today).map(it => Bloom { ..it, waiting_species_id: none })
+  crossing.find_pair(held, db.neighbor_pairs_in_effect())
 }
 
 // Those that are confirmed or were given back in flower, and aren't over.
-fn held_turns(db: State, today: Date) -> List<Bloom> {
+pub fn held_turns(db: State, today: Date) -> List<Bloom> {
   claim lists_held(db, today, result)
 
   blooms(db, turn => turn.holds_days(today))
@@ -106,5 +108,6 @@ pub fn bloom_of(db: State, id: Text, turn: Turn) -> Bloom {
     harvest_year: variety.harvest_year,
     asked_at: turn.asked_at,
     is_given_back: turn.stage is :given_back,
+    waiting_species_id: variety.waiting_species_id,
   }
 }

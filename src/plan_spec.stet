@@ -2,9 +2,9 @@
 import time { Date }
 import ./crossing { Bloom }
 import ./plan { Plan }
-import ./state { State, Turn }
+import ./state { State, Turn, Variety }
 
-// No two held turns would cross.
+// No two held turns would cross, unless that's by a correction that's waiting.
 pub spec fn are_apart(db: State, today: Date) -> Bool {
   every i: Text {
     every j: Text {
@@ -12,7 +12,7 @@ pub spec fn are_apart(db: State, today: Date) -> Bool {
           and db.turns.row(j) is some(b)
           and is_held(a, today)
           and is_held(b, today) {
-        not turns_cross(db, a, b)
+        not cross_in_effect(db, a, b)
       }
     }
   }
@@ -28,16 +28,30 @@ pub spec fn is_waiting(turn: Turn, today: Date) -> Bool {
   turn.stage is :requested and today <= turn.period.first
 }
 
+// This goes by all that the stewards have said, whether it has taken effect or is waiting.
 pub spec fn turns_cross(db: State, a: Turn, b: Turn) -> Bool {
   a.variety_id != b.variety_id
     and db.varieties.row(a.variety_id) is some(one)
     and db.varieties.row(b.variety_id) is some(other)
-    and one.species_id == other.species_id
+    and (is_of(other, one.species_id) or (one.waiting_species_id is some(id) and is_of(other, id)))
     and a.period.first <= b.period.last
     and b.period.first <= a.period.last
     and (a.garden_id == b.garden_id
       or db.neighbors.row((a.garden_id, b.garden_id)) is not none
       or db.neighbors.row((b.garden_id, a.garden_id)) is not none)
+}
+
+pub spec fn is_of(variety: Variety, species_id: Text) -> Bool {
+  variety.species_id == species_id or variety.waiting_species_id == species_id
+}
+
+// This leaves out the corrections that are waiting.
+pub spec fn cross_in_effect(db: State, a: Turn, b: Turn) -> Bool {
+  turns_cross(db, a, b)
+    and db.varieties.row(a.variety_id)?.species_id == db.varieties.row(b.variety_id)?.species_id
+    and (a.garden_id == b.garden_id
+      or db.neighbors.row((a.garden_id, b.garden_id)) == true
+      or db.neighbors.row((b.garden_id, a.garden_id)) == true)
 }
 
 // Whatever becomes of a turn that's in flower, it goes on holding each of its days up to today.
@@ -184,5 +198,6 @@ pub spec fn describes(db: State, bloom: Bloom, turn: Turn) -> Bool {
     and bloom.is_given_back == (turn.stage is :given_back)
     and db.varieties.row(turn.variety_id) is some(variety)
     and bloom.species_id == variety.species_id
+    and bloom.waiting_species_id == variety.waiting_species_id
     and bloom.harvest_year == variety.harvest_year
 }

@@ -3,6 +3,7 @@ import server/backend
 import server/http
 import ./account
 import ./account_mail
+import ./corrections
 import ./gardens
 import ./give_back_mail
 import ./outlook
@@ -38,6 +39,7 @@ pub fn add(edit router: backend.Router) {
   backend.add_sign_out(edit router, database)
   router.background(() => account_mail.send_codes(database))
   router.background(() => account_mail.send_links(database))
+  router.background(() => corrections.settle_daily())
   router.background(() => give_back_mail.send_queued())
   router.background(() => season_mail.send_queued())
 }

@@ -1,14 +1,22 @@
 // The tests behind `State.rules`. Each compares the State before a change with the State after it.
 import time { Date }
 import ./plan
-import ./state { State, Turn }
+import ./state { State, Turn, Variety }
 
-pub fn records_are_unchanged(before: State, after: State) -> Bool {
+// The records don't change, except that a correction which was waiting may take effect.
+pub fn corrections_only_take_effect(before: State, after: State) -> Bool {
   after.species.all_changes(before.species, (_, _, _) => false)
-    and after.varieties.all_changes(before.varieties, (_, _, _) => false)
+    and after.varieties.all_changes(before.varieties, (_, was, is_now) => {
+      was is some(variety)
+        and variety.waiting_species_id is some(species_id)
+        and is_now == Variety { ..variety, species_id, waiting_species_id: none }
+    })
     and after.gardens.all_changes(before.gardens, (_, _, _) => false)
     and after.addresses.all_changes(before.addresses, (_, _, _) => false)
-    and after.neighbors.all_changes(before.neighbors, (_, _, _) => false)
+    and after.neighbors.all_changes(
+      before.neighbors,
+      (_, was, is_now) => was == false and is_now == true,
+    )
 }
 
 // A steward can confirm or decline a request as it stands. Any other change is for its growers.
@@ -79,7 +87,7 @@ pub fn only_the_proposal_is_confirmed(before: State, after: State, today: Date) 
 // Comparing every two turns takes a while, so it's only done after a change that could matter.
 pub fn turns_stay_apart(before: State, after: State, today: Date) -> Bool {
   is_harmless = not confirms_a_turn(before, after)
-    and after.neighbors.all_changes(before.neighbors, (_, _, now_close) => now_close is none)
+    and after.neighbors.all_changes(before.neighbors, (_, _, is_in_effect) => is_in_effect != true)
     and after.varieties.all_changes(
       before.varieties,
       (_, was, is_now) => was?.species_id == is_now?.species_id,
@@ -96,7 +104,11 @@ fn confirms_a_turn(before: State, after: State) -> Bool {
 
 pub fn species_exist(before: State, after: State) -> Bool {
   State { species, varieties, .. } = after
-  varieties.all_new_values(before.varieties, it => it.species_id, id => species.has(id))
+  varieties.all_new_values(
+    before.varieties,
+    it => it.species_ids(),
+    ids => ids.all(id => species.has(id)),
+  )
     and species.all_changes(
       before.species,
       (id, _, _) => species.has(id) or not after.species_has_varieties(id),

@@ -1,10 +1,8 @@
 import calls { Edit }
 import tasks
 import server/scenarios { day, kill, move_clock, start }
-import ./gardens
 import ./main { play }
 import ./requests
-import ./varieties { VarietyDetails }
 import ./village { Village, days, village }
 
 test "a confirmed turn stays when older seed asks later, until it's given back" with scenarios {
@@ -110,35 +108,6 @@ test "a turn keeps others away through its last day, and is then over" with scen
     expect circle.turn(galega).status is :over
     expect circle.ana.send(Server.turns.give_back(circle.seen(galega))) fails e
       and e.message == "That turn is over."
-  })
-}
-
-test "gardens can't become neighbors while their turns would cross" with scenarios {
-  play(() => {
-    circle = village()
-    _ = circle.ask("Penca de Chaves", "Socalcos", "03-01", "03-02")
-    _ = circle.ask("Couve-galega", "Eira", "03-02", "03-09")
-    circle.confirm(2027)
-    joining = Server.gardens.set_close((circle.id("Eira"), circle.id("Socalcos")), true)
-    expect circle.steward.send(joining) fails e
-      and e.message.contains("Penca de Chaves in Socalcos would cross with Couve-galega in Eira")
-    move_clock(day * 2)
-    circle.steward.send(joining)
-  })
-}
-
-test "a variety can't change species while its turn would then cross" with scenarios {
-  play(() => {
-    circle = village()
-    _ = circle.ask("Penca de Chaves", "Eira", "04-01", "04-30")
-    _ = circle.ask("Pigarro", "Lameiro", "04-01", "04-30")
-    circle.confirm(2027)
-    penca = circle.steward.send(Server.varieties.list())[0]
-    change =
-      Edit.of(penca.details, VarietyDetails { ..penca.details, species_id: circle.id("Maize") })
-
-    expect circle.steward.send(Server.varieties.update(penca.id, change)) fails e
-      and e.message.contains("would cross")
   })
 }
 

@@ -28,7 +28,7 @@ pub spec fn is_true(db: State, today: Date, plan: Plan, shown: ShownTurn) -> Boo
     and shown.is_cut_short == (turn.stage is :given_back and turn.cut_from is not none)
     and (shown.status is :proposed) == grants(plan, id)
     and (shown.status is :clashing) == is_passed_over
-    and (if is_passed_over {
+    and (if is_passed_over or is_held(turn, today) {
       are_all_clashes(db, today, plan, turn, shown.clashes)
     } else {
       shown.clashes.is_empty()

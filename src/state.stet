@@ -27,11 +27,25 @@ pub type HarvestYear = Int where 1900 <= it <= 9999, "Enter a year in full, such
 // Varieties refer to a species by its id, so that a slip in spelling can't hide a clash.
 pub data Species { botanical_name: Name, common_name: Name }
 
-pub data Variety { name: Name, species_id: Text, harvest_year: HarvestYear, note: Note }
+pub data Variety {
+  name: Name,
+  species_id: Text,
+  harvest_year: HarvestYear,
+  note: Note,
+  waiting_species_id: Text? = none,  // While a correction to this is waiting, it's of both species.
+}
+
+pub fn Variety.species_ids(self) -> List<Text> {
+  if @waiting_species_id is some(id) { [@species_id, id] } else { [@species_id] }
+}
+
 pub data VarietyIndexes { species: store.Index<Text> }
 
 pub VarietyIndexes is store.Indexes<Text, Variety> {
-  fn add_keys(edit self, _id: Text, variety: Variety) { @species.add(variety.species_id) }
+  fn add_keys(edit self, _id: Text, variety: Variety) {
+    @species.add(variety.species_id)
+    if variety.waiting_species_id is some(id) { @species.add(id) }
+  }
 }
 
 pub data Garden { name: Name, village: Name, grower_ids: List<Text> }
@@ -96,7 +110,8 @@ pub type State {
   // A garden is often someone's home. Each address is kept under its garden's id, which owns it.
   pub addresses: store.Table<Text, Private<Note>> = store.Table(),
 
-  // Each pair of gardens that are close, with the lower id first. Only the keys matter.
+  // Each pair of gardens that are close, with the lower id first. The value is false while that's a
+  // correction that's waiting, and true once it has taken effect.
   pub neighbors: store.Table<(Text, Text), Bool> = store.Table(),
   pub turns: store.Table<Text, Turn, store.InMemory, TurnIndexes> = store.Table(),
 
@@ -143,7 +158,7 @@ pub State is saved_state.Stored {
     only_own_name = names.all_changes(before.names, (member_id, _, _) => member_id == tx.user_id)
     tx.guard_rule("only a steward can set someone else's name", only_own_name or is_steward)
 
-    by_steward = is_steward or rules.records_are_unchanged(before, after)
+    by_steward = is_steward or rules.corrections_only_take_effect(before, after)
     kept_by_steward = tx.keeps_rule("only a steward changes the circle's records", by_steward)
     proved require kept_by_steward
 
@@ -224,8 +239,15 @@ pub fn State.confirmed_turns_in(self, garden_id: Text) -> List<(Text, Turn)> {
     .filter(((_, turn)) => turn.stage is :confirmed)
 }
 
+// This includes the pairs that are waiting.
 pub fn State.neighbor_pairs(self) -> Neighbors {
   claim every pair: (Text, Text) { result.has(pair) == (@neighbors.row(pair) is not none) }
 
   Set.of(@neighbors.all().keys())
+}
+
+pub fn State.neighbor_pairs_in_effect(self) -> Neighbors {
+  claim every pair: (Text, Text) { result.has(pair) == (@neighbors.row(pair) == true) }
+
+  Set.of(@neighbors.all().keys().filter(pair => @neighbors.get(pair) == true))
 }

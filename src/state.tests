@@ -18,7 +18,8 @@ fn in_flower() -> Turn {
   Turn { ..turn("galega", "ana", :confirmed), period: days("02-20", "03-10") }
 }
 
-// Each garden has its grower's name, and only Ana's and Rui's are close.
+// Each garden has its grower's name, and only Ana's and Rui's are close. That Ines's is close to
+// both is waiting, and so is the fava's species.
 fn circle() -> State {
   var db = State {}
   for id in ["kale", "maize"] {
@@ -30,6 +31,10 @@ fn circle() -> State {
   }
 
   db.neighbors.put(("ana", "rui"), true)
+  db.neighbors.put(("ana", "ines"), false)
+  db.neighbors.put(("ines", "rui"), false)
+  db.species.put("bean", Species { botanical_name: "Vicia faba", common_name: "Favas" })
+  db.varieties.put("fava", Variety { ..variety("maize", 2020), waiting_species_id: "bean" })
   db.varieties.put("galega", variety("kale", 2024))
   db.varieties.put("penca", variety("kale", 2019))
   db.varieties.put("pigarro", variety("maize", 2022))
@@ -63,7 +68,7 @@ test "only a steward can set someone else's name" {
 test "only a steward changes the circle's records" {
   (user_id, table_number) = (each("rui", "steward"), each(0..5))
   broken = broken_by(user_id, db => match table_number {
-    0 => db.species.put("bean", Species { botanical_name: "Vicia faba", common_name: "Favas" })
+    0 => db.species.put("pea", Species { botanical_name: "Pisum sativum", common_name: "Peas" })
     1 => db.varieties.put("verdeal", variety("maize", 1990))
     2 => db.gardens.put("rui", Garden { name: "Horta", village: "Soajo", grower_ids: ["ana"] })
     3 => db.addresses.put("ana", Private("ana", "Here"))
@@ -71,6 +76,20 @@ test "only a steward changes the circle's records" {
   })
 
   expect if user_id == "steward" { broken == "" } else { broken.contains("the circle's records") }
+}
+
+test "anyone's change may put a waiting correction into effect, but not make or drop one" {
+  expect broken_by("", db => db.neighbors.put(("ines", "rui"), true)) == ""
+  expect broken_by("", db => db.varieties.put("fava", variety("bean", 2020))) == ""
+  kind = each(0..4)
+  broken = broken_by("rui", db => match kind {
+    0 => db.neighbors.remove(("ines", "rui"))
+    1 => db.neighbors.put(("ana", "rui"), false)
+    2 => db.varieties.put("fava", variety("maize", 2020))
+    else => db.varieties.put("fava", variety("bean", 1990))
+  })
+
+  expect broken.contains("the circle's records")
 }
 
 test "only a garden's growers ask for it, and only a steward decides" {
@@ -149,7 +168,8 @@ test "a request can't be put ahead of an earlier one, or keep its place with new
 }
 
 test "nothing refers to what's gone" {
-  expect broken_by("steward", db => db.species.remove("kale")).contains("species exists")
+  expect broken_by("steward", db => db.species.remove(each("kale", "bean")))
+    .contains("species exists")
   expect broken_by("steward", db => db.varieties.remove("verdeal")).contains("variety exists")
   expect broken_by("steward", db => db.gardens.remove("rui")).contains("garden exists")
 }

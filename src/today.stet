@@ -1,10 +1,12 @@
 import time { Date }
 import tzdata
+import zone
 
 // The date in mainland Portugal, which every member goes by, wherever they are.
-pub fn today(now: Moment) -> Date {
-  lisbon = tzdata.load("Europe/Lisbon") else panic("the zone is built in")
-  lisbon.to_local(now).date
+pub fn today(now: Moment) -> Date { lisbon().to_local(now).date }
+
+pub fn lisbon() -> zone.Zone {
+  tzdata.load("Europe/Lisbon") else panic("the zone is built in")
 }
 
 fn today_at(moment: Str) -> Text { "{today(time.parse(moment) else panic("not a time"))}" }

@@ -6,6 +6,7 @@ import ../share/period { Period }
 import ./access
 import ./access { Member, TurnAction }
 import ./account
+import ./corrections
 import ./crossing { Bloom }
 import ./give_back_mail
 import ./plan { Plan }
@@ -59,7 +60,7 @@ pub data ShownTurn {
   status: Status,
   // It was given back in flower, and keeps the days that are left in its period.
   is_cut_short: Bool,
-  clashes: List<Clash>,
+  clashes: List<Clash>,  // A held turn has these only by a correction that's waiting.
   free_period: Period?,  // Dates to suggest, for one's own request that clashes.
   is_mine: Bool,
   actions: List<TurnAction>,
@@ -89,19 +90,7 @@ export mutation give_back(user: User, edit db: State, edit tx: Tx, seen: Seen<Te
   seen.check_unchanged(terms_of(id, saved))
   db.turns.put(id, saved.given_back(today(tx.now)))
   give_back_mail.queue(db, edit tx, id, saved)
-}
-
-// Refuses a correction to the records that has brought two confirmed turns together.
-pub fn check_still_apart(db: State, now: Moment) {
-  (a, b) = plan.crossing_turns(db, today(now)) else return
-  (one, other) = (crop_of(db, a), crop_of(db, b))
-  fail calls.invalid(
-    `{variety} in {garden} would cross with {other_variety} in {other_garden}. Both turns are confirmed, so one has to be given back first.`
-  )
-    .with_value("variety", one.variety)
-    .with_value("garden", one.garden)
-    .with_value("other_variety", other.variety)
-    .with_value("other_garden", other.garden)
+  corrections.settle(edit db, today(tx.now))
 }
 
 // They come in the order in which the planner takes them.
@@ -156,7 +145,11 @@ fn shown_turn(
     terms: terms_of(bloom.id, turn),
     status,
     is_cut_short: turn.is_cut_short(),
-    clashes: if status is :clashing { clashes_of(db, current, bloom) } else { [] },
+    clashes: if status is :clashing or turn.holds_days(this_day) {
+      clashes_of(db, current, bloom)
+    } else {
+      []
+    },
     free_period: if status is :clashing and is_mine {
       current.free_period(bloom, this_day)
     } else {

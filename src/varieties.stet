@@ -3,17 +3,18 @@ import calls { Edit, Seen }
 import server/backend { Now, Staff, Tx, User }
 import ../share/period { Period }
 import ./access
+import ./corrections
 import ./spelling { is_same_name }
 import ./state { HarvestYear, Name, Note, State, Variety }
 import ./today { today }
-import ./turns
 
+// `species_id` is what a steward last chose, even if that correction is waiting.
 pub data VarietyDetails { name: Name, species_id: Text, harvest_year: HarvestYear, note: Note = "" }
 
 pub data ListedVariety {
   key id: Text,
   details: VarietyDetails,
-  species: Text,
+  species: Text,  // The one that's in effect.
   seed_age: Int,
   next_turn: Period?,  // The first confirmed turn that isn't over.
   flowered_in: Int?,   // The year in which a turn ended, if that's since the last recorded harvest.
@@ -71,8 +72,8 @@ export mutation remove(_: Staff, edit db: State, id: Text, seen: Seen<VarietyDet
 }
 
 fn details_of(saved: Variety) -> VarietyDetails {
-  Variety { name, species_id, harvest_year, note } = saved
-  VarietyDetails { name, species_id, harvest_year, note }
+  Variety { name, species_id, harvest_year, note, waiting_species_id } = saved
+  VarietyDetails { name, species_id: waiting_species_id else species_id, harvest_year, note }
 }
 
 fn save(edit db: State, id: Str, details: VarietyDetails, now: Moment) {
@@ -85,12 +86,31 @@ fn save(edit db: State, id: Str, details: VarietyDetails, now: Moment) {
     fail calls.invalid("That year hasn't come yet.", "harvest_year")
   }
 
-  // A variety that was listed twice would be kept apart from itself.
-  siblings = db.varieties.all_with_key(it => it.species, species_id).to_map()
-  if siblings.any((other_id, other) => other_id != id and is_same_name(other.name, name)) {
-    fail calls.invalid("That species already has a variety of this name.", "name")
-  }
+  // Another species begins by waiting, which is for no time if nothing holds it up.
+  in_effect = db.varieties.get(id)?.species_id else species_id
+  waiting_species_id = if species_id != in_effect { some(species_id) } else { none }
+  db.varieties.put(id, Variety {
+    name,
+    species_id: in_effect,
+    harvest_year,
+    note,
+    waiting_species_id,
+  })
 
-  db.varieties.put(id, Variety { name, species_id, harvest_year, note })
-  turns.check_still_apart(db, now)
+  corrections.settle(edit db, today(now))
+  check_name(db, id)
+}
+
+// A variety that was listed twice would be kept apart from itself. While a correction waits, it may
+// end up in either species.
+fn check_name(db: State, id: Str) {
+  variety = db.varieties.get(id) else panic("it has just been saved")
+  for species_id in variety.species_ids() {
+    siblings = db.varieties.all_with_key(it => it.species, species_id).to_map()
+    if siblings.any(
+      (other_id, other) => other_id != id and is_same_name(other.name, variety.name)
+    ) {
+      fail calls.invalid("That species already has a variety of this name.", "name")
+    }
+  }
 }

@@ -69,7 +69,12 @@ pub fn Village.variety(self, name: Str) -> ListedVariety {
 
 pub fn Village.set_species(self, variety: Str, kind: Str) {
   was = @variety(variety).details
-  _ = @steward.send(Server.varieties.update(@id(variety), Edit.of(was, VarietyDetails { ..was, species_id: @id(kind) })))
+  _ = @steward.send(
+    Server.varieties.update(
+      @id(variety),
+      Edit.of(was, VarietyDetails { ..was, species_id: @id(kind) }),
+    )
+  )
 }
 
 // `accounts` are what comes before the @ in their addresses.
@@ -110,6 +115,7 @@ fn Village.add_variety(edit self, name: Name, kind: Str, harvest_year: HarvestYe
 // Everyone signs in again, since a session only lasts a month.
 pub fn Village.pass_days(edit self, count: Int) {
   move_clock(day * count)
+  wait(3s)  // The server's jobs notice the date in this time.
   @steward = signed_in("admin")
   @ana = signed_in("ana")
   @rui = signed_in("rui")

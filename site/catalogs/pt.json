@@ -382,6 +382,5 @@
   "text: Your last change may not have been saved before you left. Please check.": "A sua última alteração pode não ter sido guardada antes de sair. Verifique.",
   "text: Your last change wasn't saved before you left.": "A sua última alteração não foi guardada antes de sair.",
   "text: {name} is already listed, and all its forms can cross.": "{name} já está registada, e todas as suas formas se podem cruzar.",
-  "text: {reason} An earlier try may have been saved, so please check.": "{reason} Uma tentativa anterior pode ter sido guardada. Verifique.",
-  "text: {variety} in {garden} would cross with {other_variety} in {other_garden}. Both turns are confirmed, so one has to be given back first.": "{variety} em {garden} cruzaria com {other_variety} em {other_garden}. Os dois turnos estão confirmados, por isso um tem de ser devolvido primeiro."
+  "text: {reason} An earlier try may have been saved, so please check.": "{reason} Uma tentativa anterior pode ter sido guardada. Verifique."
 }

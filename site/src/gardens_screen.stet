@@ -94,8 +94,8 @@ fn list_or(names: [Text], if_empty: Str) -> Text {
 // The box changes at once, and goes back if the server refuses.
 view NeighborBox(garden: ListedGarden, other: ListedGarden) {
   live pair = (garden.id, other.id)
-  live is_close =
-    Server.gardens.set_close.pending_for(@pair)?.is_close else garden.neighbor_ids.has(other.id)
+  live is_saved = garden.neighbor_ids.has(other.id) or garden.waiting_ids.has(other.id)
+  live is_close = Server.gardens.set_close.pending_for(@pair)?.is_close else @is_saved
 
   <label>
     <input

@@ -1,0 +1,62 @@
+// A steward's corrections to the records. One by which held turns would cross waits for them, and
+// meanwhile counts for every request.
+import time { Date }
+import server/jobs
+import ./crossing { Bloom, Neighbors }
+import ./plan
+import ./state { State, database }
+import ./today { lisbon, today }
+
+// `close` has the gardens' ids, with the lower first.
+pub type Correction = close(pair: (Text, Text)) | species(variety_id: Text, species_id: Text)
+
+// Puts into effect each one that nothing holds up. Call this after any change that may free one.
+pub fn settle(edit db: State, this_day: Date) {
+  // A variety that leaves a species can free another correction, so this may take several rounds.
+  loop {
+    ready = unblocked(db, this_day)
+    if ready.is_empty() { return }
+    for correction in ready { take_effect(edit db, correction) }
+  }
+}
+
+// Turns end at midnight. If this runs late, a correction just goes on counting as it did.
+pub fn settle_daily() {
+  jobs.daily(database, "settle corrections", lisbon(), (db, tx) => settle(edit db, today(tx.now)))
+}
+
+fn waiting(db: State) -> List<Correction> {
+  pairs = db.neighbors.all().to_list().filter(((_, is_in_effect)) => not is_in_effect)
+  pairs.map(((pair, _)) => Correction.close(pair)) + db.varieties.all()
+    .to_list()
+    .filter_map(((id, variety)) => Correction.species(id, try variety.waiting_species_id))
+}
+
+fn unblocked(db: State, this_day: Date) -> List<Correction> {
+  all_waiting = waiting(db)
+  if all_waiting.is_empty() { return [] }
+  (held, neighbors) = (plan.held_turns(db, this_day), db.neighbor_pairs())
+  all_waiting.filter(it => holdups(it, held, neighbors).is_empty())
+}
+
+// Each two of the held turns that would cross by it. The other waiting corrections count too, so
+// two turns that cross only by two corrections hold up both.
+fn holdups(correction: Correction, held: [Bloom], neighbors: Neighbors) -> List<(Bloom, Bloom)> {
+  (ones, others) = match correction {
+    :close((a, b)) => (held.filter(it => it.garden_id == a), held.filter(it => it.garden_id == b))
+    :species(variety_id, species_id) =>
+      (held.filter(it => it.variety_id == variety_id), held.filter(it => it.is_of(species_id)))
+  }
+
+  ones.flat_map(one => crossing.clashes(one, others, neighbors).map(other => (one, other)))
+}
+
+fn take_effect(edit db: State, correction: Correction) {
+  match correction {
+    :close(pair) => db.neighbors.put(pair, true)
+    :species(variety_id, species_id) => _ = db.varieties.update(variety_id, variety => {
+      variety.species_id = species_id
+      variety.waiting_species_id = none
+    })
+  }
+}
