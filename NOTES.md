@@ -53,8 +53,8 @@ The brief is silent on these. Each says what the app does today.
 - Marking two gardens as close, or changing a variety's species, *waits* if turns that hold their
   days would cross by it. For every request the gardens are close at once, or the variety is of both
   species. The rest of an edit to the variety is saved as usual.
-- Each turn that holds it up says which it would cross with. Two turns that cross only by two
-  corrections hold up both.
+- Each turn that holds it up says which it would cross with, and their growers are mailed once for
+  each correction. Two turns that cross only by two corrections hold up both.
 - It takes effect by itself as soon as nothing holds it up. When that's because a turn has ended,
   it's within moments of midnight, or of the server's next start.
 - Turns that are over hold nothing up, so past years can show overlaps that nobody knew of then.

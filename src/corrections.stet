@@ -1,5 +1,6 @@
 // A steward's corrections to the records. One by which held turns would cross waits for them, and
 // meanwhile counts for every request.
+import json { Json }
 import time { Date }
 import server/jobs
 import ./crossing { Bloom, Neighbors }
@@ -9,6 +10,31 @@ import ./today { lisbon, today }
 
 // `close` has the gardens' ids, with the lower first.
 pub type Correction = close(pair: (Text, Text)) | species(variety_id: Text, species_id: Text)
+
+pub Correction is Json
+
+// The same, by the names that people know. A species has its botanical name, which is its own.
+pub type Named = close(garden: Text, other: Text) | species(variety: Text, species: Text)
+
+pub fn names_in(db: State, correction: Correction) -> Named {
+  match correction {
+    :close((a, b)) => :close(garden_name(db, a), garden_name(db, b))
+    :species(variety_id, species_id) => :species(
+      db.varieties.get(variety_id)?.name else panic("a turn's variety exists"),
+      db.species.get(species_id)?.botanical_name else panic("a variety's species exists"),
+    )
+  }
+}
+
+fn garden_name(db: State, id: Text) -> Text {
+  db.gardens.get(id)?.name else panic("a turn's garden exists")
+}
+
+// Each two turns that it's waiting for. There are none if it isn't waiting.
+pub fn held_up_by(db: State, correction: Correction, this_day: Date) -> List<(Bloom, Bloom)> {
+  if not waiting(db).has(correction) { return [] }
+  holdups(correction, plan.held_turns(db, this_day), db.neighbor_pairs())
+}
 
 // Puts into effect each one that nothing holds up. Call this after any change that may free one.
 pub fn settle(edit db: State, this_day: Date) {

@@ -5,6 +5,7 @@ import server/private_rows { Private }
 import ./access
 import ./access { Member }
 import ./account
+import ./correction_mail
 import ./corrections
 import ./crossing { are_close }
 import ./roles
@@ -112,14 +113,13 @@ export mutation set_close(
   if id == other_id { fail calls.invalid("Choose two different gardens.") }
 
   pair = if id < other_id { (id, other_id) } else { (other_id, id) }
-  if not is_close {
-    db.neighbors.remove(pair)
-  } else if not db.neighbors.has(pair) {
-    // It begins by waiting, which is for no time if nothing holds it up.
-    db.neighbors.put(pair, false)
-  }
+  is_new = is_close and not db.neighbors.has(pair)
+  if not is_close { db.neighbors.remove(pair) }
 
+  // It begins by waiting, which is for no time if nothing holds it up.
+  if is_new { db.neighbors.put(pair, false) }
   corrections.settle(edit db, today(tx.now))
+  if is_new { correction_mail.queue(db, edit tx, :close(pair)) }
 }
 
 // Takes someone whose account is going off the list of each garden that they're in.

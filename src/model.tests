@@ -21,6 +21,7 @@ pub data Entry {
 }
 
 // A correction that hasn't taken effect. Until it does, the variety is of its `old_species` too.
+// The gardens come in the order in which they were added.
 pub type Waiting = close(gardens: (Text, Text)) | species(variety: Text, old_species: Text)
 
 // `seeds` and `close` are what the steward has said, including the `corrections` that wait.
@@ -181,7 +182,8 @@ fn Model.after(self, who: Person, step: Step, new_id: Text) -> Model? {
       next.corrections.retain(it => it != :close((a, b)) and it != :close((b, a)))
       if is_close {
         next.close.push((a, b))
-        next.corrections.push(:close((a, b)))
+        in_order = @growers.keys().filter(it => it == a or it == b)
+        next.corrections.push(:close((in_order[0], in_order[1])))
       }
     }
     :set_seed(variety, was, seed) => {
@@ -332,7 +334,9 @@ pub fn Model.preview(self, who: Person, step: Step) -> Preview? {
 // Each mail's lines, for someone who has a reason to hear of the step that led here from `before`.
 pub fn Model.mail(self, to: Person, before: Model, by: Person, step: Step) -> List<List<Text>> {
   confirmation = if step is :confirm(year, seen) { @confirmation_mail(to, year, seen) } else { [] }
-  [confirmation, @give_back_mail(to, before, by)].filter(lines => not lines.is_empty())
+  [confirmation, @give_back_mail(to, before, by), @correction_mail(to, before)].filter(
+    lines => not lines.is_empty()
+  )
 }
 
 fn Model.confirmation_mail(self, to: Person, year: Int, confirmed: [Terms]) -> List<Text> {
@@ -360,6 +364,35 @@ fn Model.give_back_mail(self, to: Person, before: Model, by: Person) -> List<Tex
       "  Por / By: {["Steward", "Ana", "Rui", "Ines"][Int(by)]}",
       "Já não pode deixar florir esta cultura. / This crop may no longer flower.",
     ])
+}
+
+// This goes by what has begun to wait, whichever step did it.
+fn Model.correction_mail(self, to: Person, before: Model) -> List<Text> {
+  new = @corrections.filter(
+    it => not before.corrections.has(it) or before.heading(it) != @heading(it)
+  )
+  new.flat_map(correction => {
+    var lines = List<Text>()
+    for (a, b) in @holding_up(correction) {
+      (own, other) =
+        copy [(a, b), (b, a)].first_where(it => @grows(to, it.0.wish.garden)) else continue
+      lines.push("O seu turno / Your turn: {in_words(own.wish)}")
+      lines.push("  Cruzaria com / Would cross with: {in_words(other.wish)}")
+    }
+
+    closing = "Os turnos confirmados mantêm-se, a menos que sejam devolvidos. / Confirmed turns stay unless they're given back."
+    if lines.is_empty() { [] } else { [@heading(correction), closing] + lines }
+  })
+}
+
+fn Model.heading(self, correction: Waiting) -> Text {
+  match correction {
+    :close((a, b)) => "Afinal estão perto / These are close after all: {a}, {b}"
+    :species(variety, _) => {
+      species = if @seed(variety).species == "Maize" { "Zea mays" } else { "Brassica oleracea" }
+      "Afinal é de outra espécie / This is of another species after all: {variety}, {species}"
+    }
+  }
 }
 
 fn Model.clash_lines(self, turn: Told) -> List<Text> {

@@ -3,6 +3,7 @@ import server/backend
 import server/http
 import ./account
 import ./account_mail
+import ./correction_mail
 import ./corrections
 import ./gardens
 import ./give_back_mail
@@ -40,6 +41,7 @@ pub fn add(edit router: backend.Router) {
   router.background(() => account_mail.send_codes(database))
   router.background(() => account_mail.send_links(database))
   router.background(() => corrections.settle_daily())
+  router.background(() => correction_mail.send_queued())
   router.background(() => give_back_mail.send_queued())
   router.background(() => season_mail.send_queued())
 }

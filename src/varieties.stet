@@ -3,6 +3,7 @@ import calls { Edit, Seen }
 import server/backend { Now, Staff, Tx, User }
 import ../share/period { Period }
 import ./access
+import ./correction_mail
 import ./corrections
 import ./spelling { is_same_name }
 import ./state { HarvestYear, Name, Note, State, Variety }
@@ -56,8 +57,13 @@ export mutation update(
   change: Edit<VarietyDetails>,
 ) -> VarietyDetails {
   saved = db.varieties.get(id) else fail calls.not_found("That variety has been removed.")
-  details = change.over(details_of(saved))
+  was = details_of(saved)
+  details = change.over(was)
   save(edit db, id, details, tx.now)
+  if details.species_id != was.species_id {
+    correction_mail.queue(db, edit tx, :species(id, details.species_id))
+  }
+
   details
 }
 

@@ -1,0 +1,67 @@
+import calls { Edit }
+import server/scenarios { checkpoint, kill, start, wait }
+import ./main { play }
+import ./season_mail { mails_to }
+import ./varieties { VarietyDetails }
+import ./village { two_gardens }
+
+test "the growers of turns that hold up a correction get one mail each" with scenarios {
+  play(() => {
+    var circle = two_gardens(are_close: false)
+    _ = circle.grant("Penca", "Eira", "04-01", "04-30")
+    _ = circle.grant("Galega", "Lameiro", "04-15", "05-15")
+    since = checkpoint()
+    circle.set_close("Eira", "Lameiro")
+    wait(20s)
+
+    // None of these is a reason for another.
+    circle.set_close("Lameiro", "Eira")
+    kill()
+    start([])
+    circle.pass_days(61)
+    wait(20s)
+
+    expect mails_to("ana", since) == [
+      [
+        "Afinal estão perto / These are close after all: Eira, Lameiro",
+        "O seu turno / Your turn: Penca, Eira, 2027-04-01 – 2027-04-30",
+        "  Cruzaria com / Would cross with: Galega, Lameiro, 2027-04-15 – 2027-05-15",
+        "Os turnos confirmados mantêm-se, a menos que sejam devolvidos. / Confirmed turns stay unless they're given back.",
+        "",
+        "https://app.example/turns",
+      ],
+    ]
+    expect mails_to("rui", since).map(lines => lines[1])
+      == ["O seu turno / Your turn: Galega, Lameiro, 2027-04-15 – 2027-05-15"]
+    expect since.outgoing_calls("MAIL").size == 2
+  })
+}
+
+test "a correction to a species is mailed once, however many turns and later edits there are"
+    with scenarios {
+  play(() => {
+    circle = two_gardens()
+    _ = circle.grant("Penca", "Eira", "04-01", "04-20")
+    _ = circle.grant("Galega", "Eira", "05-01", "05-20")
+    _ = circle.grant("Nabo", "Lameiro", "04-15", "05-15")
+    since = checkpoint()
+    circle.set_species("Nabo", "Cabbages")
+    was = circle.variety("Nabo").details
+    noting = Edit.of(was, VarietyDetails { ..was, note: "From Ines" })
+    _ = circle.steward.send(Server.varieties.update(circle.id("Nabo"), noting))
+    wait(20s)
+
+    expect mails_to("ana", since)
+        .map(lines => lines[..5].map(line => Text(line.cut_text(" / ").1 else "")))
+      == [
+        [
+          "This is of another species after all: Nabo, Brassica oleracea",
+          "Your turn: Penca, Eira, 2027-04-01 – 2027-04-20",
+          "Would cross with: Nabo, Lameiro, 2027-04-15 – 2027-05-15",
+          "Your turn: Galega, Eira, 2027-05-01 – 2027-05-20",
+          "Would cross with: Nabo, Lameiro, 2027-04-15 – 2027-05-15",
+        ],
+      ]
+    expect mails_to("rui", since).size == 1 and since.outgoing_calls("MAIL").size == 2
+  })
+}
