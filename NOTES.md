@@ -46,8 +46,8 @@ The brief is silent on these. Each says what the app does today.
 |-|-|-|
 | A visitor | The sign-in form | Joins |
 | A newcomer | Their own name | Waits for a steward to let them in |
-| A grower | Every garden, variety, request and turn, and the address of their own gardens | Asks for turns in their own gardens, moves or withdraws those requests, and gives those turns back |
-| A steward | All that, and every garden's address and everyone's email | Records species, varieties, gardens, their growers and their neighbors. Lets people in, declines requests and confirms seasons. Is also a grower in any garden that lists them |
+| A grower | Every garden, variety, request, turn and waiting correction, and the address of their own gardens | Asks for turns in their own gardens, moves or withdraws those requests, and gives those turns back |
+| A steward | All that, and every garden's address and everyone's email | Records species, varieties, gardens, their growers and their neighbors, and drops waiting corrections. Lets people in, declines requests and confirms seasons. Is also a grower in any garden that lists them |
 
 ## Corrections that wait
 - Marking two gardens as close, or changing a variety's species, *waits* if turns that hold their
@@ -57,6 +57,9 @@ The brief is silent on these. Each says what the app does today.
   each correction. Two turns that cross only by two corrections hold up both.
 - It takes effect by itself as soon as nothing holds it up. When that's because a turn has ended,
   it's within moments of midnight, or of the server's next start.
+- Until then every grower sees it and those turns, on the calendar and with the gardens and the
+  seeds. A steward can drop it there, or by unticking the garden or choosing the old species again.
+  Nobody is mailed when it's dropped or takes effect.
 - Turns that are over hold nothing up, so past years can show overlaps that nobody knew of then.
 - A variety has at most one correction waiting, and choosing a third species replaces it. Meanwhile
   its name has to be its own in both species.

@@ -132,6 +132,12 @@ button.turn-line:hover { background: color-mix(in oklab, var(--ochre) 8%, transp
 .free-dates svg { flex: none; color: var(--primary-text) }
 .free-dates span { flex: 0 1 auto; max-width: calc(100% - 2rem) }
 
+.correction { display: grid; gap: .5rem; border-color: var(--ochre); overflow-wrap: anywhere }
+.correction > *, .correction li { margin: 0 }
+.correction header { display: flex; align-items: center; gap: .6rem }
+.correction header svg { flex: none; color: var(--ochre) }
+.correction h2 { flex: 1; font-size: 1.15rem }
+
 /* ## Seeds */
 
 .seed-age { display: inline-flex; align-items: center; gap: .75rem }

@@ -4,6 +4,7 @@ import server/request_search
 import server/scenarios { TestClient, anonymous }
 import server/two_worlds
 import ./account { joined }
+import ./corrections
 import ./gardens { GardenDetails, add_garden }
 import ./main { play }
 import ./people { first_steward, invited }
@@ -22,6 +23,7 @@ test "each route keeps users apart" with scenarios {
   access_test.run(play, set_up_users, [
     :shared("/_calls/account/join"),
     :shared("/_calls/reset/*"),
+    :shared("/_calls/corrections/list"),
     :shared("/_calls/gardens/list"),
     :shared("/_calls/gardens/untended"),
     :shared("/_calls/outlook/*"),
@@ -78,6 +80,7 @@ test "a neighbor can't tell what a garden's address is" with scenarios {
 fn try_for_stewards(outsider: TestClient) {
   variety = VarietyDetails { name: "Penca", species_id: "any", harvest_year: 2020 }
   for client in [outsider, anonymous()] {
+    _ = client.post_call(Server.corrections.drop(:species("any", "any")))
     _ = client.post_call(Server.seasons.confirm(2027, Seen.of([])))
     _ = client.post_call(Server.varieties.update("any", Edit.of(variety, variety)))
   }
@@ -89,6 +92,7 @@ const only_for_members =
   "/_calls/* except /_calls/account/* /_calls/reset/* /_calls/session /_calls/sign_out"
 
 const only_for_stewards: List<Text> = [
+  "/_calls/corrections/* except /_calls/corrections/list",
   "/_calls/gardens/* except /_calls/gardens/list /_calls/gardens/untended",
   "/_calls/people/*",
   "/_calls/requests/decline",
@@ -123,11 +127,34 @@ fn set_up_users(name: Str) -> Customer {
 fn set_up_garden(steward: TestClient, grower: TestClient, grower_ids: List<Text>, name: Str) {
   label = Name.of(name) else panic("it's short enough")
   garden_id = add_garden(steward, label, grower_ids, address: "Rua da Fonte 3")
-  variety_id = add_variety(steward, label, add_species(steward, label, label), 2020)
+  species_id = add_species(steward, label, label)
+  variety_id = add_variety(steward, label, species_id, 2020)
   request = Request { garden_id, variety_id, period: days("04-01", "04-30") }
   _ = grower.send(Server.requests.add(request))
+  other = Name.of("Other {name}") else panic("it's short enough")
+  details = VarietyDetails {
+    name: other,
+    species_id: add_species(steward, other, other),
+    harvest_year: 2020,
+  }
+
+  other_id = steward.send(Server.varieties.add(details))
+  turn_id = grower.send(Server.requests.add(Request { ..request, variety_id: other_id }))
   proposal = Seen.of(steward.send(Server.seasons.proposals())[0].to_confirm)
   steward.send(Server.seasons.confirm(2027, proposal))
+
+  // A correction waits and is dropped, and then one of the turns that held it up is given back.
+  _ = steward.send(Server.varieties.update(other_id, Edit.of(details, VarietyDetails {
+    ..details,
+    species_id,
+  })))
+
+  steward.send(Server.corrections.drop(:species(other_id, species_id)))
+  grower.send(Server.turns.give_back(Seen.of(Terms {
+    id: turn_id,
+    period: request.period,
+    stage: :confirmed,
+  })))
 
   // The access test copies a request from the top of the proposals, which list everyone's. So the
   // second customer asks for an earlier season, and finds its own there.

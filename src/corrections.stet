@@ -1,12 +1,17 @@
 // A steward's corrections to the records. One by which held turns would cross waits for them, and
 // meanwhile counts for every request.
+import calls
 import json { Json }
 import time { Date }
+import server/backend { Now, Staff, Tx, User }
 import server/jobs
+import ./access
 import ./crossing { Bloom, Neighbors }
 import ./plan
 import ./state { State, database }
 import ./today { lisbon, today }
+import ./turns { Crop }
+import ./turns
 
 // `close` has the gardens' ids, with the lower first.
 pub type Correction = close(pair: (Text, Text)) | species(variety_id: Text, species_id: Text)
@@ -15,6 +20,43 @@ pub Correction is Json
 
 // The same, by the names that people know. A species has its botanical name, which is its own.
 pub type Named = close(garden: Text, other: Text) | species(variety: Text, species: Text)
+
+pub data ListedCorrection {
+  correction: Correction,
+  named: Named,
+  turns: List<Crop>,  // Those that hold it up, in the order of their first days.
+}
+
+export query list(user: User, db: State, now: Now) -> List<ListedCorrection> {
+  _ = access.member(user)
+  all_waiting = waiting(db)
+  if all_waiting.is_empty() { return [] }
+  (held, neighbors) = (plan.held_turns(db, today(now)), db.neighbor_pairs())
+  all_waiting.map(correction => {
+    ids = Set.of(holdups(correction, held, neighbors).flat_map(((a, b)) => [a.id, b.id]))
+    crops = held.filter(it => ids.has(it.id)).map(it => turns.crop_of(db, it))
+    ListedCorrection {
+      correction,
+      named: names_in(db, correction),
+      turns: crops.sorted_by(it => it.period.first),
+    }
+  })
+}
+
+// A screen that's out of date mustn't undo one that has taken effect.
+export mutation drop(_: Staff, edit db: State, edit tx: Tx, correction: Correction) {
+  if held_up_by(db, correction, today(tx.now)).is_empty() {
+    fail calls.invalid("That correction is no longer waiting.")
+  }
+
+  match correction {
+    :close(pair) => db.neighbors.remove(pair)
+    :species(variety_id, _) =>
+      _ = db.varieties.update(variety_id, it => { it.waiting_species_id = none })
+  }
+
+  settle(edit db, today(tx.now))
+}
 
 pub fn names_in(db: State, correction: Correction) -> Named {
   match correction {

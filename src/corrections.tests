@@ -1,10 +1,12 @@
 import calls { Edit }
+import test_tabs { css }
 import server/scenarios { day, kill, move_clock, start, wait }
 import ./gardens
 import ./main { play }
 import ./varieties { VarietyDetails, add_variety }
 import ./village { Village, days, two_gardens }
 import ./turns
+import ./outlook
 
 // Penca in Eira and Galega in Lameiro are confirmed, and then the gardens are marked as close.
 // Returns the ids of those turns too.
@@ -157,5 +159,108 @@ test "turns that cross only by two corrections hold up both" with scenarios {
 
     circle.set_close("Eira", "Lameiro", false)
     expect circle.variety("Nabo").species == "Cabbages"
+  })
+}
+
+test "once a steward drops it, requests go by the old records" with scenarios, test_tabs {
+  play(() => {
+    (circle, penca, _) = found_close()
+    june = [
+      circle.ask("Galega", "Eira", "06-01", "06-30"),
+      circle.ask("Penca", "Lameiro", "06-10", "07-10"),
+    ]
+
+    office = circle.steward.open_tab("/gardens")
+    expect office.is_checked("Close to Lameiro")
+      and office.texts(css("aside .badge")) == ["Waiting"]
+    if each(true, false) {
+      office.click("Drop")
+      office.click(css(".confirm button", text: "Drop"))
+    } else {
+      office.click("Close to Lameiro")
+    }
+
+    expect office.count(css(".correction")) == 0 and not office.is_checked("Close to Lameiro")
+    expect closeness(circle) == "far" and circle.reasons(penca).is_empty()
+    expect june.all(id => circle.turn(id).status is :proposed)
+  })
+}
+
+test "a correction to a species is dropped by its button, or by choosing the old one"
+    with scenarios, test_tabs {
+  play(() => {
+    (circle, penca, _) = found_cabbage()
+    office = circle.steward.open_tab("/seeds")
+    expect office.texts(css(".correction h2"))
+      == ["A correction is waiting: Nabo is Brassica oleracea"]
+    if each(true, false) {
+      office.click("Drop")
+      office.click(css(".confirm button", text: "Drop"))
+    } else {
+      office.click("Edit Nabo")
+      office.type("Its species", "Turnips (Brassica rapa)")
+      office.click("Save")
+    }
+
+    expect office.count(css(".correction")) == 0 and circle.reasons(penca).is_empty()
+    expect circle.variety("Nabo").details.species_id == circle.id("Turnips")
+  })
+}
+
+test "a grower can't drop one, and nobody can once it has taken effect" with scenarios {
+  play(() => {
+    (circle, _, galega) = found_close()
+    dropping = Server.corrections.drop(circle.rui.send(Server.corrections.list())[0].correction)
+    expect circle.rui.send(dropping) fails e and e.kind is :forbidden
+    circle.rui.send(Server.turns.give_back(circle.seen(galega)))
+    expect circle.rui.send(Server.corrections.list()).is_empty()
+    expect circle.steward.send(dropping) fails e
+      and e.message == "That correction is no longer waiting."
+    expect closeness(circle) == "close"
+  })
+}
+
+test "every grower sees what's waiting, and the turns that hold it up" with scenarios, test_tabs {
+  play(() => {
+    (circle, _, _) = found_close()
+    _ = circle.grant("Nabo", "Lameiro", "04-01", "04-30")
+    tab = circle.ines.open_tab(each("/", "/gardens", "/seeds"))
+    expect tab.texts(css(".correction h2"))
+      == ["A correction is waiting: Eira and Lameiro are close"]
+    expect tab.texts(css(".correction li")) == [
+      "Penca in Eira (Ana), Apr 1 – Apr 30, 2027",
+      "Galega in Lameiro (Rui), Apr 15 – May 15, 2027",
+    ]
+    expect not tab.is_visible("Drop")
+  })
+}
+
+test "a grower's own screens count the garden that's waiting to be close"
+    with scenarios, test_tabs {
+  play(() => {
+    (circle, _, _) = found_close()
+    tab = circle.ana.open_tab("/turns")
+    expect tab.texts(css("section h2")) == ["Yours to flower"]
+    expect tab.is_visible("A correction to the records is waiting for this turn.")
+    expect tab.texts(css(".clashes p")) == [
+      "Would cross with Galega in Lameiro (Rui), Apr 15 – Apr 30. That turn is already confirmed.",
+    ]
+    tab.visit("/gardens")
+    expect tab.texts(css("aside dd")).last() == "Lameiro (waiting)"
+    tab.visit("/")
+    tab.click("Only my gardens and their neighbors")
+    expect tab.texts(css(".turn-line strong")) == ["Penca", "Galega"]
+  })
+}
+
+test "a variety that's waiting is among the nearby turns of both species" with scenarios {
+  play(() => {
+    (circle, _, _) = found_cabbage()
+    nearby = ["Galega", "Nabiça", "Nabo"].map(variety => {
+      listed = circle.ana.send(Server.outlook.nearby(circle.id("Eira"), circle.id(variety)))
+      listed.map(it => it.crop.variety).join(" ")
+    })
+
+    expect nearby == ["Penca Nabo", "Nabo", "Penca Nabo"]
   })
 }

@@ -1,8 +1,9 @@
 // Takes the model's steps on the real server, and compares what the two then say.
 import calls { CallError, Edit, Seen }
 import server/scenarios { Checkpoint, TestClient, wait }
+import ./corrections { Correction }
 import ./gardens { GardenDetails }
-import ./model { Model, Person, Preview, Seed, Step, Told, Wish }
+import ./model { Model, Person, Preview, Seed, Step, Told, Waiting, Wish }
 import ./outlook
 import ./people { id_of }
 import ./requests { Request }
@@ -101,9 +102,17 @@ fn Driver.send(self, client: TestClient, step: Step) -> Text {
       change = Edit.of(@garden(name, was), @garden(name, growers))
       _ = client.send(Server.gardens.update(@circle.id(name), change))
     }
+    :drop(seen) => client.send(Server.corrections.drop(@correction(seen)))
   }
 
   ""
+}
+
+fn Driver.correction(self, waiting: Waiting) -> Correction {
+  match waiting {
+    :close((a, b)) => :close((@circle.id(a), @circle.id(b)))
+    :species(variety, _, species) => :species(@circle.id(variety), @circle.id(species))
+  }
 }
 
 fn Driver.request(self, wish: Wish) -> Request {
@@ -142,8 +151,16 @@ pub fn Driver.check_screens(self, model: Model, who: Person, year: Int) {
   }
 }
 
-// Checks which gardens are close and each variety's species, both in effect and waiting.
+// Checks the corrections that wait, which gardens are close, and each variety's species.
 pub fn Driver.check_records(self, model: Model, who: Person) {
+  shown = @client(who).send(Server.corrections.list())
+  expect shown.size == model.corrections.size
+  for waiting in model.corrections {
+    ids = Set.of(model.holding_up(waiting).flat_map(((a, b)) => [a.id, b.id])).keys().sorted()
+    found = shown.first_where(it => it.correction == @correction(waiting))
+    expect found?.turns.map(it => it.id).sorted() == ids
+  }
+
   listed = @client(who).send(Server.gardens.list())
   for (a, b) in listed.flat_map(a => listed.map(b => (a, b))) {
     pairs: List<(Text, Text)> = [(a.details.name, b.details.name), (b.details.name, a.details.name)]

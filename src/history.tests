@@ -61,7 +61,34 @@ test "histories reach every status and reason, and each kind of step is accepted
   }
 
   expect statuses.size == Status.all.size and reasons.size == Reason.all.size
-  expect answers.size == 9 * 2
+  expect answers.size == 10 * 2
+}
+
+test "histories reach corrections that wait and take effect, and mail to a former grower" {
+  var rng = random.new(1), events = Set<Text>()
+  for _ in 0..8 {
+    var model = village_model()
+    model.today = plus(model.today, days_to_december)
+    for number in 1..=history_length {
+      (before, (who, step)) = (copy model, draw_step(edit rng, model))
+      if model.take_step(who, step, number.zero_pad(3)) {
+        if model.corrections.size > before.corrections.size { events.add("{kind_of(step)} waits") }
+        if step is :give_back(seen) and model.entry(seen.id) is some(entry) {
+          if model.corrections != before.corrections { events.add("give back frees") }
+          if entry.confirmed_for.any(it => not model.grows(it, entry.wish.garden)) {
+            events.add("former grower")
+          }
+        }
+      }
+
+      waiting = model.corrections.size
+      if number % 10 == 0 { model.pass_days(2) }
+      if model.corrections.size < waiting { events.add("midnight frees") }
+    }
+  }
+
+  expect events.keys().sorted()
+    == ["former grower", "give back frees", "midnight frees", "set close waits", "set seed waits"]
 }
 
 table kind_of(step: Step) -> Str {
@@ -74,6 +101,7 @@ table kind_of(step: Step) -> Str {
   :set_close(_, _)      => "set close"
   :set_seed(_, _, _)    => "set seed"
   :set_growers(_, _, _) => "set growers"
+  :drop(_)              => "drop"
 }
 
 fn one_of<T: Copy>(edit rng: Rng, items: [T]) -> T { rng.choice(items) else panic("it's empty") }
@@ -127,16 +155,31 @@ fn draw_fallback(edit rng: Rng, model: Model) -> (Step, Text)? {
 fn draw_for_steward(edit rng: Rng, model: Model) -> Step {
   (garden, variety) = (draw_garden(edit rng), one_of(edit rng, model.seeds.keys()))
   (year, was) = (model.today.year + rng.below(3) / 2, model.seed(variety))
-  match rng.below(10) {
+  match rng.below(14) {
     0..=3 => :confirm(year, model.to_confirm(year))
     4..=6 => :set_close((garden, draw_garden(edit rng)), rng.chance(0.7))
     7 => :set_seed(variety, was, Seed { ..was, species: one_of(edit rng, ["Cabbages", "Maize"]) })
     8 => :set_seed(variety, was, Seed { ..was, harvest_year: one_of(edit rng, [2019, 2024, 2028]) })
+    9..=11 if draw_late_correction(edit rng, model) is some(step) => step
+    12 => :drop(rng.choice(model.corrections) else :close(("Eira", "Lameiro")))
     else => {
       count = rng.between(0, 3)
       :set_growers(garden, model.growers.get(garden) else [], rng.sample(Person.all, count))
     }
   }
+}
+
+// Brings two held turns a step closer to crossing, since few corrections would do that by chance.
+fn draw_late_correction(edit rng: Rng, model: Model) -> Step? {
+  held = model.held().map(it => it.wish)
+  pairs = held.flat_map(a => held.map(b => (a, b))).filter(((a, b)) => {
+    a.variety != b.variety and a.period.overlaps(b.period) and not model.cross(a, b)
+  })
+
+  (a, b) = try rng.choice(pairs)
+  (was, species) = (model.seed(a.variety), model.seed(b.variety).species)
+  if was.species == species { return :set_close((a.garden, b.garden), true) }
+  :set_seed(a.variety, was, Seed { ..was, species })
 }
 
 // The three that stand in a row come up most, so that clashes form chains.

@@ -22,7 +22,9 @@ pub data Entry {
 
 // A correction that hasn't taken effect. Until it does, the variety is of its `old_species` too.
 // The gardens come in the order in which they were added.
-pub type Waiting = close(gardens: (Text, Text)) | species(variety: Text, old_species: Text)
+pub type Waiting =
+  | close(gardens: (Text, Text))
+  | species(variety: Text, old_species: Text, species: Text)
 
 // `seeds` and `close` are what the steward has said, including the `corrections` that wait.
 pub data Model {
@@ -45,6 +47,7 @@ pub type Step =
   | set_close(gardens: (Text, Text), is_close: Bool)
   | set_seed(variety: Text, was: Seed, seed: Seed)
   | set_growers(garden: Text, was: List<Person>, growers: List<Person>)
+  | drop(seen: Waiting)
 
 // ## The proposal
 
@@ -58,7 +61,7 @@ pub fn Model.grows(self, who: Person, garden: Str) -> Bool {
 
 // The one that's in effect comes first.
 pub fn Model.species_of(self, variety: Str) -> List<Text> {
-  @corrections.filter_map(it => if it is :species(name, was) and name == variety {
+  @corrections.filter_map(it => if it is :species(name, was, _) and name == variety {
     some(was)
   } else {
     none
@@ -113,8 +116,8 @@ pub fn Model.holding_up(self, correction: Waiting) -> List<(Entry, Entry)> {
   held.flat_map(a => held.map(b => (a, b))).filter(((a, b)) => {
     @cross(a.wish, b.wish) and match correction {
       :close(gardens) => (a.wish.garden, b.wish.garden) == gardens
-      :species(variety, _) =>
-        a.wish.variety == variety and @species_of(b.wish.variety).has(@seed(variety).species)
+      :species(variety, _, species) =>
+        a.wish.variety == variety and @species_of(b.wish.variety).has(species)
     }
   })
 }
@@ -190,13 +193,26 @@ fn Model.after(self, who: Person, step: Step, new_id: Text) -> Model? {
       if who is not :steward or was != @seed(variety) { return none }
       if seed.harvest_year > @today.year { return none }
       next.seeds[variety] = seed
-      correction: Waiting = :species(variety, @species_of(variety)[0])
-      next.corrections.retain(it => it != correction)
-      if seed.species != @species_of(variety)[0] { next.corrections.push(correction) }
+      in_effect = copy @species_of(variety)[0]
+      next.corrections.retain(it => it != :species(variety, in_effect, was.species))
+      if seed.species != in_effect {
+        next.corrections.push(:species(variety, in_effect, seed.species))
+      }
     }
     :set_growers(garden, was, growers) => {
       if who is not :steward or @growers.get(garden) != was { return none }
       next.growers[garden] = growers
+    }
+    :drop(seen) => {
+      if who is not :steward or not @corrections.has(seen) { return none }
+      next.corrections.retain(it => it != seen)
+      match seen {
+        :close((a, b)) => next.close.retain(pair => pair != (a, b) and pair != (b, a))
+        :species(variety, old_species, _) => next.seeds[variety] = Seed {
+          ..@seed(variety),
+          species: old_species,
+        }
+      }
     }
   }
 
@@ -368,10 +384,7 @@ fn Model.give_back_mail(self, to: Person, before: Model, by: Person) -> List<Tex
 
 // This goes by what has begun to wait, whichever step did it.
 fn Model.correction_mail(self, to: Person, before: Model) -> List<Text> {
-  new = @corrections.filter(
-    it => not before.corrections.has(it) or before.heading(it) != @heading(it)
-  )
-  new.flat_map(correction => {
+  @corrections.filter(it => not before.corrections.has(it)).flat_map(correction => {
     var lines = List<Text>()
     for (a, b) in @holding_up(correction) {
       (own, other) =
@@ -381,15 +394,15 @@ fn Model.correction_mail(self, to: Person, before: Model) -> List<Text> {
     }
 
     closing = "Os turnos confirmados mantêm-se, a menos que sejam devolvidos. / Confirmed turns stay unless they're given back."
-    if lines.is_empty() { [] } else { [@heading(correction), closing] + lines }
+    if lines.is_empty() { [] } else { [heading(correction), closing] + lines }
   })
 }
 
-fn Model.heading(self, correction: Waiting) -> Text {
+fn heading(correction: Waiting) -> Text {
   match correction {
     :close((a, b)) => "Afinal estão perto / These are close after all: {a}, {b}"
-    :species(variety, _) => {
-      species = if @seed(variety).species == "Maize" { "Zea mays" } else { "Brassica oleracea" }
+    :species(variety, _, kind) => {
+      species = if kind == "Maize" { "Zea mays" } else { "Brassica oleracea" }
       "Afinal é de outra espécie / This is of another species after all: {variety}, {species}"
     }
   }

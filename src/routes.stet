@@ -28,6 +28,7 @@ pub fn config() -> http.Config {
 // A file's add_routes serves its queries and mutations.
 pub fn add(edit router: backend.Router) {
   account.add_routes(edit router)
+  corrections.add_routes(edit router)
   gardens.add_routes(edit router)
   outlook.add_routes(edit router)
   people.add_routes(edit router)

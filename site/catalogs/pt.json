@@ -84,6 +84,8 @@
   "site/src/gardens_screen.Say.no_neighbors: No other garden": "Nenhuma outra horta",
   "site/src/gardens_screen.Say.nobody: Nobody at present": "Ninguém, de momento",
   "site/src/gardens_screen.Say.title: Gardens": "Hortas",
+  "site/src/gardens_screen.Say.waiting: Waiting": "À espera",
+  "site/src/gardens_screen.Say.waiting_for: {name} (waiting)": "{name} (à espera)",
   "site/src/layout.Say.app_name: A Season to Save Seed": "Tempo de Guardar Semente",
   "site/src/layout.Say.calendar: Calendar": "Calendário",
   "site/src/layout.Say.gardens: Gardens": "Hortas",
@@ -211,6 +213,7 @@
   "site/src/turn_card.Say.cut_short: It was given back in flower, so it keeps these days.": "Foi devolvido em flor, por isso mantém estes dias.",
   "site/src/turn_card.Say.declined: A steward has declined this request.": "A coordenação recusou este pedido.",
   "site/src/turn_card.Say.free: The nearest free dates are {days}.": "As datas livres mais próximas são {days}.",
+  "site/src/turn_card.Say.holds_up: A correction to the records is waiting for this turn.": "Há uma correção aos registos à espera deste turno.",
   "site/src/turn_card.Say.lapsed: Its first day passed before it was confirmed.": "O primeiro dia passou antes de ser confirmado.",
   "site/src/turn_card.Say.reason: {reason, select, confirmed {That turn is already confirmed.} given_back {That turn was given back in flower, and keeps its days through today.} older_seed {Its seed is older, from {year}.} asked_first {Its seed is as old, and it asked first.} other {It comes later in line, and has those days only because of another clash.}}": "{reason, select, confirmed {Esse turno já está confirmado.} given_back {Esse turno foi devolvido em flor, e mantém os seus dias até hoje, inclusive.} older_seed {Essa semente é mais antiga, de {year}.} asked_first {Essa semente tem a mesma idade, e foi pedida primeiro.} other {Esse pedido vem depois na fila, e só tem esses dias por causa de outro conflito.}}",
   "site/src/turn_card.Say.seed: {species}, seed from {year}": "{species}, semente de {year}",
@@ -244,6 +247,13 @@
   "site/src/variety_table.Say.species: Species": "Espécie",
   "site/src/variety_table.Say.varieties: Varieties": "Variedades",
   "site/src/variety_table.Say.years: {count, plural, =0 {Fresh} one {# year} other {# years}}": "{count, plural, =0 {Deste ano} one {# ano} other {# anos}}",
+  "site/src/waiting_corrections.Say.close: A correction is waiting: {garden} and {other} are close": "Há uma correção à espera: {garden} e {other} estão perto",
+  "site/src/waiting_corrections.Say.drop: Drop": "Anular",
+  "site/src/waiting_corrections.Say.drop_detail: Requests that would cross by it can then be proposed and confirmed.": "Os pedidos que com ela cruzariam poderão então ser propostos e confirmados.",
+  "site/src/waiting_corrections.Say.drop_question: Drop this correction?": "Anular esta correção?",
+  "site/src/waiting_corrections.Say.lead: It already counts for every request. It takes effect once these turns no longer cross by it, because some have ended or been given back.": "Já conta para todos os pedidos. Entra em vigor quando estes turnos deixarem de se cruzar, por alguns terem terminado ou sido devolvidos.",
+  "site/src/waiting_corrections.Say.species: A correction is waiting: {variety} is {species}": "Há uma correção à espera: {variety} é {species}",
+  "site/src/waiting_corrections.Say.turn: {variety} in {place}, {days}": "{variety} em {place}, {days}",
   "site/src/welcome.Say.how: Varieties that would cross take turns, so each comes true from seed. The oldest seed goes first, while it will still sprout.": "As variedades que se cruzariam florescem à vez, para que cada uma se mantenha fiel. A semente mais antiga vai primeiro, enquanto ainda germina.",
   "site/src/welcome.Say.lead: Our seed circle's calendar of turns to let crops flower.": "O calendário de turnos de floração do nosso círculo de sementes.",
   "site/src/welcome.Say.title: A Season to Save Seed": "Tempo de Guardar Semente",
@@ -299,6 +309,7 @@
   "text: That account needs a code to sign in, and this page can't take one.": "Essa conta precisa de um código para entrar, e esta página não o aceita.",
   "text: That changed just as you pressed it, so nothing was done. Please check it and press again.": "Isso mudou no momento em que carregou, por isso nada foi feito. Verifique e carregue de novo.",
   "text: That code is wrong or has expired.": "Esse código está errado ou expirou.",
+  "text: That correction is no longer waiting.": "Essa correção já não está à espera.",
   "text: That could be two numbers. Write {whole} or {decimal}.": "Isso pode ser lido de duas maneiras. Escreva {whole} ou {decimal}.",
   "text: That didn't get through, and wasn't saved. Please try again.": "Não chegou ao servidor, e não foi guardado. Tente de novo.",
   "text: That didn't go through, because this has changed since you saw it. Please check it and try again.": "Não foi feito, porque isto mudou desde que o viu. Verifique e tente de novo.",

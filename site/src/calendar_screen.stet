@@ -5,6 +5,7 @@ import time { Date }
 import widgets/dialog
 import ../../share/period { Period }
 import ../../src/account
+import ../../src/corrections
 import ../../src/gardens { ListedGarden }
 import ../../src/seasons { Season }
 import ../../src/turns { ShownTurn, Status }
@@ -13,12 +14,14 @@ import ./steward_notes { StewardNotes }
 import ./timeline
 import ./turn_buttons { AskLink }
 import ./turn_card { TurnCard, status_name }
+import ./waiting_corrections { WaitingCorrections }
 
 view CalendarScreen(year: Int? = none, edit nearby: Bool = false) at "/" in Shell {
   live season = await Server.seasons.show(year)
   live all_gardens = await Server.gardens.list()
   live me = await Server.account.me()
   live proposals = await Server.seasons.proposals()
+  live waiting = await Server.corrections.list()
   live has_garden = @all_gardens.any(it => it.is_mine)
   live standing = @season.turns.filter(
     it => it.status is not :lapsed | :declined | :given_back or it.is_cut_short
@@ -33,6 +36,7 @@ view CalendarScreen(year: Int? = none, edit nearby: Bool = false) at "/" in Shel
   if @me.role is :steward {
     <StewardNotes all_gardens={@all_gardens} proposals={@proposals}/>
   }
+  <WaitingCorrections listed={@waiting} may_drop={@me.role is :steward}/>
   <div class="row">
     <nav class="years" aria-label={say(:seasons)}>
       for other in @season.years {
@@ -58,7 +62,9 @@ view CalendarScreen(year: Int? = none, edit nearby: Bool = false) at "/" in Shel
 }
 
 fn is_near_mine(garden_id: Str, all_gardens: [ListedGarden]) -> Bool {
-  all_gardens.any(it => it.is_mine and (it.id == garden_id or it.neighbor_ids.has(garden_id)))
+  all_gardens.any(
+    it => it.is_mine and (it.id == garden_id or (it.neighbor_ids + it.waiting_ids).has(garden_id))
+  )
 }
 
 view Totals(shown: List<ShownTurn>) {

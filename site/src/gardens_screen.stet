@@ -3,15 +3,18 @@ import icons { Icon }
 import locale
 import messages
 import ../../src/account
+import ../../src/corrections
 import ../../src/gardens { ListedGarden }
 import ./forms { EditButton }
 import ./garden_form { GardenForm }
 import ./garden_map { GardenMap }
 import ./layout { Shell }
+import ./waiting_corrections { WaitingCorrections }
 
 view GardensScreen(edit garden: Text = "") at "/gardens" in Shell {
   live me = await Server.account.me()
   live listed = await Server.gardens.list()
+  live waiting = await Server.corrections.list()
   live is_steward = @me.role is :steward
   var is_adding = false
 
@@ -28,6 +31,7 @@ view GardensScreen(edit garden: Text = "") at "/gardens" in Shell {
       </button>
     }
   </header>
+  <WaitingCorrections listed={@waiting} may_drop={@is_steward}/>
   if @selected is some(shown) {
     <div class="with-aside">
       <GardenMap gardens={@listed} selected_id={shown.id} on.select={@garden = value}/>
@@ -54,6 +58,9 @@ fn others_by_name(listed: [ListedGarden], id: Str) -> List<ListedGarden> {
 
 view GardenCard(garden: ListedGarden, others: List<ListedGarden>, may_edit: Bool) {
   live near = others.filter(it => garden.neighbor_ids.has(it.id)).map(it => Text(it.details.name))
+    + others
+      .filter(it => garden.waiting_ids.has(it.id))
+      .map(it => say(:waiting_for(it.details.name)))
   var is_editing = false
 
   <aside class="card stack">
@@ -104,22 +111,27 @@ view NeighborBox(garden: ListedGarden, other: ListedGarden) {
       checked={@is_close}
       on.change={Server.gardens.set_close(@pair, checked)}
     />
-    <span>{other.details.name} <small class="muted">" · {other.details.village}"</small></span>
+    <span>
+      {other.details.name} <small class="muted">" · {other.details.village} "</small>
+      if garden.waiting_ids.has(other.id) { <span class="badge warning">{say(:waiting)}</span> }
+    </span>
   </label>
 }
 
-table Say              | text: Literal? {
-  title                | `Gardens`
-  lead                 | `A line joins two gardens that are close enough for pollen to pass between them.`
-  add                  | `Add a garden`
-  no_gardens           | `No gardens have been recorded yet.`
-  village              | `Village`
-  address              | `Address`
-  growers              | `Growers`
-  nobody               | `Nobody at present`
-  close_to             | `Close to`
-  no_neighbors         | `No other garden`
-  is_close(name: Text) | `Close to {name}`
+table Say                 | text: Literal? {
+  title                   | `Gardens`
+  lead                    | `A line joins two gardens that are close enough for pollen to pass between them.`
+  add                     | `Add a garden`
+  no_gardens              | `No gardens have been recorded yet.`
+  village                 | `Village`
+  address                 | `Address`
+  growers                 | `Growers`
+  nobody                  | `Nobody at present`
+  close_to                | `Close to`
+  no_neighbors            | `No other garden`
+  waiting                 | `Waiting`
+  waiting_for(name: Text) | `{name} (waiting)`
+  is_close(name: Text)    | `Close to {name}`
 }
 
 Say is translated

@@ -2,17 +2,20 @@
 import icons { Icon }
 import messages
 import ../../src/account
+import ../../src/corrections
 import ../../src/species
 import ../../src/varieties
 import ./layout { Shell }
 import ./species_list { SpeciesList }
 import ./variety_form { VarietyForm }
 import ./variety_table { VarietyTable }
+import ./waiting_corrections { WaitingCorrections }
 
 view SeedsScreen() at "/seeds" in Shell {
   live me = await Server.account.me()
   live all_species = await Server.species.list()
   live all_varieties = await Server.varieties.list()
+  live waiting = await Server.corrections.list()
   live is_steward = @me.role is :steward
   var is_adding = false
   var edited_id: Text? = none
@@ -26,6 +29,7 @@ view SeedsScreen() at "/seeds" in Shell {
       </button>
     }
   </header>
+  <WaitingCorrections listed={@waiting} may_drop={@is_steward}/>
   if @all_varieties.is_empty() {
     <p class="empty">
       {say(if @all_species.is_empty() { :no_species } else { :no_varieties })}

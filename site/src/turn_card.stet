@@ -26,6 +26,9 @@ pub view TurnCard(turn: ShownTurn, children: view()) {
     if turn.status is :lapsed { <p class="muted">{say(:lapsed)}</p> }
     if turn.status is :declined { <p class="muted">{say(:declined)}</p> }
     if turn.is_cut_short { <p class="muted">{say(:cut_short)}</p> }
+    if turn.status is not :clashing and not turn.clashes.is_empty() {
+      <p class="muted">{say(:holds_up)}</p>
+    }
     <Clashes period={@crop.period} clashes={turn.clashes}/>
     if turn.free_period is some(free) { <FreeDates period={free}/> }
   </article>
@@ -81,6 +84,7 @@ table Say                            | text: Literal? {
   lapsed                             | `Its first day passed before it was confirmed.`
   declined                           | `A steward has declined this request.`
   cut_short                          | `It was given back in flower, so it keeps these days.`
+  holds_up                           | `A correction to the records is waiting for this turn.`
   crosses(variety: Text, place: Text, days: Text) | `Would cross with {variety} in {place}, {days}.`
   reason(reason: Reason, year: Text) | `{reason, select, confirmed {That turn is already confirmed.} given_back {That turn was given back in flower, and keeps its days through today.} older_seed {Its seed is older, from {year}.} asked_first {Its seed is as old, and it asked first.} other {It comes later in line, and has those days only because of another clash.}}`
 }
