@@ -6,12 +6,16 @@ import time { Date }
 import server/backend { Now, Staff, Tx, User }
 import server/jobs
 import ./access
-import ./crossing { Bloom, Neighbors }
+import ./correction_spec {
+  blocked_means_held_up, held_ones_still_wait, is_held_up, is_settled, only_take_effect,
+  taking_effect_is_safe, waits,
+}
+import ./crossing { Bloom, Neighbors, would_cross }
 import ./plan
+import ./plan_spec { are_apart }
 import ./state { State, database }
 import ./today { lisbon, today }
-import ./turns { Crop }
-import ./turns
+import ./turns { Crop, crop_of }
 
 // `close` has the gardens' ids, with the lower first.
 pub type Correction = close(pair: (Text, Text)) | species(variety_id: Text, species_id: Text)
@@ -34,7 +38,7 @@ export query list(user: User, db: State, now: Now) -> List<ListedCorrection> {
   (held, neighbors) = (plan.held_turns(db, today(now)), db.neighbor_pairs())
   all_waiting.map(correction => {
     ids = Set.of(holdups(correction, held, neighbors).flat_map(((a, b)) => [a.id, b.id]))
-    crops = held.filter(it => ids.has(it.id)).map(it => turns.crop_of(db, it))
+    crops = held.filter(it => ids.has(it.id)).map(it => crop_of(db, it))
     ListedCorrection {
       correction,
       named: names_in(db, correction),
@@ -45,6 +49,11 @@ export query list(user: User, db: State, now: Now) -> List<ListedCorrection> {
 
 // A screen that's out of date mustn't undo one that has taken effect.
 export mutation drop(_: Staff, edit db: State, edit tx: Tx, correction: Correction) {
+  claim identical(db.turns, old db.turns)
+  claim if succeeds {
+    is_settled(db, today(old tx.now)) and not waits(db, correction)
+  }
+
   if held_up_by(db, correction, today(tx.now)).is_empty() {
     fail calls.invalid("That correction is no longer waiting.")
   }
@@ -80,11 +89,24 @@ pub fn held_up_by(db: State, correction: Correction, this_day: Date) -> List<(Bl
 
 // Puts into effect each one that nothing holds up. Call this after any change that may free one.
 pub fn settle(edit db: State, this_day: Date) {
+  claim only_take_effect(old db, db) and is_settled(db, this_day)
+  claim if are_apart(old db, this_day) { are_apart(db, this_day) }
+
   // A variety that leaves a species can free another correction, so this may take several rounds.
   loop {
+    invariant only_take_effect(old db, db)
+    invariant if are_apart(old db, this_day) { are_apart(db, this_day) }
+
     ready = unblocked(db, this_day)
     if ready.is_empty() { return }
-    for correction in ready { take_effect(edit db, correction) }
+    spec start = db
+    for correction in ready {
+      invariant only_take_effect(start, db) and held_ones_still_wait(start, db, this_day)
+
+      take_effect(edit db, correction)
+    }
+
+    proof taking_effect_is_safe(start, db, this_day)
   }
 }
 
@@ -94,29 +116,71 @@ pub fn settle_daily() {
 }
 
 fn waiting(db: State) -> List<Correction> {
-  pairs = db.neighbors.all().to_list().filter(((_, is_in_effect)) => not is_in_effect)
-  pairs.map(((pair, _)) => Correction.close(pair)) + db.varieties.all()
-    .to_list()
-    .filter_map(((id, variety)) => Correction.species(id, try variety.waiting_species_id))
+  claim every correction: Correction { result.has(correction) == waits(db, correction) }
+
+  pairs = db.neighbors.all().keys().filter(pair => db.neighbors.get(pair) == false)
+  varieties = db.varieties.all().to_list()
+  closes = pairs.map(pair => Correction.close(pair))
+  moves =
+    varieties.filter_map(((id, variety)) => Correction.species(id, try variety.waiting_species_id))
+  prove every pair: (Text, Text) {
+    closes.has(:close(pair)) == (db.neighbors.row(pair) == false)
+  }
+
+  prove every (id, variety) in varieties {
+    if variety.waiting_species_id is some(species_id) { moves.has(:species(id, species_id)) }
+  }
+
+  closes + moves
 }
 
 fn unblocked(db: State, this_day: Date) -> List<Correction> {
+  claim every correction: Correction {
+    result.has(correction) == (waits(db, correction) and not is_held_up(db, this_day, correction))
+  }
+
   all_waiting = waiting(db)
   if all_waiting.is_empty() { return [] }
   (held, neighbors) = (plan.held_turns(db, this_day), db.neighbor_pairs())
-  all_waiting.filter(it => holdups(it, held, neighbors).is_empty())
-}
-
-// Each two of the held turns that would cross by it. The other waiting corrections count too, so
-// two turns that cross only by two corrections hold up both.
-fn holdups(correction: Correction, held: [Bloom], neighbors: Neighbors) -> List<(Bloom, Bloom)> {
-  (ones, others) = match correction {
-    :close((a, b)) => (held.filter(it => it.garden_id == a), held.filter(it => it.garden_id == b))
-    :species(variety_id, species_id) =>
-      (held.filter(it => it.variety_id == variety_id), held.filter(it => it.is_of(species_id)))
+  prove every it: Correction {
+    is_blocked(it, held, neighbors) == is_held_up(db, this_day, it)
+  } by {
+    blocked_means_held_up(db, this_day, it, held, neighbors)
   }
 
-  ones.flat_map(one => crossing.clashes(one, others, neighbors).map(other => (one, other)))
+  all_waiting.filter(it => not is_blocked(it, held, neighbors))
+}
+
+// Whether two of the held turns would cross by it. The other waiting corrections count too, so two
+// turns that cross only by two corrections hold up both.
+pub fn is_blocked(correction: Correction, held: [Bloom], neighbors: Neighbors) -> Bool {
+  held.any(
+    a => correction.is_about(a)
+      and held.any(b => correction.brings_near(b) and would_cross(a, b, neighbors))
+  )
+}
+
+// Each two that would.
+fn holdups(correction: Correction, held: [Bloom], neighbors: Neighbors) -> List<(Bloom, Bloom)> {
+  others = held.filter(it => correction.brings_near(it))
+  held
+    .filter(it => correction.is_about(it))
+    .flat_map(one => crossing.clashes(one, others, neighbors).map(other => (one, other)))
+}
+
+// A correction brings the turns that it's about near to some others.
+pub fn Correction.is_about(self, turn: Bloom) -> Bool {
+  match self {
+    :close((garden_id, _)) => turn.garden_id == garden_id
+    :species(variety_id, _) => turn.variety_id == variety_id
+  }
+}
+
+pub fn Correction.brings_near(self, turn: Bloom) -> Bool {
+  match self {
+    :close((_, garden_id)) => turn.garden_id == garden_id
+    :species(_, species_id) => turn.is_of(species_id)
+  }
 }
 
 fn take_effect(edit db: State, correction: Correction) {

@@ -6,6 +6,7 @@ import ./access
 import ./access { Member }
 import ./account
 import ./correction_mail
+import ./correction_spec { is_settled }
 import ./corrections
 import ./crossing { are_close }
 import ./roles
@@ -107,6 +108,9 @@ export mutation set_close(
   claim if succeeds {
     (db.neighbors.row(if ids.0 < ids.1 { ids } else { (ids.1, ids.0) }) is not none) == is_close
   }
+
+  claim identical(db.turns, old db.turns)
+  claim if succeeds { is_settled(db, today(old tx.now)) }
 
   (id, other_id) = ids
   _ = (find(db, id), find(db, other_id))

@@ -54,6 +54,21 @@ pub spec fn cross_in_effect(db: State, a: Turn, b: Turn) -> Bool {
       or db.neighbors.row((b.garden_id, a.garden_id)) == true)
 }
 
+// No turn is confirmed that would cross with a held one, even by a correction that's waiting.
+pub spec fn none_is_confirmed_to_cross(before: State, after: State, today: Date) -> Bool {
+  every i: Text {
+    every j: Text {
+      if after.turns.row(i) is some(turn)
+          and turn.stage is :confirmed
+          and before.turns.row(i)?.stage != :confirmed
+          and after.turns.row(j) is some(other)
+          and is_held(other, today) {
+        not turns_cross(after, turn, other)
+      }
+    }
+  }
+}
+
 // Whatever becomes of a turn that's in flower, it goes on holding each of its days up to today.
 pub spec fn days_in_flower_stay_held(before: State, after: State, today: Date) -> Bool {
   every id: Text {
@@ -140,7 +155,7 @@ spec fn has_a_better_rival(db: State, today: Date, request: Turn) -> Bool {
   }
 }
 
-// Confirming any of what a fair plan grants does neither harm.
+// Confirming any of what a fair plan grants does none of those harms.
 pub proof fn confirming_is_safe(before: State, after: State, today: Date, plan: Plan) {
   require grants_no_clash(before, today, plan) and favors_oldest_seed(before, today, plan)
   require identical(after.varieties, before.varieties)
@@ -153,6 +168,7 @@ pub proof fn confirming_is_safe(before: State, after: State, today: Date, plan: 
   }
 
   claim if are_apart(before, today) { are_apart(after, today) }
+  claim none_is_confirmed_to_cross(before, after, today)
   claim no_older_seed_loses(before, after, today)
 }
 

@@ -200,6 +200,7 @@ pub State is saved_state.Stored {
     kept_as_proposed = tx.keeps_rule("only what's proposed is confirmed", as_proposed)
     proved require kept_as_proposed
     if not tx.skips_proof {
+      proved require plan_spec.none_is_confirmed_to_cross(before, after, this_day)
       proved require plan_spec.no_older_seed_loses(before, after, this_day)
     }
   }

@@ -6,6 +6,7 @@ import ../share/period { Period }
 import ./access
 import ./access { Member, TurnAction }
 import ./account
+import ./correction_spec { is_settled }
 import ./corrections
 import ./crossing { Bloom }
 import ./give_back_mail
@@ -85,6 +86,8 @@ export query mine(user: User, db: State, now: Now) -> List<ShownTurn> {
 }
 
 export mutation give_back(user: User, edit db: State, edit tx: Tx, seen: Seen<Terms>) {
+  claim if succeeds { is_settled(db, today(old tx.now)) }
+
   id = seen.value.id
   saved = access.turn(db, access.member(user), id, :give_back, today(tx.now))
   seen.check_unchanged(terms_of(id, saved))

@@ -4,7 +4,9 @@ import server/backend { Now, Staff, Tx, User }
 import ../share/period { Period }
 import ./access
 import ./correction_mail
+import ./correction_spec { is_settled }
 import ./corrections
+import ./plan_spec { is_of }
 import ./spelling { is_same_name }
 import ./state { HarvestYear, Name, Note, State, Variety }
 import ./today { today }
@@ -45,6 +47,7 @@ export query list(user: User, db: State, now: Now) -> List<ListedVariety> {
 
 export mutation add(_: Staff, edit db: State, edit tx: Tx, details: VarietyDetails) -> Text {
   id = tx.new_id()
+  if db.variety_has_turns(id) { panic("no turn has a new variety's id") }
   save(edit db, id, details, tx.now)
   id
 }
@@ -56,6 +59,13 @@ export mutation update(
   id: Text,
   change: Edit<VarietyDetails>,
 ) -> VarietyDetails {
+  claim if succeeds {
+    db.varieties.row(id) is some(variety) and is_of(variety, result.species_id)
+  }
+
+  claim identical(db.turns, old db.turns)
+  claim if succeeds { is_settled(db, today(old tx.now)) }
+
   saved = db.varieties.get(id) else fail calls.not_found("That variety has been removed.")
   was = details_of(saved)
   details = change.over(was)
