@@ -3,21 +3,14 @@
 ## Open questions
 The brief is silent on these. Each says what the app does today.
 
-1. **Who goes first when two seeds are equally old?** Whoever asked first. Changing a request's
-   dates counts as asking again.
-2. **Does a turn that's given back in flower still hold up a correction?** It does through that day,
-   since it keeps that day as a confirmed turn does. The correction takes effect at midnight.
-3. **Should someone who is disabled, or no longer let in, be told that their turn was given back?**
+1. **Should someone who is disabled, or no longer let in, be told that their turn was given back?**
    They aren't, since they may see nothing of the circle. So a steward who disables a grower and then
    gives their turn back has to tell them in some other way.
-4. **What is a season?** A calendar year. A turn belongs to the year in which it starts, and may run
-   into the next, where it still keeps other varieties away.
-5. **Should someone who is passed over be mailed when there's nothing to confirm?** They aren't, since
+2. **Does a turn that's given back in flower still hold up a correction?** It does through that day,
+   since it keeps that day as a confirmed turn does. The correction takes effect at midnight.
+3. **Should someone who is passed over be mailed when there's nothing to confirm?** They aren't, since
    that mail goes with a confirmation, and the page offers none then. They see the clash as they
    ask, and in their turns.
-6. **Should the app know the names of plants?** It only compares what was typed. So a misspelling, a
-   synonym or a genus by itself is a species of its own, whose varieties aren't kept apart from
-   those of the real one. It could instead ask about a name that isn't on a list.
 
 ## Rules that must always hold
 
@@ -38,6 +31,7 @@ The brief is silent on these. Each says what the app does today.
   ends only if a grower of that garden gives it back. A steward can list themselves there to do so.
 - Whenever a turn is given back, everyone who grows in that garden, or did when it was confirmed, is
   mailed, apart from whoever gave it back. The mail names the turn and that person.
+- Someone who is disabled, or no longer let in, gets no mail about turns, not even that one.
 - The steward confirms only what the app proposes, and exactly the turns that were on their screen.
 - No turn is asked for or confirmed after its first day.
 
@@ -54,7 +48,8 @@ The brief is silent on these. Each says what the app does today.
   days would cross by it. For every request the gardens are close at once, or the variety is of both
   species. The rest of an edit to the variety is saved as usual.
 - Each turn that holds it up says which it would cross with, and their growers are mailed once for
-  each correction. Two turns that cross only by two corrections hold up both.
+  each correction. The other waiting corrections count in that too, so two turns that cross only by
+  two corrections hold up both.
 - It takes effect by itself as soon as nothing holds it up. When that's because a turn has ended,
   it's within moments of midnight, or of the server's next start.
 - Until then every grower sees it and those turns, on the calendar and with the gardens and the
@@ -66,6 +61,10 @@ The brief is silent on these. Each says what the app does today.
 
 ## Other rules
 - Days are those of mainland Portugal.
+- Between seeds of one age, whoever asked first goes first. Changing a request's dates counts as
+  asking again.
+- A season is a calendar year. A turn belongs to the year in which it starts, and may run into the
+  next, where it still keeps other varieties away.
 - Being neighbors goes both ways, and isn't passed on: a neighbor's neighbor is far enough.
 - Two species can't share the first two words of their botanical names, so "Brassica oleracea var.
   acephala" is a variety of "Brassica oleracea" and not a species of its own. Punctuation and accents
@@ -98,6 +97,5 @@ The brief is silent on these. Each says what the app does today.
   confirmed. Each gets one mail, which names every clash of those requests.
 - For a turn that an earlier release confirmed, its growers at the upgrade count as those for whom it
   was confirmed.
-- Someone who is disabled, or no longer let in, gets no mail about turns.
 - Inviting someone again, or letting them in, never lowers their role.
 - The page is in Portuguese or English, as the browser prefers or the person chooses. Mail has both.
