@@ -72,11 +72,14 @@ pub fn Turn.is_open(self, this_day: Date) -> Bool {
 
 // What's left of it if it's given back on this day.
 pub fn Turn.given_back(self, this_day: Date) -> Turn {
+  claim result
+    == Turn { ..self, stage: :given_back, period: result.period, cut_from: result.cut_from }
   claim if @period.first <= this_day <= @period.last {
     result.is_cut_short() and result.period == Period { first: @period.first, last: this_day }
   }
 
-  claim if this_day < @period.first { not result.is_cut_short() and result.period == @period }
+  claim if this_day < @period.first { not result.is_cut_short() }
+  claim if this_day < @period.first or @period.last < this_day { result.period == @period }
 
   if this_day < @period.first { return Turn { ..self, stage: :given_back, cut_from: none } }
   period = Period { first: @period.first, last: min(this_day, @period.last) }
