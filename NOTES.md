@@ -1,16 +1,13 @@
 # Notes
 
 ## Open questions
-The brief is silent on these. Each says what the app does today.
+The ticket is silent on these. Each says what the app does today.
 
-1. **Should someone who is disabled, or no longer let in, be told that their turn was given back?**
-   They aren't, since they may see nothing of the circle. So a steward who disables a grower and then
-   gives their turn back has to tell them in some other way.
-2. **Does a turn that's given back in flower still hold up a correction?** It does through that day,
-   since it keeps that day as a confirmed turn does. The correction takes effect at midnight.
-3. **Should someone who is passed over be mailed when there's nothing to confirm?** They aren't, since
-   that mail goes with a confirmation, and the page offers none then. They see the clash as they
-   ask, and in their turns.
+1. **Is a grower mailed when a correction gives a turn that had already crossed one more to cross
+   with?** They aren't, since that correction didn't make it crossed. The turn names both.
+2. **Is a grower reminded if their report is withdrawn after the 60th day?** They aren't, since the
+   turn had a report on that day. It comes first in their turns again.
+3. **How long may a report's note be?** 300 characters, like the app's other notes.
 
 ## Rules that must always hold
 
@@ -35,13 +32,20 @@ The brief is silent on these. Each says what the app does today.
 - The steward confirms only what the app proposes, and exactly the turns that were on their screen.
 - No turn is asked for or confirmed after its first day.
 
+### Harvests
+- A variety's last harvest is always the latest of its typed year and the harvests that count. Seed
+  that failed, crossed or isn't accepted never makes it younger.
+- Only a garden's growers or a steward report on its turns. Only a steward accepts or reopens a
+  report, and an accepted one doesn't otherwise change.
+- No report, acceptance or reopening moves, shortens or ends a confirmed turn.
+
 ### Who may see and do what
 | | Sees | Does |
 |-|-|-|
 | A visitor | The sign-in form | Joins |
 | A newcomer | Their own name | Waits for a steward to let them in |
-| A grower | Every garden, variety, request, turn and waiting correction, and the address of their own gardens | Asks for turns in their own gardens, moves or withdraws those requests, and gives those turns back |
-| A steward | All that, and every garden's address and everyone's email | Records species, varieties, gardens, their growers and their neighbors, and drops waiting corrections. Lets people in, declines requests and confirms seasons. Is also a grower in any garden that lists them |
+| A grower | Every garden, variety, request, turn, report and waiting correction, and the address of their own gardens | Asks for turns in their own gardens, moves or withdraws those requests, gives those turns back, and reports on them |
+| A steward | All that, and every garden's address and everyone's email | Records species, varieties, gardens, their growers and their neighbors, and drops waiting corrections. Lets people in, declines requests and confirms seasons. Reports on any turn, and accepts and reopens reports. Is also a grower in any garden that lists them |
 
 ## Corrections that wait
 - Marking two gardens as close, or changing a variety's species, *waits* if turns that hold their
@@ -50,14 +54,47 @@ The brief is silent on these. Each says what the app does today.
 - Each turn that holds it up says which it would cross with, and their growers are mailed once for
   each correction. The other waiting corrections count in that too, so two turns that cross only by
   two corrections hold up both.
+- A turn that's given back in flower holds it up through that day.
 - It takes effect by itself as soon as nothing holds it up. When that's because a turn has ended,
   it's within moments of midnight, or of the server's next start.
 - Until then every grower sees it and those turns, on the calendar and with the gardens and the
-  seeds. A steward can drop it there, or by unticking the garden or choosing the old species again.
-  Nobody is mailed when it's dropped or takes effect.
-- Turns that are over hold nothing up, so past years can show overlaps that nobody knew of then.
+  seeds. The map joins two such gardens with a dashed line. A steward can drop it there, or by
+  unticking the garden or choosing the old species again. Nobody is mailed when it's dropped or takes
+  effect.
+- Turns that are over hold nothing up, but a correction can show that they crossed.
 - A variety has at most one correction waiting, and choosing a third species replaces it. Meanwhile
   its name has to be its own in both species.
+
+## Reports
+- A turn is *finished* once its last day has passed, if it was confirmed or given back in flower. For
+  one that was given back, the last day is the day on which that happened.
+- A finished turn has at most one report, which can be changed or withdrawn until it's accepted. It
+  has an optional note, and says either that there's no usable seed, or that seed was saved: 1 to
+  100,000 whole grams, harvested between the turn's first day and today.
+- A finished turn with no report comes first in its growers' turns. Whoever grows in its garden 60
+  days after its last day is mailed once, at that midnight or the server's next start. Turns that had
+  finished when a release with reports first started get no reminder.
+- A steward has one screen with the reports to accept and the finished turns that have none. They
+  accept exactly the report that they saw. They can reopen an accepted one wherever it's shown, and
+  it then waits again.
+- A harvest *counts* if it's accepted, has seed, and its turn hasn't crossed. Its year is that of the
+  harvest day. The last harvest is used at once wherever the year or the seed's age is shown or
+  decides anything, and requests keep their order of asking.
+- Only a steward's typing changes the typed year. The variety's form shows both.
+- Every grower can open a variety's reports, with the turn that started last first. Each says whether
+  it counts, or why not.
+- The list of seeds says "Flowered in" for a finished turn that has no accepted report, and that ended
+  in a later year than the last harvest.
+
+## Crossed seed
+- A turn has *crossed* if, today or earlier, it shared a day with a turn that would cross with it. Both
+  must be confirmed or given back in flower. That goes by the records as they now stand, waiting
+  corrections included, even for past years.
+- The turn and its report say so wherever they're shown, and name each other turn and the days that
+  they've shared so far. It can still be reported and accepted.
+- When a correction makes a turn crossed, its garden's growers are mailed, naming both turns. If the
+  correction also waits for a turn of theirs, one mail says both. Nobody is mailed when the first
+  shared day comes later, or when the mark goes because the correction is dropped or undone.
 
 ## Other rules
 - Days are those of mainland Portugal.
@@ -71,7 +108,7 @@ The brief is silent on these. Each says what the app does today.
   make no difference, and "B." stands for any genus with that initial.
 - Two gardens, or two varieties of one species, can't have names that differ only in case, spacing or
   characters that can't be seen.
-- A variety's last harvest can't be in the future.
+- A variety's typed year can't be in the future.
 - A turn starts this year or next, and lasts at most 366 days.
 - The form's preview says what would come of saving it, and gives no verdict on a request that would
   be refused.
@@ -90,11 +127,10 @@ The brief is silent on these. Each says what the app does today.
 - A grower whose request clashes is offered the nearest free dates of the same length, if there are
   any within 60 days that their garden hasn't already asked for with that variety. Taking them
   pushes nobody out.
-- A turn that ends doesn't change its variety's harvest year, since the crop may have failed. The
-  list of seeds points it out until a steward records a harvest, unless it was given back.
 - A confirmation mails the growers who got a turn by it, those of every request that's passed over in
   that season, and those of any request in another season that clashes with a turn it has just
-  confirmed. Each gets one mail, which names every clash of those requests.
+  confirmed. Each gets one mail, which names every clash of those requests. When there's nothing to
+  confirm, someone who is passed over isn't mailed.
 - For a turn that an earlier release confirmed, its growers at the upgrade count as those for whom it
   was confirmed.
 - Inviting someone again, or letting them in, never lowers their role.
