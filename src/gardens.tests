@@ -1,5 +1,5 @@
 import test_tabs { css }
-import server/scenarios { TestClient, wait }
+import server/scenarios { TestClient, set_disk_fault, wait }
 import ./account { joined }
 import ./main { play }
 import ./people { first_steward, id_of, invited }
@@ -97,6 +97,22 @@ test "a steward adds a garden with its grower, and says what it's close to"
     expect not tab.is_visible("Add a garden") and not tab.is_visible("Edit Eira")
     tab.click("Monte")
     expect tab.texts(css("aside dd")) == ["Soajo", "Nobody at present", "No other garden"]
+  })
+}
+
+test "a box for being close goes back when the server refuses it" with scenarios, test_tabs {
+  play(() => {
+    (steward, was_close) = (first_steward(), each(false, true))
+    pair = (add_garden(steward, "Eira"), add_garden(steward, "Lameiro"))
+    steward.send(Server.gardens.set_close(pair, was_close))
+    office = steward.open_tab("/gardens")
+    set_disk_fault(:full)
+    office.set_network(:late_request(2s))
+    office.click("Close to Lameiro")
+    expect office.is_checked("Close to Lameiro") != was_close
+    wait(1m)
+    expect office.has_text(css("body"), "This site has no room to save that.")
+    expect office.is_checked("Close to Lameiro") == was_close
   })
 }
 
