@@ -253,6 +253,18 @@ test "a grower's own screens count the garden that's waiting to be close"
   })
 }
 
+test "the map's line is dashed while two gardens are waiting to be close"
+    with scenarios, test_tabs {
+  play(() => {
+    (circle, _, galega) = found_close()
+    tab = circle.ines.open_tab("/gardens")
+    expect tab.count(css(".map path")) == 1 and tab.count(css(".map path.waiting")) == 1
+    circle.rui.send(Server.turns.give_back(circle.seen(galega)))
+    tab.reload()
+    expect tab.count(css(".map path")) == 1 and tab.count(css(".map path.waiting")) == 0
+  })
+}
+
 test "a variety that's waiting is among the nearby turns of both species" with scenarios {
   play(() => {
     (circle, _, _) = found_cabbage()

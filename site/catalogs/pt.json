@@ -79,7 +79,7 @@
   "site/src/gardens_screen.Say.close_to: Close to": "Perto de",
   "site/src/gardens_screen.Say.growers: Growers": "Cultivada por",
   "site/src/gardens_screen.Say.is_close: Close to {name}": "Perto de {name}",
-  "site/src/gardens_screen.Say.lead: A line joins two gardens that are close enough for pollen to pass between them.": "Uma linha une duas hortas tão próximas que o pólen passa de uma para a outra.",
+  "site/src/gardens_screen.Say.lead: A line joins two gardens that are close enough for pollen to pass between them. A dashed one is a correction that's waiting.": "Uma linha une duas hortas tão próximas que o pólen passa de uma para a outra. A tracejado, é uma correção à espera.",
   "site/src/gardens_screen.Say.no_gardens: No gardens have been recorded yet.": "Ainda não há hortas registadas.",
   "site/src/gardens_screen.Say.no_neighbors: No other garden": "Nenhuma outra horta",
   "site/src/gardens_screen.Say.nobody: Nobody at present": "Ninguém, de momento",

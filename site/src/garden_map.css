@@ -17,6 +17,7 @@ path {
 }
 
 path.selected { stroke: var(--ochre); stroke-width: 3; stroke-dasharray: none }
+path.waiting { stroke: var(--clay); stroke-dasharray: 10 8; stroke-linecap: butt }
 
 .spot {
   position: absolute;

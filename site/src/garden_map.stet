@@ -1,4 +1,5 @@
-// Draws the gardens in a ring, with a line between each two that are close.
+// Draws the gardens in a ring, with a line between each two that are close. It's dashed while that
+// correction is waiting.
 import messages
 import ../../src/gardens { ListedGarden }
 
@@ -17,11 +18,13 @@ pub view GardenMap(gardens: List<ListedGarden>, selected_id: Str, on.select: Tex
     <svg viewBox="0 0 100 100" preserveAspectRatio="none" aria-hidden="true">
       for a in @spots key a.garden.id {
         for b in @spots key b.garden.id {
-          if a.garden.id < b.garden.id and a.garden.neighbor_ids.has(b.garden.id) {
+          is_waiting = a.garden.waiting_ids.has(b.garden.id)
+          if a.garden.id < b.garden.id and (is_waiting or a.garden.neighbor_ids.has(b.garden.id)) {
             <Link
               a={a}
               b={b}
               is_selected={selected_id == a.garden.id or selected_id == b.garden.id}
+              is_waiting={is_waiting}
             />
           }
         }
@@ -47,10 +50,10 @@ pub view GardenMap(gardens: List<ListedGarden>, selected_id: Str, on.select: Tex
 }
 
 // The line bends toward the middle, so that it doesn't run behind the gardens between its ends.
-view Link(a: Spot, b: Spot, is_selected: Bool) {
+view Link(a: Spot, b: Spot, is_selected: Bool, is_waiting: Bool) {
   live bend = ((a.x + b.x) / 6.0 + 100.0 / 3.0, (a.y + b.y) / 2.0)
 
-  <path class.selected={is_selected} d="M {a.x} {a.y} Q {@bend.0} {@bend.1} {b.x} {b.y}"/>
+  <path class.selected={is_selected} class.waiting={is_waiting} d="M {a.x} {a.y} Q {@bend.0} {@bend.1} {b.x} {b.y}"/>
 }
 
 // Goes down the right side and up the left, in even rows, so that labels have room however many
