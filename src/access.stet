@@ -6,7 +6,7 @@ import server/backend { User }
 import server/private_rows
 import ./crossing { Neighbors }
 import ./roles { Role }
-import ./state { Garden, Note, Species, Stage, State, Turn, Variety }
+import ./state { Garden, Note, Report, Species, Stage, State, Turn, Variety }
 
 // A caller who has been let in. Only `member` makes one, so whatever takes one can't skip the test.
 pub check Member { pub readonly id: Text, pub readonly is_steward: Bool }
@@ -96,4 +96,73 @@ table stage_refusal(action: TurnAction, stage: Stage) -> calls.CallError? {
   :withdraw  | :declined   => none
   _          | :declined   => calls.invalid("A steward has declined that request.")
   _          | :given_back => calls.invalid("That turn has been given back.")
+}
+
+// ## Reports
+
+pub type ReportAction = make | change | withdraw | accept | reopen
+
+pub fn report(db: State, _: Member, turn_id: Text) -> Report? { db.reports.get(turn_id) }
+
+// Returns the turn if `member` may do `action` about its report.
+pub fn turn_to_report(
+  db: State,
+  member: Member,
+  id: Text,
+  action: ReportAction,
+  today: Date,
+) -> Turn {
+  saved = db.turns.get(id) else fail calls.not_found("That request has been withdrawn.")
+  if report_refusal(db, member, id, saved, action, today) is some(why) { fail why }
+  saved
+}
+
+// The page offers just these.
+pub fn report_actions(
+  db: State,
+  member: Member,
+  id: Text,
+  saved: Turn,
+  today: Date,
+) -> List<ReportAction> {
+  if not saved.is_finished(today) { return [] }
+  ReportAction.all.filter(action => report_refusal(db, member, id, saved, action, today) is none)
+}
+
+fn report_refusal(
+  db: State,
+  member: Member,
+  id: Text,
+  saved: Turn,
+  action: ReportAction,
+  today: Date,
+) -> calls.CallError? {
+  if not member.is_steward {
+    if action is :accept | :reopen {
+      return calls.forbidden("Only a steward can accept or reopen a report.")
+    }
+
+    if not db.grows_in(member.id, saved.garden_id) {
+      return calls.forbidden("Only that garden's growers or a steward can report on it.")
+    }
+  }
+
+  if not saved.is_finished(today) {
+    return calls.invalid("A turn can only be reported once it has finished flowering.")
+  }
+
+  report = db.reports.get(id) else {
+    return if action is :make { none } else { calls.invalid("That turn has no report.") }
+  }
+
+  standing_refusal(action, report.is_accepted)
+}
+
+// The first row that matches wins.
+table standing_refusal(action: ReportAction, is_accepted: Bool) -> calls.CallError? {
+  :make   | _     => calls.invalid("That turn has already been reported.")
+  :reopen | true  => none
+  :reopen | false => calls.invalid("That report hasn't been accepted.")
+  _       | true  => calls.invalid("That report has been accepted, and only a steward can reopen it.")
+  _       | false => none
 }

@@ -1,13 +1,15 @@
 import calls { Edit, Seen }
 import server/access_test { Customer }
 import server/request_search
-import server/scenarios { TestClient, anonymous }
+import server/scenarios { TestClient, anonymous, day, move_clock }
 import server/two_worlds
 import ./account { joined }
+import ../share/period { Period }
 import ./corrections
 import ./gardens { GardenDetails, add_garden }
 import ./main { play }
 import ./people { first_steward, invited }
+import ./reports { Filed, ReportDetails }
 import ./requests { Request }
 import ./seasons
 import ./species { add_species }
@@ -95,6 +97,8 @@ const only_for_stewards: List<Text> = [
   "/_calls/corrections/* except /_calls/corrections/list",
   "/_calls/gardens/* except /_calls/gardens/list /_calls/gardens/untended",
   "/_calls/people/*",
+  "/_calls/reports/accept",
+  "/_calls/reports/reopen",
   "/_calls/requests/decline",
   "/_calls/seasons/confirm",
   "/_calls/species/* except /_calls/species/list",
@@ -130,6 +134,7 @@ fn set_up_garden(steward: TestClient, grower: TestClient, grower_ids: List<Text>
   species_id = add_species(steward, label, label)
   variety_id = add_variety(steward, label, species_id, 2020)
   request = Request { garden_id, variety_id, period: days("04-01", "04-30") }
+  set_up_reports(steward, grower, request)
   _ = grower.send(Server.requests.add(request))
   other = Name.of("Other {name}") else panic("it's short enough")
   details = VarietyDetails {
@@ -171,4 +176,27 @@ fn set_up_garden(steward: TestClient, grower: TestClient, grower_ids: List<Text>
       grower.send(Server.requests.withdraw(spare))
     }
   }
+}
+
+// Leaves three finished turns. One has no report, one a report that waits, and one an accepted one.
+fn set_up_reports(steward: TestClient, grower: TestClient, request: Request) {
+  today = grower.send(Server.seasons.current_day())
+  var ids = List<Text>()
+  for days_ahead in 0..3 {
+    period = Period { first: today, last: today }.shifted(days_ahead) else panic("out of range")
+    ids.push(grower.send(Server.requests.add(Request { ..request, period })))
+  }
+
+  proposal = Seen.of(steward.send(Server.seasons.proposals())[0].to_confirm)
+  steward.send(Server.seasons.confirm(2027, proposal))
+  move_clock(day * 3)
+
+  details = ReportDetails { outcome: :no_seed }
+  for id in ids { grower.send(Server.reports.add(id, details)) }
+  filed = ids.map(turn_id => Filed { turn_id, details, is_accepted: false })
+  grower.send(Server.reports.withdraw(Seen.of(filed[0])))
+  for report in filed[1..] { steward.send(Server.reports.accept(Seen.of(report))) }
+  steward.send(Server.reports.reopen(Seen.of(Filed { ..filed[1], is_accepted: true })))
+  noted = ReportDetails { ..details, note: "Frost" }
+  _ = grower.send(Server.reports.update(ids[1], Edit.of(details, noted)))
 }

@@ -9,6 +9,7 @@ import ./gardens
 import ./give_back_mail
 import ./outlook
 import ./people
+import ./reports
 import ./requests
 import ./reset
 import ./season_mail
@@ -32,6 +33,7 @@ pub fn add(edit router: backend.Router) {
   gardens.add_routes(edit router)
   outlook.add_routes(edit router)
   people.add_routes(edit router)
+  reports.add_routes(edit router)
   requests.add_routes(edit router)
   reset.add_routes(edit router)
   seasons.add_routes(edit router)

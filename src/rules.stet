@@ -1,7 +1,7 @@
 // The tests behind `State.rules`. Each compares the State before a change with the State after it.
 import time { Date }
 import ./plan
-import ./state { State, Turn, Variety }
+import ./state { Report, State, Turn, Variety }
 
 // The records don't change, except that a correction which was waiting may take effect.
 pub fn corrections_only_take_effect(before: State, after: State) -> Bool {
@@ -97,6 +97,47 @@ pub fn turns_stay_apart(before: State, after: State, today: Date) -> Bool {
 
 fn confirms_a_turn(before: State, after: State) -> Bool {
   not after.turns.all_changes(before.turns, (_, _, turn) => turn?.stage != :confirmed)
+}
+
+// ## Reports
+
+// A steward can accept or reopen a report as it stands. Until it's accepted, the garden's growers can
+// change it too.
+pub fn reports_are_changed_by_right(
+  before: State,
+  after: State,
+  user_id: Str,
+  is_steward: Bool,
+) -> Bool {
+  after.reports.all_changes(before.reports, (id, was, is_now) => {
+    if was is some(report) and report.is_accepted {
+      return is_steward and is_now == Report { ..report, is_accepted: false }
+    }
+
+    if is_now is some(report) and report.is_accepted {
+      return is_steward and was == Report { ..report, is_accepted: false }
+    }
+
+    is_steward or (before.turns.get(id) is some(turn) and before.grows_in(user_id, turn.garden_id))
+  })
+}
+
+pub fn reports_fit_their_turns(before: State, after: State, today: Date) -> Bool {
+  after.reports.all_changes(before.reports, (id, was, is_now) => {
+    report = is_now else return true
+    if was?.outcome == report.outcome { return true }
+    turn = before.turns.get(id) else return false
+    turn.is_finished(today) and match report.outcome {
+      :seed(harvest) => turn.period.first <= harvest.day <= today
+      :no_seed => true
+    }
+  })
+}
+
+pub fn reports_change_nothing_else(before: State, after: State) -> Bool {
+  after.reports.all_changes(before.reports, (_, _, _) => false)
+    or (after.turns.all_changes(before.turns, (_, _, _) => false)
+      and after.varieties.all_changes(before.varieties, (_, _, _) => false))
 }
 
 // ## References

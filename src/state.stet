@@ -23,6 +23,7 @@ pub type Name = Text
 
 pub type Note = Text where it.char_count() <= 300, "Keep this to 300 characters."
 pub type HarvestYear = Int where 1900 <= it <= 9999, "Enter a year in full, such as 2021."
+pub type Grams = Int where 1 <= it <= 100_000, "Enter whole grams, from 1 to 100,000."
 
 // Varieties refer to a species by its id, so that a slip in spelling can't hide a clash.
 pub data Species { botanical_name: Name, common_name: Name }
@@ -89,10 +90,13 @@ pub fn Turn.given_back(self, this_day: Date) -> Turn {
 // Whether it was given back in flower.
 pub fn Turn.is_cut_short(self) -> Bool { @stage is :given_back and @cut_from is not none }
 
+// Whether its crop flowers in its period, be that past or still to come.
+pub fn Turn.flowers(self) -> Bool { @stage is :confirmed or @is_cut_short() }
+
 // Whether it keeps other varieties away, today or later.
-pub fn Turn.holds_days(self, this_day: Date) -> Bool {
-  (@stage is :confirmed or @is_cut_short()) and this_day <= @period.last
-}
+pub fn Turn.holds_days(self, this_day: Date) -> Bool { @flowers() and this_day <= @period.last }
+
+pub fn Turn.is_finished(self, this_day: Date) -> Bool { @flowers() and @period.last < this_day }
 
 pub data TurnIndexes { garden: store.Index<Text>, variety: store.Index<Text> }
 
@@ -102,6 +106,12 @@ pub TurnIndexes is store.Indexes<Text, Turn> {
     @variety.add(turn.variety_id)
   }
 }
+
+pub data Harvest { grams: Grams, day: Date }
+pub type Outcome = seed(Harvest) | no_seed
+
+// What a finished turn gave.
+pub data Report { outcome: Outcome, note: Note, is_accepted: Bool = false }
 
 pub type State {
   // By user id. Show these to others, and not email addresses.
@@ -121,6 +131,7 @@ pub type State {
   // By turn id, who grew in its garden when it was confirmed. A row is only added when the garden
   // is next edited, which also serves for turns that an earlier release confirmed.
   pub confirmed_for: store.Table<Text, List<Text>> = store.Table(),
+  pub reports: store.Table<Text, Report> = store.Table(),  // by turn id
 }
 
 pub State is store.Tables
@@ -154,6 +165,7 @@ pub State is saved_state.Stored {
       neighbors: _,
       turns: _,
       confirmed_for: _,
+      reports: _,
     } = after
 
     (is_steward, this_day) = (tx.role >= Role.steward.rank(), today(tx.now))
@@ -206,6 +218,20 @@ pub State is saved_state.Stored {
       proved require plan_spec.none_is_confirmed_to_cross(before, after, this_day)
       proved require plan_spec.no_older_seed_loses(before, after, this_day)
     }
+
+    by_growers = rules.reports_are_changed_by_right(before, after, tx.user_id, is_steward)
+    kept_by_growers =
+      tx.keeps_rule("a garden's growers report on it, and only a steward accepts", by_growers)
+    proved require kept_by_growers
+
+    are_timely = rules.reports_fit_their_turns(before, after, this_day)
+    kept_timely =
+      tx.keeps_rule("a report is of a finished turn, and a day since it began", are_timely)
+    proved require kept_timely
+
+    are_alone = rules.reports_change_nothing_else(before, after)
+    kept_alone = tx.keeps_rule("a report changes no turn, and no typed year", are_alone)
+    proved require kept_alone
   }
 
   fn invariants(before: State, after: State, edit checks: saved_state.Checks) {

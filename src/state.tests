@@ -1,6 +1,6 @@
 // These tests break each rule in `State.rules` on purpose. The mutations never do, so nothing else
 // would notice if a rule were weakened or removed.
-import ./village { days }
+import ./village { date, days }
 
 fn variety(species_id: Text, harvest_year: HarvestYear) -> Variety {
   Variety { name: "A variety", species_id, harvest_year, note: "" }
@@ -16,6 +16,10 @@ fn new_request(variety_id: Text, garden_id: Text) -> Turn {
 
 fn in_flower() -> Turn {
   Turn { ..turn("galega", "ana", :confirmed), period: days("02-20", "03-10") }
+}
+
+fn report(harvested_on: Str, is_accepted: Bool = false) -> Report {
+  Report { outcome: :seed(Harvest { grams: 120, day: date(harvested_on) }), note: "", is_accepted }
 }
 
 // Each garden has its grower's name, and only Ana's and Rui's are close. That Ines's is close to
@@ -45,6 +49,12 @@ fn circle() -> State {
   db.turns.put("held maize", turn("pigarro", "ines", :confirmed))
   db.turns.put("in flower", in_flower())
   db.turns.put("cut", in_flower().given_back(in_flower().period.first))
+  for id in ["unreported", "reported", "accepted"] {
+    db.turns.put(id, Turn { ..in_flower(), period: days("02-01", "02-10") })
+  }
+
+  db.reports.put("reported", report("02-20"))
+  db.reports.put("accepted", report("02-20", is_accepted: true))
   db.turns.put("older", turn("pigarro", "rui"))
   db.turns.put("newer", turn("verdeal", "ana"))
   db
@@ -165,6 +175,53 @@ test "a request can't be put ahead of an earlier one, or keep its place with new
   expect broken_by("rui", db => db.turns.put("older", moved)) == ""
   expect broken_by("rui", db => db.turns.put("older", Turn { ..moved, asked_at: Moment.epoch() }))
     .contains(rule)
+}
+
+test "only its garden's growers or a steward make, change or withdraw a report" {
+  (user_id, kind) = (each("ana", "rui", "steward"), each(0..3))
+  broken = broken_by(user_id, db => match kind {
+    0 => db.reports.put("unreported", report("02-20"))
+    1 => db.reports.put("reported", report("02-21"))
+    else => db.reports.remove("reported")
+  })
+
+  expect if user_id == "rui" { broken.contains("growers report on it") } else { broken == "" }
+}
+
+test "only a steward accepts or reopens a report, and as it stands" {
+  rule = "only a steward accepts"
+  (id, is_accepted) = each(("reported", true), ("accepted", false))
+  expect broken_by("steward", db => db.reports.put(id, report("02-20", is_accepted))) == ""
+  expect broken_by("ana", db => db.reports.put(id, report("02-20", is_accepted))).contains(rule)
+  expect broken_by("steward", db => db.reports.put(id, report("02-21", is_accepted))).contains(rule)
+  expect broken_by("steward", db => db.reports.put("accepted", report("02-21", true)))
+    .contains(rule)
+  expect broken_by("steward", db => db.reports.put("unreported", report("02-21", true)))
+    .contains(rule)
+  expect broken_by("steward", db => db.reports.remove("accepted")).contains(rule)
+}
+
+test "a report is of a finished turn, with a harvest from its first day to today" {
+  rule = "a finished turn"
+  expect broken_by("ana", db => db.reports.put("reported", report(each("02-01", "03-01")))) == ""
+  expect broken_by("ana", db => db.reports.put("reported", report(each("01-31", "03-02"))))
+    .contains(rule)
+  expect broken_by("steward", db => db.reports.put(each("in flower", "gone"), report("03-01")))
+    .contains(rule)
+}
+
+test "a change to a report changes no turn or variety" {
+  is_of_a_turn = each(true, false)
+  broken = broken_by("steward", db => {
+    db.reports.put("reported", report("02-20", is_accepted: true))
+    if is_of_a_turn {
+      db.turns.put("older", turn("pigarro", "rui", :declined))
+    } else {
+      db.varieties.put("galega", variety("kale", 2027))
+    }
+  })
+
+  expect broken.contains("a report changes no turn")
 }
 
 test "nothing refers to what's gone" {

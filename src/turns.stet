@@ -4,7 +4,7 @@ import time { Date }
 import server/backend { Now, Tx, User }
 import ../share/period { Period }
 import ./access
-import ./access { Member, TurnAction }
+import ./access { Member, ReportAction, TurnAction }
 import ./account
 import ./correction_spec { is_settled }
 import ./corrections
@@ -13,6 +13,7 @@ import ./give_back_mail
 import ./plan { Plan }
 import ./plan_spec { describes, favors_oldest_seed, is_plan_of }
 import ./planner { rank }
+import ./reports { Filed }
 import ./shown_spec { all_are_true, are_all_clashes, is_crop_of, is_listed, is_true }
 import ./state { Stage, State, Turn }
 import ./today { today }
@@ -65,6 +66,8 @@ pub data ShownTurn {
   free_period: Period?,  // Dates to suggest, for one's own request that clashes.
   is_mine: Bool,
   actions: List<TurnAction>,
+  report: Filed?,
+  report_actions: List<ReportAction>,
 }
 
 // Every turn and request in the user's gardens, in the order of their first days.
@@ -160,6 +163,8 @@ fn shown_turn(
     },
     is_mine,
     actions: access.turn_actions(db, member, turn, this_day),
+    report: access.report(db, member, bloom.id).map(it => reports.filed(bloom.id, it)),
+    report_actions: access.report_actions(db, member, bloom.id, turn, this_day),
   }
 }
 

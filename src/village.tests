@@ -6,12 +6,13 @@ import ./account { signed_in }
 import ../share/period { Period }
 import ./gardens { GardenDetails }
 import ./people { first_steward, id_of, invited }
+import ./reports { Filed, ReportDetails }
 import ./requests { Request }
 import ./seasons
 import ./species { add_species }
 import ./turns { Reason, ShownTurn, Terms }
 import ./varieties { ListedVariety, VarietyDetails }
-import ./state { HarvestYear, Name, Note }
+import ./state { Grams, Harvest, HarvestYear, Name, Note }
 
 // `ids` has each species', variety's and garden's id, by its name.
 pub data Village {
@@ -122,12 +123,17 @@ pub fn Village.pass_days(edit self, count: Int) {
   @ines = signed_in("ines")
 }
 
+pub fn Village.go_to(edit self, wanted_day: Str) {
+  this_day = @steward.send(Server.seasons.current_day())
+  @pass_days(date(wanted_day).day_number() - this_day.day_number())
+}
+
 // ## Turns
 
 // A day such as "04-01" is in 2027. A scene starts on March 1 of that year.
 pub fn days(first: Str, last: Str) -> Period { Period { first: date(first), last: date(last) } }
 
-fn date(text: Str) -> Date {
+pub fn date(text: Str) -> Date {
   Date.parse(text) else Date.parse("2027-{text}") else panic("not a date")
 }
 
@@ -171,6 +177,21 @@ pub fn Village.grant(self, variety: Str, garden: Str, first: Str, last: Str) -> 
   wait(5s)
   id
 }
+
+// ## Reports
+
+pub fn seed(grams: Grams, harvested_on: Str) -> ReportDetails {
+  ReportDetails { outcome: :seed(Harvest { grams, day: date(harvested_on) }) }
+}
+
+pub fn Village.seen_report(self, id: Str) -> Seen<Filed> {
+  Seen.of(@turn(id).report else panic("it has no report"))
+}
+
+pub fn Village.accept(self, id: Str) { @steward.send(Server.reports.accept(@seen_report(id))) }
+pub fn Village.reopen(self, id: Str) { @steward.send(Server.reports.reopen(@seen_report(id))) }
+
+// ## A circle that's under way
 
 // A season that has been confirmed once, and has had more requests since.
 pub fn busy_village() -> Village {

@@ -264,6 +264,7 @@
   "text: A service that this site needs isn't available. Please try again.": "Um serviço de que este site precisa não está disponível. Tente de novo.",
   "text: A steward has declined that request.": "A coordenação recusou esse pedido.",
   "text: A steward hasn't let you into the circle yet.": "A sua entrada no círculo ainda está à espera da coordenação.",
+  "text: A turn can only be reported once it has finished flowering.": "Só se pode fazer o relatório de um turno depois de a floração terminar.",
   "text: A turn can't last more than a year.": "Um turno não pode durar mais de um ano.",
   "text: A turn can't start on a day that has passed.": "Um turno não pode começar num dia que já passou.",
   "text: A turn has to start this year or next year.": "Um turno tem de começar este ano ou no próximo.",
@@ -284,14 +285,17 @@
   "text: Enter a whole number.": "Escreva um número inteiro.",
   "text: Enter a year in full, such as 2021.": "Escreva o ano por inteiro, como 2021.",
   "text: Enter the year in full.": "Escreva o ano por inteiro.",
+  "text: Enter whole grams, from 1 to 100,000.": "Indique gramas inteiros, de 1 a 100 000.",
   "text: It will keep trying.": "Vai continuar a tentar.",
   "text: Keep mine": "Manter o meu",
   "text: Keep this to 300 characters.": "Não passe dos 300 caracteres.",
   "text: No matches": "Sem resultados",
   "text: Notifications": "Notificações",
   "text: OK": "OK",
+  "text: Only a steward can accept or reopen a report.": "Só a coordenação pode aceitar ou reabrir um relatório.",
   "text: Only a steward can decline a request.": "Só a coordenação pode recusar um pedido.",
   "text: Only that garden's growers can do this.": "Só quem cultiva essa horta pode fazer isto.",
+  "text: Only that garden's growers or a steward can report on it.": "Só quem cultiva essa horta, ou a coordenação, pode fazer o relatório.",
   "text: Part of it may have been done, so please check.": "Uma parte pode ter sido feita. Verifique.",
   "text: Part of this form may not have loaded. Continue anyway?": "Parte deste formulário pode não ter carregado. Continuar?",
   "text: Please sign in.": "Entre na sua conta.",
@@ -322,12 +326,17 @@
   "text: That name or email address already has an account.": "Esse nome ou email já tem conta.",
   "text: That name or email address already has an account. If it's yours, sign in.": "Esse nome ou email já tem conta. Se for seu, entre.",
   "text: That password is too common.": "Essa palavra-passe é demasiado comum.",
+  "text: That report has been accepted, and only a steward can reopen it.": "Esse relatório foi aceite, e só a coordenação o pode reabrir.",
+  "text: That report has changed since you saw it. Look again.": "Esse relatório mudou desde que o viu. Veja-o de novo.",
+  "text: That report hasn't been accepted.": "Esse relatório não foi aceite.",
   "text: That request has been withdrawn.": "Esse pedido foi retirado.",
   "text: That request hasn't been confirmed.": "Esse pedido não foi confirmado.",
   "text: That species already has a variety of this name.": "Essa espécie já tem uma variedade com este nome.",
   "text: That species has been removed.": "Essa espécie foi removida.",
+  "text: That turn has already been reported.": "Esse turno já tem relatório.",
   "text: That turn has been confirmed, so it can only be given back.": "Esse turno foi confirmado, por isso só pode ser devolvido.",
   "text: That turn has been given back.": "Esse turno foi devolvido.",
+  "text: That turn has no report.": "Esse turno não tem relatório.",
   "text: That turn is over.": "Esse turno já terminou.",
   "text: That variety has been removed.": "Essa variedade foi removida.",
   "text: That was saved, but the server's reply was lost. Please reload the page.": "Foi guardado, mas a resposta do servidor perdeu-se. Recarregue a página.",
@@ -340,6 +349,7 @@
   "text: The change that this page was checking on was saved after all.": "A alteração que estava por verificar afinal foi guardada.",
   "text: The form was busy, so it didn't take what you typed: “{text}”": "O formulário estava ocupado, e não aceitou o que escreveu: «{text}»",
   "text: The form was busy, so your last press didn't count.": "O formulário estava ocupado, por isso o último toque não contou.",
+  "text: The harvest has to be between the turn's first day and today.": "A colheita tem de ser entre o primeiro dia do turno e hoje.",
   "text: The last day can't come before the first.": "O último dia não pode vir antes do primeiro.",
   "text: The password can't be the name that you sign in with.": "A palavra-passe não pode ser o nome com que entra.",
   "text: The password is too long. It can be at most {count} bytes.": "A palavra-passe é demasiado longa. Pode ter no máximo {count} bytes.",

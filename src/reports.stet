@@ -1,0 +1,85 @@
+// What each finished turn gave. Its growers report that, and a steward accepts it.
+import calls { Edit, Seen }
+import time { Date }
+import server/backend { Tx, User }
+import ./access
+import ./access { ReportAction }
+import ./state { Note, Outcome, Report, State, Turn }
+import ./today { today }
+
+pub data ReportDetails { outcome: Outcome, note: Note = "" }
+
+// What a decision about a report depends on. The page passes it back, in case it has changed.
+pub data Filed { turn_id: Text, details: ReportDetails, is_accepted: Bool }
+
+pub fn filed(turn_id: Text, report: Report) -> Filed {
+  Report { outcome, note, is_accepted } = report
+  Filed { turn_id, details: ReportDetails { outcome, note }, is_accepted }
+}
+
+export mutation add(
+  user: User,
+  edit db: State,
+  edit tx: Tx,
+  turn_id: Text,
+  details: ReportDetails,
+) {
+  turn = access.turn_to_report(db, access.member(user), turn_id, :make, today(tx.now))
+  db.reports.insert(turn_id, checked_report(turn, details, today(tx.now)))
+}
+
+export mutation update(
+  user: User,
+  edit db: State,
+  edit tx: Tx,
+  turn_id: Text,
+  change: Edit<ReportDetails>,
+) -> ReportDetails {
+  turn = access.turn_to_report(db, access.member(user), turn_id, :change, today(tx.now))
+  saved = db.reports.get(turn_id) else panic("only a report that's there can be changed")
+  details = change.over(filed(turn_id, saved).details)
+  db.reports.put(turn_id, checked_report(turn, details, today(tx.now)))
+  details
+}
+
+export mutation withdraw(user: User, edit db: State, edit tx: Tx, seen: Seen<Filed>) {
+  _ = as_seen(db, user, seen, :withdraw, today(tx.now))
+  db.reports.remove(seen.value.turn_id)
+}
+
+export mutation accept(user: User, edit db: State, edit tx: Tx, seen: Seen<Filed>) {
+  saved = as_seen(db, user, seen, :accept, today(tx.now))
+  db.reports.put(seen.value.turn_id, Report { ..saved, is_accepted: true })
+}
+
+export mutation reopen(user: User, edit db: State, edit tx: Tx, seen: Seen<Filed>) {
+  saved = as_seen(db, user, seen, :reopen, today(tx.now))
+  db.reports.put(seen.value.turn_id, Report { ..saved, is_accepted: false })
+}
+
+// Returns the saved report, if the user may do `action` to it and it's still what they saw.
+fn as_seen(
+  db: State,
+  user: User,
+  seen: Seen<Filed>,
+  action: ReportAction,
+  this_day: Date,
+) -> Report {
+  turn_id = seen.value.turn_id
+  _ = access.turn_to_report(db, access.member(user), turn_id, action, this_day)
+  saved = db.reports.get(turn_id) else panic("only a report that's there can be decided on")
+  seen.check_unchanged(
+    filed(turn_id, saved),
+    "That report has changed since you saw it. Look again.",
+  )
+  saved
+}
+
+fn checked_report(turn: Turn, details: ReportDetails, this_day: Date) -> Report {
+  ReportDetails { outcome, note } = details
+  if outcome is :seed(harvest) and not (turn.period.first <= harvest.day <= this_day) {
+    fail calls.invalid("The harvest has to be between the turn's first day and today.")
+  }
+
+  Report { outcome, note }
+}

@@ -1,0 +1,139 @@
+import server/scenarios { kill, start }
+import ./main { play }
+import ./turns
+import ./village { Village, seed, two_gardens }
+
+// Penca in Eira was confirmed for April, and it's now July 10. Returns that turn's id too.
+pub fn after_april() -> (Village, Text) {
+  var circle = two_gardens()
+  penca = circle.grant("Penca", "Eira", "04-01", "04-30")
+  circle.go_to("07-10")
+  (circle, penca)
+}
+
+// Ana has also reported 120 grams, harvested on July 5.
+pub fn reported() -> (Village, Text) {
+  (circle, penca) = after_april()
+  circle.ana.send(Server.reports.add(penca, seed(120, "07-05")))
+  (circle, penca)
+}
+
+const no_seed = ReportDetails { outcome: :no_seed, note: "The pigeons had it" }
+
+test "a turn can be reported from the day after its last" with scenarios {
+  play(() => {
+    var circle = two_gardens()
+    penca = circle.grant("Penca", "Eira", "04-01", "04-30")
+    circle.go_to("04-30")
+    reporting = Server.reports.add(penca, seed(120, "04-30"))
+    expect circle.ana.send(reporting) fails e and e.message.contains("finished flowering")
+    expect circle.turn(penca).report_actions.is_empty()
+    circle.go_to("05-01")
+    expect circle.turn(penca).report_actions == [:make]
+    circle.ana.send(reporting)
+  })
+}
+
+test "a turn that's given back can be reported from the next day, if it was in flower"
+    with scenarios {
+  play(() => {
+    var circle = two_gardens()
+    early = circle.grant("Penca", "Eira", "04-01", "04-30")
+    late = circle.grant("Nabo", "Eira", "04-01", "04-30")
+    lapsed = circle.ask("Nabiça", "Eira", "03-05", "03-10")
+    circle.go_to("03-31")
+    circle.ana.send(Server.turns.give_back(circle.seen(early)))
+    circle.go_to("04-01")
+    circle.ana.send(Server.turns.give_back(circle.seen(late)))
+    expect circle.ana.send(Server.reports.add(late, no_seed)) fails e and e.kind is :invalid
+    circle.go_to("04-02")
+    circle.ana.send(Server.reports.add(late, no_seed))
+    circle.go_to("07-10")
+    for id in [early, lapsed] {
+      expect circle.ana.send(Server.reports.add(id, no_seed)) fails e and e.kind is :invalid
+    }
+  })
+}
+
+test "a harvest is from the turn's first day to today" with scenarios {
+  play(() => {
+    (circle, penca) = after_april()
+    for day in ["03-31", "07-11"] {
+      expect circle.ana.send(Server.reports.add(penca, seed(120, day))) fails e
+        and e.message.contains("first day and today")
+    }
+
+    (first, last) = (seed(1, "04-01"), seed(100_000, "07-10"))
+    circle.ana.send(Server.reports.add(penca, first))
+    expect circle.ana.send(Server.reports.update(penca, Edit.of(first, seed(1, "07-11")))) fails e
+      and e.message.contains("first day and today")
+    _ = circle.ana.send(Server.reports.update(penca, Edit.of(first, last)))
+    expect circle.turn(penca).report?.details == last
+  })
+}
+
+test "the server refuses 0 grams and 100,001, whatever the page sends" with scenarios {
+  play(() => {
+    (circle, penca) = after_april()
+    for (grams, status) in [("0", 400), ("100001", 400), ("100000", 200)] {
+      var call = circle.ana.new_call(Server.reports.add(penca, seed(120, "07-05")))
+      call.body = call.body.replace(`"grams":120`, "\"grams\":{grams}")
+      expect call.send().status() == status
+    }
+  })
+}
+
+test "only its garden's growers or a steward report on a turn, and only once" with scenarios {
+  play(() => {
+    (circle, penca) = after_april()
+    details = seed(120, "07-05")
+    expect circle.rui.send(Server.reports.add(penca, details)) fails e and e.kind is :forbidden
+    author = each(circle.ana, circle.steward)
+    author.send(Server.reports.add(penca, details))
+    expect circle.ana.send(Server.reports.add(penca, no_seed)) fails e
+      and e.message == "That turn has already been reported."
+    expect circle.rui.send(Server.reports.update(penca, Edit.of(details, no_seed))) fails e
+      and e.kind is :forbidden
+    withdrawing = Server.reports.withdraw(circle.seen_report(penca))
+    expect circle.rui.send(withdrawing) fails e and e.kind is :forbidden
+    author.send(withdrawing)
+    expect circle.turn(penca).report is none
+  })
+}
+
+test "only a steward accepts a report, and it then stays until a steward reopens it"
+    with scenarios {
+  play(() => {
+    (circle, penca) = reported()
+    expect circle.ana.send(Server.reports.accept(circle.seen_report(penca))) fails e
+      and e.kind is :forbidden
+    circle.accept(penca)
+    kill()
+    start([])
+
+    (seen, changing) = (circle.seen_report(penca), Edit.of(seed(120, "07-05"), no_seed))
+    expect seen.value == Filed { turn_id: penca, details: seed(120, "07-05"), is_accepted: true }
+    for client in [circle.ana, circle.steward] {
+      expect client.send(Server.reports.update(penca, changing)) fails e and e.kind is :invalid
+      expect client.send(Server.reports.withdraw(seen)) fails e and e.kind is :invalid
+    }
+
+    expect circle.ana.send(Server.reports.reopen(seen)) fails e and e.kind is :forbidden
+    circle.reopen(penca)
+    expect circle.ana.send(Server.reports.update(penca, changing)) == no_seed
+  })
+}
+
+test "a steward accepts only the report that they saw" with scenarios {
+  play(() => {
+    (circle, penca) = reported()
+    seen = circle.seen_report(penca)
+    changed = each(no_seed, ReportDetails { ..seen.value.details, note: "Some was moldy" })
+    _ = circle.ana.send(Server.reports.update(penca, Edit.of(seen.value.details, changed)))
+    expect circle.steward.send(Server.reports.accept(seen)) fails e
+      and e.message.contains("has changed since you saw it")
+    circle.accept(penca)
+    expect circle.turn(penca).report
+      == Filed { turn_id: penca, details: changed, is_accepted: true }
+  })
+}
