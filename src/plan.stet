@@ -88,7 +88,7 @@ fn open_requests(db: State, today: Date) -> List<Bloom> {
   blooms(db, turn => turn.is_open(today))
 }
 
-fn blooms(db: State, is_wanted: fn(Turn) -> Bool) -> List<Bloom> {
+pub fn blooms(db: State, is_wanted: fn(Turn) -> Bool) -> List<Bloom> {
   db.turns.all()
     .to_list()
     .filter(((_, turn)) => is_wanted(turn))

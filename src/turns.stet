@@ -10,6 +10,7 @@ import ./correction_spec { is_settled }
 import ./corrections
 import ./crossing { Bloom }
 import ./give_back_mail
+import ./harvests { Crossing, Flowering }
 import ./plan { Plan }
 import ./plan_spec { describes, favors_oldest_seed, is_plan_of }
 import ./planner { rank }
@@ -64,6 +65,7 @@ pub data ShownTurn {
   is_cut_short: Bool,
   clashes: List<Clash>,  // A held turn has these only by a correction that's waiting.
   free_period: Period?,  // Dates to suggest, for one's own request that clashes.
+  crossings: List<Crossing>,  // It has crossed if there are any.
   is_mine: Bool,
   actions: List<TurnAction>,
   report: Filed?,
@@ -111,9 +113,9 @@ pub fn shown(
     is_listed(result, id) == (db.turns.row(id) is some(turn) and is_wanted(turn))
   }
 
-  current = plan.current(db, this_day)
+  (current, flowering) = (plan.current(db, this_day), harvests.flowering(db))
   in_line = wanted_turns(db, member, is_wanted).sorted_by(((bloom, _)) => rank(bloom))
-  in_line.map(((bloom, turn)) => shown_turn(db, member, this_day, current, bloom, turn))
+  in_line.map(((bloom, turn)) => shown_turn(db, member, this_day, current, flowering, bloom, turn))
 }
 
 fn wanted_turns(db: State, member: Member, is_wanted: fn(Turn) -> Bool) -> List<(Bloom, Turn)> {
@@ -137,6 +139,7 @@ fn shown_turn(
   member: Member,
   this_day: Date,
   current: Plan,
+  flowering: Flowering,
   bloom: Bloom,
   turn: Turn,
 ) -> ShownTurn {
@@ -161,6 +164,7 @@ fn shown_turn(
     } else {
       none
     },
+    crossings: if turn.flowers() { flowering.crossings(db, bloom, this_day) } else { [] },
     is_mine,
     actions: access.turn_actions(db, member, turn, this_day),
     report: access.report(db, member, bloom.id).map(it => reports.filed(bloom.id, it)),
