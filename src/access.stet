@@ -31,8 +31,8 @@ pub fn all_turns(db: State, _: Member) -> List<(Text, Turn)> { db.turns.all().to
 pub fn neighbors(db: State, _: Member) -> Neighbors { db.neighbor_pairs() }
 pub fn neighbors_in_effect(db: State, _: Member) -> Neighbors { db.neighbor_pairs_in_effect() }
 
-pub fn turns_of_variety(db: State, _: Member, id: Text) -> List<Turn> {
-  db.turns.all_with_key(it => it.variety, id).values()
+pub fn turns_of_variety(db: State, _: Member, id: Text) -> List<(Text, Turn)> {
+  db.turns.all_with_key(it => it.variety, id).to_list()
 }
 
 pub fn address(db: State, member: Member, garden_id: Text) -> Note? {

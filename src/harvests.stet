@@ -1,18 +1,67 @@
-// Which turns have crossed. None of this is saved, so it always goes by the records as they stand.
+// Which turns have crossed, and so which harvests count. None of this is saved, so it always goes
+// by the records as they stand.
 import time { Date }
 import ../share/period { Period }
-import ./crossing { Bloom, Neighbors }
+import ./crossing { Bloom, Neighbors, would_cross }
 import ./plan
-import ./state { State }
+import ./state { Report, State }
+
+// A year for each variety, by its id.
+pub type Years = Map<Text, Int>
+
+// The latest of each variety's typed year and the years of its harvests that count.
+pub fn last_harvests(db: State) -> Years {
+  var years = typed_years(db)
+  all = flowering(db)
+
+  // The newest come first, so that few have to be compared with every other turn.
+  for bloom in reverse all.blooms {
+    year = accepted_year(db, bloom.id) else continue
+    if year > year_of(years, bloom.variety_id) and not all.is_spoiled(bloom) {
+      years[bloom.variety_id] = year
+    }
+  }
+
+  years
+}
+
+pub fn year_of(years: Years, variety_id: Text) -> Int {
+  years.get(variety_id) else panic("a turn's variety exists")
+}
+
+fn typed_years(db: State) -> Years {
+  Map.of(db.varieties.all().to_list(), ((id, variety)) => (id, Int(variety.harvest_year)))
+}
+
+fn accepted_year(db: State, turn_id: Text) -> Int? {
+  report = try db.reports.get(turn_id)
+  if report.is_accepted and report.outcome is :seed(harvest) { harvest.day.year } else { none }
+}
+
+// Whether a report's harvest counts, or else the first reason why not.
+pub type Verdict = counts | no_seed | crossed | not_accepted
 
 // Another turn that one has crossed with, and the days that they've shared so far.
 pub data Crossing { key turn_id: Text, variety: Text, garden: Text, days: Period }
 
-// Every turn that's confirmed or was given back in flower, in any year.
+// Every turn that's confirmed or was given back in flower, in any year. The last harvests depend on
+// these, so their blooms have the typed years, and mustn't be shown or ranked.
 pub type Flowering { blooms: List<Bloom>, neighbors: Neighbors }
 
 pub fn flowering(db: State) -> Flowering {
-  Flowering { blooms: plan.blooms(db, turn => turn.flowers()), neighbors: db.neighbor_pairs() }
+  blooms = plan.blooms(db, typed_years(db), turn => turn.flowers())
+  Flowering { blooms, neighbors: db.neighbor_pairs() }
+}
+
+// A turn that has a report is over, so any day that it shares has come.
+fn Flowering.is_spoiled(self, reported: Bloom) -> Bool {
+  @blooms.any(other => would_cross(reported, other, @neighbors))
+}
+
+pub fn Flowering.verdict(self, reported: Bloom, report: Report) -> Verdict {
+  if report.outcome is :no_seed { return :no_seed }
+  if @is_spoiled(reported) { return :crossed }
+  if report.is_accepted { :counts } else { :not_accepted }
 }
 
 // `bloom` has to be one of those turns.

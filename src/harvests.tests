@@ -1,12 +1,18 @@
-import server/scenarios
+import calls { Edit }
+import server/scenarios { kill, start }
 import ./corrections { found_cabbage, found_close }
 import ./main { play }
+import ./reports { after_april, no_seed, reported }
+import ./seasons
 import ./turns
-import ./village { Village, days, two_gardens }
+import ./varieties { VarietyDetails }
+import ./village { Village, days, seed, two_gardens }
 
 fn crossings(circle: Village, id: Str) -> List<(Text, Period)> {
   circle.turn(id).crossings.map(it => ("{it.variety} in {it.garden}", it.days))
 }
+
+// ## Crossing
 
 test "two turns have crossed from the first day that they share" with scenarios {
   play(() => {
@@ -65,5 +71,182 @@ test "a turn names each that it crossed with, even in a past year, and not its o
     circle.set_close("Eira", "Lameiro")
     expect crossings(circle, penca).map(it => it.1)
       == [days("04-01", "04-01"), days("04-25", "04-30")]
+  })
+}
+
+// ## The last harvest
+
+fn years(circle: Village) -> List<Int> {
+  ["Penca", "Galega"].map(it => circle.variety(it).last_harvest)
+}
+
+fn verdict(circle: Village, id: Str) -> Verdict? { circle.turn(id).report?.verdict }
+
+// Penca in Eira and Galega in Lameiro shared April 15 to 30, and the gardens aren't marked as
+// close. Both harvests have been accepted, and it's August 1. Returns the ids of those turns too.
+pub fn both_harvested(take circle: Village) -> (Village, Text, Text) {
+  penca = circle.grant("Penca", "Eira", "04-01", "04-30")
+  galega = circle.grant("Galega", "Lameiro", "04-15", "05-15")
+  circle.go_to("07-10")
+  for id in [penca, galega] { circle.harvest(id, "07-05") }
+  circle.go_to("08-01")
+  (circle, penca, galega)
+}
+
+test "a harvest counts once it's accepted, and a restart changes nothing" with scenarios {
+  play(() => {
+    (circle, penca) = reported()
+    waiting = circle.variety("Penca")
+    expect waiting.last_harvest == 2019 and waiting.flowered_in == 2027
+    expect verdict(circle, penca) == :not_accepted
+
+    circle.accept(penca)
+    if each(false, true) {
+      kill()
+      start([])
+    }
+
+    listed = circle.variety("Penca")
+    expect listed.last_harvest == 2027 and listed.seed_age == 0 and listed.flowered_in is none
+    expect listed.details.harvest_year == 2019 and circle.turn(penca).crop.harvest_year == 2027
+    expect verdict(circle, penca) == :counts
+    expect circle.ana.send(Server.varieties.list()).map(it => it.last_harvest)
+      == [2022, 2023, 2024, 2027]
+  })
+}
+
+test "accepting and reopening change the proposal at once" with scenarios {
+  play(() => {
+    (circle, reported_id) = reported()
+    penca = circle.ask("Penca", "Eira", "2028-04-01", "2028-04-30")
+    galega = circle.ask("Galega", "Lameiro", "2028-04-01", "2028-04-30")
+    earlier = circle.proposal(2028)
+    expect earlier.value.map(it => it.id) == [penca]
+
+    circle.accept(reported_id)
+    expect circle.turn(galega).status is :proposed
+    expect circle.reasons(penca) == [(galega, :older_seed)]
+    expect circle.steward.send(Server.seasons.confirm(2028, earlier)) fails e
+      and e.message.contains("The proposal has changed")
+
+    circle.reopen(reported_id)
+    expect years(circle) == [2019, 2024] and circle.turn(penca).status is :proposed
+  })
+}
+
+test "a turn that was confirmed on older seed stays when a harvest is accepted" with scenarios {
+  play(() => {
+    (circle, reported_id) = reported()
+    penca = circle.ask("Penca", "Eira", "2028-04-01", "2028-04-30")
+    galega = circle.ask("Galega", "Lameiro", "2028-04-01", "2028-04-30")
+    circle.confirm(2028)
+    terms = circle.turn(penca).terms
+    circle.accept(reported_id)
+    expect circle.turn(penca).terms == terms and circle.reasons(galega) == [(penca, :confirmed)]
+  })
+}
+
+test "requests keep their order of asking when a harvest makes their seed as old" with scenarios {
+  play(() => {
+    (circle, reported_id) = reported()
+    circle.edit_variety("Galega", was => VarietyDetails { ..was, harvest_year: 2027 })
+    varieties = each(["Penca", "Galega"], ["Galega", "Penca"])
+    ids = varieties.map(it => circle.ask(it, "Eira", "2028-04-01", "2028-04-30"))
+    circle.accept(reported_id)
+    expect circle.reasons(ids[1]) == [(ids[0], :asked_first)]
+  })
+}
+
+test "an accepted report of no seed ends the mark, and leaves the year" with scenarios {
+  play(() => {
+    (circle, penca) = reported()
+    _ = circle.ana.send(Server.reports.update(penca, Edit.of(seed(120, "07-05"), no_seed)))
+    circle.accept(penca)
+    expect years(circle) == [2019, 2024] and circle.variety("Penca").flowered_in is none
+    expect verdict(circle, penca) == :no_seed
+  })
+}
+
+test "a turn that's given back marks its variety as having flowered, if it had" with scenarios {
+  play(() => {
+    var circle = two_gardens()
+    ids = ["Penca", "Nabo"].map(it => circle.grant(it, "Eira", "03-02", "03-30"))
+    for id in ids {
+      circle.ana.send(Server.turns.give_back(circle.seen(id)))
+      circle.pass_days(1)
+    }
+
+    expect ["Penca", "Nabo"].map(it => circle.variety(it).flowered_in) == [none, some(2027)]
+  })
+}
+
+test "crossed seed can be reported and accepted, and doesn't count" with scenarios {
+  play(() => {
+    var (circle, penca, galega) = found_close()
+    given_back_on = each("never", "04-14", "04-15")
+    if given_back_on != "never" {
+      circle.go_to(given_back_on)
+      circle.ana.send(Server.turns.give_back(circle.seen(penca)))
+      circle.pass_days(1)
+      expect circle.turn(penca).report_actions == [:make]
+    }
+
+    circle.go_to("07-10")
+    for id in [penca, galega] { circle.harvest(id, "07-05") }
+    if given_back_on == "04-14" {
+      expect years(circle) == [2027, 2027]
+    } else {
+      expect years(circle) == [2019, 2024] and verdict(circle, galega) == :crossed
+    }
+  })
+}
+
+test "a correction stops harvests counting, until it's undone" with scenarios {
+  play(() => {
+    (circle, penca, _) = both_harvested(two_gardens(are_close: false))
+    expect years(circle) == [2027, 2027]
+    circle.edit_variety("Penca", was => VarietyDetails { ..was, note: "From Chaves" })
+    circle.set_close("Eira", "Lameiro")
+    expect circle.ana.send(Server.corrections.list()).is_empty()
+    expect years(circle) == [2019, 2024] and verdict(circle, penca) == :crossed
+    circle.set_close("Eira", "Lameiro", false)
+    expect years(circle) == [2027, 2027] and crossings(circle, penca).is_empty()
+  })
+}
+
+test "another turn's harvest still counts when one has crossed" with scenarios {
+  play(() => {
+    apart = two_gardens(are_close: false)
+    march = apart.grant("Penca", "Eira", "03-01", "03-20")
+    (circle, april, _) = both_harvested(apart)
+    circle.harvest(march, "06-01")
+    circle.set_close("Eira", "Lameiro")
+    expect years(circle) == [2027, 2024]
+    expect verdict(circle, april) == :crossed and verdict(circle, march) == :counts
+  })
+}
+
+test "the year is that of the harvest day, and the typed one is kept apart" with scenarios {
+  play(() => {
+    var circle = two_gardens()
+    penca = circle.grant("Penca", "Eira", "11-01", "12-15")
+    circle.go_to("2028-02-01")
+    circle.steward.send(Server.reports.add(penca, seed(120, "2028-01-20")))
+    circle.accept(penca)
+    expect years(circle) == [2028, 2024]
+    circle.edit_variety("Penca", was => VarietyDetails { ..was, harvest_year: 2021 })
+    expect years(circle) == [2028, 2024]
+    circle.reopen(penca)
+    expect years(circle) == [2021, 2024]
+  })
+}
+
+test "a typed year that's later than a harvest stands" with scenarios {
+  play(() => {
+    var (circle, penca) = after_april()
+    circle.go_to("2028-02-01")
+    circle.edit_variety("Penca", was => VarietyDetails { ..was, harvest_year: 2028 })
+    circle.harvest(penca, "07-05")
+    expect years(circle) == [2028, 2024]
   })
 }

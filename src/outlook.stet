@@ -102,7 +102,7 @@ fn if_saved(db: State, id: Text, wanted: Turn, this_day: Date) -> Outlook {
 
   trial = with_turn(db, id, wanted)
   (before, after) = (plan.current(db, this_day), plan.current(trial, this_day))
-  bloom = plan.bloom_of(trial, id, wanted)
+  bloom = plan.bloom_of(trial, after.years, id, wanted)
   outlook = Outlook {
     free_period: if after.is_granted(id) { none } else { after.free_period(bloom, this_day) },
     clashes: turns.clashes_of(trial, after, bloom),

@@ -3,24 +3,26 @@ import time { Date }
 import ../share/period { Period }
 import ./crossing { Bloom, Neighbors }
 import ./free_dates
+import ./harvests { Years, last_harvests, year_of }
 import ./plan_spec {
-  are_apart, describes, favors_oldest_seed, grants, grants_no_clash, is_held, is_plan_of,
+  are_apart, is_bloom_of, favors_oldest_seed, grants, grants_no_clash, is_held, is_plan_of,
   lists_held, lists_waiting, turns_cross,
 }
 import ./planner { Proposal }
 import ./state { State, Turn }
 
 // There's one plan for every season, since a turn can run on past New Year.
-pub data Plan { held: List<Bloom>, proposal: Proposal, neighbors: Neighbors }
+pub data Plan { held: List<Bloom>, proposal: Proposal, neighbors: Neighbors, years: Years }
 
 pub fn current(db: State, today: Date) -> Plan {
   claim is_plan_of(db, today, result)
   claim grants_no_clash(db, today, result)
   claim favors_oldest_seed(db, today, result)
 
-  (held, neighbors) = (held_turns(db, today), db.neighbor_pairs())
-  proposal = planner.propose(held, open_requests(db, today), neighbors)
-  Plan { held, proposal, neighbors }
+  years = last_harvests(db)
+  (held, neighbors) = (held_by(db, years, today), db.neighbor_pairs())
+  proposal = planner.propose(held, open_requests(db, years, today), neighbors)
+  Plan { held, proposal, neighbors, years }
 }
 
 // The requests that confirming this season would grant, by id.
@@ -79,24 +81,33 @@ pub fn crossing_turns(db: State, today: Date) -> (Bloom, Bloom)? {
 pub fn held_turns(db: State, today: Date) -> List<Bloom> {
   claim lists_held(db, today, result)
 
-  blooms(db, turn => turn.holds_days(today))
+  held_by(db, last_harvests(db), today)
 }
 
-fn open_requests(db: State, today: Date) -> List<Bloom> {
+fn held_by(db: State, years: Years, today: Date) -> List<Bloom> {
+  proved require years == last_harvests(db)
+  claim lists_held(db, today, result)
+
+  blooms(db, years, turn => turn.holds_days(today))
+}
+
+fn open_requests(db: State, years: Years, today: Date) -> List<Bloom> {
+  proved require years == last_harvests(db)
   claim lists_waiting(db, today, result)
 
-  blooms(db, turn => turn.is_open(today))
+  blooms(db, years, turn => turn.is_open(today))
 }
 
-pub fn blooms(db: State, is_wanted: fn(Turn) -> Bool) -> List<Bloom> {
+pub fn blooms(db: State, years: Years, is_wanted: fn(Turn) -> Bool) -> List<Bloom> {
   db.turns.all()
     .to_list()
     .filter(((_, turn)) => is_wanted(turn))
-    .map(((id, turn)) => bloom_of(db, id, turn))
+    .map(((id, turn)) => bloom_of(db, years, id, turn))
 }
 
-pub fn bloom_of(db: State, id: Text, turn: Turn) -> Bloom {
-  claim result.id == id and describes(db, result, turn)
+pub fn bloom_of(db: State, years: Years, id: Text, turn: Turn) -> Bloom {
+  claim result.id == id and is_bloom_of(db, result, turn)
+  claim result.harvest_year == years.get(turn.variety_id)
 
   variety = db.varieties.get(turn.variety_id) else panic("a turn's variety exists")
   Bloom {
@@ -105,7 +116,7 @@ pub fn bloom_of(db: State, id: Text, turn: Turn) -> Bloom {
     variety_id: turn.variety_id,
     species_id: variety.species_id,
     period: turn.period,
-    harvest_year: variety.harvest_year,
+    harvest_year: year_of(years, turn.variety_id),
     asked_at: turn.asked_at,
     is_given_back: turn.stage is :given_back,
     waiting_species_id: variety.waiting_species_id,

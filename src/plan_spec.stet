@@ -1,6 +1,7 @@
 // The brief's rules in terms of the saved rows, for claims. None of this ever runs.
 import time { Date }
 import ./crossing { Bloom }
+import ./harvests { last_harvests }
 import ./plan { Plan }
 import ./state { State, Turn, Variety }
 
@@ -96,9 +97,9 @@ pub spec fn is_in_the_way(db: State, today: Date, plan: Plan, id: Text, request:
 }
 
 pub spec fn has_older_seed(db: State, a: Turn, b: Turn) -> Bool {
-  db.varieties.row(a.variety_id) is some(one)
-    and db.varieties.row(b.variety_id) is some(other)
-    and one.harvest_year < other.harvest_year
+  last_harvests(db).get(a.variety_id) is some(one)
+    and last_harvests(db).get(b.variety_id) is some(other)
+    and one < other
 }
 
 pub spec fn goes_before(db: State, a: Turn, b: Turn) -> Bool {
@@ -176,7 +177,8 @@ pub proof fn confirming_is_safe(before: State, after: State, today: Date, plan: 
 
 // The plan has every held turn and every waiting request, and nothing else.
 pub spec fn is_plan_of(db: State, today: Date, plan: Plan) -> Bool {
-  lists_held(db, today, plan.held)
+  plan.years == last_harvests(db)
+    and lists_held(db, today, plan.held)
     and lists_waiting(db, today, plan.proposal.granted + plan.proposal.passed_over)
     and every pair: (Text, Text) {
       plan.neighbors.has(pair) == (db.neighbors.row(pair) is not none)
@@ -207,6 +209,11 @@ pub spec fn lists_waiting(db: State, today: Date, blooms: [Bloom]) -> Bool {
 
 // Whether the planner is given the truth about this turn.
 pub spec fn describes(db: State, bloom: Bloom, turn: Turn) -> Bool {
+  is_bloom_of(db, bloom, turn) and bloom.harvest_year == last_harvests(db).get(turn.variety_id)
+}
+
+// The same, apart from the age of its seed.
+pub spec fn is_bloom_of(db: State, bloom: Bloom, turn: Turn) -> Bool {
   bloom.garden_id == turn.garden_id
     and bloom.variety_id == turn.variety_id
     and bloom.period == turn.period
@@ -215,5 +222,4 @@ pub spec fn describes(db: State, bloom: Bloom, turn: Turn) -> Bool {
     and db.varieties.row(turn.variety_id) is some(variety)
     and bloom.species_id == variety.species_id
     and bloom.waiting_species_id == variety.waiting_species_id
-    and bloom.harvest_year == variety.harvest_year
 }

@@ -18,7 +18,7 @@ pub fn reported() -> (Village, Text) {
   (circle, penca)
 }
 
-const no_seed = ReportDetails { outcome: :no_seed, note: "The pigeons had it" }
+pub const no_seed = ReportDetails { outcome: :no_seed, note: "The pigeons had it" }
 
 test "a turn can be reported from the day after its last" with scenarios {
   play(() => {
@@ -68,7 +68,7 @@ test "a harvest is from the turn's first day to today" with scenarios {
     expect circle.ana.send(Server.reports.update(penca, Edit.of(first, seed(1, "07-11")))) fails e
       and e.message.contains("first day and today")
     _ = circle.ana.send(Server.reports.update(penca, Edit.of(first, last)))
-    expect circle.turn(penca).report?.details == last
+    expect circle.turn(penca).report?.filed.details == last
   })
 }
 
@@ -133,7 +133,7 @@ test "a steward accepts only the report that they saw" with scenarios {
     expect circle.steward.send(Server.reports.accept(seen)) fails e
       and e.message.contains("has changed since you saw it")
     circle.accept(penca)
-    expect circle.turn(penca).report
+    expect circle.turn(penca).report?.filed
       == Filed { turn_id: penca, details: changed, is_accepted: true }
   })
 }

@@ -101,8 +101,8 @@ fn confirms_a_turn(before: State, after: State) -> Bool {
 
 // ## Reports
 
-// A steward can accept or reopen a report as it stands. Until it's accepted, the garden's growers can
-// change it too.
+// A steward can accept or reopen a report as it stands. Until it's accepted, the garden's growers
+// can change it too.
 pub fn reports_are_changed_by_right(
   before: State,
   after: State,

@@ -1,6 +1,7 @@
 // What people have to be told about the saved turns, for claims. None of this ever runs.
 import time { Date }
 import ../share/period { Period }
+import ./harvests { last_harvests }
 import ./outlook { Outlook }
 import ./plan { Plan, current }
 import ./plan_spec { goes_before, grants, has_older_seed, is_held, is_in_the_way, is_waiting }
@@ -41,7 +42,7 @@ pub spec fn is_crop_of(db: State, crop: Crop, turn: Turn) -> Bool {
     and db.gardens.row(turn.garden_id)?.name == crop.garden
     and db.varieties.row(turn.variety_id) is some(variety)
     and crop.variety == variety.name
-    and crop.harvest_year == variety.harvest_year
+    and crop.harvest_year == last_harvests(db).get(turn.variety_id)
 }
 
 // They name every turn that's in the request's way and no other, each with the right reason.

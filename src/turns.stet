@@ -10,7 +10,7 @@ import ./correction_spec { is_settled }
 import ./corrections
 import ./crossing { Bloom }
 import ./give_back_mail
-import ./harvests { Crossing, Flowering }
+import ./harvests { Crossing, Flowering, Verdict, Years, last_harvests }
 import ./plan { Plan }
 import ./plan_spec { describes, favors_oldest_seed, is_plan_of }
 import ./planner { rank }
@@ -57,18 +57,20 @@ pub type Reason = confirmed | given_back | older_seed | asked_first | next_in_li
 
 pub data Clash { other: Crop, reason: Reason }
 
+pub data ShownReport { filed: Filed, verdict: Verdict }
+
 pub data ShownTurn {
   crop: Crop,
   terms: Terms,
   status: Status,
   // It was given back in flower, and keeps the days that are left in its period.
   is_cut_short: Bool,
-  clashes: List<Clash>,  // A held turn has these only by a correction that's waiting.
-  free_period: Period?,  // Dates to suggest, for one's own request that clashes.
+  clashes: List<Clash>,       // A held turn has these only by a correction that's waiting.
+  free_period: Period?,       // Dates to suggest, for one's own request that clashes.
   crossings: List<Crossing>,  // It has crossed if there are any.
   is_mine: Bool,
   actions: List<TurnAction>,
-  report: Filed?,
+  report: ShownReport?,
   report_actions: List<ReportAction>,
 }
 
@@ -114,11 +116,18 @@ pub fn shown(
   }
 
   (current, flowering) = (plan.current(db, this_day), harvests.flowering(db))
-  in_line = wanted_turns(db, member, is_wanted).sorted_by(((bloom, _)) => rank(bloom))
+  in_line =
+    wanted_turns(db, member, current.years, is_wanted).sorted_by(((bloom, _)) => rank(bloom))
   in_line.map(((bloom, turn)) => shown_turn(db, member, this_day, current, flowering, bloom, turn))
 }
 
-fn wanted_turns(db: State, member: Member, is_wanted: fn(Turn) -> Bool) -> List<(Bloom, Turn)> {
+fn wanted_turns(
+  db: State,
+  member: Member,
+  years: Years,
+  is_wanted: fn(Turn) -> Bool,
+) -> List<(Bloom, Turn)> {
+  proved require years == last_harvests(db)
   claim every (bloom, turn) in result {
     db.turns.row(bloom.id) == turn and describes(db, bloom, turn) and is_wanted(turn)
   }
@@ -131,7 +140,7 @@ fn wanted_turns(db: State, member: Member, is_wanted: fn(Turn) -> Bool) -> List<
 
   access.all_turns(db, member)
     .filter(((_, turn)) => is_wanted(turn))
-    .map(((id, turn)) => (plan.bloom_of(db, id, turn), turn))
+    .map(((id, turn)) => (plan.bloom_of(db, years, id, turn), turn))
 }
 
 fn shown_turn(
@@ -167,7 +176,10 @@ fn shown_turn(
     crossings: if turn.flowers() { flowering.crossings(db, bloom, this_day) } else { [] },
     is_mine,
     actions: access.turn_actions(db, member, turn, this_day),
-    report: access.report(db, member, bloom.id).map(it => reports.filed(bloom.id, it)),
+    report: access.report(db, member, bloom.id).map(it => ShownReport {
+      filed: reports.filed(bloom.id, it),
+      verdict: flowering.verdict(bloom, it),
+    }),
     report_actions: access.report_actions(db, member, bloom.id, turn, this_day),
   }
 }

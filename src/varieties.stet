@@ -6,43 +6,51 @@ import ./access
 import ./correction_mail
 import ./correction_spec { is_settled }
 import ./corrections
+import ./harvests { last_harvests, year_of }
 import ./plan_spec { is_of }
 import ./spelling { is_same_name }
 import ./state { HarvestYear, Name, Note, State, Variety }
 import ./today { today }
 
-// `species_id` is what a steward last chose, even if that correction is waiting.
+// `species_id` is what a steward last chose, even if that correction is waiting. `harvest_year`
+// is what a steward typed.
 pub data VarietyDetails { name: Name, species_id: Text, harvest_year: HarvestYear, note: Note = "" }
 
 pub data ListedVariety {
   key id: Text,
   details: VarietyDetails,
   species: Text,  // The one that's in effect.
+  last_harvest: Int,
   seed_age: Int,
   next_turn: Period?,  // The first confirmed turn that isn't over.
-  flowered_in: Int?,   // The year in which a turn ended, if that's since the last recorded harvest.
+  flowered_in: Int?,   // When a turn with no accepted report ended, if after the last harvest.
 }
 
 // The oldest seed comes first.
 export query list(user: User, db: State, now: Now) -> List<ListedVariety> {
   (member, this_day) = (access.member(user), today(now))
-  all_species = access.all_species(db, member)
+  (all_species, years) = (access.all_species(db, member), last_harvests(db))
   listed = access.all_varieties(db, member).map((id, saved) => {
-    periods = access.turns_of_variety(db, member, id)
-      .filter(it => it.stage is :confirmed)
-      .map(it => it.period)
-    ended_in = periods.filter(it => it.last < this_day).map(it => Int(it.last.year))
+    (turns, last_harvest) = (access.turns_of_variety(db, member, id), year_of(years, id))
+    periods = turns.filter(((_, it)) => it.stage is :confirmed).map(((_, it)) => it.period)
+    ended_in = turns
+      .filter(
+        ((turn_id, it)) => it.is_finished(this_day)
+          and access.report(db, member, turn_id)?.is_accepted != true
+      )
+      .map(((_, it)) => Int(it.period.last.year))
     ListedVariety {
       id,
       details: details_of(saved),
       species: all_species.get(saved.species_id)?.common_name else panic("a variety has a species"),
-      seed_age: this_day.year - saved.harvest_year,
+      last_harvest,
+      seed_age: this_day.year - last_harvest,
       next_turn: periods.filter(it => this_day <= it.last).min_by(it => it.first),
-      flowered_in: ended_in.filter(year => year > saved.harvest_year).max(),
+      flowered_in: ended_in.filter(year => year > last_harvest).max(),
     }
   })
 
-  listed.sorted_by(it => it.details.harvest_year)
+  listed.sorted_by(it => it.last_harvest)
 }
 
 export mutation add(_: Staff, edit db: State, edit tx: Tx, details: VarietyDetails) -> Text {

@@ -68,14 +68,13 @@ pub fn Village.variety(self, name: Str) -> ListedVariety {
   copy @steward.send(Server.varieties.list()).filter(it => it.id == @id(name))[0]
 }
 
+pub fn Village.edit_variety(self, name: Str, change: fn(VarietyDetails) -> VarietyDetails) {
+  was = @variety(name).details
+  _ = @steward.send(Server.varieties.update(@id(name), Edit.of(was, change(was))))
+}
+
 pub fn Village.set_species(self, variety: Str, kind: Str) {
-  was = @variety(variety).details
-  _ = @steward.send(
-    Server.varieties.update(
-      @id(variety),
-      Edit.of(was, VarietyDetails { ..was, species_id: @id(kind) }),
-    )
-  )
+  @edit_variety(variety, was => VarietyDetails { ..was, species_id: @id(kind) })
 }
 
 // `accounts` are what comes before the @ in their addresses.
@@ -137,16 +136,18 @@ pub fn date(text: Str) -> Date {
   Date.parse(text) else Date.parse("2027-{text}") else panic("not a date")
 }
 
-// The garden's grower asks, and this returns the request's id.
-pub fn Village.ask(self, variety: Str, garden: Str, first: Str, last: Str) -> Text {
-  grower = match garden {
+fn Village.grower_of(self, garden: Str) -> TestClient {
+  match garden {
     "Eira" => @ana
     "Lameiro" | "Moinho" => @rui
     else => @ines
   }
+}
 
+// The garden's grower asks, and this returns the request's id.
+pub fn Village.ask(self, variety: Str, garden: Str, first: Str, last: Str) -> Text {
   request = Request { garden_id: @id(garden), variety_id: @id(variety), period: days(first, last) }
-  grower.send(Server.requests.add(request))
+  @grower_of(garden).send(Server.requests.add(request))
 }
 
 // The turn as its grower sees it.
@@ -185,11 +186,17 @@ pub fn seed(grams: Grams, harvested_on: Str) -> ReportDetails {
 }
 
 pub fn Village.seen_report(self, id: Str) -> Seen<Filed> {
-  Seen.of(@turn(id).report else panic("it has no report"))
+  Seen.of(@turn(id).report?.filed else panic("it has no report"))
 }
 
 pub fn Village.accept(self, id: Str) { @steward.send(Server.reports.accept(@seen_report(id))) }
 pub fn Village.reopen(self, id: Str) { @steward.send(Server.reports.reopen(@seen_report(id))) }
+
+// The garden's grower reports seed that was harvested on that day, and a steward accepts it.
+pub fn Village.harvest(self, id: Str, harvested_on: Str) {
+  @grower_of(@turn(id).crop.garden).send(Server.reports.add(id, seed(120, harvested_on)))
+  @accept(id)
+}
 
 // ## A circle that's under way
 

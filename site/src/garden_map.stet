@@ -53,7 +53,11 @@ pub view GardenMap(gardens: List<ListedGarden>, selected_id: Str, on.select: Tex
 view Link(a: Spot, b: Spot, is_selected: Bool, is_waiting: Bool) {
   live bend = ((a.x + b.x) / 6.0 + 100.0 / 3.0, (a.y + b.y) / 2.0)
 
-  <path class.selected={is_selected} class.waiting={is_waiting} d="M {a.x} {a.y} Q {@bend.0} {@bend.1} {b.x} {b.y}"/>
+  <path
+    class.selected={is_selected}
+    class.waiting={is_waiting}
+    d="M {a.x} {a.y} Q {@bend.0} {@bend.1} {b.x} {b.y}"
+  />
 }
 
 // Goes down the right side and up the left, in even rows, so that labels have room however many

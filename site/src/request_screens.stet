@@ -92,7 +92,7 @@ view VarietySelect(
         <optgroup label={full_name(kind)}>
           for choice in of_kind {
             <option value={choice.id}>
-              {say(:option(choice.details.name, "{choice.details.harvest_year}"))}
+              {say(:option(choice.details.name, "{choice.last_harvest}"))}
             </option>
           }
         </optgroup>

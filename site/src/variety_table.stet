@@ -44,13 +44,13 @@ data Row {
 Row is fields.Fields
 
 fn row_for(listed: ListedVariety) -> Row {
-  ListedVariety { id, details, species, seed_age, next_turn, flowered_in } = listed
+  ListedVariety { id, details, species, last_harvest, seed_age, next_turn, flowered_in } = listed
   Row {
     id,
     name: details.name,
     note: details.note,
     species,
-    harvest_year: details.harvest_year,
+    harvest_year: last_harvest,
     flowered_in,
     seed_age,
     next_start: next_turn?.first,
