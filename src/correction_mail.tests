@@ -1,5 +1,6 @@
 import calls { Edit }
-import server/scenarios { checkpoint, kill, start, wait }
+import server/scenarios { checkpoint, kill, set_peer, start, wait }
+import ./harvests { both_harvested }
 import ./main { play }
 import ./season_mail { mails_to }
 import ./varieties { VarietyDetails }
@@ -63,5 +64,95 @@ test "a correction to a species is mailed once, however many turns and later edi
         ],
       ]
     expect mails_to("rui", since).size == 1 and since.outgoing_calls("MAIL").size == 2
+  })
+}
+
+// ## Turns that have crossed
+
+test "the growers of turns that a correction makes crossed get one mail each, and none when it's undone"
+    with scenarios {
+  play(() => {
+    (circle, _, _) = both_harvested(two_gardens(are_close: false))
+    since = checkpoint()
+    circle.set_close("Eira", "Lameiro")
+    wait(20s)
+    circle.set_close("Eira", "Lameiro", false)
+    wait(20s)
+
+    expect mails_to("ana", since) == [
+      [
+        "Afinal estão perto / These are close after all: Eira, Lameiro",
+        "O seu turno / Your turn: Penca, Eira, 2027-04-01 – 2027-04-30",
+        "  Cruzou com / Crossed with: Galega, Lameiro, 2027-04-15 – 2027-05-15",
+        "  Dias em comum / Shared days: 2027-04-15 – 2027-04-30",
+        "A semente cruzada não conta como colheita. / Crossed seed doesn't count as a harvest.",
+        "",
+        "https://app.example/turns",
+      ],
+    ]
+    expect mails_to("rui", since).map(lines => lines[1])
+      == ["O seu turno / Your turn: Galega, Lameiro, 2027-04-15 – 2027-05-15"]
+    expect since.outgoing_calls("MAIL").size == 2
+  })
+}
+
+test "one mail says both that a turn has crossed and that it holds up the correction"
+    with scenarios {
+  play(() => {
+    var circle = two_gardens()
+    _ = circle.grant("Penca", "Eira", "04-01", "04-30")
+    _ = circle.grant("Nabo", "Lameiro", "04-15", "05-15")
+    circle.go_to("04-20")
+    since = checkpoint()
+    circle.set_species("Nabo", "Cabbages")
+    wait(20s)
+    circle.go_to("05-20")
+    wait(20s)
+
+    expect mails_to("ana", since)
+        .map(lines => lines.filter_map(line => line.cut_text(" / ").1.map(it => Text(it))))
+      == [
+        [
+          "This is of another species after all: Nabo, Brassica oleracea",
+          "Your turn: Penca, Eira, 2027-04-01 – 2027-04-30",
+          "Crossed with: Nabo, Lameiro, 2027-04-15 – 2027-05-15",
+          "Shared days: 2027-04-15 – 2027-04-20",
+          "Crossed seed doesn't count as a harvest.",
+          "Your turn: Penca, Eira, 2027-04-01 – 2027-04-30",
+          "Would cross with: Nabo, Lameiro, 2027-04-15 – 2027-05-15",
+          "Confirmed turns stay unless they're given back.",
+        ],
+      ]
+    expect mails_to("rui", since).size == 1 and since.outgoing_calls("MAIL").size == 2
+  })
+}
+
+test "a turn that had already crossed isn't mailed about again" with scenarios {
+  play(() => {
+    apart = two_gardens(are_close: false)
+    _ = apart.grant("Nabo", "Lameiro", "04-01", "04-10")
+    (circle, _, _) = both_harvested(apart)
+    circle.set_close("Eira", "Lameiro")
+    wait(20s)
+    since = checkpoint()
+    circle.set_species("Nabo", "Cabbages")
+    wait(20s)
+    expect mails_to("ana", since).is_empty()
+    expect mails_to("rui", since).map(lines => lines[1])
+      == ["O seu turno / Your turn: Nabo, Lameiro, 2027-04-01 – 2027-04-10"]
+  })
+}
+
+test "a correction that's undone before its mail can go isn't mailed" with scenarios {
+  play(() => {
+    (circle, _, _) = both_harvested(two_gardens(are_close: false))
+    set_peer("smtp", :down)
+    circle.set_close("Eira", "Lameiro")
+    wait(5s)
+    circle.set_close("Eira", "Lameiro", false)
+    since = checkpoint()
+    set_peer("smtp", :ok)
+    wait(30m)
+    expect since.outgoing_calls("MAIL").is_empty()
   })
 }

@@ -81,6 +81,15 @@ fn garden_name(db: State, id: Text) -> Text {
   db.gardens.get(id)?.name else panic("a turn's garden exists")
 }
 
+// Whether the records still say so, be it waiting or in effect.
+pub fn stands(db: State, correction: Correction) -> Bool {
+  match correction {
+    :close(pair) => db.neighbors.has(pair)
+    :species(variety_id, species_id) =>
+      db.varieties.get(variety_id) is some(variety) and variety.species_ids().has(species_id)
+  }
+}
+
 // Each two turns that it's waiting for. There are none if it isn't waiting.
 pub fn held_up_by(db: State, correction: Correction, this_day: Date) -> List<(Bloom, Bloom)> {
   if not waiting(db).has(correction) { return [] }

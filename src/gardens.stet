@@ -117,13 +117,13 @@ export mutation set_close(
   if id == other_id { fail calls.invalid("Choose two different gardens.") }
 
   pair = if id < other_id { (id, other_id) } else { (other_id, id) }
-  is_new = is_close and not db.neighbors.has(pair)
+  (is_new, before) = (is_close and not db.neighbors.has(pair), copy db)
   if not is_close { db.neighbors.remove(pair) }
 
   // It begins by waiting, which is for no time if nothing holds it up.
   if is_new { db.neighbors.put(pair, false) }
   corrections.settle(edit db, today(tx.now))
-  if is_new { correction_mail.queue(db, edit tx, :close(pair)) }
+  if is_new { correction_mail.queue(before, db, edit tx, :close(pair)) }
 }
 
 // Takes someone whose account is going off the list of each garden that they're in.

@@ -4,9 +4,7 @@ import server/backend { Tx }
 import server/jobs
 import ./account
 import ./grower_mail
-import ./harvests
 import ./mail_settings
-import ./plan
 import ./state { State, Turn, database }
 
 data Notice { grower_id: Text, turn_id: Text, given_back_by: Text }
@@ -44,13 +42,9 @@ const subject = "Um turno foi devolvido / A turn has been given back"
 
 fn summary(db: State, notice: Notice) -> List<Text> {
   turn = db.turns.get(notice.turn_id) else panic("a turn that's given back is never removed")
-  as_confirmed = plan.bloom_of(db, harvests.last_harvests(db), notice.turn_id, Turn {
-    ..turn,
-    period: turn.cut_from else turn.period,
-  })
-
+  as_confirmed = Turn { ..turn, period: turn.cut_from else turn.period }
   [
-    "Devolvido / Given back: {grower_mail.describe(db, as_confirmed)}",
+    "Devolvido / Given back: {grower_mail.describe_turn(db, as_confirmed)}",
     "  Por / By: {account.name_of(db, notice.given_back_by)}",
     "Já não pode deixar florir esta cultura. / This crop may no longer flower.",
   ]

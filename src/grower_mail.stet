@@ -4,11 +4,11 @@ import error
 import smtp
 import server/jobs
 import server/mail
+import ../share/period { Period }
 import ./crossing { Bloom }
 import ./mail_settings { Mailer }
 import ./roles
-import ./state { State, database }
-import ./turns
+import ./state { State, Turn, database }
 
 // Sends nothing if there are no lines, or to someone who may no longer see the circle's turns.
 pub fn send(mailer: Mailer, site_url: Href, grower_id: Text, subject: Str, lines: [Text]) {
@@ -29,6 +29,15 @@ pub fn send(mailer: Mailer, site_url: Href, grower_id: Text, subject: Str, lines
 }
 
 pub fn describe(db: State, bloom: Bloom) -> Text {
-  crop = turns.crop_of(db, bloom)
-  "{crop.variety}, {crop.garden}, {crop.period.first} – {crop.period.last}"
+  in_words(db, bloom.variety_id, bloom.garden_id, bloom.period)
+}
+
+pub fn describe_turn(db: State, turn: Turn) -> Text {
+  in_words(db, turn.variety_id, turn.garden_id, turn.period)
+}
+
+fn in_words(db: State, variety_id: Text, garden_id: Text, period: Period) -> Text {
+  variety = db.varieties.get(variety_id) else panic("a turn's variety exists")
+  garden = db.gardens.get(garden_id) else panic("a turn's garden exists")
+  "{variety.name}, {garden.name}, {period.first} – {period.last}"
 }

@@ -76,10 +76,10 @@ export mutation update(
 
   saved = db.varieties.get(id) else fail calls.not_found("That variety has been removed.")
   was = details_of(saved)
-  details = change.over(was)
+  (details, before) = (change.over(was), copy db)
   save(edit db, id, details, tx.now)
   if details.species_id != was.species_id {
-    correction_mail.queue(db, edit tx, :species(id, details.species_id))
+    correction_mail.queue(before, db, edit tx, :species(id, details.species_id))
   }
 
   details
