@@ -9,6 +9,7 @@ import ./gardens
 import ./give_back_mail
 import ./outlook
 import ./people
+import ./reminder_mail
 import ./reports
 import ./requests
 import ./reset
@@ -46,6 +47,8 @@ pub fn add(edit router: backend.Router) {
   router.background(() => corrections.settle_daily())
   router.background(() => correction_mail.send_queued())
   router.background(() => give_back_mail.send_queued())
+  router.background(() => reminder_mail.queue_daily())
+  router.background(() => reminder_mail.send_queued())
   router.background(() => season_mail.send_queued())
 }
 

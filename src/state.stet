@@ -132,6 +132,9 @@ pub type State {
   // is next edited, which also serves for turns that an earlier release confirmed.
   pub confirmed_for: store.Table<Text, List<Text>> = store.Table(),
   pub reports: store.Table<Text, Report> = store.Table(),  // by turn id
+
+  // A turn whose last day is this or earlier has had its reminder to report, or gets none.
+  pub reminded_through: Date? = none,
 }
 
 pub State is store.Tables
@@ -166,6 +169,7 @@ pub State is saved_state.Stored {
       turns: _,
       confirmed_for: _,
       reports: _,
+      reminded_through: _,
     } = after
 
     (is_steward, this_day) = (tx.role >= Role.steward.rank(), today(tx.now))

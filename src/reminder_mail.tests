@@ -1,0 +1,120 @@
+import server/scenarios { Checkpoint, becomes_true, checkpoint, day, kill, move_clock, start, wait }
+import ./main { play }
+import ./reports { no_seed }
+import ./season_mail { mails_to }
+import ./turns
+import ./village { Village, date, days, two_gardens }
+
+// Penca in Eira is confirmed for April. Returns its id too, and a checkpoint from after that mail.
+fn april_turn() -> (Village, Text, Checkpoint) {
+  circle = two_gardens()
+  penca = circle.grant("Penca", "Eira", "04-01", "04-30")
+  (circle, penca, checkpoint())
+}
+
+fn mails_by(edit circle: Village, this_day: Str, since: Checkpoint) -> Int {
+  circle.go_to(this_day)
+  wait(20s)
+  since.outgoing_calls("MAIL").size
+}
+
+test "a grower is reminded 60 days after the last day, and never again" with scenarios {
+  play(() => {
+    var (circle, _, since) = april_turn()
+    expect mails_by(edit circle, "06-28", since) == 0
+    expect mails_by(edit circle, "06-29", since) == 1
+    kill()
+    start([])
+    for later in ["06-29", "06-30", "2028-06-29"] {
+      expect mails_by(edit circle, later, since) == 1
+    }
+
+    expect mails_to("ana", since) == [
+      [
+        "Sem relatório / Not reported: Penca, Eira, 2027-04-01 – 2027-04-30",
+        "Diga se guardou semente ou não. / Please say whether or not you saved seed.",
+        "",
+        "https://app.example/turns",
+      ],
+    ]
+  })
+}
+
+test "a reminder that fell due while the server was off goes when it starts" with scenarios {
+  play(() => {
+    var (circle, _, since) = april_turn()
+    expect mails_by(edit circle, "06-28", since) == 0
+    kill()
+    move_clock(day * 4)
+    start([])
+    wait(20s)
+    expect mails_to("ana", since).size == 1
+  })
+}
+
+test "there's none if the turn has a report on that day" with scenarios {
+  play(() => {
+    var (circle, penca, since) = april_turn()
+    circle.go_to("06-28")
+    circle.ana.send(Server.reports.add(penca, no_seed))
+    is_withdrawn = each(false, true)
+    if is_withdrawn {
+      circle.ana.send(Server.reports.withdraw(circle.seen_report(penca)))
+    }
+
+    expect mails_by(edit circle, "06-29", since) == if is_withdrawn { 1 } else { 0 }
+  })
+}
+
+test "a turn that's given back has one only if it was in flower, counting from that day"
+    with scenarios {
+  play(() => {
+    var (circle, penca, since) = april_turn()
+    (given_back_on, count) = each(("03-31", 0), ("04-01", 1))
+    circle.go_to(given_back_on)
+    circle.ana.send(Server.turns.give_back(circle.seen(penca)))
+    expect mails_by(edit circle, "05-30", since) == 0
+    for later in ["05-31", "07-10"] { expect mails_by(edit circle, later, since) == count }
+  })
+}
+
+test "it goes to each who grows in the garden by then" with scenarios {
+  play(() => {
+    var (circle, _, since) = april_turn()
+    circle.set_growers("Eira", ["rui", "ines"])
+    expect mails_by(edit circle, "06-29", since) == 2
+    expect ["rui", "ines"].all(name => mails_to(name, since).size == 1)
+  })
+}
+
+test "turns that had finished before the first start with reports get none" {
+  first_start = date("07-10").start_of_day() + 12h
+  var db = State {}
+  for last in ["01-31", "07-09", "07-10", "07-11"] {
+    db.turns.put(last, Turn {
+      garden_id: "",
+      variety_id: "",
+      period: days("01-01", last),
+      asked_at: first_start,
+      stage: :confirmed,
+    })
+  }
+
+  let_off_finished(edit db, first_start)
+  expect take_due(edit db, first_start + day).is_empty()
+  expect take_due(edit db, first_start + day * 365).map(it => it.0) == ["07-10", "07-11"]
+}
+
+test "whatever fails at that midnight, the reminder goes" with scenarios {
+  set_time_limit(2m)
+  play(() => {
+    var (circle, _, since) = april_turn()
+    circle.go_to("06-28")
+    simulate(() => {
+      move_clock(day)
+      wait(3s)
+    })
+
+    expect becomes_true(30m, () => not mails_to("ana", since).is_empty())
+  })
+}
