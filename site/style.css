@@ -124,9 +124,11 @@ button.turn-line:hover { background: color-mix(in oklab, var(--ochre) 8%, transp
 .turn-dialog[open] { display: grid; gap: 1rem; width: 40rem }
 .turn-dialog > * { margin-block: 0; margin-inline-end: 0 }
 
-.clashes { display: grid; gap: .4rem; padding: .6rem .75rem; border-radius: var(--radius); background: color-mix(in oklab, var(--clay) 8%, var(--card)); list-style: none }
-.clashes li { display: flex; gap: .6rem; margin: 0 }
-.clashes svg { flex: none; margin-top: .2rem; color: var(--clay) }
+.clashes, .crossings { display: grid; gap: .4rem; padding: .6rem .75rem; border-radius: var(--radius); background: color-mix(in oklab, var(--clay) 8%, var(--card)); list-style: none }
+:is(.clashes, .crossings) li { display: flex; gap: .6rem; margin: 0 }
+:is(.clashes, .crossings) svg { flex: none; margin-top: .2rem; color: var(--clay) }
+.crossings { color: var(--clay); font-weight: 600 }
+small.crossed { display: block; color: var(--clay); white-space: normal }
 
 .free-dates { display: flex; flex-wrap: wrap; align-items: center; gap: .3rem .6rem; padding-inline: .75rem }
 .free-dates svg { flex: none; color: var(--primary-text) }

@@ -11,6 +11,7 @@ import ./correction_spec {
   taking_effect_is_safe, waits,
 }
 import ./crossing { Bloom, Neighbors, would_cross }
+import ./harvests { Crossing }
 import ./plan
 import ./plan_spec { are_apart }
 import ./state { State, database }
@@ -25,10 +26,12 @@ pub Correction is Json
 // The same, by the names that people know. A species has its botanical name, which is its own.
 pub type Named = close(garden: Text, other: Text) | species(variety: Text, species: Text)
 
+pub data Holdup { crop: Crop, crossings: List<Crossing> }
+
 pub data ListedCorrection {
   correction: Correction,
   named: Named,
-  turns: List<Crop>,  // Those that hold it up, in the order of their first days.
+  turns: List<Holdup>,  // Those that hold it up, in the order of their first days.
 }
 
 export query list(user: User, db: State, now: Now) -> List<ListedCorrection> {
@@ -36,13 +39,18 @@ export query list(user: User, db: State, now: Now) -> List<ListedCorrection> {
   all_waiting = waiting(db)
   if all_waiting.is_empty() { return [] }
   (held, neighbors) = (plan.held_turns(db, today(now)), db.neighbor_pairs())
+  flowering = harvests.flowering(db)
   all_waiting.map(correction => {
     ids = Set.of(holdups(correction, held, neighbors).flat_map(((a, b)) => [a.id, b.id]))
-    crops = held.filter(it => ids.has(it.id)).map(it => crop_of(db, it))
+    listed = held.filter(it => ids.has(it.id)).map(it => Holdup {
+      crop: crop_of(db, it),
+      crossings: flowering.crossings(db, it, today(now)),
+    })
+
     ListedCorrection {
       correction,
       named: names_in(db, correction),
-      turns: crops.sorted_by(it => it.period.first),
+      turns: listed.sorted_by(it => it.crop.period.first),
     }
   })
 }

@@ -158,7 +158,7 @@ pub fn Driver.check_records(self, model: Model, who: Person) {
   for waiting in model.corrections {
     ids = Set.of(model.holding_up(waiting).flat_map(((a, b)) => [a.id, b.id])).keys().sorted()
     found = shown.first_where(it => it.correction == @correction(waiting))
-    expect found?.turns.map(it => it.id).sorted() == ids
+    expect found?.turns.map(it => it.crop.id).sorted() == ids
   }
 
   listed = @client(who).send(Server.gardens.list())

@@ -84,9 +84,8 @@ pub fn Flowering.crossings(self, db: State, bloom: Bloom, today: Date) -> List<C
 pub fn crossed_turns(db: State, today: Date, is_wanted: fn(Bloom) -> Bool) -> Set<Text> {
   all = flowering(db)
   begun = all.blooms.filter(it => it.period.first <= today)
-  crossed = begun.filter(
-    it => is_wanted(it) and begun.any(other => would_cross(it, other, all.neighbors))
-  )
+  crossed =
+    begun.filter(it => is_wanted(it) and begun.any(other => would_cross(it, other, all.neighbors)))
 
   Set.of(crossed.map(it => it.id))
 }

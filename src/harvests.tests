@@ -1,4 +1,5 @@
 import calls { Edit }
+import test_tabs { css }
 import server/scenarios { kill, start }
 import ./corrections { found_cabbage, found_close }
 import ./main { play }
@@ -71,6 +72,29 @@ test "a turn names each that it crossed with, even in a past year, and not its o
     circle.set_close("Eira", "Lameiro")
     expect crossings(circle, penca).map(it => it.1)
       == [days("04-01", "04-01"), days("04-25", "04-30")]
+  })
+}
+
+test "a turn says that it has crossed wherever it's shown" with scenarios, test_tabs {
+  play(() => {
+    var (circle, _, _) = found_close()
+    circle.go_to("04-20")
+    both: List<Text> = [
+      "Crossed with Galega in Lameiro, Apr 15 – Apr 20.",
+      "Crossed with Penca in Eira, Apr 15 – Apr 20.",
+    ]
+    tab = circle.ana.open_tab("/")
+    expect tab.texts(css(".turn-line .crossed")) == both
+    expect tab.texts(css(".correction .crossed")) == both
+    tab.click(css(".turn-line", showing: "Lameiro · In flower"))
+    expect tab.texts(css(".crossings p")) == [both[1]]
+    tab.visit("/turns")
+    expect tab.texts(css(".crossings p")) == [both[0]]
+    tab.visit("/seeds")
+    expect tab.texts(css(".next-turn .crossed")) == both
+    tab.visit("/turns/new")
+    tab.type("Variety", "Penca (seed from 2019)")
+    expect tab.texts(css(".chart .crossed")) == both
   })
 }
 

@@ -6,7 +6,8 @@ import ./access
 import ./correction_mail
 import ./correction_spec { is_settled }
 import ./corrections
-import ./harvests { last_harvests, year_of }
+import ./harvests { Crossing, last_harvests, year_of }
+import ./plan
 import ./plan_spec { is_of }
 import ./spelling { is_same_name }
 import ./state { HarvestYear, Name, Note, State, Variety }
@@ -23,16 +24,21 @@ pub data ListedVariety {
   last_harvest: Int,
   seed_age: Int,
   next_turn: Period?,  // The first confirmed turn that isn't over.
-  flowered_in: Int?,   // When a turn with no accepted report ended, if after the last harvest.
+  next_crossings: List<Crossing>,  // That turn's.
+  flowered_in: Int?,  // When a turn with no accepted report ended, if after the last harvest.
 }
 
 // The oldest seed comes first.
 export query list(user: User, db: State, now: Now) -> List<ListedVariety> {
   (member, this_day) = (access.member(user), today(now))
   (all_species, years) = (access.all_species(db, member), last_harvests(db))
+  flowering = harvests.flowering(db)
   listed = access.all_varieties(db, member).map((id, saved) => {
     (turns, last_harvest) = (access.turns_of_variety(db, member, id), year_of(years, id))
-    periods = turns.filter(((_, it)) => it.stage is :confirmed).map(((_, it)) => it.period)
+    next = turns
+      .filter(((_, it)) => it.stage is :confirmed and this_day <= it.period.last)
+      .map(((turn_id, it)) => plan.bloom_of(db, years, turn_id, it))
+      .min_by(it => it.period.first)
     ended_in = turns
       .filter(
         ((turn_id, it)) => it.is_finished(this_day)
@@ -45,7 +51,8 @@ export query list(user: User, db: State, now: Now) -> List<ListedVariety> {
       species: all_species.get(saved.species_id)?.common_name else panic("a variety has a species"),
       last_harvest,
       seed_age: this_day.year - last_harvest,
-      next_turn: periods.filter(it => this_day <= it.last).min_by(it => it.first),
+      next_turn: next?.period,
+      next_crossings: next.map(it => flowering.crossings(db, it, this_day)) else [],
       flowered_in: ended_in.filter(year => year > last_harvest).max(),
     }
   })

@@ -60,6 +60,7 @@
   "site/src/calendar_screen.Say.today: Today": "Hoje",
   "site/src/calendar_screen.Say.varieties: Varieties with a turn": "Variedades com turno",
   "site/src/calendar_screen.Say.yours: In your garden": "Na sua horta",
+  "site/src/crossed.Say.crossed: Crossed with {variety} in {garden}, {days}.": "Cruzou com {variety} em {garden}, {days}.",
   "site/src/forms.Say.cancel: Cancel": "Cancelar",
   "site/src/forms.Say.edit_named: Edit {name}": "Editar {name}",
   "site/src/forms.Say.remove: Remove": "Remover",

@@ -9,6 +9,7 @@ import ../../src/corrections
 import ../../src/gardens { ListedGarden }
 import ../../src/seasons { Season }
 import ../../src/turns { ShownTurn, Status }
+import ./crossed { CrossedNote }
 import ./layout { Shell }
 import ./steward_notes { StewardNotes }
 import ./timeline
@@ -118,6 +119,7 @@ view TurnLine(turn: ShownTurn, extent: Period, today: Date, ...button) {
     >
       <strong>{turn.crop.variety}</strong>
       <small>"{turn.crop.garden} · {status_name(turn.status)}"</small>
+      <CrossedNote crossings={turn.crossings}/>
     </timeline.Line>
   </button>
 }

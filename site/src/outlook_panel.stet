@@ -6,6 +6,7 @@ import time { Date }
 import ../../share/period { Period }
 import ../../src/outlook { Outlook }
 import ../../src/requests { Request }
+import ./crossed { CrossedNote }
 import ./timeline
 import ./turn_card { Clashes, FreeDates, place, status_name }
 
@@ -103,6 +104,7 @@ view Nearby(
       <timeline.Line extent={extent} today={today} period={turn.crop.period} status={turn.status}>
         <strong>{turn.crop.variety}</strong>
         <small>"{turn.crop.garden} · {status_name(turn.status)}"</small>
+        <CrossedNote crossings={turn.crossings}/>
       </timeline.Line>
     }
     if @loaded is not none and @others.is_empty() { <p class="muted">{say(:nothing_nearby)}</p> }

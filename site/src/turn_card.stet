@@ -4,6 +4,7 @@ import locale
 import messages
 import ../../share/period { Period }
 import ../../src/turns { Clash, Crop, Reason, ShownTurn, Status }
+import ./crossed { Crossings }
 import ./dates
 import ./turn_buttons { TurnButtons }
 
@@ -29,6 +30,7 @@ pub view TurnCard(turn: ShownTurn, children: view()) {
     if turn.status is not :clashing and not turn.clashes.is_empty() {
       <p class="muted">{say(:holds_up)}</p>
     }
+    <Crossings crossings={turn.crossings}/>
     <Clashes period={@crop.period} clashes={turn.clashes}/>
     if turn.free_period is some(free) { <FreeDates period={free}/> }
   </article>

@@ -3,7 +3,9 @@ import fields
 import messages
 import time { Date }
 import extra/data_table { DataTable }
+import ../../src/harvests { Crossing }
 import ../../src/varieties { ListedVariety }
+import ./crossed { CrossedNote }
 import ./dates
 import ./forms { EditButton }
 
@@ -15,13 +17,15 @@ pub view VarietyTable(listed: List<ListedVariety>, may_edit: Bool, on.edit: Text
     default_sort: "harvest_year",
   )
 
+  live crossings = Map.of(listed, it => (it.id, it.next_crossings))
+
   <DataTable table={@table} label={say(:varieties)}>
     view cell(row, field) {
       match field {
         "name" => <span class="titled"><strong>{row.name}</strong><small>{row.note}</small></span>
         "harvest_year" => <LastHarvest row={row}/>
         "seed_age" => <SeedAge years={row.seed_age}/>
-        "next_start" => <NextTurn row={row}/>
+        "next_start" => <NextTurn row={row} crossings={@crossings.get(row.id) else []}/>
         "actions" => <EditButton name={row.name} on.click={on.edit(row.id)}/>
         else => "{@table.cell_text(row, field)}"
       }
@@ -44,7 +48,8 @@ data Row {
 Row is fields.Fields
 
 fn row_for(listed: ListedVariety) -> Row {
-  ListedVariety { id, details, species, last_harvest, seed_age, next_turn, flowered_in } = listed
+  ListedVariety { id, details, species, last_harvest, seed_age, next_turn, flowered_in, .. } =
+    listed
   Row {
     id,
     name: details.name,
@@ -86,9 +91,9 @@ view SeedAge(years: Int) {
   </span>
 }
 
-view NextTurn(row: Row) {
+view NextTurn(row: Row, crossings: List<Crossing>) {
   if row.next_days is some(days) {
-    <span class="next-turn">{days}</span>
+    <span class="next-turn">{days}<CrossedNote crossings={crossings}/></span>
   } else {
     <span class="muted">{say(:no_turn)}</span>
   }

@@ -3,6 +3,7 @@ import icons { Icon }
 import messages
 import widgets/dialog
 import ../../src/corrections { ListedCorrection, Named }
+import ./crossed { CrossedNote }
 import ./dates
 import ./turn_card { place }
 
@@ -16,8 +17,12 @@ pub view WaitingCorrections(listed: List<ListedCorrection>, may_drop: Bool) {
       </header>
       <p class="muted">{say(:lead)}</p>
       <ul>
-        for crop in waiting.turns {
-          <li>{say(:turn(crop.variety, place(crop), dates.span(crop.period)))}</li>
+        for turn in waiting.turns key turn.crop.id {
+          crop = turn.crop
+          <li>
+            {say(:turn(crop.variety, place(crop), dates.span(crop.period)))}
+            <CrossedNote crossings={turn.crossings}/>
+          </li>
         }
       </ul>
     </div>
