@@ -130,6 +130,13 @@ button.turn-line:hover { background: color-mix(in oklab, var(--ochre) 8%, transp
 .crossings { color: var(--clay); font-weight: 600 }
 small.crossed { display: block; color: var(--clay); white-space: normal }
 
+.report { display: grid; gap: .4rem; padding-top: .6rem; border-top: 1px solid var(--border) }
+.report > * { margin: 0 }
+.report .outcome { display: flex; flex-wrap: wrap; align-items: center; gap: .2rem .75rem }
+.report .note { white-space: pre-line }
+.verdict { color: var(--muted-foreground) }
+.verdict.counts { color: var(--primary-text) }
+
 .free-dates { display: flex; flex-wrap: wrap; align-items: center; gap: .3rem .6rem; padding-inline: .75rem }
 .free-dates svg { flex: none; color: var(--primary-text) }
 .free-dates span { flex: 0 1 auto; max-width: calc(100% - 2rem) }

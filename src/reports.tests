@@ -1,4 +1,5 @@
-import server/scenarios { kill, start }
+import test_tabs { css }
+import server/scenarios { kill, start, wait }
 import ./main { play }
 import ./turns
 import ./village { Village, seed, two_gardens }
@@ -135,5 +136,82 @@ test "a steward accepts only the report that they saw" with scenarios {
     circle.accept(penca)
     expect circle.turn(penca).report?.filed
       == Filed { turn_id: penca, details: changed, is_accepted: true }
+  })
+}
+
+// ## Through the page
+
+test "a grower reports a turn that comes first in their list, changes that, and withdraws it"
+    with scenarios, test_tabs {
+  play(() => {
+    (circle, _) = after_april()
+    _ = circle.ask("Nabo", "Eira", "08-01", "08-30")
+    _ = circle.ask("Nabiça", "Eira", "08-01", "08-30")
+    tab = circle.ana.open_tab("/turns")
+    expect tab.texts(css("section h2")) == ["To report", "Not granted", "Waiting for the steward"]
+    tab.click("Report what it gave")
+    tab.click("Seed was saved")
+    tab.type("Harvest day", "2027-07-11")
+    for grams in ["0", "100001"] {
+      tab.type("Grams", grams)
+      tab.click("Save")
+      expect tab.is_visible("Enter whole grams, from 1 to 100,000.")
+    }
+
+    tab.type("Grams", "1200")
+    tab.click("Save")
+    expect tab.is_visible("The harvest has to be between the turn's first day and today.")
+    tab.type("Harvest day", "2027-07-05")
+    tab.type("Note (optional)", "Dried in the loft")
+    tab.click("Save")
+    expect tab.texts(css("section h2")) == ["Not granted", "Waiting for the steward", "Past turns"]
+    expect tab.texts(css(".outcome > *"))
+      == ["1,200 g of seed, harvested on Jul 5, 2027", "Not accepted yet"]
+    expect tab.texts(css(".report .note, .verdict"))
+      == ["Dried in the loft", "It doesn't count until a steward accepts it."]
+    expect tab.texts(css(".report button")) == ["Change", "Withdraw"]
+
+    tab.click("Change")
+    expect tab.value("Grams") == "1200"
+    tab.click("No usable seed")
+    tab.click("Save")
+    expect tab.texts(css(".outcome strong, .verdict"))
+      == ["No usable seed", "It doesn't count, since there's no seed."]
+
+    tab.click(css(".report button", text: "Withdraw"))
+    tab.click(css(".confirm button", text: "Withdraw"))
+    expect tab.texts(css("section h2"))[0] == "To report"
+  })
+}
+
+test "a report isn't made until it says whether there was seed" with scenarios, test_tabs {
+  play(() => {
+    (circle, penca) = after_april()
+    tab = circle.ana.open_tab("/")
+    tab.click(css(".turn-line"))
+    tab.click("Report what it gave")
+    tab.click("Save")
+    expect circle.turn(penca).report is none
+    tab.click("No usable seed")
+    tab.set_network(:lost_reply(1))
+    tab.click("Save")
+    expect test_tabs.becomes_true(10s, () => tab.is_visible("The report has been saved."))
+    expect circle.turn(penca).report?.filed.details == ReportDetails { outcome: :no_seed }
+    expect tab.count(css("form")) == 0
+  })
+}
+
+test "a grower's form doesn't undo a report that someone else makes meanwhile"
+    with scenarios, test_tabs {
+  play(() => {
+    (circle, penca) = after_april()
+    tab = circle.ana.open_tab("/")
+    tab.click(css(".turn-line"))
+    tab.click("Report what it gave")
+    tab.click("No usable seed")
+    circle.steward.send(Server.reports.add(penca, seed(120, "07-05")))
+    wait(each(0s, 10s))
+    tab.click("Save")
+    expect circle.turn(penca).report?.filed.details == seed(120, "07-05")
   })
 }

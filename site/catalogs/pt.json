@@ -95,8 +95,8 @@
   "site/src/layout.Say.proposal: Proposal": "Proposta",
   "site/src/layout.Say.seeds: Seeds": "Sementes",
   "site/src/layout.Say.sign_in_again: Sign in again": "Entrar de novo",
-  "site/src/my_turns_screen.Say.about: {group, select, needs_you {A request that clashes stays in line, in case the days come free. You can also change its dates.} confirmed {No later request can take these, however old its seed.} proposed {Until these are confirmed, older seed can still go ahead of them.} other {These are over, or were given back.}}": "{group, select, needs_you {Um pedido em conflito fica na fila, para o caso de os dias ficarem livres. Também pode mudar as datas.} confirmed {Nenhum pedido posterior os pode tirar, por mais antiga que seja a semente.} proposed {Até serem confirmados, uma semente mais antiga ainda lhes pode passar à frente.} other {Já terminaram, ou foram devolvidos.}}",
-  "site/src/my_turns_screen.Say.heading: {group, select, needs_you {Not granted} confirmed {Yours to flower} proposed {Waiting for the steward} other {Past turns}}": "{group, select, needs_you {Não concedidos} confirmed {Pode deixar florir} proposed {À espera da coordenação} other {Turnos passados}}",
+  "site/src/my_turns_screen.Say.about: {group, select, to_report {Say what these gave, even if that was no seed.} needs_you {A request that clashes stays in line, in case the days come free. You can also change its dates.} confirmed {No later request can take these, however old its seed.} proposed {Until these are confirmed, older seed can still go ahead of them.} other {These are over, or were given back.}}": "{group, select, to_report {Diga o que deram, mesmo que não tenham dado semente.} needs_you {Um pedido em conflito fica na fila, para o caso de os dias ficarem livres. Também pode mudar as datas.} confirmed {Nenhum pedido posterior os pode tirar, por mais antiga que seja a semente.} proposed {Até serem confirmados, uma semente mais antiga ainda lhes pode passar à frente.} other {Já terminaram, ou foram devolvidos.}}",
+  "site/src/my_turns_screen.Say.heading: {group, select, to_report {To report} needs_you {Not granted} confirmed {Yours to flower} proposed {Waiting for the steward} other {Past turns}}": "{group, select, to_report {Falta o relatório} needs_you {Não concedidos} confirmed {Pode deixar florir} proposed {À espera da coordenação} other {Turnos passados}}",
   "site/src/my_turns_screen.Say.lead: Let a crop flower only once its turn is confirmed.": "Só deixe uma cultura florir depois de o turno estar confirmado.",
   "site/src/my_turns_screen.Say.no_garden: You can ask for a turn once a steward has listed you in a garden.": "Poderá pedir um turno quando a coordenação juntar o seu nome a uma horta.",
   "site/src/my_turns_screen.Say.no_turns: You haven't asked for a turn yet.": "Ainda não pediu nenhum turno.",
@@ -142,6 +142,13 @@
   "site/src/proposal_screen.Say.season: The {year} season": "Época de {year}",
   "site/src/proposal_screen.Say.title: Proposal": "Proposta",
   "site/src/proposal_screen.Say.waiting: {count, plural, one {# turn is} other {# turns are}} proposed for {year}.": "Há {count, plural, one {# turno proposto} other {# turnos propostos}} para {year}.",
+  "site/src/report_form.Say.day: Harvest day": "Dia da colheita",
+  "site/src/report_form.Say.grams: Grams": "Gramas",
+  "site/src/report_form.Say.no_seed: No usable seed": "Sem semente aproveitável",
+  "site/src/report_form.Say.note: Note (optional)": "Nota (opcional)",
+  "site/src/report_form.Say.saved: The report has been saved.": "O relatório foi guardado.",
+  "site/src/report_form.Say.seed: Seed was saved": "Guardou-se semente",
+  "site/src/report_form.Say.title: Report on {name}": "Relatório de {name}",
   "site/src/request_screens.Say.ask: Ask": "Pedir",
   "site/src/request_screens.Say.ask_lead: Say what you'd like to let flower for seed, and when.": "Diga o que gostaria de deixar florir para semente, e quando.",
   "site/src/request_screens.Say.ask_title: Ask for a turn": "Pedir um turno",
@@ -219,6 +226,16 @@
   "site/src/turn_card.Say.reason: {reason, select, confirmed {That turn is already confirmed.} given_back {That turn was given back in flower, and keeps its days through today.} older_seed {Its seed is older, from {year}.} asked_first {Its seed is as old, and it asked first.} other {It comes later in line, and has those days only because of another clash.}}": "{reason, select, confirmed {Esse turno já está confirmado.} given_back {Esse turno foi devolvido em flor, e mantém os seus dias até hoje, inclusive.} older_seed {Essa semente é mais antiga, de {year}.} asked_first {Essa semente tem a mesma idade, e foi pedida primeiro.} other {Esse pedido vem depois na fila, e só tem esses dias por causa de outro conflito.}}",
   "site/src/turn_card.Say.seed: {species}, seed from {year}": "{species}, semente de {year}",
   "site/src/turn_card.Say.status: {status, select, proposed {Proposed} clashing {Clashes} lapsed {Lapsed} declined {Declined} confirmed {Confirmed} flowering {In flower} over {Over} other {Given back}}": "{status, select, proposed {Proposto} clashing {Em conflito} lapsed {Caducado} declined {Recusado} confirmed {Confirmado} flowering {Em flor} over {Terminado} other {Devolvido}}",
+  "site/src/turn_report.Say.accept: Accept": "Aceitar",
+  "site/src/turn_report.Say.accepted: Accepted": "Aceite",
+  "site/src/turn_report.Say.change: Change": "Alterar",
+  "site/src/turn_report.Say.make: Report what it gave": "Dizer o que deu",
+  "site/src/turn_report.Say.reopen: Reopen": "Reabrir",
+  "site/src/turn_report.Say.seed: {grams, number} g of seed, harvested on {day}": "{grams, number} g de semente, colhida a {day}",
+  "site/src/turn_report.Say.verdict: {verdict, select, counts {This harvest counts.} no_seed {It doesn't count, since there's no seed.} crossed {It doesn't count, since the turn has crossed.} other {It doesn't count until a steward accepts it.}}": "{verdict, select, counts {Esta colheita conta.} no_seed {Não conta, porque não há semente.} crossed {Não conta, porque o turno cruzou.} other {Não conta enquanto a coordenação não aceitar o relatório.}}",
+  "site/src/turn_report.Say.waiting: Not accepted yet": "Por aceitar",
+  "site/src/turn_report.Say.withdraw: Withdraw": "Retirar",
+  "site/src/turn_report.Say.withdraw_question: Withdraw the report for {name}?": "Retirar o relatório de {name}?",
   "site/src/usual_species.Say.beans: Common beans": "Feijões",
   "site/src/usual_species.Say.beets: Beets and chard": "Beterrabas e acelgas",
   "site/src/usual_species.Say.broad_beans: Broad beans": "Favas",

@@ -7,6 +7,7 @@ import ../../src/turns { Clash, Crop, Reason, ShownTurn, Status }
 import ./crossed { Crossings }
 import ./dates
 import ./turn_buttons { TurnButtons }
+import ./turn_report { TurnReport }
 
 // `children` is anything else that has to be said of it.
 pub view TurnCard(turn: ShownTurn, children: view()) {
@@ -33,6 +34,7 @@ pub view TurnCard(turn: ShownTurn, children: view()) {
     <Crossings crossings={turn.crossings}/>
     <Clashes period={@crop.period} clashes={turn.clashes}/>
     if turn.free_period is some(free) { <FreeDates period={free}/> }
+    <TurnReport turn={turn}/>
   </article>
 }
 
