@@ -31,6 +31,15 @@ main.flow > section { border-top: 1px solid var(--border); padding-top: 1.5rem }
   .shell > header nav svg { display: none }
 }
 
+/* A steward's bar has seven sections. */
+@media (48rem <= width) {
+  .shell > header nav:has(> :nth-child(7)) svg { display: none }
+}
+
+@media (width < 25rem) {
+  .shell > header nav:has(> :nth-child(7)) a { font-size: 2.7vw }
+}
+
 /* ## Layout */
 
 .with-aside { display: grid; grid-template-columns: minmax(0, 1fr) 21rem; gap: 1.5rem; align-items: start }
@@ -117,7 +126,7 @@ button.turn-line:hover { background: color-mix(in oklab, var(--ochre) 8%, transp
 .cards > li { margin: 0 }
 .column-heading { margin-bottom: .5rem }
 .turn { display: grid; gap: .5rem; min-width: 0; overflow-wrap: anywhere }
-.turn > * { margin: 0 }
+.turn > :not(dialog) { margin: 0 }
 .turn header { display: flex; flex-wrap: wrap; align-items: center; gap: .4rem .75rem }
 .turn h3 { flex: 0 1 auto; font-family: var(--font-heading); font-size: 1.25rem }
 .turn .when { display: flex; flex-wrap: wrap; gap: 0 1rem }

@@ -29,6 +29,7 @@ test "each route keeps users apart" with scenarios {
     :shared("/_calls/gardens/list"),
     :shared("/_calls/gardens/untended"),
     :shared("/_calls/outlook/*"),
+    :shared("/_calls/reports/of_variety"),
     :shared("/_calls/seasons/proposals"),
     :shared("/_calls/seasons/show"),
     :shared("/_calls/species/list"),
@@ -99,6 +100,7 @@ const only_for_stewards: List<Text> = [
   "/_calls/people/*",
   "/_calls/reports/accept",
   "/_calls/reports/reopen",
+  "/_calls/reports/unsettled",
   "/_calls/requests/decline",
   "/_calls/seasons/confirm",
   "/_calls/species/* except /_calls/species/list",

@@ -274,3 +274,60 @@ test "a typed year that's later than a harvest stands" with scenarios {
     expect years(circle) == [2028, 2024]
   })
 }
+
+test "every grower can open a variety's reports, and a steward can reopen one there"
+    with scenarios, test_tabs {
+  play(() => {
+    apart = two_gardens(are_close: false)
+    march = apart.grant("Penca", "Eira", "03-01", "03-20")
+    _ = apart.grant("Penca", "Eira", "06-01", "06-20")
+    (circle, _, _) = both_harvested(apart)
+    circle.harvest(march, "06-01")
+    circle.set_close("Eira", "Lameiro")
+
+    tab = circle.ines.open_tab("/seeds")
+    expect tab.texts(test_tabs.in_row("Penca", css("td")))
+      == ["Penca", "Cabbages", "2027", "Fresh", "None"]
+    tab.click("Penca")
+    expect tab.texts(
+      css(".when strong, .when strong + span, .crossings p, .outcome strong, .verdict")
+    )
+      == [
+        "Apr 1 – Apr 30, 2027",
+        "Eira (Ana)",
+        "Crossed with Galega in Lameiro, Apr 15 – Apr 30.",
+        "120 g of seed, harvested on Jul 5, 2027",
+        "It doesn't count, since the turn has crossed.",
+        "Mar 1 – Mar 20, 2027",
+        "Eira (Ana)",
+        "120 g of seed, harvested on Jun 1, 2027",
+        "This harvest counts.",
+      ]
+    expect tab.count(css(".turn button")) == 0
+    tab.visit("/seeds/{circle.id("Nabo")}")
+    expect tab.is_visible("None of its turns has a report yet.")
+
+    office = circle.steward.open_tab("/seeds/{circle.id("Penca")}")
+    office.click(css("li:last-child .report button", text: "Reopen"))
+    expect office.has_text(css("hgroup"), "Its last harvest is 2019.")
+  })
+}
+
+test "the forms show the last harvest, and the variety's saves only the typed year"
+    with scenarios, test_tabs {
+  play(() => {
+    (circle, penca) = reported()
+    circle.accept(penca)
+    expect circle.ana.open_tab("/turns/new")
+      .texts(css("optgroup option"))
+      .has("Penca (seed from 2027)")
+    office = circle.steward.open_tab("/seeds")
+    office.click("Edit Penca")
+    expect office.value("Year of the last harvest") == "2019"
+    expect office.is_visible("With the reports that count, its last harvest is 2027.")
+    office.type("Where it came from (optional)", "Chaves")
+    office.click("Save")
+    circle.reopen(penca)
+    expect years(circle) == [2019, 2024]
+  })
+}

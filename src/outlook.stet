@@ -30,7 +30,7 @@ export query nearby(
   member = access.member(user)
   (varieties, neighbors) = (access.all_varieties(db, member), access.neighbors(db, member))
   species_ids = varieties.get(variety_id)?.species_ids() else []
-  listed = turns.shown(db, member, today(now), turn => {
+  listed = turns.shown(db, member, today(now), (_, turn) => {
     are_close(neighbors, turn.garden_id, garden_id)
       and varieties.get(turn.variety_id) is some(variety)
       and variety.species_ids().any(id => species_ids.has(id))

@@ -1,11 +1,12 @@
 // What each finished turn gave. Its growers report that, and a steward accepts it.
 import calls { Edit, Seen }
 import time { Date }
-import server/backend { Tx, User }
+import server/backend { Now, Staff, Tx, User }
 import ./access
 import ./access { ReportAction }
 import ./state { Note, Outcome, Report, State, Turn }
 import ./today { today }
+import ./turns { ShownTurn }
 
 pub data ReportDetails { outcome: Outcome, note: Note = "" }
 
@@ -15,6 +16,28 @@ pub data Filed { turn_id: Text, details: ReportDetails, is_accepted: Bool }
 pub fn filed(turn_id: Text, report: Report) -> Filed {
   Report { outcome, note, is_accepted } = report
   Filed { turn_id, details: ReportDetails { outcome, note }, is_accepted }
+}
+
+// The finished turns that have no accepted report, in the order in which they ended.
+export query unsettled(staff: Staff, db: State, now: Now) -> List<ShownTurn> {
+  (member, this_day) = (access.member(User.of_staff(staff)), today(now))
+  listed = turns.shown(db, member, this_day, (id, turn) => is_unsettled(db, id, turn, this_day))
+  listed.sorted_by(it => it.crop.period.last)
+}
+
+pub fn is_unsettled(db: State, id: Text, turn: Turn, this_day: Date) -> Bool {
+  turn.is_finished(this_day) and db.reports.get(id)?.is_accepted != true
+}
+
+// A variety's turns that have a report, with the latest first.
+export query of_variety(user: User, db: State, now: Now, variety_id: Text) -> List<ShownTurn> {
+  listed = turns.shown(
+    db,
+    access.member(user),
+    today(now),
+    (id, turn) => turn.variety_id == variety_id and db.reports.has(id),
+  )
+  listed.sorted_by(it => (it.crop.period.first, it.crop.period.last)).reversed()
 }
 
 export mutation add(

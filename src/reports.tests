@@ -215,3 +215,51 @@ test "a grower's form doesn't undo a report that someone else makes meanwhile"
     expect circle.turn(penca).report?.filed.details == seed(120, "07-05")
   })
 }
+
+test "a steward's screen has the reports to accept, and the finished turns that have none"
+    with scenarios, test_tabs {
+  play(() => {
+    var circle = two_gardens()
+    office = circle.steward.open_tab("/")
+    office.click("Reports")
+    expect office.texts(css(".empty"))
+      == ["No reports are waiting.", "Every finished turn has a report."]
+
+    accepted = circle.grant("Galega", "Lameiro", "03-01", "03-10")
+    penca = circle.grant("Penca", "Eira", "04-01", "04-30")
+    _ = circle.grant("Nabo", "Lameiro", "05-01", "05-30")
+    _ = circle.grant("Nabiça", "Eira", "07-01", "07-10")
+    circle.go_to("07-10")
+    circle.harvest(accepted, "06-01")
+    circle.ana.send(Server.reports.add(penca, seed(120, "07-05")))
+    tab = circle.steward.open_tab("/reports")
+    expect tab.texts(css("h2, .turn h3")) == ["To accept (1)", "Penca", "No report yet (1)", "Nabo"]
+
+    tab.click("Accept")
+    tab.click("Report what it gave")
+    tab.click("No usable seed")
+    tab.click("Save")
+    expect tab.texts(css("h2, .turn h3")) == ["To accept (1)", "Nabo", "No report yet (0)"]
+    expect circle.variety("Penca").last_harvest == 2027
+    expect not circle.ana.open_tab("/").is_visible("Reports")
+    expect circle.ana.send(Server.reports.unsettled()) fails e and e.kind is :forbidden
+  })
+}
+
+test "a report that changes while it's on the steward's screen isn't accepted unseen"
+    with scenarios, test_tabs {
+  play(() => {
+    (circle, penca) = reported()
+    office = circle.steward.open_tab("/reports")
+    office.set_network(:late_request(2s))
+    office.click("Accept")
+    _ = circle.ana.send(Server.reports.update(penca, Edit.of(seed(120, "07-05"), no_seed)))
+    wait(10s)
+    office.set_network(:ok)
+    expect office.has_text(css("body"), "That report has changed since you saw it.")
+    expect office.texts(css(".outcome > *")) == ["No usable seed", "Not accepted yet"]
+    office.click("Accept")
+    expect circle.turn(penca).report?.filed.is_accepted == true
+    expect circle.variety("Penca").last_harvest == 2019
+  })
+}

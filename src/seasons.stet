@@ -56,7 +56,7 @@ export query show(user: User, db: State, now: Now, wanted_year: Int?) -> Season 
       db,
       member,
       this_day,
-      it => it.period.first.year <= year <= it.period.last.year,
+      (_, it) => it.period.first.year <= year <= it.period.last.year,
     ),
   }
 }
@@ -86,7 +86,7 @@ export query proposals(user: User, db: State, now: Now) -> List<SeasonProposal> 
   }
 
   this_day = today(now)
-  waiting = turns.shown(db, access.member(user), this_day, turn => turn.is_open(this_day))
+  waiting = turns.shown(db, access.member(user), this_day, (_, turn) => turn.is_open(this_day))
   by_season = seasons_of(waiting).map(year => proposal_for(waiting, year))
   spec current = plan.current(db, this_day)
   prove every proposal in by_season { is_proposal(db, this_day, current, proposal) } by {

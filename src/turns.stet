@@ -88,7 +88,7 @@ export query mine(user: User, db: State, now: Now) -> List<ShownTurn> {
   }
 
   member = access.member(user)
-  listed = shown(db, member, today(now), turn => db.grows_in(member.id, turn.garden_id))
+  listed = shown(db, member, today(now), (_, turn) => db.grows_in(member.id, turn.garden_id))
   listed.sorted_by(it => it.crop.period.first)
 }
 
@@ -108,11 +108,11 @@ pub fn shown(
   db: State,
   member: Member,
   this_day: Date,
-  is_wanted: fn(Turn) -> Bool,
+  is_wanted: fn(Text, Turn) -> Bool,
 ) -> List<ShownTurn> {
   claim all_are_true(db, this_day, plan.current(db, this_day), result)
   claim every id: Text {
-    is_listed(result, id) == (db.turns.row(id) is some(turn) and is_wanted(turn))
+    is_listed(result, id) == (db.turns.row(id) is some(turn) and is_wanted(id, turn))
   }
 
   (current, flowering) = (plan.current(db, this_day), harvests.flowering(db))
@@ -125,21 +125,21 @@ fn wanted_turns(
   db: State,
   member: Member,
   years: Years,
-  is_wanted: fn(Turn) -> Bool,
+  is_wanted: fn(Text, Turn) -> Bool,
 ) -> List<(Bloom, Turn)> {
   proved require years == last_harvests(db)
   claim every (bloom, turn) in result {
-    db.turns.row(bloom.id) == turn and describes(db, bloom, turn) and is_wanted(turn)
+    db.turns.row(bloom.id) == turn and describes(db, bloom, turn) and is_wanted(bloom.id, turn)
   }
 
   claim every id: Text {
-    if db.turns.row(id) is some(turn) and is_wanted(turn) {
+    if db.turns.row(id) is some(turn) and is_wanted(id, turn) {
       any (bloom, _) in result { bloom.id == id }
     }
   }
 
   access.all_turns(db, member)
-    .filter(((_, turn)) => is_wanted(turn))
+    .filter(((id, turn)) => is_wanted(id, turn))
     .map(((id, turn)) => (plan.bloom_of(db, years, id, turn), turn))
 }
 

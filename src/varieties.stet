@@ -9,6 +9,7 @@ import ./corrections
 import ./harvests { Crossing, last_harvests, year_of }
 import ./plan
 import ./plan_spec { is_of }
+import ./reports
 import ./spelling { is_same_name }
 import ./state { HarvestYear, Name, Note, State, Variety }
 import ./today { today }
@@ -40,10 +41,7 @@ export query list(user: User, db: State, now: Now) -> List<ListedVariety> {
       .map(((turn_id, it)) => plan.bloom_of(db, years, turn_id, it))
       .min_by(it => it.period.first)
     ended_in = turns
-      .filter(
-        ((turn_id, it)) => it.is_finished(this_day)
-          and access.report(db, member, turn_id)?.is_accepted != true
-      )
+      .filter(((turn_id, it)) => reports.is_unsettled(db, turn_id, it, this_day))
       .map(((_, it)) => Int(it.period.last.year))
     ListedVariety {
       id,

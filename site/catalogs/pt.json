@@ -60,7 +60,7 @@
   "site/src/calendar_screen.Say.today: Today": "Hoje",
   "site/src/calendar_screen.Say.varieties: Varieties with a turn": "Variedades com turno",
   "site/src/calendar_screen.Say.yours: In your garden": "Na sua horta",
-  "site/src/crossed.Say.crossed: Crossed with {variety} in {garden}, {days}.": "Cruzou com {variety} em {garden}, {days}.",
+  "site/src/crossed.Say.crossed: Crossed with {variety} in {garden}, {days}.": "Nos dias {days}, cruzou com {variety} em {garden}.",
   "site/src/forms.Say.cancel: Cancel": "Cancelar",
   "site/src/forms.Say.edit_named: Edit {name}": "Editar {name}",
   "site/src/forms.Say.remove: Remove": "Remover",
@@ -80,7 +80,7 @@
   "site/src/gardens_screen.Say.close_to: Close to": "Perto de",
   "site/src/gardens_screen.Say.growers: Growers": "Cultivada por",
   "site/src/gardens_screen.Say.is_close: Close to {name}": "Perto de {name}",
-  "site/src/gardens_screen.Say.lead: A line joins two gardens that are close enough for pollen to pass between them. A dashed one is a correction that's waiting.": "Uma linha une duas hortas tão próximas que o pólen passa de uma para a outra. A tracejado, é uma correção à espera.",
+  "site/src/gardens_screen.Say.lead: A line joins two gardens that are close enough for pollen to pass between them. A red dashed one is a correction that's waiting.": "Uma linha une duas hortas tão próximas que o pólen passa de uma para a outra. A tracejado vermelho, é uma correção à espera.",
   "site/src/gardens_screen.Say.no_gardens: No gardens have been recorded yet.": "Ainda não há hortas registadas.",
   "site/src/gardens_screen.Say.no_neighbors: No other garden": "Nenhuma outra horta",
   "site/src/gardens_screen.Say.nobody: Nobody at present": "Ninguém, de momento",
@@ -93,6 +93,7 @@
   "site/src/layout.Say.my_turns: My turns": "Turnos",
   "site/src/layout.Say.people: People": "Pessoas",
   "site/src/layout.Say.proposal: Proposal": "Proposta",
+  "site/src/layout.Say.reports: Reports": "Relatórios",
   "site/src/layout.Say.seeds: Seeds": "Sementes",
   "site/src/layout.Say.sign_in_again: Sign in again": "Entrar de novo",
   "site/src/my_turns_screen.Say.about: {group, select, to_report {Say what these gave, even if that was no seed.} needs_you {A request that clashes stays in line, in case the days come free. You can also change its dates.} confirmed {No later request can take these, however old its seed.} proposed {Until these are confirmed, older seed can still go ahead of them.} other {These are over, or were given back.}}": "{group, select, to_report {Diga o que deram, mesmo que não tenham dado semente.} needs_you {Um pedido em conflito fica na fila, para o caso de os dias ficarem livres. Também pode mudar as datas.} confirmed {Nenhum pedido posterior os pode tirar, por mais antiga que seja a semente.} proposed {Até serem confirmados, uma semente mais antiga ainda lhes pode passar à frente.} other {Já terminaram, ou foram devolvidos.}}",
@@ -149,6 +150,18 @@
   "site/src/report_form.Say.saved: The report has been saved.": "O relatório foi guardado.",
   "site/src/report_form.Say.seed: Seed was saved": "Guardou-se semente",
   "site/src/report_form.Say.title: Report on {name}": "Relatório de {name}",
+  "site/src/report_screens.Say.about_accepting: To reopen an accepted report, choose its variety among the seeds.": "Para reabrir um relatório aceite, escolha a variedade nas sementes.",
+  "site/src/report_screens.Say.about_unreported: These turns have finished. You can report for their growers.": "Estes turnos já terminaram. Pode fazer o relatório por quem os cultivou.",
+  "site/src/report_screens.Say.lead: A harvest counts once you accept it, unless its turn has crossed.": "Uma colheita conta assim que a aceitar, a menos que o turno tenha cruzado.",
+  "site/src/report_screens.Say.no_reports: None of its turns has a report yet.": "Ainda nenhum dos seus turnos tem relatório.",
+  "site/src/report_screens.Say.no_variety: That variety has been removed.": "Essa variedade foi removida.",
+  "site/src/report_screens.Say.none_to_accept: No reports are waiting.": "Não há relatórios à espera.",
+  "site/src/report_screens.Say.none_unreported: Every finished turn has a report.": "Todos os turnos terminados têm relatório.",
+  "site/src/report_screens.Say.title: Reports": "Relatórios",
+  "site/src/report_screens.Say.to_accept: To accept ({count})": "Por aceitar ({count})",
+  "site/src/report_screens.Say.unreported: No report yet ({count})": "Sem relatório ({count})",
+  "site/src/report_screens.Say.variety_title: Reports on {name}": "Relatórios de {name}",
+  "site/src/report_screens.Say.years: Its last harvest is {last}. That's the latest of the year that a steward typed, {typed}, and the harvests that count.": "A última colheita é de {last}. É o ano mais recente entre o que a coordenação indicou, {typed}, e os das colheitas que contam.",
   "site/src/request_screens.Say.ask: Ask": "Pedir",
   "site/src/request_screens.Say.ask_lead: Say what you'd like to let flower for seed, and when.": "Diga o que gostaria de deixar florir para semente, e quando.",
   "site/src/request_screens.Say.ask_title: Ask for a turn": "Pedir um turno",
@@ -177,7 +190,7 @@
   "site/src/reset_screens.Say.set: Set password": "Definir a palavra-passe",
   "site/src/reset_screens.Say.sign_in: Sign in with it": "Entrar com ela",
   "site/src/seeds_screen.Say.add: Add a variety": "Adicionar variedade",
-  "site/src/seeds_screen.Say.lead: When two requests clash, the variety that was harvested longest ago goes first.": "Quando dois pedidos entram em conflito, tem prioridade a variedade colhida há mais tempo.",
+  "site/src/seeds_screen.Say.lead: When two requests clash, the variety that was harvested longest ago goes first. Choose one to see its reports.": "Quando dois pedidos entram em conflito, tem prioridade a variedade colhida há mais tempo. Escolha uma para ver os relatórios.",
   "site/src/seeds_screen.Say.no_species: The steward lists the species first, and then their varieties.": "A coordenação regista primeiro as espécies, e depois as suas variedades.",
   "site/src/seeds_screen.Say.no_varieties: No varieties have been recorded yet.": "Ainda não há variedades registadas.",
   "site/src/seeds_screen.Say.title: Seeds": "Sementes",
@@ -251,8 +264,9 @@
   "site/src/usual_species.Say.zucchini: Zucchini and summer squash": "Curgetes e abóboras-porqueiras",
   "site/src/variety_form.Say.choose: Choose…": "Escolha…",
   "site/src/variety_form.Say.edit_title: Edit variety": "Editar variedade",
-  "site/src/variety_form.Say.harvest_hint: When the circle's newest seed of it was saved.": "Quando foi guardada a semente mais recente que o círculo tem.",
+  "site/src/variety_form.Say.harvest_hint: When the circle's newest seed of it was saved, leaving out the reports.": "Quando foi guardada a semente mais recente que o círculo tem, sem contar os relatórios.",
   "site/src/variety_form.Say.harvest_year: Year of the last harvest": "Ano da última colheita",
+  "site/src/variety_form.Say.last_harvest: With the reports that count, its last harvest is {year}.": "Com os relatórios que contam, a última colheita é de {year}.",
   "site/src/variety_form.Say.new_title: New variety": "Nova variedade",
   "site/src/variety_form.Say.note: Where it came from (optional)": "De onde veio (opcional)",
   "site/src/variety_form.Say.species: Its species": "Espécie",

@@ -10,6 +10,7 @@ import ./gardens_screen
 import ./my_turns_screen
 import ./people_screen
 import ./proposal_screen
+import ./report_screens
 import ./request_screens
 import ./reset_screens
 import ./seeds_screen

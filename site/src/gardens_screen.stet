@@ -120,7 +120,7 @@ view NeighborBox(garden: ListedGarden, other: ListedGarden) {
 
 table Say                 | text: Literal? {
   title                   | `Gardens`
-  lead                    | `A line joins two gardens that are close enough for pollen to pass between them. A dashed one is a correction that's waiting.`
+  lead                    | `A line joins two gardens that are close enough for pollen to pass between them. A red dashed one is a correction that's waiting.`
   add                     | `Add a garden`
   no_gardens              | `No gardens have been recorded yet.`
   village                 | `Village`

@@ -59,6 +59,9 @@ view Sections(is_steward: Bool) {
       <Icon name={icons.fence}/>{say(:gardens)}
     </NavLink>
     if is_steward {
+      <NavLink href="/reports" section="reports">
+        <Icon name={icons.clipboard_check}/>{say(:reports)}
+      </NavLink>
       <NavLink href="/people" section="people">
         <Icon name={icons.users}/>{say(:people)}
       </NavLink>
@@ -90,6 +93,7 @@ table Say       | text: Literal? {
   proposal      | `Proposal`
   seeds         | `Seeds`
   gardens       | `Gardens`
+  reports       | `Reports`
   people        | `People`
   account       | `Your account`
 }

@@ -49,7 +49,7 @@ view SeedsScreen() at "/seeds" in Shell {
 
 table Say      | text: Literal? {
   title        | `Seeds`
-  lead         | `When two requests clash, the variety that was harvested longest ago goes first.`
+  lead         | `When two requests clash, the variety that was harvested longest ago goes first. Choose one to see its reports.`
   add          | `Add a variety`
   no_species   | `The steward lists the species first, and then their varieties.`
   no_varieties | `No varieties have been recorded yet.`

@@ -43,6 +43,9 @@ pub view VarietyForm(listed: ListedVariety?, all_species: List<ListedSpecies>, o
         value={edit @draft.harvest_year}
         required
       />
+      if listed is some(saved) {
+        <p class="last-harvest">{say(:last_harvest("{saved.last_harvest}"))}</p>
+      }
       <label>{say(:note)} <textarea value={edit @draft.note}></textarea></label>
       <FormButtons on.cancel={on.close()}>
         if listed is some(saved) { <RemoveVariety listed={saved}/> }
@@ -60,15 +63,16 @@ view RemoveVariety(listed: ListedVariety) {
   />
 }
 
-table Say      | text: Literal? {
-  new_title    | `New variety`
-  edit_title   | `Edit variety`
-  name         | `Name`
-  species      | `Its species`
-  choose       | `Choose…`
-  harvest_year | `Year of the last harvest`
-  harvest_hint | `When the circle's newest seed of it was saved.`
-  note         | `Where it came from (optional)`
+table Say                  | text: Literal? {
+  new_title                | `New variety`
+  edit_title               | `Edit variety`
+  name                     | `Name`
+  species                  | `Its species`
+  choose                   | `Choose…`
+  harvest_year             | `Year of the last harvest`
+  harvest_hint             | `When the circle's newest seed of it was saved, leaving out the reports.`
+  last_harvest(year: Text) | `With the reports that count, its last harvest is {year}.`
+  note                     | `Where it came from (optional)`
 }
 
 Say is translated

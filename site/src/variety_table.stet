@@ -22,7 +22,7 @@ pub view VarietyTable(listed: List<ListedVariety>, may_edit: Bool, on.edit: Text
   <DataTable table={@table} label={say(:varieties)}>
     view cell(row, field) {
       match field {
-        "name" => <span class="titled"><strong>{row.name}</strong><small>{row.note}</small></span>
+        "name" => <VarietyName row={row}/>
         "harvest_year" => <LastHarvest row={row}/>
         "seed_age" => <SeedAge years={row.seed_age}/>
         "next_start" => <NextTurn row={row} crossings={@crossings.get(row.id) else []}/>
@@ -74,6 +74,12 @@ fn columns(may_edit: Bool) -> List<data_table.Column> {
 
   if may_edit { shown.push(data_table.actions_column(say(:actions))) }
   shown
+}
+
+view VarietyName(row: Row) {
+  <span class="titled">
+    <a href="/seeds/{row.id}"><strong>{row.name}</strong></a><small>{row.note}</small>
+  </span>
 }
 
 view LastHarvest(row: Row) {
