@@ -1,11 +1,12 @@
 // Takes the model's steps on the real server, and compares what the two then say.
 import calls { CallError, Edit, Seen }
-import server/scenarios { Checkpoint, TestClient, wait }
+import server/scenarios { Checkpoint, TestClient, checkpoint, wait }
 import ./corrections { Correction }
 import ./gardens { GardenDetails }
 import ./model { Model, Person, Preview, Seed, Step, Told, Waiting, Wish }
 import ./outlook
 import ./people { id_of }
+import ./reports
 import ./requests { Request }
 import ./season_mail { mails_to }
 import ./seasons
@@ -70,9 +71,17 @@ pub fn Driver.client(self, who: Person) -> TestClient {
   }
 }
 
+// Also checks that the only mail in those days is the reminders that fall due.
 pub fn Driver.pass_days(edit self, edit model: Model, count: Int) {
+  (earlier, since) = (model.today, checkpoint())
   model.pass_days(count)
   @circle.pass_days(count)
+  wait(20s)
+  for to in Person.all {
+    sent = mails_to(accounts[Int(to)], since).map(lines => lines[..lines.size - 2].join("\n"))
+    expect (to, sent.sorted())
+      == (to, model.reminders(to, earlier).map(it => it.join("\n")).sorted())
+  }
 }
 
 // Returns none if the server refuses the step, and otherwise a new request's id, or "".
@@ -103,6 +112,12 @@ fn Driver.send(self, client: TestClient, step: Step) -> Text {
       _ = client.send(Server.gardens.update(@circle.id(name), change))
     }
     :drop(seen) => client.send(Server.corrections.drop(@correction(seen)))
+    :report(id, details) => client.send(Server.reports.add(id, details))
+    :change_report(id, was, details) =>
+      _ = client.send(Server.reports.update(id, Edit.of(was, details)))
+    :withdraw_report(seen) => client.send(Server.reports.withdraw(Seen.of(seen)))
+    :accept(seen) => client.send(Server.reports.accept(Seen.of(seen)))
+    :reopen(seen) => client.send(Server.reports.reopen(Seen.of(seen)))
   }
 
   ""
@@ -151,7 +166,18 @@ pub fn Driver.check_screens(self, model: Model, who: Person, year: Int) {
   }
 }
 
-// Checks the corrections that wait, which gardens are close, and each variety's species.
+// Checks the steward's screen of reports, and one variety's reports.
+pub fn Driver.check_reports(self, model: Model, who: Person, variety: Str) {
+  ids = model.unsettled().map(it => it.id)
+  unsettled = model.told(:steward).filter(it => ids.has(it.id)).sorted_by(it => it.wish.period.last)
+  expect @client(:steward).send(Server.reports.unsettled()).map(as_told) == unsettled
+
+  reported = model.told(who).filter(it => it.wish.variety == variety and it.report is not none)
+  expect @client(who).send(Server.reports.of_variety(@circle.id(variety))).map(as_told)
+    == reported.sorted_by(it => (it.wish.period.first, it.wish.period.last)).reversed()
+}
+
+// Checks the corrections that wait, which gardens are close, and each variety's species and years.
 pub fn Driver.check_records(self, model: Model, who: Person) {
   shown = @client(who).send(Server.corrections.list())
   expect shown.size == model.corrections.size
@@ -170,6 +196,8 @@ pub fn Driver.check_records(self, model: Model, who: Person) {
   }
 
   for variety in @client(who).send(Server.varieties.list()) {
+    expect variety.last_harvest == model.last_harvests().get(variety.details.name)
+    expect variety.flowered_in == model.flowered_in(variety.details.name)
     expect variety.species == model.species_of(variety.details.name)[0]
     expect variety.details == @variety(variety.details.name, model.seed(variety.details.name))
   }
@@ -211,7 +239,22 @@ pub fn check_mail(before: Model, after: Model, by: Person, step: Step, since: Ch
 pub fn as_told(turn: ShownTurn) -> Told {
   ShownTurn { crop, status, is_cut_short, clashes, free_period, actions, .. } = turn
   wish = Wish { garden: crop.garden, variety: crop.variety, period: crop.period }
-  Told { id: crop.id, wish, status, is_cut_short, clashes: reasons(clashes), free_period, actions }
+  Told {
+    id: crop.id,
+    wish,
+    status,
+    is_cut_short,
+    clashes: reasons(clashes),
+    free_period,
+    actions,
+    seed_year: crop.harvest_year,
+    crossings: turn.crossings
+      .sorted_by(it => it.turn_id)
+      .map(it => (it.variety, it.garden, it.days)),
+    report: turn.report?.filed,
+    verdict: turn.report?.verdict,
+    report_actions: turn.report_actions,
+  }
 }
 
 fn reasons(clashes: [Clash]) -> List<(Text, Reason)> {

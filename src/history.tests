@@ -1,15 +1,19 @@
 // Long drawn histories, played on the server and on the model.
 import random { Rng }
+import time { Date }
 import server/scenarios { checkpoint, kill, start }
 import ../share/period { Period }
 import ./driver { Driver, check_mail, village_model }
+import ./harvests { Verdict }
 import ./main { play }
-import ./model { Model, Person, Seed, Step, Wish, plus }
+import ./model { Entry, Model, Person, Seed, Step, Wish, plus }
+import ./reports { ReportDetails }
+import ./state { Harvest }
 import ./turns { Reason, Status }
 
 // A history begins on December 20, and its days pass until well into January.
 const days_to_december = 294
-const history_length = 200
+const history_length = 240
 
 test "the server agrees with a plain model through a long history" (seed: u32) with scenarios {
   set_time_limit(2m)
@@ -35,16 +39,24 @@ test "the server agrees with a plain model through a long history" (seed: u32) w
 
       driver.check_records(model, one_of(edit rng, Person.all))
       driver.check_screens(model, one_of(edit rng, Person.all), rng.between(2027, 2028))
+      driver.check_reports(
+        model,
+        one_of(edit rng, Person.all),
+        one_of(edit rng, model.seeds.keys()),
+      )
     }
 
     expect model.today.year == 2028
+
+    // Most of the reminders fall due in these.
+    for _ in 0..12 { driver.pass_days(edit model, rng.between(1, 10)) }
   })
 }
 
 // Otherwise the test above could go on passing with histories in which little happens.
-test "histories reach every status and reason, and each kind of step is accepted and refused" {
+test "histories reach every status, reason and verdict, and each kind of step is accepted and refused" {
   var rng = random.new(1), statuses = Set<Status>(), reasons = Set<Reason>()
-  var answers = Set<(Text, Bool)>()
+  var answers = Set<(Text, Bool)>(), verdicts = Set<Verdict>()
   for _ in 0..8 {
     var model = village_model()
     model.today = plus(model.today, days_to_december)
@@ -55,13 +67,14 @@ test "histories reach every status and reason, and each kind of step is accepted
       if number % 5 != 0 { continue }
       for told in model.told(:steward) {
         statuses.add(told.status)
+        if told.verdict is some(verdict) { verdicts.add(verdict) }
         for (_, reason) in told.clashes { reasons.add(reason) }
       }
     }
   }
 
   expect statuses.size == Status.all.size and reasons.size == Reason.all.size
-  expect answers.size == 10 * 2
+  expect verdicts.size == Verdict.all.size and answers.size == 15 * 2
 }
 
 test "histories reach corrections that wait and take effect, and mail to a former grower" {
@@ -91,23 +104,54 @@ test "histories reach corrections that wait and take effect, and mail to a forme
     == ["former grower", "give back frees", "midnight frees", "set close waits", "set seed waits"]
 }
 
+test "histories reach harvests that change the proposal, and corrections that take one away" {
+  var rng = random.new(1), events = Set<Text>()
+  for _ in 0..16 {
+    var model = village_model()
+    model.today = plus(model.today, days_to_december)
+    for number in 1..=history_length {
+      (before, (who, step)) = (copy model, draw_step(edit rng, model))
+      _ = model.take_step(who, step, number.zero_pad(3))
+      if step is :accept(_) | :reopen(_)
+          and model.proposed().map(it => it.id).sorted()
+            != before.proposed().map(it => it.id).sorted() {
+        events.add("proposal changes")
+      }
+
+      if step is :set_close(_, _) and model.last_harvests() != before.last_harvests() {
+        events.add("year changes")
+      }
+
+      if number % 10 == 0 { model.pass_days(2) }
+    }
+  }
+
+  expect events.keys().sorted() == ["proposal changes", "year changes"]
+}
+
 table kind_of(step: Step) -> Str {
-  :ask(_)               => "ask"
-  :move(_, _, _)        => "move"
-  :withdraw(_)          => "withdraw"
-  :decline(_)           => "decline"
-  :give_back(_)         => "give back"
-  :confirm(_, _)        => "confirm"
-  :set_close(_, _)      => "set close"
-  :set_seed(_, _, _)    => "set seed"
-  :set_growers(_, _, _) => "set growers"
-  :drop(_)              => "drop"
+  :ask(_)                 => "ask"
+  :move(_, _, _)          => "move"
+  :withdraw(_)            => "withdraw"
+  :decline(_)             => "decline"
+  :give_back(_)           => "give back"
+  :confirm(_, _)          => "confirm"
+  :set_close(_, _)        => "set close"
+  :set_seed(_, _, _)      => "set seed"
+  :set_growers(_, _, _)   => "set growers"
+  :drop(_)                => "drop"
+  :report(_, _)           => "report"
+  :change_report(_, _, _) => "change report"
+  :withdraw_report(_)     => "withdraw report"
+  :accept(_)              => "accept"
+  :reopen(_)              => "reopen"
 }
 
 fn one_of<T: Copy>(edit rng: Rng, items: [T]) -> T { rng.choice(items) else panic("it's empty") }
 
 // Most steps are taken by someone who may take them.
 pub fn draw_step(edit rng: Rng, model: Model) -> (Person, Step) {
+  if rng.chance(0.2) and draw_for_report(edit rng, model) is some(drawn) { return drawn }
   (step, garden) = if rng.chance(0.25) {
     (draw_for_steward(edit rng, model), "")
   } else {
@@ -127,7 +171,7 @@ fn draw_for_turn(edit rng: Rng, model: Model) -> (Step, Text) {
   }
 
   kind = rng.below(20)
-  likely = if kind >= 18 { model.held() } else { model.waiting() }
+  likely = if kind >= 18 { likely_to_give_back(edit rng, model) } else { model.waiting() }
   entry = rng.choice(if rng.chance(0.7) { likely } else { model.line })
     else return (:ask(wish), wish.garden)
   was = entry.wish.period
@@ -145,11 +189,47 @@ fn draw_for_turn(edit rng: Rng, model: Model) -> (Step, Text) {
   (step, entry.wish.garden)
 }
 
+// Often those that hold up a correction, since few would be given back by chance.
+fn likely_to_give_back(edit rng: Rng, model: Model) -> List<Entry> {
+  holdups = model.corrections.flat_map(it => model.holding_up(it)).map(it => it.0)
+  if not holdups.is_empty() and rng.chance(0.5) { holdups } else { model.held() }
+}
+
 // A grower whose request clashes leaves it in line, and also asks for the dates that it suggests.
 fn draw_fallback(edit rng: Rng, model: Model) -> (Step, Text)? {
   told = model.told(one_of(edit rng, [Person.ana, Person.rui, Person.ines]))
   clashing = try rng.choice(told.filter(it => it.free_period is not none))
   (:ask(Wish { ..clashing.wish, period: try clashing.free_period }), clashing.wish.garden)
+}
+
+pub fn draw_for_report(edit rng: Rng, model: Model) -> (Person, Step)? {
+  entry = try rng.choice(if rng.chance(0.9) { model.finished() } else { model.held() })
+  details = draw_details(edit rng, entry.wish.period.first, model.today)
+  step: Step = match (entry.report, rng.below(10)) {
+    (none, _) | (_, 0) => :report(entry.id, details)
+    (some(seen), 1..=2) => :change_report(entry.id, seen.details, details)
+    (some(seen), 3) => :withdraw_report(seen)
+    (some(seen), 4..=5) => :reopen(seen)
+    (some(seen), _) => :accept(seen)
+  }
+
+  growers = if step is :accept(_) | :reopen(_) {
+    []
+  } else {
+    model.growers.get(entry.wish.garden) else []
+  }
+
+  (
+    if rng.chance(0.2) { one_of(edit rng, Person.all) } else { rng.choice(growers) else :steward },
+    step,
+  )
+}
+
+// The harvest is on one of those two days, or a day to either side.
+fn draw_details(edit rng: Rng, first: Date, today: Date) -> ReportDetails {
+  if rng.chance(0.2) { return ReportDetails { outcome: :no_seed, note: "Frost" } }
+  day = plus(one_of(edit rng, [first, today]), one_of(edit rng, [-1, 0, 0, 0, 1]))
+  ReportDetails { outcome: :seed(Harvest { grams: 120, day }) }
 }
 
 fn draw_for_steward(edit rng: Rng, model: Model) -> Step {
@@ -169,10 +249,11 @@ fn draw_for_steward(edit rng: Rng, model: Model) -> Step {
   }
 }
 
-// Brings two held turns a step closer to crossing, since few corrections would do that by chance.
+// Brings two held turns, or two finished ones, a step closer to crossing, since few corrections
+// would do that by chance.
 fn draw_late_correction(edit rng: Rng, model: Model) -> Step? {
-  held = model.held().map(it => it.wish)
-  pairs = held.flat_map(a => held.map(b => (a, b))).filter(((a, b)) => {
+  wishes = (if rng.chance(0.75) { model.held() } else { model.finished() }).map(it => it.wish)
+  pairs = wishes.flat_map(a => wishes.map(b => (a, b))).filter(((a, b)) => {
     a.variety != b.variety and a.period.overlaps(b.period) and not model.cross(a, b)
   })
 

@@ -2,7 +2,9 @@
 // server with. It uses the server's types, and must never call its functions.
 import time { Date }
 import ../share/period { Period }
-import ./access { TurnAction }
+import ./access { ReportAction, TurnAction }
+import ./harvests { Verdict }
+import ./reports { Filed, ReportDetails }
 import ./state { Stage }
 import ./turns { Reason, Status, Terms }
 
@@ -18,6 +20,7 @@ pub data Entry {
   stage: Stage = :requested,
   has_flowered: Bool = false,  // Only for one that's given back.
   confirmed_for: List<Person> = [],
+  report: Filed? = none,
 }
 
 // A correction that hasn't taken effect. Until it does, the variety is of its `old_species` too.
@@ -48,6 +51,11 @@ pub type Step =
   | set_seed(variety: Text, was: Seed, seed: Seed)
   | set_growers(garden: Text, was: List<Person>, growers: List<Person>)
   | drop(seen: Waiting)
+  | report(id: Text, details: ReportDetails)
+  | change_report(id: Text, was: ReportDetails, details: ReportDetails)
+  | withdraw_report(seen: Filed)
+  | accept(seen: Filed)
+  | reopen(seen: Filed)
 
 // ## The proposal
 
@@ -89,11 +97,11 @@ pub fn Model.waiting(self) -> List<Entry> {
 
 // Takes the oldest seed that's still possible, strikes out all that it would cross, and repeats.
 pub fn Model.proposed(self) -> List<Entry> {
-  held = @held()
+  (held, years) = (@held(), @last_harvests())
   var left = @waiting().filter(it => not held.any(turn => @cross(it.wish, turn.wish)))
   var chosen = List<Entry>()
-  while left.map(it => @seed(it.wish.variety).harvest_year).min() is some(oldest) {
-    next = copy left.filter(it => @seed(it.wish.variety).harvest_year == oldest)[0]
+  while left.map(it => it.seed_year(years)).min() is some(oldest) {
+    next = copy left.filter(it => it.seed_year(years) == oldest)[0]
     left.retain(it => it.id != next.id and not @cross(it.wish, next.wish))
     chosen.push(next)
   }
@@ -106,6 +114,96 @@ pub fn Model.to_confirm(self, year: Int) -> List<Terms> {
     .filter(it => it.wish.period.first.year == year)
     .map(it => it.terms())
     .sorted_by(it => it.id)
+}
+
+// ## Harvests
+
+fn Entry.is_granted(self) -> Bool { @stage is :confirmed or @has_flowered }
+
+pub fn Model.finished(self) -> List<Entry> {
+  @line.filter(it => it.is_granted() and it.wish.period.last < @today)
+}
+
+// Each turn that it has crossed with, in the order of their ids, and the days that they've shared.
+pub fn Model.crossed_with(self, entry: Entry) -> List<(Entry, Period)> {
+  others =
+    @line.filter(it => entry.is_granted() and it.is_granted() and @cross(entry.wish, it.wish))
+  others.sorted_by(it => it.id).filter_map(other => {
+    shared = entry.wish.period.first.through(entry.wish.period.last)
+      .filter(day => day <= @today and other.wish.period.first <= day <= other.wish.period.last)
+    (other, Period { first: try shared.min(), last: try shared.max() })
+  })
+}
+
+pub fn Model.verdict(self, entry: Entry) -> Verdict? {
+  report = try entry.report
+  if report.details.outcome is :no_seed { return :no_seed }
+  if not @crossed_with(entry).is_empty() { return :crossed }
+  if report.is_accepted { :counts } else { :not_accepted }
+}
+
+pub fn Model.last_harvests(self) -> Map<Text, Int> {
+  var years = Map.of(@seeds.keys(), name => (name, @seed(name).harvest_year))
+  for entry in @line {
+    if @verdict(entry) == :counts and entry.report?.details.outcome is some(:seed(harvest)) {
+      years[entry.wish.variety] = max(entry.seed_year(years), harvest.day.year)
+    }
+  }
+
+  years
+}
+
+fn Entry.seed_year(self, years: Map<Text, Int>) -> Int {
+  years.get(@wish.variety) else panic("no such variety")
+}
+
+pub fn Model.unsettled(self) -> List<Entry> {
+  @finished().filter(it => it.report?.is_accepted != true)
+}
+
+pub fn Model.flowered_in(self, variety: Str) -> Int? {
+  years = @last_harvests()
+  @unsettled()
+    .filter(it => it.wish.variety == variety and it.wish.period.last.year > it.seed_year(years))
+    .map(it => Int(it.wish.period.last.year))
+    .max()
+}
+
+fn Model.report_actions(self, who: Person, entry: Entry) -> List<ReportAction> {
+  may_report = @finished().has(entry) and (who is :steward or @grows(who, entry.wish.garden))
+  is_accepted = entry.report?.is_accepted
+  ReportAction.all.filter(action => match action {
+    :make => may_report and is_accepted is none
+    :change | :withdraw => may_report and is_accepted == false
+    :accept => who is :steward and is_accepted == false
+    :reopen => who is :steward and is_accepted == true
+  })
+}
+
+fn Model.may_report(
+  self,
+  who: Person,
+  action: ReportAction,
+  id: Str,
+  details: ReportDetails,
+) -> Bool {
+  entry = @entry(id) else return false
+  @report_actions(who, entry).has(action) and match details.outcome {
+    :seed(harvest) => entry.wish.period.first.through(@today).has(harvest.day)
+    :no_seed => true
+  }
+}
+
+fn Model.may_decide(self, who: Person, action: ReportAction, seen: Filed) -> Bool {
+  @entry(seen.turn_id) is some(entry)
+    and entry.report == seen
+    and @report_actions(who, entry).has(action)
+}
+
+fn Model.set_report(edit self, id: Str, report: Filed?) {
+  for edit entry in @line {
+    if entry.id == id { entry.report = report }
+  }
 }
 
 // ## Corrections
@@ -214,6 +312,29 @@ fn Model.after(self, who: Person, step: Step, new_id: Text) -> Model? {
         }
       }
     }
+    :report(id, details) => {
+      if not @may_report(who, :make, id, details) { return none }
+      next.set_report(id, Filed { turn_id: id, details, is_accepted: false })
+    }
+    :change_report(id, was, details) => {
+      if @entry(id)?.report?.details != was or not @may_report(who, :change, id, details) {
+        return none
+      }
+
+      next.set_report(id, Filed { turn_id: id, details, is_accepted: false })
+    }
+    :withdraw_report(seen) => {
+      if not @may_decide(who, :withdraw, seen) { return none }
+      next.set_report(seen.turn_id, none)
+    }
+    :accept(seen) => {
+      if not @may_decide(who, :accept, seen) { return none }
+      next.set_report(seen.turn_id, Filed { ..seen, is_accepted: true })
+    }
+    :reopen(seen) => {
+      if not @may_decide(who, :reopen, seen) { return none }
+      next.set_report(seen.turn_id, Filed { ..seen, is_accepted: false })
+    }
   }
 
   next
@@ -258,7 +379,7 @@ fn Model.may_start(self, period: Period) -> Bool {
 
 // ## What people are told
 
-// The clashes are in the order of their ids.
+// The clashes and the crossings are in the order of their ids.
 pub data Told {
   id: Text,
   wish: Wish,
@@ -267,12 +388,17 @@ pub data Told {
   clashes: List<(Text, Reason)>,
   free_period: Period?,
   actions: List<TurnAction>,
+  seed_year: Int,
+  crossings: List<(Text, Text, Period)>,  // The other's variety and garden, and the shared days.
+  report: Filed?,
+  verdict: Verdict?,
+  report_actions: List<ReportAction>,
 }
 
 // Every turn and request as this person sees it, with the oldest seed first.
 pub fn Model.told(self, who: Person) -> List<Told> {
-  taken = @held() + @proposed()
-  @line.sorted_by(it => @seed(it.wish.variety).harvest_year).map(entry => {
+  (taken, years) = (@held() + @proposed(), @last_harvests())
+  @line.sorted_by(it => it.seed_year(years)).map(entry => {
     Entry { id, wish, .. } = entry
     status = @status(entry, taken)
     in_the_way =
@@ -283,9 +409,14 @@ pub fn Model.told(self, who: Person) -> List<Told> {
       wish,
       status,
       is_cut_short: entry.has_flowered,
-      clashes: in_the_way.sorted_by(it => it.id).map(it => (it.id, @reason(it, entry))),
+      clashes: in_the_way.sorted_by(it => it.id).map(it => (it.id, @reason(it, entry, years))),
       free_period: if is_offered_dates { @free_period(who, entry, taken) } else { none },
       actions: @actions(who, entry),
+      seed_year: entry.seed_year(years),
+      crossings: @crossed_with(entry).map(((it, days)) => (it.wish.variety, it.wish.garden, days)),
+      report: entry.report,
+      verdict: @verdict(entry),
+      report_actions: @report_actions(who, entry),
     }
   })
 }
@@ -306,10 +437,10 @@ fn Model.status(self, entry: Entry, taken: [Entry]) -> Status {
   }
 }
 
-fn Model.reason(self, winner: Entry, loser: Entry) -> Reason {
+fn Model.reason(self, winner: Entry, loser: Entry, years: Map<Text, Int>) -> Reason {
   if winner.stage is :confirmed { return :confirmed }
   if winner.stage is :given_back { return :given_back }
-  years_older = @seed(loser.wish.variety).harvest_year - @seed(winner.wish.variety).harvest_year
+  years_older = loser.seed_year(years) - winner.seed_year(years)
   asked_first = @line.first_where(it => it.id == winner.id or it.id == loser.id)?.id == winner.id
   if years_older > 0 { return :older_seed }
   if years_older == 0 and asked_first { :asked_first } else { :next_in_line }
@@ -350,7 +481,7 @@ pub fn Model.preview(self, who: Person, step: Step) -> Preview? {
 // Each mail's lines, for someone who has a reason to hear of the step that led here from `before`.
 pub fn Model.mail(self, to: Person, before: Model, by: Person, step: Step) -> List<List<Text>> {
   confirmation = if step is :confirm(year, seen) { @confirmation_mail(to, year, seen) } else { [] }
-  [confirmation, @give_back_mail(to, before, by), @correction_mail(to, before)].filter(
+  [confirmation, @give_back_mail(to, before, by), @correction_mail(to, before, step)].filter(
     lines => not lines.is_empty()
   )
 }
@@ -382,8 +513,29 @@ fn Model.give_back_mail(self, to: Person, before: Model, by: Person) -> List<Tex
     ])
 }
 
+fn Model.correction_mail(self, to: Person, before: Model, step: Step) -> List<Text> {
+  lines = @crossed_lines(to, before) + @holdup_lines(to, before)
+  if lines.is_empty() { [] } else { [@heading(step)] + lines }
+}
+
+// This goes by which turns have become crossed, whichever step did it.
+fn Model.crossed_lines(self, to: Person, before: Model) -> List<Text> {
+  was_clean =
+    @line.filter(it => before.entry(it.id) is some(was) and before.crossed_with(was).is_empty())
+  lines = was_clean.filter(it => @grows(to, it.wish.garden)).flat_map(own => {
+    @crossed_with(own).flat_map(((other, days)) => [
+      "O seu turno / Your turn: {in_words(own.wish)}",
+      "  Cruzou com / Crossed with: {in_words(other.wish)}",
+      "  Dias em comum / Shared days: {days.first} – {days.last}",
+    ])
+  })
+
+  closing = "A semente cruzada não conta como colheita. / Crossed seed doesn't count as a harvest."
+  if lines.is_empty() { [] } else { lines + [closing] }
+}
+
 // This goes by what has begun to wait, whichever step did it.
-fn Model.correction_mail(self, to: Person, before: Model) -> List<Text> {
+fn Model.holdup_lines(self, to: Person, before: Model) -> List<Text> {
   @corrections.filter(it => not before.corrections.has(it)).flat_map(correction => {
     var lines = List<Text>()
     for (a, b) in @holding_up(correction) {
@@ -394,18 +546,33 @@ fn Model.correction_mail(self, to: Person, before: Model) -> List<Text> {
     }
 
     closing = "Os turnos confirmados mantêm-se, a menos que sejam devolvidos. / Confirmed turns stay unless they're given back."
-    if lines.is_empty() { [] } else { [heading(correction), closing] + lines }
+    if lines.is_empty() { [] } else { lines + [closing] }
   })
 }
 
-fn heading(correction: Waiting) -> Text {
-  match correction {
-    :close((a, b)) => "Afinal estão perto / These are close after all: {a}, {b}"
-    :species(variety, _, kind) => {
-      species = if kind == "Maize" { "Zea mays" } else { "Brassica oleracea" }
+fn Model.heading(self, step: Step) -> Text {
+  match step {
+    :set_close((a, b), true) => {
+      in_order = @growers.keys().filter(it => it == a or it == b)
+      "Afinal estão perto / These are close after all: {in_order.join(", ")}"
+    }
+    :set_seed(variety, _, seed) => {
+      species = if seed.species == "Maize" { "Zea mays" } else { "Brassica oleracea" }
       "Afinal é de outra espécie / This is of another species after all: {variety}, {species}"
     }
+    else => panic("only a correction brings turns together")
   }
+}
+
+// Each reminder's lines, for the days that have passed since `earlier`.
+pub fn Model.reminders(self, to: Person, earlier: Date) -> List<List<Text>> {
+  @finished()
+    .filter(it => it.report is none and @grows(to, it.wish.garden))
+    .filter(it => earlier < plus(it.wish.period.last, 60) <= @today)
+    .map(it => [
+      "Sem relatório / Not reported: {in_words(it.wish)}",
+      "Diga se guardou semente ou não. / Please say whether or not you saved seed.",
+    ])
 }
 
 fn Model.clash_lines(self, turn: Told) -> List<Text> {

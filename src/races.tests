@@ -4,7 +4,7 @@ import random { Rng }
 import tasks
 import server/scenarios { wait }
 import ./driver { Driver, as_told, village_model }
-import ./history { draw_step }
+import ./history { draw_for_report, draw_step }
 import ./main { play }
 import ./model { Model, Person, Step, Told, Wish }
 import ./seasons
@@ -44,6 +44,37 @@ test "a confirmation can come before an older seed's request or after it" with s
     }
 
     expect 0 < possible[0].held().count(it => it.wish.variety == "Couve-galega") < 30
+  })
+}
+
+test "reports, decisions on them and a confirmation at once act as if they took turns" (seed: u32)
+    with scenarios {
+  set_time_limit(2m)
+  play(() => {
+    var driver = Driver(), model = village_model(), rng = random.new(seed)
+    for (variety, day) in [("Penca de Chaves", "03-01"), ("Couve-galega", "03-02")] {
+      for period in [days(day, day), days("2028-04-01", "2028-04-30")] {
+        asking: Step = :ask(Wish { garden: "Eira", variety, period })
+        model = race(driver, [model], [(:ana, asking)], edit rng)[0]
+      }
+    }
+
+    model = race(driver, [model], [(:steward, :confirm(2027, model.to_confirm(2027)))], edit rng)[0]
+    wait(5s)  // for its mail to go
+    driver.pass_days(edit model, 2)
+    var possible: List<Model> = [model]
+    for round in 1..=15 {
+      var steps = List<(Person, Step)>()
+      if round == 10 {
+        steps.push((:steward, :confirm(2028, possible[0].to_confirm(2028))))
+      }
+
+      for _ in 0..3 {
+        if draw_for_report(edit rng, possible[0]) is some(drawn) { steps.push(drawn) }
+      }
+
+      possible = race(driver, possible, steps, edit rng)
+    }
   })
 }
 
