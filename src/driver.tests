@@ -174,7 +174,7 @@ pub fn Driver.check_reports(self, model: Model, who: Person, variety: Str) {
 
   reported = model.told(who).filter(it => it.wish.variety == variety and it.report is not none)
   expect @client(who).send(Server.reports.of_variety(@circle.id(variety))).map(as_told)
-    == reported.sorted_by(it => (it.wish.period.first, it.wish.period.last)).reversed()
+    == reported.reversed().sorted_by(it => (it.wish.period.first, it.wish.period.last)).reversed()
 }
 
 // Checks the corrections that wait, which gardens are close, and each variety's species and years.

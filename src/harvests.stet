@@ -3,7 +3,12 @@
 import time { Date }
 import ../share/period { Period }
 import ./crossing { Bloom, Neighbors, would_cross }
+import ./harvest_spec {
+  are_all_crossings, are_last_harvests, latest_is_last_harvest, are_typed_or_counted, does_flower,
+  leave_out_no_harvest, lists_flowering, meets_any, true_verdict,
+}
 import ./plan
+import ./plan_spec { is_bloom_of }
 import ./state { Report, State }
 
 // A year for each variety, by its id.
@@ -11,17 +16,28 @@ pub type Years = Map<Text, Int>
 
 // The latest of each variety's typed year and the years of its harvests that count.
 pub fn last_harvests(db: State) -> Years {
+  claim are_last_harvests(db, result)
+  claim are_typed_or_counted(db, result)
+
   var years = typed_years(db)
   all = flowering(db)
 
   // The newest come first, so that few have to be compared with every other turn.
-  for bloom in reverse all.blooms {
+  for at, bloom in reverse all.blooms {
+    invariant are_typed_or_counted(db, years)
+    invariant every done in all.blooms[at..] {
+      if accepted_year(db, done.id) is some(year) and not all.is_spoiled(done) {
+        years.get(done.variety_id) is some(latest) and year <= latest
+      }
+    }
+
     year = accepted_year(db, bloom.id) else continue
     if year > year_of(years, bloom.variety_id) and not all.is_spoiled(bloom) {
       years[bloom.variety_id] = year
     }
   }
 
+  proof latest_is_last_harvest(db, years)
   years
 }
 
@@ -48,13 +64,26 @@ pub data Crossing { key turn_id: Text, variety: Text, garden: Text, days: Period
 // these, so their blooms have the typed years, and mustn't be shown or ranked.
 pub type Flowering { blooms: List<Bloom>, neighbors: Neighbors }
 
+pub spec fn Flowering.is_of(self, db: State) -> Bool { lists_flowering(db, @blooms, @neighbors) }
+
 pub fn flowering(db: State) -> Flowering {
+  claim result.is_of(db)
+
   blooms = plan.blooms(db, typed_years(db), turn => turn.flowers())
   Flowering { blooms, neighbors: db.neighbor_pairs() }
 }
 
 // A turn that has a report is over, so any day that it shares has come.
 fn Flowering.is_spoiled(self, reported: Bloom) -> Bool {
+  claim every db: State {
+    if @is_of(db)
+        and db.turns.row(reported.id) is some(turn)
+        and does_flower(turn)
+        and is_bloom_of(db, reported, turn) {
+      result == meets_any(db, turn)
+    }
+  }
+
   @blooms.any(other => would_cross(reported, other, @neighbors))
 }
 
@@ -66,6 +95,13 @@ pub fn Flowering.verdict(self, reported: Bloom, report: Report) -> Verdict {
 
 // `bloom` has to be one of those turns.
 pub fn Flowering.crossings(self, db: State, bloom: Bloom, today: Date) -> List<Crossing> {
+  claim if @is_of(db)
+      and db.turns.row(bloom.id) is some(turn)
+      and does_flower(turn)
+      and is_bloom_of(db, bloom, turn) {
+    are_all_crossings(db, today, turn, result)
+  }
+
   if today < bloom.period.first { return [] }
   crossing.clashes(bloom, @blooms, @neighbors)
     .filter(other => other.period.first <= today)

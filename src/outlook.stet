@@ -6,7 +6,7 @@ import ./access
 import ./access { Member }
 import ./crossing { are_close }
 import ./plan { Plan }
-import ./plan_spec { grants, is_waiting }
+import ./plan_spec { grants, is_in_the_way, is_waiting }
 import ./requests { Request }
 import ./shown_spec {
   all_are_true, are_all_clashes, are_displaced, is_free, is_outlook, is_row_for,
@@ -104,12 +104,20 @@ fn if_saved(db: State, id: Text, wanted: Turn, this_day: Date) -> Outlook {
   (before, after) = (plan.current(db, this_day), plan.current(trial, this_day))
   bloom = plan.bloom_of(trial, after.years, id, wanted)
   outlook = Outlook {
-    free_period: if after.is_granted(id) { none } else { after.free_period(bloom, this_day) },
-    clashes: turns.clashes_of(trial, after, bloom),
+    free_period: if after.is_granted(id) {
+      none
+    } else {
+      turns.free_period_of(trial, this_day, after, bloom, wanted)
+    },
+    clashes: turns.clashes_of(trial, this_day, after, bloom, wanted),
     displaced: displaced(db, before, after, id),
   }
 
   prove are_all_clashes(trial, this_day, after, wanted, outlook.clashes)
+  prove if outlook.clashes.first() is some(clash) {
+    is_in_the_way(trial, this_day, after, clash.other.id, wanted)
+  }
+
   prove if outlook.clashes.first() is not none { not grants(after, id) }
   prove outlook.clashes.is_empty() == grants(after, id)
   prove is_free(trial, this_day, after, wanted, outlook.free_period)

@@ -3,6 +3,7 @@ import time { Date }
 import ../share/period { Period }
 import ./crossing { Bloom, Neighbors }
 import ./free_dates
+import ./harvest_spec { are_last_harvests }
 import ./harvests { Years, last_harvests, year_of }
 import ./plan_spec {
   are_apart, is_bloom_of, favors_oldest_seed, grants, grants_no_clash, is_held, is_plan_of,
@@ -16,6 +17,7 @@ pub data Plan { held: List<Bloom>, proposal: Proposal, neighbors: Neighbors, yea
 
 pub fn current(db: State, today: Date) -> Plan {
   claim is_plan_of(db, today, result)
+  claim are_last_harvests(db, result.years)
   claim grants_no_clash(db, today, result)
   claim favors_oldest_seed(db, today, result)
 
@@ -85,14 +87,14 @@ pub fn held_turns(db: State, today: Date) -> List<Bloom> {
 }
 
 fn held_by(db: State, years: Years, today: Date) -> List<Bloom> {
-  proved require years == last_harvests(db)
+  proved require are_last_harvests(db, years)
   claim lists_held(db, today, result)
 
   blooms(db, years, turn => turn.holds_days(today))
 }
 
 fn open_requests(db: State, years: Years, today: Date) -> List<Bloom> {
-  proved require years == last_harvests(db)
+  proved require are_last_harvests(db, years)
   claim lists_waiting(db, today, result)
 
   blooms(db, years, turn => turn.is_open(today))

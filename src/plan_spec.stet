@@ -1,7 +1,7 @@
 // The brief's rules in terms of the saved rows, for claims. None of this ever runs.
 import time { Date }
 import ./crossing { Bloom }
-import ./harvests { last_harvests }
+import ./harvest_spec { last_harvest }
 import ./plan { Plan }
 import ./state { State, Turn, Variety }
 
@@ -97,8 +97,8 @@ pub spec fn is_in_the_way(db: State, today: Date, plan: Plan, id: Text, request:
 }
 
 pub spec fn has_older_seed(db: State, a: Turn, b: Turn) -> Bool {
-  last_harvests(db).get(a.variety_id) is some(one)
-    and last_harvests(db).get(b.variety_id) is some(other)
+  last_harvest(db, a.variety_id) is some(one)
+    and last_harvest(db, b.variety_id) is some(other)
     and one < other
 }
 
@@ -177,8 +177,7 @@ pub proof fn confirming_is_safe(before: State, after: State, today: Date, plan: 
 
 // The plan has every held turn and every waiting request, and nothing else.
 pub spec fn is_plan_of(db: State, today: Date, plan: Plan) -> Bool {
-  plan.years == last_harvests(db)
-    and lists_held(db, today, plan.held)
+  lists_held(db, today, plan.held)
     and lists_waiting(db, today, plan.proposal.granted + plan.proposal.passed_over)
     and every pair: (Text, Text) {
       plan.neighbors.has(pair) == (db.neighbors.row(pair) is not none)
@@ -209,7 +208,7 @@ pub spec fn lists_waiting(db: State, today: Date, blooms: [Bloom]) -> Bool {
 
 // Whether the planner is given the truth about this turn.
 pub spec fn describes(db: State, bloom: Bloom, turn: Turn) -> Bool {
-  is_bloom_of(db, bloom, turn) and bloom.harvest_year == last_harvests(db).get(turn.variety_id)
+  is_bloom_of(db, bloom, turn) and bloom.harvest_year == last_harvest(db, turn.variety_id)
 }
 
 // The same, apart from the age of its seed.

@@ -4,6 +4,9 @@ import time { Date }
 import server/backend { Now, Staff, Tx, User }
 import ./access
 import ./access { ReportAction }
+import ./harvest_spec { does_flower }
+import ./plan
+import ./shown_spec { all_are_true, is_filed, is_listed }
 import ./state { Note, Outcome, Report, State, Turn }
 import ./today { today }
 import ./turns { ShownTurn }
@@ -20,6 +23,20 @@ pub fn filed(turn_id: Text, report: Report) -> Filed {
 
 // The finished turns that have no accepted report, in the order in which they ended.
 export query unsettled(staff: Staff, db: State, now: Now) -> List<ShownTurn> {
+  claim if succeeds {
+    all_are_true(db, today(now), plan.current(db, today(now)), result)
+  }
+
+  claim if succeeds {
+    every id: Text {
+      is_listed(result, id)
+        == (db.turns.row(id) is some(turn)
+          and does_flower(turn)
+          and turn.period.last < today(now)
+          and db.reports.row(id)?.is_accepted != true)
+    }
+  }
+
   (member, this_day) = (access.member(User.of_staff(staff)), today(now))
   listed = turns.shown(db, member, this_day, (id, turn) => is_unsettled(db, id, turn, this_day))
   listed.sorted_by(it => it.crop.period.last)
@@ -31,13 +48,24 @@ pub fn is_unsettled(db: State, id: Text, turn: Turn, this_day: Date) -> Bool {
 
 // A variety's turns that have a report, with the latest first.
 export query of_variety(user: User, db: State, now: Now, variety_id: Text) -> List<ShownTurn> {
+  claim if succeeds {
+    all_are_true(db, today(now), plan.current(db, today(now)), result)
+  }
+
+  claim if succeeds {
+    every id: Text {
+      is_listed(result, id)
+        == (db.turns.row(id)?.variety_id == variety_id and db.reports.row(id) is not none)
+    }
+  }
+
   listed = turns.shown(
     db,
     access.member(user),
     today(now),
     (id, turn) => turn.variety_id == variety_id and db.reports.has(id),
   )
-  listed.sorted_by(it => (it.crop.period.first, it.crop.period.last)).reversed()
+  listed.sorted_by(it => (-it.crop.period.first.day_number(), -it.crop.period.last.day_number()))
 }
 
 export mutation add(
@@ -71,6 +99,13 @@ export mutation withdraw(user: User, edit db: State, edit tx: Tx, seen: Seen<Fil
 }
 
 export mutation accept(user: User, edit db: State, edit tx: Tx, seen: Seen<Filed>) {
+  spec id = seen.value.turn_id
+  claim if succeeds {
+    db.reports.row(id) is some(report)
+      and is_filed(Filed { ..seen.value, is_accepted: true }, id, report)
+      and db.reports.differs_only_at(old db.reports, id)
+  }
+
   saved = as_seen(db, user, seen, :accept, today(tx.now))
   db.reports.put(seen.value.turn_id, Report { ..saved, is_accepted: true })
 }

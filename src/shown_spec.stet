@@ -1,14 +1,16 @@
 // What people have to be told about the saved turns, for claims. None of this ever runs.
 import time { Date }
 import ../share/period { Period }
-import ./harvests { last_harvests }
+import ./harvest_spec { are_all_crossings, does_flower, last_harvest, true_verdict }
 import ./outlook { Outlook }
 import ./plan { Plan, current }
 import ./plan_spec { goes_before, grants, has_older_seed, is_held, is_in_the_way, is_waiting }
+import ./reports { Filed }
 import ./requests { Request }
 import ./seasons { SeasonProposal }
-import ./state { State, Turn }
-import ./turns { Clash, Crop, Reason, ShownTurn, Status, Terms }
+import ./state { Report, State, Turn }
+import ./turns { Clash, Crop, Reason, ShownReport, ShownTurn, Status, Terms }
+import ./varieties { ListedVariety }
 
 pub spec fn is_listed(listed: [ShownTurn], id: Text) -> Bool {
   any shown in listed { shown.crop.id == id }
@@ -35,6 +37,22 @@ pub spec fn is_true(db: State, today: Date, plan: Plan, shown: ShownTurn) -> Boo
       shown.clashes.is_empty()
     })
     and is_free(db, today, plan, turn, shown.free_period)
+    and are_all_crossings(db, today, turn, shown.crossings)
+    and is_report_of(db, id, turn, shown.report)
+}
+
+pub spec fn is_report_of(db: State, id: Text, turn: Turn, shown: ShownReport?) -> Bool {
+  saved = db.reports.row(id) else return shown is none
+  shown is some(report)
+    and is_filed(report.filed, id, saved)
+    and if does_flower(turn) { report.verdict == true_verdict(db, turn, saved) }
+}
+
+pub spec fn is_filed(filed: Filed, turn_id: Text, report: Report) -> Bool {
+  filed.turn_id == turn_id
+    and filed.details.outcome == report.outcome
+    and filed.details.note == report.note
+    and filed.is_accepted == report.is_accepted
 }
 
 pub spec fn is_crop_of(db: State, crop: Crop, turn: Turn) -> Bool {
@@ -42,7 +60,7 @@ pub spec fn is_crop_of(db: State, crop: Crop, turn: Turn) -> Bool {
     and db.gardens.row(turn.garden_id)?.name == crop.garden
     and db.varieties.row(turn.variety_id) is some(variety)
     and crop.variety == variety.name
-    and crop.harvest_year == last_harvests(db).get(turn.variety_id)
+    and crop.harvest_year == last_harvest(db, turn.variety_id)
 }
 
 // They name every turn that's in the request's way and no other, each with the right reason.
@@ -66,7 +84,7 @@ pub spec fn are_all_clashes(
     }
 }
 
-spec fn true_reason(db: State, other: Turn, request: Turn) -> Reason {
+pub spec fn true_reason(db: State, other: Turn, request: Turn) -> Reason {
   if other.stage is :confirmed { return :confirmed }
   if other.stage is :given_back { return :given_back }
   if has_older_seed(db, other, request) { return :older_seed }
@@ -109,6 +127,12 @@ pub spec fn is_proposal(db: State, today: Date, plan: Plan, proposal: SeasonProp
 
 pub spec fn waits_in(db: State, today: Date, id: Text, year: Int) -> Bool {
   db.turns.row(id) is some(turn) and is_waiting(turn, today) and turn.period.first.year == year
+}
+
+pub spec fn has_true_years(db: State, today: Date, variety: ListedVariety) -> Bool {
+  variety.last_harvest == last_harvest(db, variety.id)
+    and variety.seed_age == today.year - variety.last_harvest
+    and variety.details.harvest_year == db.varieties.row(variety.id)?.harvest_year
 }
 
 // ## Asking

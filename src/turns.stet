@@ -10,12 +10,15 @@ import ./correction_spec { is_settled }
 import ./corrections
 import ./crossing { Bloom }
 import ./give_back_mail
+import ./harvest_spec { are_last_harvests }
 import ./harvests { Crossing, Flowering, Verdict, Years, last_harvests }
 import ./plan { Plan }
-import ./plan_spec { describes, favors_oldest_seed, is_plan_of }
+import ./plan_spec { describes, favors_oldest_seed, is_plan_of, is_in_the_way }
 import ./planner { rank }
 import ./reports { Filed }
-import ./shown_spec { all_are_true, are_all_clashes, is_crop_of, is_listed, is_true }
+import ./shown_spec {
+  all_are_true, are_all_clashes, is_crop_of, is_free, is_listed, is_true, true_reason,
+}
 import ./state { Stage, State, Turn }
 import ./today { today }
 
@@ -127,7 +130,7 @@ fn wanted_turns(
   years: Years,
   is_wanted: fn(Text, Turn) -> Bool,
 ) -> List<(Bloom, Turn)> {
-  proved require years == last_harvests(db)
+  proved require are_last_harvests(db, years)
   claim every (bloom, turn) in result {
     db.turns.row(bloom.id) == turn and describes(db, bloom, turn) and is_wanted(bloom.id, turn)
   }
@@ -154,6 +157,7 @@ fn shown_turn(
 ) -> ShownTurn {
   proved require is_plan_of(db, this_day, current) and favors_oldest_seed(db, this_day, current)
   proved require db.turns.row(bloom.id) == turn and describes(db, bloom, turn)
+  proved require flowering.is_of(db)
   claim result.crop.id == bloom.id and is_true(db, this_day, current, result)
 
   status = status_of(turn, current.is_granted(bloom.id), this_day)
@@ -164,12 +168,12 @@ fn shown_turn(
     status,
     is_cut_short: turn.is_cut_short(),
     clashes: if status is :clashing or turn.holds_days(this_day) {
-      clashes_of(db, current, bloom)
+      clashes_of(db, this_day, current, bloom, turn)
     } else {
       []
     },
     free_period: if status is :clashing and is_mine {
-      current.free_period(bloom, this_day)
+      free_period_of(db, this_day, current, bloom, turn)
     } else {
       none
     },
@@ -218,17 +222,52 @@ pub fn crop_of(db: State, bloom: Bloom) -> Crop {
   }
 }
 
-pub fn clashes_of(db: State, current: Plan, request: Bloom) -> List<Clash> {
-  claim every today: Date {
-    if is_plan_of(db, today, current)
-        and db.turns.row(request.id) is some(turn)
-        and describes(db, request, turn) {
-      are_all_clashes(db, today, current, turn, result)
+pub fn clashes_of(
+  db: State,
+  this_day: Date,
+  current: Plan,
+  request: Bloom,
+  turn: Turn,
+) -> List<Clash> {
+  proved require is_plan_of(db, this_day, current) and describes(db, request, turn)
+  claim are_all_clashes(db, this_day, current, turn, result)
+
+  others = current.clashes(request)
+  prove every other in others {
+    db.turns.row(other.id) is some(saved)
+      and describes(db, other, saved)
+      and is_in_the_way(db, this_day, current, other.id, turn)
+  }
+
+  prove every id: Text {
+    if is_in_the_way(db, this_day, current, id, turn) {
+      any other in others { other.id == id }
     }
   }
 
-  current.clashes(request)
-    .map(other => Clash { other: crop_of(db, other), reason: reason_for(current, other, request) })
+  prove every other in others {
+    db.turns.row(other.id) is some(saved)
+      and reason_for(current, other, request) == true_reason(db, saved, turn)
+  }
+
+  others.map(other => Clash {
+    other: crop_of(db, other),
+    reason: reason_for(current, other, request),
+  })
+}
+
+pub fn free_period_of(
+  db: State,
+  this_day: Date,
+  current: Plan,
+  request: Bloom,
+  turn: Turn,
+) -> Period? {
+  proved require is_plan_of(db, this_day, current) and describes(db, request, turn)
+  proved require favors_oldest_seed(db, this_day, current)
+  claim is_free(db, this_day, current, turn, result)
+
+  current.free_period(request, this_day)
 }
 
 fn reason_for(current: Plan, winner: Bloom, loser: Bloom) -> Reason {

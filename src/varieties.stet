@@ -1,15 +1,19 @@
 // The varieties that the circle keeps, and how old each one's seed is.
 import calls { Edit, Seen }
+import time { Date }
 import server/backend { Now, Staff, Tx, User }
 import ../share/period { Period }
 import ./access
+import ./access { Member }
 import ./correction_mail
 import ./correction_spec { is_settled }
 import ./corrections
-import ./harvests { Crossing, last_harvests, year_of }
+import ./harvest_spec { are_last_harvests }
+import ./harvests { Crossing, Flowering, Years, last_harvests, year_of }
 import ./plan
 import ./plan_spec { is_of }
 import ./reports
+import ./shown_spec { has_true_years }
 import ./spelling { is_same_name }
 import ./state { HarvestYear, Name, Note, State, Variety }
 import ./today { today }
@@ -31,31 +35,50 @@ pub data ListedVariety {
 
 // The oldest seed comes first.
 export query list(user: User, db: State, now: Now) -> List<ListedVariety> {
+  claim if succeeds {
+    every variety in result { has_true_years(db, today(now), variety) }
+  }
+
   (member, this_day) = (access.member(user), today(now))
-  (all_species, years) = (access.all_species(db, member), last_harvests(db))
-  flowering = harvests.flowering(db)
+  (years, flowering) = (last_harvests(db), harvests.flowering(db))
   listed = access.all_varieties(db, member).map((id, saved) => {
-    (turns, last_harvest) = (access.turns_of_variety(db, member, id), year_of(years, id))
-    next = turns
-      .filter(((_, it)) => it.stage is :confirmed and this_day <= it.period.last)
-      .map(((turn_id, it)) => plan.bloom_of(db, years, turn_id, it))
-      .min_by(it => it.period.first)
-    ended_in = turns
-      .filter(((turn_id, it)) => reports.is_unsettled(db, turn_id, it, this_day))
-      .map(((_, it)) => Int(it.period.last.year))
-    ListedVariety {
-      id,
-      details: details_of(saved),
-      species: all_species.get(saved.species_id)?.common_name else panic("a variety has a species"),
-      last_harvest,
-      seed_age: this_day.year - last_harvest,
-      next_turn: next?.period,
-      next_crossings: next.map(it => flowering.crossings(db, it, this_day)) else [],
-      flowered_in: ended_in.filter(year => year > last_harvest).max(),
-    }
+    listed_variety(db, member, this_day, years, flowering, id, saved)
   })
 
+  prove every variety in listed { has_true_years(db, this_day, variety) }
   listed.sorted_by(it => it.last_harvest)
+}
+
+fn listed_variety(
+  db: State,
+  member: Member,
+  this_day: Date,
+  years: Years,
+  flowering: Flowering,
+  id: Text,
+  saved: Variety,
+) -> ListedVariety {
+  proved require are_last_harvests(db, years) and db.varieties.row(id) == saved
+  claim has_true_years(db, this_day, result)
+
+  (turns, last_harvest) = (access.turns_of_variety(db, member, id), year_of(years, id))
+  next = turns
+    .filter(((_, it)) => it.stage is :confirmed and this_day <= it.period.last)
+    .map(((turn_id, it)) => plan.bloom_of(db, years, turn_id, it))
+    .min_by(it => it.period.first)
+  ended_in = turns
+    .filter(((turn_id, it)) => reports.is_unsettled(db, turn_id, it, this_day))
+    .map(((_, it)) => Int(it.period.last.year))
+  ListedVariety {
+    id,
+    details: details_of(saved),
+    species: db.species.get(saved.species_id)?.common_name else panic("a variety has a species"),
+    last_harvest,
+    seed_age: this_day.year - last_harvest,
+    next_turn: next?.period,
+    next_crossings: next.map(it => flowering.crossings(db, it, this_day)) else [],
+    flowered_in: ended_in.filter(year => year > last_harvest).max(),
+  }
 }
 
 export mutation add(_: Staff, edit db: State, edit tx: Tx, details: VarietyDetails) -> Text {
