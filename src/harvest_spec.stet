@@ -95,25 +95,6 @@ pub spec fn are_last_harvests(db: State, years: Years) -> Bool {
 pub proof fn latest_is_last_harvest(db: State, years: Years) {
   require are_typed_or_counted(db, years) and leave_out_no_harvest(db, years)
   claim are_last_harvests(db, years)
-
-  prove every variety_id: Text {
-    if db.varieties.row(variety_id) is not none {
-      years.get(variety_id) == last_harvest(db, variety_id)
-    }
-  } by {
-    none_is_later(db, years, variety_id, 9999)
-  }
-}
-
-proof fn none_is_later(db: State, years: Years, variety_id: Text, year: Int) {
-  require are_typed_or_counted(db, years) and leave_out_no_harvest(db, years)
-  claim if db.varieties.row(variety_id) is some(variety)
-      and years.get(variety_id) is some(latest)
-      and latest <= year {
-    latest_up_to(db, variety_id, variety.harvest_year, year) == latest
-  }
-
-  if year > 1900 { none_is_later(db, years, variety_id, year - 1) }
 }
 
 // The harm, which is that other seed makes a variety younger.
