@@ -58,7 +58,7 @@ The ticket is silent on these. Each says what the app does today.
 - It takes effect by itself as soon as nothing holds it up. When that's because a turn has ended,
   it's within moments of midnight, or of the server's next start.
 - Until then every grower sees it and those turns, on the calendar and with the gardens and the
-  seeds. The map joins two such gardens with a dashed line. A steward can drop it there, or by
+  seeds. The map joins two such gardens with a red dashed line. A steward can drop it there, or by
   unticking the garden or choosing the old species again. Nobody is mailed when it's dropped or takes
   effect.
 - Turns that are over hold nothing up, but a correction can show that they crossed.
