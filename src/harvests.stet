@@ -4,8 +4,8 @@ import time { Date }
 import ../share/period { Period }
 import ./crossing { Bloom, Neighbors, would_cross }
 import ./harvest_spec {
-  are_all_crossings, are_last_harvests, latest_is_last_harvest, are_typed_or_counted, does_flower,
-  leave_out_no_harvest, lists_flowering, meets_any, true_verdict,
+  are_all_crossings, are_last_harvests, are_typed_or_counted, does_flower, latest_is_last_harvest,
+  lists_flowering, meets_any,
 }
 import ./plan
 import ./plan_spec { is_bloom_of }
