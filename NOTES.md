@@ -3,11 +3,13 @@
 ## Open questions
 The ticket is silent on these. Each says what the app does today.
 
-1. **Is a grower mailed when a correction gives a turn that had already crossed one more to cross
-   with?** They aren't, since that correction didn't make it crossed. The turn names both.
-2. **Is a grower reminded if their report is withdrawn after the 60th day?** They aren't, since the
-   turn had a report on that day. It comes first in their turns again.
-3. **How long may a report's note be?** 300 characters, like the app's other notes.
+1. **May a turn be lengthened into days on which it would cross with another confirmed turn?** It may
+   not, even if that's only by a correction that's waiting, since keeping varieties apart must always
+   hold. The refusal names the first such turn and day, and the grower can take the days before it.
+   A crop that flowers on regardless isn't on record, so the other turn isn't marked as crossed.
+2. **May a turn be lengthened over a request that isn't confirmed, even one with older seed?** It may,
+   since only confirmed turns hold days. The request then clashes with it, and stays in line. Its
+   growers see that in their turns, but as the ticket says, nobody is mailed.
 
 ## Rules that must always hold
 
@@ -16,7 +18,7 @@ The ticket is silent on these. Each says what the app does today.
   neighboring ones, unless they were confirmed before a correction that's now waiting for them. The
   same variety may. A turn includes its first day and its last.
 - While a steward's correction stands, even one that's waiting, nothing is proposed or confirmed
-  that would cross by it.
+  that would cross by it, and no turn gains a day on which it would.
 - No correction moves, shortens or ends a confirmed turn.
 - No turn is granted for a day on which a variety that would cross with it was in flower, in that
   garden or a neighboring one, even if that turn has since been given back.
@@ -26,6 +28,8 @@ The ticket is silent on these. Each says what the app does today.
 - A new or moved request goes behind every earlier one of its age, whatever the server's clock says.
 - A confirmed turn is never displaced, moved or deleted, however old a later request's seed is. It
   ends only if a grower of that garden gives it back. A steward can list themselves there to do so.
+- Only a garden's growers lengthen its turns, and never by more than 21 days past what was confirmed.
+- Lengthening only ever makes a turn's last day later. Its first day, garden and variety stay.
 - Whenever a turn is given back, everyone who grows in that garden, or did when it was confirmed, is
   mailed, apart from whoever gave it back. The mail names the turn and that person.
 - Someone who is disabled, or no longer let in, gets no mail about turns, not even that one.
@@ -44,7 +48,7 @@ The ticket is silent on these. Each says what the app does today.
 |-|-|-|
 | A visitor | The sign-in form | Joins |
 | A newcomer | Their own name | Waits for a steward to let them in |
-| A grower | Every garden, variety, request, turn, report and waiting correction, and the address of their own gardens | Asks for turns in their own gardens, moves or withdraws those requests, gives those turns back, and reports on them |
+| A grower | Every garden, variety, request, turn, report and waiting correction, and the address of their own gardens | Asks for turns in their own gardens, moves or withdraws those requests, lengthens those turns or gives them back, and reports on them |
 | A steward | All that, and every garden's address and everyone's email | Records species, varieties, gardens, their growers and their neighbors, and drops waiting corrections. Lets people in, declines requests and confirms seasons. Reports on any turn, and accepts and reopens reports. Is also a grower in any garden that lists them |
 
 ## Corrections that wait
@@ -65,15 +69,28 @@ The ticket is silent on these. Each says what the app does today.
 - A variety has at most one correction waiting, and choosing a third species replaces it. Meanwhile
   its name has to be its own in both species.
 
+## Lengthening
+- A confirmed turn has a "Still flowering" button for its garden's growers, from its first day through
+  its last. They choose a later last day, which takes effect at once, and nobody is mailed.
+- They can do it again, up to 21 days in all past the last day that was confirmed, while the turn
+  lasts at most 366 days. The button stays when there's no day left to take, and the refusal says why.
+- Only the added days have to be free. So a turn that has crossed, or that holds up a correction, can
+  be lengthened if the other turn ends no later than it does.
+- It's refused if the turn has changed since the grower saw it.
+- It stays one turn, with one report. Everything goes by the new last day, including the mail that
+  names it when it's given back.
+- Unless it has been given back, its card tells everyone the last day that was confirmed.
+
 ## Reports
 - A turn is *finished* once its last day has passed, if it was confirmed or given back in flower. For
   one that was given back, the last day is the day on which that happened.
 - A finished turn has at most one report, which can be changed or withdrawn until it's accepted. It
-  has an optional note, and says either that there's no usable seed, or that seed was saved: 1 to
-  100,000 whole grams, harvested between the turn's first day and today.
+  has an optional note of up to 300 characters, and says either that there's no usable seed, or that
+  seed was saved: 1 to 100,000 whole grams, harvested between the turn's first day and today.
 - A finished turn with no report comes first in its growers' turns. Whoever grows in its garden 60
   days after its last day is mailed once, at that midnight or the server's next start. Turns that had
-  finished when a release with reports first started get no reminder.
+  finished when a release with reports first started get no reminder, and nor does one whose report
+  is withdrawn after that day.
 - A steward has one screen with the reports to accept and the finished turns that have none. They
   accept exactly the report that they saw. They can reopen an accepted one wherever it's shown, and
   it then waits again.
@@ -83,8 +100,8 @@ The ticket is silent on these. Each says what the app does today.
 - Only a steward's typing changes the typed year. The variety's form shows both.
 - Every grower can open a variety's reports, with the turn that started last first. Each says whether
   it counts, or why not.
-- The list of seeds says "Flowered in" for a finished turn that has no accepted report, and that ended
-  in a later year than the last harvest.
+- The list of seeds says "Flowered in", under the last harvest, for a finished turn that has no
+  accepted report, and that ended in a later year than that.
 
 ## Crossed seed
 - A turn has *crossed* if, today or earlier, it shared a day with a turn that would cross with it. Both
@@ -94,7 +111,8 @@ The ticket is silent on these. Each says what the app does today.
   they've shared so far. It can still be reported and accepted.
 - When a correction makes a turn crossed, its garden's growers are mailed, naming both turns. If the
   correction also waits for a turn of theirs, one mail says both. Nobody is mailed when the first
-  shared day comes later, or when the mark goes because the correction is dropped or undone.
+  shared day comes later, when a turn that had already crossed gets another to cross with, or when the
+  mark goes because the correction is dropped or undone.
 
 ## Other rules
 - Days are those of mainland Portugal.
