@@ -158,6 +158,7 @@ small.crossed { display: block; color: var(--clay); white-space: normal }
 
 /* ## Seeds */
 
+.last-harvest { display: grid; gap: .2rem }
 .seed-age { display: inline-flex; align-items: center; gap: .75rem }
 .gauge { width: 6rem; height: .5rem; border-radius: 1rem; background: var(--border); overflow: hidden }
 .gauge span { display: block; height: 100%; border-radius: inherit; background: var(--ochre) }

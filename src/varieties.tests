@@ -115,6 +115,7 @@ test "a variety shows its next turn, and then that a harvest may need recording"
     office.reload()
     expect office.texts(css(".next-turn")) == ["May 1 – May 31, 2027"]
     expect office.texts(css(".badge")) == ["Flowered in 2027"]
+    expect office.texts(css(".last-harvest > div"))[..3] == ["2019", "Flowered in 2027", "2022"]
     office.click("Edit Penca de Chaves")
     office.type("Year of the last harvest", "2027")
     office.click("Save")

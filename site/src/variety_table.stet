@@ -83,10 +83,12 @@ view VarietyName(row: Row) {
 }
 
 view LastHarvest(row: Row) {
-  if row.flowered_in is some(year) {
-    <span class="badge warning">{say(:flowered("{year}"))}</span> " "
-  }
-  "{row.harvest_year}"
+  <div class="last-harvest">
+    <div>"{row.harvest_year}"</div>
+    if row.flowered_in is some(year) {
+      <div><span class="badge warning">{say(:flowered("{year}"))}</span></div>
+    }
+  </div>
 }
 
 // The bar is full at ten years, by when most seed has stopped sprouting.
