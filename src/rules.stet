@@ -27,7 +27,9 @@ pub fn turns_are_changed_by_right(
   is_steward: Bool,
 ) -> Bool {
   after.turns.all_changes(before.turns, (_, old_turn, new_turn) => {
-    if new_turn is some(decided) and decided.stage is :confirmed | :declined {
+    if old_turn?.stage != :confirmed
+        and new_turn is some(decided)
+        and decided.stage is :confirmed | :declined {
       return is_steward and old_turn == Turn { ..decided, stage: :requested }
     }
 
@@ -45,9 +47,28 @@ pub fn confirmed_turns_stay(before: State, after: State, user_id: Str, today: Da
     held = old_turn else return true
     match held.stage {
       :requested | :declined => true
-      :confirmed => new_turn == held.given_back(today) and before.grows_in(user_id, held.garden_id)
+      :confirmed => before.grows_in(user_id, held.garden_id)
+        and new_turn is some(changed)
+        and (changed == held.given_back(today) or is_lengthening(held, changed, today))
       :given_back => false
     }
+  })
+}
+
+fn is_lengthening(was: Turn, longer: Turn, today: Date) -> Bool {
+  confirmed_last = was.lengthened_from else was.period.last
+  longer == Turn { ..was, period: longer.period, lengthened_from: confirmed_last }
+    and longer.period.first == was.period.first
+    and was.period.first <= today <= was.period.last < longer.period.last
+    and longer.period.last.day_number() - confirmed_last.day_number() <= 21
+    and longer.period.days() <= 366
+}
+
+// Otherwise its 21 days could be counted from a day that no steward confirmed.
+pub fn no_request_is_lengthened(before: State, after: State) -> Bool {
+  after.turns.all_changes(before.turns, (_, _, new_turn) => {
+    turn = new_turn else return true
+    turn.stage is not :requested or turn.lengthened_from is none
   })
 }
 
@@ -61,9 +82,11 @@ pub fn growers_are_remembered(before: State, after: State) -> Bool {
 }
 
 pub fn none_start_in_the_past(before: State, after: State, today: Date) -> Bool {
-  after.turns.all_changes(before.turns, (_, _, new_turn) => {
+  after.turns.all_changes(before.turns, (_, old_turn, new_turn) => {
     turn = new_turn else return true
-    turn.stage is :declined | :given_back or today <= turn.period.first
+    old_turn?.stage == :confirmed
+      or turn.stage is :declined | :given_back
+      or today <= turn.period.first
   })
 }
 
@@ -76,17 +99,17 @@ pub fn nobody_jumps_the_line(before: State, after: State) -> Bool {
 }
 
 pub fn only_the_proposal_is_confirmed(before: State, after: State, today: Date) -> Bool {
-  if not confirms_a_turn(before, after) { return true }
+  if not confirms_or_lengthens(before, after) { return true }
   proposed = plan.current(before, today)
   after.turns.all_changes(
     before.turns,
-    (id, _, turn) => turn?.stage != :confirmed or proposed.is_granted(id),
+    (id, was, turn) => was?.stage == :confirmed or turn?.stage != :confirmed or proposed.is_granted(id),
   )
 }
 
 // Comparing every two turns takes a while, so it's only done after a change that could matter.
 pub fn turns_stay_apart(before: State, after: State, today: Date) -> Bool {
-  is_harmless = not confirms_a_turn(before, after)
+  is_harmless = not confirms_or_lengthens(before, after)
     and after.neighbors.all_changes(before.neighbors, (_, _, is_in_effect) => is_in_effect != true)
     and after.varieties.all_changes(
       before.varieties,
@@ -95,7 +118,7 @@ pub fn turns_stay_apart(before: State, after: State, today: Date) -> Bool {
   is_harmless or plan.crossing_turns(after, today) is none
 }
 
-fn confirms_a_turn(before: State, after: State) -> Bool {
+fn confirms_or_lengthens(before: State, after: State) -> Bool {
   not after.turns.all_changes(before.turns, (_, _, turn) => turn?.stage != :confirmed)
 }
 

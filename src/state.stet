@@ -61,10 +61,13 @@ pub data Turn {
   asked_at: Moment,  // Later than that of every turn that was saved before it.
   stage: Stage = :requested,
 
-  // The dates that it was confirmed for, if it was given back in flower. `period` then ends on the
-  // day that it was given back.
+  // The dates that it had, if it was given back in flower. `period` then ends on the day that it
+  // was given back.
   cut_from: Period? = none,
+  lengthened_from: Date? = none,  // The last day that was confirmed, if it has been lengthened.
 }
+
+pub fn Turn.confirmed_last(self) -> Date { @lengthened_from else @period.last }
 
 // Whether it's a request that can still be granted.
 pub fn Turn.is_open(self, this_day: Date) -> Bool {
@@ -188,6 +191,10 @@ pub State is saved_state.Stored {
     if not tx.skips_proof {
       proved require plan_spec.days_in_flower_stay_held(before, after, this_day)
     }
+
+    as_asked = rules.no_request_is_lengthened(before, after)
+    kept_as_asked = tx.keeps_rule("only a confirmed turn is lengthened", as_asked)
+    proved require kept_as_asked
 
     are_remembered = rules.growers_are_remembered(before, after)
     tx.guard_rule("those for whom a turn was confirmed aren't forgotten", are_remembered)

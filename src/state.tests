@@ -18,6 +18,10 @@ fn in_flower() -> Turn {
   Turn { ..turn("galega", "ana", :confirmed), period: days("02-20", "03-10") }
 }
 
+fn lengthened(last: Str) -> Turn {
+  Turn { ..in_flower(), period: days("02-20", last), lengthened_from: date("03-10") }
+}
+
 fn report(harvested_on: Str, is_accepted: Bool = false) -> Report {
   Report { outcome: :seed(Harvest { grams: 120, day: date(harvested_on) }), note: "", is_accepted }
 }
@@ -62,11 +66,15 @@ fn circle() -> State {
 
 // Returns the first rule that stops this edit on March 1, or "" if none does.
 fn broken_by(user_id: Str, make_edit: fn(edit State)) -> Text {
+  broken_from(circle(), user_id, make_edit)
+}
+
+fn broken_from(before: State, user_id: Str, make_edit: fn(edit State)) -> Text {
   role: Role = if user_id == "steward" { :steward } else { :grower }
   now = days("03-01", "03-01").first.start_of_day()
-  var after = circle(), tx = saved_state.fake_tx(user_id, now, role.rank())
+  var after = copy before, tx = saved_state.fake_tx(user_id, now, role.rank())
   make_edit(edit after)
-  saved_state.run_rules(circle(), after, edit tx)
+  saved_state.run_rules(before, after, edit tx)
   if tx.broken_rule is some(rule) { "{rule.text()}" } else { "" }
 }
 
@@ -115,7 +123,7 @@ test "only a garden's growers ask for it, and only a steward decides" {
   expect broken_by("steward", db => db.turns.put("new", decided)).contains(rule)
 }
 
-test "a confirmed turn can only be given back, by its growers" {
+test "a confirmed turn can only be ended by its growers giving it back" {
   rule = "a confirmed turn stays"
   given_back = turn("galega", "ana", :given_back)
   expect broken_by("ana", db => db.turns.put("held", given_back)) == ""
@@ -131,6 +139,68 @@ test "a turn that's given back in flower keeps its days up to that one, for good
   expect broken_by("ana", db => db.turns.put("in flower", kept)) == ""
   expect broken_by("ana", db => db.turns.put("in flower", freed)).contains(rule)
   expect broken_by("ana", db => db.turns.remove("cut")).contains(rule)
+}
+
+// The same, for Ana's change to her turn from `was`.
+fn broken_by_change(was: Turn, is_now: Turn) -> Text {
+  var before = circle()
+  before.turns.put("in flower", was)
+  broken_from(before, "ana", db => db.turns.put("in flower", is_now))
+}
+
+test "only its growers lengthen a turn, and by at most 21 days in all" {
+  rule = "a confirmed turn stays"
+  was = each(in_flower(), lengthened("03-20"))
+  expect broken_by_change(was, lengthened("03-31")) == ""
+  expect broken_by_change(was, lengthened("04-01")).contains(rule)
+  expect broken_by(each("rui", "steward"), db => db.turns.put("in flower", lengthened("03-11")))
+    .contains(rule)
+}
+
+test "lengthening makes the last day later, and changes nothing else" {
+  longer = lengthened("03-25")
+  changed = each(
+    lengthened("03-19"),
+    Turn { ..longer, period: days("02-21", "03-25") },
+    Turn { ..longer, garden_id: "rui" },
+    Turn { ..longer, variety_id: "penca" },
+    Turn { ..longer, lengthened_from: none },
+    Turn { ..longer, lengthened_from: date("03-20") },
+  )
+
+  expect broken_by_change(lengthened("03-20"), changed).contains("a confirmed turn stays")
+}
+
+test "a turn is lengthened only in flower, and to at most 366 days" {
+  (first, last, is_fair) = each(
+    ("03-01", "03-01", true),
+    ("03-02", "03-04", false),
+    ("02-20", "02-28", false),
+    ("2026-03-05", "03-04", true),
+    ("2026-03-04", "03-04", false),
+  )
+
+  was = Turn { ..in_flower(), period: days(first, last) }
+  longer = Turn { ..was, period: days(first, "03-05"), lengthened_from: date(last) }
+  broken = broken_by_change(was, longer)
+  expect if is_fair { broken == "" } else { broken.contains("a confirmed turn stays") }
+}
+
+test "a request can't be marked as lengthened" {
+  marked = Turn { ..new_request("penca", "rui"), lengthened_from: date("06-30") }
+  expect broken_by("rui", db => db.turns.put("new", marked)).contains("is lengthened")
+}
+
+test "a turn can't be lengthened into one that it would cross with" {
+  var before = circle()
+  before.turns.put("next", Turn {
+    ..turn("penca", "rui", :confirmed),
+    period: days("03-15", "03-20"),
+  })
+
+  expect broken_from(before, "ana", db => db.turns.put("in flower", lengthened("03-14"))) == ""
+  expect broken_from(before, "ana", db => db.turns.put("in flower", lengthened("03-15")))
+    .contains("never flower together")
 }
 
 test "those for whom a turn was confirmed aren't forgotten" {
