@@ -51,7 +51,7 @@ pub fn check_grows_in(db: State, member: Member, garden_id: Text) {
   }
 }
 
-pub type TurnAction = move | withdraw | give_back | decline
+pub type TurnAction = move | withdraw | lengthen | give_back | decline
 
 // Returns the turn if `member` may do `action` to it. Otherwise the page shows why they may not.
 pub fn turn(db: State, member: Member, id: Text, action: TurnAction, today: Date) -> Turn {
@@ -84,18 +84,22 @@ fn refusal(
     return calls.invalid("That turn is over.")
   }
 
+  if action is :lengthen and saved.stage is :confirmed and today < saved.period.first {
+    return calls.invalid("A turn can only be lengthened once it's in flower.")
+  }
+
   stage_refusal(action, saved.stage)
 }
 
 // The first row that matches wins.
 table stage_refusal(action: TurnAction, stage: Stage) -> calls.CallError? {
-  :give_back | :requested  => calls.invalid("That request hasn't been confirmed.")
-  _          | :requested  => none
-  :give_back | :confirmed  => none
-  _          | :confirmed  => calls.invalid("That turn has been confirmed, so it can only be given back.")
-  :withdraw  | :declined   => none
-  _          | :declined   => calls.invalid("A steward has declined that request.")
-  _          | :given_back => calls.invalid("That turn has been given back.")
+  :lengthen or :give_back | :requested  => calls.invalid("That request hasn't been confirmed.")
+  _                       | :requested  => none
+  :lengthen or :give_back | :confirmed  => none
+  _                       | :confirmed  => calls.invalid("That turn has been confirmed, so it can only be given back.")
+  :withdraw               | :declined   => none
+  _                       | :declined   => calls.invalid("A steward has declined that request.")
+  _                       | :given_back => calls.invalid("That turn has been given back.")
 }
 
 // ## Reports

@@ -7,6 +7,7 @@ import ./account { joined }
 import ../share/period { Period }
 import ./corrections
 import ./gardens { GardenDetails, add_garden }
+import ./lengthening
 import ./main { play }
 import ./people { first_steward, invited }
 import ./reports { Filed, ReportDetails }
@@ -16,7 +17,7 @@ import ./species { add_species }
 import ./state { Name }
 import ./turns { Terms }
 import ./varieties { VarietyDetails, add_variety }
-import ./village { days }
+import ./village { date, days }
 
 // This fails if a newcomer can use anything but their own account, or a grower what's only for a
 // steward or for another garden. It finds each export by itself.
@@ -137,6 +138,7 @@ fn set_up_garden(steward: TestClient, grower: TestClient, grower_ids: List<Text>
   variety_id = add_variety(steward, label, species_id, 2020)
   request = Request { garden_id, variety_id, period: days("04-01", "04-30") }
   set_up_reports(steward, grower, request)
+  set_up_lengthening(steward, grower, request)
   _ = grower.send(Server.requests.add(request))
   other = Name.of("Other {name}") else panic("it's short enough")
   details = VarietyDetails {
@@ -178,6 +180,16 @@ fn set_up_garden(steward: TestClient, grower: TestClient, grower_ids: List<Text>
       grower.send(Server.requests.withdraw(spare))
     }
   }
+}
+
+// Leaves a turn in flower that can be lengthened again.
+fn set_up_lengthening(steward: TestClient, grower: TestClient, request: Request) {
+  period = Period { first: grower.send(Server.seasons.current_day()), last: date("03-20") }
+  id = grower.send(Server.requests.add(Request { ..request, period }))
+  proposal = Seen.of(steward.send(Server.seasons.proposals())[0].to_confirm)
+  steward.send(Server.seasons.confirm(2027, proposal))
+  seen = Seen.of(Terms { id, period, stage: :confirmed })
+  grower.send(Server.lengthening.lengthen(seen, date("03-21")))
 }
 
 // Leaves three finished turns. One has no report, one a report that waits, and one an accepted one.

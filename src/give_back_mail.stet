@@ -42,9 +42,9 @@ const subject = "Um turno foi devolvido / A turn has been given back"
 
 fn summary(db: State, notice: Notice) -> List<Text> {
   turn = db.turns.get(notice.turn_id) else panic("a turn that's given back is never removed")
-  as_confirmed = Turn { ..turn, period: turn.cut_from else turn.period }
+  as_it_was = Turn { ..turn, period: turn.cut_from else turn.period }
   [
-    "Devolvido / Given back: {grower_mail.describe_turn(db, as_confirmed)}",
+    "Devolvido / Given back: {grower_mail.describe_turn(db, as_it_was)}",
     "  Por / By: {account.name_of(db, notice.given_back_by)}",
     "Já não pode deixar florir esta cultura. / This crop may no longer flower.",
   ]

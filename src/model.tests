@@ -359,6 +359,9 @@ pub fn Model.actions(self, who: Person, entry: Entry) -> List<TurnAction> {
   TurnAction.all.filter(action => match action {
     :move => is_theirs and entry.stage is :requested
     :withdraw => is_theirs and entry.stage is :requested | :declined
+    :lengthen => is_theirs
+      and entry.stage is :confirmed
+      and entry.wish.period.first <= @today <= entry.wish.period.last
     :give_back => is_theirs and entry.stage is :confirmed and @today <= entry.wish.period.last
     :decline => who is :steward and entry.stage is :requested
   })

@@ -11,7 +11,7 @@ import ./turns { Terms }
 
 pub data Request { garden_id: Text, variety_id: Text, period: Period }
 
-const max_days = 366
+pub const max_days = 366
 
 // Each query works out the whole proposal, so one garden mustn't be able to make that slow.
 const max_open_requests = 50

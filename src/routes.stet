@@ -7,6 +7,7 @@ import ./correction_mail
 import ./corrections
 import ./gardens
 import ./give_back_mail
+import ./lengthening
 import ./outlook
 import ./people
 import ./reminder_mail
@@ -32,6 +33,7 @@ pub fn add(edit router: backend.Router) {
   account.add_routes(edit router)
   corrections.add_routes(edit router)
   gardens.add_routes(edit router)
+  lengthening.add_routes(edit router)
   outlook.add_routes(edit router)
   people.add_routes(edit router)
   reports.add_routes(edit router)

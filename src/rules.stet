@@ -103,7 +103,9 @@ pub fn only_the_proposal_is_confirmed(before: State, after: State, today: Date) 
   proposed = plan.current(before, today)
   after.turns.all_changes(
     before.turns,
-    (id, was, turn) => was?.stage == :confirmed or turn?.stage != :confirmed or proposed.is_granted(id),
+    (id, was, turn) => was?.stage == :confirmed
+      or turn?.stage != :confirmed
+      or proposed.is_granted(id),
   )
 }
 

@@ -103,7 +103,7 @@ test "a turn keeps others away through its last day, and is then over" with scen
     move_clock(day)
     penca = circle.ask("Penca de Chaves", "Lameiro", "03-02", "03-20")
     expect circle.reasons(penca) == [(galega, :confirmed)]
-      and circle.turn(galega).actions == [:give_back]
+      and circle.turn(galega).actions == [:lengthen, :give_back]
     move_clock(day)
     expect circle.turn(galega).status is :over
     expect circle.ana.send(Server.turns.give_back(circle.seen(galega))) fails e

@@ -68,6 +68,7 @@ pub data ShownTurn {
   status: Status,
   // It was given back in flower, and keeps the days that are left in its period.
   is_cut_short: Bool,
+  lengthened_from: Date?,     // The last day that was confirmed, unless it has been given back.
   clashes: List<Clash>,       // A held turn has these only by a correction that's waiting.
   free_period: Period?,       // Dates to suggest, for one's own request that clashes.
   crossings: List<Crossing>,  // It has crossed if there are any.
@@ -167,6 +168,7 @@ fn shown_turn(
     terms: terms_of(bloom.id, turn),
     status,
     is_cut_short: turn.is_cut_short(),
+    lengthened_from: if turn.stage is :confirmed { turn.lengthened_from } else { none },
     clashes: if status is :clashing or turn.holds_days(this_day) {
       clashes_of(db, this_day, current, bloom, turn)
     } else {

@@ -5,6 +5,7 @@ import server/scenarios { TestClient, day, move_clock, wait }
 import ./account { signed_in }
 import ../share/period { Period }
 import ./gardens { GardenDetails }
+import ./lengthening
 import ./people { first_steward, id_of, invited }
 import ./reports { Filed, ReportDetails }
 import ./requests { Request }
@@ -177,6 +178,10 @@ pub fn Village.grant(self, variety: Str, garden: Str, first: Str, last: Str) -> 
   @confirm(date(first).year)
   wait(5s)
   id
+}
+
+pub fn Village.lengthen(self, id: Str, last: Str) {
+  @grower_of(@turn(id).crop.garden).send(Server.lengthening.lengthen(@seen(id), date(last)))
 }
 
 // ## Reports

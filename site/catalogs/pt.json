@@ -296,13 +296,16 @@
   "text: A service that this site needs isn't available. Please try again.": "Um serviço de que este site precisa não está disponível. Tente de novo.",
   "text: A steward has declined that request.": "A coordenação recusou esse pedido.",
   "text: A steward hasn't let you into the circle yet.": "A sua entrada no círculo ainda está à espera da coordenação.",
+  "text: A turn can only be lengthened once it's in flower.": "Só se pode prolongar um turno quando já está em flor.",
   "text: A turn can only be reported once it has finished flowering.": "Só se pode fazer o relatório de um turno depois de a floração terminar.",
+  "text: A turn can't go more than 21 days past the last day that was confirmed.": "Um turno não pode ir mais de 21 dias além do último dia que foi confirmado.",
   "text: A turn can't last more than a year.": "Um turno não pode durar mais de um ano.",
   "text: A turn can't start on a day that has passed.": "Um turno não pode começar num dia que já passou.",
   "text: A turn has to start this year or next year.": "Um turno tem de começar este ano ou no próximo.",
   "text: Added": "Adicionado",
   "text: Another garden has this name.": "Já há outra horta com este nome.",
   "text: Cancel": "Cancelar",
+  "text: Choose a day after the turn's last day.": "Escolha um dia depois do último dia do turno.",
   "text: Choose each grower once, from the people who have been let in.": "Escolha cada pessoa uma só vez, de entre as que já foram admitidas.",
   "text: Choose one of the circle's species.": "Escolha uma das espécies do círculo.",
   "text: Choose one of the circle's varieties.": "Escolha uma das variedades do círculo.",
@@ -318,6 +321,7 @@
   "text: Enter a year in full, such as 2021.": "Escreva o ano por inteiro, como 2021.",
   "text: Enter the year in full.": "Escreva o ano por inteiro.",
   "text: Enter whole grams, from 1 to 100,000.": "Indique gramas inteiros, de 1 a 100 000.",
+  "text: From {day} it would cross with {variety} in {garden}, which has a confirmed turn.": "A partir de {day} cruzaria com {variety} em {garden}, que tem um turno confirmado.",
   "text: It will keep trying.": "Vai continuar a tentar.",
   "text: Keep mine": "Manter o meu",
   "text: Keep this to 300 characters.": "Não passe dos 300 caracteres.",

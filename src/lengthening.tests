@@ -1,0 +1,238 @@
+import calls { CallError }
+import server/scenarios { TestClient, checkpoint, kill, start, wait }
+import ./corrections
+import ./main { play }
+import ./reports { no_seed }
+import ./season_mail { mails_to }
+import ./seasons
+import ./village { Village, date, days, two_gardens }
+
+// Penca in Eira is confirmed for April. Returns its id too.
+pub fn april_turn(this_day: Str, are_close: Bool = true) -> (Village, Text) {
+  var circle = two_gardens(are_close)
+  penca = circle.grant("Penca", "Eira", "04-01", "04-30")
+  circle.go_to(this_day)
+  (circle, penca)
+}
+
+// Also checks that the turn stays as it was.
+fn refusal(circle: Village, who: TestClient, id: Str, last: Str) -> Text {
+  was = circle.turn(id)
+  who.send(Server.lengthening.lengthen(circle.seen(id), date(last))) catch CallError(error) {
+    expect circle.turn(id) == was
+    return error.message
+  }
+
+  "It was accepted."
+}
+
+const too_far = "A turn can't go more than 21 days past the last day that was confirmed."
+
+test "it takes effect at once, with no steward and no mail, and outlasts a restart" with scenarios {
+  play(() => {
+    var (circle, penca) = april_turn("04-28")
+    since = checkpoint()
+    circle.lengthen(penca, "05-10")
+    wait(20s)
+    if each(false, true) {
+      kill()
+      start([])
+    }
+
+    shown = circle.rui.send(Server.seasons.show(2027)).turns
+    expect shown.map(it => (it.crop.id, it.crop.period)) == [(penca, days("04-01", "05-10"))]
+    expect shown[0].lengthened_from == date("04-30")
+    expect circle.steward.send(Server.seasons.proposals()).is_empty()
+    circle.go_to("05-10")
+    expect circle.turn(penca).status is :flowering
+    circle.go_to("05-11")
+    expect circle.turn(penca).status is :over and since.outgoing_calls("MAIL").is_empty()
+  })
+}
+
+test "only its growers lengthen it, to a later day, and by at most 21" with scenarios {
+  play(() => {
+    (circle, penca) = april_turn("04-28")
+    for other in [circle.rui, circle.steward] {
+      expect refusal(circle, other, penca, "05-10") == "Only that garden's growers can do this."
+    }
+
+    for last in ["0001-01-01", "04-29", "04-30"] {
+      expect refusal(circle, circle.ana, penca, last) == "Choose a day after the turn's last day."
+    }
+
+    for last in ["05-22", "9999-12-31"] {
+      expect refusal(circle, circle.ana, penca, last) == too_far
+    }
+
+    circle.lengthen(penca, "05-21")
+    expect circle.turn(penca).crop.period == days("04-01", "05-21")
+  })
+}
+
+test "it's lengthened from its first day through its last" with scenarios {
+  play(() => {
+    (this_day, answer) = each(
+      ("03-31", "A turn can only be lengthened once it's in flower."),
+      ("04-01", "It was accepted."),
+      ("04-30", "It was accepted."),
+      ("05-01", "That turn is over."),
+    )
+
+    (circle, penca) = april_turn(this_day)
+    expect refusal(circle, circle.ana, penca, "05-10") == answer
+  })
+}
+
+test "a request can't be lengthened, and nor can a turn that's given back" with scenarios {
+  play(() => {
+    (circle, penca) = april_turn("04-20")
+    circle.ana.send(Server.turns.give_back(circle.seen(penca)))
+    expect refusal(circle, circle.ana, penca, "05-10") == "That turn has been given back."
+    nabo = circle.ask("Nabo", "Eira", "04-20", "04-30")
+    expect refusal(circle, circle.ana, nabo, "05-10") == "That request hasn't been confirmed."
+  })
+}
+
+test "the 21 days are counted from what was confirmed" with scenarios {
+  play(() => {
+    var (circle, penca) = april_turn("04-28")
+    circle.lengthen(penca, "05-10")
+    circle.go_to("05-09")
+    expect refusal(circle, circle.ana, penca, "05-22") == too_far
+    circle.lengthen(penca, "05-21")
+    turn = circle.turn(penca)
+    expect turn.crop.period == days("04-01", "05-21") and turn.lengthened_from == date("04-30")
+  })
+}
+
+test "reporting and the reminder go by the new last day" with scenarios {
+  play(() => {
+    var (circle, penca) = april_turn("04-28")
+    since = checkpoint()
+    circle.lengthen(penca, "05-10")
+    circle.go_to("05-10")
+    expect circle.ana.send(Server.reports.add(penca, no_seed)) fails e and e.kind is :invalid
+    circle.go_to("05-11")
+    circle.ana.send(Server.reports.add(penca, no_seed))
+    circle.ana.send(Server.reports.withdraw(circle.seen_report(penca)))
+    for (this_day, count) in [("06-29", 0), ("07-08", 0), ("07-09", 1)] {
+      circle.go_to(this_day)
+      wait(20s)
+      expect mails_to("ana", since).size == count
+    }
+  })
+}
+
+test "given back, it keeps its days up to that one, and no longer says that it was lengthened"
+    with scenarios {
+  play(() => {
+    var (circle, penca) = april_turn("04-28")
+    circle.set_growers("Eira", ["ana", "ines"])
+    circle.lengthen(penca, "05-10")
+    (given_back_on, since) = (each("05-05", "04-29"), checkpoint())
+    circle.go_to(given_back_on)
+    circle.ana.send(Server.turns.give_back(circle.seen(penca)))
+    turn = circle.turn(penca)
+    expect turn.crop.period == days("04-01", given_back_on) and turn.lengthened_from is none
+    expect turn.report_actions.is_empty()
+    wait(20s)
+    expect mails_to("ines", since)[0][0]
+      == "Devolvido / Given back: Penca, Eira, 2027-04-01 – 2027-05-10"
+    circle.pass_days(1)
+    circle.ana.send(Server.reports.add(penca, no_seed))
+  })
+}
+
+test "it's refused if the turn has changed since it was seen" with scenarios {
+  play(() => {
+    (circle, penca) = april_turn("04-28")
+    stale = circle.seen(penca)
+    circle.lengthen(penca, "05-10")
+    expect circle.ana.send(Server.lengthening.lengthen(stale, date("05-15"))) fails e
+      and e.code == "changed_elsewhere"
+    expect circle.turn(penca).crop.period == days("04-01", "05-10")
+  })
+}
+
+test "it can run into the next year" with scenarios {
+  play(() => {
+    var circle = two_gardens()
+    penca = circle.grant("Penca", "Eira", "12-01", "12-25")
+    circle.go_to("12-20")
+    circle.lengthen(penca, "2028-01-10")
+    for year in [2027, 2028] {
+      expect circle.rui.send(Server.seasons.show(year)).turns.map(it => it.crop.period)
+        == [days("12-01", "2028-01-10")]
+    }
+  })
+}
+
+test "it still lasts at most 366 days" with scenarios {
+  play(() => {
+    var circle = two_gardens()
+    penca = circle.grant("Penca", "Eira", "04-01", "2028-03-31")
+    nabo = circle.grant("Nabo", "Eira", "04-01", "2028-03-30")
+    circle.go_to("12-20")
+    expect refusal(circle, circle.ana, penca, "2028-04-01") == "A turn can't last more than a year."
+    circle.lengthen(nabo, "2028-03-31")
+  })
+}
+
+// ## Other turns
+
+fn would_cross(day: Str, variety: Str, garden: Str) -> Text {
+  "From 2027-{day} it would cross with {variety} in {garden}, which has a confirmed turn."
+}
+
+test "it stops short of the first confirmed turn that it would cross with" with scenarios {
+  play(() => {
+    (circle, penca) = april_turn("04-28")
+    garden = each("Eira", "Lameiro")
+    _ = circle.grant("Galega", "Lameiro", "05-15", "05-31")
+    _ = circle.grant("Galega", garden, "05-10", "05-11")
+    _ = circle.grant("Penca", "Lameiro", "05-01", "05-09")
+    _ = circle.grant("Nabo", "Eira", "05-01", "05-31")
+    for last in ["05-10", "05-21"] {
+      expect refusal(circle, circle.ana, penca, last) == would_cross("05-10", "Galega", garden)
+    }
+
+    circle.lengthen(penca, "05-09")
+  })
+}
+
+test "a correction that's waiting keeps it from the other turn's later days, and from no others"
+    with scenarios {
+  play(() => {
+    is_of_species = each(false, true)
+    (circle, penca) = april_turn("04-28", are_close: is_of_species)
+    variety = if is_of_species { "Nabo" } else { "Galega" }
+    other = circle.grant(variety, "Lameiro", "04-28", "05-01")
+    if is_of_species {
+      circle.set_species("Nabo", "Cabbages")
+    } else {
+      circle.set_close("Eira", "Lameiro")
+    }
+
+    expect refusal(circle, circle.ana, penca, "05-01") == would_cross("05-01", variety, "Lameiro")
+
+    circle.lengthen(other, "05-10")
+    expect circle.turn(other).crossings.map(it => it.turn_id) == [penca]
+    expect circle.rui.send(Server.corrections.list()).size == 1
+  })
+}
+
+test "a request for the added days then clashes, however old its seed" with scenarios {
+  play(() => {
+    circle = two_gardens()
+    galega = circle.grant("Galega", "Eira", "03-01", "03-30")
+    penca = circle.ask("Penca", "Lameiro", "04-05", "04-30")
+    (proposal, since) = (circle.proposal(2027), checkpoint())
+    circle.lengthen(galega, "04-05")
+    expect circle.reasons(penca) == [(galega, :confirmed)]
+    expect circle.steward.send(Server.seasons.confirm(2027, proposal)) fails e
+      and e.code == "changed_elsewhere"
+    wait(20s)
+    expect since.outgoing_calls("MAIL").is_empty()
+  })
+}
