@@ -3,6 +3,7 @@ import calls { CallError, Edit, Seen }
 import server/scenarios { Checkpoint, TestClient, checkpoint, wait }
 import ./corrections { Correction }
 import ./gardens { GardenDetails }
+import ./lengthening
 import ./model { Model, Person, Preview, Seed, Step, Told, Waiting, Wish }
 import ./outlook
 import ./people { id_of }
@@ -99,6 +100,7 @@ fn Driver.send(self, client: TestClient, step: Step) -> Text {
     :move(id, was, period) => _ = client.send(Server.requests.move(id, Edit.of(was, period)))
     :withdraw(seen) => client.send(Server.requests.withdraw(Seen.of(seen)))
     :decline(seen) => client.send(Server.requests.decline(Seen.of(seen)))
+    :lengthen(seen, last) => client.send(Server.lengthening.lengthen(Seen.of(seen), last))
     :give_back(seen) => client.send(Server.turns.give_back(Seen.of(seen)))
     :confirm(year, seen) => client.send(Server.seasons.confirm(year, Seen.of(seen)))
     :set_close((a, b), is_close) =>
@@ -244,6 +246,7 @@ pub fn as_told(turn: ShownTurn) -> Told {
     wish,
     status,
     is_cut_short,
+    lengthened_from: turn.lengthened_from,
     clashes: reasons(clashes),
     free_period,
     actions,

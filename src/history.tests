@@ -74,7 +74,7 @@ test "histories reach every status, reason and verdict, and each kind of step is
   }
 
   expect statuses.size == Status.all.size and reasons.size == Reason.all.size
-  expect verdicts.size == Verdict.all.size and answers.size == 15 * 2
+  expect verdicts.size == Verdict.all.size and answers.size == 16 * 2
 }
 
 test "histories reach corrections that wait and take effect, and mail to a former grower" {
@@ -129,11 +129,39 @@ test "histories reach harvests that change the proposal, and corrections that ta
   expect events.keys().sorted() == ["proposal changes", "year changes"]
 }
 
+test "histories reach turns that are lengthened again, or over requests, and some that would cross" {
+  var rng = random.new(1), events = Set<Text>()
+  for _ in 0..16 {
+    var model = village_model()
+    model.today = plus(model.today, days_to_december)
+    for number in 1..=history_length {
+      (before, (who, step)) = (copy model, draw_step(edit rng, model))
+      is_accepted = model.take_step(who, step, number.zero_pad(3))
+      if step is :lengthen(seen, _) and before.entry(seen.id) is some(was) {
+        var alone = Model { ..before, line: [was] }
+        if not is_accepted and alone.take_step(who, step, "") { events.add("would cross") }
+        if is_accepted and was.added_days > 0 { events.add("again") }
+        if is_accepted and before.held().any(it => before.cross(was.wish, it.wish)) {
+          events.add("holds up a correction")
+        }
+
+        if model.proposed() != before.proposed() { events.add("proposal changes") }
+      }
+
+      if number % 10 == 0 { model.pass_days(2) }
+    }
+  }
+
+  expect events.keys().sorted()
+    == ["again", "holds up a correction", "proposal changes", "would cross"]
+}
+
 table kind_of(step: Step) -> Str {
   :ask(_)                 => "ask"
   :move(_, _, _)          => "move"
   :withdraw(_)            => "withdraw"
   :decline(_)             => "decline"
+  :lengthen(_, _)         => "lengthen"
   :give_back(_)           => "give back"
   :confirm(_, _)          => "confirm"
   :set_close(_, _)        => "set close"
@@ -152,6 +180,7 @@ fn one_of<T: Copy>(edit rng: Rng, items: [T]) -> T { rng.choice(items) else pani
 // Most steps are taken by someone who may take them.
 pub fn draw_step(edit rng: Rng, model: Model) -> (Person, Step) {
   if rng.chance(0.2) and draw_for_report(edit rng, model) is some(drawn) { return drawn }
+  if rng.chance(0.1) and draw_lengthening(edit rng, model) is some(drawn) { return drawn }
   (step, garden) = if rng.chance(0.25) {
     (draw_for_steward(edit rng, model), "")
   } else {
@@ -187,6 +216,24 @@ fn draw_for_turn(edit rng: Rng, model: Model) -> (Step, Text) {
   }
 
   (step, entry.wish.garden)
+}
+
+// Some are at or just beyond a limit.
+fn draw_lengthening(edit rng: Rng, model: Model) -> (Person, Step)? {
+  in_flower = model.held().filter(it => it.wish.period.first <= model.today)
+  entry = try rng.choice(if rng.chance(0.85) { in_flower } else { model.line })
+  left = 21 - entry.added_days
+  more_days = if rng.chance(0.7) {
+    rng.between(1, 4)
+  } else {
+    one_of(edit rng, [-1, 0, left, left + 1])
+  }
+
+  grower = rng.choice(model.growers.get(entry.wish.garden) else [])
+  (
+    if rng.chance(0.1) { one_of(edit rng, Person.all) } else { grower else :steward },
+    :lengthen(entry.terms(), plus(entry.wish.period.last, more_days)),
+  )
 }
 
 // Often those that hold up a correction, since few would be given back by chance.

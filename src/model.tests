@@ -21,6 +21,7 @@ pub data Entry {
   has_flowered: Bool = false,  // Only for one that's given back.
   confirmed_for: List<Person> = [],
   report: Filed? = none,
+  added_days: Int = 0,  // By lengthening, in all.
 }
 
 // A correction that hasn't taken effect. Until it does, the variety is of its `old_species` too.
@@ -45,6 +46,7 @@ pub type Step =
   | move(id: Text, was: Period, period: Period)
   | withdraw(seen: Terms)
   | decline(seen: Terms)
+  | lengthen(seen: Terms, last: Date)
   | give_back(seen: Terms)
   | confirm(year: Int, seen: List<Terms>)
   | set_close(gardens: (Text, Text), is_close: Bool)
@@ -263,6 +265,17 @@ fn Model.after(self, who: Person, step: Step, new_id: Text) -> Model? {
       if not @may(who, :decline, seen) { return none }
       next.set_stage(seen.id, :declined)
     }
+    :lengthen(seen, last) => {
+      if not @may(who, :lengthen, seen) or last <= seen.period.last { return none }
+      added = seen.period.last.through(last).filter(day => day != seen.period.last)
+      for edit entry in next.line {
+        if entry.id != seen.id { continue }
+        entry.wish.period = Period { first: seen.period.first, last }
+        entry.added_days += added.size
+        if entry.added_days > 21 or seen.period.first.through(last).size > 366 { return none }
+        if not added.all(day => @is_free_on(day, entry.wish)) { return none }
+      }
+    }
     :give_back(seen) => {
       if not @may(who, :give_back, seen) { return none }
       next.set_stage(seen.id, :given_back)
@@ -376,6 +389,11 @@ fn Model.may_ask(self, who: Person, wish: Wish, id: Text) -> Bool {
     and others.count(it => it.stage is :requested) < 50
 }
 
+fn Model.is_free_on(self, day: Date, wish: Wish) -> Bool {
+  that_day = Wish { ..wish, period: Period { first: day, last: day } }
+  not @held().any(it => @cross(that_day, it.wish))
+}
+
 fn Model.may_start(self, period: Period) -> Bool {
   @today <= period.first and [@today.year, @today.year + 1].has(period.first.year)
 }
@@ -388,6 +406,7 @@ pub data Told {
   wish: Wish,
   status: Status,
   is_cut_short: Bool,
+  lengthened_from: Date?,
   clashes: List<(Text, Reason)>,
   free_period: Period?,
   actions: List<TurnAction>,
@@ -412,6 +431,11 @@ pub fn Model.told(self, who: Person) -> List<Told> {
       wish,
       status,
       is_cut_short: entry.has_flowered,
+      lengthened_from: if entry.added_days > 0 and entry.stage is not :given_back {
+        plus(wish.period.last, -entry.added_days)
+      } else {
+        none
+      },
       clashes: in_the_way.sorted_by(it => it.id).map(it => (it.id, @reason(it, entry, years))),
       free_period: if is_offered_dates { @free_period(who, entry, taken) } else { none },
       actions: @actions(who, entry),

@@ -8,7 +8,7 @@ import ./history { draw_for_report, draw_step }
 import ./main { play }
 import ./model { Model, Person, Step, Told, Wish }
 import ./seasons
-import ./village { days }
+import ./village { date, days }
 
 data Call { who: Person, step: Step, delay: Duration }
 data Answered { call: Call, reply: Text? }
@@ -44,6 +44,29 @@ test "a confirmation can come before an older seed's request or after it" with s
     }
 
     expect 0 < possible[0].held().count(it => it.wish.variety == "Couve-galega") < 30
+  })
+}
+
+test "of two lengthenings and a confirmation for the same days, just one is saved" (seed: u32)
+    with scenarios {
+  play(() => {
+    driver = Driver()
+    var model = village_model(), rng = random.new(seed)
+    galega = Wish { garden: "Eira", variety: "Couve-galega", period: days("03-01", "03-10") }
+    penca = Wish { garden: "Lameiro", variety: "Penca de Chaves", period: days("03-11", "03-20") }
+    model = race(driver, [model], [(:ana, :ask(galega))], edit rng)[0]
+    model = race(driver, [model], [(:steward, :confirm(2027, model.to_confirm(2027)))], edit rng)[0]
+    model = race(driver, [model], [(:rui, :ask(penca))], edit rng)[0]
+
+    (seen, proposal) = (model.held()[0].terms(), model.to_confirm(2027))
+    steps: List<(Person, Step)> = [
+      (:ana, :lengthen(seen, date("03-11"))),
+      (:ana, :lengthen(seen, date("03-15"))),
+      (:steward, :confirm(2027, proposal)),
+    ]
+
+    model = race(driver, [model], steps, edit rng)[0]
+    expect model.held().count(it => it.wish.period.last >= date("03-11")) == 1
   })
 }
 
