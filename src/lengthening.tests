@@ -1,5 +1,6 @@
 import calls { CallError }
-import server/scenarios { TestClient, checkpoint, kill, start, wait }
+import test_tabs { BrowserTab, becomes_true, css }
+import server/scenarios { TestClient, checkpoint, day, kill, move_clock, start, wait }
 import ./corrections
 import ./main { play }
 import ./reports { no_seed }
@@ -8,7 +9,7 @@ import ./seasons
 import ./village { Village, date, days, two_gardens }
 
 // Penca in Eira is confirmed for April. Returns its id too.
-pub fn april_turn(this_day: Str, are_close: Bool = true) -> (Village, Text) {
+fn april_turn(this_day: Str, are_close: Bool = true) -> (Village, Text) {
   var circle = two_gardens(are_close)
   penca = circle.grant("Penca", "Eira", "04-01", "04-30")
   circle.go_to(this_day)
@@ -181,8 +182,8 @@ test "it still lasts at most 366 days" with scenarios {
 
 // ## Other turns
 
-fn would_cross(day: Str, variety: Str, garden: Str) -> Text {
-  "From 2027-{day} it would cross with {variety} in {garden}, which has a confirmed turn."
+fn would_cross(from: Str, variety: Str, garden: Str) -> Text {
+  "From 2027-{from} it would cross with {variety} in {garden}, which has a confirmed turn."
 }
 
 test "it stops short of the first confirmed turn that it would cross with" with scenarios {
@@ -234,5 +235,113 @@ test "a request for the added days then clashes, however old its seed" with scen
       and e.code == "changed_elsewhere"
     wait(20s)
     expect since.outgoing_calls("MAIL").is_empty()
+  })
+}
+
+// ## The page
+
+fn save(tab: BrowserTab, last: Str) {
+  tab.type("New last day", "{date(last)}")
+  tab.click("Save")
+}
+
+fn open_card(who: TestClient) -> BrowserTab {
+  tab = who.open_tab("/")
+  tab.click(css(".turn-line"))
+  tab
+}
+
+test "a grower lengthens it from its card, which tells everyone until it's given back"
+    with scenarios, test_tabs {
+  play(() => {
+    (circle, penca) = april_turn("04-28")
+    others = [open_card(circle.rui), open_card(circle.steward)]
+    tab = if each(false, true) { open_card(circle.ana) } else { circle.ana.open_tab("/turns") }
+    expect not tab.has_text(css(".turn"), "Lengthened")
+    for (last, shown) in [("05-10", "May 10"), ("05-21", "May 21")] {
+      tab.click("Still flowering")
+      expect tab.is_visible("At most 21 days past Apr 30, the last day that was confirmed.")
+      save(tab, last)
+      expect tab.count(css("form")) == 0 and tab.is_visible("Lengthened from Apr 30")
+      for other in others {
+        expect becomes_true(10s, () => other.texts(css(".dates")) == ["Apr 1 – {shown}"])
+        expect other.is_visible("Lengthened from Apr 30")
+          and not other.is_visible("Still flowering")
+      }
+    }
+
+    circle.ana.send(Server.turns.give_back(circle.seen(penca)))
+    expect becomes_true(10s, () => tab.texts(css(".turn .badge")) == ["Given back"])
+    expect not tab.has_text(css(".turn"), "Lengthened") and not tab.is_visible("Still flowering")
+  })
+}
+
+test "the form says why a day is refused, and a lost reply does no harm" with scenarios, test_tabs {
+  play(() => {
+    (circle, penca) = april_turn("04-28")
+    _ = circle.grant("Galega", "Lameiro", "05-10", "05-31")
+    tab = circle.ana.open_tab("/turns")
+    tab.click("Still flowering")
+    for (last, why) in [
+      ("04-29", "Choose a day after the turn's last day."),
+      ("04-30", "Choose a day after the turn's last day."),
+      ("05-22", too_far),
+      ("05-10", would_cross("05-10", "Galega", "Lameiro")),
+    ] {
+      save(tab, last)
+      expect tab.texts(css(".field-error")) == [why]
+    }
+
+    tab.set_network(:lost_reply(1))
+    save(tab, "05-09")
+    expect becomes_true(10s, () => tab.is_visible("The turn has been lengthened."))
+    expect circle.turn(penca).crop.period == days("04-01", "05-09")
+  })
+}
+
+test "a form that's open on a second device is refused, whether or not it has heard of the change"
+    with scenarios, test_tabs {
+  play(() => {
+    (circle, penca) = april_turn("04-28")
+    (one, other) = (circle.ana.open_tab("/turns"), circle.ana.open_tab("/turns", browser: "phone"))
+    for tab in [one, other] { tab.click("Still flowering") }
+    has_heard = each(false, true)
+    if not has_heard { other.set_network(:offline) }
+    save(one, "05-10")
+    wait(10s)
+    expect other.is_visible("Eira, Apr 1 – {if has_heard { "May 10" } else { "Apr 30" }}, 2027")
+    save(other, "05-15")
+    other.set_network(:ok)
+    expect becomes_true(20s, () => other.has_text(css("dialog"), "has changed since"))
+    expect circle.turn(penca).crop.period == days("04-01", "05-10")
+  })
+}
+
+test "a form that's left open past the last day says why it's refused" with scenarios, test_tabs {
+  play(() => {
+    (circle, _) = april_turn("04-30")
+    tab = if each(false, true) { open_card(circle.ana) } else { circle.ana.open_tab("/turns") }
+    tab.click("Still flowering")
+    tab.set_network(:offline)
+    move_clock(day)
+    save(tab, "05-10")
+    tab.set_network(:ok)
+    expect becomes_true(20s, () => tab.has_text(css("body"), "That turn is over."))
+  })
+}
+
+test "it's in Portuguese too" with scenarios, test_tabs {
+  play(() => {
+    (circle, _) = april_turn("04-28")
+    _ = circle.grant("Galega", "Lameiro", "05-10", "05-31")
+    tab = circle.ana.open_tab("/turns?lang=pt")
+    tab.click("Ainda em flor")
+    tab.type("Novo último dia", "2027-05-10")
+    tab.click("Guardar")
+    expect tab.texts(css(".field-error"))
+      == ["A partir de 2027-05-10 cruzaria com Galega em Lameiro, que tem um turno confirmado."]
+    tab.type("Novo último dia", "2027-05-09")
+    tab.click("Guardar")
+    expect tab.has_text(css(".turn"), "Prolongado (terminava a 30")
   })
 }

@@ -96,6 +96,10 @@
   "site/src/layout.Say.reports: Reports": "Relatórios",
   "site/src/layout.Say.seeds: Seeds": "Sementes",
   "site/src/layout.Say.sign_in_again: Sign in again": "Entrar de novo",
+  "site/src/lengthen_form.Say.last: New last day": "Novo último dia",
+  "site/src/lengthen_form.Say.limit: At most 21 days past {day}, the last day that was confirmed.": "No máximo 21 dias depois de {day}, o último dia que foi confirmado.",
+  "site/src/lengthen_form.Say.saved: The turn has been lengthened.": "O turno foi prolongado.",
+  "site/src/lengthen_form.Say.title: Lengthen the turn for {name}": "Prolongar o turno de {name}",
   "site/src/my_turns_screen.Say.about: {group, select, to_report {Say what these gave, even if that was no seed.} needs_you {A request that clashes stays in line, in case the days come free. You can also change its dates.} confirmed {No later request can take these, however old its seed.} proposed {Until these are confirmed, older seed can still go ahead of them.} other {These are over, or were given back.}}": "{group, select, to_report {Diga o que deram, mesmo que não tenham dado semente.} needs_you {Um pedido em conflito fica na fila, para o caso de os dias ficarem livres. Também pode mudar as datas.} confirmed {Nenhum pedido posterior os pode tirar, por mais antiga que seja a semente.} proposed {Até serem confirmados, uma semente mais antiga ainda lhes pode passar à frente.} other {Já terminaram, ou foram devolvidos.}}",
   "site/src/my_turns_screen.Say.heading: {group, select, to_report {To report} needs_you {Not granted} confirmed {Yours to flower} proposed {Waiting for the steward} other {Past turns}}": "{group, select, to_report {Falta o relatório} needs_you {Não concedidos} confirmed {Pode deixar florir} proposed {À espera da coordenação} other {Turnos passados}}",
   "site/src/my_turns_screen.Say.lead: Let a crop flower only once its turn is confirmed.": "Só deixe uma cultura florir depois de o turno estar confirmado.",
@@ -226,6 +230,7 @@
   "site/src/turn_buttons.Say.give_back: Give back": "Devolver",
   "site/src/turn_buttons.Say.give_back_question: Give back the turn for {name}?": "Devolver o turno de {name}?",
   "site/src/turn_buttons.Say.given_back: The turn has been given back.": "O turno foi devolvido.",
+  "site/src/turn_buttons.Say.lengthen: Still flowering": "Ainda em flor",
   "site/src/turn_buttons.Say.move: Change dates": "Mudar datas",
   "site/src/turn_buttons.Say.others_may_take: Others can then have these days. If you change your mind, you'll have to ask again.": "Outros poderão ficar com estes dias. Se mudar de ideias, terá de pedir de novo.",
   "site/src/turn_buttons.Say.withdraw: Withdraw": "Retirar",
@@ -236,6 +241,7 @@
   "site/src/turn_card.Say.free: The nearest free dates are {days}.": "As datas livres mais próximas são {days}.",
   "site/src/turn_card.Say.holds_up: A correction to the records is waiting for this turn.": "Há uma correção aos registos à espera deste turno.",
   "site/src/turn_card.Say.lapsed: Its first day passed before it was confirmed.": "O primeiro dia passou antes de ser confirmado.",
+  "site/src/turn_card.Say.lengthened: Lengthened from {day}": "Prolongado (terminava a {day})",
   "site/src/turn_card.Say.reason: {reason, select, confirmed {That turn is already confirmed.} given_back {That turn was given back in flower, and keeps its days through today.} older_seed {Its seed is older, from {year}.} asked_first {Its seed is as old, and it asked first.} other {It comes later in line, and has those days only because of another clash.}}": "{reason, select, confirmed {Esse turno já está confirmado.} given_back {Esse turno foi devolvido em flor, e mantém os seus dias até hoje, inclusive.} older_seed {Essa semente é mais antiga, de {year}.} asked_first {Essa semente tem a mesma idade, e foi pedida primeiro.} other {Esse pedido vem depois na fila, e só tem esses dias por causa de outro conflito.}}",
   "site/src/turn_card.Say.seed: {species}, seed from {year}": "{species}, semente de {year}",
   "site/src/turn_card.Say.status: {status, select, proposed {Proposed} clashing {Clashes} lapsed {Lapsed} declined {Declined} confirmed {Confirmed} flowering {In flower} over {Over} other {Given back}}": "{status, select, proposed {Proposto} clashing {Em conflito} lapsed {Caducado} declined {Recusado} confirmed {Confirmado} flowering {Em flor} over {Terminado} other {Devolvido}}",

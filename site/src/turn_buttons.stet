@@ -6,10 +6,12 @@ import widgets/dialog
 import widgets/toasts
 import ../../src/requests
 import ../../src/turns { ShownTurn }
+import ./lengthen_form { LengthenForm }
 
 pub view TurnButtons(turn: ShownTurn) {
   live decision = calls.deciding_on(turn.terms)
   live name = turn.crop.variety
+  var is_lengthening = false
 
   action give_back() {
     skip if running
@@ -56,6 +58,9 @@ pub view TurnButtons(turn: ShownTurn) {
       if turn.actions.has(:move) {
         <a class="button small" href="/turns/{turn.crop.id}/dates">{say(:move)}</a>
       }
+      if turn.actions.has(:lengthen) {
+        <button class="small" on.click={@is_lengthening = true}>{say(:lengthen)}</button>
+      }
       if turn.actions.has(:give_back) {
         <button class="small" on.click={give_back()}>{say(:give_back)}</button>
       }
@@ -66,6 +71,9 @@ pub view TurnButtons(turn: ShownTurn) {
       }
     </div>
   }
+  if @is_lengthening {
+    <LengthenForm turn={turn} seen={@decision.seen} on.close={@is_lengthening = false}/>
+  }
 }
 
 pub view AskLink() {
@@ -75,6 +83,7 @@ pub view AskLink() {
 table Say                        | text: Literal? {
   ask                            | `Ask for a turn`
   move                           | `Change dates`
+  lengthen | `Still flowering`
   give_back                      | `Give back`
   give_back_question(name: Text) | `Give back the turn for {name}?`
   others_may_take                | `Others can then have these days. If you change your mind, you'll have to ask again.`

@@ -25,6 +25,9 @@ pub view TurnCard(turn: ShownTurn, children: view()) {
       <span class="muted">{say(:seed(@crop.species, "{@crop.harvest_year}"))}</span>
     </p>
     children()
+    if turn.lengthened_from is some(day) {
+      <p class="muted">{say(:lengthened(locale.date(day, :month_and_day)))}</p>
+    }
     if turn.status is :lapsed { <p class="muted">{say(:lapsed)}</p> }
     if turn.status is :declined { <p class="muted">{say(:declined)}</p> }
     if turn.is_cut_short { <p class="muted">{say(:cut_short)}</p> }
@@ -87,6 +90,7 @@ table Say                            | text: Literal? {
   seed(species: Text, year: Text)    | `{species}, seed from {year}`
   lapsed                             | `Its first day passed before it was confirmed.`
   declined                           | `A steward has declined this request.`
+  lengthened(day: Text) | `Lengthened from {day}`
   cut_short                          | `It was given back in flower, so it keeps these days.`
   holds_up                           | `A correction to the records is waiting for this turn.`
   crosses(variety: Text, place: Text, days: Text) | `Would cross with {variety} in {place}, {days}.`
