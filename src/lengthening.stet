@@ -4,9 +4,12 @@ import time { Date }
 import server/backend { Tx, User }
 import ../share/period { Period }
 import ./access
-import ./crossing { Bloom }
+import ./correction_spec { cross_by, is_settled }
+import ./corrections { Correction }
+import ./crossing
 import ./harvests { last_harvests }
 import ./plan
+import ./plan_spec { is_held, turns_cross }
 import ./requests { max_days }
 import ./state { State, Turn }
 import ./today { today }
@@ -15,12 +18,33 @@ import ./turns { Terms, crop_of, terms_of }
 const max_added_days = 21
 
 export mutation lengthen(user: User, edit db: State, edit tx: Tx, seen: Seen<Terms>, last: Date) {
+  claim if fails { identical(db, old db) }
+  claim if succeeds {
+    (old db).turns.row(seen.value.id) is some(was)
+      and was.period == seen.value.period
+      and db.turns.row(seen.value.id)?.period.last == last
+      and db.turns.differs_only_at(old db.turns, seen.value.id)
+  }
+
+  claim if is_settled(old db, today(old tx.now)) { is_settled(db, today(old tx.now)) }
+
   id = seen.value.id
   saved = access.turn(db, access.member(user), id, :lengthen, today(tx.now))
   seen.check_unchanged(terms_of(id, saved))
   longer = lengthened(saved, last)
-  check_added_days(db, id, saved, last, today(tx.now))
+  check_added_days(db, id, saved.period.last, longer, today(tx.now))
   db.turns.put(id, longer)
+
+  // Whichever two turns held up a correction still do.
+  prove every correction: Correction {
+    every i: Text {
+      every j: Text {
+        if cross_by(old db, today(tx.now), correction, i, j) {
+          cross_by(db, today(tx.now), correction, i, j)
+        }
+      }
+    }
+  }
 }
 
 fn lengthened(turn: Turn, last: Date) -> Turn {
@@ -45,16 +69,25 @@ fn lengthened(turn: Turn, last: Date) -> Turn {
 
 // The days that it already has may cross by a correction, which is no reason to refuse it others.
 // So this brings no two turns together, and leaves no correction to settle.
-fn check_added_days(db: State, id: Text, turn: Turn, last: Date, this_day: Date) {
-  first = turn.period.last.plus_days(1) else panic("there's a later day")
-  added = Bloom { ..plan.bloom_of(db, last_harvests(db), id, turn), period: Period { first, last } }
-  clashes = crossing.clashes(added, plan.held_turns(db, this_day), db.neighbor_pairs())
+fn check_added_days(db: State, id: Text, was_last: Date, longer: Turn, this_day: Date) {
+  claim succeeds == every other_id: Text {
+    if db.turns.row(other_id) is some(other)
+        and is_held(other, this_day)
+        and was_last < other.period.last {
+      not turns_cross(db, longer, other)
+    }
+  }
+
+  bloom = plan.bloom_of(db, last_harvests(db), id, longer)
+  later = plan.held_turns(db, this_day).filter(it => was_last < it.period.last)
+  clashes = crossing.clashes(bloom, later, db.neighbor_pairs())
   other = crop_of(db, clashes.min_by(it => it.period.first) else return)
+  first_added = was_last.plus_days(1) else panic("the other turn has a later day")
   fail calls.invalid(
     `From {day} it would cross with {variety} in {garden}, which has a confirmed turn.`,
     "last",
   )
-    .with_value("day", "{max(first, other.period.first)}")
+    .with_value("day", "{max(first_added, other.period.first)}")
     .with_value("variety", other.variety)
     .with_value("garden", other.garden)
 }

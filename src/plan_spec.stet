@@ -1,7 +1,7 @@
 // The brief's rules in terms of the saved rows, for claims. None of this ever runs.
 import time { Date }
 import ./crossing { Bloom }
-import ./harvest_spec { last_harvest }
+import ./harvest_spec { does_flower, last_harvest }
 import ./plan { Plan }
 import ./state { State, Turn, Variety }
 
@@ -65,6 +65,23 @@ pub spec fn none_is_confirmed_to_cross(before: State, after: State, today: Date)
           and after.turns.row(j) is some(other)
           and is_held(other, today) {
         not turns_cross(after, turn, other)
+      }
+    }
+  }
+}
+
+// No confirmed turn gains a day on which it would cross with another that flowers, even by a
+// correction that's waiting.
+pub spec fn no_added_day_crosses(before: State, after: State) -> Bool {
+  every i: Text {
+    every j: Text {
+      if before.turns.row(i) is some(was)
+          and was.stage is :confirmed
+          and after.turns.row(i) is some(turn)
+          and after.turns.row(j) is some(other)
+          and does_flower(other)
+          and turns_cross(after, turn, other) {
+        turn.period.last <= was.period.last or other.period.last <= was.period.last
       }
     }
   }

@@ -29,6 +29,8 @@ pub spec fn is_true(db: State, today: Date, plan: Plan, shown: ShownTurn) -> Boo
     and (shown.status is :confirmed | :flowering)
       == (turn.stage is :confirmed and is_held(turn, today))
     and shown.is_cut_short == (turn.stage is :given_back and turn.cut_from is not none)
+    and shown.lengthened_from
+      == (if turn.stage is :confirmed { turn.lengthened_from } else { none })
     and (shown.status is :proposed) == grants(plan, id)
     and (shown.status is :clashing) == is_passed_over
     and (if is_passed_over or is_held(turn, today) {

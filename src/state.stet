@@ -190,6 +190,7 @@ pub State is saved_state.Stored {
     proved require kept_turns_stay
     if not tx.skips_proof {
       proved require plan_spec.days_in_flower_stay_held(before, after, this_day)
+      proved require plan_spec.no_added_day_crosses(before, after)
     }
 
     as_asked = rules.no_request_is_lengthened(before, after)

@@ -83,7 +83,7 @@ pub view AskLink() {
 table Say                        | text: Literal? {
   ask                            | `Ask for a turn`
   move                           | `Change dates`
-  lengthen | `Still flowering`
+  lengthen                       | `Still flowering`
   give_back                      | `Give back`
   give_back_question(name: Text) | `Give back the turn for {name}?`
   others_may_take                | `Others can then have these days. If you change your mind, you'll have to ask again.`

@@ -90,7 +90,7 @@ table Say                            | text: Literal? {
   seed(species: Text, year: Text)    | `{species}, seed from {year}`
   lapsed                             | `Its first day passed before it was confirmed.`
   declined                           | `A steward has declined this request.`
-  lengthened(day: Text) | `Lengthened from {day}`
+  lengthened(day: Text)              | `Lengthened from {day}`
   cut_short                          | `It was given back in flower, so it keeps these days.`
   holds_up                           | `A correction to the records is waiting for this turn.`
   crosses(variety: Text, place: Text, days: Text) | `Would cross with {variety} in {place}, {days}.`
