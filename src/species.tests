@@ -31,6 +31,40 @@ test "a species can't be listed twice, however it's written" with scenarios {
   })
 }
 
+pub fn rename_species(steward: TestClient, id: Text, botanical_name: Name) -> Text {
+  was = copy steward.send(Server.species.list()).filter(it => it.id == id)[0].details
+  _ = steward.send(Server.species.update(id, Edit.of(was, SpeciesDetails {
+    ..was,
+    botanical_name,
+  })))
+
+  id
+}
+
+test "a hyphen in a botanical name counts as a space" with scenarios {
+  play(() => {
+    steward = first_steward()
+    _ = add_species(steward, "Brassica oleracea", "Cabbages")
+    _ = add_species(steward, "Brassica rapa", "Turnips")
+    figs = add_species(steward, "Opuntia ficus-indica", "Prickly pears")
+    spellings: List<Name> = [
+      "Brassica oleracea-acephala",
+      "Brassica oleracea- couve",
+      "Brassica-oleracea",
+      "-Brassica rapa",
+    ]
+    for spelling in spellings {
+      expect add_species(steward, spelling, "Kales") fails e and e.field == "botanical_name"
+      expect rename_species(steward, figs, spelling) fails e and e.field == "botanical_name"
+    }
+
+    expect add_species(steward, "Opuntia ficus indica", "Figs") fails e
+      and e.message == "Opuntia ficus-indica is already listed, and all its forms can cross."
+    _ = add_species(steward, "Opuntia stricta", "Erect prickly pears")
+    _ = add_species(steward, "Brassica napus", "Rape")
+  })
+}
+
 test "a steward adds, renames and removes a species" with scenarios, test_tabs {
   play(() => {
     tab = first_steward().open_tab("/seeds")

@@ -53,6 +53,27 @@ test "each variety and each garden can be listed just once" (seed: u32) with sce
   })
 }
 
+test "spaces and punctuation don't tell gardens or varieties apart, but digits and accents do"
+    with scenarios {
+  play(() => {
+    steward = first_steward()
+    maize = add_species(steward, "Zea mays", "Maize")
+    pairs: List<(Name, Name, Bool)> = [
+      ("Horta de S. João", "Horta de S.João", false),
+      ("Horta 2", "Horta2", false),
+      ("Couve-galega", "Couve - galega", false),
+      ("Olho d'Água", "Olho d’Água", false),
+      ("Horta 4", "Horta 3", true),
+      ("Avó", "Avô", true),
+    ]
+    for (listed, name, is_new) in pairs {
+      _ = (add_garden(steward, listed), add_variety(steward, listed, maize, 2020))
+      expect (name, is_accepted(() => add_garden(steward, name))) == (name, is_new)
+      expect (name, is_accepted(() => add_variety(steward, name, maize, 2020))) == (name, is_new)
+    }
+  })
+}
+
 fn one_of<T: Copy>(edit rng: Rng, items: [T]) -> T { rng.choice(items) else panic("it's empty") }
 
 fn is_accepted(add: fn() -> Text fails CallError) -> Bool {
