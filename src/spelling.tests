@@ -22,9 +22,12 @@ const botanical_names: List<(Text, Text)> = [
   ("Cucumis", "melo"),
   ("Opuntia", "ficus-indica"),
   ("Opuntia", "ficus-barbarica"),
+  ("Opuntia", "stricta"),
 ]
 
-const other_names: List<Text> = ["Avó Rosa", "Avô Rosa", "Vale da Pena", "Vale da Penha", "Vale"]
+const other_names: List<Text> = [
+  "Avó Rosa", "Avô Rosa", "Vale da Pena", "Vale da Penha", "Vale", "Vale 2", "Vale 3", "Vale ½",
+]
 
 test "each species can be listed just once" (seed: u32) with scenarios {
   play(() => {
@@ -32,9 +35,11 @@ test "each species can be listed just once" (seed: u32) with scenarios {
     steward = first_steward()
     for _ in 0..40 {
       meant = one_of(edit rng, botanical_names)
-      name = as_typed(edit rng, draw_botanical_name(edit rng, meant.0, meant.1))
+      written = draw_botanical_name(edit rng, meant.0, meant.1)
+      name = as_typed(edit rng, hyphenated(edit rng, written))
+      first_two_words = (meant.0, Text(meant.1.cut('-').0))
       expect (name, is_accepted(() => add_species(steward, name, "Crop")))
-        == (name, listed.add(meant))
+        == (name, listed.add(first_two_words))
     }
   })
 }
@@ -46,7 +51,7 @@ test "each variety and each garden can be listed just once" (seed: u32) with sce
     maize = add_species(steward, "Zea mays", "Maize")
     for _ in 0..20 {
       meant = one_of(edit rng, other_names)
-      (name, is_new) = (as_typed(edit rng, meant), listed.add(meant))
+      (name, is_new) = (as_typed(edit rng, repunctuated(edit rng, meant)), listed.add(meant))
       expect (name, is_accepted(() => add_variety(steward, name, maize, 2020))) == (name, is_new)
       expect (name, is_accepted(() => add_garden(steward, name))) == (name, is_new)
     }
@@ -98,6 +103,43 @@ fn draw_botanical_name(edit rng: Rng, genus: Str, epithet: Str) -> Text {
   mark = one_of(edit rng, ["", "", "*", "\""])
   rest = one_of(edit rng, ["", ".", " L.", ", var. alba", "(roxa)", " - roxa", " 'Galega'", "; L."])
   "{mark}{start}{epithet}{mark}{rest}"
+}
+
+// Swaps some spaces and hyphens for each other, and may put one in front.
+fn hyphenated(edit rng: Rng, name: Str) -> Text {
+  gaps = [" ", "-", "- ", " -", "\u{2011}", "–"]
+  var typed = Text(one_of(edit rng, ["", "", "-"]))
+  for c in name.chars {
+    if c is ' ' | '-' and rng.chance(0.4) {
+      typed.add(one_of(edit rng, gaps))
+    } else {
+      typed.push_char(c)
+    }
+  }
+
+  typed
+}
+
+// Drops some spaces, and puts spaces, punctuation and what can't be seen anywhere.
+fn repunctuated(edit rng: Rng, name: Str) -> Text {
+  var typed = ""
+  for c in name.chars {
+    if c != ' ' or rng.chance(0.5) { typed.push_char(c) }
+    if rng.chance(0.1) { typed.push_char(draw_mark(edit rng)) }
+  }
+
+  typed
+}
+
+// Half are what a keyboard gives, where an accent by itself often stands for an apostrophe.
+fn draw_mark(edit rng: Rng) -> Char {
+  if rng.chance(0.5) {
+    return one_of(edit rng, [' ', '-', '.', '\'', '’', '´', '`', 'ʼ'])
+  }
+
+  ranges =
+    unicode.category_ranges(one_of(edit rng, ["P", "Z", "Cc"])) else panic("no such category")
+  Char.of(one_of(edit rng, ranges.chunks(2).map(range => range[0]))) else panic("not a character")
 }
 
 // Changes the case, the spacing and what can't be seen, as typing and pasting do.
