@@ -122,10 +122,14 @@ The ticket is silent on these. Each says what the app does today.
   next, where it still keeps other varieties away.
 - Being neighbors goes both ways, and isn't passed on: a neighbor's neighbor is far enough.
 - Two species can't share the first two words of their botanical names, so "Brassica oleracea var.
-  acephala" is a variety of "Brassica oleracea" and not a species of its own. Punctuation and accents
-  make no difference, and "B." stands for any genus with that initial.
-- Two gardens, or two varieties of one species, can't have names that differ only in case, spacing or
-  characters that can't be seen.
+  acephala" is a variety of "Brassica oleracea" and not a species of its own. A hyphen counts as a
+  space, so "Opuntia ficus-indica" and "Opuntia ficus-barbarica" count as one. Other punctuation and
+  accents make no difference, and "B." stands for any genus with that initial.
+- Two gardens, or two varieties of one species, can't have names that differ only in case, spaces,
+  punctuation or characters that can't be seen. Accents tell them apart, but one that's typed by
+  itself counts as an apostrophe.
+- Two such names that an earlier release saved both stay, and the rest of each can be edited. A new
+  name, or a move to another species, has to meet those rules.
 - A variety's typed year can't be in the future.
 - A turn starts this year or next, and lasts at most 366 days.
 - The form's preview says what would come of saving it, and gives no verdict on a request that would

@@ -153,10 +153,9 @@ fn details_of(db: State, member: Member, id: Text, saved: Garden) -> GardenDetai
 
 fn save(edit db: State, tx: Tx, id: Str, details: GardenDetails) {
   GardenDetails { name, village, grower_ids, address } = details
-  gardens = db.gardens.all().to_map()
-  if gardens.any((other_id, other) => other_id != id and is_same_name(other.name, name)) {
-    fail calls.invalid("Another garden has this name.", "name")
-  }
+
+  // An earlier release may have listed it twice, which is no reason to refuse other edits.
+  if db.gardens.get(id)?.name != name { check_name(db, id, name) }
 
   are_members = grower_ids.all(it => (tx.members.get(it)?.role else 0) >= Role.grower.rank())
   if not are_members or Set.of(grower_ids).size < grower_ids.size {
@@ -166,4 +165,11 @@ fn save(edit db: State, tx: Tx, id: Str, details: GardenDetails) {
   remember_growers(edit db, id)
   db.gardens.put(id, Garden { name, village, grower_ids })
   db.addresses.put(id, Private(id, address))
+}
+
+fn check_name(db: State, id: Str, name: Str) {
+  gardens = db.gardens.all().to_map()
+  if gardens.any((other_id, other) => other_id != id and is_same_name(other.name, name)) {
+    fail calls.invalid("Another garden has this name.", "name")
+  }
 }

@@ -1,4 +1,5 @@
 import test_tabs { css }
+import server/saved_state
 import server/scenarios { TestClient, set_disk_fault, wait }
 import ./account { joined }
 import ./main { play }
@@ -179,4 +180,16 @@ test "the garden that's shown stays until another is chosen, whatever happens to
       expect office.texts(css("aside h2")) == ["Moinho"]
     }
   })
+}
+
+test "a garden that an earlier release listed twice can be edited, but not listed again" {
+  var db = State {}
+  db.gardens.put("a", Garden { name: "Horta 2", village: "Soajo", grower_ids: ["ana"] })
+  db.gardens.put("b", Garden { name: "Horta2", village: "Soajo", grower_ids: ["rui"] })
+  tx = saved_state.fake_tx("steward", Moment.epoch(), Role.steward.rank())
+  save(edit db, tx, "a", GardenDetails { name: "Horta 2", village: "Soajo" })
+  save(edit db, tx, "b", GardenDetails { name: "Horta2", village: "Soajo" })
+  expect db.growers_of("a").is_empty() and db.growers_of("b").is_empty()
+  again = GardenDetails { name: "Horta 2", village: "Soajo" }
+  expect save(edit db, tx, each("b", "c"), again) fails e and e.field == "name"
 }

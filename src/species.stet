@@ -46,15 +46,20 @@ fn details_of(saved: Species) -> SpeciesDetails {
   SpeciesDetails { botanical_name: saved.botanical_name, common_name: saved.common_name }
 }
 
-// If a species were listed twice, the varieties under each entry would be let flower together.
 fn save(edit db: State, id: Str, details: SpeciesDetails) {
   SpeciesDetails { botanical_name, common_name } = details
+
+  // An earlier release may have listed it twice, which is no reason to refuse other edits.
+  if db.species.get(id)?.botanical_name != botanical_name { check_name(db, id, botanical_name) }
+  db.species.put(id, Species { botanical_name, common_name })
+}
+
+// If a species were listed twice, the varieties under each entry would be let flower together.
+fn check_name(db: State, id: Str, botanical_name: Str) {
   for other_id, other in db.species.all().to_map() {
     if other_id != id and is_same_species(other.botanical_name, botanical_name) {
       fail calls.invalid(`{name} is already listed, and all its forms can cross.`, "botanical_name")
         .with_value("name", other.botanical_name)
     }
   }
-
-  db.species.put(id, Species { botanical_name, common_name })
 }

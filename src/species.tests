@@ -31,7 +31,7 @@ test "a species can't be listed twice, however it's written" with scenarios {
   })
 }
 
-pub fn rename_species(steward: TestClient, id: Text, botanical_name: Name) -> Text {
+fn rename_species(steward: TestClient, id: Text, botanical_name: Name) -> Text {
   was = copy steward.send(Server.species.list()).filter(it => it.id == id)[0].details
   _ = steward.send(Server.species.update(id, Edit.of(was, SpeciesDetails {
     ..was,
@@ -95,4 +95,14 @@ test "a grower sees the species, and can't change them" with scenarios, test_tab
     expect tab.is_visible("Zea mays") and tab.count(css("main button")) == 0
     expect add_species(rui, "Vicia faba", "Broad beans") fails e and e.kind is :forbidden
   })
+}
+
+test "a species that an earlier release listed twice can be edited, but not listed again" {
+  var db = State {}
+  db.species.put("a", Species { botanical_name: "Brassica oleracea", common_name: "Cabbages" })
+  db.species.put("b", Species { botanical_name: "Brassica-oleracea", common_name: "Kales" })
+  save(edit db, "b", SpeciesDetails { botanical_name: "Brassica-oleracea", common_name: "Couves" })
+  expect db.species.get("b")?.common_name == "Couves"
+  again = SpeciesDetails { botanical_name: "Brassica oleracea", common_name: "Couves" }
+  expect save(edit db, each("b", "c"), again) fails e and e.field == "botanical_name"
 }

@@ -2,7 +2,7 @@
 import text_search
 import unicode
 
-// They differ at most in case, in spacing and in characters that can't be seen.
+// They differ at most in case, spaces, punctuation and characters that can't be seen.
 pub fn is_same_name(a: Str, b: Str) -> Bool { name_key(a) == name_key(b) }
 
 // The genus and the epithet name a species, and the genus is often cut to its initial. What follows
@@ -17,16 +17,27 @@ pub fn is_same_species(a: Str, b: Str) -> Bool {
 }
 
 fn name_key(name: Str) -> Text {
-  visible = unicode.split_where(name, unicode.is_default_ignorable).join("")
-  unicode.words(unicode.name_key(visible)).join(" ")
+  unicode.name_key(unicode.split_where(name, c => is_unseen(c) or is_separator(c)).join(""))
 }
 
-// This drops accents, which Latin doesn't have, punctuation, and the "x" that marks a hybrid.
+// The second is a Braille cell with no dots.
+fn is_unseen(c: Char) -> Bool { unicode.is_default_ignorable(c) or c == '\u{2800}' }
+
+// Unicode doesn't count those last four as punctuation, but people type them for an apostrophe or
+// a hyphen.
+fn is_separator(c: Char) -> Bool {
+  label = unicode.category(c).label
+  label.starts_with("P") or label.starts_with("Z") or label == "Cc" or c is '´' | '`' | 'ʼ' | '−'
+}
+
+// This drops accents, which Latin doesn't have, and the "x" that marks a hybrid. Any punctuation
+// ends a word, even a hyphen.
 fn botanical_words(name: Str) -> List<Text> {
-  plain = text_search.fold(name_key(name))
+  visible = unicode.split_where(name, unicode.is_default_ignorable).join("")
+  plain = text_search.fold(unicode.name_key(visible))
   unicode
-    .split_where(plain, c => not unicode.is_word_char(c) and c != '-')
-    .filter(word => word is not "" | "-" | "x")
+    .split_where(plain, c => not unicode.is_word_char(c))
+    .filter(word => word is not "" | "x")
     .map(word => Text(word))
 }
 

@@ -139,7 +139,8 @@ fn save(edit db: State, id: Str, details: VarietyDetails, now: Moment) {
   }
 
   // Another species begins by waiting, which is for no time if nothing holds it up.
-  in_effect = db.varieties.get(id)?.species_id else species_id
+  was = db.varieties.get(id)
+  in_effect = was?.species_id else species_id
   waiting_species_id = if species_id != in_effect { some(species_id) } else { none }
   db.varieties.put(id, Variety {
     name,
@@ -150,14 +151,19 @@ fn save(edit db: State, id: Str, details: VarietyDetails, now: Moment) {
   })
 
   corrections.settle(edit db, today(now))
-  check_name(db, id)
+  check_name(db, id, was)
 }
 
 // A variety that was listed twice would be kept apart from itself. While a correction waits, it may
 // end up in either species.
-fn check_name(db: State, id: Str) {
+fn check_name(db: State, id: Str, was: Variety?) {
   variety = db.varieties.get(id) else panic("it has just been saved")
   for species_id in variety.species_ids() {
+    // An earlier release may have listed it twice, which is no reason to refuse other edits.
+    if was is some(saved) and saved.name == variety.name and saved.species_ids().has(species_id) {
+      continue
+    }
+
     siblings = db.varieties.all_with_key(it => it.species, species_id).to_map()
     if siblings.any(
       (other_id, other) => other_id != id and is_same_name(other.name, variety.name)

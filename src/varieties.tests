@@ -3,6 +3,7 @@ import server/scenarios { TestClient, day, move_clock }
 import ./main { play }
 import ./people { first_steward, invited }
 import ./species { add_species }
+import ./state { Species }
 import ./village { village }
 
 pub fn add_variety(
@@ -121,4 +122,24 @@ test "a variety shows its next turn, and then that a harvest may need recording"
     office.click("Save")
     expect office.count(css(".badge")) == 0
   })
+}
+
+test "a variety that an earlier release listed twice can be edited, but not listed again" {
+  var db = State {}
+  for (id, name, species_id) in [
+    ("a", "Roxa 2", "kale"), ("b", "Roxa2", "kale"), ("c", "Roxa2", "pea"),
+  ] {
+    db.species.put(species_id, Species { botanical_name: "Planta", common_name: "Plant" })
+    db.varieties.put(id, Variety {
+      name: Name.of(name) else panic("not a name"),
+      species_id,
+      harvest_year: 1950,
+      note: "",
+    })
+  }
+
+  edited = VarietyDetails { name: "Roxa2", species_id: "kale", harvest_year: 1960 }
+  save(edit db, "b", edited, Moment.epoch())
+  expect db.varieties.get("b")?.harvest_year == 1960
+  expect save(edit db, each("a", "c", "d"), edited, Moment.epoch()) fails e and e.field == "name"
 }
