@@ -6,6 +6,8 @@ import ./main { play }
 import ./reports { no_seed }
 import ./season_mail { mails_to }
 import ./seasons
+import ./state { HarvestYear }
+import ./varieties { VarietyDetails }
 import ./village { Village, date, days, two_gardens }
 
 // Penca in Eira is confirmed for April. Returns its id too.
@@ -223,18 +225,82 @@ test "a correction that's waiting keeps it from the other turn's later days, and
   })
 }
 
-test "a request for the added days then clashes, however old its seed" with scenarios {
+// Galega in Eira is confirmed for April, and it's the 28th. Returns its id too.
+fn newer_seed_in_flower() -> (Village, Text) {
+  var circle = two_gardens()
+  galega = circle.grant("Galega", "Eira", "04-01", "04-30")
+  circle.go_to("04-28")
+  (circle, galega)
+}
+
+fn would_take(from: Str, variety: Str, garden: Str) -> Text {
+  "From {date(from)} it would cross with {variety} in {garden}, which is proposed and has older seed."
+}
+
+test "it stops short of a proposed request whose seed is older" with scenarios {
   play(() => {
-    circle = two_gardens()
-    galega = circle.grant("Galega", "Eira", "03-01", "03-30")
-    penca = circle.ask("Penca", "Lameiro", "04-05", "04-30")
+    (circle, galega) = newer_seed_in_flower()
+    penca = circle.ask("Penca", "Lameiro", "05-06", "05-30")
+    for last in ["05-10", "05-06"] {
+      expect refusal(circle, circle.ana, galega, last) == would_take("05-06", "Penca", "Lameiro")
+    }
+
+    circle.lengthen(galega, "05-05")
+    expect circle.turn(penca).status is :proposed
+    circle.confirm(2027)
+    expect circle.turn(penca).status is :confirmed
+  })
+}
+
+test "that request can be in the next season" with scenarios {
+  play(() => {
+    var circle = two_gardens()
+    galega = circle.grant("Galega", "Eira", "12-01", "12-25")
+    _ = circle.ask("Penca", "Lameiro", "2028-01-05", "2028-01-31")
+    circle.go_to("12-20")
+    expect refusal(circle, circle.ana, galega, "2028-01-10")
+      == would_take("2028-01-05", "Penca", "Lameiro")
+  })
+}
+
+test "the refusal names the earliest day, whether that's confirmed or proposed" with scenarios {
+  play(() => {
+    (circle, galega) = newer_seed_in_flower()
+    (asked_from, why) = each(
+      ("05-09", would_take("05-09", "Penca", "Eira")),
+      ("05-10", would_cross("05-10", "Penca", "Lameiro")),
+      ("05-11", would_cross("05-10", "Penca", "Lameiro")),
+    )
+
+    _ = circle.grant("Penca", "Lameiro", "05-10", "05-30")
+    _ = circle.ask("Penca", "Eira", asked_from, "05-30")
+    expect refusal(circle, circle.ana, galega, "05-15") == why
+  })
+}
+
+test "a request for the added days then clashes, if its seed is as old or newer" with scenarios {
+  play(() => {
+    (circle, galega) = newer_seed_in_flower()
+    harvest_year: HarvestYear = each(2024, 2025)
+    circle.edit_variety("Penca", was => VarietyDetails { ..was, harvest_year })
+    penca = circle.ask("Penca", "Lameiro", "05-06", "05-30")
     (proposal, since) = (circle.proposal(2027), checkpoint())
-    circle.lengthen(galega, "04-05")
+    circle.lengthen(galega, "05-10")
     expect circle.reasons(penca) == [(galega, :confirmed)]
     expect circle.steward.send(Server.seasons.confirm(2027, proposal)) fails e
       and e.code == "changed_elsewhere"
     wait(20s)
     expect since.outgoing_calls("MAIL").is_empty()
+  })
+}
+
+test "older seed that already clashes doesn't stop it" with scenarios {
+  play(() => {
+    (circle, galega) = newer_seed_in_flower()
+    later = circle.grant("Galega", "Lameiro", "05-25", "05-31")
+    penca = circle.ask("Penca", "Lameiro", "05-06", "05-30")
+    circle.lengthen(galega, "05-10")
+    expect circle.reasons(penca) == [(galega, :confirmed), (later, :confirmed)]
   })
 }
 
