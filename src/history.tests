@@ -106,7 +106,7 @@ test "histories reach corrections that wait and take effect, and mail to a forme
 
 test "histories reach harvests that change the proposal, and corrections that take one away" {
   var rng = random.new(1), events = Set<Text>()
-  for _ in 0..16 {
+  for _ in 0..32 {
     var model = village_model()
     model.today = plus(model.today, days_to_december)
     for number in 1..=history_length {
@@ -139,7 +139,13 @@ test "histories reach turns that are lengthened again, or over requests, and som
       is_accepted = model.take_step(who, step, number.zero_pad(3))
       if step is :lengthen(seen, _) and before.entry(seen.id) is some(was) {
         var alone = Model { ..before, line: [was] }
-        if not is_accepted and alone.take_step(who, step, "") { events.add("would cross") }
+        var unasked = Model { ..before, line: before.held() }
+        if not is_accepted and unasked.take_step(who, step, "") {
+          events.add("older seed")
+        } else if not is_accepted and alone.take_step(who, step, "") {
+          events.add("would cross")
+        }
+
         if is_accepted and was.added_days > 0 { events.add("again") }
         if is_accepted and before.held().any(it => before.cross(was.wish, it.wish)) {
           events.add("holds up a correction")
@@ -153,7 +159,7 @@ test "histories reach turns that are lengthened again, or over requests, and som
   }
 
   expect events.keys().sorted()
-    == ["again", "holds up a correction", "proposal changes", "would cross"]
+    == ["again", "holds up a correction", "older seed", "proposal changes", "would cross"]
 }
 
 table kind_of(step: Step) -> Str {

@@ -273,7 +273,8 @@ fn Model.after(self, who: Person, step: Step, new_id: Text) -> Model? {
         entry.wish.period = Period { first: seen.period.first, last }
         entry.added_days += added.size
         if entry.added_days > 21 or seen.period.first.through(last).size > 366 { return none }
-        if not added.all(day => @is_free_on(day, entry.wish)) { return none }
+        taken = @goes_ahead_of(entry)
+        if not added.all(day => @is_free_on(day, entry.wish, taken)) { return none }
       }
     }
     :give_back(seen) => {
@@ -389,9 +390,15 @@ fn Model.may_ask(self, who: Person, wish: Wish, id: Text) -> Bool {
     and others.count(it => it.stage is :requested) < 50
 }
 
-fn Model.is_free_on(self, day: Date, wish: Wish) -> Bool {
+// What a turn can't be lengthened into.
+fn Model.goes_ahead_of(self, turn: Entry) -> List<Entry> {
+  years = @last_harvests()
+  @held() + @proposed().filter(it => it.seed_year(years) < turn.seed_year(years))
+}
+
+fn Model.is_free_on(self, day: Date, wish: Wish, taken: [Entry]) -> Bool {
   that_day = Wish { ..wish, period: Period { first: day, last: day } }
-  not @held().any(it => @cross(that_day, it.wish))
+  not taken.any(it => @cross(that_day, it.wish))
 }
 
 fn Model.may_start(self, period: Period) -> Bool {

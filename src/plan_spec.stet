@@ -2,7 +2,7 @@
 import time { Date }
 import ./crossing { Bloom }
 import ./harvest_spec { does_flower, last_harvest }
-import ./plan { Plan }
+import ./plan { Plan, current }
 import ./state { State, Turn, Variety }
 
 // No two held turns would cross, unless that's by a correction that's waiting.
@@ -170,6 +170,23 @@ spec fn has_a_better_rival(db: State, today: Date, request: Turn) -> Bool {
     db.turns.row(id) is some(rival)
       and turns_cross(db, request, rival)
       and (is_held(rival, today) or (is_waiting(rival, today) and goes_before(db, rival, request)))
+  }
+}
+
+// No confirmed turn gains a day on which it would cross with a proposed request whose seed is older.
+pub spec fn no_older_seed_loses_a_day(before: State, after: State, today: Date) -> Bool {
+  every i: Text {
+    every j: Text {
+      if before.turns.row(i) is some(was)
+          and was.stage is :confirmed
+          and after.turns.row(i) is some(turn)
+          and was.period.last < turn.period.last
+          and before.turns.row(j) is some(request)
+          and grants(current(before, today), j)
+          and has_older_seed(before, request, turn) {
+        not turns_cross(before, turn, request)
+      }
+    }
   }
 }
 

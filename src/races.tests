@@ -52,11 +52,13 @@ test "of two lengthenings and a confirmation for the same days, just one is save
   play(() => {
     driver = Driver()
     var model = village_model(), rng = random.new(seed)
-    galega = Wish { garden: "Eira", variety: "Couve-galega", period: days("03-01", "03-10") }
-    penca = Wish { garden: "Lameiro", variety: "Penca de Chaves", period: days("03-11", "03-20") }
-    model = race(driver, [model], [(:ana, :ask(galega))], edit rng)[0]
+    (own, other): (Text, Text) =
+      each(("Couve-galega", "Penca de Chaves"), ("Penca de Chaves", "Couve-galega"))
+    in_flower = Wish { garden: "Eira", variety: own, period: days("03-01", "03-10") }
+    next = Wish { garden: "Lameiro", variety: other, period: days("03-11", "03-20") }
+    model = race(driver, [model], [(:ana, :ask(in_flower))], edit rng)[0]
     model = race(driver, [model], [(:steward, :confirm(2027, model.to_confirm(2027)))], edit rng)[0]
-    model = race(driver, [model], [(:rui, :ask(penca))], edit rng)[0]
+    model = race(driver, [model], [(:rui, :ask(next))], edit rng)[0]
 
     (seen, proposal) = (model.held()[0].terms(), model.to_confirm(2027))
     steps: List<(Person, Step)> = [

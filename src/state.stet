@@ -191,6 +191,7 @@ pub State is saved_state.Stored {
     if not tx.skips_proof {
       proved require plan_spec.days_in_flower_stay_held(before, after, this_day)
       proved require plan_spec.no_added_day_crosses(before, after)
+      proved require plan_spec.no_older_seed_loses_a_day(before, after, this_day)
     }
 
     as_asked = rules.no_request_is_lengthened(before, after)
