@@ -3,13 +3,9 @@
 ## Open questions
 The ticket is silent on these. Each says what the app does today.
 
-1. **May a turn be lengthened into days on which it would cross with another confirmed turn?** It may
-   not, even if that's only by a correction that's waiting, since keeping varieties apart must always
-   hold. The refusal names the first such turn and day, and the grower can take the days before it.
-   A crop that flowers on regardless isn't on record, so the other turn isn't marked as crossed.
-2. **May a turn be lengthened over a request that isn't confirmed, even one with older seed?** It may,
-   since only confirmed turns hold days. The request then clashes with it, and stays in line. Its
-   growers see that in their turns, but as the ticket says, nobody is mailed.
+1. **Can two species differ only after a hyphen,** as "Opuntia ficus-indica" and "Opuntia
+   ficus-barbarica" do? They can't, since a hyphen counts as a space and only the first two words
+   count. Their varieties go under one species, which keeps them apart.
 
 ## Rules that must always hold
 
@@ -29,6 +25,7 @@ The ticket is silent on these. Each says what the app does today.
 - A confirmed turn is never displaced, moved or deleted, however old a later request's seed is. It
   ends only if a grower of that garden gives it back. A steward can list themselves there to do so.
 - Only a garden's growers lengthen its turns, and never by more than 21 days past what was confirmed.
+- No lengthening takes a day from a proposed request whose seed is older.
 - Lengthening only ever makes a turn's last day later. Its first day, garden and variety stay.
 - Whenever a turn is given back, everyone who grows in that garden, or did when it was confirmed, is
   mailed, apart from whoever gave it back. The mail names the turn and that person.
@@ -74,6 +71,11 @@ The ticket is silent on these. Each says what the app does today.
   its last. They choose a later last day, which takes effect at once, and nobody is mailed.
 - They can do it again, up to 21 days in all past the last day that was confirmed, while the turn
   lasts at most 366 days. The button stays when there's no day left to take, and the refusal says why.
+- It's refused if an added day would cross with a confirmed turn, or with a proposed request in any
+  season whose seed is older. The refusal names the earliest such day, its variety and garden, and
+  whether that's confirmed or proposed. If both begin on that day, it names the confirmed one.
+- Seed that's as old or newer doesn't stop it, and nor does a request that already clashes. Such a
+  request then clashes with it and stays in line, and its growers aren't mailed.
 - Only the added days have to be free. So a turn that has crossed, or that holds up a correction, can
   be lengthened if the other turn ends no later than it does.
 - It's refused if the turn has changed since the grower saw it.
@@ -122,9 +124,9 @@ The ticket is silent on these. Each says what the app does today.
   next, where it still keeps other varieties away.
 - Being neighbors goes both ways, and isn't passed on: a neighbor's neighbor is far enough.
 - Two species can't share the first two words of their botanical names, so "Brassica oleracea var.
-  acephala" is a variety of "Brassica oleracea" and not a species of its own. A hyphen counts as a
-  space, so "Opuntia ficus-indica" and "Opuntia ficus-barbarica" count as one. Other punctuation and
-  accents make no difference, and "B." stands for any genus with that initial.
+  acephala" is a variety of "Brassica oleracea" and not a species of its own. A hyphen or other
+  punctuation counts as a space, accents make no difference, and "B." stands for any genus with that
+  initial.
 - Two gardens, or two varieties of one species, can't have names that differ only in case, spaces,
   punctuation or characters that can't be seen. Accents tell them apart, but one that's typed by
   itself counts as an apostrophe.

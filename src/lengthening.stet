@@ -7,9 +7,8 @@ import ./access
 import ./correction_spec { cross_by, is_settled }
 import ./corrections { Correction }
 import ./crossing
-import ./harvests { last_harvests }
 import ./plan
-import ./plan_spec { is_held, turns_cross }
+import ./plan_spec { grants, has_older_seed, is_held, turns_cross }
 import ./requests { max_days }
 import ./state { State, Turn }
 import ./today { today }
@@ -72,21 +71,33 @@ fn lengthened(turn: Turn, last: Date) -> Turn {
 fn check_added_days(db: State, id: Text, was_last: Date, longer: Turn, this_day: Date) {
   claim succeeds == every other_id: Text {
     if db.turns.row(other_id) is some(other)
-        and is_held(other, this_day)
-        and was_last < other.period.last {
+        and was_last < other.period.last
+        and (is_held(other, this_day)
+          or (grants(plan.current(db, this_day), other_id) and has_older_seed(db, other, longer))) {
       not turns_cross(db, longer, other)
     }
   }
 
-  bloom = plan.bloom_of(db, last_harvests(db), id, longer)
-  later = plan.held_turns(db, this_day).filter(it => was_last < it.period.last)
-  clashes = crossing.clashes(bloom, later, db.neighbor_pairs())
+  current = plan.current(db, this_day)
+  bloom = plan.bloom_of(db, current.years, id, longer)
+  older = current.proposal.granted.filter(it => it.harvest_year < bloom.harvest_year)
+  later = (current.held + older).filter(it => was_last < it.period.last)
+  clashes = crossing.clashes(bloom, later, current.neighbors)
   other = crop_of(db, clashes.min_by(it => it.period.first) else return)
   first_added = was_last.plus_days(1) else panic("the other turn has a later day")
-  fail calls.invalid(
-    `From {day} it would cross with {variety} in {garden}, which has a confirmed turn.`,
-    "last",
-  )
+  refusal = if current.is_granted(other.id) {
+    calls.invalid(
+      `From {day} it would cross with {variety} in {garden}, which is proposed and has older seed.`,
+      "last",
+    )
+  } else {
+    calls.invalid(
+      `From {day} it would cross with {variety} in {garden}, which has a confirmed turn.`,
+      "last",
+    )
+  }
+
+  fail refusal
     .with_value("day", "{max(first_added, other.period.first)}")
     .with_value("variety", other.variety)
     .with_value("garden", other.garden)

@@ -328,6 +328,7 @@
   "text: Enter the year in full.": "Escreva o ano por inteiro.",
   "text: Enter whole grams, from 1 to 100,000.": "Indique gramas inteiros, de 1 a 100 000.",
   "text: From {day} it would cross with {variety} in {garden}, which has a confirmed turn.": "A partir de {day} cruzaria com {variety} em {garden}, que tem um turno confirmado.",
+  "text: From {day} it would cross with {variety} in {garden}, which is proposed and has older seed.": "A partir de {day} cruzaria com {variety} em {garden}, cujo pedido está proposto e tem semente mais antiga.",
   "text: It will keep trying.": "Vai continuar a tentar.",
   "text: Keep mine": "Manter o meu",
   "text: Keep this to 300 characters.": "Não passe dos 300 caracteres.",
