@@ -352,7 +352,7 @@ test "the form says why a day is refused, and a lost reply does no harm" with sc
       ("04-29", "Choose a day after the turn's last day."),
       ("04-30", "Choose a day after the turn's last day."),
       ("05-22", too_far),
-      ("05-10", would_cross("05-10", "Galega", "Lameiro")),
+      ("05-10", "From May 10 it would cross with Galega in Lameiro, which has a confirmed turn."),
     ] {
       save(tab, last)
       expect tab.texts(css(".field-error")) == [why]
@@ -396,6 +396,28 @@ test "a form that's left open past the last day says why it's refused" with scen
   })
 }
 
+test "the form names a proposed request, and writes its day as it does the others"
+    with scenarios, test_tabs {
+  play(() => {
+    (circle, _) = newer_seed_in_flower()
+    _ = circle.ask("Penca", "Lameiro", "05-06", "05-30")
+    tab = circle.ana.open_tab("/turns")
+    tab.click("Still flowering")
+    save(tab, "05-10")
+    expect tab.texts(css(".field-error"))
+      == ["From May 6 it would cross with Penca in Lameiro, which is proposed and has older seed."]
+    phone = circle.ana.open_tab("/turns?lang=pt", browser: "phone")
+    phone.click("Ainda em flor")
+    phone.type("Novo último dia", "2027-05-10")
+    phone.click("Guardar")
+    expect phone.texts(css("dialog small.muted"))
+      == ["No máximo 21 dias depois de 30 de abr., o último dia que foi confirmado."]
+    expect phone.texts(css(".field-error")) == [
+      "A partir de 6 de mai. cruzaria com Penca em Lameiro, cujo pedido está proposto e tem semente mais antiga.",
+    ]
+  })
+}
+
 test "it's in Portuguese too" with scenarios, test_tabs {
   play(() => {
     (circle, _) = april_turn("04-28")
@@ -405,7 +427,7 @@ test "it's in Portuguese too" with scenarios, test_tabs {
     tab.type("Novo último dia", "2027-05-10")
     tab.click("Guardar")
     expect tab.texts(css(".field-error"))
-      == ["A partir de 2027-05-10 cruzaria com Galega em Lameiro, que tem um turno confirmado."]
+      == ["A partir de 10 de mai. cruzaria com Galega em Lameiro, que tem um turno confirmado."]
     tab.type("Novo último dia", "2027-05-09")
     tab.click("Guardar")
     expect tab.has_text(css(".turn"), "Prolongado (terminava a 30")
