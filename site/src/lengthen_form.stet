@@ -1,7 +1,8 @@
 // Gives a turn that's still in flower a later last day.
-import calls { Seen }
+import calls { CallError, Seen }
 import locale
 import messages
+import time { Date }
 import widgets/toasts
 import ../../src/lengthening
 import ../../src/turns { ShownTurn, Terms }
@@ -15,7 +16,7 @@ pub view LengthenForm(turn: ShownTurn, seen: Seen<Terms>, on.close) {
   <FormDialog title={say(:title(@crop.variety))} on.close={on.close()}>
     <form
       on.submit={
-        await Server.lengthening.lengthen(seen, form)
+        await Server.lengthening.lengthen(seen, form) catch refusal { fail with_local_day(refusal) }
         toasts.show(say(:saved), kind: :success)
         on.close()
       }
@@ -32,6 +33,14 @@ pub view LengthenForm(turn: ShownTurn, seen: Seen<Terms>, on.close) {
       <FormButtons on.cancel={on.close()}/>
     </form>
   </FormDialog>
+}
+
+// The server doesn't know the reader's language, so it writes a day as "2027-05-06". The message
+// has been translated by now, and its day comes before any name.
+fn with_local_day(refusal: CallError) -> CallError {
+  day = refusal.message.words().list().filter_map(Date.parse).first() else return refusal
+  (before, after) = refusal.message.cut_text("{day}")
+  CallError { ..refusal, message: "{before}{locale.date(day, :month_and_day)}{after else ""}" }
 }
 
 table Say           | text: Literal? {
