@@ -1,9 +1,12 @@
-import server/scenarios { becomes_true, checkpoint, wait }
+import server/scenarios {
+  Behavior, Checkpoint, becomes_true, checkpoint, day, kill, set_peer, set_peer_behavior, start,
+  wait,
+}
 import ./main { play }
 import ./people { id_of }
 import ./season_mail { mails_to }
 import ./turns
-import ./village { two_gardens }
+import ./village { Village, two_gardens }
 
 test "a grower is told when a steward takes their place and gives their turn back" with scenarios {
   play(() => {
@@ -91,6 +94,51 @@ test "whatever fails, the growers are mailed just if the turn has been given bac
     } else {
       wait(1m)
       expect mails_to("ines", since).is_empty()
+    }
+  })
+}
+
+// Ana's turn is confirmed, `break_mail` is called, and the steward takes her place and gives it
+// back.
+fn given_back_while(break_mail: fn()) -> (Village, Checkpoint) {
+  circle = two_gardens()
+  seen = circle.seen(circle.grant("Penca", "Eira", "04-01", "04-30"))
+  since = checkpoint()
+  break_mail()
+  circle.set_growers("Eira", ["admin"])
+  circle.steward.send(Server.turns.give_back(seen))
+  (circle, since)
+}
+
+test "it goes once mail is back, after 80 hours or 29 days" with scenarios {
+  play(() => {
+    (_, since) = given_back_while(() => set_peer("smtp", :down))
+    wait(each(80h, day * 29))
+    if each(false, true) {
+      kill()
+      start([])
+    }
+
+    set_peer("smtp", :ok)
+    for _ in 0..2 {
+      wait(day)
+      expect mails_to("ana", since).size == 1
+    }
+  })
+}
+
+test "it goes once a full mailbox has room, and holds up nobody else's meanwhile" with scenarios {
+  play(() => {
+    is_full = Behavior { response: :status(552), path: "ana@example.com" }
+    var (circle, since) = given_back_while(() => set_peer_behavior("smtp", is_full))
+    wait(day * 3)
+    _ = circle.grant("Galega", "Lameiro", "04-01", "04-30")
+    expect mails_to("rui", since).size == 1 and mails_to("ana", since).is_empty()
+
+    set_peer("smtp", :ok)
+    for _ in 0..2 {
+      wait(day)
+      expect mails_to("ana", since).size == 1
     }
   })
 }
