@@ -30,6 +30,8 @@ The ticket is silent on these. Each says what the app does today.
 - Whenever a turn is given back, everyone who grows in that garden, or did when it was confirmed, is
   mailed, apart from whoever gave it back. The mail names the turn and that person.
 - Someone who is disabled, or no longer let in, gets no mail about turns, not even that one.
+- Mail about turns isn't given up before it has been tried for 30 days, whatever the relay answers.
+  One address that fails doesn't stop anyone else's mail.
 - The steward confirms only what the app proposes, and exactly the turns that were on their screen.
 - No turn is asked for or confirmed after its first day.
 
@@ -155,6 +157,7 @@ The ticket is silent on these. Each says what the app does today.
   that season, and those of any request in another season that clashes with a turn it has just
   confirmed. Each gets one mail, which names every clash of those requests. When there's nothing to
   confirm, someone who is passed over isn't mailed.
+- Mail about turns that an earlier release gave up in its last 30 days is tried again.
 - For a turn that an earlier release confirmed, its growers at the upgrade count as those for whom it
   was confirmed.
 - Inviting someone again, or letting them in, never lowers their role.

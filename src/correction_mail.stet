@@ -5,11 +5,10 @@ import time { Date }
 import server/backend { Tx }
 import server/jobs
 import ./corrections { Correction }
-import ./grower_mail { describe, describe_turn }
+import ./grower_mail { Letter, describe, describe_turn }
 import ./harvests
-import ./mail_settings
 import ./plan
-import ./state { State, Turn, database }
+import ./state { State, Turn }
 import ./today { today }
 
 // The mail is written when it's sent, and leaves out whatever has stopped being true.
@@ -62,17 +61,9 @@ fn flowered_turn(db: State, id: Text) -> Turn {
   db.turns.get(id) else panic("a turn that was confirmed is never removed")
 }
 
-// Sends them until the server stops. `account_mail` logs what's wrong with the settings.
-pub fn send_queued() {
-  (mailer, site_url) = (mail_settings.mailer(), mail_settings.site_url()) catch _ { return }
-  Notices {}.run_calls(database, :one_peer, job => {
-    (subject, lines) = summary(database.state(), job.value, today(Clock.now()))
-    grower_mail.send(mailer, site_url, job.value.grower_id, subject, lines)
-  })
-}
+pub fn send_queued() { grower_mail.send_queued(Notices {}, letter) }
 
-// Returns the mail's subject and its lines.
-fn summary(db: State, notice: Notice, this_day: Date) -> (Text, List<Text>) {
+fn letter(db: State, notice: Notice, this_day: Date) -> Letter {
   crossed = crossed_lines(db, notice, this_day)
   subject = if crossed.is_empty() {
     "Um turno seu cruzaria com outro / A turn of yours would cross with another"
@@ -87,7 +78,7 @@ fn summary(db: State, notice: Notice, this_day: Date) -> (Text, List<Text>) {
     lines.insert(0, heading(db, notice.correction))
   }
 
-  (subject, lines)
+  Letter { grower_id: notice.grower_id, subject, lines }
 }
 
 fn crossed_lines(db: State, notice: Notice, this_day: Date) -> List<Text> {

@@ -1,11 +1,11 @@
 // Tells a turn's growers that it has been given back, so that they don't let its crop flower.
 import json { Json }
+import time { Date }
 import server/backend { Tx }
 import server/jobs
 import ./account
-import ./grower_mail
-import ./mail_settings
-import ./state { State, Turn, database }
+import ./grower_mail { Letter }
+import ./state { State, Turn }
 
 data Notice { grower_id: Text, turn_id: Text, given_back_by: Text }
 
@@ -29,16 +29,13 @@ pub fn queue(db: State, edit tx: Tx, turn_id: Text, turn: Turn) {
   }
 }
 
-// Sends them until the server stops. `account_mail` logs what's wrong with the settings.
-pub fn send_queued() {
-  (mailer, site_url) = (mail_settings.mailer(), mail_settings.site_url()) catch _ { return }
-  Notices {}.run_calls(database, :one_peer, job => {
-    lines = summary(database.state(), job.value)
-    grower_mail.send(mailer, site_url, job.value.grower_id, subject, lines)
-  })
-}
+pub fn send_queued() { grower_mail.send_queued(Notices {}, letter) }
 
 const subject = "Um turno foi devolvido / A turn has been given back"
+
+fn letter(db: State, notice: Notice, _: Date) -> Letter {
+  Letter { grower_id: notice.grower_id, subject, lines: summary(db, notice) }
+}
 
 fn summary(db: State, notice: Notice) -> List<Text> {
   turn = db.turns.get(notice.turn_id) else panic("a turn that's given back is never removed")

@@ -2,16 +2,41 @@
 // each mail has both.
 import error
 import smtp
+import time { Date }
 import server/jobs
 import server/mail
+import server/rules { no_caller }
 import ../share/period { Period }
 import ./crossing { Bloom }
 import ./mail_settings { Mailer }
 import ./roles
 import ./state { State, Turn, database }
+import ./today { today }
+
+pub data Letter { grower_id: Text, subject: Text, lines: List<Text> }
+
+// Sends a queue's mail until the server stops. `write` is called at each try, with the day to go
+// by. `account_mail` logs what's wrong with the settings.
+pub fn send_queued<Q: jobs.Queue>(queue: Q, write: concurrent fn(State, Q.Value, Date) -> Letter) {
+  (mailer, site_url) = (mail_settings.mailer(), mail_settings.site_url()) catch _ { return }
+
+  // An earlier release gave up after three days, or at the first refusal.
+  if database.jobs().count_given_up(queue) > 0 {
+    database.change(no_caller(), (_, tx) => queue.retry_all_now(edit tx))
+  }
+
+  // No answer is taken as final, since a relay words a full mailbox as it does a bad address.
+  queue.run_calls(
+    database,
+    :one_peer,
+    job => send(mailer, site_url, write(database.state(), job.value, today(Clock.now()))),
+    options: jobs.Options { give_up: :not_ever },
+  )
+}
 
 // Sends nothing if there are no lines, or to someone who may no longer see the circle's turns.
-pub fn send(mailer: Mailer, site_url: Href, grower_id: Text, subject: Str, lines: [Text]) {
+fn send(mailer: Mailer, site_url: Href, letter: Letter) {
+  Letter { grower_id, subject, lines } = letter
   member = database.members().get(grower_id) else return
   if lines.is_empty() or not roles.is_in_the_circle(member) { return }
   address =

@@ -3,8 +3,7 @@ import json { Json }
 import time { Date }
 import server/jobs
 import server/rules { no_caller }
-import ./grower_mail { describe_turn }
-import ./mail_settings
+import ./grower_mail { Letter, describe_turn }
 import ./state { State, Turn, database }
 import ./today { lisbon, today }
 
@@ -56,16 +55,13 @@ fn days_ago(now: Moment, count: Int) -> Date {
   today(now).plus_days(-count) else panic("the calendar goes back further")
 }
 
-// Sends them until the server stops. `account_mail` logs what's wrong with the settings.
-pub fn send_queued() {
-  (mailer, site_url) = (mail_settings.mailer(), mail_settings.site_url()) catch _ { return }
-  Notices {}.run_calls(database, :one_peer, job => {
-    lines = summary(database.state(), job.value)
-    grower_mail.send(mailer, site_url, job.value.grower_id, subject, lines)
-  })
-}
+pub fn send_queued() { grower_mail.send_queued(Notices {}, letter) }
 
 const subject = "O que deu o seu turno? / What did your turn give?"
+
+fn letter(db: State, notice: Notice, _: Date) -> Letter {
+  Letter { grower_id: notice.grower_id, subject, lines: summary(db, notice) }
+}
 
 fn summary(db: State, notice: Notice) -> List<Text> {
   turn = db.turns.get(notice.turn_id) else panic("a turn that was confirmed is never removed")

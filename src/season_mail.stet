@@ -4,10 +4,9 @@ import time { Date }
 import server/backend { Tx }
 import server/jobs
 import ./crossing { Bloom }
-import ./grower_mail { describe }
-import ./mail_settings
+import ./grower_mail { Letter, describe }
 import ./plan
-import ./state { State, database }
+import ./state { State }
 import ./today { today }
 
 // The mail is written when it's sent, so it's never out of date by then.
@@ -46,17 +45,9 @@ pub fn queue(db: State, edit tx: Tx, year: Int, confirmed_ids: Set<Text>) {
   for _, notice in notices { Notices {}.add(edit tx, "", notice) }
 }
 
-// Sends them until the server stops. `account_mail` logs what's wrong with the settings.
-pub fn send_queued() {
-  (mailer, site_url) = (mail_settings.mailer(), mail_settings.site_url()) catch _ { return }
-  Notices {}.run_calls(database, :one_peer, job => {
-    (subject, lines) = summary(database.state(), job.value, today(Clock.now()))
-    grower_mail.send(mailer, site_url, job.value.grower_id, subject, lines)
-  })
-}
+pub fn send_queued() { grower_mail.send_queued(Notices {}, letter) }
 
-// Returns the mail's subject and its lines.
-fn summary(db: State, notice: Notice, this_day: Date) -> (Text, List<Text>) {
+fn letter(db: State, notice: Notice, this_day: Date) -> Letter {
   current = plan.current(db, this_day)
   confirmed = current.held.filter(it => not it.is_given_back and is_about(db, notice, it))
   passed_over = current.proposal.passed_over.filter(it => is_about(db, notice, it))
@@ -70,7 +61,8 @@ fn summary(db: State, notice: Notice, this_day: Date) -> (Text, List<Text>) {
 
   years =
     Set.of((confirmed + passed_over).map(it => "{it.period.season()}")).keys().sorted().join(", ")
-  ("Os seus turnos em {years} / Your turns in {years}", lines)
+  subject: Text = "Os seus turnos em {years} / Your turns in {years}"
+  Letter { grower_id: notice.grower_id, subject, lines }
 }
 
 fn is_about(db: State, notice: Notice, bloom: Bloom) -> Bool {
