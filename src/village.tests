@@ -123,6 +123,13 @@ pub fn Village.pass_days(edit self, count: Int) {
   @ines = signed_in("ines")
 }
 
+// The clock is that many days ahead for five seconds, and is then put right.
+pub fn Village.jolt_clock(edit self, count: Int) {
+  move_clock(day * count)
+  wait(5s)
+  @pass_days(-count)
+}
+
 pub fn Village.go_to(edit self, wanted_day: Str) {
   this_day = @steward.send(Server.seasons.current_day())
   @pass_days(date(wanted_day).day_number() - this_day.day_number())
