@@ -85,6 +85,11 @@ pub fn Driver.pass_days(edit self, edit model: Model, count: Int) {
   }
 }
 
+pub fn Driver.jolt_clock(edit self, edit model: Model, count: Int) {
+  model.jolt_clock(count)
+  @circle.jolt_clock(count)
+}
+
 // Returns none if the server refuses the step, and otherwise a new request's id, or "".
 pub fn Driver.take_step(self, who: Person, step: Step) -> Text? {
   @send(@client(who), step) catch CallError(refusal) {

@@ -32,6 +32,10 @@ test "the server agrees with a plain model through a long history" (seed: u32) w
       if reply is not none { check_mail(before, model, who, step, since) }
 
       if number % 10 == 0 { driver.pass_days(edit model, rng.between(1, 3)) }
+      if number % 30 == 15 {
+        driver.jolt_clock(edit model, one_of(edit rng, [1, 5, 20, 62, 366]))
+      }
+
       if number % 70 == 0 {
         kill()
         start([])
@@ -53,7 +57,34 @@ test "the server agrees with a plain model through a long history" (seed: u32) w
   })
 }
 
-// Otherwise the test above could go on passing with histories in which little happens.
+// The model only serves to draw likely steps here, since it doesn't say what they come to. The
+// driver fails at any 500.
+test "whatever is done while the clock is wrong, each season can then be confirmed" (seed: u32)
+    with scenarios {
+  set_time_limit(2m)
+  play(() => {
+    var driver = Driver(), model = village_model(), rng = random.new(seed)
+    for _ in 0..4 {
+      off_by = one_of(edit rng, [-366, -20, -3, 3, 20, 366])
+      for (count, step_count) in [(2, 40), (off_by, 15), (-off_by, 0)] {
+        driver.circle.pass_days(count)
+        model.pass_days(count)
+        for _ in 0..step_count {
+          (who, step) = draw_step(edit rng, model)
+          if driver.take_step(who, step) is some(id) { _ = model.take_step(who, step, id) }
+        }
+      }
+
+      for year in [2027, 2028] {
+        _ = model.take_step(:steward, :confirm(year, model.to_confirm(year)), "")
+        driver.circle.confirm(year)
+        expect driver.circle.proposal(year).value.is_empty()
+      }
+    }
+  })
+}
+
+// Otherwise the first test could go on passing with histories in which little happens.
 test "histories reach every status, reason and verdict, and each kind of step is accepted and refused" {
   var rng = random.new(1), statuses = Set<Status>(), reasons = Set<Reason>()
   var answers = Set<(Text, Bool)>(), verdicts = Set<Verdict>()

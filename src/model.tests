@@ -38,6 +38,7 @@ pub data Model {
   close: List<(Text, Text)>,
   corrections: List<Waiting> = [],
   line: List<Entry> = [],  // In the order in which they were asked for, or last moved.
+  reminded_early: List<Text> = [],  // By a clock that was ahead.
 }
 
 // What someone can ask the server to do. Each `seen` and `was` is what they had on their screen.
@@ -233,6 +234,12 @@ fn Model.settle(edit self) {
 pub fn Model.pass_days(edit self, count: Int) {
   @today = plus(@today, count)
   @settle()
+}
+
+// The clock is that many days ahead for a moment. Only reminders show that afterward.
+pub fn Model.jolt_clock(edit self, count: Int) {
+  due = @line.filter(it => it.is_granted() and plus(it.wish.period.last, 60) <= plus(@today, count))
+  @reminded_early += due.filter(it => it.report is none and @growers.get(it.wish.garden)?.size != 0).map(it => it.id)
 }
 
 // Returns whether the step is accepted. A new request is given `new_id`.
@@ -603,6 +610,7 @@ pub fn Model.reminders(self, to: Person, earlier: Date) -> List<List<Text>> {
   @finished()
     .filter(it => it.report is none and @grows(to, it.wish.garden))
     .filter(it => earlier < plus(it.wish.period.last, 60) <= @today)
+    .filter(it => not @reminded_early.has(it.id))
     .map(it => [
       "Sem relatório / Not reported: {in_words(it.wish)}",
       "Diga se guardou semente ou não. / Please say whether or not you saved seed.",

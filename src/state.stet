@@ -215,9 +215,10 @@ pub State is saved_state.Stored {
     proved require kept_in_line
 
     are_apart = rules.turns_stay_apart(before, after, this_day)
-    tx.guard_rule("varieties that would cross never flower together", are_apart)
 
-    // That guard never has to step in, since no mutation brings two such turns together.
+    // This is proved of any saved rows, so whatever a wrong clock left behind, it stops no change.
+    kept_apart = tx.keeps_rule("varieties that would cross never flower together", are_apart)
+    proved require kept_apart
     if not tx.skips_proof {
       proved require if plan_spec.are_apart(before, this_day) {
         plan_spec.are_apart(after, this_day)
