@@ -34,6 +34,7 @@ The ticket is silent on these. Each says what the app does today.
   One address that fails doesn't stop anyone else's mail.
 - The steward confirms only what the app proposes, and exactly the turns that were on their screen.
 - No turn is asked for or confirmed after its first day.
+- A clock that was wrong and is now right never stops a season from being confirmed.
 
 ### Harvests
 - A variety's last harvest is always the latest of its typed year and the harvests that count. Seed

@@ -3,7 +3,7 @@
 import time { Date }
 import ./corrections { Correction, is_blocked }
 import ./crossing { Bloom, Neighbors, crosses }
-import ./plan_spec { are_apart, cross_in_effect, is_held, is_of, lists_held, turns_cross }
+import ./plan_spec { are_together, is_held, is_of, lists_held, none_are_brought_together, turns_cross }
 import ./state { State, Variety }
 
 pub spec fn waits(db: State, correction: Correction) -> Bool {
@@ -69,7 +69,7 @@ pub spec fn held_ones_still_wait(before: State, after: State, today: Date) -> Bo
 // However many take effect at once, they bring no held turns together if none was held up.
 pub proof fn taking_effect_is_safe(before: State, after: State, today: Date) {
   require only_take_effect(before, after) and held_ones_still_wait(before, after, today)
-  claim if are_apart(before, today) { are_apart(after, today) }
+  claim none_are_brought_together(before, after, today)
 
   prove every i: Text {
     every j: Text {
@@ -78,14 +78,6 @@ pub proof fn taking_effect_is_safe(before: State, after: State, today: Date) {
   } by {
     no_new_crossing(before, after, today, i, j)
   }
-}
-
-spec fn are_together(db: State, today: Date, i: Text, j: Text) -> Bool {
-  db.turns.row(i) is some(a)
-    and db.turns.row(j) is some(b)
-    and is_held(a, today)
-    and is_held(b, today)
-    and cross_in_effect(db, a, b)
 }
 
 proof fn no_new_crossing(before: State, after: State, today: Date, i: Text, j: Text) {

@@ -13,7 +13,7 @@ import ./correction_spec {
 import ./crossing { Bloom, Neighbors, would_cross }
 import ./harvests { Crossing }
 import ./plan
-import ./plan_spec { are_apart }
+import ./plan_spec { none_are_brought_together }
 import ./state { State, database }
 import ./today { lisbon, today }
 import ./turns { Crop, crop_of }
@@ -107,12 +107,12 @@ pub fn held_up_by(db: State, correction: Correction, this_day: Date) -> List<(Bl
 // Puts into effect each one that nothing holds up. Call this after any change that may free one.
 pub fn settle(edit db: State, this_day: Date) {
   claim only_take_effect(old db, db) and is_settled(db, this_day)
-  claim if are_apart(old db, this_day) { are_apart(db, this_day) }
+  claim none_are_brought_together(old db, db, this_day)
 
   // A variety that leaves a species can free another correction, so this may take several rounds.
   loop {
     invariant only_take_effect(old db, db)
-    invariant if are_apart(old db, this_day) { are_apart(db, this_day) }
+    invariant none_are_brought_together(old db, db, this_day)
 
     ready = unblocked(db, this_day)
     if ready.is_empty() { return }

@@ -56,17 +56,19 @@ pub fn clashes(bloom: Bloom, others: [Bloom], neighbors: Neighbors) -> List<Bloo
   others.filter(other => would_cross(bloom, other, neighbors))
 }
 
-// Finds two that would cross, if there are any.
-pub fn find_pair(blooms: [Bloom], neighbors: Neighbors) -> (Bloom, Bloom)? {
-  claim (result is none) == (every a in blooms {
-    every b in blooms { not crosses(a, b, neighbors) }
-  })
-
-  for a in blooms {
-    for b in blooms {
-      if would_cross(a, b, neighbors) { return (copy a, copy b) }
+// The ids of each two that would cross, both ways round.
+pub fn pairs(blooms: [Bloom], neighbors: Neighbors) -> List<(Text, Text)> {
+  claim every (i, j) in result {
+    any a in blooms {
+      any b in blooms { a.id == i and b.id == j and crosses(a, b, neighbors) }
     }
   }
 
-  none
+  claim every a in blooms {
+    every b in blooms {
+      if crosses(a, b, neighbors) { result.has((a.id, b.id)) }
+    }
+  }
+
+  blooms.flat_map(a => clashes(a, blooms, neighbors).map(b => (a.id, b.id)))
 }

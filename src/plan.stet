@@ -6,8 +6,8 @@ import ./free_dates
 import ./harvest_spec { are_last_harvests }
 import ./harvests { Years, last_harvests, year_of }
 import ./plan_spec {
-  are_apart, is_bloom_of, favors_oldest_seed, grants, grants_no_clash, is_held, is_plan_of,
-  lists_held, lists_waiting, turns_cross,
+  are_together, is_bloom_of, favors_oldest_seed, grants, grants_no_clash, is_held, is_plan_of,
+  lists_held, lists_waiting, none_are_brought_together, turns_cross,
 }
 import ./planner { Proposal }
 import ./state { State, Turn }
@@ -71,12 +71,25 @@ pub fn Plan.free_period(self, request: Bloom, today: Date) -> Period? {
   free_dates.nearest(request, @held + @proposal.granted, @neighbors, today)
 }
 
-// Finds two held turns that would cross, going by the records without the corrections that wait.
-pub fn crossing_turns(db: State, today: Date) -> (Bloom, Bloom)? {
-  claim if result is none { are_apart(db, today) }
+// The ids of each two held turns that would cross, going by the records without the corrections
+// that wait. Only a clock that was wrong can leave any.
+pub fn crossing_turns(db: State, today: Date) -> List<(Text, Text)> {
+  claim every i: Text {
+    every j: Text { result.has((i, j)) == are_together(db, today, i, j) }
+  }
 
   held = held_turns(db, today).map(it => Bloom { ..it, waiting_species_id: none })
-  crossing.find_pair(held, db.neighbor_pairs_in_effect())
+  crossing.pairs(held, db.neighbor_pairs_in_effect())
+}
+
+// Whether `after` has no such turns that `before` didn't.
+pub fn keeps_apart(before: State, after: State, today: Date) -> Bool {
+  claim result == none_are_brought_together(before, after, today)
+
+  crossed = crossing_turns(after, today)
+  if crossed.is_empty() { return true }
+  already = crossing_turns(before, today)
+  crossed.all(pair => already.has(pair))
 }
 
 // Those that are confirmed or were given back in flower, and aren't over.

@@ -5,16 +5,20 @@ import ./harvest_spec { does_flower, last_harvest }
 import ./plan { Plan, current }
 import ./state { State, Turn, Variety }
 
-// No two held turns would cross, unless that's by a correction that's waiting.
-pub spec fn are_apart(db: State, today: Date) -> Bool {
+// Whether the turns that are saved under `i` and `j` are held and would cross, other than by a
+// correction that's waiting.
+pub spec fn are_together(db: State, today: Date, i: Text, j: Text) -> Bool {
+  db.turns.row(i) is some(a)
+    and db.turns.row(j) is some(b)
+    and is_held(a, today)
+    and is_held(b, today)
+    and cross_in_effect(db, a, b)
+}
+
+pub spec fn none_are_brought_together(before: State, after: State, today: Date) -> Bool {
   every i: Text {
     every j: Text {
-      if db.turns.row(i) is some(a)
-          and db.turns.row(j) is some(b)
-          and is_held(a, today)
-          and is_held(b, today) {
-        not cross_in_effect(db, a, b)
-      }
+      if are_together(after, today, i, j) { are_together(before, today, i, j) }
     }
   }
 }
@@ -202,7 +206,7 @@ pub proof fn confirming_is_safe(before: State, after: State, today: Date, plan: 
         and after.turns.row(id) == Turn { ..request, stage: :confirmed })
   }
 
-  claim if are_apart(before, today) { are_apart(after, today) }
+  claim none_are_brought_together(before, after, today)
   claim none_is_confirmed_to_cross(before, after, today)
   claim no_older_seed_loses(before, after, today)
 }

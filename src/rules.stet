@@ -117,7 +117,7 @@ pub fn turns_stay_apart(before: State, after: State, today: Date) -> Bool {
       before.varieties,
       (_, was, is_now) => was?.species_id == is_now?.species_id,
     )
-  is_harmless or plan.crossing_turns(after, today) is none
+  is_harmless or plan.keeps_apart(before, after, today)
 }
 
 fn confirms_or_lengthens(before: State, after: State) -> Bool {

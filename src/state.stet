@@ -214,16 +214,14 @@ pub State is saved_state.Stored {
     kept_in_line = tx.keeps_rule("a new or moved request goes to the back of the line", in_line)
     proved require kept_in_line
 
-    are_apart = rules.turns_stay_apart(before, after, this_day)
-
     // This is proved of any saved rows, so whatever a wrong clock left behind, it stops no change.
+    if not tx.skips_proof {
+      proved require plan_spec.none_are_brought_together(before, after, this_day)
+    }
+
+    are_apart = rules.turns_stay_apart(before, after, this_day)
     kept_apart = tx.keeps_rule("varieties that would cross never flower together", are_apart)
     proved require kept_apart
-    if not tx.skips_proof {
-      proved require if plan_spec.are_apart(before, this_day) {
-        plan_spec.are_apart(after, this_day)
-      }
-    }
 
     as_proposed = rules.only_the_proposal_is_confirmed(before, after, this_day)
     kept_as_proposed = tx.keeps_rule("only what's proposed is confirmed", as_proposed)

@@ -228,6 +228,21 @@ test "varieties that would cross can't be brought together" {
   expect confirming_both.contains(rule)
 }
 
+test "two that a wrong clock brought together stop no other turn, and excuse none" {
+  var before = circle()
+  before.neighbors.put(("ana", "ines"), true)
+  expect broken_from(
+    before,
+    "steward",
+    db => db.turns.put("older", turn("pigarro", "rui", :confirmed)),
+  ) == ""
+  expect broken_from(
+    before,
+    "steward",
+    db => db.turns.put("newer", turn("verdeal", "ana", :confirmed)),
+  ).contains("never flower together")
+}
+
 test "newer seed can't be confirmed in place of older" {
   expect broken_by("steward", db => db.turns.put("newer", turn("verdeal", "ana", :confirmed)))
     .contains("what's proposed")
