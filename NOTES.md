@@ -119,6 +119,10 @@ The ticket is silent on these. Each says what the app does today.
   shared day comes later, when a turn that had already crossed gets another to cross with, or when the
   mark goes because the correction is dropped or undone.
 
+## A clock that was wrong
+- Once it's right, reminders go when they're due. One that went early doesn't go again.
+- If an earlier release's clock was ahead, the reminders that it missed before the upgrade don't go.
+
 ## Other rules
 - Days are those of mainland Portugal.
 - Between seeds of one age, whoever asked first goes first. Changing a request's dates counts as

@@ -3,9 +3,10 @@ import json { Json }
 import time { Date }
 import server/jobs
 import server/rules { no_caller }
+import ./daily
 import ./grower_mail { Letter, describe_turn }
 import ./state { State, Turn, database }
-import ./today { lisbon, today }
+import ./today { today }
 
 const days_to_wait = 60
 
@@ -23,15 +24,24 @@ Notices is jobs.Queue {
 
 // Call this before serving.
 pub fn begin() {
-  if database.state().reminded_through is not none { return }
+  if database.state().has_let_off_finished { return }
   database.change(no_caller(), (db, tx) => let_off_finished(edit db, tx.now))
 }
 
-// Turns that finished when there were no reports get no reminder.
-fn let_off_finished(edit db: State, now: Moment) { db.reminded_through = days_ago(now, 1) }
+// Turns that finished when there were no reports get no reminder, and nor do those that an earlier
+// release reminded. If its day for those hasn't passed, that came from a clock that was ahead.
+fn let_off_finished(edit db: State, now: Moment) {
+  saved = db.reminded_through else days_ago(now, 1)
+  through = if saved < today(now) { saved } else { days_ago(now, days_to_wait) }
+  for (id, turn) in db.turns.all().to_list() {
+    if turn.flowers() and turn.period.last <= through { db.reminded.put(id, true) }
+  }
+
+  db.has_let_off_finished = true
+}
 
 pub fn queue_daily() {
-  jobs.daily(database, "remind growers to report", lisbon(), (db, tx) => {
+  daily.run((db, tx) => {
     for (turn_id, turn) in take_due(edit db, tx.now) {
       for grower_id in db.growers_of(turn.garden_id) {
         Notices {}.add(edit tx, "", Notice { grower_id, turn_id })
@@ -42,13 +52,20 @@ pub fn queue_daily() {
 
 // Returns the turns whose reminders have fallen due since the last call, however long ago that was.
 fn take_due(edit db: State, now: Moment) -> List<(Text, Turn)> {
-  done_through = db.reminded_through else panic("it's set before the server starts")
   due_through = days_ago(now, days_to_wait)
-  if due_through <= done_through { return [] }
-  db.reminded_through = due_through
-  db.turns.all().to_list().filter(((id, turn)) => {
-    turn.flowers() and done_through < turn.period.last <= due_through and not db.reports.has(id)
-  })
+  var due = List<(Text, Turn)>()
+  for (id, turn) in db.turns.all().to_list() {
+    if not turn.flowers() or due_through < turn.period.last {
+      // If only a clock that was ahead made it due, it may yet need one.
+      if db.reminded.get(id) == false { db.reminded.remove(id) }
+    } else if not db.reminded.has(id) {
+      is_needed = not db.reports.has(id) and not db.growers_of(turn.garden_id).is_empty()
+      db.reminded.put(id, is_needed)
+      if is_needed { due.push((id, turn)) }
+    }
+  }
+
+  due
 }
 
 fn days_ago(now: Moment, count: Int) -> Date {

@@ -2,6 +2,7 @@ import server/scenarios { Checkpoint, becomes_true, checkpoint, day, kill, move_
 import ./main { play }
 import ./reports { no_seed }
 import ./season_mail { mails_to }
+import ./state { Garden }
 import ./turns
 import ./village { Village, date, days, two_gardens }
 
@@ -87,22 +88,53 @@ test "it goes to each who grows in the garden by then" with scenarios {
   })
 }
 
-test "turns that had finished before the first start with reports get none" {
-  first_start = date("07-10").start_of_day() + 12h
+// Each turn has its last day as its id.
+fn turns_ending(last_days: [Str]) -> State {
   var db = State {}
-  for last in ["01-31", "07-09", "07-10", "07-11"] {
+  db.gardens.put("eira", Garden { name: "Eira", village: "Soajo", grower_ids: ["ana"] })
+  for last in last_days {
     db.turns.put(last, Turn {
-      garden_id: "",
+      garden_id: "eira",
       variety_id: "",
       period: days("01-01", last),
-      asked_at: first_start,
+      asked_at: Moment.epoch(),
       stage: :confirmed,
     })
   }
 
+  db
+}
+
+test "turns that had finished before the first start with reports get none" {
+  first_start = date("07-10").start_of_day() + 12h
+  var db = turns_ending(["01-31", "07-09", "07-10", "07-11"])
   let_off_finished(edit db, first_start)
   expect take_due(edit db, first_start + day).is_empty()
   expect take_due(edit db, first_start + day * 365).map(it => it.0) == ["07-10", "07-11"]
+}
+
+test "it goes on from where an earlier release was, even if that one's clock had been ahead" {
+  upgrade = date("07-10").start_of_day() + 12h
+  var db = turns_ending(["01-31", "05-11", "05-12", "08-31"])
+  db.reminded_through = date(each("05-11", "2028-01-01"))
+  let_off_finished(edit db, upgrade)
+  expect take_due(edit db, upgrade).is_empty()
+  expect take_due(edit db, upgrade + day).map(it => it.0) == ["05-12"]
+  expect take_due(edit db, upgrade + day * 365).map(it => it.0) == ["08-31"]
+}
+
+test "a wrong clock doesn't repeat a reminder, or use up one that it didn't send" with scenarios {
+  play(() => {
+    var (circle, penca, since) = april_turn()
+    circle.go_to("05-10")
+    circle.ana.send(Server.reports.add(penca, no_seed))
+    circle.jolt_clock(366)
+    circle.ana.send(Server.reports.withdraw(circle.seen_report(penca)))
+    expect mails_by(edit circle, "06-28", since) == 0
+    expect mails_by(edit circle, "06-29", since) == 1
+    circle.jolt_clock(each(-366, 366))
+    expect mails_by(edit circle, "06-30", since) == 1
+  })
 }
 
 test "whatever fails at that midnight, the reminder goes" with scenarios {

@@ -136,7 +136,12 @@ pub type State {
   pub confirmed_for: store.Table<Text, List<Text>> = store.Table(),
   pub reports: store.Table<Text, Report> = store.Table(),  // by turn id
 
-  // A turn whose last day is this or earlier has had its reminder to report, or gets none.
+  // By turn id, once its reminder to report has fallen due. The value is false if there was no need
+  // of one, or nobody to send it to.
+  pub reminded: store.Table<Text, Bool> = store.Table(),
+  pub has_let_off_finished: Bool = false,  // See `reminder_mail.begin`.
+
+  // An earlier release had reminded each turn whose last day was this or earlier.
   pub reminded_through: Date? = none,
 }
 
@@ -172,6 +177,8 @@ pub State is saved_state.Stored {
       turns: _,
       confirmed_for: _,
       reports: _,
+      reminded: _,
+      has_let_off_finished: _,
       reminded_through: _,
     } = after
 
