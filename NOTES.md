@@ -12,7 +12,7 @@ The ticket is silent on these. Each says what the app does today.
 ### Turns
 - Different varieties of one species never hold turns on the same day, in one garden or in two
   neighboring ones, unless they were confirmed before a correction that's now waiting for them. The
-  same variety may. A turn includes its first day and its last.
+  same variety may. Only a wrong clock can let that correction take effect first, as below. A turn includes its first day and its last.
 - While a steward's correction stands, even one that's waiting, nothing is proposed or confirmed
   that would cross by it, and no turn gains a day on which it would.
 - No correction moves, shortens or ends a confirmed turn.
@@ -120,7 +120,14 @@ The ticket is silent on these. Each says what the app does today.
   mark goes because the correction is dropped or undone.
 
 ## A clock that was wrong
-- Once it's right, reminders go when they're due. One that went early doesn't go again.
+- Within moments of its being right, a correction that took effect too early waits again, even one
+  that was made meanwhile. Nobody is mailed.
+- A variety keeps its new species if the old one has been removed, or if turns have since been
+  confirmed that would cross in the old one. An earlier release didn't save the old one at all. If its
+  turns are in two gardens, it's then those gardens' being close that's listed as waiting.
+- After a clock that was behind, a correction that had taken effect can wait again, for turns that
+  cross both by it and by another that's waiting.
+- Reminders go when they're due. One that went early doesn't go again.
 - If an earlier release's clock was ahead, the reminders that it missed before the upgrade don't go.
 
 ## Other rules

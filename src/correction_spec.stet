@@ -42,9 +42,19 @@ pub spec fn is_settled(db: State, today: Date) -> Bool {
   }
 }
 
+pub spec fn differ_only_in_corrections(before: State, after: State) -> Bool {
+  identical(after, State {
+    ..before,
+    neighbors: after.neighbors,
+    varieties: after.varieties,
+    close_since: after.close_since,
+    former_species: after.former_species,
+  })
+}
+
 // Nothing has changed, except that corrections which were waiting may have taken effect.
 pub spec fn only_take_effect(before: State, after: State) -> Bool {
-  identical(after, State { ..before, neighbors: after.neighbors, varieties: after.varieties })
+  differ_only_in_corrections(before, after)
     and (every pair: (Text, Text) {
       after.neighbors.row(pair) == before.neighbors.row(pair)
         or (before.neighbors.row(pair) == false and after.neighbors.row(pair) == true)

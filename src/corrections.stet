@@ -4,19 +4,20 @@ import calls
 import json { Json }
 import time { Date }
 import server/backend { Now, Staff, Tx, User }
-import server/jobs
 import ./access
 import ./correction_spec {
   blocked_means_held_up, held_ones_still_wait, is_held_up, is_settled, only_take_effect,
   taking_effect_is_safe, waits,
 }
 import ./crossing { Bloom, Neighbors, would_cross }
+import ./daily
 import ./harvests { Crossing }
 import ./plan
 import ./plan_spec { none_are_brought_together }
-import ./state { State, database }
-import ./today { lisbon, today }
+import ./state { FormerSpecies, State }
+import ./today { today }
 import ./turns { Crop, crop_of }
+import ./wrong_clock
 
 // `close` has the gardens' ids, with the lower first.
 pub type Correction = close(pair: (Text, Text)) | species(variety_id: Text, species_id: Text)
@@ -109,6 +110,8 @@ pub fn settle(edit db: State, this_day: Date) {
   claim only_take_effect(old db, db) and is_settled(db, this_day)
   claim none_are_brought_together(old db, db, this_day)
 
+  dated = depending_on_the_date(db)
+
   // A variety that leaves a species can free another correction, so this may take several rounds.
   loop {
     invariant only_take_effect(old db, db)
@@ -120,6 +123,7 @@ pub fn settle(edit db: State, this_day: Date) {
     for correction in ready {
       invariant only_take_effect(start, db) and held_ones_still_wait(start, db, this_day)
 
+      if dated.has(correction) { note_day(edit db, correction, this_day) }
       take_effect(edit db, correction)
     }
 
@@ -129,7 +133,10 @@ pub fn settle(edit db: State, this_day: Date) {
 
 // Turns end at midnight. If this runs late, a correction just goes on counting as it did.
 pub fn settle_daily() {
-  jobs.daily(database, "settle corrections", lisbon(), (db, tx) => settle(edit db, today(tx.now)))
+  daily.run((db, tx) => {
+    wrong_clock.undo_early_corrections(edit db, today(tx.now))
+    settle(edit db, today(tx.now))
+  })
 }
 
 fn waiting(db: State) -> List<Correction> {
@@ -168,6 +175,15 @@ fn unblocked(db: State, this_day: Date) -> List<Correction> {
   all_waiting.filter(it => not is_blocked(it, held, neighbors))
 }
 
+// The waiting ones that some turns cross by, even turns that the clock says are over.
+fn depending_on_the_date(db: State) -> List<Correction> {
+  all_waiting = waiting(db)
+  if all_waiting.is_empty() { return [] }
+  flowering = plan.blooms(db, harvests.last_harvests(db), turn => turn.flowers())
+  neighbors = db.neighbor_pairs()
+  all_waiting.filter(it => is_blocked(it, flowering, neighbors))
+}
+
 // Whether two of the held turns would cross by it. The other waiting corrections count too, so two
 // turns that cross only by two corrections hold up both.
 pub fn is_blocked(correction: Correction, held: [Bloom], neighbors: Neighbors) -> Bool {
@@ -197,6 +213,16 @@ pub fn Correction.brings_near(self, turn: Bloom) -> Bool {
   match self {
     :close((_, garden_id)) => turn.garden_id == garden_id
     :species(_, species_id) => turn.is_of(species_id)
+  }
+}
+
+fn note_day(edit db: State, correction: Correction, this_day: Date) {
+  match correction {
+    :close(pair) => db.close_since.put(pair, this_day)
+    :species(variety_id, _) => {
+      species_id = db.varieties.get(variety_id)?.species_id else panic("its correction is waiting")
+      db.former_species.put(variety_id, FormerSpecies { species_id, until: this_day })
+    }
   }
 }
 

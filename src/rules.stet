@@ -3,20 +3,26 @@ import time { Date }
 import ./plan
 import ./state { Report, State, Turn, Variety }
 
-// The records don't change, except that a correction which was waiting may take effect.
-pub fn corrections_only_take_effect(before: State, after: State) -> Bool {
+// The records don't change, except that a correction which was waiting may take effect, and one
+// that took effect by a clock that was ahead may wait again.
+pub fn corrections_only_follow_the_date(before: State, after: State, today: Date) -> Bool {
   after.species.all_changes(before.species, (_, _, _) => false)
-    and after.varieties.all_changes(before.varieties, (_, was, is_now) => {
-      was is some(variety)
-        and variety.waiting_species_id is some(species_id)
-        and is_now == Variety { ..variety, species_id, waiting_species_id: none }
+    and after.varieties.all_changes(before.varieties, (id, was, is_now) => {
+      variety = was else return false
+      chosen = variety.chosen_species_id()
+      is_now == Variety { ..variety, species_id: chosen, waiting_species_id: none }
+        or (before.former_species.get(id) is some(former)
+          and today < former.until
+          and is_now == Variety { ..variety, species_id: former.species_id, waiting_species_id: chosen })
     })
     and after.gardens.all_changes(before.gardens, (_, _, _) => false)
     and after.addresses.all_changes(before.addresses, (_, _, _) => false)
-    and after.neighbors.all_changes(
-      before.neighbors,
-      (_, was, is_now) => was == false and is_now == true,
-    )
+    and after.neighbors.all_changes(before.neighbors, (pair, was, is_now) => {
+      if was is none or is_now is none { return false }
+      is_now == true
+        or (before.close_since.get(pair) is some(since) and today < since)
+        or not plan.crossing_turns(before, today).is_empty()
+    })
 }
 
 // A steward can confirm or decline a request as it stands. Any other change is for its growers.

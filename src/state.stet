@@ -40,6 +40,12 @@ pub fn Variety.species_ids(self) -> List<Text> {
   if @waiting_species_id is some(id) { [@species_id, id] } else { [@species_id] }
 }
 
+// What a steward last chose, even if that correction is waiting.
+pub fn Variety.chosen_species_id(self) -> Text { @waiting_species_id else @species_id }
+
+// A variety's species until the day on which a correction took effect.
+pub data FormerSpecies { species_id: Text, until: Date }
+
 pub data VarietyIndexes { species: store.Index<Text> }
 
 pub VarietyIndexes is store.Indexes<Text, Variety> {
@@ -129,6 +135,11 @@ pub type State {
   // Each pair of gardens that are close, with the lower id first. The value is false while that's a
   // correction that's waiting, and true once it has taken effect.
   pub neighbors: store.Table<(Text, Text), Bool> = store.Table(),
+
+  // When each correction that any turns crossed by took effect, in case the clock was ahead.
+  pub close_since: store.Table<(Text, Text), Date> = store.Table(),
+  pub former_species: store.Table<Text, FormerSpecies> = store.Table(),  // by variety id
+
   pub turns: store.Table<Text, Turn, store.InMemory, TurnIndexes> = store.Table(),
 
   // By turn id, who grew in its garden when it was confirmed. A row is only added when the garden
@@ -174,6 +185,8 @@ pub State is saved_state.Stored {
       gardens: _,
       addresses: _,
       neighbors: _,
+      close_since: _,
+      former_species: _,
       turns: _,
       confirmed_for: _,
       reports: _,
@@ -187,7 +200,7 @@ pub State is saved_state.Stored {
     only_own_name = names.all_changes(before.names, (member_id, _, _) => member_id == tx.user_id)
     tx.guard_rule("only a steward can set someone else's name", only_own_name or is_steward)
 
-    by_steward = is_steward or rules.corrections_only_take_effect(before, after)
+    by_steward = is_steward or rules.corrections_only_follow_the_date(before, after, this_day)
     kept_by_steward = tx.keeps_rule("only a steward changes the circle's records", by_steward)
     proved require kept_by_steward
 

@@ -110,6 +110,20 @@ test "anyone's change may put a waiting correction into effect, but not make or 
   expect broken.contains("the circle's records")
 }
 
+test "anyone's change may make one wait again, but only if it took effect after today" {
+  (since, is_early) = each(("03-02", true), ("03-01", false))
+  var before = circle()
+  before.close_since.put(("ana", "rui"), date(since))
+  before.former_species.put("verdeal", FormerSpecies { species_id: "bean", until: date(since) })
+  undone = Variety { ..variety("bean", 2026), waiting_species_id: "maize" }
+  expect (broken_from(before, "", db => db.neighbors.put(("ana", "rui"), false)) == "") == is_early
+  expect (broken_from(before, "", db => db.varieties.put("verdeal", undone)) == "") == is_early
+  wrong =
+    each(Variety { ..undone, species_id: "kale" }, Variety { ..undone, waiting_species_id: none })
+  expect broken_from(before, "", db => db.varieties.put("verdeal", wrong))
+    .contains("the circle's records")
+}
+
 test "only a garden's growers ask for it, and only a steward decides" {
   rule = "only a steward decides"
   expect broken_by("rui", db => db.turns.put("new", new_request("penca", "rui"))) == ""

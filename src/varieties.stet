@@ -124,8 +124,8 @@ export mutation remove(_: Staff, edit db: State, id: Text, seen: Seen<VarietyDet
 }
 
 fn details_of(saved: Variety) -> VarietyDetails {
-  Variety { name, species_id, harvest_year, note, waiting_species_id } = saved
-  VarietyDetails { name, species_id: waiting_species_id else species_id, harvest_year, note }
+  Variety { name, harvest_year, note, .. } = saved
+  VarietyDetails { name, species_id: saved.chosen_species_id(), harvest_year, note }
 }
 
 fn save(edit db: State, id: Str, details: VarietyDetails, now: Moment) {

@@ -1,0 +1,52 @@
+// A clock that's ahead lets corrections take effect while their turns are still to come. This
+// undoes that once it's right.
+import time { Date }
+import ./correction_spec { differ_only_in_corrections }
+import ./plan
+import ./plan_spec { none_are_brought_together }
+import ./state { State, Variety }
+
+// Some may then have nothing to wait for, so settle them before saving.
+pub fn undo_early_corrections(edit db: State, this_day: Date) {
+  claim differ_only_in_corrections(old db, db) and none_are_brought_together(old db, db, this_day)
+
+  undo_closeness(edit db, this_day)
+
+  // Turns may since have been confirmed that would cross in a variety's former species.
+  var trial = copy db
+  undo_species(edit trial, this_day)
+  if plan.keeps_apart(db, trial, this_day) { db = trial }
+
+  // That leaves those, and any that an earlier release let take effect without saving the day.
+  for (id, other_id) in plan.crossing_turns(db, this_day) {
+    make_wait(edit db, (garden_of(db, id), garden_of(db, other_id)))
+  }
+}
+
+fn undo_closeness(edit db: State, this_day: Date) {
+  for (pair, since) in db.close_since.all().to_list() {
+    if since <= this_day { continue }
+    db.close_since.remove(pair)
+    make_wait(edit db, pair)
+  }
+}
+
+fn make_wait(edit db: State, pair: (Text, Text)) {
+  if db.neighbors.has(pair) { db.neighbors.put(pair, false) }
+}
+
+fn undo_species(edit db: State, this_day: Date) {
+  for (id, former) in db.former_species.all().to_list() {
+    if former.until <= this_day { continue }
+    db.former_species.remove(id)
+    variety = db.varieties.get(id) else panic("a turn's variety exists")
+    (species_id, chosen) = (former.species_id, variety.chosen_species_id())
+    if species_id != chosen and db.species.has(species_id) {
+      db.varieties.put(id, Variety { ..variety, species_id, waiting_species_id: chosen })
+    }
+  }
+}
+
+fn garden_of(db: State, turn_id: Text) -> Text {
+  db.turns.get(turn_id)?.garden_id else panic("it has just been listed")
+}

@@ -1,0 +1,156 @@
+// The server's clock is wrong for a while, and is then put right.
+import server/scenarios { checkpoint, day, kill, move_clock, start, wait }
+import ./corrections { closeness }
+import ./main { play }
+import ./season_mail { mails_to }
+import ./state { State, Turn, Variety }
+import ./village { Village, date, days, two_gardens }
+
+// Penca in Eira and a turn in Lameiro are confirmed, which `correct` makes cross.
+fn two_turns(is_of_species: Bool) -> Village {
+  circle = two_gardens(are_close: is_of_species)
+  _ = circle.grant("Penca", "Eira", "04-01", "04-30")
+  _ = circle.grant(if is_of_species { "Nabiça" } else { "Galega" }, "Lameiro", "04-15", "05-15")
+  circle
+}
+
+fn correct(circle: Village, is_of_species: Bool) {
+  if is_of_species {
+    circle.set_species("Nabiça", "Cabbages")
+  } else {
+    circle.set_close("Eira", "Lameiro")
+  }
+
+  wait(5s)
+}
+
+fn waiting_correction(is_of_species: Bool) -> Village {
+  circle = two_turns(is_of_species)
+  correct(circle, is_of_species)
+  circle
+}
+
+test "after a clock that was a year ahead, a season can be confirmed" with scenarios {
+  play(() => {
+    var circle = waiting_correction(each(false, true))
+    circle.jolt_clock(366)
+    expect circle.turn(circle.grant("Nabo", "Eira", "06-01", "06-30")).status is :confirmed
+  })
+}
+
+test "a correction then waits as before, until its turns no longer cross" with scenarios {
+  play(() => {
+    is_of_species = each(false, true)
+    var circle = waiting_correction(is_of_species)
+    listed = circle.rui.send(Server.corrections.list())
+    expect listed.map(it => it.turns.size) == [2]
+    circle.jolt_clock(366)
+    expect circle.rui.send(Server.corrections.list()) == listed
+    expect closeness(circle) == if is_of_species { "close" } else { "waiting" }
+    expect circle.variety("Nabiça").species == "Turnips"
+
+    circle.go_to("04-30")
+    expect circle.rui.send(Server.corrections.list()).size == 1
+    circle.go_to("05-01")
+    expect circle.rui.send(Server.corrections.list()).is_empty() and closeness(circle) == "close"
+    expect circle.variety("Nabiça").species == if is_of_species { "Cabbages" } else { "Turnips" }
+  })
+}
+
+test "it does if the clock was behind, or was put right while the server was off" with scenarios {
+  play(() => {
+    var circle = waiting_correction(each(false, true))
+    (listed, off_by) = (circle.rui.send(Server.corrections.list()), each(-366, 366))
+    circle.pass_days(off_by)
+    kill()
+    move_clock(day * -off_by)
+    start([])
+    circle.pass_days(0)
+    expect circle.rui.send(Server.corrections.list()) == listed
+  })
+}
+
+test "one that's made while the clock is ahead waits once it's right" with scenarios {
+  play(() => {
+    is_of_species = each(false, true)
+    var circle = two_turns(is_of_species)
+    circle.pass_days(366)
+    correct(circle, is_of_species)
+    expect circle.rui.send(Server.corrections.list()).is_empty()
+    circle.pass_days(-366)
+    expect circle.rui.send(Server.corrections.list()).map(it => it.turns.size) == [2]
+    expect closeness(circle) == if is_of_species { "close" } else { "waiting" }
+  })
+}
+
+test "one that took effect in its time stays so after a clock that was behind" with scenarios {
+  play(() => {
+    var circle = waiting_correction(each(false, true))
+    circle.go_to("05-02")
+    circle.jolt_clock(-20)
+    expect circle.rui.send(Server.corrections.list()).is_empty()
+  })
+}
+
+test "two that hold each other up both wait again" with scenarios {
+  play(() => {
+    var circle = waiting_correction(true)
+    circle.set_species("Penca", "Turnips")
+    listed = circle.rui.send(Server.corrections.list())
+    circle.jolt_clock(366)
+    expect listed.size == 2 and circle.rui.send(Server.corrections.list()) == listed
+  })
+}
+
+test "a variety doesn't go back to a species in which it would now cross" with scenarios {
+  play(() => {
+    var circle = waiting_correction(true)
+    circle.pass_days(366)
+    for variety in ["Nabo", "Nabiça"] {
+      _ = circle.grant(variety, "Eira", "2028-04-01", "2028-04-30")
+    }
+
+    circle.pass_days(-366)
+    expect circle.variety("Nabiça").species == "Cabbages" and closeness(circle) == "waiting"
+    expect circle.turn(circle.grant("Nabo", "Eira", "06-01", "06-30")).status is :confirmed
+  })
+}
+
+test "a later turn's reminder then goes once, when it's due" with scenarios {
+  play(() => {
+    var circle = two_gardens()
+    circle.jolt_clock(366)
+    _ = circle.grant("Nabo", "Eira", "06-01", "06-30")
+    since = checkpoint()
+    for (this_day, count) in [("08-28", 0), ("08-29", 1), ("2028-03-02", 1)] {
+      circle.go_to(this_day)
+      wait(20s)
+      expect mails_to("ana", since).size == count
+    }
+  })
+}
+
+test "gardens that an earlier release made close too early wait again" {
+  var db = State {}
+  for (id, garden_id) in [("penca", "eira"), ("galega", "lameiro")] {
+    db.varieties.put(id, Variety {
+      name: "A cabbage",
+      species_id: "kale",
+      harvest_year: 2020,
+      note: "",
+    })
+
+    db.turns.put(id, Turn {
+      garden_id,
+      variety_id: id,
+      period: days("04-01", "04-30"),
+      asked_at: Moment.epoch(),
+      stage: :confirmed,
+    })
+  }
+
+  db.neighbors.put(("eira", "lameiro"), true)
+  (this_day, is_in_effect) = each(("04-30", false), ("05-01", true))
+  undo_early_corrections(edit db, date(this_day))
+  expect db.neighbors.all().to_list() == [(("eira", "lameiro"), is_in_effect)]
+}
