@@ -1,8 +1,8 @@
 // Every kind of mail about turns, through drawn trouble with the relay.
 import random { Rng }
 import server/scenarios {
-  Behavior, Checkpoint, PeerResponse, checkpoint, day, kill, set_peer, set_peer_behavior, start,
-  wait,
+  Behavior, Checkpoint, PeerResponse, checkpoint, day, kill, move_clock, set_peer,
+  set_peer_behavior, start, wait,
 }
 import ./main { play }
 import ./season_mail { mails_to }
@@ -76,5 +76,21 @@ test "whatever the relay answers for one address, the others' mail goes at once"
     since = cause_every_kind(() => set_peer_behavior("smtp", trouble))
     wait(20s)
     expect kinds_mailed("rui", since) == every_kind and kinds_mailed("ana", since).is_empty()
+  })
+}
+
+test "a clock that's a year ahead for a while loses no mail that's waiting" with scenarios {
+  play(() => {
+    since = cause_every_kind(() => set_peer("smtp", :down))
+    move_clock(day * 366)
+    wait(5s)
+    if each(false, true) { set_peer("smtp", :ok) }
+    wait(15m)
+    move_clock(day * -366)
+    set_peer("smtp", :ok)
+    wait(day, jumps: 20)
+
+    // The other turns' reminders have gone early.
+    expect Set.of(kinds_mailed("ana", since)).keys() == every_kind
   })
 }
