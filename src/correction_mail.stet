@@ -10,6 +10,7 @@ import ./harvests
 import ./plan
 import ./state { State, Turn }
 import ./today { today }
+import ./wrong_clock
 
 // The mail is written when it's sent, and leaves out whatever has stopped being true.
 data Notice {
@@ -63,7 +64,9 @@ fn flowered_turn(db: State, id: Text) -> Turn {
 
 pub fn send_queued() { grower_mail.send_queued(Notices {}, letter) }
 
-fn letter(db: State, notice: Notice, this_day: Date) -> Letter {
+fn letter(saved: State, notice: Notice, this_day: Date) -> Letter {
+  // The correction may have taken effect on a later day than the mail goes by.
+  db = wrong_clock.as_of(copy saved, this_day)
   crossed = crossed_lines(db, notice, this_day)
   subject = if crossed.is_empty() {
     "Um turno seu cruzaria com outro / A turn of yours would cross with another"

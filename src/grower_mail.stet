@@ -29,9 +29,19 @@ pub fn send_queued<Q: jobs.Queue>(queue: Q, write: concurrent fn(State, Q.Value,
   queue.run_calls(
     database,
     :one_peer,
-    job => send(mailer, site_url, write(database.state(), job.value, today(Clock.now()))),
+    job => send(
+      mailer,
+      site_url,
+      write(database.state(), job.value, day_for(job.added_at, Clock.now())),
+    ),
     options: jobs.Options { give_up: :not_ever },
   )
+}
+
+// Mail that seems over 30 days old may have met a clock that's ahead, by which all its turns are
+// over. It would then be dropped for having nothing to say.
+fn day_for(queued_at: Moment, now: Moment) -> Date {
+  today(if now - queued_at > 24h * 30 { queued_at } else { now })
 }
 
 // Sends nothing if there are no lines, or to someone who may no longer see the circle's turns.

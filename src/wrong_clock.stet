@@ -23,6 +23,12 @@ pub fn undo_early_corrections(edit db: State, this_day: Date) {
   }
 }
 
+// The same, for reading.
+pub fn as_of(take db: State, this_day: Date) -> State {
+  undo_early_corrections(edit db, this_day)
+  db
+}
+
 fn undo_closeness(edit db: State, this_day: Date) {
   for (pair, since) in db.close_since.all().to_list() {
     if since <= this_day { continue }
