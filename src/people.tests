@@ -1,4 +1,4 @@
-import test_tabs { open_tab }
+import test_tabs { BrowserTab, css, open_tab }
 import server/scenarios { TestClient, anonymous, checkpoint, wait }
 import ./account { joined, mailed_code, signed_in }
 import ./main { play }
@@ -112,5 +112,31 @@ test "each way into the circle makes a newcomer a grower, and leaves any other r
 
     expect steward.send(Server.people.list())[1].role
       == if role is :newcomer { :grower } else { role }
+  })
+}
+
+// ## On a phone
+
+fn people_on_a_phone(steward: TestClient, language: Str) -> BrowserTab {
+  tab = steward.open_tab("/people?lang={language}")
+  tab.resize(360, 740)
+  tab
+}
+
+test "on a phone, someone who is invited or disabled can be read in full"
+    with scenarios, test_tabs {
+  play(() => {
+    (steward, (_, ana_id)) = (first_steward(), invited("Ana"))
+    steward.send(Server.people.invite("Rosa Lopes", "rosa.lopes@example.com"))
+    steward.send(Server.people.set_disabled(ana_id, true))
+    tab = people_on_a_phone(steward, each("pt", "en"))
+    expect tab.texts(css(".list strong")) == ["Steward", "Rosa Lopes", "Ana"]
+    for part in [".list strong", ".list small"] {
+      lines = tab.bounding_boxes(css(part))
+      expect lines.all(it => it.height == lines[0].height)
+        and not tab.overflows_horizontally(css(part))
+    }
+
+    expect not tab.overflows_horizontally(css("html"))
   })
 }
