@@ -3,7 +3,9 @@
 import time { Date }
 import ./corrections { Correction, is_blocked }
 import ./crossing { Bloom, Neighbors, crosses }
-import ./plan_spec { are_together, is_held, is_of, lists_held, none_are_brought_together, turns_cross }
+import ./plan_spec {
+  are_together, is_held, is_of, lists_held, none_are_brought_together, turns_cross,
+}
 import ./state { State, Variety }
 
 pub spec fn waits(db: State, correction: Correction) -> Bool {

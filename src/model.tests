@@ -37,7 +37,7 @@ pub data Model {
   growers: Map<Text, List<Person>>,
   close: List<(Text, Text)>,
   corrections: List<Waiting> = [],
-  line: List<Entry> = [],  // In the order in which they were asked for, or last moved.
+  line: List<Entry> = [],           // In the order in which they were asked for, or last moved.
   reminded_early: List<Text> = [],  // By a clock that was ahead.
 }
 
@@ -239,7 +239,9 @@ pub fn Model.pass_days(edit self, count: Int) {
 // The clock is that many days ahead for a moment. Only reminders show that afterward.
 pub fn Model.jolt_clock(edit self, count: Int) {
   due = @line.filter(it => it.is_granted() and plus(it.wish.period.last, 60) <= plus(@today, count))
-  @reminded_early += due.filter(it => it.report is none and @growers.get(it.wish.garden)?.size != 0).map(it => it.id)
+  @reminded_early += due
+    .filter(it => it.report is none and @growers.get(it.wish.garden)?.size != 0)
+    .map(it => it.id)
 }
 
 // Returns whether the step is accepted. A new request is given `new_id`.

@@ -140,3 +140,34 @@ test "on a phone, someone who is invited or disabled can be read in full"
     expect not tab.overflows_horizontally(css("html"))
   })
 }
+
+test "every kind of person can, however long their name and address" with scenarios, test_tabs {
+  set_time_limit(2m)
+  play(() => {
+    steward = first_steward()
+    long = "maria.da.conceicao.albuquerque.de.vasconcelos"
+    for (number, role) in [(1, Role.newcomer), (2, Role.grower), (3, Role.steward)] {
+      for (account, is_disabled) in [("{long}.{number}", false), ("{long}.{number}b", true)] {
+        steward.send(
+          Server.people.invite(
+            "Maria da Conceição Albuquerque de Vasconcelos",
+            "{account}@example.com",
+          )
+        )
+        steward.send(Server.people.set_role(id_of(steward, account), role))
+        steward.send(Server.people.set_disabled(id_of(steward, account), is_disabled))
+      }
+    }
+
+    tab = people_on_a_phone(steward, each("pt", "en"))
+    for width in [320, 360, 390, 600, 800] {
+      tab.resize(width, 740)
+      for part in ["html", ".list > li", ".list strong", ".list small", ".list button"] {
+        expect (width, part, tab.overflows_horizontally(css(part))) == (width, part, false)
+      }
+
+      // That's room for any of those words.
+      expect tab.bounding_boxes(css(".list > li > div:has(strong)")).all(it => it.width >= 150.0)
+    }
+  })
+}

@@ -177,7 +177,8 @@ spec fn has_a_better_rival(db: State, today: Date, request: Turn) -> Bool {
   }
 }
 
-// No confirmed turn gains a day on which it would cross with a proposed request whose seed is older.
+// No confirmed turn gains a day on which it would cross with a proposed request whose seed is
+// older.
 pub spec fn no_older_seed_loses_a_day(before: State, after: State, today: Date) -> Bool {
   every i: Text {
     every j: Text {

@@ -13,7 +13,8 @@ pub fn corrections_only_follow_the_date(before: State, after: State, today: Date
       is_now == Variety { ..variety, species_id: chosen, waiting_species_id: none }
         or (before.former_species.get(id) is some(former)
           and today < former.until
-          and is_now == Variety { ..variety, species_id: former.species_id, waiting_species_id: chosen })
+          and is_now
+            == Variety { ..variety, species_id: former.species_id, waiting_species_id: chosen })
     })
     and after.gardens.all_changes(before.gardens, (_, _, _) => false)
     and after.addresses.all_changes(before.addresses, (_, _, _) => false)
