@@ -70,6 +70,7 @@ main.flow > section { border-top: 1px solid var(--border); padding-top: 1.5rem }
 .facts dd { margin: 0; overflow-wrap: anywhere }
 
 .list > li { align-items: center; column-gap: .75rem }
+.list :is(strong, small) { white-space: normal; overflow-wrap: anywhere }
 
 .titled { display: grid }
 .titled small { color: var(--muted-foreground) }
@@ -164,6 +165,18 @@ small.crossed { display: block; color: var(--clay); white-space: normal }
 .gauge span { display: block; height: 100%; border-radius: inherit; background: var(--ochre) }
 .list.species { display: grid; grid-template-columns: repeat(auto-fill, minmax(17rem, 1fr)); gap: .75rem }
 .list.species > li { padding: .6rem 1rem; border: 1px solid var(--border); border-radius: var(--radius); background: var(--card) }
+
+/* ## People */
+
+.people > li { display: grid; grid-template-columns: auto minmax(0, 1fr) fit-content(45%) auto; row-gap: .4rem }
+.standing { display: flex; flex-wrap: wrap; justify-content: end; gap: .4rem .75rem; min-width: 0 }
+.standing button { max-width: 100%; height: auto; padding-block: .3rem; white-space: normal; overflow-wrap: anywhere }
+
+/* On a phone, the badges go below the name and the address. */
+@media (width < 40rem) {
+  .people > li { grid-template-columns: auto minmax(0, 1fr) auto }
+  .standing { grid-area: 2 / 2 / auto / -1; justify-content: start; column-gap: .4rem }
+}
 
 /* ## Signing in */
 

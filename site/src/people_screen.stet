@@ -21,7 +21,7 @@ view PeopleScreen() at "/people" in Shell {
       {say(:invite)}
     </button>
   </header>
-  <ul class="list">
+  <ul class="list people">
     for person in @everyone.sorted_by(it => (not is_waiting(it), it.is_disabled)) {
       <PersonRow person={person}/>
     }
@@ -35,13 +35,17 @@ view PersonRow(person: Person) {
   <li tabindex="-1">
     <Avatar name={person.name}/>
     <div><strong>{person.name}</strong><small>{person.email}</small></div>
-    if person.is_invited { <span class="badge">{say(:invited)}</span> }
-    if person.is_disabled { <span class="badge danger">{say(:disabled)}</span> }
-    if is_waiting(person) {
-      <button on.click={await Server.people.let_in(person.id)}>{say(:let_in(person.name))}</button>
-    } else {
-      <span class="badge" class.primary={person.role is :steward}>{say(:role(person.role))}</span>
-    }
+    <span class="standing">
+      if person.is_invited { <span class="badge">{say(:invited)}</span> }
+      if person.is_disabled { <span class="badge danger">{say(:disabled)}</span> }
+      if is_waiting(person) {
+        <button on.click={await Server.people.let_in(person.id)}>
+          {say(:let_in(person.name))}
+        </button>
+      } else {
+        <span class="badge" class.primary={person.role is :steward}>{say(:role(person.role))}</span>
+      }
+    </span>
     if person.may_change { <PersonMenu person={person}/> }
   </li>
 }
