@@ -82,6 +82,19 @@ test "someone who loses to an earlier confirmation is told at the next" with sce
   })
 }
 
+test "a confirmation with nothing to confirm changes nothing, and mails nobody" with scenarios {
+  play(() => {
+    circle = two_gardens()
+    _ = circle.grant("Penca", "Eira", "04-01", "04-30")
+    _ = circle.ask("Galega", "Lameiro", "04-15", "05-15")
+    (season, since) = (circle.rui.send(Server.seasons.show(2027)), checkpoint())
+    circle.confirm(2027)
+    wait(20s)
+    expect circle.rui.send(Server.seasons.show(2027)) == season
+    expect since.outgoing_calls("MAIL").is_empty()
+  })
+}
+
 test "a grower gets one mail for both seasons, and its subject names them" with scenarios {
   play(() => {
     circle = two_gardens()
