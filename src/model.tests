@@ -536,7 +536,7 @@ fn Model.confirmation_mail(self, to: Person, year: Int, confirmed: [Terms]) -> L
     @grows(to, it.wish.garden) and (it.wish.period.first.year == year or has_just_lost)
   })
 
-  if not theirs.any(it => ids.has(it.id) or it.status is :clashing) { return [] }
+  if ids.is_empty() or not theirs.any(it => ids.has(it.id) or it.status is :clashing) { return [] }
   theirs.flat_map(turn => match turn.status {
     :confirmed | :flowering => ["Confirmado / Confirmed: {in_words(turn.wish)}"]
     :clashing => ["Em espera / Not granted: {in_words(turn.wish)}"] + @clash_lines(turn)
