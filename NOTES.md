@@ -168,7 +168,7 @@ The ticket is silent on these. Each says what the app does today.
 - A confirmation mails the growers who got a turn by it, those of every request that's passed over in
   that season, and those of any request in another season that clashes with a turn it has just
   confirmed. Each gets one mail, which names every clash of those requests. When there's nothing to
-  confirm, someone who is passed over isn't mailed.
+  confirm, nobody is mailed.
 - Mail about turns is written when it goes, and leaves out what has ended or lapsed. If it seems more
   than 30 days old, it goes by the day on which it was caused, since the clock may be ahead.
 - Mail about turns that an earlier release gave up in its last 30 days is tried again.

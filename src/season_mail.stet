@@ -28,6 +28,7 @@ Notices is jobs.Queue {
 // Queues one mail for each grower of a turn that was just confirmed, of a request that's passed
 // over in that season, or of a request in another that clashes with one of those turns.
 pub fn queue(db: State, edit tx: Tx, year: Int, confirmed_ids: Set<Text>) {
+  if confirmed_ids.is_empty() { return }
   current = plan.current(db, today(tx.now))
   winners = current.held.filter(it => confirmed_ids.has(it.id))
   losers = current.proposal.passed_over.filter(it => {
