@@ -73,12 +73,13 @@ test "a confirmed turn can't be moved, withdrawn or declined" with scenarios {
     circle = village()
     id = circle.ask("Couve-galega", "Eira", "04-01", "04-30")
     circle.confirm(2027)
-    why = "That turn has been confirmed, so it can only be given back."
+    why = "That turn has been confirmed, so it can't be"
     change = Edit.of(days("04-01", "04-30"), days("04-01", "05-31"))
-    expect circle.ana.send(Server.requests.move(id, change)) fails e and e.message == why
-    expect circle.ana.send(Server.requests.withdraw(circle.seen(id))) fails e and e.message == why
+    expect circle.ana.send(Server.requests.move(id, change)) fails e and e.message == "{why} moved."
+    expect circle.ana.send(Server.requests.withdraw(circle.seen(id))) fails e
+      and e.message == "{why} withdrawn."
     expect circle.steward.send(Server.requests.decline(circle.seen(id))) fails e
-      and e.message == why
+      and e.message == "{why} declined."
   })
 }
 
