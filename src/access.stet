@@ -96,7 +96,9 @@ table stage_refusal(action: TurnAction, stage: Stage) -> calls.CallError? {
   :lengthen or :give_back | :requested  => calls.invalid("That request hasn't been confirmed.")
   _                       | :requested  => none
   :lengthen or :give_back | :confirmed  => none
-  _                       | :confirmed  => calls.invalid("That turn has been confirmed, so it can only be given back.")
+  :move                   | :confirmed  => calls.invalid("That turn has been confirmed, so it can't be moved.")
+  :withdraw               | :confirmed  => calls.invalid("That turn has been confirmed, so it can't be withdrawn.")
+  :decline                | :confirmed  => calls.invalid("That turn has been confirmed, so it can't be declined.")
   :withdraw               | :declined   => none
   _                       | :declined   => calls.invalid("A steward has declined that request.")
   _                       | :given_back => calls.invalid("That turn has been given back.")

@@ -377,7 +377,9 @@
   "text: That species already has a variety of this name.": "Essa espécie já tem uma variedade com este nome.",
   "text: That species has been removed.": "Essa espécie foi removida.",
   "text: That turn has already been reported.": "Esse turno já tem relatório.",
-  "text: That turn has been confirmed, so it can only be given back.": "Esse turno foi confirmado, por isso só pode ser devolvido.",
+  "text: That turn has been confirmed, so it can't be declined.": "Esse turno foi confirmado, por isso não pode ser recusado.",
+  "text: That turn has been confirmed, so it can't be moved.": "Esse turno foi confirmado, por isso não pode ser mudado para outras datas.",
+  "text: That turn has been confirmed, so it can't be withdrawn.": "Esse turno foi confirmado, por isso não pode ser retirado.",
   "text: That turn has been given back.": "Esse turno foi devolvido.",
   "text: That turn has no report.": "Esse turno não tem relatório.",
   "text: That turn is over.": "Esse turno já terminou.",
