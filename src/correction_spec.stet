@@ -4,7 +4,8 @@ import time { Date }
 import ./corrections { Correction, is_blocked }
 import ./crossing { Bloom, Neighbors, crosses }
 import ./plan_spec {
-  are_together, is_held, is_of, lists_held, none_are_brought_together, turns_cross,
+  are_together, is_held, is_of, lists_held, none_are_brought_together, some_are_together,
+  turns_cross,
 }
 import ./state { State, Variety }
 
@@ -44,7 +45,7 @@ pub spec fn is_settled(db: State, today: Date) -> Bool {
   }
 }
 
-pub spec fn differ_only_in_corrections(before: State, after: State) -> Bool {
+spec fn differ_only_in_corrections(before: State, after: State) -> Bool {
   identical(after, State {
     ..before,
     neighbors: after.neighbors,
@@ -68,6 +69,33 @@ pub spec fn only_take_effect(before: State, after: State) -> Bool {
           and after.varieties.row(id)
             == Variety { ..variety, species_id, waiting_species_id: none })
     }
+}
+
+// Nothing has changed, except that corrections which took effect too early may be waiting again.
+pub spec fn only_wait_again(before: State, after: State, today: Date) -> Bool {
+  differ_only_in_corrections(before, after)
+    and (every pair: (Text, Text) {
+      after.neighbors.row(pair) == before.neighbors.row(pair)
+        or (before.neighbors.row(pair) is not none
+          and after.neighbors.row(pair) == false
+          and was_close_too_early(before, today, pair))
+    })
+    and every id: Text {
+      after.varieties.row(id) == before.varieties.row(id)
+        or (before.varieties.row(id) is some(variety)
+          and before.former_species.row(id) is some(former)
+          and today < former.until
+          and after.varieties.row(id) == Variety {
+            ..variety,
+            species_id: former.species_id,
+            waiting_species_id: variety.waiting_species_id else variety.species_id,
+          })
+    }
+}
+
+// If its day wasn't saved, the only sign is that some held turns are together.
+spec fn was_close_too_early(db: State, today: Date, pair: (Text, Text)) -> Bool {
+  (db.close_since.row(pair) is some(since) and today < since) or some_are_together(db, today)
 }
 
 pub spec fn held_ones_still_wait(before: State, after: State, today: Date) -> Bool {

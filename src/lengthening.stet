@@ -83,6 +83,14 @@ fn check_added_days(db: State, id: Text, was_last: Date, longer: Turn, this_day:
   older = current.proposal.granted.filter(it => it.harvest_year < bloom.harvest_year)
   later = (current.held + older).filter(it => was_last < it.period.last)
   clashes = crossing.clashes(bloom, later, current.neighbors)
+  prove every it in clashes {
+    db.turns.row(it.id) is some(saved)
+      and was_last < saved.period.last
+      and (is_held(saved, this_day)
+        or (grants(current, it.id) and has_older_seed(db, saved, longer)))
+      and turns_cross(db, longer, saved)
+  }
+
   other = crop_of(db, clashes.min_by(it => it.period.first) else return)
   first_added = was_last.plus_days(1) else panic("the other turn has a later day")
   refusal = if current.is_granted(other.id) {

@@ -15,6 +15,12 @@ pub spec fn are_together(db: State, today: Date, i: Text, j: Text) -> Bool {
     and cross_in_effect(db, a, b)
 }
 
+pub spec fn some_are_together(db: State, today: Date) -> Bool {
+  any i: Text {
+    any j: Text { are_together(db, today, i, j) }
+  }
+}
+
 pub spec fn none_are_brought_together(before: State, after: State, today: Date) -> Bool {
   every i: Text {
     every j: Text {

@@ -1,14 +1,14 @@
 // A clock that's ahead lets corrections take effect while their turns are still to come. This
 // undoes that once it's right.
 import time { Date }
-import ./correction_spec { differ_only_in_corrections }
+import ./correction_spec { only_wait_again }
 import ./plan
-import ./plan_spec { none_are_brought_together }
+import ./plan_spec { none_are_brought_together, some_are_together }
 import ./state { State, Variety }
 
 // Some may then have nothing to wait for, so settle them before saving.
 pub fn undo_early_corrections(edit db: State, this_day: Date) {
-  claim differ_only_in_corrections(old db, db) and none_are_brought_together(old db, db, this_day)
+  claim only_wait_again(old db, db, this_day) and none_are_brought_together(old db, db, this_day)
 
   undo_closeness(edit db, this_day)
 
@@ -17,10 +17,7 @@ pub fn undo_early_corrections(edit db: State, this_day: Date) {
   undo_species(edit trial, this_day)
   if plan.keeps_apart(db, trial, this_day) { db = trial }
 
-  // That leaves those, and any that an earlier release let take effect without saving the day.
-  for (id, other_id) in plan.crossing_turns(db, this_day) {
-    make_wait(edit db, (garden_of(db, id), garden_of(db, other_id)))
-  }
+  undo_the_rest(edit db, this_day)
 }
 
 // The same, for reading.
@@ -30,7 +27,12 @@ pub fn as_of(take db: State, this_day: Date) -> State {
 }
 
 fn undo_closeness(edit db: State, this_day: Date) {
+  claim identical(db, State { ..old db, neighbors: db.neighbors, close_since: db.close_since })
+  claim only_wait_again(old db, db, this_day) and none_are_brought_together(old db, db, this_day)
+
   for (pair, since) in db.close_since.all().to_list() {
+    invariant only_wait_again(old db, db, this_day)
+
     if since <= this_day { continue }
     db.close_since.remove(pair)
     make_wait(edit db, pair)
@@ -42,7 +44,17 @@ fn make_wait(edit db: State, pair: (Text, Text)) {
 }
 
 fn undo_species(edit db: State, this_day: Date) {
+  claim identical(db, State {
+    ..old db,
+    varieties: db.varieties,
+    former_species: db.former_species,
+  })
+
+  claim only_wait_again(old db, db, this_day)
+
   for (id, former) in db.former_species.all().to_list() {
+    invariant only_wait_again(old db, db, this_day)
+
     if former.until <= this_day { continue }
     db.former_species.remove(id)
     variety = db.varieties.get(id) else panic("a turn's variety exists")
@@ -50,6 +62,23 @@ fn undo_species(edit db: State, this_day: Date) {
     if species_id != chosen and db.species.has(species_id) {
       db.varieties.put(id, Variety { ..variety, species_id, waiting_species_id: chosen })
     }
+  }
+}
+
+// Turns still cross if a species couldn't be undone, or if an earlier release let a correction take
+// effect without saving the day. Their gardens' being close then waits for them.
+fn undo_the_rest(edit db: State, this_day: Date) {
+  claim identical(db, State { ..old db, neighbors: db.neighbors })
+  claim none_are_brought_together(old db, db, this_day)
+  claim every pair: (Text, Text) {
+    db.neighbors.row(pair) == (old db).neighbors.row(pair)
+      or ((old db).neighbors.row(pair) is not none
+        and db.neighbors.row(pair) == false
+        and some_are_together(old db, this_day))
+  }
+
+  for (id, other_id) in plan.crossing_turns(db, this_day) {
+    make_wait(edit db, (garden_of(db, id), garden_of(db, other_id)))
   }
 }
 
