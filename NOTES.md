@@ -6,13 +6,18 @@ The ticket is silent on these. Each says what the app does today.
 1. **Can two species differ only after a hyphen,** as "Opuntia ficus-indica" and "Opuntia
    ficus-barbarica" do? They can't, since a hyphen counts as a space and only the first two words
    count. Their varieties go under one species, which keeps them apart.
+2. **Should mail about turns stop after its 30 days?** It doesn't, since a wrong clock could then end
+   it early. A bad address is tried until its person is disabled, or their invitation is withdrawn.
+3. **Should someone who is passed over be mailed even after their request has lapsed?** They aren't,
+   if an outage holds the mail up that long. That's one of the reviews' points that stay as built.
 
 ## Rules that must always hold
 
 ### Turns
 - Different varieties of one species never hold turns on the same day, in one garden or in two
   neighboring ones, unless they were confirmed before a correction that's now waiting for them. The
-  same variety may. Only a wrong clock can let that correction take effect first, as below. A turn includes its first day and its last.
+  same variety may. A turn includes its first day and its last. The only exceptions are those under
+  "A clock that was wrong".
 - While a steward's correction stands, even one that's waiting, nothing is proposed or confirmed
   that would cross by it, and no turn gains a day on which it would.
 - No correction moves, shortens or ends a confirmed turn.
@@ -123,8 +128,9 @@ The ticket is silent on these. Each says what the app does today.
 - Within moments of its being right, a correction that took effect too early waits again, even one
   that was made meanwhile. Nobody is mailed.
 - A variety keeps its new species if the old one has been removed, or if turns have since been
-  confirmed that would cross in the old one. An earlier release didn't save the old one at all. If its
-  turns are in two gardens, it's then those gardens' being close that's listed as waiting.
+  confirmed that would cross in the old one. An earlier release didn't save the old one at all. Its
+  turns then cross with no such correction waiting, and if they're in two gardens, those gardens'
+  being close is listed as waiting instead.
 - After a clock that was behind, a correction that had taken effect can wait again, for turns that
   cross both by it and by another that's waiting.
 - Reminders go when they're due. One that went early doesn't go again.
@@ -170,7 +176,8 @@ The ticket is silent on these. Each says what the app does today.
   confirmed. Each gets one mail, which names every clash of those requests. When there's nothing to
   confirm, nobody is mailed.
 - Mail about turns is written when it goes, and leaves out what has ended or lapsed. If it seems more
-  than 30 days old, it goes by the day on which it was caused, since the clock may be ahead.
+  than 30 days old, it goes by the day on which it was caused, since the clock may be ahead. A clock
+  that's ahead by less can make it leave out too much.
 - Mail about turns that an earlier release gave up in its last 30 days is tried again.
 - For a turn that an earlier release confirmed, its growers at the upgrade count as those for whom it
   was confirmed.
