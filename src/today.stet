@@ -5,7 +5,7 @@ import zone
 // The date in mainland Portugal, which every member goes by, wherever they are.
 pub fn today(now: Moment) -> Date { lisbon().to_local(now).date }
 
-pub fn lisbon() -> zone.Zone {
+fn lisbon() -> zone.Zone {
   tzdata.load("Europe/Lisbon") else panic("the zone is built in")
 }
 
