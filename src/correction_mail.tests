@@ -1,8 +1,10 @@
 import calls { Edit }
 import server/scenarios { checkpoint, kill, set_peer, start, wait }
+import ./corrections
 import ./harvests { both_harvested }
 import ./main { play }
 import ./season_mail { mails_to }
+import ./species { add_species }
 import ./varieties { VarietyDetails }
 import ./village { two_gardens }
 
@@ -64,6 +66,27 @@ test "a correction to a species is mailed once, however many turns and later edi
         ],
       ]
     expect mails_to("rui", since).size == 1 and since.outgoing_calls("MAIL").size == 2
+  })
+}
+
+test "a third species that nothing holds up replaces the correction, and isn't mailed"
+    with scenarios {
+  play(() => {
+    var circle = two_gardens()
+    circle.ids["Maize"] = add_species(circle.steward, "Zea mays", "Maize")
+    _ = circle.grant("Penca", "Eira", "04-01", "04-30")
+    _ = circle.grant("Nabo", "Lameiro", "04-15", "05-15")
+    since = checkpoint()
+    circle.set_species("Nabo", "Cabbages")
+    wait(20s)
+    expect circle.rui.send(Server.corrections.list()).size == 1
+    expect since.outgoing_calls("MAIL").size == 2
+
+    circle.set_species("Nabo", "Maize")
+    wait(20s)
+    expect circle.variety("Nabo").species == "Maize"
+    expect circle.rui.send(Server.corrections.list()).is_empty()
+    expect since.outgoing_calls("MAIL").size == 2
   })
 }
 

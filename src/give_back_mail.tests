@@ -127,6 +127,25 @@ test "it goes once mail is back, after 80 hours or 29 days" with scenarios {
   })
 }
 
+test "it goes once after 45 days too, though it then goes by the day that caused it"
+    with scenarios {
+  play(() => {
+    circle = two_gardens()
+    seen = circle.seen(circle.grant("Penca", "Eira", "06-01", "06-30"))
+    since = checkpoint()
+    set_peer("smtp", :down)
+    circle.set_growers("Eira", ["admin"])
+    circle.steward.send(Server.turns.give_back(seen))
+    wait(day * 45, jumps: 20)
+    set_peer("smtp", :ok)
+    for _ in 0..2 {
+      wait(day, jumps: 20)
+      expect mails_to("ana", since).map(lines => lines[0])
+        == ["Devolvido / Given back: Penca, Eira, 2027-06-01 – 2027-06-30"]
+    }
+  })
+}
+
 test "it goes once a full mailbox has room, and holds up nobody else's meanwhile" with scenarios {
   play(() => {
     is_full = Behavior { response: :status(552), path: "ana@example.com" }

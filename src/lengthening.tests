@@ -304,6 +304,21 @@ test "older seed that already clashes doesn't stop it" with scenarios {
   })
 }
 
+test "older seed no longer stops it once a harvest has made that seed younger" with scenarios {
+  play(() => {
+    var circle = two_gardens()
+    march = circle.grant("Penca", "Lameiro", "03-01", "03-10")
+    galega = circle.grant("Galega", "Eira", "04-01", "04-30")
+    penca = circle.ask("Penca", "Lameiro", "05-06", "05-30")
+    circle.go_to("04-28")
+    expect refusal(circle, circle.ana, galega, "05-10") == would_take("05-06", "Penca", "Lameiro")
+    circle.harvest(march, "04-20")
+    circle.lengthen(galega, "05-10")
+    expect circle.turn(galega).crop.period == days("04-01", "05-10")
+    expect circle.turn(penca).status is :clashing
+  })
+}
+
 // ## The page
 
 fn save(tab: BrowserTab, last: Str) {
@@ -414,6 +429,21 @@ test "the form names a proposed request, and writes its day as it does the other
       == ["No máximo 21 dias depois de 30 de abr., o último dia que foi confirmado."]
     expect phone.texts(css(".field-error")) == [
       "A partir de 6 de mai. cruzaria com Penca em Lameiro, cujo pedido está proposto e tem semente mais antiga.",
+    ]
+  })
+}
+
+test "a date in a variety's name is left as it is" with scenarios, test_tabs {
+  play(() => {
+    (circle, _) = newer_seed_in_flower()
+    circle.edit_variety("Penca", was => VarietyDetails { ..was, name: "Penca 2019-08-15" })
+    _ = circle.ask("Penca", "Lameiro", "05-06", "05-30")
+    tab = circle.ana.open_tab("/turns?lang=pt")
+    tab.click("Ainda em flor")
+    tab.type("Novo último dia", "2027-05-10")
+    tab.click("Guardar")
+    expect tab.texts(css(".field-error")) == [
+      "A partir de 6 de mai. cruzaria com Penca 2019-08-15 em Lameiro, cujo pedido está proposto e tem semente mais antiga.",
     ]
   })
 }

@@ -1,10 +1,12 @@
-import server/scenarios { Checkpoint, becomes_true, checkpoint, day, kill, move_clock, start, wait }
+import server/scenarios {
+  Checkpoint, becomes_true, checkpoint, day, kill, move_clock, set_peer, start, wait,
+}
 import ./main { play }
 import ./reports { no_seed }
 import ./season_mail { mails_to }
 import ./state { Garden }
 import ./turns
-import ./village { Village, date, days, two_gardens }
+import ./village { Village, date, days, seed, two_gardens }
 
 // Penca in Eira is confirmed for April. Returns its id too, and a checkpoint from after that mail.
 fn april_turn() -> (Village, Text, Checkpoint) {
@@ -64,6 +66,19 @@ test "there's none if the turn has a report on that day" with scenarios {
     }
 
     expect mails_by(edit circle, "06-29", since) == if is_withdrawn { 1 } else { 0 }
+  })
+}
+
+test "there's none if it's reported while the reminder is held up" with scenarios {
+  play(() => {
+    var (circle, penca, since) = april_turn()
+    circle.go_to("06-28")
+    set_peer("smtp", :down)
+    circle.go_to("06-30")
+    circle.ana.send(Server.reports.add(penca, seed(120, "06-30")))
+    set_peer("smtp", :ok)
+    wait(day, jumps: 20)
+    expect mails_to("ana", since).is_empty()
   })
 }
 

@@ -1,4 +1,4 @@
-import server/scenarios { Checkpoint, becomes_true, checkpoint, last_as_reply, wait }
+import server/scenarios { Checkpoint, becomes_true, checkpoint, day, last_as_reply, set_peer, wait }
 import ./main { play }
 import ./people { id_of }
 import ./seasons
@@ -116,6 +116,23 @@ test "a grower gets one mail for both seasons, and its subject names them" with 
       ],
     ]
     expect since.outgoing_calls("MAIL rui@example.com")[0].contains("Your turns in 2027, 2028")
+  })
+}
+
+test "a mail that's held up leaves out a request that has lapsed meanwhile" with scenarios {
+  play(() => {
+    var circle = two_gardens()
+    _ = circle.ask("Penca", "Eira", "03-05", "04-30")
+    galega = circle.ask("Galega", "Lameiro", "03-03", "03-31")
+    since = checkpoint()
+    set_peer("smtp", :down)
+    circle.confirm(2027)
+    circle.go_to("03-06")
+    set_peer("smtp", :ok)
+    wait(day, jumps: 20)
+    expect mails_to("ana", since).map(lines => lines[0])
+      == ["Confirmado / Confirmed: Penca, Eira, 2027-03-05 – 2027-04-30"]
+    expect circle.turn(galega).status is :lapsed and mails_to("rui", since).is_empty()
   })
 }
 

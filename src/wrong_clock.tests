@@ -1,8 +1,10 @@
 // The server's clock is wrong for a while, and is then put right.
+import calls { Seen }
 import server/scenarios { checkpoint, day, kill, move_clock, start, wait }
 import ./corrections { closeness }
 import ./main { play }
 import ./season_mail { mails_to }
+import ./species
 import ./state { State, Turn, Variety }
 import ./village { Village, date, days, two_gardens }
 
@@ -113,6 +115,27 @@ test "a variety doesn't go back to a species in which it would now cross" with s
     circle.pass_days(-366)
     expect circle.variety("Nabiça").species == "Cabbages" and closeness(circle) == "waiting"
     expect circle.turn(circle.grant("Nabo", "Eira", "06-01", "06-30")).status is :confirmed
+  })
+}
+
+test "if its old species has been removed, the gardens' being close waits instead" with scenarios {
+  play(() => {
+    var circle = two_gardens()
+    penca = circle.grant("Penca", "Eira", "04-01", "04-30")
+    nabica = circle.grant("Nabiça", "Lameiro", "04-15", "05-15")
+    for variety in ["Nabo", "Nabiça"] { circle.set_species(variety, "Cabbages") }
+    expect circle.rui.send(Server.corrections.list()).map(it => it.named)
+      == [:species("Nabiça", "Brassica oleracea")]
+    circle.go_to("2028-03-01")
+    turnips = circle.steward.send(Server.species.list()).filter(it => it.id == circle.id("Turnips"))
+    circle.steward.send(Server.species.remove(Seen.of(turnips[0])))
+
+    circle.go_to("03-01")
+    listed = circle.rui.send(Server.corrections.list())
+    expect circle.variety("Nabiça").species == "Cabbages"
+    expect listed.map(it => it.named) == [:close("Eira", "Lameiro")]
+    expect listed[0].turns.map(it => it.crop.id) == [penca, nabica]
+    expect circle.turn(circle.grant("Galega", "Eira", "06-01", "06-30")).status is :confirmed
   })
 }
 
