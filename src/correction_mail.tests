@@ -1,8 +1,8 @@
 import calls { Edit }
 import server/scenarios { checkpoint, kill, set_peer, start, wait }
 import ./corrections
-import ./harvests { both_harvested }
 import ./main { play }
+import ./scenes { before_correction, both_harvested }
 import ./season_mail { mails_to }
 import ./species { add_species }
 import ./varieties { VarietyDetails }
@@ -10,9 +10,7 @@ import ./village { two_gardens }
 
 test "the growers of turns that hold up a correction get one mail each" with scenarios {
   play(() => {
-    var circle = two_gardens(are_close: false)
-    _ = circle.grant("Penca", "Eira", "04-01", "04-30")
-    _ = circle.grant("Galega", "Lameiro", "04-15", "05-15")
+    var (circle, _, _) = before_correction(:far_apart)
     since = checkpoint()
     circle.set_close("Eira", "Lameiro")
     wait(20s)
@@ -72,10 +70,8 @@ test "a correction to a species is mailed once, however many turns and later edi
 test "a third species that nothing holds up replaces the correction, and isn't mailed"
     with scenarios {
   play(() => {
-    var circle = two_gardens()
+    var (circle, _, _) = before_correction(:nabo_as_turnip)
     circle.ids["Maize"] = add_species(circle.steward, "Zea mays", "Maize")
-    _ = circle.grant("Penca", "Eira", "04-01", "04-30")
-    _ = circle.grant("Nabo", "Lameiro", "04-15", "05-15")
     since = checkpoint()
     circle.set_species("Nabo", "Cabbages")
     wait(20s)
@@ -122,9 +118,7 @@ test "the growers of turns that a correction makes crossed get one mail each, an
 test "one mail says both that a turn has crossed and that it holds up the correction"
     with scenarios {
   play(() => {
-    var circle = two_gardens()
-    _ = circle.grant("Penca", "Eira", "04-01", "04-30")
-    _ = circle.grant("Nabo", "Lameiro", "04-15", "05-15")
+    var (circle, _, _) = before_correction(:nabo_as_turnip)
     circle.go_to("04-20")
     since = checkpoint()
     circle.set_species("Nabo", "Cabbages")

@@ -3,41 +3,16 @@ import test_tabs { css }
 import server/scenarios { day, kill, move_clock, start, wait }
 import ./gardens
 import ./main { play }
+import ./scenes { before_correction, closeness, waiting_correction }
 import ./varieties { VarietyDetails, add_variety }
-import ./village { Village, days, two_gardens }
+import ./village { days }
 import ./turns
 import ./outlook
-
-// Penca in Eira and Galega in Lameiro are confirmed, and then the gardens are marked as close.
-// Returns the ids of those turns too.
-pub fn found_close() -> (Village, Text, Text) {
-  circle = two_gardens(are_close: false)
-  penca = circle.grant("Penca", "Eira", "04-01", "04-30")
-  galega = circle.grant("Galega", "Lameiro", "04-15", "05-15")
-  circle.set_close("Eira", "Lameiro")
-  (circle, penca, galega)
-}
-
-// Penca in Eira and Nabo in Lameiro are confirmed, and then Nabo is said to be a cabbage.
-pub fn found_cabbage() -> (Village, Text, Text) {
-  circle = two_gardens()
-  penca = circle.grant("Penca", "Eira", "04-01", "04-30")
-  nabo = circle.grant("Nabo", "Lameiro", "04-15", "05-15")
-  circle.set_species("Nabo", "Cabbages")
-  (circle, penca, nabo)
-}
-
-// How Eira stands to Lameiro.
-pub fn closeness(circle: Village) -> Str {
-  eira = circle.ana.send(Server.gardens.list())[0]
-  if not eira.neighbor_ids.is_empty() { return "close" }
-  if eira.waiting_ids.is_empty() { "far" } else { "waiting" }
-}
 
 test "gardens that a steward marks as close count as close, though confirmed turns would cross"
     with scenarios {
   play(() => {
-    (circle, penca, galega) = found_close()
+    (circle, penca, galega) = waiting_correction(:far_apart)
     newer = circle.ask("Galega", "Eira", "06-01", "06-30")
     older = circle.ask("Penca", "Lameiro", "06-10", "07-10")
     if each(false, true) {
@@ -58,7 +33,7 @@ test "gardens that a steward marks as close count as close, though confirmed tur
 
 test "a correction takes effect when a turn that holds it up is given back" with scenarios {
   play(() => {
-    var (circle, penca, galega) = found_close()
+    var (circle, penca, galega) = waiting_correction(:far_apart)
     circle.pass_days(19)
     circle.rui.send(Server.turns.give_back(circle.seen(galega)))
     expect closeness(circle) == "close" and circle.reasons(penca).is_empty()
@@ -67,7 +42,7 @@ test "a correction takes effect when a turn that holds it up is given back" with
 
 test "a turn that's given back in flower holds it up through that day" with scenarios {
   play(() => {
-    var (circle, penca, galega) = found_close()
+    var (circle, penca, galega) = waiting_correction(:far_apart)
     circle.pass_days(50)
     circle.rui.send(Server.turns.give_back(circle.seen(galega)))
     expect closeness(circle) == "waiting" and circle.reasons(penca) == [(galega, :given_back)]
@@ -78,7 +53,7 @@ test "a turn that's given back in flower holds it up through that day" with scen
 
 test "it takes effect by itself at the midnight when the first of them ends" with scenarios {
   play(() => {
-    var (circle, _, _) = found_close()
+    var (circle, _, _) = waiting_correction(:far_apart)
     circle.pass_days(60)
 
     // From just after 10:00 in Portugal on April 30.
@@ -93,7 +68,7 @@ test "it takes effect by itself at the midnight when the first of them ends" wit
 
 test "it takes effect though the server was down at that midnight" with scenarios {
   play(() => {
-    var (circle, _, _) = found_close()
+    var (circle, _, _) = waiting_correction(:far_apart)
     kill()
     move_clock(day * 61)
     start([])
@@ -105,7 +80,7 @@ test "it takes effect though the server was down at that midnight" with scenario
 test "a variety counts as of the species that a steward gives it, though confirmed turns would cross"
     with scenarios {
   play(() => {
-    var (circle, _, nabo) = found_cabbage()
+    var (circle, _, nabo) = waiting_correction(:nabo_as_turnip)
     galega = circle.ask("Galega", "Eira", "05-05", "05-25")
     nabica = circle.ask("Nabiça", "Eira", "05-05", "05-25")
     circle.pass_days(60)
@@ -121,9 +96,7 @@ test "a variety counts as of the species that a steward gives it, though confirm
 
 test "the rest of an edit is saved, and a later edit leaves the correction waiting" with scenarios {
   play(() => {
-    circle = two_gardens()
-    penca = circle.grant("Penca", "Eira", "04-01", "04-30")
-    nabo = circle.grant("Nabo", "Lameiro", "04-15", "05-15")
+    (circle, penca, nabo) = before_correction(:nabo_as_turnip)
     was = circle.variety("Nabo").details
     first = VarietyDetails { ..was, species_id: circle.id("Cabbages"), harvest_year: 2010 }
     second = VarietyDetails { ..first, name: "Couve-nabo", note: "From Ines" }
@@ -138,7 +111,7 @@ test "the rest of an edit is saved, and a later edit leaves the correction waiti
 
 test "a variety that's waiting keeps its name in both species" with scenarios {
   play(() => {
-    (circle, _, _) = found_cabbage()
+    (circle, _, _) = waiting_correction(:nabo_as_turnip)
     expect add_variety(circle.steward, "NABO", circle.id(each("Cabbages", "Turnips")), 2020) fails e
       and e.field == "name"
     was = circle.variety("Nabo").details
@@ -150,7 +123,7 @@ test "a variety that's waiting keeps its name in both species" with scenarios {
 
 test "turns that cross only by two corrections hold up both" with scenarios {
   play(() => {
-    (circle, penca, galega) = found_close()
+    (circle, penca, galega) = waiting_correction(:far_apart)
     nabo = circle.grant("Nabo", "Lameiro", "04-01", "04-10")
     circle.set_species("Nabo", "Cabbages")
     circle.rui.send(Server.turns.give_back(circle.seen(galega)))
@@ -164,7 +137,7 @@ test "turns that cross only by two corrections hold up both" with scenarios {
 
 test "once a steward drops it, requests go by the old records" with scenarios, test_tabs {
   play(() => {
-    (circle, penca, _) = found_close()
+    (circle, penca, _) = waiting_correction(:far_apart)
     june = [
       circle.ask("Galega", "Eira", "06-01", "06-30"),
       circle.ask("Penca", "Lameiro", "06-10", "07-10"),
@@ -189,7 +162,7 @@ test "once a steward drops it, requests go by the old records" with scenarios, t
 test "a correction to a species is dropped by its button, or by choosing the old one"
     with scenarios, test_tabs {
   play(() => {
-    (circle, penca, _) = found_cabbage()
+    (circle, penca, _) = waiting_correction(:nabo_as_turnip)
     office = circle.steward.open_tab("/seeds")
     expect office.texts(css(".correction h2"))
       == ["A correction is waiting: Nabo is Brassica oleracea"]
@@ -209,7 +182,7 @@ test "a correction to a species is dropped by its button, or by choosing the old
 
 test "a grower can't drop one, and nobody can once it has taken effect" with scenarios {
   play(() => {
-    (circle, _, galega) = found_close()
+    (circle, _, galega) = waiting_correction(:far_apart)
     dropping = Server.corrections.drop(circle.rui.send(Server.corrections.list())[0].correction)
     expect circle.rui.send(dropping) fails e and e.kind is :forbidden
     circle.rui.send(Server.turns.give_back(circle.seen(galega)))
@@ -222,7 +195,7 @@ test "a grower can't drop one, and nobody can once it has taken effect" with sce
 
 test "every grower sees what's waiting, and the turns that hold it up" with scenarios, test_tabs {
   play(() => {
-    (circle, _, _) = found_close()
+    (circle, _, _) = waiting_correction(:far_apart)
     _ = circle.grant("Nabo", "Lameiro", "04-01", "04-30")
     tab = circle.ines.open_tab(each("/", "/gardens", "/seeds"))
     expect tab.texts(css(".correction h2"))
@@ -238,7 +211,7 @@ test "every grower sees what's waiting, and the turns that hold it up" with scen
 test "a grower's own screens count the garden that's waiting to be close"
     with scenarios, test_tabs {
   play(() => {
-    (circle, _, _) = found_close()
+    (circle, _, _) = waiting_correction(:far_apart)
     tab = circle.ana.open_tab("/turns")
     expect tab.texts(css("section h2")) == ["Yours to flower"]
     expect tab.is_visible("A correction to the records is waiting for this turn.")
@@ -256,7 +229,7 @@ test "a grower's own screens count the garden that's waiting to be close"
 test "the map's line is dashed while two gardens are waiting to be close"
     with scenarios, test_tabs {
   play(() => {
-    (circle, _, galega) = found_close()
+    (circle, _, galega) = waiting_correction(:far_apart)
     tab = circle.ines.open_tab("/gardens")
     expect tab.count(css(".map path")) == 1 and tab.count(css(".map path.waiting")) == 1
     circle.rui.send(Server.turns.give_back(circle.seen(galega)))
@@ -267,7 +240,7 @@ test "the map's line is dashed while two gardens are waiting to be close"
 
 test "a variety that's waiting is among the nearby turns of both species" with scenarios {
   play(() => {
-    (circle, _, _) = found_cabbage()
+    (circle, _, _) = waiting_correction(:nabo_as_turnip)
     nearby = ["Galega", "Nabiça", "Nabo"].map(variety => {
       listed = circle.ana.send(Server.outlook.nearby(circle.id("Eira"), circle.id(variety)))
       listed.map(it => it.crop.variety).join(" ")

@@ -4,15 +4,15 @@ import server/scenarios {
 }
 import ./main { play }
 import ./people { id_of }
+import ./scenes { april_turn }
 import ./season_mail { mails_to }
 import ./turns
 import ./village { Village, two_gardens }
 
 test "a grower is told when a steward takes their place and gives their turn back" with scenarios {
   play(() => {
-    circle = two_gardens()
-    seen = circle.seen(circle.grant("Penca", "Eira", "04-01", "04-30"))
-    since = checkpoint()
+    (circle, penca) = april_turn()
+    (seen, since) = (circle.seen(penca), checkpoint())
     circle.set_growers("Eira", ["admin"])
     circle.steward.send(Server.turns.give_back(seen))
     wait(20s)
@@ -32,9 +32,8 @@ test "a grower is told when a steward takes their place and gives their turn bac
 
 test "nobody is mailed when a garden's only grower gives a turn back" with scenarios {
   play(() => {
-    circle = two_gardens()
-    seen = circle.seen(circle.grant("Penca", "Eira", "04-01", "04-30"))
-    since = checkpoint()
+    (circle, penca) = april_turn()
+    (seen, since) = (circle.seen(penca), checkpoint())
     circle.ana.send(Server.turns.give_back(seen))
     wait(20s)
     expect since.outgoing_calls("MAIL").is_empty()
@@ -101,9 +100,8 @@ test "whatever fails, the growers are mailed just if the turn has been given bac
 // Ana's turn is confirmed, `break_mail` is called, and the steward takes her place and gives it
 // back.
 fn given_back_while(break_mail: fn()) -> (Village, Checkpoint) {
-  circle = two_gardens()
-  seen = circle.seen(circle.grant("Penca", "Eira", "04-01", "04-30"))
-  since = checkpoint()
+  (circle, penca) = april_turn()
+  (seen, since) = (circle.seen(penca), checkpoint())
   break_mail()
   circle.set_growers("Eira", ["admin"])
   circle.steward.send(Server.turns.give_back(seen))

@@ -1,13 +1,14 @@
 import calls { Edit }
 import test_tabs { css }
 import server/scenarios { kill, start }
-import ./corrections { found_cabbage, found_close }
 import ./main { play }
-import ./reports { after_april, no_seed, reported }
+import ./reports
+import ./scenes { april_turn, both_harvested, reported, waiting_correction }
 import ./seasons
 import ./turns
 import ./varieties { VarietyDetails }
-import ./village { Village, days, seed, two_gardens }
+import ./village { Village, days, no_seed, seed, two_gardens }
+import ./corrections
 
 fn crossings(circle: Village, id: Str) -> List<(Text, Period)> {
   circle.turn(id).crossings.map(it => ("{it.variety} in {it.garden}", it.days))
@@ -17,7 +18,7 @@ fn crossings(circle: Village, id: Str) -> List<(Text, Period)> {
 
 test "two turns have crossed from the first day that they share" with scenarios {
   play(() => {
-    var (circle, penca, galega) = found_close()
+    var (circle, penca, galega) = waiting_correction(:far_apart)
     circle.go_to("04-14")
     expect crossings(circle, penca).is_empty() and crossings(circle, galega).is_empty()
     for (this_day, last) in [("04-15", "04-15"), ("07-10", "04-30")] {
@@ -30,7 +31,7 @@ test "two turns have crossed from the first day that they share" with scenarios 
 
 test "a turn that's given back in flower crosses only on the days that it kept" with scenarios {
   play(() => {
-    var (circle, penca, galega) = found_close()
+    var (circle, penca, galega) = waiting_correction(:far_apart)
     this_day = each("04-14", "04-15")
     circle.go_to(this_day)
     circle.ana.send(Server.turns.give_back(circle.seen(penca)))
@@ -42,7 +43,7 @@ test "a turn that's given back in flower crosses only on the days that it kept" 
 
 test "a turn that never flowered crosses with nothing" with scenarios {
   play(() => {
-    var (circle, penca, galega) = found_close()
+    var (circle, penca, galega) = waiting_correction(:far_apart)
     circle.rui.send(Server.turns.give_back(circle.seen(galega)))
     lapsed = circle.ask("Galega", "Lameiro", "04-01", "04-30")
     circle.go_to("07-10")
@@ -52,7 +53,7 @@ test "a turn that never flowered crosses with nothing" with scenarios {
 
 test "a species that's waiting makes turns crossed, until it's dropped" with scenarios {
   play(() => {
-    var (circle, penca, _) = found_cabbage()
+    var (circle, penca, _) = waiting_correction(:nabo_as_turnip)
     circle.go_to("04-20")
     expect crossings(circle, penca) == [("Nabo in Lameiro", days("04-15", "04-20"))]
     circle.set_species("Nabo", "Turnips")
@@ -77,7 +78,7 @@ test "a turn names each that it crossed with, even in a past year, and not its o
 
 test "a turn says that it has crossed wherever it's shown" with scenarios, test_tabs {
   play(() => {
-    var (circle, _, _) = found_close()
+    var (circle, _, _) = waiting_correction(:far_apart)
     circle.go_to("04-20")
     both: List<Text> = [
       "Crossed with Galega in Lameiro, Apr 15 – Apr 20.",
@@ -105,17 +106,6 @@ fn years(circle: Village) -> List<Int> {
 }
 
 fn verdict(circle: Village, id: Str) -> Verdict? { circle.turn(id).report?.verdict }
-
-// Penca in Eira and Galega in Lameiro shared April 15 to 30, and the gardens aren't marked as
-// close. Both harvests have been accepted, and it's August 1. Returns the ids of those turns too.
-pub fn both_harvested(take circle: Village) -> (Village, Text, Text) {
-  penca = circle.grant("Penca", "Eira", "04-01", "04-30")
-  galega = circle.grant("Galega", "Lameiro", "04-15", "05-15")
-  circle.go_to("07-10")
-  for id in [penca, galega] { circle.harvest(id, "07-05") }
-  circle.go_to("08-01")
-  (circle, penca, galega)
-}
 
 test "a harvest counts once it's accepted, and a restart changes nothing" with scenarios {
   play(() => {
@@ -206,7 +196,7 @@ test "a turn that's given back marks its variety as having flowered, if it had" 
 
 test "crossed seed can be reported and accepted, and doesn't count" with scenarios {
   play(() => {
-    var (circle, penca, galega) = found_close()
+    var (circle, penca, galega) = waiting_correction(:far_apart)
     given_back_on = each("never", "04-14", "04-15")
     if given_back_on != "never" {
       circle.go_to(given_back_on)
@@ -267,7 +257,7 @@ test "the year is that of the harvest day, and the typed one is kept apart" with
 
 test "a typed year that's later than a harvest stands" with scenarios {
   play(() => {
-    var (circle, penca) = after_april()
+    var (circle, penca) = april_turn(this_day: "07-10")
     circle.go_to("2028-02-01")
     circle.edit_variety("Penca", was => VarietyDetails { ..was, harvest_year: 2028 })
     circle.harvest(penca, "07-05")

@@ -3,20 +3,13 @@ import test_tabs { BrowserTab, becomes_true, css }
 import server/scenarios { TestClient, checkpoint, day, kill, move_clock, start, wait }
 import ./corrections
 import ./main { play }
-import ./reports { no_seed }
+import ./reports
+import ./scenes { Mistake, april_turn, correct }
 import ./season_mail { mails_to }
 import ./seasons
 import ./state { HarvestYear }
 import ./varieties { VarietyDetails }
-import ./village { Village, date, days, two_gardens }
-
-// Penca in Eira is confirmed for April. Returns its id too.
-fn april_turn(this_day: Str, are_close: Bool = true) -> (Village, Text) {
-  var circle = two_gardens(are_close)
-  penca = circle.grant("Penca", "Eira", "04-01", "04-30")
-  circle.go_to(this_day)
-  (circle, penca)
-}
+import ./village { Village, date, days, no_seed, two_gardens }
 
 // Also checks that the turn stays as it was.
 fn refusal(circle: Village, who: TestClient, id: Str, last: Str) -> Text {
@@ -33,7 +26,7 @@ const too_far = "A turn can't go more than 21 days past the last day that was co
 
 test "it takes effect at once, with no steward and no mail, and outlasts a restart" with scenarios {
   play(() => {
-    var (circle, penca) = april_turn("04-28")
+    var (circle, penca) = april_turn(this_day: "04-28")
     since = checkpoint()
     circle.lengthen(penca, "05-10")
     wait(20s)
@@ -55,7 +48,7 @@ test "it takes effect at once, with no steward and no mail, and outlasts a resta
 
 test "only its growers lengthen it, to a later day, and by at most 21" with scenarios {
   play(() => {
-    (circle, penca) = april_turn("04-28")
+    (circle, penca) = april_turn(this_day: "04-28")
     for other in [circle.rui, circle.steward] {
       expect refusal(circle, other, penca, "05-10") == "Only that garden's growers can do this."
     }
@@ -89,7 +82,7 @@ test "it's lengthened from its first day through its last" with scenarios {
 
 test "a request can't be lengthened, and nor can a turn that's given back" with scenarios {
   play(() => {
-    (circle, penca) = april_turn("04-20")
+    (circle, penca) = april_turn(this_day: "04-20")
     circle.ana.send(Server.turns.give_back(circle.seen(penca)))
     expect refusal(circle, circle.ana, penca, "05-10") == "That turn has been given back."
     nabo = circle.ask("Nabo", "Eira", "04-20", "04-30")
@@ -99,7 +92,7 @@ test "a request can't be lengthened, and nor can a turn that's given back" with 
 
 test "the 21 days are counted from what was confirmed" with scenarios {
   play(() => {
-    var (circle, penca) = april_turn("04-28")
+    var (circle, penca) = april_turn(this_day: "04-28")
     circle.lengthen(penca, "05-10")
     circle.go_to("05-09")
     expect refusal(circle, circle.ana, penca, "05-22") == too_far
@@ -111,7 +104,7 @@ test "the 21 days are counted from what was confirmed" with scenarios {
 
 test "reporting and the reminder go by the new last day" with scenarios {
   play(() => {
-    var (circle, penca) = april_turn("04-28")
+    var (circle, penca) = april_turn(this_day: "04-28")
     since = checkpoint()
     circle.lengthen(penca, "05-10")
     circle.go_to("05-10")
@@ -130,7 +123,7 @@ test "reporting and the reminder go by the new last day" with scenarios {
 test "given back, it keeps its days up to that one, and no longer says that it was lengthened"
     with scenarios {
   play(() => {
-    var (circle, penca) = april_turn("04-28")
+    var (circle, penca) = april_turn(this_day: "04-28")
     circle.set_growers("Eira", ["ana", "ines"])
     circle.lengthen(penca, "05-10")
     (given_back_on, since) = (each("05-05", "04-29"), checkpoint())
@@ -149,7 +142,7 @@ test "given back, it keeps its days up to that one, and no longer says that it w
 
 test "it's refused if the turn has changed since it was seen" with scenarios {
   play(() => {
-    (circle, penca) = april_turn("04-28")
+    (circle, penca) = april_turn(this_day: "04-28")
     stale = circle.seen(penca)
     circle.lengthen(penca, "05-10")
     expect circle.ana.send(Server.lengthening.lengthen(stale, date("05-15"))) fails e
@@ -190,7 +183,7 @@ fn would_cross(from: Str, variety: Str, garden: Str) -> Text {
 
 test "it stops short of the first confirmed turn that it would cross with" with scenarios {
   play(() => {
-    (circle, penca) = april_turn("04-28")
+    (circle, penca) = april_turn(this_day: "04-28")
     garden = each("Eira", "Lameiro")
     _ = circle.grant("Galega", "Lameiro", "05-15", "05-31")
     _ = circle.grant("Galega", garden, "05-10", "05-11")
@@ -207,30 +200,17 @@ test "it stops short of the first confirmed turn that it would cross with" with 
 test "a correction that's waiting keeps it from the other turn's later days, and from no others"
     with scenarios {
   play(() => {
-    is_of_species = each(false, true)
-    (circle, penca) = april_turn("04-28", are_close: is_of_species)
-    variety = if is_of_species { "Nabo" } else { "Galega" }
-    other = circle.grant(variety, "Lameiro", "04-28", "05-01")
-    if is_of_species {
-      circle.set_species("Nabo", "Cabbages")
-    } else {
-      circle.set_close("Eira", "Lameiro")
-    }
-
-    expect refusal(circle, circle.ana, penca, "05-01") == would_cross("05-01", variety, "Lameiro")
+    mistake = each(Mistake.all)
+    (circle, penca) = april_turn(this_day: "04-28", are_close: mistake is not :far_apart)
+    other = circle.grant(mistake.rival, "Lameiro", "04-28", "05-01")
+    correct(circle, mistake)
+    expect refusal(circle, circle.ana, penca, "05-01")
+      == would_cross("05-01", mistake.rival, "Lameiro")
 
     circle.lengthen(other, "05-10")
     expect circle.turn(other).crossings.map(it => it.turn_id) == [penca]
     expect circle.rui.send(Server.corrections.list()).size == 1
   })
-}
-
-// Galega in Eira is confirmed for April, and it's the 28th. Returns its id too.
-fn newer_seed_in_flower() -> (Village, Text) {
-  var circle = two_gardens()
-  galega = circle.grant("Galega", "Eira", "04-01", "04-30")
-  circle.go_to("04-28")
-  (circle, galega)
 }
 
 fn would_take(from: Str, variety: Str, garden: Str) -> Text {
@@ -239,7 +219,7 @@ fn would_take(from: Str, variety: Str, garden: Str) -> Text {
 
 test "it stops short of a proposed request whose seed is older" with scenarios {
   play(() => {
-    (circle, galega) = newer_seed_in_flower()
+    (circle, galega) = april_turn(this_day: "04-28", variety: "Galega")
     penca = circle.ask("Penca", "Lameiro", "05-06", "05-30")
     for last in ["05-10", "05-06"] {
       expect refusal(circle, circle.ana, galega, last) == would_take("05-06", "Penca", "Lameiro")
@@ -265,7 +245,7 @@ test "that request can be in the next season" with scenarios {
 
 test "the refusal names the earliest day, whether that's confirmed or proposed" with scenarios {
   play(() => {
-    (circle, galega) = newer_seed_in_flower()
+    (circle, galega) = april_turn(this_day: "04-28", variety: "Galega")
     (asked_from, why) = each(
       ("05-09", would_take("05-09", "Penca", "Eira")),
       ("05-10", would_cross("05-10", "Penca", "Lameiro")),
@@ -280,7 +260,7 @@ test "the refusal names the earliest day, whether that's confirmed or proposed" 
 
 test "a request for the added days then clashes, if its seed is as old or newer" with scenarios {
   play(() => {
-    (circle, galega) = newer_seed_in_flower()
+    (circle, galega) = april_turn(this_day: "04-28", variety: "Galega")
     harvest_year: HarvestYear = each(2024, 2025)
     circle.edit_variety("Penca", was => VarietyDetails { ..was, harvest_year })
     penca = circle.ask("Penca", "Lameiro", "05-06", "05-30")
@@ -296,7 +276,7 @@ test "a request for the added days then clashes, if its seed is as old or newer"
 
 test "older seed that already clashes doesn't stop it" with scenarios {
   play(() => {
-    (circle, galega) = newer_seed_in_flower()
+    (circle, galega) = april_turn(this_day: "04-28", variety: "Galega")
     later = circle.grant("Galega", "Lameiro", "05-25", "05-31")
     penca = circle.ask("Penca", "Lameiro", "05-06", "05-30")
     circle.lengthen(galega, "05-10")
@@ -335,7 +315,7 @@ fn open_card(who: TestClient) -> BrowserTab {
 test "a grower lengthens it from its card, which tells everyone until it's given back"
     with scenarios, test_tabs {
   play(() => {
-    (circle, penca) = april_turn("04-28")
+    (circle, penca) = april_turn(this_day: "04-28")
     others = [open_card(circle.rui), open_card(circle.steward)]
     tab = if each(false, true) { open_card(circle.ana) } else { circle.ana.open_tab("/turns") }
     expect not tab.has_text(css(".turn"), "Lengthened")
@@ -359,7 +339,7 @@ test "a grower lengthens it from its card, which tells everyone until it's given
 
 test "the form says why a day is refused, and a lost reply does no harm" with scenarios, test_tabs {
   play(() => {
-    (circle, penca) = april_turn("04-28")
+    (circle, penca) = april_turn(this_day: "04-28")
     _ = circle.grant("Galega", "Lameiro", "05-10", "05-31")
     tab = circle.ana.open_tab("/turns")
     tab.click("Still flowering")
@@ -383,7 +363,7 @@ test "the form says why a day is refused, and a lost reply does no harm" with sc
 test "a form that's open on a second device is refused, whether or not it has heard of the change"
     with scenarios, test_tabs {
   play(() => {
-    (circle, penca) = april_turn("04-28")
+    (circle, penca) = april_turn(this_day: "04-28")
     (one, other) = (circle.ana.open_tab("/turns"), circle.ana.open_tab("/turns", browser: "phone"))
     for tab in [one, other] { tab.click("Still flowering") }
     has_heard = each(false, true)
@@ -400,7 +380,7 @@ test "a form that's open on a second device is refused, whether or not it has he
 
 test "a form that's left open past the last day says why it's refused" with scenarios, test_tabs {
   play(() => {
-    (circle, _) = april_turn("04-30")
+    (circle, _) = april_turn(this_day: "04-30")
     tab = if each(false, true) { open_card(circle.ana) } else { circle.ana.open_tab("/turns") }
     tab.click("Still flowering")
     tab.set_network(:offline)
@@ -414,7 +394,7 @@ test "a form that's left open past the last day says why it's refused" with scen
 test "the form names a proposed request, and writes its day as it does the others"
     with scenarios, test_tabs {
   play(() => {
-    (circle, _) = newer_seed_in_flower()
+    (circle, _) = april_turn(this_day: "04-28", variety: "Galega")
     _ = circle.ask("Penca", "Lameiro", "05-06", "05-30")
     tab = circle.ana.open_tab("/turns")
     tab.click("Still flowering")
@@ -435,7 +415,7 @@ test "the form names a proposed request, and writes its day as it does the other
 
 test "a date in a variety's name is left as it is" with scenarios, test_tabs {
   play(() => {
-    (circle, _) = newer_seed_in_flower()
+    (circle, _) = april_turn(this_day: "04-28", variety: "Galega")
     circle.edit_variety("Penca", was => VarietyDetails { ..was, name: "Penca 2019-08-15" })
     _ = circle.ask("Penca", "Lameiro", "05-06", "05-30")
     tab = circle.ana.open_tab("/turns?lang=pt")
@@ -450,7 +430,7 @@ test "a date in a variety's name is left as it is" with scenarios, test_tabs {
 
 test "it's in Portuguese too" with scenarios, test_tabs {
   play(() => {
-    (circle, _) = april_turn("04-28")
+    (circle, _) = april_turn(this_day: "04-28")
     _ = circle.grant("Galega", "Lameiro", "05-10", "05-31")
     tab = circle.ana.open_tab("/turns?lang=pt")
     tab.click("Ainda em flor")

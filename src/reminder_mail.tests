@@ -2,18 +2,12 @@ import server/scenarios {
   Checkpoint, becomes_true, checkpoint, day, kill, move_clock, set_peer, start, wait,
 }
 import ./main { play }
-import ./reports { no_seed }
+import ./reports
+import ./scenes { april_turn }
 import ./season_mail { mails_to }
 import ./state { Garden }
 import ./turns
-import ./village { Village, date, days, seed, two_gardens }
-
-// Penca in Eira is confirmed for April. Returns its id too, and a checkpoint from after that mail.
-fn april_turn() -> (Village, Text, Checkpoint) {
-  circle = two_gardens()
-  penca = circle.grant("Penca", "Eira", "04-01", "04-30")
-  (circle, penca, checkpoint())
-}
+import ./village { Village, date, days, no_seed, seed }
 
 fn mails_by(edit circle: Village, this_day: Str, since: Checkpoint) -> Int {
   circle.go_to(this_day)
@@ -23,7 +17,8 @@ fn mails_by(edit circle: Village, this_day: Str, since: Checkpoint) -> Int {
 
 test "a grower is reminded 60 days after the last day, and never again" with scenarios {
   play(() => {
-    var (circle, _, since) = april_turn()
+    var (circle, _) = april_turn()
+    since = checkpoint()
     expect mails_by(edit circle, "06-28", since) == 0
     expect mails_by(edit circle, "06-29", since) == 1
     kill()
@@ -45,7 +40,8 @@ test "a grower is reminded 60 days after the last day, and never again" with sce
 
 test "a reminder that fell due while the server was off goes when it starts" with scenarios {
   play(() => {
-    var (circle, _, since) = april_turn()
+    var (circle, _) = april_turn()
+    since = checkpoint()
     expect mails_by(edit circle, "06-28", since) == 0
     kill()
     move_clock(day * 4)
@@ -57,7 +53,8 @@ test "a reminder that fell due while the server was off goes when it starts" wit
 
 test "there's none if the turn has a report on that day" with scenarios {
   play(() => {
-    var (circle, penca, since) = april_turn()
+    var (circle, penca) = april_turn()
+    since = checkpoint()
     circle.go_to("06-28")
     circle.ana.send(Server.reports.add(penca, no_seed))
     is_withdrawn = each(false, true)
@@ -71,7 +68,8 @@ test "there's none if the turn has a report on that day" with scenarios {
 
 test "there's none if it's reported while the reminder is held up" with scenarios {
   play(() => {
-    var (circle, penca, since) = april_turn()
+    var (circle, penca) = april_turn()
+    since = checkpoint()
     circle.go_to("06-28")
     set_peer("smtp", :down)
     circle.go_to("06-30")
@@ -85,7 +83,8 @@ test "there's none if it's reported while the reminder is held up" with scenario
 test "a turn that's given back has one only if it was in flower, counting from that day"
     with scenarios {
   play(() => {
-    var (circle, penca, since) = april_turn()
+    var (circle, penca) = april_turn()
+    since = checkpoint()
     (given_back_on, count) = each(("03-31", 0), ("04-01", 1))
     circle.go_to(given_back_on)
     circle.ana.send(Server.turns.give_back(circle.seen(penca)))
@@ -96,7 +95,8 @@ test "a turn that's given back has one only if it was in flower, counting from t
 
 test "it goes to each who grows in the garden by then" with scenarios {
   play(() => {
-    var (circle, _, since) = april_turn()
+    var (circle, _) = april_turn()
+    since = checkpoint()
     circle.set_growers("Eira", ["rui", "ines"])
     expect mails_by(edit circle, "06-29", since) == 2
     expect ["rui", "ines"].all(name => mails_to(name, since).size == 1)
@@ -140,7 +140,8 @@ test "it goes on from where an earlier release was, even if that one's clock had
 
 test "a wrong clock doesn't repeat a reminder, or use up one that it didn't send" with scenarios {
   play(() => {
-    var (circle, penca, since) = april_turn()
+    var (circle, penca) = april_turn()
+    since = checkpoint()
     circle.go_to("05-10")
     circle.ana.send(Server.reports.add(penca, no_seed))
     circle.jolt_clock(366)
@@ -155,7 +156,8 @@ test "a wrong clock doesn't repeat a reminder, or use up one that it didn't send
 test "whatever fails at that midnight, the reminder goes" with scenarios {
   set_time_limit(2m)
   play(() => {
-    var (circle, _, since) = april_turn()
+    var (circle, _) = april_turn()
+    since = checkpoint()
     circle.go_to("06-28")
     simulate(() => {
       move_clock(day)

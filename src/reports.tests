@@ -1,31 +1,13 @@
 import test_tabs { css }
 import server/scenarios { kill, start, wait }
 import ./main { play }
+import ./scenes { april_turn, reported }
 import ./turns
-import ./village { Village, seed, two_gardens }
-
-// Penca in Eira was confirmed for April, and it's now July 10. Returns that turn's id too.
-pub fn after_april() -> (Village, Text) {
-  var circle = two_gardens()
-  penca = circle.grant("Penca", "Eira", "04-01", "04-30")
-  circle.go_to("07-10")
-  (circle, penca)
-}
-
-// Ana has also reported 120 grams, harvested on July 5.
-pub fn reported() -> (Village, Text) {
-  (circle, penca) = after_april()
-  circle.ana.send(Server.reports.add(penca, seed(120, "07-05")))
-  (circle, penca)
-}
-
-pub const no_seed = ReportDetails { outcome: :no_seed, note: "The pigeons had it" }
+import ./village { no_seed, seed, two_gardens }
 
 test "a turn can be reported from the day after its last" with scenarios {
   play(() => {
-    var circle = two_gardens()
-    penca = circle.grant("Penca", "Eira", "04-01", "04-30")
-    circle.go_to("04-30")
+    var (circle, penca) = april_turn(this_day: "04-30")
     reporting = Server.reports.add(penca, seed(120, "04-30"))
     expect circle.ana.send(reporting) fails e and e.message.contains("finished flowering")
     expect circle.turn(penca).report_actions.is_empty()
@@ -58,7 +40,7 @@ test "a turn that's given back can be reported from the next day, if it was in f
 
 test "a harvest is from the turn's first day to today" with scenarios {
   play(() => {
-    (circle, penca) = after_april()
+    (circle, penca) = april_turn(this_day: "07-10")
     for day in ["03-31", "07-11"] {
       expect circle.ana.send(Server.reports.add(penca, seed(120, day))) fails e
         and e.message.contains("first day and today")
@@ -75,7 +57,7 @@ test "a harvest is from the turn's first day to today" with scenarios {
 
 test "the server refuses 0 grams and 100,001, whatever the page sends" with scenarios {
   play(() => {
-    (circle, penca) = after_april()
+    (circle, penca) = april_turn(this_day: "07-10")
     for (grams, status) in [("0", 400), ("100001", 400), ("100000", 200)] {
       var call = circle.ana.new_call(Server.reports.add(penca, seed(120, "07-05")))
       call.body = call.body.replace(`"grams":120`, "\"grams\":{grams}")
@@ -86,7 +68,7 @@ test "the server refuses 0 grams and 100,001, whatever the page sends" with scen
 
 test "only its garden's growers or a steward report on a turn, and only once" with scenarios {
   play(() => {
-    (circle, penca) = after_april()
+    (circle, penca) = april_turn(this_day: "07-10")
     details = seed(120, "07-05")
     expect circle.rui.send(Server.reports.add(penca, details)) fails e and e.kind is :forbidden
     author = each(circle.ana, circle.steward)
@@ -144,7 +126,7 @@ test "a steward accepts only the report that they saw" with scenarios {
 test "a grower reports a turn that comes first in their list, changes that, and withdraws it"
     with scenarios, test_tabs {
   play(() => {
-    (circle, _) = after_april()
+    (circle, _) = april_turn(this_day: "07-10")
     _ = circle.ask("Nabo", "Eira", "08-01", "08-30")
     _ = circle.ask("Nabiça", "Eira", "08-01", "08-30")
     tab = circle.ana.open_tab("/turns")
@@ -186,7 +168,7 @@ test "a grower reports a turn that comes first in their list, changes that, and 
 
 test "a report isn't made until it says whether there was seed" with scenarios, test_tabs {
   play(() => {
-    (circle, penca) = after_april()
+    (circle, penca) = april_turn(this_day: "07-10")
     tab = circle.ana.open_tab("/")
     tab.click(css(".turn-line"))
     tab.click("Report what it gave")
@@ -204,7 +186,7 @@ test "a report isn't made until it says whether there was seed" with scenarios, 
 test "a grower's form doesn't undo a report that someone else makes meanwhile"
     with scenarios, test_tabs {
   play(() => {
-    (circle, penca) = after_april()
+    (circle, penca) = april_turn(this_day: "07-10")
     tab = circle.ana.open_tab("/")
     tab.click(css(".turn-line"))
     tab.click("Report what it gave")

@@ -197,6 +197,8 @@ pub fn seed(grams: Grams, harvested_on: Str) -> ReportDetails {
   ReportDetails { outcome: :seed(Harvest { grams, day: date(harvested_on) }) }
 }
 
+pub const no_seed = ReportDetails { outcome: :no_seed, note: "The pigeons had it" }
+
 pub fn Village.seen_report(self, id: Str) -> Seen<Filed> {
   Seen.of(@turn(id).report?.filed else panic("it has no report"))
 }

@@ -1,67 +1,45 @@
 // The server's clock is wrong for a while, and is then put right.
 import calls { Seen }
 import server/scenarios { checkpoint, day, kill, move_clock, start, wait }
-import ./corrections { closeness }
+import ./corrections
 import ./main { play }
+import ./scenes { Mistake, before_correction, closeness, correct, waiting_correction }
 import ./season_mail { mails_to }
 import ./species
 import ./state { State, Turn, Variety }
-import ./village { Village, date, days, two_gardens }
-
-// Penca in Eira and a turn in Lameiro are confirmed, which `correct` makes cross.
-fn two_turns(is_of_species: Bool) -> Village {
-  circle = two_gardens(are_close: is_of_species)
-  _ = circle.grant("Penca", "Eira", "04-01", "04-30")
-  _ = circle.grant(if is_of_species { "Nabiça" } else { "Galega" }, "Lameiro", "04-15", "05-15")
-  circle
-}
-
-fn correct(circle: Village, is_of_species: Bool) {
-  if is_of_species {
-    circle.set_species("Nabiça", "Cabbages")
-  } else {
-    circle.set_close("Eira", "Lameiro")
-  }
-
-  wait(5s)
-}
-
-fn waiting_correction(is_of_species: Bool) -> Village {
-  circle = two_turns(is_of_species)
-  correct(circle, is_of_species)
-  circle
-}
+import ./village { date, days, two_gardens }
 
 test "after a clock that was a year ahead, a season can be confirmed" with scenarios {
   play(() => {
-    var circle = waiting_correction(each(false, true))
+    var (circle, _, _) = waiting_correction(each(Mistake.all))
     circle.jolt_clock(366)
-    expect circle.turn(circle.grant("Nabo", "Eira", "06-01", "06-30")).status is :confirmed
+    expect circle.turn(circle.grant("Nabiça", "Eira", "06-01", "06-30")).status is :confirmed
   })
 }
 
 test "a correction then waits as before, until its turns no longer cross" with scenarios {
   play(() => {
-    is_of_species = each(false, true)
-    var circle = waiting_correction(is_of_species)
+    mistake = each(Mistake.all)
+    var (circle, _, _) = waiting_correction(mistake)
     listed = circle.rui.send(Server.corrections.list())
     expect listed.map(it => it.turns.size) == [2]
     circle.jolt_clock(366)
     expect circle.rui.send(Server.corrections.list()) == listed
-    expect closeness(circle) == if is_of_species { "close" } else { "waiting" }
-    expect circle.variety("Nabiça").species == "Turnips"
+    expect closeness(circle) == if mistake is :nabo_as_turnip { "close" } else { "waiting" }
+    expect circle.variety("Nabo").species == "Turnips"
 
     circle.go_to("04-30")
     expect circle.rui.send(Server.corrections.list()).size == 1
     circle.go_to("05-01")
     expect circle.rui.send(Server.corrections.list()).is_empty() and closeness(circle) == "close"
-    expect circle.variety("Nabiça").species == if is_of_species { "Cabbages" } else { "Turnips" }
+    expect circle.variety("Nabo").species
+      == if mistake is :nabo_as_turnip { "Cabbages" } else { "Turnips" }
   })
 }
 
 test "it does if the clock was behind, or was put right while the server was off" with scenarios {
   play(() => {
-    var circle = waiting_correction(each(false, true))
+    var (circle, _, _) = waiting_correction(each(Mistake.all))
     (listed, off_by) = (circle.rui.send(Server.corrections.list()), each(-366, 366))
     circle.pass_days(off_by)
     kill()
@@ -74,20 +52,20 @@ test "it does if the clock was behind, or was put right while the server was off
 
 test "one that's made while the clock is ahead waits once it's right" with scenarios {
   play(() => {
-    is_of_species = each(false, true)
-    var circle = two_turns(is_of_species)
+    mistake = each(Mistake.all)
+    var (circle, _, _) = before_correction(mistake)
     circle.pass_days(366)
-    correct(circle, is_of_species)
+    correct(circle, mistake)
     expect circle.rui.send(Server.corrections.list()).is_empty()
     circle.pass_days(-366)
     expect circle.rui.send(Server.corrections.list()).map(it => it.turns.size) == [2]
-    expect closeness(circle) == if is_of_species { "close" } else { "waiting" }
+    expect closeness(circle) == if mistake is :nabo_as_turnip { "close" } else { "waiting" }
   })
 }
 
 test "one that took effect in its time stays so after a clock that was behind" with scenarios {
   play(() => {
-    var circle = waiting_correction(each(false, true))
+    var (circle, _, _) = waiting_correction(each(Mistake.all))
     circle.go_to("05-02")
     circle.jolt_clock(-20)
     expect circle.rui.send(Server.corrections.list()).is_empty()
@@ -96,7 +74,7 @@ test "one that took effect in its time stays so after a clock that was behind" w
 
 test "two that hold each other up both wait again" with scenarios {
   play(() => {
-    var circle = waiting_correction(true)
+    var (circle, _, _) = waiting_correction(:nabo_as_turnip)
     circle.set_species("Penca", "Turnips")
     listed = circle.rui.send(Server.corrections.list())
     circle.jolt_clock(366)
@@ -106,15 +84,15 @@ test "two that hold each other up both wait again" with scenarios {
 
 test "a variety doesn't go back to a species in which it would now cross" with scenarios {
   play(() => {
-    var circle = waiting_correction(true)
+    var (circle, _, _) = waiting_correction(:nabo_as_turnip)
     circle.pass_days(366)
-    for variety in ["Nabo", "Nabiça"] {
+    for variety in ["Nabiça", "Nabo"] {
       _ = circle.grant(variety, "Eira", "2028-04-01", "2028-04-30")
     }
 
     circle.pass_days(-366)
-    expect circle.variety("Nabiça").species == "Cabbages" and closeness(circle) == "waiting"
-    expect circle.turn(circle.grant("Nabo", "Eira", "06-01", "06-30")).status is :confirmed
+    expect circle.variety("Nabo").species == "Cabbages" and closeness(circle) == "waiting"
+    expect circle.turn(circle.grant("Nabiça", "Eira", "06-01", "06-30")).status is :confirmed
   })
 }
 
