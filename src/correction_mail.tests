@@ -1,9 +1,9 @@
 import calls { Edit }
 import server/scenarios { checkpoint, kill, set_peer, start, wait }
 import ./corrections
+import ./helpers { mails_to }
 import ./main { play }
 import ./scenes { before_correction, both_harvested }
-import ./season_mail { mails_to }
 import ./species { add_species }
 import ./varieties { VarietyDetails }
 import ./village { two_gardens }

@@ -3,13 +3,13 @@ import calls { CallError, Edit, Seen }
 import server/scenarios { Checkpoint, TestClient, checkpoint, wait }
 import ./corrections { Correction }
 import ./gardens { GardenDetails }
+import ./helpers { mails_to }
 import ./lengthening
 import ./model { Model, Person, Preview, Seed, Step, Told, Waiting, Wish }
 import ./outlook
 import ./people { id_of }
 import ./reports
 import ./requests { Request }
-import ./season_mail { mails_to }
 import ./seasons
 import ./state { HarvestYear, Name }
 import ./turns { Clash, Reason, ShownTurn }

@@ -10,8 +10,9 @@ pub fn add_garden(
   name: Name,
   grower_ids: List<Text> = [],
   address: Note = "",
+  village: Name = "Soajo",
 ) -> Text {
-  steward.send(Server.gardens.add(GardenDetails { name, village: "Soajo", grower_ids, address }))
+  steward.send(Server.gardens.add(GardenDetails { name, village, grower_ids, address }))
 }
 
 fn neighbor_ids(member: TestClient) -> List<List<Text>> {

@@ -2,10 +2,10 @@ import server/scenarios {
   Behavior, Checkpoint, becomes_true, checkpoint, day, kill, set_peer, set_peer_behavior, start,
   wait,
 }
+import ./helpers { mails_to }
 import ./main { play }
 import ./people { id_of }
 import ./scenes { april_turn }
-import ./season_mail { mails_to }
 import ./turns
 import ./village { Village, two_gardens }
 

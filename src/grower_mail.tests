@@ -4,8 +4,8 @@ import server/scenarios {
   Behavior, Checkpoint, PeerResponse, checkpoint, day, kill, move_clock, set_peer,
   set_peer_behavior, start, wait,
 }
+import ./helpers { mails_to, one_of }
 import ./main { play }
-import ./season_mail { mails_to }
 import ./turns
 import ./village { two_gardens }
 
@@ -35,7 +35,7 @@ fn kinds_mailed(name: Str, since: Checkpoint) -> List<Text> {
 }
 
 fn draw_trouble(edit rng: Rng) -> Behavior {
-  response: PeerResponse = :status(rng.choice(refusals) else panic("it's empty"))
+  response: PeerResponse = :status(one_of(edit rng, refusals))
   match rng.below(3) {
     0 => Behavior { response: :down }
     1 => Behavior { response }

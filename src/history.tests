@@ -5,6 +5,7 @@ import server/scenarios { checkpoint, kill, start }
 import ../share/period { Period }
 import ./driver { Driver, check_mail, village_model }
 import ./harvests { Verdict }
+import ./helpers { one_of }
 import ./main { play }
 import ./model { Entry, Model, Person, Seed, Step, Wish, plus }
 import ./reports { ReportDetails }
@@ -211,8 +212,6 @@ table kind_of(step: Step) -> Str {
   :accept(_)              => "accept"
   :reopen(_)              => "reopen"
 }
-
-fn one_of<T: Copy>(edit rng: Rng, items: [T]) -> T { rng.choice(items) else panic("it's empty") }
 
 // Most steps are taken by someone who may take them.
 pub fn draw_step(edit rng: Rng, model: Model) -> (Person, Step) {

@@ -2,10 +2,10 @@ import calls { CallError }
 import test_tabs { BrowserTab, becomes_true, css }
 import server/scenarios { TestClient, checkpoint, day, kill, move_clock, start, wait }
 import ./corrections
+import ./helpers { mails_to }
 import ./main { play }
 import ./reports
 import ./scenes { Mistake, april_turn, correct }
-import ./season_mail { mails_to }
 import ./seasons
 import ./state { HarvestYear }
 import ./varieties { VarietyDetails }

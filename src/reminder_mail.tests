@@ -1,10 +1,10 @@
 import server/scenarios {
   Checkpoint, becomes_true, checkpoint, day, kill, move_clock, set_peer, start, wait,
 }
+import ./helpers { mails_to }
 import ./main { play }
 import ./reports
 import ./scenes { april_turn }
-import ./season_mail { mails_to }
 import ./state { Garden }
 import ./turns
 import ./village { Village, date, days, no_seed, seed }

@@ -1,14 +1,9 @@
-import server/scenarios { Checkpoint, becomes_true, checkpoint, day, last_as_reply, set_peer, wait }
+import server/scenarios { becomes_true, checkpoint, day, set_peer, wait }
+import ./helpers { mails_to }
 import ./main { play }
 import ./people { id_of }
 import ./seasons
 import ./village { two_gardens, village }
-
-// The lines of each mail that they've been sent.
-pub fn mails_to(name: Str, since: Checkpoint) -> List<List<Text>> {
-  sent = since.outgoing_calls("MAIL {name}@example.com")
-  sent.map(call => last_as_reply([call]).body.lines().map(line => Text(line)))
-}
 
 test "a confirmation tells those who won and those who lost, and nobody else" with scenarios {
   play(() => {

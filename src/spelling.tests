@@ -5,6 +5,7 @@ import random { Rng }
 import unicode
 import server/scenarios
 import ./gardens { add_garden }
+import ./helpers { one_of }
 import ./main { play }
 import ./people { first_steward }
 import ./species { add_species }
@@ -78,8 +79,6 @@ test "spaces and punctuation don't tell gardens or varieties apart, but digits a
     }
   })
 }
-
-fn one_of<T: Copy>(edit rng: Rng, items: [T]) -> T { rng.choice(items) else panic("it's empty") }
 
 fn is_accepted(add: fn() -> Text fails CallError) -> Bool {
   _ = add() catch refusal {

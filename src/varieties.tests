@@ -11,8 +11,9 @@ pub fn add_variety(
   name: Name,
   species_id: Text,
   harvest_year: HarvestYear,
+  note: Note = "",
 ) -> Text {
-  steward.send(Server.varieties.add(VarietyDetails { name, species_id, harvest_year }))
+  steward.send(Server.varieties.add(VarietyDetails { name, species_id, harvest_year, note }))
 }
 
 test "the varieties are listed oldest seed first, with their ages" with scenarios, test_tabs {

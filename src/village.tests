@@ -4,7 +4,7 @@ import time { Date }
 import server/scenarios { TestClient, day, move_clock, wait }
 import ./account { signed_in }
 import ../share/period { Period }
-import ./gardens { GardenDetails }
+import ./gardens { GardenDetails, add_garden }
 import ./lengthening
 import ./people { first_steward, id_of, invited }
 import ./reports { Filed, ReportDetails }
@@ -12,7 +12,7 @@ import ./requests { Request }
 import ./seasons
 import ./species { add_species }
 import ./turns { Reason, ShownTurn, Terms }
-import ./varieties { ListedVariety, VarietyDetails }
+import ./varieties { ListedVariety, VarietyDetails, add_variety }
 import ./state { Grams, Harvest, HarvestYear, Name, Note }
 
 // `ids` has each species', variety's and garden's id, by its name.
@@ -32,12 +32,17 @@ pub fn village() -> Village {
   ((ana, ana_id), (rui, rui_id), (ines, ines_id)) =
     (invited("Ana"), invited("Rui"), invited("Ines"))
   var circle = Village { steward: first_steward(), ana, rui, ines }
-  circle.add_seeds()
-  circle.add_garden("Eira", "Soajo", ana_id)
-  circle.add_garden("Lameiro", "Soajo", rui_id)
-  circle.add_garden("Socalcos", "Soajo", ines_id)
-  circle.add_garden("Moinho", "Lindoso", rui_id)
-  circle.add_garden("Fonte", "Lindoso", ines_id)
+  circle.record_seeds("Brassica oleracea", "Cabbages", [
+    ("Penca de Chaves", 2019, "From Dona Amélia's garden in Chaves"),
+    ("Couve-galega", 2024, ""),
+    ("Tronchuda", 2024, "Swapped at the fair in Ponte de Lima"),
+  ])
+  circle.record_seeds("Zea mays", "Maize", [
+    ("Pigarro", 2022, "White flint, for broa"),
+    ("Verdeal", 2026, ""),
+  ])
+  circle.record_gardens("Soajo", [("Eira", ana_id), ("Lameiro", rui_id), ("Socalcos", ines_id)])
+  circle.record_gardens("Lindoso", [("Moinho", rui_id), ("Fonte", ines_id)])
   for (a, b) in [("Eira", "Lameiro"), ("Socalcos", "Lameiro"), ("Moinho", "Fonte")] {
     circle.set_close(a, b)
   }
@@ -49,16 +54,32 @@ pub fn village() -> Village {
 pub fn two_gardens(are_close: Bool = true) -> Village {
   ((ana, ana_id), (rui, rui_id), (ines, _)) = (invited("Ana"), invited("Rui"), invited("Ines"))
   var circle = Village { steward: first_steward(), ana, rui, ines }
-  circle.ids["Cabbages"] = add_species(circle.steward, "Brassica oleracea", "Cabbages")
-  circle.ids["Turnips"] = add_species(circle.steward, "Brassica rapa", "Turnips")
-  circle.add_variety("Penca", "Cabbages", 2019, "")
-  circle.add_variety("Galega", "Cabbages", 2024, "")
-  circle.add_variety("Nabo", "Turnips", 2022, "")
-  circle.add_variety("Nabiça", "Turnips", 2023, "")
-  circle.add_garden("Eira", "Soajo", ana_id)
-  circle.add_garden("Lameiro", "Soajo", rui_id)
+  circle.record_seeds("Brassica oleracea", "Cabbages", [("Penca", 2019, ""), ("Galega", 2024, "")])
+  circle.record_seeds("Brassica rapa", "Turnips", [("Nabo", 2022, ""), ("Nabiça", 2023, "")])
+  circle.record_gardens("Soajo", [("Eira", ana_id), ("Lameiro", rui_id)])
   if are_close { circle.set_close("Eira", "Lameiro") }
   circle
+}
+
+// A species and its varieties.
+fn Village.record_seeds(
+  edit self,
+  botanical_name: Name,
+  kind: Name,
+  varieties: [(Name, HarvestYear, Note)],
+) {
+  @ids[kind] = add_species(@steward, botanical_name, kind)
+  for (name, harvest_year, note) in varieties {
+    @ids[name] = add_variety(@steward, name, @id(kind), harvest_year, note)
+  }
+}
+
+// A village's gardens, each with its grower's id.
+fn Village.record_gardens(edit self, place: Name, gardens: [(Name, Text)]) {
+  for (name, grower_id) in gardens {
+    address: Note = "Rua da Igreja {@ids.size}"
+    @ids[name] = add_garden(@steward, name, [grower_id], address, village: place)
+  }
 }
 
 pub fn Village.set_close(self, garden: Str, other: Str, is_close: Bool = true) {
@@ -85,32 +106,6 @@ pub fn Village.set_growers(self, garden: Str, accounts: [Str]) {
   _ = @steward.send(
     Server.gardens.update(@id(garden), Edit.of(was, GardenDetails { ..was, grower_ids }))
   )
-}
-
-fn Village.add_garden(edit self, name: Name, place: Name, grower_id: Text) {
-  details = GardenDetails {
-    name,
-    village: place,
-    grower_ids: [grower_id],
-    address: "Rua da Igreja {@ids.size}",
-  }
-
-  @ids[name] = @steward.send(Server.gardens.add(details))
-}
-
-fn Village.add_seeds(edit self) {
-  @ids["Cabbages"] = add_species(@steward, "Brassica oleracea", "Cabbages")
-  @ids["Maize"] = add_species(@steward, "Zea mays", "Maize")
-  @add_variety("Penca de Chaves", "Cabbages", 2019, "From Dona Amélia's garden in Chaves")
-  @add_variety("Couve-galega", "Cabbages", 2024, "")
-  @add_variety("Tronchuda", "Cabbages", 2024, "Swapped at the fair in Ponte de Lima")
-  @add_variety("Pigarro", "Maize", 2022, "White flint, for broa")
-  @add_variety("Verdeal", "Maize", 2026, "")
-}
-
-fn Village.add_variety(edit self, name: Name, kind: Str, harvest_year: HarvestYear, note: Note) {
-  details = VarietyDetails { name, species_id: @id(kind), harvest_year, note }
-  @ids[name] = @steward.send(Server.varieties.add(details))
 }
 
 // Everyone signs in again, since a session only lasts a month.

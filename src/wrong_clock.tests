@@ -2,9 +2,9 @@
 import calls { Seen }
 import server/scenarios { checkpoint, day, kill, move_clock, start, wait }
 import ./corrections
+import ./helpers { mails_to }
 import ./main { play }
 import ./scenes { Mistake, before_correction, closeness, correct, waiting_correction }
-import ./season_mail { mails_to }
 import ./species
 import ./state { State, Turn, Variety }
 import ./village { date, days, two_gardens }
