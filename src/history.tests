@@ -85,110 +85,111 @@ test "whatever is done while the clock is wrong, each season can then be confirm
   })
 }
 
-// Otherwise the first test could go on passing with histories in which little happens.
-test "histories reach every status, reason and verdict, and each kind of step is accepted and refused" {
-  var rng = random.new(1), statuses = Set<Status>(), reasons = Set<Reason>()
-  var answers = Set<(Text, Bool)>(), verdicts = Set<Verdict>()
-  for _ in 0..8 {
+// ## What the histories reach
+// Without these, the first test could go on passing with histories in which little happens.
+
+// One step of a history. `later` is the model once any days have passed before the next.
+data Played {
+  number: Int,
+  who: Person,
+  step: Step,
+  is_accepted: Bool,
+  before: Model,
+  after: Model,
+  later: Model,
+}
+
+// Plays that many histories on the model alone, and shows `look` each step.
+fn play_on_the_model(count: Int, look: fn(Played)) {
+  var rng = random.new(1)
+  for _ in 0..count {
     var model = village_model()
     model.today = plus(model.today, days_to_december)
     for number in 1..=history_length {
-      (who, step) = draw_step(edit rng, model)
-      answers.add((kind_of(step), model.take_step(who, step, number.zero_pad(3))))
+      (before, (who, step)) = (copy model, draw_step(edit rng, model))
+      is_accepted = model.take_step(who, step, number.zero_pad(3))
+      after = copy model
       if number % 10 == 0 { model.pass_days(2) }
-      if number % 5 != 0 { continue }
-      for told in model.told(:steward) {
-        statuses.add(told.status)
-        if told.verdict is some(verdict) { verdicts.add(verdict) }
-        for (_, reason) in told.clashes { reasons.add(reason) }
-      }
+      look(Played { number, who, step, is_accepted, before, after, later: model })
     }
   }
+}
+
+test "histories reach every status, reason and verdict, and each kind of step is accepted and refused" {
+  var statuses = Set<Status>(), reasons = Set<Reason>()
+  var answers = Set<(Text, Bool)>(), verdicts = Set<Verdict>()
+  play_on_the_model(8, played => {
+    answers.add((kind_of(played.step), played.is_accepted))
+    if played.number % 5 != 0 { return }
+    for told in played.later.told(:steward) {
+      statuses.add(told.status)
+      if told.verdict is some(verdict) { verdicts.add(verdict) }
+      for (_, reason) in told.clashes { reasons.add(reason) }
+    }
+  })
 
   expect statuses.size == Status.all.size and reasons.size == Reason.all.size
   expect verdicts.size == Verdict.all.size and answers.size == 16 * 2
 }
 
 test "histories reach corrections that wait and take effect, and mail to a former grower" {
-  var rng = random.new(1), events = Set<Text>()
-  for _ in 0..8 {
-    var model = village_model()
-    model.today = plus(model.today, days_to_december)
-    for number in 1..=history_length {
-      (before, (who, step)) = (copy model, draw_step(edit rng, model))
-      if model.take_step(who, step, number.zero_pad(3)) {
-        if model.corrections.size > before.corrections.size { events.add("{kind_of(step)} waits") }
-        if step is :give_back(seen) and model.entry(seen.id) is some(entry) {
-          if model.corrections != before.corrections { events.add("give back frees") }
-          if entry.confirmed_for.any(it => not model.grows(it, entry.wish.garden)) {
-            events.add("former grower")
-          }
-        }
+  var events = Set<Text>()
+  play_on_the_model(8, played => {
+    Played { step, is_accepted, before, after, later, .. } = played
+    if later.corrections.size < after.corrections.size { events.add("midnight frees") }
+    if not is_accepted { return }
+    if after.corrections.size > before.corrections.size { events.add("{kind_of(step)} waits") }
+    if step is :give_back(seen) and after.entry(seen.id) is some(entry) {
+      if after.corrections != before.corrections { events.add("give back frees") }
+      if entry.confirmed_for.any(it => not after.grows(it, entry.wish.garden)) {
+        events.add("former grower")
       }
-
-      waiting = model.corrections.size
-      if number % 10 == 0 { model.pass_days(2) }
-      if model.corrections.size < waiting { events.add("midnight frees") }
     }
-  }
+  })
 
   expect events.keys().sorted()
     == ["former grower", "give back frees", "midnight frees", "set close waits", "set seed waits"]
 }
 
 test "histories reach harvests that change the proposal, and corrections that take one away" {
-  var rng = random.new(1), events = Set<Text>()
-  for _ in 0..32 {
-    var model = village_model()
-    model.today = plus(model.today, days_to_december)
-    for number in 1..=history_length {
-      (before, (who, step)) = (copy model, draw_step(edit rng, model))
-      _ = model.take_step(who, step, number.zero_pad(3))
-      if step is :accept(_) | :reopen(_)
-          and model.proposed().map(it => it.id).sorted()
-            != before.proposed().map(it => it.id).sorted() {
-        events.add("proposal changes")
-      }
-
-      if step is :set_close(_, _) and model.last_harvests() != before.last_harvests() {
-        events.add("year changes")
-      }
-
-      if number % 10 == 0 { model.pass_days(2) }
+  var events = Set<Text>()
+  play_on_the_model(32, played => {
+    Played { step, before, after, .. } = played
+    if step is :accept(_) | :reopen(_)
+        and after.proposed().map(it => it.id).sorted()
+          != before.proposed().map(it => it.id).sorted() {
+      events.add("proposal changes")
     }
-  }
+
+    if step is :set_close(_, _) and after.last_harvests() != before.last_harvests() {
+      events.add("year changes")
+    }
+  })
 
   expect events.keys().sorted() == ["proposal changes", "year changes"]
 }
 
 test "histories reach turns that are lengthened again, or over requests, and some that would cross" {
-  var rng = random.new(1), events = Set<Text>()
-  for _ in 0..16 {
-    var model = village_model()
-    model.today = plus(model.today, days_to_december)
-    for number in 1..=history_length {
-      (before, (who, step)) = (copy model, draw_step(edit rng, model))
-      is_accepted = model.take_step(who, step, number.zero_pad(3))
-      if step is :lengthen(seen, _) and before.entry(seen.id) is some(was) {
-        var alone = Model { ..before, line: [was] }
-        var unasked = Model { ..before, line: before.held() }
-        if not is_accepted and unasked.take_step(who, step, "") {
-          events.add("older seed")
-        } else if not is_accepted and alone.take_step(who, step, "") {
-          events.add("would cross")
-        }
-
-        if is_accepted and was.added_days > 0 { events.add("again") }
-        if is_accepted and before.held().any(it => before.cross(was.wish, it.wish)) {
-          events.add("holds up a correction")
-        }
-
-        if model.proposed() != before.proposed() { events.add("proposal changes") }
-      }
-
-      if number % 10 == 0 { model.pass_days(2) }
+  var events = Set<Text>()
+  play_on_the_model(16, played => {
+    Played { who, step, is_accepted, before, after, .. } = played
+    :lengthen(seen, _) = step else return
+    was = before.entry(seen.id) else return
+    var alone = Model { ..before, line: [was] }
+    var unasked = Model { ..before, line: before.held() }
+    if not is_accepted and unasked.take_step(who, step, "") {
+      events.add("older seed")
+    } else if not is_accepted and alone.take_step(who, step, "") {
+      events.add("would cross")
     }
-  }
+
+    if is_accepted and was.added_days > 0 { events.add("again") }
+    if is_accepted and before.held().any(it => before.cross(was.wish, it.wish)) {
+      events.add("holds up a correction")
+    }
+
+    if after.proposed() != before.proposed() { events.add("proposal changes") }
+  })
 
   expect events.keys().sorted()
     == ["again", "holds up a correction", "older seed", "proposal changes", "would cross"]
@@ -212,6 +213,8 @@ table kind_of(step: Step) -> Str {
   :accept(_)              => "accept"
   :reopen(_)              => "reopen"
 }
+
+// ## Drawing steps
 
 // Most steps are taken by someone who may take them.
 pub fn draw_step(edit rng: Rng, model: Model) -> (Person, Step) {
