@@ -203,12 +203,6 @@ fn Model.may_decide(self, who: Person, action: ReportAction, seen: Filed) -> Boo
     and @report_actions(who, entry).has(action)
 }
 
-fn Model.set_report(edit self, id: Str, report: Filed?) {
-  for edit entry in @line {
-    if entry.id == id { entry.report = report }
-  }
-}
-
 // ## Corrections
 
 // The held turns that would cross by it.
@@ -251,115 +245,89 @@ pub fn Model.take_step(edit self, who: Person, step: Step, new_id: Text) -> Bool
   true
 }
 
+// The model after the step, or none if that's refused. The functions that it calls answer likewise.
 fn Model.after(self, who: Person, step: Step, new_id: Text) -> Model? {
-  var next = copy self
   match step {
-    :ask(wish) => {
-      if not @may_ask(who, wish, new_id) { return none }
-      next.line.push(Entry { id: new_id, wish })
-    }
-    :move(id, was, period) => {
-      entry = try @entry(id)
-      if entry.wish.period != was or not @actions(who, entry).has(:move) { return none }
-      if period == was { return next }
-      wish = Wish { ..entry.wish, period }
-      if not @may_ask(who, wish, id) { return none }
-      next.line = @line.filter(it => it.id != id) + [Entry { id, wish }]
-    }
-    :withdraw(seen) => {
-      if not @may(who, :withdraw, seen) { return none }
-      next.line.retain(it => it.id != seen.id)
-    }
-    :decline(seen) => {
-      if not @may(who, :decline, seen) { return none }
-      next.set_stage(seen.id, :declined)
-    }
-    :lengthen(seen, last) => {
-      if not @may(who, :lengthen, seen) or last <= seen.period.last { return none }
-      added = seen.period.last.through(last).filter(day => day != seen.period.last)
-      for edit entry in next.line {
-        if entry.id != seen.id { continue }
-        entry.wish.period = Period { first: seen.period.first, last }
-        entry.added_days += added.size
-        if entry.added_days > 21 or seen.period.first.through(last).size > 366 { return none }
-        taken = @goes_ahead_of(entry)
-        if not added.all(day => @is_free_on(day, entry.wish, taken)) { return none }
-      }
-    }
-    :give_back(seen) => {
-      if not @may(who, :give_back, seen) { return none }
-      next.set_stage(seen.id, :given_back)
-      for edit entry in next.line {
-        if entry.id != seen.id or @today < seen.period.first { continue }
-        entry.wish.period = Period { first: seen.period.first, last: @today }
-        entry.has_flowered = true
-      }
-    }
-    :confirm(year, seen) => {
-      if who is not :steward or seen != @to_confirm(year) { return none }
-      for terms in seen { next.set_stage(terms.id, :confirmed) }
-    }
-    :set_close((a, b), is_close) => {
-      if who is not :steward or a == b { return none }
-      if is_close == (@close.has((a, b)) or @close.has((b, a))) { return next }
-      next.close.retain(pair => pair != (a, b) and pair != (b, a))
-      next.corrections.retain(it => it != :close((a, b)) and it != :close((b, a)))
-      if is_close {
-        next.close.push((a, b))
-        in_order = @growers.keys().filter(it => it == a or it == b)
-        next.corrections.push(:close((in_order[0], in_order[1])))
-      }
-    }
-    :set_seed(variety, was, seed) => {
-      if who is not :steward or was != @seed(variety) { return none }
-      if seed.harvest_year > @today.year { return none }
-      next.seeds[variety] = seed
-      in_effect = copy @species_of(variety)[0]
-      next.corrections.retain(it => it != :species(variety, in_effect, was.species))
-      if seed.species != in_effect {
-        next.corrections.push(:species(variety, in_effect, seed.species))
-      }
-    }
-    :set_growers(garden, was, growers) => {
-      if who is not :steward or @growers.get(garden) != was { return none }
-      next.growers[garden] = growers
-    }
-    :drop(seen) => {
-      if who is not :steward or not @corrections.has(seen) { return none }
-      next.corrections.retain(it => it != seen)
-      match seen {
-        :close((a, b)) => next.close.retain(pair => pair != (a, b) and pair != (b, a))
-        :species(variety, old_species, _) => next.seeds[variety] = Seed {
-          ..@seed(variety),
-          species: old_species,
-        }
-      }
-    }
-    :report(id, details) => {
-      if not @may_report(who, :make, id, details) { return none }
-      next.set_report(id, Filed { turn_id: id, details, is_accepted: false })
-    }
-    :change_report(id, was, details) => {
-      if @entry(id)?.report?.details != was or not @may_report(who, :change, id, details) {
-        return none
-      }
+    :ask(wish) => @ask(who, wish, new_id)
+    :move(id, was, period) => @move(who, id, was, period)
+    :withdraw(seen) => @withdraw(who, seen)
+    :decline(seen) => @decline(who, seen)
+    :lengthen(seen, last) => @lengthen(who, seen, last)
+    :give_back(seen) => @give_back(who, seen)
+    :confirm(year, seen) => @confirm(who, year, seen)
+    :set_close(gardens, is_close) => @set_close(who, gardens, is_close)
+    :set_seed(variety, was, seed) => @set_seed(who, variety, was, seed)
+    :set_growers(garden, was, growers) => @set_growers(who, garden, was, growers)
+    :drop(seen) => @drop(who, seen)
+    :report(id, details) => @report(who, :make, id, details)
+    :change_report(id, was, details) => @change_report(who, id, was, details)
+    :withdraw_report(seen) => @decide(who, :withdraw, seen, none)
+    :accept(seen) => @decide(who, :accept, seen, Filed { ..seen, is_accepted: true })
+    :reopen(seen) => @decide(who, :reopen, seen, Filed { ..seen, is_accepted: false })
+  }
+}
 
-      next.set_report(id, Filed { turn_id: id, details, is_accepted: false })
-    }
-    :withdraw_report(seen) => {
-      if not @may_decide(who, :withdraw, seen) { return none }
-      next.set_report(seen.turn_id, none)
-    }
-    :accept(seen) => {
-      if not @may_decide(who, :accept, seen) { return none }
-      next.set_report(seen.turn_id, Filed { ..seen, is_accepted: true })
-    }
-    :reopen(seen) => {
-      if not @may_decide(who, :reopen, seen) { return none }
-      next.set_report(seen.turn_id, Filed { ..seen, is_accepted: false })
-    }
+// ## Steps about turns
+
+fn Model.ask(self, who: Person, wish: Wish, id: Text) -> Model? {
+  if not @may_ask(who, wish, id) { return none }
+  Model { ..self, line: @line + [Entry { id, wish }] }
+}
+
+fn Model.move(self, who: Person, id: Text, was: Period, period: Period) -> Model? {
+  entry = try @entry(id)
+  if entry.wish.period != was or not @actions(who, entry).has(:move) { return none }
+  if period == was { return copy self }
+  wish = Wish { ..entry.wish, period }
+  if not @may_ask(who, wish, id) { return none }
+  Model { ..self, line: @line.filter(it => it.id != id) + [Entry { id, wish }] }
+}
+
+fn Model.withdraw(self, who: Person, seen: Terms) -> Model? {
+  if not @may(who, :withdraw, seen) { return none }
+  Model { ..self, line: @line.filter(it => it.id != seen.id) }
+}
+
+fn Model.decline(self, who: Person, seen: Terms) -> Model? {
+  if not @may(who, :decline, seen) { return none }
+  var next = copy self
+  next.set_stage(seen.id, :declined)
+  next
+}
+
+fn Model.lengthen(self, who: Person, seen: Terms, last: Date) -> Model? {
+  if not @may(who, :lengthen, seen) or last <= seen.period.last { return none }
+  added = seen.period.last.through(last).filter(day => day != seen.period.last)
+  var next = copy self
+  for edit entry in next.line {
+    if entry.id != seen.id { continue }
+    entry.wish.period = Period { first: seen.period.first, last }
+    entry.added_days += added.size
+    if entry.added_days > 21 or seen.period.first.through(last).size > 366 { return none }
+    taken = @goes_ahead_of(entry)
+    if not added.all(day => @is_free_on(day, entry.wish, taken)) { return none }
   }
 
+  next
+}
+
+fn Model.give_back(self, who: Person, seen: Terms) -> Model? {
+  if not @may(who, :give_back, seen) { return none }
+  var next = copy self
+  next.set_stage(seen.id, :given_back)
+  for edit entry in next.line {
+    if entry.id != seen.id or @today < seen.period.first { continue }
+    entry.wish.period = Period { first: seen.period.first, last: @today }
+    entry.has_flowered = true
+  }
+
+  next
+}
+
+fn Model.confirm(self, who: Person, year: Int, seen: List<Terms>) -> Model? {
+  if who is not :steward or seen != @to_confirm(year) { return none }
+  var next = copy self
+  for terms in seen { next.set_stage(terms.id, :confirmed) }
   next
 }
 
@@ -412,6 +380,94 @@ fn Model.is_free_on(self, day: Date, wish: Wish, taken: [Entry]) -> Bool {
 
 fn Model.may_start(self, period: Period) -> Bool {
   @today <= period.first and [@today.year, @today.year + 1].has(period.first.year)
+}
+
+// ## Steps about the records
+
+fn Model.set_close(self, who: Person, gardens: (Text, Text), is_close: Bool) -> Model? {
+  (a, b) = gardens
+  if who is not :steward or a == b { return none }
+  var next = copy self
+  if is_close == (@close.has((a, b)) or @close.has((b, a))) { return next }
+  next.close.retain(pair => pair != (a, b) and pair != (b, a))
+  next.corrections.retain(it => it != :close((a, b)) and it != :close((b, a)))
+  if is_close {
+    next.close.push((a, b))
+    in_order = @growers.keys().filter(it => it == a or it == b)
+    next.corrections.push(:close((in_order[0], in_order[1])))
+  }
+
+  next
+}
+
+fn Model.set_seed(self, who: Person, variety: Text, was: Seed, seed: Seed) -> Model? {
+  if who is not :steward or was != @seed(variety) { return none }
+  if seed.harvest_year > @today.year { return none }
+  var next = copy self
+  next.seeds[variety] = seed
+  in_effect = copy @species_of(variety)[0]
+  next.corrections.retain(it => it != :species(variety, in_effect, was.species))
+  if seed.species != in_effect {
+    next.corrections.push(:species(variety, in_effect, seed.species))
+  }
+
+  next
+}
+
+fn Model.set_growers(
+  self,
+  who: Person,
+  garden: Text,
+  was: List<Person>,
+  growers: List<Person>,
+) -> Model? {
+  if who is not :steward or @growers.get(garden) != was { return none }
+  var next = copy self
+  next.growers[garden] = growers
+  next
+}
+
+fn Model.drop(self, who: Person, seen: Waiting) -> Model? {
+  if who is not :steward or not @corrections.has(seen) { return none }
+  var next = copy self
+  next.corrections.retain(it => it != seen)
+  match seen {
+    :close((a, b)) => next.close.retain(pair => pair != (a, b) and pair != (b, a))
+    :species(variety, old_species, _) => next.seeds[variety] = Seed {
+      ..@seed(variety),
+      species: old_species,
+    }
+  }
+
+  next
+}
+
+// ## Steps about reports
+
+fn Model.report(self, who: Person, action: ReportAction, id: Text, details: ReportDetails) -> Model? {
+  if not @may_report(who, action, id, details) { return none }
+  @with_report(id, Filed { turn_id: id, details, is_accepted: false })
+}
+
+fn Model.change_report(
+  self,
+  who: Person,
+  id: Text,
+  was: ReportDetails,
+  details: ReportDetails,
+) -> Model? {
+  if @entry(id)?.report?.details != was { return none }
+  @report(who, :change, id, details)
+}
+
+// `decided` is what the action leaves of the report.
+fn Model.decide(self, who: Person, action: ReportAction, seen: Filed, decided: Filed?) -> Model? {
+  if not @may_decide(who, action, seen) { return none }
+  @with_report(seen.turn_id, decided)
+}
+
+fn Model.with_report(self, id: Str, report: Filed?) -> Model {
+  Model { ..self, line: @line.map(it => if it.id == id { Entry { ..it, report } } else { it }) }
 }
 
 // ## What people are told
