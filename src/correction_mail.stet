@@ -8,7 +8,7 @@ import ./corrections { Correction }
 import ./grower_mail { Letter, describe, describe_turn }
 import ./harvests
 import ./plan
-import ./state { State, Turn }
+import ./state { State }
 import ./today { today }
 import ./wrong_clock
 
@@ -40,7 +40,7 @@ pub fn queue(before: State, db: State, edit tx: Tx, correction: Correction) {
   }
 
   for id in made_crossed(before, db, correction, this_day) {
-    for grower_id in db.growers_of(flowered_turn(db, id).garden_id) {
+    for grower_id in db.growers_of(db.known_turn(id).garden_id) {
       notices.get_or_insert(grower_id, Notice { grower_id, correction }).crossed_ids.push(id)
     }
   }
@@ -56,10 +56,6 @@ fn made_crossed(before: State, db: State, correction: Correction, this_day: Date
   )
   already = harvests.crossed_turns(before, this_day, it => crossed.has(it.id))
   crossed.keys().filter(id => not already.has(id))
-}
-
-fn flowered_turn(db: State, id: Text) -> Turn {
-  db.turns.get(id) else panic("a turn that was confirmed is never removed")
 }
 
 pub fn send_queued() { grower_mail.send_queued(Notices {}, letter) }
@@ -88,13 +84,11 @@ fn crossed_lines(db: State, notice: Notice, this_day: Date) -> List<Text> {
   (flowering, years) = (harvests.flowering(db), harvests.last_harvests(db))
   var lines = List<Text>()
   for id in notice.crossed_ids {
-    own = plan.bloom_of(db, years, id, flowered_turn(db, id))
+    own = plan.bloom_of(db, years, id, db.known_turn(id))
     if not db.grows_in(notice.grower_id, own.garden_id) { continue }
     for other in flowering.crossings(db, own, this_day) {
       lines.push("O seu turno / Your turn: {describe(db, own)}")
-      lines.push(
-        "  Cruzou com / Crossed with: {describe_turn(db, flowered_turn(db, other.turn_id))}"
-      )
+      lines.push("  Cruzou com / Crossed with: {describe_turn(db, db.known_turn(other.turn_id))}")
       lines.push("  Dias em comum / Shared days: {other.days.first} – {other.days.last}")
     }
   }

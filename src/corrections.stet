@@ -78,16 +78,10 @@ export mutation drop(_: Staff, edit db: State, edit tx: Tx, correction: Correcti
 
 pub fn names_in(db: State, correction: Correction) -> Named {
   match correction {
-    :close((a, b)) => :close(garden_name(db, a), garden_name(db, b))
-    :species(variety_id, species_id) => :species(
-      db.varieties.get(variety_id)?.name else panic("a turn's variety exists"),
-      db.species.get(species_id)?.botanical_name else panic("a variety's species exists"),
-    )
+    :close((a, b)) => :close(db.known_garden(a).name, db.known_garden(b).name)
+    :species(variety_id, species_id) =>
+      :species(db.known_variety(variety_id).name, db.known_species(species_id).botanical_name)
   }
-}
-
-fn garden_name(db: State, id: Text) -> Text {
-  db.gardens.get(id)?.name else panic("a turn's garden exists")
 }
 
 // Whether the records still say so, be it waiting or in effect.
@@ -220,7 +214,7 @@ fn note_day(edit db: State, correction: Correction, this_day: Date) {
   match correction {
     :close(pair) => db.close_since.put(pair, this_day)
     :species(variety_id, _) => {
-      species_id = db.varieties.get(variety_id)?.species_id else panic("its correction is waiting")
+      species_id = db.known_variety(variety_id).species_id
       db.former_species.put(variety_id, FormerSpecies { species_id, until: this_day })
     }
   }

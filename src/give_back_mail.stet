@@ -38,7 +38,7 @@ fn letter(db: State, notice: Notice, _: Date) -> Letter {
 }
 
 fn summary(db: State, notice: Notice) -> List<Text> {
-  turn = db.turns.get(notice.turn_id) else panic("a turn that's given back is never removed")
+  turn = db.known_turn(notice.turn_id)
   as_it_was = Turn { ..turn, period: turn.cut_from else turn.period }
   [
     "Devolvido / Given back: {grower_mail.describe_turn(db, as_it_was)}",

@@ -72,7 +72,6 @@ pub fn describe_turn(db: State, turn: Turn) -> Text {
 }
 
 fn in_words(db: State, variety_id: Text, garden_id: Text, period: Period) -> Text {
-  variety = db.varieties.get(variety_id) else panic("a turn's variety exists")
-  garden = db.gardens.get(garden_id) else panic("a turn's garden exists")
+  (variety, garden) = (db.known_variety(variety_id), db.known_garden(garden_id))
   "{variety.name}, {garden.name}, {period.first} – {period.last}"
 }

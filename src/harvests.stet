@@ -26,13 +26,13 @@ pub fn last_harvests(db: State) -> Years {
   for at, bloom in reverse all.blooms {
     invariant are_typed_or_counted(db, years)
     invariant every done in all.blooms[at..] {
-      if accepted_year(db, done.id) is some(year) and not all.is_spoiled(done) {
+      if accepted_year(db, done.id) is some(year) and not all.is_crossed(done) {
         years.get(done.variety_id) is some(latest) and year <= latest
       }
     }
 
     year = accepted_year(db, bloom.id) else continue
-    if year > year_of(years, bloom.variety_id) and not all.is_spoiled(bloom) {
+    if year > year_of(years, bloom.variety_id) and not all.is_crossed(bloom) {
       years[bloom.variety_id] = year
     }
   }
@@ -42,7 +42,7 @@ pub fn last_harvests(db: State) -> Years {
 }
 
 pub fn year_of(years: Years, variety_id: Text) -> Int {
-  years.get(variety_id) else panic("a turn's variety exists")
+  years.get(variety_id) else panic("every variety has a year")
 }
 
 fn typed_years(db: State) -> Years {
@@ -74,7 +74,7 @@ pub fn flowering(db: State) -> Flowering {
 }
 
 // A turn that has a report is over, so any day that it shares has come.
-fn Flowering.is_spoiled(self, reported: Bloom) -> Bool {
+fn Flowering.is_crossed(self, reported: Bloom) -> Bool {
   claim every db: State {
     if @is_of(db)
         and db.turns.row(reported.id) is some(turn)
@@ -89,7 +89,7 @@ fn Flowering.is_spoiled(self, reported: Bloom) -> Bool {
 
 pub fn Flowering.verdict(self, reported: Bloom, report: Report) -> Verdict {
   if report.outcome is :no_seed { return :no_seed }
-  if @is_spoiled(reported) { return :crossed }
+  if @is_crossed(reported) { return :crossed }
   if report.is_accepted { :counts } else { :not_accepted }
 }
 
@@ -105,14 +105,14 @@ pub fn Flowering.crossings(self, db: State, bloom: Bloom, today: Date) -> List<C
   if today < bloom.period.first { return [] }
   crossing.clashes(bloom, @blooms, @neighbors)
     .filter(other => other.period.first <= today)
-    .map(other => Crossing {
-      turn_id: other.id,
-      variety: db.varieties.get(other.variety_id)?.name else panic("a turn's variety exists"),
-      garden: db.gardens.get(other.garden_id)?.name else panic("a turn's garden exists"),
-      days: Period {
-        first: max(bloom.period.first, other.period.first),
-        last: min(min(bloom.period.last, other.period.last), today),
-      },
+    .map(other => {
+      shared = bloom.period.shared_with(other.period) else panic("turns that clash overlap")
+      Crossing {
+        turn_id: other.id,
+        variety: db.known_variety(other.variety_id).name,
+        garden: db.known_garden(other.garden_id).name,
+        days: Period { ..shared, last: min(shared.last, today) },
+      }
     })
 }
 

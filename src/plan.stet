@@ -124,7 +124,7 @@ pub fn bloom_of(db: State, years: Years, id: Text, turn: Turn) -> Bloom {
   claim result.id == id and is_bloom_of(db, result, turn)
   claim result.harvest_year == years.get(turn.variety_id)
 
-  variety = db.varieties.get(turn.variety_id) else panic("a turn's variety exists")
+  variety = db.known_variety(turn.variety_id)
   Bloom {
     id,
     garden_id: turn.garden_id,

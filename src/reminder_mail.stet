@@ -81,7 +81,7 @@ fn letter(db: State, notice: Notice, _: Date) -> Letter {
 }
 
 fn summary(db: State, notice: Notice) -> List<Text> {
-  turn = db.turns.get(notice.turn_id) else panic("a turn that was confirmed is never removed")
+  turn = db.known_turn(notice.turn_id)
   if db.reports.has(notice.turn_id) or not db.grows_in(notice.grower_id, turn.garden_id) {
     return []
   }

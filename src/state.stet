@@ -273,6 +273,28 @@ pub State is saved_state.Stored {
   }
 }
 
+// ## Rows that are known to be there
+// These take an id from another saved row, and never one that a caller has sent.
+
+pub fn State.known_species(self, id: Text) -> Species {
+  @species.get(id) else panic("a species that's referred to is never removed")
+}
+
+pub fn State.known_variety(self, id: Text) -> Variety {
+  @varieties.get(id) else panic("a variety that's referred to is never removed")
+}
+
+pub fn State.known_garden(self, id: Text) -> Garden {
+  @gardens.get(id) else panic("a garden that's referred to is never removed")
+}
+
+// Only for one that has been confirmed, since a request can be withdrawn.
+pub fn State.known_turn(self, id: Text) -> Turn {
+  @turns.get(id) else panic("a turn that was confirmed is never removed")
+}
+
+// ## Other questions
+
 pub fn State.species_has_varieties(self, species_id: Text) -> Bool {
   @varieties.count_by(it => it.species, species_id) > 0
 }
@@ -287,7 +309,7 @@ pub fn State.grows_in(self, user_id: Str, garden_id: Text) -> Bool {
 }
 
 pub fn State.growers_of(self, garden_id: Text) -> List<Text> {
-  @gardens.get(garden_id)?.grower_ids else panic("a turn's garden exists")
+  @known_garden(garden_id).grower_ids
 }
 
 pub fn State.growers_when_confirmed(self, id: Text, turn: Turn) -> List<Text> {

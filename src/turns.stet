@@ -208,14 +208,13 @@ pub fn crop_of(db: State, bloom: Bloom) -> Crop {
   }
 
   Bloom { id, variety_id, garden_id, harvest_year, period, .. } = bloom
-  variety = db.varieties.get(variety_id) else panic("a turn's variety exists")
-  garden = db.gardens.get(garden_id) else panic("a turn's garden exists")
+  (variety, garden) = (db.known_variety(variety_id), db.known_garden(garden_id))
   Crop {
     id,
     variety_id,
     variety: variety.name,
     species_id: variety.species_id,
-    species: db.species.get(variety.species_id)?.common_name else panic("a variety has a species"),
+    species: db.known_species(variety.species_id).common_name,
     harvest_year,
     garden_id,
     garden: garden.name,

@@ -72,7 +72,7 @@ fn listed_variety(
   ListedVariety {
     id,
     details: details_of(saved),
-    species: db.species.get(saved.species_id)?.common_name else panic("a variety has a species"),
+    species: db.known_species(saved.species_id).common_name,
     last_harvest,
     seed_age: this_day.year - last_harvest,
     next_turn: next?.period,
@@ -157,7 +157,7 @@ fn save(edit db: State, id: Str, details: VarietyDetails, now: Moment) {
 // A variety that was listed twice would be kept apart from itself. While a correction waits, it may
 // end up in either species.
 fn check_name(db: State, id: Str, was: Variety?) {
-  variety = db.varieties.get(id) else panic("it has just been saved")
+  variety = db.known_variety(id)
   for species_id in variety.species_ids() {
     // An earlier release may have listed it twice, which is no reason to refuse other edits.
     if was is some(saved) and saved.name == variety.name and saved.species_ids().has(species_id) {

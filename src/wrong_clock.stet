@@ -57,7 +57,7 @@ fn undo_species(edit db: State, this_day: Date) {
 
     if former.until <= this_day { continue }
     db.former_species.remove(id)
-    variety = db.varieties.get(id) else panic("a turn's variety exists")
+    variety = db.known_variety(id)
     (species_id, chosen) = (former.species_id, variety.chosen_species_id())
     if species_id != chosen and db.species.has(species_id) {
       db.varieties.put(id, Variety { ..variety, species_id, waiting_species_id: chosen })
@@ -78,10 +78,6 @@ fn undo_the_rest(edit db: State, this_day: Date) {
   }
 
   for (id, other_id) in plan.crossing_turns(db, this_day) {
-    make_wait(edit db, (garden_of(db, id), garden_of(db, other_id)))
+    make_wait(edit db, (db.known_turn(id).garden_id, db.known_turn(other_id).garden_id))
   }
-}
-
-fn garden_of(db: State, turn_id: Text) -> Text {
-  db.turns.get(turn_id)?.garden_id else panic("it has just been listed")
 }
