@@ -1,7 +1,6 @@
 import calls { Edit }
 import test_tabs { css }
 import server/scenarios { day, kill, move_clock, start, wait }
-import ./gardens
 import ./main { play }
 import ./scenes { before_correction, closeness, waiting_correction }
 import ./varieties { VarietyDetails, add_variety }

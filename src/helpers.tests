@@ -8,4 +8,6 @@ pub fn mails_to(name: Str, since: Checkpoint) -> List<List<Text>> {
   sent.map(call => last_as_reply([call]).body.lines().map(line => Text(line)))
 }
 
-pub fn one_of<T: Copy>(edit rng: Rng, items: [T]) -> T { rng.choice(items) else panic("it's empty") }
+pub fn one_of<T: Copy>(edit rng: Rng, items: [T]) -> T {
+  rng.choice(items) else panic("it's empty")
+}

@@ -444,7 +444,13 @@ fn Model.drop(self, who: Person, seen: Waiting) -> Model? {
 
 // ## Steps about reports
 
-fn Model.report(self, who: Person, action: ReportAction, id: Text, details: ReportDetails) -> Model? {
+fn Model.report(
+  self,
+  who: Person,
+  action: ReportAction,
+  id: Text,
+  details: ReportDetails,
+) -> Model? {
   if not @may_report(who, action, id, details) { return none }
   @with_report(id, Filed { turn_id: id, details, is_accepted: false })
 }

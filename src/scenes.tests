@@ -60,8 +60,8 @@ pub fn waiting_correction(mistake: Mistake) -> (Village, Text, Text) {
   (circle, penca, rival)
 }
 
-// Penca in Eira and Galega in Lameiro shared April 15 to 30, in a circle whose gardens aren't marked
-// as close. Both harvests have been accepted, and it's August 1.
+// Penca in Eira and Galega in Lameiro shared April 15 to 30, in a circle whose gardens aren't
+// marked as close. Both harvests have been accepted, and it's August 1.
 pub fn both_harvested(take circle: Village) -> (Village, Text, Text) {
   penca = circle.grant("Penca", "Eira", "04-01", "04-30")
   galega = circle.grant("Galega", "Lameiro", "04-15", "05-15")

@@ -308,9 +308,7 @@ pub fn State.grows_in(self, user_id: Str, garden_id: Text) -> Bool {
   @gardens.get(garden_id)?.grower_ids.has(user_id) else false
 }
 
-pub fn State.growers_of(self, garden_id: Text) -> List<Text> {
-  @known_garden(garden_id).grower_ids
-}
+pub fn State.growers_of(self, garden_id: Text) -> List<Text> { @known_garden(garden_id).grower_ids }
 
 pub fn State.growers_when_confirmed(self, id: Text, turn: Turn) -> List<Text> {
   @confirmed_for.get(id) else @growers_of(turn.garden_id)

@@ -1,15 +1,13 @@
 // Turns and requests as the page shows them, each with the planner's answer.
-import calls { Seen }
+part giving_back
+
 import time { Date }
-import server/backend { Now, Tx, User }
+import server/backend { Now, User }
 import ../share/period { Period }
 import ./access
 import ./access { Member, ReportAction, TurnAction }
 import ./account
-import ./correction_spec { is_settled }
-import ./corrections
 import ./crossing { Bloom }
-import ./give_back_mail
 import ./harvest_spec { are_last_harvests }
 import ./harvests { Crossing, Flowering, Verdict, Years, last_harvests }
 import ./plan { Plan }
@@ -94,17 +92,6 @@ export query mine(user: User, db: State, now: Now) -> List<ShownTurn> {
   member = access.member(user)
   listed = shown(db, member, today(now), (_, turn) => db.grows_in(member.id, turn.garden_id))
   listed.sorted_by(it => it.crop.period.first)
-}
-
-export mutation give_back(user: User, edit db: State, edit tx: Tx, seen: Seen<Terms>) {
-  claim if succeeds { is_settled(db, today(old tx.now)) }
-
-  id = seen.value.id
-  saved = access.turn(db, access.member(user), id, :give_back, today(tx.now))
-  seen.check_unchanged(terms_of(id, saved))
-  db.turns.put(id, saved.given_back(today(tx.now)))
-  give_back_mail.queue(db, edit tx, id, saved)
-  corrections.settle(edit db, today(tx.now))
 }
 
 // They come in the order in which the planner takes them.

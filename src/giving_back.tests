@@ -1,4 +1,3 @@
-// Giving a turn back.
 import test_tabs { css }
 import server/scenarios { day, move_clock }
 import ./outlook
