@@ -109,7 +109,8 @@ pub fn shown(
   (current, flowering) = (plan.current(db, this_day), harvests.flowering(db))
   in_line =
     wanted_turns(db, member, current.years, is_wanted).sorted_by(((bloom, _)) => rank(bloom))
-  in_line.map(((bloom, turn)) => shown_turn(db, member, this_day, current, flowering, bloom, turn))
+  viewing = Viewing { member, this_day, current, flowering }
+  in_line.map(((bloom, turn)) => shown_turn(db, viewing, bloom, turn))
 }
 
 fn wanted_turns(
@@ -134,20 +135,17 @@ fn wanted_turns(
     .map(((id, turn)) => (plan.bloom_of(db, years, id, turn), turn))
 }
 
-fn shown_turn(
-  db: State,
-  member: Member,
-  this_day: Date,
-  current: Plan,
-  flowering: Flowering,
-  bloom: Bloom,
-  turn: Turn,
-) -> ShownTurn {
-  proved require is_plan_of(db, this_day, current) and favors_oldest_seed(db, this_day, current)
-  proved require db.turns.row(bloom.id) == turn and describes(db, bloom, turn)
-  proved require flowering.is_of(db)
-  claim result.crop.id == bloom.id and is_true(db, this_day, current, result)
+// Who is looking and when, and what's worked out once for all the turns that they're shown.
+data Viewing { member: Member, this_day: Date, current: Plan, flowering: Flowering }
 
+fn shown_turn(db: State, viewing: Viewing, bloom: Bloom, turn: Turn) -> ShownTurn {
+  proved require is_plan_of(db, viewing.this_day, viewing.current)
+  proved require favors_oldest_seed(db, viewing.this_day, viewing.current)
+  proved require viewing.flowering.is_of(db)
+  proved require db.turns.row(bloom.id) == turn and describes(db, bloom, turn)
+  claim result.crop.id == bloom.id and is_true(db, viewing.this_day, viewing.current, result)
+
+  Viewing { member, this_day, current, flowering } = viewing
   status = status_of(turn, current.is_granted(bloom.id), this_day)
   is_mine = db.grows_in(member.id, turn.garden_id)
   ShownTurn {

@@ -40,27 +40,27 @@ export query list(user: User, db: State, now: Now) -> List<ListedVariety> {
   }
 
   (member, this_day) = (access.member(user), today(now))
-  (years, flowering) = (last_harvests(db), harvests.flowering(db))
-  listed = access.all_varieties(db, member).map((id, saved) => {
-    listed_variety(db, member, this_day, years, flowering, id, saved)
-  })
+  listing = Listing {
+    member,
+    this_day,
+    years: last_harvests(db),
+    flowering: harvests.flowering(db),
+  }
 
+  listed =
+    access.all_varieties(db, member).map((id, saved) => listed_variety(db, listing, id, saved))
   prove every variety in listed { has_true_years(db, this_day, variety) }
   listed.sorted_by(it => it.last_harvest)
 }
 
-fn listed_variety(
-  db: State,
-  member: Member,
-  this_day: Date,
-  years: Years,
-  flowering: Flowering,
-  id: Text,
-  saved: Variety,
-) -> ListedVariety {
-  proved require are_last_harvests(db, years) and db.varieties.row(id) == saved
-  claim has_true_years(db, this_day, result)
+// Who is looking and when, and what's worked out once for the whole list.
+data Listing { member: Member, this_day: Date, years: Years, flowering: Flowering }
 
+fn listed_variety(db: State, listing: Listing, id: Text, saved: Variety) -> ListedVariety {
+  proved require are_last_harvests(db, listing.years) and db.varieties.row(id) == saved
+  claim has_true_years(db, listing.this_day, result)
+
+  Listing { member, this_day, years, flowering } = listing
   (turns, last_harvest) = (access.turns_of_variety(db, member, id), year_of(years, id))
   next = turns
     .filter(((_, it)) => it.stage is :confirmed and this_day <= it.period.last)
