@@ -1,18 +1,18 @@
 // Giving a turn that's still in flower a later last day.
-import calls { Seen }
+import calls { CallError, Seen }
 import time { Date }
 import server/backend { Tx, User }
 import ../share/period { Period }
 import ./access
 import ./correction_spec { cross_by, is_settled }
 import ./corrections { Correction }
-import ./crossing
+import ./crossing { Bloom }
 import ./plan
 import ./plan_spec { grants, has_older_seed, is_held, turns_cross }
-import ./requests { max_days }
+import ./requests
 import ./state { State, Turn }
 import ./today { today }
-import ./turns { Terms, crop_of, terms_of }
+import ./turns { Terms, terms_of }
 
 const max_added_days = 21
 
@@ -31,7 +31,10 @@ export mutation lengthen(user: User, edit db: State, edit tx: Tx, seen: Seen<Ter
   saved = access.turn(db, access.member(user), id, :lengthen, today(tx.now))
   seen.check_unchanged(terms_of(id, saved))
   longer = lengthened(saved, last)
-  check_added_days(db, id, saved.period.last, longer, today(tx.now))
+  if first_obstacle(db, id, saved.period.last, longer, today(tx.now)) is some(obstacle) {
+    fail refusal_for(db, obstacle, saved.period.last)
+  }
+
   db.turns.put(id, longer)
 
   // Whichever two turns held up a correction still do.
@@ -59,17 +62,17 @@ fn lengthened(turn: Turn, last: Date) -> Turn {
   }
 
   period = Period { first: turn.period.first, last }
-  if period.days() > max_days {
-    fail calls.invalid("A turn can't last more than a year.", "last")
-  }
-
+  requests.check_length(period, "last")
   Turn { ..turn, period, lengthened_from: turn.confirmed_last() }
 }
 
+// A held turn, or a proposed request with older seed, that an added day would cross with.
+data Obstacle { other: Bloom, is_proposed: Bool }
+
 // The days that it already has may cross by a correction, which is no reason to refuse it others.
 // So this brings no two turns together, and leaves no correction to settle.
-fn check_added_days(db: State, id: Text, was_last: Date, longer: Turn, this_day: Date) {
-  claim succeeds == every other_id: Text {
+fn first_obstacle(db: State, id: Text, was_last: Date, longer: Turn, this_day: Date) -> Obstacle? {
+  claim (result is none) == every other_id: Text {
     if db.turns.row(other_id) is some(other)
         and was_last < other.period.last
         and (is_held(other, this_day)
@@ -91,9 +94,15 @@ fn check_added_days(db: State, id: Text, was_last: Date, longer: Turn, this_day:
       and turns_cross(db, longer, saved)
   }
 
-  other = crop_of(db, clashes.min_by(it => it.period.first) else return)
+  // If two begin on one day, the held one comes first, since false is less than true.
+  obstacles = clashes.map(other => Obstacle { other, is_proposed: current.is_granted(other.id) })
+  copy obstacles.min_by(it => (it.other.period.first, it.is_proposed))
+}
+
+fn refusal_for(db: State, obstacle: Obstacle, was_last: Date) -> CallError {
+  Obstacle { other, is_proposed } = obstacle
   first_added = was_last.plus_days(1) else panic("the other turn has a later day")
-  refusal = if current.is_granted(other.id) {
+  sentence = if is_proposed {
     calls.invalid(
       `From {day} it would cross with {variety} in {garden}, which is proposed and has older seed.`,
       "last",
@@ -105,8 +114,8 @@ fn check_added_days(db: State, id: Text, was_last: Date, longer: Turn, this_day:
     )
   }
 
-  fail refusal
+  sentence
     .with_value("day", "{max(first_added, other.period.first)}")
-    .with_value("variety", other.variety)
-    .with_value("garden", other.garden)
+    .with_value("variety", db.known_variety(other.variety_id).name)
+    .with_value("garden", db.known_garden(other.garden_id).name)
 }

@@ -11,7 +11,7 @@ import ./turns { Terms }
 
 pub data Request { garden_id: Text, variety_id: Text, period: Period }
 
-pub const max_days = 366
+const max_days = 366
 
 // Each query works out the whole proposal, so one garden mustn't be able to make that slow.
 const max_open_requests = 50
@@ -106,7 +106,14 @@ fn check_period(period: Period, this_day: Date) {
     fail calls.invalid("A turn has to start this year or next year.")
   }
 
-  if period.days() > max_days { fail calls.invalid("A turn can't last more than a year.") }
+  check_length(period)
+}
+
+// The form shows the refusal at `field`, if one is given.
+pub fn check_length(period: Period, field: Str? = none) {
+  if period.days() > max_days {
+    fail calls.invalid("A turn can't last more than a year.", field)
+  }
 }
 
 fn check_room(db: State, id: Text, request: Request, this_day: Date) {
