@@ -1,60 +1,26 @@
 // A steward's corrections to the records. One by which held turns would cross waits for them, and
 // meanwhile counts for every request.
+part correction_list
+
 import calls
 import json { Json }
 import time { Date }
-import server/backend { Now, Staff, Tx, User }
-import ./access
+import server/backend { Staff, Tx }
 import ./correction_spec {
   blocked_means_held_up, held_ones_still_wait, is_held_up, is_settled, only_take_effect,
   taking_effect_is_safe, waits,
 }
 import ./crossing { Bloom, Neighbors, would_cross }
-import ./daily
-import ./harvests { Crossing }
+import ./harvests
 import ./plan
 import ./plan_spec { none_are_brought_together }
 import ./state { FormerSpecies, State }
 import ./today { today }
-import ./turns { Crop, crop_of }
-import ./wrong_clock
 
 // `close` has the gardens' ids, with the lower first.
 pub type Correction = close(pair: (Text, Text)) | species(variety_id: Text, species_id: Text)
 
 pub Correction is Json
-
-// The same, by the names that people know. A species has its botanical name, which is its own.
-pub type Named = close(garden: Text, other: Text) | species(variety: Text, species: Text)
-
-pub data Holdup { crop: Crop, crossings: List<Crossing> }
-
-pub data ListedCorrection {
-  correction: Correction,
-  named: Named,
-  turns: List<Holdup>,  // Those that hold it up, in the order of their first days.
-}
-
-export query list(user: User, db: State, now: Now) -> List<ListedCorrection> {
-  _ = access.member(user)
-  all_waiting = waiting(db)
-  if all_waiting.is_empty() { return [] }
-  (held, neighbors) = (plan.held_turns(db, today(now)), db.neighbor_pairs())
-  flowering = harvests.flowering(db)
-  all_waiting.map(correction => {
-    ids = Set.of(holdups(correction, held, neighbors).flat_map(((a, b)) => [a.id, b.id]))
-    listed = held.filter(it => ids.has(it.id)).map(it => Holdup {
-      crop: crop_of(db, it),
-      crossings: flowering.crossings(db, it, today(now)),
-    })
-
-    ListedCorrection {
-      correction,
-      named: names_in(db, correction),
-      turns: listed.sorted_by(it => it.crop.period.first),
-    }
-  })
-}
 
 // A screen that's out of date mustn't undo one that has taken effect.
 export mutation drop(_: Staff, edit db: State, edit tx: Tx, correction: Correction) {
@@ -74,14 +40,6 @@ export mutation drop(_: Staff, edit db: State, edit tx: Tx, correction: Correcti
   }
 
   settle(edit db, today(tx.now))
-}
-
-pub fn names_in(db: State, correction: Correction) -> Named {
-  match correction {
-    :close((a, b)) => :close(db.known_garden(a).name, db.known_garden(b).name)
-    :species(variety_id, species_id) =>
-      :species(db.known_variety(variety_id).name, db.known_species(species_id).botanical_name)
-  }
 }
 
 // Whether the records still say so, be it waiting or in effect.
@@ -123,14 +81,6 @@ pub fn settle(edit db: State, this_day: Date) {
 
     proof taking_effect_is_safe(start, db, this_day)
   }
-}
-
-// Turns end at midnight. If this runs late, a correction just goes on counting as it did.
-pub fn settle_daily() {
-  daily.run((db, tx) => {
-    wrong_clock.undo_early_corrections(edit db, today(tx.now))
-    settle(edit db, today(tx.now))
-  })
 }
 
 fn waiting(db: State) -> List<Correction> {

@@ -5,6 +5,7 @@ import ./account
 import ./account_mail
 import ./correction_mail
 import ./corrections
+import ./daily
 import ./gardens
 import ./give_back_mail
 import ./lengthening
@@ -46,7 +47,7 @@ pub fn add(edit router: backend.Router) {
   backend.add_sign_out(edit router, database)
   router.background(() => account_mail.send_codes(database))
   router.background(() => account_mail.send_links(database))
-  router.background(() => corrections.settle_daily())
+  router.background(() => daily.settle_corrections())
   router.background(() => correction_mail.send_queued())
   router.background(() => give_back_mail.send_queued())
   router.background(() => reminder_mail.queue_daily())
