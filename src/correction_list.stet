@@ -33,7 +33,7 @@ export query list(user: User, db: State, now: Now) -> List<ListedCorrection> {
   (held, neighbors) = (plan.held_turns(db, today(now)), db.neighbor_pairs())
   flowering = harvests.flowering(db)
   all_waiting.map(correction => {
-    ids = Set.of(holdups(correction, held, neighbors).flat_map(((a, b)) => [a.id, b.id]))
+    ids = Set.of(correction.crossing_pairs(held, neighbors).flat_map(((a, b)) => [a.id, b.id]))
     listed = held.filter(it => ids.has(it.id)).map(it => Holdup {
       crop: crop_of(db, it),
       crossings: flowering.crossings(db, it, today(now)),

@@ -1,17 +1,17 @@
 // The rules for corrections that wait, in terms of the saved rows, for claims. None of this ever
 // runs.
 import time { Date }
-import ./corrections { Correction, is_blocked }
+import ./corrections { Correction }
 import ./crossing { Bloom, Neighbors, crosses }
 import ./plan_spec {
   are_together, is_held, is_of, lists_held, none_are_brought_together, some_are_together,
   turns_cross,
 }
-import ./state { State, Variety }
+import ./state { State, Variety, close_and_waiting, close_in_effect }
 
 pub spec fn waits(db: State, correction: Correction) -> Bool {
   match correction {
-    :close(pair) => db.neighbors.row(pair) == false
+    :close(pair) => db.neighbors.row(pair) == close_and_waiting
     :species(id, species_id) =>
       db.varieties.row(id) is some(variety) and variety.waiting_species_id == species_id
   }
@@ -60,7 +60,8 @@ pub spec fn only_take_effect(before: State, after: State) -> Bool {
   differ_only_in_corrections(before, after)
     and (every pair: (Text, Text) {
       after.neighbors.row(pair) == before.neighbors.row(pair)
-        or (before.neighbors.row(pair) == false and after.neighbors.row(pair) == true)
+        or (before.neighbors.row(pair) == close_and_waiting
+          and after.neighbors.row(pair) == close_in_effect)
     })
     and every id: Text {
       after.varieties.row(id) == before.varieties.row(id)
@@ -77,7 +78,7 @@ pub spec fn only_wait_again(before: State, after: State, today: Date) -> Bool {
     and (every pair: (Text, Text) {
       after.neighbors.row(pair) == before.neighbors.row(pair)
         or (before.neighbors.row(pair) is not none
-          and after.neighbors.row(pair) == false
+          and after.neighbors.row(pair) == close_and_waiting
           and was_close_too_early(before, today, pair))
     })
     and every id: Text {
@@ -135,7 +136,16 @@ proof fn no_new_crossing(before: State, after: State, today: Date, i: Text, j: T
   prove cross_by(before, today, :species(b.variety_id, species_id), j, i)
 }
 
-pub proof fn blocked_means_held_up(
+// Whether two of `turns` would cross by it.
+pub spec fn some_cross_by(correction: Correction, turns: [Bloom], neighbors: Neighbors) -> Bool {
+  any a in turns {
+    any b in turns {
+      correction.is_about(a) and correction.brings_near(b) and crosses(a, b, neighbors)
+    }
+  }
+}
+
+pub proof fn held_up_means_some_cross(
   db: State,
   today: Date,
   correction: Correction,
@@ -144,7 +154,7 @@ pub proof fn blocked_means_held_up(
 ) {
   require lists_held(db, today, held)
   require every pair: (Text, Text) { neighbors.has(pair) == (db.neighbors.row(pair) is not none) }
-  claim is_blocked(correction, held, neighbors) == is_held_up(db, today, correction)
+  claim some_cross_by(correction, held, neighbors) == is_held_up(db, today, correction)
 
   prove every a in held {
     every b in held {

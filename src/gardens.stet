@@ -5,14 +5,13 @@ import server/private_rows { Private }
 import ./access
 import ./access { Member }
 import ./account
-import ./correction_mail
 import ./correction_spec { is_settled }
 import ./corrections
 import ./crossing { are_close }
 import ./roles
 import ./roles { Role }
 import ./spelling { is_same_name }
-import ./state { Garden, Name, Note, State, database }
+import ./state { Garden, Name, Note, State, database, pair_of }
 import ./today { today }
 
 pub data GardenDetails {
@@ -116,14 +115,13 @@ export mutation set_close(
   _ = (find(db, id), find(db, other_id))
   if id == other_id { fail calls.invalid("Choose two different gardens.") }
 
-  pair = if id < other_id { (id, other_id) } else { (other_id, id) }
-  (is_new, before) = (is_close and not db.neighbors.has(pair), copy db)
+  pair = pair_of(id, other_id)
   if not is_close { db.neighbors.remove(pair) }
-
-  // It begins by waiting, which is for no time if nothing holds it up.
-  if is_new { db.neighbors.put(pair, false) }
-  corrections.settle(edit db, today(tx.now))
-  if is_new { correction_mail.queue(before, db, edit tx, :close(pair)) }
+  if is_close and not db.neighbors.has(pair) {
+    corrections.make(edit db, edit tx, :close(pair))
+  } else {
+    corrections.settle(edit db, today(tx.now))
+  }
 }
 
 // Takes someone whose account is going off the list of each garden that they're in.

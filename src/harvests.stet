@@ -62,7 +62,7 @@ pub data Crossing { key turn_id: Text, variety: Text, garden: Text, days: Period
 
 // Every turn that's confirmed or was given back in flower, in any year. The last harvests depend on
 // these, so their blooms have the typed years, and mustn't be shown or ranked.
-pub type Flowering { blooms: List<Bloom>, neighbors: Neighbors }
+pub type Flowering { pub readonly blooms: List<Bloom>, pub readonly neighbors: Neighbors }
 
 pub spec fn Flowering.is_of(self, db: State) -> Bool { lists_flowering(db, @blooms, @neighbors) }
 

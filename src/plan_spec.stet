@@ -3,7 +3,7 @@ import time { Date }
 import ./crossing { Bloom }
 import ./harvest_spec { does_flower, last_harvest }
 import ./plan { Plan, current }
-import ./state { State, Turn, Variety }
+import ./state { State, Turn, Variety, close_in_effect }
 
 // Whether the turns that are saved under `i` and `j` are held and would cross, other than by a
 // correction that's waiting.
@@ -61,8 +61,8 @@ pub spec fn cross_in_effect(db: State, a: Turn, b: Turn) -> Bool {
   turns_cross(db, a, b)
     and db.varieties.row(a.variety_id)?.species_id == db.varieties.row(b.variety_id)?.species_id
     and (a.garden_id == b.garden_id
-      or db.neighbors.row((a.garden_id, b.garden_id)) == true
-      or db.neighbors.row((b.garden_id, a.garden_id)) == true)
+      or db.neighbors.row((a.garden_id, b.garden_id)) == close_in_effect
+      or db.neighbors.row((b.garden_id, a.garden_id)) == close_in_effect)
 }
 
 // No turn is confirmed that would cross with a held one, even by a correction that's waiting.

@@ -1,7 +1,7 @@
 // The tests behind `State.rules`. Each compares the State before a change with the State after it.
 import time { Date }
 import ./plan
-import ./state { Report, State, Turn, Variety }
+import ./state { Report, State, Turn, Variety, close_in_effect }
 
 // The records don't change, except that a correction which was waiting may take effect, and one
 // that took effect by a clock that was ahead may wait again.
@@ -20,7 +20,7 @@ pub fn corrections_only_follow_the_date(before: State, after: State, today: Date
     and after.addresses.all_changes(before.addresses, (_, _, _) => false)
     and after.neighbors.all_changes(before.neighbors, (pair, was, is_now) => {
       if was is none or is_now is none { return false }
-      is_now == true
+      is_now == close_in_effect
         or (before.close_since.get(pair) is some(since) and today < since)
         or not plan.crossing_turns(before, today).is_empty()
     })
@@ -119,7 +119,7 @@ pub fn only_the_proposal_is_confirmed(before: State, after: State, today: Date) 
 // Comparing every two turns takes a while, so it's only done after a change that could matter.
 pub fn turns_stay_apart(before: State, after: State, today: Date) -> Bool {
   is_harmless = not confirms_or_lengthens(before, after)
-    and after.neighbors.all_changes(before.neighbors, (_, _, is_in_effect) => is_in_effect != true)
+    and after.neighbors.all_changes(before.neighbors, (_, _, is_now) => is_now != close_in_effect)
     and after.varieties.all_changes(
       before.varieties,
       (_, was, is_now) => was?.species_id == is_now?.species_id,

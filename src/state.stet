@@ -57,6 +57,15 @@ pub VarietyIndexes is store.Indexes<Text, Variety> {
 
 pub data Garden { name: Name, village: Name, grower_ids: List<Text> }
 
+// Two gardens' key in `State.neighbors`.
+pub fn pair_of(id: Text, other_id: Text) -> (Text, Text) {
+  if id < other_id { (id, other_id) } else { (other_id, id) }
+}
+
+// The values in that table. They're Bools because that's how every release has saved them.
+pub const close_and_waiting = false
+pub const close_in_effect = true
+
 // A turn begins as a request. Whether it's proposed isn't saved, since any change can alter that.
 pub type Stage = requested | declined | confirmed | given_back
 
@@ -132,8 +141,8 @@ pub type State {
   // A garden is often someone's home. Each address is kept under its garden's id, which owns it.
   pub addresses: store.Table<Text, Private<Note>> = store.Table(),
 
-  // Each pair of gardens that are close, with the lower id first. The value is false while that's a
-  // correction that's waiting, and true once it has taken effect.
+  // Each pair of gardens that are close, as `close_and_waiting` or `close_in_effect`. Those that
+  // are far apart have no row.
   pub neighbors: store.Table<(Text, Text), Bool> = store.Table(),
 
   // When each correction that any turns crossed by took effect, in case the clock was ahead.
@@ -329,7 +338,9 @@ pub fn State.neighbor_pairs(self) -> Neighbors {
 }
 
 pub fn State.neighbor_pairs_in_effect(self) -> Neighbors {
-  claim every pair: (Text, Text) { result.has(pair) == (@neighbors.row(pair) == true) }
+  claim every pair: (Text, Text) {
+    result.has(pair) == (@neighbors.row(pair) == close_in_effect)
+  }
 
-  Set.of(@neighbors.all().keys().filter(pair => @neighbors.get(pair) == true))
+  Set.of(@neighbors.all().keys().filter(pair => @neighbors.get(pair) == close_in_effect))
 }

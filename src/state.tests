@@ -38,9 +38,9 @@ fn circle() -> State {
     db.gardens.put(id, Garden { name: "Horta", village: "Soajo", grower_ids: [id] })
   }
 
-  db.neighbors.put(("ana", "rui"), true)
-  db.neighbors.put(("ana", "ines"), false)
-  db.neighbors.put(("ines", "rui"), false)
+  db.neighbors.put(("ana", "rui"), close_in_effect)
+  db.neighbors.put(("ana", "ines"), close_and_waiting)
+  db.neighbors.put(("ines", "rui"), close_and_waiting)
   db.species.put("bean", Species { botanical_name: "Vicia faba", common_name: "Favas" })
   db.varieties.put("fava", Variety { ..variety("maize", 2020), waiting_species_id: "bean" })
   db.varieties.put("galega", variety("kale", 2024))
@@ -78,6 +78,9 @@ fn broken_from(before: State, user_id: Str, make_edit: fn(edit State)) -> Text {
   if tx.broken_rule is some(rule) { "{rule.text()}" } else { "" }
 }
 
+// Swapping these would misread what's saved, and no other check would notice.
+expect close_in_effect and not close_and_waiting
+
 test "only a steward can set someone else's name" {
   expect broken_by(each("rui", "steward"), db => db.names.put("rui", "Rui")) == ""
   expect broken_by("ana", db => db.names.put("rui", "Rui")).contains("someone else's name")
@@ -97,12 +100,12 @@ test "only a steward changes the circle's records" {
 }
 
 test "anyone's change may put a waiting correction into effect, but not make or drop one" {
-  expect broken_by("", db => db.neighbors.put(("ines", "rui"), true)) == ""
+  expect broken_by("", db => db.neighbors.put(("ines", "rui"), close_in_effect)) == ""
   expect broken_by("", db => db.varieties.put("fava", variety("bean", 2020))) == ""
   kind = each(0..4)
   broken = broken_by("rui", db => match kind {
     0 => db.neighbors.remove(("ines", "rui"))
-    1 => db.neighbors.put(("ana", "rui"), false)
+    1 => db.neighbors.put(("ana", "rui"), close_and_waiting)
     2 => db.varieties.put("fava", variety("maize", 2020))
     else => db.varieties.put("fava", variety("bean", 1990))
   })
@@ -116,7 +119,8 @@ test "anyone's change may make one wait again, but only if it took effect after 
   before.close_since.put(("ana", "rui"), date(since))
   before.former_species.put("verdeal", FormerSpecies { species_id: "bean", until: date(since) })
   undone = Variety { ..variety("bean", 2026), waiting_species_id: "maize" }
-  expect (broken_from(before, "", db => db.neighbors.put(("ana", "rui"), false)) == "") == is_early
+  expect (broken_from(before, "", db => db.neighbors.put(("ana", "rui"), close_and_waiting)) == "")
+    == is_early
   expect (broken_from(before, "", db => db.varieties.put("verdeal", undone)) == "") == is_early
   wrong =
     each(Variety { ..undone, species_id: "kale" }, Variety { ..undone, waiting_species_id: none })
@@ -231,7 +235,8 @@ test "those for whom a turn was confirmed aren't forgotten" {
 
 test "varieties that would cross can't be brought together" {
   rule = "never flower together"
-  expect broken_by("steward", db => db.neighbors.put(("ana", "ines"), true)).contains(rule)
+  expect broken_by("steward", db => db.neighbors.put(("ana", "ines"), close_in_effect))
+    .contains(rule)
   expect broken_by("steward", db => db.varieties.put("pigarro", variety("kale", 2022)))
     .contains(rule)
   confirming_both = broken_by("steward", db => {
@@ -244,7 +249,7 @@ test "varieties that would cross can't be brought together" {
 
 test "two that a wrong clock brought together stop no other turn, and excuse none" {
   var before = circle()
-  before.neighbors.put(("ana", "ines"), true)
+  before.neighbors.put(("ana", "ines"), close_in_effect)
   expect broken_from(
     before,
     "steward",

@@ -5,7 +5,6 @@ import server/backend { Now, Staff, Tx, User }
 import ../share/period { Period }
 import ./access
 import ./access { Member }
-import ./correction_mail
 import ./correction_spec { is_settled }
 import ./corrections
 import ./harvest_spec { are_last_harvests }
@@ -84,7 +83,7 @@ fn listed_variety(db: State, listing: Listing, id: Text, saved: Variety) -> List
 export mutation add(_: Staff, edit db: State, edit tx: Tx, details: VarietyDetails) -> Text {
   id = tx.new_id()
   if db.variety_has_turns(id) { panic("no turn has a new variety's id") }
-  save(edit db, id, details, tx.now)
+  save(edit db, edit tx, id, details)
   id
 }
 
@@ -103,13 +102,8 @@ export mutation update(
   claim if succeeds { is_settled(db, today(old tx.now)) }
 
   saved = db.varieties.get(id) else fail calls.not_found("That variety has been removed.")
-  was = details_of(saved)
-  (details, before) = (change.over(was), copy db)
-  save(edit db, id, details, tx.now)
-  if details.species_id != was.species_id {
-    correction_mail.queue(before, db, edit tx, :species(id, details.species_id))
-  }
-
+  details = change.over(details_of(saved))
+  save(edit db, edit tx, id, details)
   details
 }
 
@@ -128,29 +122,26 @@ fn details_of(saved: Variety) -> VarietyDetails {
   VarietyDetails { name, species_id: saved.chosen_species_id(), harvest_year, note }
 }
 
-fn save(edit db: State, id: Str, details: VarietyDetails, now: Moment) {
+fn save(edit db: State, edit tx: Tx, id: Text, details: VarietyDetails) {
   VarietyDetails { name, species_id, harvest_year, note } = details
   if not db.species.has(species_id) {
     fail calls.invalid("Choose one of the circle's species.", "species_id")
   }
 
-  if harvest_year > today(now).year {
+  if harvest_year > today(tx.now).year {
     fail calls.invalid("That year hasn't come yet.", "harvest_year")
   }
 
-  // Another species begins by waiting, which is for no time if nothing holds it up.
+  // Only a correction changes the species of a variety that's already saved.
   was = db.varieties.get(id)
-  in_effect = was?.species_id else species_id
-  waiting_species_id = if species_id != in_effect { some(species_id) } else { none }
-  db.varieties.put(id, Variety {
-    name,
-    species_id: in_effect,
-    harvest_year,
-    note,
-    waiting_species_id,
-  })
+  variety = was else Variety { name, species_id, harvest_year, note }
+  db.varieties.put(id, Variety { ..variety, name, harvest_year, note })
+  if species_id != variety.chosen_species_id() {
+    corrections.make(edit db, edit tx, :species(id, species_id))
+  } else {
+    corrections.settle(edit db, today(tx.now))
+  }
 
-  corrections.settle(edit db, today(now))
   check_name(db, id, was)
 }
 

@@ -1,4 +1,5 @@
 import test_tabs { css }
+import server/saved_state
 import server/scenarios { TestClient, day, move_clock }
 import ./main { play }
 import ./people { first_steward, invited }
@@ -140,7 +141,8 @@ test "a variety that an earlier release listed twice can be edited, but not list
   }
 
   edited = VarietyDetails { name: "Roxa2", species_id: "kale", harvest_year: 1960 }
-  save(edit db, "b", edited, Moment.epoch())
+  var tx = saved_state.fake_tx("steward", Moment.epoch())
+  save(edit db, edit tx, "b", edited)
   expect db.varieties.get("b")?.harvest_year == 1960
-  expect save(edit db, each("a", "c", "d"), edited, Moment.epoch()) fails e and e.field == "name"
+  expect save(edit db, edit tx, each("a", "c", "d"), edited) fails e and e.field == "name"
 }

@@ -4,7 +4,7 @@ import time { Date }
 import ./correction_spec { only_wait_again }
 import ./plan
 import ./plan_spec { none_are_brought_together, some_are_together }
-import ./state { State, Variety }
+import ./state { State, Variety, close_and_waiting }
 
 // Some may then have nothing to wait for, so settle them before saving.
 pub fn undo_early_corrections(edit db: State, this_day: Date) {
@@ -40,7 +40,7 @@ fn undo_closeness(edit db: State, this_day: Date) {
 }
 
 fn make_wait(edit db: State, pair: (Text, Text)) {
-  if db.neighbors.has(pair) { db.neighbors.put(pair, false) }
+  if db.neighbors.has(pair) { db.neighbors.put(pair, close_and_waiting) }
 }
 
 fn undo_species(edit db: State, this_day: Date) {
@@ -73,7 +73,7 @@ fn undo_the_rest(edit db: State, this_day: Date) {
   claim every pair: (Text, Text) {
     db.neighbors.row(pair) == (old db).neighbors.row(pair)
       or ((old db).neighbors.row(pair) is not none
-        and db.neighbors.row(pair) == false
+        and db.neighbors.row(pair) == close_and_waiting
         and some_are_together(old db, this_day))
   }
 

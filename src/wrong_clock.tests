@@ -6,7 +6,7 @@ import ./helpers { mails_to }
 import ./main { play }
 import ./scenes { Mistake, before_correction, closeness, correct, waiting_correction }
 import ./species
-import ./state { State, Turn, Variety }
+import ./state { State, Turn, Variety, close_in_effect }
 import ./village { date, days, two_gardens }
 
 test "after a clock that was a year ahead, a season can be confirmed" with scenarios {
@@ -150,8 +150,8 @@ test "gardens that an earlier release made close too early wait again" {
     })
   }
 
-  db.neighbors.put(("eira", "lameiro"), true)
-  (this_day, is_in_effect) = each(("04-30", false), ("05-01", true))
+  db.neighbors.put(("eira", "lameiro"), close_in_effect)
+  (this_day, saved) = each(("04-30", close_and_waiting), ("05-01", close_in_effect))
   undo_early_corrections(edit db, date(this_day))
-  expect db.neighbors.all().to_list() == [(("eira", "lameiro"), is_in_effect)]
+  expect db.neighbors.all().to_list() == [(("eira", "lameiro"), saved)]
 }
