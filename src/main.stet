@@ -16,9 +16,9 @@ import ./access
 import ./gardens
 import ./people
 import ./privacy
-import ./reminder_mail
 import ./routes
 import ./state { database }
+import ./upgrades
 
 // Only access.address can look at a garden's saved address.
 claim never uses private_rows.read_as except [access.address]
@@ -36,7 +36,7 @@ fn main() {
     // After a deploy, a returning visitor then downloads only what has changed in the scripts.
     earlier_pages.remember(edit page, database.upload_folder().path)
     people.add_first_steward()
-    reminder_mail.begin()
+    upgrades.run()
 
     // Up to four cores serve requests. They share what's provided above, and each has its own
     // copy of anything that's created inside this call (stet doc SERVICE.cores).

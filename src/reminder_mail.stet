@@ -2,10 +2,9 @@
 import json { Json }
 import time { Date }
 import server/jobs
-import server/rules { no_caller }
 import ./daily
 import ./grower_mail { Letter, describe_turn }
-import ./state { State, Turn, database }
+import ./state { State, Turn, for_good, while_due }
 import ./today { today }
 
 const days_to_wait = 60
@@ -22,24 +21,6 @@ Notices is jobs.Queue {
   Value = Notice
 }
 
-// Call this before serving.
-pub fn begin() {
-  if database.state().has_let_off_finished { return }
-  database.change(no_caller(), (db, tx) => let_off_finished(edit db, tx.now))
-}
-
-// Turns that finished when there were no reports get no reminder, and nor do those that an earlier
-// release reminded. If its day for those hasn't passed, that came from a clock that was ahead.
-fn let_off_finished(edit db: State, now: Moment) {
-  saved = db.reminded_through else days_ago(now, 1)
-  through = if saved < today(now) { saved } else { days_ago(now, days_to_wait) }
-  for (id, turn) in db.turns.all().to_list() {
-    if turn.flowers() and turn.period.last <= through { db.reminded.put(id, true) }
-  }
-
-  db.has_let_off_finished = true
-}
-
 pub fn queue_daily() {
   daily.run((db, tx) => {
     for (turn_id, turn) in take_due(edit db, tx.now) {
@@ -52,15 +33,15 @@ pub fn queue_daily() {
 
 // Returns the turns whose reminders have fallen due since the last call, however long ago that was.
 fn take_due(edit db: State, now: Moment) -> List<(Text, Turn)> {
-  due_through = days_ago(now, days_to_wait)
+  through = due_through(now)
   var due = List<(Text, Turn)>()
   for (id, turn) in db.turns.all().to_list() {
-    if not turn.flowers() or due_through < turn.period.last {
+    if not turn.flowers() or through < turn.period.last {
       // If only a clock that was ahead made it due, it may yet need one.
-      if db.reminded.get(id) == false { db.reminded.remove(id) }
+      if db.reminded.get(id) == while_due { db.reminded.remove(id) }
     } else if not db.reminded.has(id) {
       is_needed = not db.reports.has(id) and not db.growers_of(turn.garden_id).is_empty()
-      db.reminded.put(id, is_needed)
+      db.reminded.put(id, if is_needed { for_good } else { while_due })
       if is_needed { due.push((id, turn)) }
     }
   }
@@ -68,8 +49,9 @@ fn take_due(edit db: State, now: Moment) -> List<(Text, Turn)> {
   due
 }
 
-fn days_ago(now: Moment, count: Int) -> Date {
-  today(now).plus_days(-count) else panic("the calendar goes back further")
+// A turn's reminder has fallen due if its last day was this or earlier.
+pub fn due_through(now: Moment) -> Date {
+  today(now).plus_days(-days_to_wait) else panic("the calendar goes back further")
 }
 
 pub fn send_queued() { grower_mail.send_queued(Notices {}, letter) }

@@ -5,9 +5,13 @@ import ./helpers { mails_to }
 import ./main { play }
 import ./reports
 import ./scenes { april_turn }
-import ./state { Garden }
 import ./turns
-import ./village { Village, date, days, no_seed, seed }
+import ./village { Village, no_seed, seed }
+
+// The ids of the turns whose reminders are queued, if the daily job runs at that moment.
+pub fn fall_due(edit db: State, now: Moment) -> List<Text> {
+  take_due(edit db, now).map(it => it.0)
+}
 
 fn mails_by(edit circle: Village, this_day: Str, since: Checkpoint) -> Int {
   circle.go_to(this_day)
@@ -101,41 +105,6 @@ test "it goes to each who grows in the garden by then" with scenarios {
     expect mails_by(edit circle, "06-29", since) == 2
     expect ["rui", "ines"].all(name => mails_to(name, since).size == 1)
   })
-}
-
-// Each turn has its last day as its id.
-fn turns_ending(last_days: [Str]) -> State {
-  var db = State {}
-  db.gardens.put("eira", Garden { name: "Eira", village: "Soajo", grower_ids: ["ana"] })
-  for last in last_days {
-    db.turns.put(last, Turn {
-      garden_id: "eira",
-      variety_id: "",
-      period: days("01-01", last),
-      asked_at: Moment.epoch(),
-      stage: :confirmed,
-    })
-  }
-
-  db
-}
-
-test "turns that had finished before the first start with reports get none" {
-  first_start = date("07-10").start_of_day() + 12h
-  var db = turns_ending(["01-31", "07-09", "07-10", "07-11"])
-  let_off_finished(edit db, first_start)
-  expect take_due(edit db, first_start + day).is_empty()
-  expect take_due(edit db, first_start + day * 365).map(it => it.0) == ["07-10", "07-11"]
-}
-
-test "it goes on from where an earlier release was, even if that one's clock had been ahead" {
-  upgrade = date("07-10").start_of_day() + 12h
-  var db = turns_ending(["01-31", "05-11", "05-12", "08-31"])
-  db.reminded_through = date(each("05-11", "2028-01-01"))
-  let_off_finished(edit db, upgrade)
-  expect take_due(edit db, upgrade).is_empty()
-  expect take_due(edit db, upgrade + day).map(it => it.0) == ["05-12"]
-  expect take_due(edit db, upgrade + day * 365).map(it => it.0) == ["08-31"]
 }
 
 test "a wrong clock doesn't repeat a reminder, or use up one that it didn't send" with scenarios {

@@ -131,6 +131,10 @@ pub type Outcome = seed(Harvest) | no_seed
 // What a finished turn gave.
 pub data Report { outcome: Outcome, note: Note, is_accepted: Bool = false }
 
+// The values in `State.reminded`, which are also saved as Bools.
+pub const for_good = true    // Its reminder has been queued, or an upgrade let it off.
+pub const while_due = false  // It needed none when that fell due, which a wrong clock may undo.
+
 pub type State {
   // By user id. Show these to others, and not email addresses.
   pub names: store.Table<Text, UserName> = store.Table(),
@@ -156,12 +160,12 @@ pub type State {
   pub confirmed_for: store.Table<Text, List<Text>> = store.Table(),
   pub reports: store.Table<Text, Report> = store.Table(),  // by turn id
 
-  // By turn id, once its reminder to report has fallen due. The value is false if there was no need
-  // of one, or nobody to send it to.
+  // By turn id, each turn that's to get no further reminder to report, `for_good` or `while_due`.
   pub reminded: store.Table<Text, Bool> = store.Table(),
-  pub has_let_off_finished: Bool = false,  // See `reminder_mail.begin`.
 
-  // An earlier release had reminded each turn whose last day was this or earlier.
+  // Only src/upgrades.stet uses these. The first says that it has run. An earlier release had
+  // reminded each turn whose last day was the second or earlier.
+  pub has_let_off_finished: Bool = false,
   pub reminded_through: Date? = none,
 }
 

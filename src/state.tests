@@ -80,6 +80,7 @@ fn broken_from(before: State, user_id: Str, make_edit: fn(edit State)) -> Text {
 
 // Swapping these would misread what's saved, and no other check would notice.
 expect close_in_effect and not close_and_waiting
+expect for_good and not while_due
 
 test "only a steward can set someone else's name" {
   expect broken_by(each("rui", "steward"), db => db.names.put("rui", "Rui")) == ""
