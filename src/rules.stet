@@ -3,8 +3,11 @@ import time { Date }
 import ./plan
 import ./state { Report, State, Turn, Variety, close_in_effect }
 
-// The records don't change, except that a correction which was waiting may take effect, and one
-// that took effect by a clock that was ahead may wait again.
+// The records don't change, except in these ways:
+// - A correction that was waiting may take effect.
+// - One that took effect after today, by a clock that was ahead, may wait again.
+// - While any two held turns cross by the records in effect, which only a wrong clock can cause,
+//   any two close gardens may be made to wait, even ones that those turns aren't in.
 pub fn corrections_only_follow_the_date(before: State, after: State, today: Date) -> Bool {
   after.species.all_changes(before.species, (_, _, _) => false)
     and after.varieties.all_changes(before.varieties, (id, was, is_now) => {

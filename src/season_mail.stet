@@ -9,7 +9,8 @@ import ./plan
 import ./state { State }
 import ./today { today }
 
-// The mail is written when it's sent, so it's never out of date by then.
+// The mail is written when it's sent, from the turns as they then stand. `grower_mail.day_for` says
+// by which day, which for very old mail isn't today.
 data Notice {
   grower_id: Text,
   year: Int,

@@ -4,7 +4,7 @@ import time { Date }
 import ./correction_spec { only_wait_again }
 import ./plan
 import ./plan_spec { none_are_brought_together, some_are_together }
-import ./state { State, Variety, close_and_waiting }
+import ./state { State, Variety, close_and_waiting, pair_of }
 
 // Some may then have nothing to wait for, so settle them before saving.
 pub fn undo_early_corrections(edit db: State, this_day: Date) {
@@ -17,7 +17,7 @@ pub fn undo_early_corrections(edit db: State, this_day: Date) {
   undo_species(edit trial, this_day)
   if plan.keeps_apart(db, trial, this_day) { db = trial }
 
-  undo_the_rest(edit db, this_day)
+  make_gardens_wait_where_turns_cross(edit db, this_day)
 }
 
 // The same, for reading.
@@ -67,7 +67,7 @@ fn undo_species(edit db: State, this_day: Date) {
 
 // Turns still cross if a species couldn't be undone, or if an earlier release let a correction take
 // effect without saving the day. Their gardens' being close then waits for them.
-fn undo_the_rest(edit db: State, this_day: Date) {
+fn make_gardens_wait_where_turns_cross(edit db: State, this_day: Date) {
   claim identical(db, State { ..old db, neighbors: db.neighbors })
   claim none_are_brought_together(old db, db, this_day)
   claim every pair: (Text, Text) {
@@ -78,6 +78,6 @@ fn undo_the_rest(edit db: State, this_day: Date) {
   }
 
   for (id, other_id) in plan.crossing_turns(db, this_day) {
-    make_wait(edit db, (db.known_turn(id).garden_id, db.known_turn(other_id).garden_id))
+    make_wait(edit db, pair_of(db.known_turn(id).garden_id, db.known_turn(other_id).garden_id))
   }
 }
