@@ -83,7 +83,7 @@ pub fn crossing_turns(db: State, today: Date) -> List<(Text, Text)> {
 }
 
 // Whether `after` has no such turns that `before` didn't.
-pub fn keeps_apart(before: State, after: State, today: Date) -> Bool {
+pub fn brings_none_together(before: State, after: State, today: Date) -> Bool {
   claim result == none_are_brought_together(before, after, today)
 
   crossed = crossing_turns(after, today)

@@ -8,7 +8,6 @@ import server/saved_state
 import server/store
 import ../share/period { Period }
 import ./crossing { Neighbors }
-import ./plan_spec
 import ./roles { Role }
 import ./rules
 import ./today { today }
@@ -192,7 +191,7 @@ pub State is saved_state.Stored {
   fn rules(before: State, after: State, edit tx: saved_state.Tx) {
     // A new table won't compile until it's listed here, as a reminder to give it a rule.
     State {
-      names,
+      names: _,
       species: _,
       varieties: _,
       gardens: _,
@@ -208,75 +207,34 @@ pub State is saved_state.Stored {
       reminded_through: _,
     } = after
 
-    (is_steward, this_day) = (tx.role >= Role.steward.rank(), today(tx.now))
+    this_day = today(tx.now)
 
-    only_own_name = names.all_changes(before.names, (member_id, _, _) => member_id == tx.user_id)
-    tx.guard_rule("only a steward can set someone else's name", only_own_name or is_steward)
+    // The circle's records
+    rules.people_choose_their_names(before, after, edit tx)
+    rules.stewards_change_the_records(before, after, edit tx, this_day)
 
-    by_steward = is_steward or rules.corrections_only_follow_the_date(before, after, this_day)
-    kept_by_steward = tx.keeps_rule("only a steward changes the circle's records", by_steward)
-    proved require kept_by_steward
+    // Confirmed turns
+    rules.confirmed_turns_stay(before, after, edit tx, this_day)
+    rules.no_request_is_lengthened(before, after, edit tx)
+    rules.growers_are_remembered(before, after, edit tx)
 
-    turns_stay = rules.confirmed_turns_stay(before, after, tx.user_id, this_day)
-    kept_turns_stay =
-      tx.keeps_rule("a confirmed turn stays until its growers give it back", turns_stay)
-    proved require kept_turns_stay
-    if not tx.skips_proof {
-      proved require plan_spec.days_in_flower_stay_held(before, after, this_day)
-      proved require plan_spec.no_added_day_crosses(before, after)
-      proved require plan_spec.no_older_seed_loses_a_day(before, after, this_day)
-    }
+    // Requests
+    rules.turns_are_changed_by_right(before, after, edit tx)
+    rules.none_start_in_the_past(before, after, edit tx, this_day)
+    rules.nobody_jumps_the_line(before, after, edit tx)
 
-    as_asked = rules.no_request_is_lengthened(before, after)
-    kept_as_asked = tx.keeps_rule("only a confirmed turn is lengthened", as_asked)
-    proved require kept_as_asked
+    // Crossing and the proposal
+    rules.none_are_brought_together(before, after, edit tx, this_day)
+    rules.only_the_proposal_is_confirmed(before, after, edit tx, this_day)
 
-    are_remembered = rules.growers_are_remembered(before, after)
-    tx.guard_rule("those for whom a turn was confirmed aren't forgotten", are_remembered)
+    // Reports
+    rules.reports_are_changed_by_right(before, after, edit tx)
+    rules.reports_fit_their_turns(before, after, edit tx, this_day)
+    rules.reports_change_nothing_else(before, after, edit tx)
 
-    by_right = rules.turns_are_changed_by_right(before, after, tx.user_id, is_steward)
-    kept_by_right =
-      tx.keeps_rule("only a garden's growers ask for it, and only a steward decides", by_right)
-    proved require kept_by_right
-
-    in_time = rules.none_start_in_the_past(before, after, this_day)
-    kept_in_time = tx.keeps_rule("no turn is asked for or confirmed after its first day", in_time)
-    proved require kept_in_time
-
-    in_line = rules.nobody_jumps_the_line(before, after)
-    kept_in_line = tx.keeps_rule("a new or moved request goes to the back of the line", in_line)
-    proved require kept_in_line
-
-    // This is proved of any saved rows, so whatever a wrong clock left behind, it stops no change.
-    if not tx.skips_proof {
-      proved require plan_spec.none_are_brought_together(before, after, this_day)
-    }
-
-    are_apart = rules.turns_stay_apart(before, after, this_day)
-    kept_apart = tx.keeps_rule("varieties that would cross never flower together", are_apart)
-    proved require kept_apart
-
-    as_proposed = rules.only_the_proposal_is_confirmed(before, after, this_day)
-    kept_as_proposed = tx.keeps_rule("only what's proposed is confirmed", as_proposed)
-    proved require kept_as_proposed
-    if not tx.skips_proof {
-      proved require plan_spec.none_is_confirmed_to_cross(before, after, this_day)
-      proved require plan_spec.no_older_seed_loses(before, after, this_day)
-    }
-
-    by_growers = rules.reports_are_changed_by_right(before, after, tx.user_id, is_steward)
-    kept_by_growers =
-      tx.keeps_rule("a garden's growers report on it, and only a steward accepts", by_growers)
-    proved require kept_by_growers
-
-    are_timely = rules.reports_fit_their_turns(before, after, this_day)
-    kept_timely =
-      tx.keeps_rule("a report is of a finished turn, and a day since it began", are_timely)
-    proved require kept_timely
-
-    are_alone = rules.reports_change_nothing_else(before, after)
-    kept_alone = tx.keeps_rule("a report changes no turn, and no typed year", are_alone)
-    proved require kept_alone
+    // Having such a line of its own is what passes theirs on, for each change to prove. Without it,
+    // they'd have to be true of any two States.
+    proved require true
   }
 
   fn invariants(before: State, after: State, edit checks: saved_state.Checks) {

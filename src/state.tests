@@ -219,7 +219,7 @@ test "a turn can't be lengthened into one that it would cross with" {
 
   expect broken_from(before, "ana", db => db.turns.put("in flower", lengthened("03-14"))) == ""
   expect broken_from(before, "ana", db => db.turns.put("in flower", lengthened("03-15")))
-    .contains("never flower together")
+    .contains("brings together")
 }
 
 test "those for whom a turn was confirmed aren't forgotten" {
@@ -235,7 +235,7 @@ test "those for whom a turn was confirmed aren't forgotten" {
 }
 
 test "varieties that would cross can't be brought together" {
-  rule = "never flower together"
+  rule = "brings together"
   expect broken_by("steward", db => db.neighbors.put(("ana", "ines"), close_in_effect))
     .contains(rule)
   expect broken_by("steward", db => db.varieties.put("pigarro", variety("kale", 2022)))
@@ -260,7 +260,7 @@ test "two that a wrong clock brought together stop no other turn, and excuse non
     before,
     "steward",
     db => db.turns.put("newer", turn("verdeal", "ana", :confirmed)),
-  ).contains("never flower together")
+  ).contains("brings together")
 }
 
 test "newer seed can't be confirmed in place of older" {

@@ -15,7 +15,7 @@ pub fn undo_early_corrections(edit db: State, this_day: Date) {
   // Turns may since have been confirmed that would cross in a variety's former species.
   var trial = copy db
   undo_species(edit trial, this_day)
-  if plan.keeps_apart(db, trial, this_day) { db = trial }
+  if plan.brings_none_together(db, trial, this_day) { db = trial }
 
   make_gardens_wait_where_turns_cross(edit db, this_day)
 }
