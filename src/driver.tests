@@ -163,7 +163,7 @@ pub fn Driver.check_screens(self, model: Model, who: Person, year: Int) {
   expect client.send(Server.seasons.show(year)).turns.map(as_told) == model.calendar(who, year)
 
   proposals = client.send(Server.seasons.proposals())
-  years = Set.of(model.waiting().map(it => Int(it.wish.period.first.year)))
+  years = Set.of(model.open_requests().map(it => Int(it.wish.period.first.year)))
   expect proposals.map(it => it.year) == years.keys().sorted()
   for proposal in proposals {
     in_season = told.filter(it => it.wish.period.first.year == proposal.year)

@@ -239,7 +239,7 @@ fn draw_for_turn(edit rng: Rng, model: Model) -> (Step, Text) {
   }
 
   kind = rng.below(20)
-  likely = if kind >= 18 { likely_to_give_back(edit rng, model) } else { model.waiting() }
+  likely = if kind >= 18 { likely_to_give_back(edit rng, model) } else { model.open_requests() }
   entry = rng.choice(if rng.chance(0.7) { likely } else { model.line })
     else return (:ask(wish), wish.garden)
   was = entry.wish.period

@@ -94,14 +94,14 @@ pub fn Model.held(self) -> List<Entry> {
   )
 }
 
-pub fn Model.waiting(self) -> List<Entry> {
+pub fn Model.open_requests(self) -> List<Entry> {
   @line.filter(it => it.stage is :requested and not (it.wish.period.first < @today))
 }
 
 // Takes the oldest seed that's still possible, strikes out all that it would cross, and repeats.
 pub fn Model.proposed(self) -> List<Entry> {
   (held, years) = (@held(), @last_harvests())
-  var left = @waiting().filter(it => not held.any(turn => @cross(it.wish, turn.wish)))
+  var left = @open_requests().filter(it => not held.any(turn => @cross(it.wish, turn.wish)))
   var chosen = List<Entry>()
   while left.map(it => it.seed_year(years)).min() is some(oldest) {
     next = copy left.filter(it => it.seed_year(years) == oldest)[0]
@@ -359,7 +359,7 @@ pub fn Model.actions(self, who: Person, entry: Entry) -> List<TurnAction> {
 }
 
 fn Model.may_ask(self, who: Person, wish: Wish, id: Text) -> Bool {
-  others = (@waiting() + @held()).filter(it => it.id != id and it.wish.garden == wish.garden)
+  others = (@open_requests() + @held()).filter(it => it.id != id and it.wish.garden == wish.garden)
   @grows(who, wish.garden)
     and @may_start(wish.period)
     and wish.period.first.through(wish.period.last).size <= 366

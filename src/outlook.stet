@@ -6,7 +6,7 @@ import ./access
 import ./access { Member }
 import ./crossing { are_close }
 import ./plan { Plan }
-import ./plan_spec { grants, is_in_the_way, is_waiting }
+import ./plan_spec { grants, is_in_the_way, is_open }
 import ./requests { Request }
 import ./shown_spec {
   all_are_true, are_all_clashes, are_displaced, is_free, is_outlook, is_row_for,
@@ -79,7 +79,7 @@ export query of(user: User, db: State, now: Now, request: Request, moved_id: Tex
 // The row that asking or moving would leave, unless that would be refused.
 fn wanted_turn(db: State, member: Member, now: Moment, id: Text, request: Request) -> Turn? {
   claim if result is some(turn) {
-    is_waiting(turn, today(now)) and is_row_for(db, id, request, turn)
+    is_open(turn, today(now)) and is_row_for(db, id, request, turn)
   }
 
   if db.turns.has(id) {
@@ -97,7 +97,7 @@ fn wanted_turn(db: State, member: Member, now: Moment, id: Text, request: Reques
 }
 
 fn if_saved(db: State, id: Text, wanted: Turn, this_day: Date) -> Outlook {
-  proved require is_waiting(wanted, this_day)
+  proved require is_open(wanted, this_day)
   claim is_outlook(db, with_turn(db, id, wanted), this_day, id, result)
 
   trial = with_turn(db, id, wanted)

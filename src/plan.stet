@@ -7,7 +7,7 @@ import ./harvest_spec { are_last_harvests }
 import ./harvests { Years, last_harvests, year_of }
 import ./plan_spec {
   are_together, is_bloom_of, favors_oldest_seed, grants, grants_no_clash, is_held, is_plan_of,
-  lists_held, lists_waiting, none_are_brought_together, turns_cross,
+  lists_held, lists_open, none_are_brought_together, turns_cross,
 }
 import ./planner { Proposal }
 import ./state { State, Turn }
@@ -108,7 +108,7 @@ fn held_by(db: State, years: Years, today: Date) -> List<Bloom> {
 
 fn open_requests(db: State, years: Years, today: Date) -> List<Bloom> {
   proved require are_last_harvests(db, years)
-  claim lists_waiting(db, today, result)
+  claim lists_open(db, today, result)
 
   blooms(db, years, turn => turn.is_open(today))
 }

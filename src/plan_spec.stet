@@ -35,7 +35,8 @@ pub spec fn is_held(turn: Turn, today: Date) -> Bool {
     and today <= turn.period.last
 }
 
-pub spec fn is_waiting(turn: Turn, today: Date) -> Bool {
+// It's a request that can still be granted. This restates `Turn.is_open`.
+pub spec fn is_open(turn: Turn, today: Date) -> Bool {
   turn.stage is :requested and today <= turn.period.first
 }
 
@@ -133,21 +134,21 @@ pub spec fn goes_before(db: State, a: Turn, b: Turn) -> Bool {
   has_older_seed(db, a, b) or (not has_older_seed(db, b, a) and a.asked_at <= b.asked_at)
 }
 
-// Only waiting requests are granted, and only if nothing is in their way.
+// Only open requests are granted, and only if nothing is in their way.
 pub spec fn grants_no_clash(db: State, today: Date, plan: Plan) -> Bool {
   every id: Text {
     if grants(plan, id) {
       db.turns.row(id) is some(request)
-        and is_waiting(request, today)
+        and is_open(request, today)
         and every other_id: Text { not is_in_the_way(db, today, plan, other_id, request) }
     }
   }
 }
 
-// A waiting request is passed over only for a held turn, or for a granted one that goes before it.
+// An open request is passed over only for a held turn, or for a granted one that goes before it.
 pub spec fn favors_oldest_seed(db: State, today: Date, plan: Plan) -> Bool {
   every id: Text {
-    if db.turns.row(id) is some(request) and is_waiting(request, today) and not grants(plan, id) {
+    if db.turns.row(id) is some(request) and is_open(request, today) and not grants(plan, id) {
       any other_id: Text {
         is_in_the_way(db, today, plan, other_id, request)
           and db.turns.row(other_id) is some(other)
@@ -166,7 +167,7 @@ pub spec fn no_older_seed_loses(before: State, after: State, today: Date) -> Boo
           and winner.stage is not :confirmed
           and after.turns.row(winner_id)?.stage == :confirmed
           and before.turns.row(loser_id) is some(loser)
-          and is_waiting(loser, today)
+          and is_open(loser, today)
           and turns_cross(before, loser, winner)
           and has_older_seed(before, loser, winner) {
         has_a_better_rival(before, today, loser)
@@ -179,7 +180,7 @@ spec fn has_a_better_rival(db: State, today: Date, request: Turn) -> Bool {
   any id: Text {
     db.turns.row(id) is some(rival)
       and turns_cross(db, request, rival)
-      and (is_held(rival, today) or (is_waiting(rival, today) and goes_before(db, rival, request)))
+      and (is_held(rival, today) or (is_open(rival, today) and goes_before(db, rival, request)))
   }
 }
 
@@ -220,10 +221,10 @@ pub proof fn confirming_is_safe(before: State, after: State, today: Date, plan: 
 
 // ## What the planner is given
 
-// The plan has every held turn and every waiting request, and nothing else.
+// The plan has every held turn and every open request, and nothing else.
 pub spec fn is_plan_of(db: State, today: Date, plan: Plan) -> Bool {
   lists_held(db, today, plan.held)
-    and lists_waiting(db, today, plan.proposal.granted + plan.proposal.passed_over)
+    and lists_open(db, today, plan.proposal.granted + plan.proposal.passed_over)
     and every pair: (Text, Text) {
       plan.neighbors.has(pair) == (db.neighbors.row(pair) is not none)
     }
@@ -240,12 +241,12 @@ pub spec fn lists_held(db: State, today: Date, blooms: [Bloom]) -> Bool {
     }
 }
 
-pub spec fn lists_waiting(db: State, today: Date, blooms: [Bloom]) -> Bool {
+pub spec fn lists_open(db: State, today: Date, blooms: [Bloom]) -> Bool {
   (every bloom in blooms {
-    db.turns.row(bloom.id) is some(turn) and is_waiting(turn, today) and describes(db, bloom, turn)
+    db.turns.row(bloom.id) is some(turn) and is_open(turn, today) and describes(db, bloom, turn)
   })
     and every id: Text {
-      if db.turns.row(id) is some(turn) and is_waiting(turn, today) {
+      if db.turns.row(id) is some(turn) and is_open(turn, today) {
         any bloom in blooms { bloom.id == id }
       }
     }

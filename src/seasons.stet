@@ -4,7 +4,7 @@ import time { Date }
 import server/backend { Now, Staff, Tx, User }
 import ./access
 import ./plan
-import ./plan_spec { confirming_is_safe, is_waiting }
+import ./plan_spec { confirming_is_safe, is_open }
 import ./season_mail
 import ./shown_spec {
   all_are_true, confirms_exactly, drawn_proposal_is_true, is_drawn_from, is_listed, is_proposal,
@@ -69,7 +69,7 @@ pub data SeasonProposal {
   to_confirm: List<Terms>,
 }
 
-// One for each season that has requests waiting, in order.
+// One for each season that has open requests, in order.
 export query proposals(user: User, db: State, now: Now) -> List<SeasonProposal> {
   claim if succeeds {
     every proposal in result {
@@ -79,18 +79,18 @@ export query proposals(user: User, db: State, now: Now) -> List<SeasonProposal> 
 
   claim if succeeds {
     every id: Text {
-      if db.turns.row(id) is some(turn) and is_waiting(turn, today(now)) {
+      if db.turns.row(id) is some(turn) and is_open(turn, today(now)) {
         any proposal in result { proposal.year == turn.period.first.year }
       }
     }
   }
 
   this_day = today(now)
-  waiting = turns.shown(db, access.member(user), this_day, (_, turn) => turn.is_open(this_day))
-  by_season = seasons_of(waiting).map(year => proposal_for(waiting, year))
+  open = turns.shown(db, access.member(user), this_day, (_, turn) => turn.is_open(this_day))
+  by_season = seasons_of(open).map(year => proposal_for(open, year))
   spec current = plan.current(db, this_day)
   prove every proposal in by_season { is_proposal(db, this_day, current, proposal) } by {
-    drawn_proposal_is_true(db, this_day, current, waiting, proposal)
+    drawn_proposal_is_true(db, this_day, current, open, proposal)
   }
 
   by_season
@@ -102,10 +102,10 @@ fn seasons_of(listed: [ShownTurn]) -> List<Int> {
   Set.of(listed.map(it => it.crop.period.season())).keys().sorted()
 }
 
-fn proposal_for(waiting: [ShownTurn], year: Int) -> SeasonProposal {
-  claim result.year == year and is_drawn_from(waiting, result)
+fn proposal_for(open: [ShownTurn], year: Int) -> SeasonProposal {
+  claim result.year == year and is_drawn_from(open, result)
 
-  in_season = waiting.filter(it => it.crop.period.season() == year)
+  in_season = open.filter(it => it.crop.period.season() == year)
   granted = in_season.filter(it => it.status is :proposed)
   SeasonProposal {
     year,

@@ -4,7 +4,7 @@ import ../share/period { Period }
 import ./harvest_spec { are_all_crossings, does_flower, last_harvest, true_verdict }
 import ./outlook { Outlook }
 import ./plan { Plan, current }
-import ./plan_spec { goes_before, grants, has_older_seed, is_held, is_in_the_way, is_waiting }
+import ./plan_spec { goes_before, grants, has_older_seed, is_held, is_in_the_way, is_open }
 import ./reports { Filed }
 import ./requests { Request }
 import ./seasons { SeasonProposal }
@@ -23,7 +23,7 @@ pub spec fn all_are_true(db: State, today: Date, plan: Plan, listed: [ShownTurn]
 pub spec fn is_true(db: State, today: Date, plan: Plan, shown: ShownTurn) -> Bool {
   id = shown.crop.id
   turn = db.turns.row(id) else return false
-  is_passed_over = is_waiting(turn, today) and not grants(plan, id)
+  is_passed_over = is_open(turn, today) and not grants(plan, id)
   is_crop_of(db, shown.crop, turn)
     and shown.terms == Terms { id, period: turn.period, stage: turn.stage }
     and (shown.status is :confirmed | :flowering)
@@ -113,22 +113,22 @@ spec fn repeats(db: State, id: Text, request: Turn) -> Bool {
     and other.period == request.period
 }
 
-// It has each of that season's waiting requests in the right list, and offers the granted ones.
+// It has each of that season's open requests in the right list, and offers the granted ones.
 pub spec fn is_proposal(db: State, today: Date, plan: Plan, proposal: SeasonProposal) -> Bool {
   SeasonProposal { year, granted, passed_over, to_confirm } = proposal
   all_are_true(db, today, plan, granted)
     and all_are_true(db, today, plan, passed_over)
     and (every id: Text {
-      is_listed(granted, id) == (waits_in(db, today, id, year) and grants(plan, id))
+      is_listed(granted, id) == (is_open_in(db, today, id, year) and grants(plan, id))
     })
     and (every id: Text {
-      is_listed(passed_over, id) == (waits_in(db, today, id, year) and not grants(plan, id))
+      is_listed(passed_over, id) == (is_open_in(db, today, id, year) and not grants(plan, id))
     })
     and is_permutation(to_confirm, granted.map(it => it.terms))
 }
 
-pub spec fn waits_in(db: State, today: Date, id: Text, year: Int) -> Bool {
-  db.turns.row(id) is some(turn) and is_waiting(turn, today) and turn.period.first.year == year
+pub spec fn is_open_in(db: State, today: Date, id: Text, year: Int) -> Bool {
+  db.turns.row(id) is some(turn) and is_open(turn, today) and turn.period.first.year == year
 }
 
 pub spec fn has_true_years(db: State, today: Date, variety: ListedVariety) -> Bool {
@@ -190,22 +190,22 @@ pub spec fn confirms_exactly(before: State, after: State, seen: [Terms]) -> Bool
 // What was seen is all that's proposed for that season, and nothing else.
 pub spec fn is_whole_season(db: State, today: Date, plan: Plan, year: Int, seen: [Terms]) -> Bool {
   every id: Text {
-    (any terms in seen { terms.id == id }) == (waits_in(db, today, id, year) and grants(plan, id))
+    (any terms in seen { terms.id == id }) == (is_open_in(db, today, id, year) and grants(plan, id))
   }
 }
 
 // ## Steps toward `is_proposal`
 
-pub spec fn is_drawn_from(waiting: [ShownTurn], proposal: SeasonProposal) -> Bool {
-  picks(proposal.granted, waiting, proposal.year, :proposed)
-    and picks(proposal.passed_over, waiting, proposal.year, :clashing)
+pub spec fn is_drawn_from(open: [ShownTurn], proposal: SeasonProposal) -> Bool {
+  picks(proposal.granted, open, proposal.year, :proposed)
+    and picks(proposal.passed_over, open, proposal.year, :clashing)
     and is_permutation(proposal.to_confirm, proposal.granted.map(it => it.terms))
 }
 
-spec fn picks(picked: [ShownTurn], waiting: [ShownTurn], year: Int, status: Status) -> Bool {
+spec fn picks(picked: [ShownTurn], open: [ShownTurn], year: Int, status: Status) -> Bool {
   identical(
     picked,
-    waiting.filter(it => it.crop.period.first.year == year).filter(it => it.status == status),
+    open.filter(it => it.crop.period.first.year == year).filter(it => it.status == status),
   )
 }
 
@@ -213,12 +213,12 @@ pub proof fn drawn_proposal_is_true(
   db: State,
   today: Date,
   plan: Plan,
-  waiting: [ShownTurn],
+  open: [ShownTurn],
   proposal: SeasonProposal,
 ) {
-  require all_are_true(db, today, plan, waiting) and is_drawn_from(waiting, proposal)
+  require all_are_true(db, today, plan, open) and is_drawn_from(open, proposal)
   require every id: Text {
-    is_listed(waiting, id) == (db.turns.row(id) is some(turn) and is_waiting(turn, today))
+    is_listed(open, id) == (db.turns.row(id) is some(turn) and is_open(turn, today))
   }
 
   claim is_proposal(db, today, plan, proposal)
