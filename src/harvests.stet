@@ -105,15 +105,24 @@ pub fn Flowering.crossings(self, db: State, bloom: Bloom, today: Date) -> List<C
   if today < bloom.period.first { return [] }
   crossing.clashes(bloom, @blooms, @neighbors)
     .filter(other => other.period.first <= today)
-    .map(other => {
-      shared = bloom.period.shared_with(other.period) else panic("turns that clash overlap")
-      Crossing {
-        turn_id: other.id,
-        variety: db.known_variety(other.variety_id).name,
-        garden: db.known_garden(other.garden_id).name,
-        days: Period { ..shared, last: min(shared.last, today) },
-      }
-    })
+    .map(other => crossing_with(db, bloom, other, today))
+}
+
+// The two have to overlap, and to have begun.
+fn crossing_with(db: State, bloom: Bloom, other: Bloom, today: Date) -> Crossing {
+  claim result.turn_id == other.id
+  claim db.varieties.row(other.variety_id)?.name == result.variety
+  claim db.gardens.row(other.garden_id)?.name == result.garden
+  claim result.days.first == max(bloom.period.first, other.period.first)
+  claim result.days.last == min(today, min(bloom.period.last, other.period.last))
+
+  shared = bloom.period.shared_with(other.period) else panic("turns that clash overlap")
+  Crossing {
+    turn_id: other.id,
+    variety: db.known_variety(other.variety_id).name,
+    garden: db.known_garden(other.garden_id).name,
+    days: Period { ..shared, last: min(shared.last, today) },
+  }
 }
 
 // The ids of the wanted turns that have crossed.
