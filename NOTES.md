@@ -25,14 +25,15 @@
 - A variety's last harvest is always the latest of its typed year and the harvests that count. Seed
   that failed, crossed or isn't accepted never makes it younger.
 - Only a steward's typing changes the typed year.
-- An accepted report doesn't change unless a steward reopens it.
+- Only a garden's growers or a steward report on its turns. Only a steward accepts or reopens a
+  report, and an accepted one doesn't otherwise change.
 
 ### Mail
 - Whenever a turn is given back, everyone who grows in that garden, or did when it was confirmed, is
   mailed, apart from whoever gave it back. The mail names the turn and that person.
 - Someone who is disabled, or no longer let in, gets no mail about turns, not even that one.
-- Mail to anyone else about turns is never given up, whatever the relay answers. One address that
-  fails doesn't stop anyone else's mail.
+- Other mail about turns is tried until it's delivered, whatever the relay answers, and even after 30
+  days. One address that fails doesn't stop anyone else's mail.
 
 ### Who may see and do what
 | | Sees | Does |
@@ -65,7 +66,8 @@
 - The form's preview says what would come of saving it, and gives no verdict on a request that would
   be refused.
 - A request that clashes stays in line, and is proposed if what's in its way goes. Its growers are
-  offered the nearest free dates of the same length within 60 days, which push nobody out.
+  offered the nearest free dates of the same length within 60 days, if there are any that their
+  garden hasn't already asked for with that variety. Taking them pushes nobody out.
 - A request lapses once its first day has passed, and its growers can then move it or withdraw it.
 - If a steward declines a request, its growers see that, and can ask again.
 - When a garden has no grower left who is let in and not disabled, the proposal marks its requests,
