@@ -4,7 +4,7 @@ import server/scenarios { day, kill, move_clock, start, wait }
 import ./main { play }
 import ./scenes { before_correction, closeness, waiting_correction }
 import ./varieties { VarietyDetails, add_variety }
-import ./village { days }
+import ./village { days, two_gardens }
 import ./turns
 import ./outlook
 
@@ -117,6 +117,16 @@ test "a variety that's waiting keeps its name in both species" with scenarios {
     renaming = Edit.of(was, VarietyDetails { ..was, name: each("Galega", "Nabiça") })
     expect circle.steward.send(Server.varieties.update(circle.id("Nabo"), renaming)) fails e
       and e.field == "name"
+  })
+}
+
+test "one that leaves a species at once can take a name that's in use there" with scenarios {
+  play(() => {
+    circle = two_gardens()
+    species_id = circle.id("Cabbages")
+    circle.edit_variety("Nabo", was => VarietyDetails { ..was, name: "Nabiça", species_id })
+    moved = circle.variety("Nabo")
+    expect moved.details.name == "Nabiça" and moved.species == "Cabbages"
   })
 }
 

@@ -132,8 +132,10 @@ fn save(edit db: State, edit tx: Tx, id: Text, details: VarietyDetails) {
     fail calls.invalid("That year hasn't come yet.", "harvest_year")
   }
 
-  // Only a correction changes the species of a variety that's already saved.
   was = db.varieties.get(id)
+  check_name(db, id, was, name, species_id)
+
+  // Only a correction changes the species of a variety that's already saved.
   variety = was else Variety { name, species_id, harvest_year, note }
   db.varieties.put(id, Variety { ..variety, name, harvest_year, note })
   if species_id != variety.chosen_species_id() {
@@ -142,24 +144,18 @@ fn save(edit db: State, edit tx: Tx, id: Text, details: VarietyDetails) {
     corrections.settle(edit db, today(tx.now))
   }
 
-  check_name(db, id, was)
+  // While a correction waits, it may end up in either species.
+  in_effect = db.known_variety(id).species_id
+  if in_effect != species_id { check_name(db, id, was, name, in_effect) }
 }
 
-// A variety that was listed twice would be kept apart from itself. While a correction waits, it may
-// end up in either species.
-fn check_name(db: State, id: Str, was: Variety?) {
-  variety = db.known_variety(id)
-  for species_id in variety.species_ids() {
-    // An earlier release may have listed it twice, which is no reason to refuse other edits.
-    if was is some(saved) and saved.name == variety.name and saved.species_ids().has(species_id) {
-      continue
-    }
+// A variety that was listed twice would be kept apart from itself.
+fn check_name(db: State, id: Str, was: Variety?, name: Str, species_id: Text) {
+  // An earlier release may have listed it twice, which is no reason to refuse other edits.
+  if was is some(saved) and saved.name == name and saved.species_ids().has(species_id) { return }
 
-    siblings = db.varieties.all_with_key(it => it.species, species_id).to_map()
-    if siblings.any(
-      (other_id, other) => other_id != id and is_same_name(other.name, variety.name)
-    ) {
-      fail calls.invalid("That species already has a variety of this name.", "name")
-    }
+  siblings = db.varieties.all_with_key(it => it.species, species_id).to_map()
+  if siblings.any((other_id, other) => other_id != id and is_same_name(other.name, name)) {
+    fail calls.invalid("That species already has a variety of this name.", "name")
   }
 }
